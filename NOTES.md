@@ -1,0 +1,23 @@
+# Notes
+
+## Open questions about the spec
+- **What overflows?** The spec gives no range. Here a member's value is an Int (64 bits), and a
+  change is refused only if some member's value would leave that range. A total has 128 bits, so it
+  always fits, and neither an insertion nor a merge is ever refused because of it.
+- **What is a "total"?** Here it's the sum of a group's values. The other reading, a member's start
+  plus its adjustments, is that member's `value`.
+- **Who is "older"?** Here it's the member that was inserted into the container first, and not the
+  one that has been in its present group the longest.
+- **What's left after a merge?** Here one group survives, and the other's id is refused from then
+  on, so that an adjustment that's sent to it isn't silently lost.
+
+## Rules that must always hold
+1. A member's value is its starting value, plus its own adjustments, plus exactly those made to a
+   group while it belonged to that group.
+2. Merging never changes any value, and never loses a member.
+3. Extraction takes the true smallest or largest member, and a tie goes to the older one, at both
+   ends.
+4. A change that would overflow is refused, one that wouldn't is accepted, and a refused call
+   changes nothing.
+5. A group's total is the exact sum of its members' values.
+6. Adjusting, merging and extracting never visit every member, whatever calls came before.

@@ -1,0 +1,3 @@
+// Mergeable groups of keyed numbers, where a whole group can be raised or lowered at once.
+
+pub module
