@@ -1,0 +1,63 @@
+data Leaf { slot: Slot, value: Int, birth: Int }
+
+// Checks every link, height and extreme in a tree against its leaves, and returns those.
+fn Forest.audit(self, tree: Tree, parent: Parent) -> List<Leaf> {
+  expect @parent_of(tree.root) == parent
+  leaves = match tree.root {
+    :leaf(slot) => {
+      expect tree.height == 0
+      List.filled(1, Leaf { slot, value: tree.extremes.low, birth: @births[slot] })
+    }
+    :branch(id) => {
+      (left, right) = (@child(tree, id, 0), @child(tree, id, 1))
+      expect tree.height == max(left.height, right.height) + 1
+      expect (Int(left.height) - right.height).abs() <= 1
+      @audit(left, :branch(id, 0)) + @audit(right, :branch(id, 1))
+    }
+  }
+
+  lowest = leaves.min_by(leaf => (leaf.value, leaf.birth)) else panic("a tree has a leaf")
+  highest = leaves.max_by(leaf => (leaf.value, -leaf.birth)) else panic("a tree has a leaf")
+  expect tree.extremes == Extremes {
+    low: lowest.value,
+    high: highest.value,
+    lowest: lowest.slot,
+    highest: highest.slot,
+  }
+
+  leaves
+}
+
+// Audits a whole tree, and returns its values, smallest first.
+fn Forest.audited_values(self, tree: Tree, owner: Owner) -> List<Int> {
+  leaves = @audit(tree, :owner(owner))
+  for leaf in leaves {
+    position = @locate(leaf.slot)
+    expect position.owner == owner and tree.value_at(position) == leaf.value
+  }
+
+  leaves.map(leaf => leaf.value).sorted()
+}
+
+fn Forest.grow(edit self, values: [Int], owner: Owner) -> Tree {
+  var tree: Tree? = none
+  for value in values { tree = @merge(tree, @plant(value, owner).1, owner) }
+  tree else panic("a tree needs a value")
+}
+
+// Values in no order, with many ties.
+fn scattered(count: Size) -> List<Int> { List.filled_by(count, i => i * 7 % 11 - 5) }
+
+test "trees of any two sizes merge into a balanced one with the same values" {
+  (a, b) = (scattered(each(1..=18)), scattered(each(1..=18)))
+  var forest = Forest.new()
+  merged = forest.merge(forest.grow(a, 1), forest.grow(b, 2), 3)
+  expect forest.audited_values(merged, 3) == (a + b).sorted()
+}
+
+test "a tree holds any values, however far apart" (first: Int, rest: List<Int>) {
+  values = rest + [first]
+  var forest = Forest.new()
+  tree = forest.grow(values, 1)
+  expect forest.audited_values(tree, 1) == values.sorted()
+}

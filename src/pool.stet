@@ -1,0 +1,22 @@
+// A list whose items keep their positions, and whose released positions are used again.
+
+pub type Pool<T: Plain> { pub readonly items: List<T>, vacant: List<u32> }
+
+pub fn Pool.new() -> Pool<T> { Pool { items: [], vacant: [] } }
+
+// Stores an item, and returns its position.
+pub fn Pool.add(edit self, take item: T) -> u32 {
+  if @vacant.pop() is some(position) {
+    @items[position] = item
+    return position
+  }
+
+  position = u32.of(@items.size) else panic("a pool holds at most 2^32 items")
+  @items.push(item)
+  position
+}
+
+pub inline fn Pool.at(self, position: u32) -> edit T { @items[position] }
+
+// The caller mustn't use the position again, until `add` returns it.
+pub fn Pool.release(edit self, position: u32) { @vacant.push(position) }
