@@ -1,3 +1,108 @@
 // Mergeable groups of keyed numbers, where a whole group can be raised or lowered at once.
+//
+// A call that fails has changed nothing. Each time that's given is for the worst case, apart from
+// a hash lookup of the key and the amortized growth of lists, and n is the size of the group.
 
 pub module
+
+import idmap { Id, IdMap }
+import ./src/extremes { Slot }
+import ./src/forest { Forest, Tree }
+
+// Names a group. Once the group is gone, its id is refused, and is never given to another. Nothing
+// ties an id to one container, so use it only with the one that it came from, or a later copy.
+pub type GroupId { number: u64 }
+
+GroupId is Equal
+
+pub data Member<K> { key: K, value: Int }
+
+pub type Refusal = unknown_group | duplicate_key
+
+Refusal is Shown {
+  fn text(self) -> Text {
+    match self {
+      :unknown_group => "there's no such group"
+      :duplicate_key => "a member already has that key"
+    }
+  }
+}
+
+// An empty group has no tree.
+type Group { tree: Tree? = none, size: Size = 0, total: i128 = 0 }
+
+// Any number of groups. Each member is in one of them, and has a key that no other member has.
+pub type Groups<K: Key + Copy + Owned> {
+  groups: IdMap<Group>,
+  forest: Forest,
+  slots: Map<K, Slot>,
+  keys: List<K?>,  // The reverse of `slots`, with none for a slot that isn't in use.
+}
+
+pub fn Groups.new() -> Groups<K> {
+  Groups { groups: IdMap.new(), forest: Forest.new(), slots: Map(), keys: [] }
+}
+
+// Adds an empty group. O(1).
+pub fn Groups.add_group(edit self) -> GroupId { GroupId { number: @groups.add(Group {}).number() } }
+
+// Adds a member, which is younger than all the others. The group's earlier adjustments don't apply
+// to it. O(log n).
+pub fn Groups.insert(edit self, group: GroupId, take key: K, value: Int) fails Refusal {
+  edit state = @groups.get(group.id()) else fail :unknown_group
+  if @slots.has(key) { fail :duplicate_key }
+
+  (slot, leaf) = @forest.plant(value, group.number)
+  state.tree = @forest.merge(state.tree, leaf, group.number)
+  state.size += 1
+  state.total += value
+  @slots[key] = slot
+  if slot == @keys.size { @keys.push(key) } else { @keys[slot] = key }
+}
+
+pub fn Groups.has(self, key: K) -> Bool { @slots.has(key) }
+
+pub fn Groups.has_group(self, group: GroupId) -> Bool { @groups.has(group.id()) }
+
+// Returns a member's present value, or none if no member has this key. O(log n).
+pub fn Groups.value(self, key: K) -> Int? {
+  position = @forest.locate(try @slots.get(key))
+  @groups.at(Id.from_number(position.owner)).occupied_tree().value_at(position)
+}
+
+// Returns the group that a member is in now, or none if no member has this key. O(log n).
+pub fn Groups.group_of(self, key: K) -> GroupId? {
+  GroupId { number: @forest.locate(try @slots.get(key)).owner }
+}
+
+// Returns the member with the smallest value, and the oldest of them if there's a tie. It's none if
+// the group is empty. O(1).
+pub fn Groups.min(self, group: GroupId) -> Member<K>? fails Refusal {
+  state = @groups.get(group.id()) else fail :unknown_group
+  extremes = (try state.tree).extremes
+  Member { key: @key_in(extremes.lowest), value: extremes.low }
+}
+
+// Returns the member with the largest value, and the oldest of them if there's a tie. It's none if
+// the group is empty. O(1).
+pub fn Groups.max(self, group: GroupId) -> Member<K>? fails Refusal {
+  state = @groups.get(group.id()) else fail :unknown_group
+  extremes = (try state.tree).extremes
+  Member { key: @key_in(extremes.highest), value: extremes.high }
+}
+
+// Returns how many members a group has. O(1).
+pub fn Groups.size(self, group: GroupId) -> Size fails Refusal {
+  (@groups.get(group.id()) else fail :unknown_group).size
+}
+
+// Returns the exact sum of a group's values, which may not fit in an Int. O(1).
+pub fn Groups.total(self, group: GroupId) -> i128 fails Refusal {
+  (@groups.get(group.id()) else fail :unknown_group).total
+}
+
+fn Groups.key_in(self, slot: Slot) -> K { @keys[slot] else panic("a slot in a tree has a key") }
+
+fn Group.occupied_tree(self) -> Tree { @tree else panic("a member's group has a tree") }
+
+fn GroupId.id(self) -> Id<Group> { Id.from_number(@number) }

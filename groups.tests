@@ -1,0 +1,42 @@
+const bottom = Int.min_value()
+const top = Int.max_value()
+
+fn member(key: Str, value: Int) -> Member<Text> { Member { key, value } }
+
+// Adds a group with these members, oldest first.
+fn group_with(edit groups: Groups<Text>, members: [(Str, Int)]) -> GroupId {
+  group = groups.add_group()
+  for (key, value) in members { groups.insert(group, key, value) }
+  group
+}
+
+test "a member is found by its key, and a group knows its extremes and its total" {
+  var groups = Groups<Text>.new()
+  group = group_with(edit groups, [("a", 4), ("b", -2), ("c", 9)])
+  expect groups.value("a") == 4 and groups.group_of("a") == group
+  expect groups.min(group) == member("b", -2) and groups.max(group) == member("c", 9)
+  expect groups.size(group) == 3 and groups.total(group) == 11
+  expect groups.value("z") is none and groups.group_of("z") is none and not groups.has("z")
+}
+
+test "an empty group has no extremes" {
+  var groups = Groups<Text>.new()
+  group = groups.add_group()
+  expect groups.min(group) is none and groups.max(group) is none
+  expect groups.size(group) == 0 and groups.total(group) == 0
+}
+
+test "a key can't be used twice, even in another group" {
+  var groups = Groups<Text>.new()
+  first = group_with(edit groups, [("a", 1)])
+  second = groups.add_group()
+  expect groups.insert(each(first, second), "a", 2) fails :duplicate_key
+  expect groups.value("a") == 1 and groups.size(first) == 1 and groups.size(second) == 0
+}
+
+test "a total is exact beyond the range of an Int" {
+  var groups = Groups<Text>.new()
+  value = each(bottom, top)
+  group = group_with(edit groups, [("a", value), ("b", value), ("c", value)])
+  expect groups.total(group) == i128(value) * 3
+}

@@ -1,0 +1,128 @@
+// Compares the package with a plain list that's written from SPEC.md, and that touches every member
+// each time. It sees only what a user of the package does.
+
+import groups { GroupId, Groups, Member, Refusal }
+import random
+
+data Row { key: Int, group: GroupId, value: Int }
+
+// The rows are oldest first.
+type Model { rows: List<Row> = [], groups: List<GroupId> = [] }
+
+fn Model.check_group(self, group: GroupId) {
+  if not @groups.has(group) { fail Refusal.unknown_group }
+}
+
+fn Model.insert(edit self, group: GroupId, key: Int, value: Int) {
+  @check_group(group)
+  if @rows.any(row => row.key == key) { fail Refusal.duplicate_key }
+  @rows.push(Row { key, group, value })
+}
+
+fn Model.members(self, group: GroupId) -> List<Member<Int>> {
+  @check_group(group)
+  @rows.filter(row => row.group == group).map(row => Member { key: row.key, value: row.value })
+}
+
+fn Model.min(self, group: GroupId) -> Member<Int>? {
+  members = @members(group)
+  smallest = try members.map(member => member.value).min()
+  members.first_where(member => member.value == smallest)
+}
+
+fn Model.max(self, group: GroupId) -> Member<Int>? {
+  members = @members(group)
+  largest = try members.map(member => member.value).max()
+  members.first_where(member => member.value == largest)
+}
+
+// A Pick chooses among all the groups that there have been, including those that are gone.
+type Pick = u8
+type SmallKey = Int where 0 <= it < 12
+type Step = add_group | insert(Pick, SmallKey, Int)
+
+type Pair { real: Groups<Int> = Groups.new(), model: Model = Model {}, ids: List<GroupId> = [] }
+
+fn Pair.new() -> Pair {
+  var pair = Pair {}
+  for _ in 0..3 { pair.add_group() }
+  pair
+}
+
+fn Pair.add_group(edit self) {
+  group = @real.add_group()
+  expect not @ids.has(group)
+  @ids.push(group)
+  @model.groups.push(group)
+}
+
+fn Pair.insert(edit self, group: GroupId, key: Int, value: Int) {
+  expect refusal(() => @real.insert(group, key, value))
+    == refusal(() => @model.insert(group, key, value))
+}
+
+fn Pair.picked(self, pick: Pick) -> GroupId { @ids[Int(pick) % @ids.size] }
+
+fn refusal(call: fn() fails Refusal) -> Refusal? {
+  call() catch reason { return reason }
+  none
+}
+
+// Compares all that can be read about every group, and about the keys below `key_count`.
+fn Pair.compare(self, key_count: Size) {
+  for key in 0..key_count {
+    row = @model.rows.first_where(row => row.key == key)
+    expect @real.has(key) == (row is not none)
+    expect @real.value(key) == row?.value and @real.group_of(key) == row?.group
+  }
+
+  for group in @ids {
+    members = @model.members(group)
+    expect @real.has_group(group) and @real.size(group) == members.size
+    expect @real.min(group) == @model.min(group) and @real.max(group) == @model.max(group)
+
+    var total: i128 = 0
+    for member in members { total += member.value }
+    expect @real.total(group) == total
+  }
+}
+
+test "any calls on a few keys agree with the model" (steps: List<Step>) {
+  var pair = Pair.new()
+  for step in steps {
+    match step {
+      :add_group => pair.add_group()
+      :insert(pick, key, value) => pair.insert(pair.picked(pick), key, value)
+    }
+
+    pair.compare(12)
+  }
+}
+
+// Small numbers make ties, and the others make overflows and the widest offsets.
+fn draw_number(edit rng: random.Rng, has_extremes: Bool) -> Int {
+  if not has_extremes or rng.chance(0.7) { return rng.below(5) - 2 }
+  match rng.below(3) {
+    0 => Int.min_value() + rng.below(3)
+    1 => Int.max_value() - rng.below(3)
+    else => Int.wrap(rng.next())
+  }
+}
+
+// Generated lists of steps are short, so they never grow a tall tree.
+test "a long run with large groups agrees with the model" {
+  key_count = 200
+  has_extremes = each(false, true)
+  var rng = random.new(each(0..4)), pair = Pair.new()
+  for step in 1..=2000 {
+    group = rng.choice(pair.model.groups) else panic("a group is always left")
+    key = rng.below(key_count)
+    number = draw_number(edit rng, has_extremes)
+    match rng.below(100) {
+      0..=1 => pair.add_group()
+      else => pair.insert(group, key, number)
+    }
+
+    if step % 50 == 0 { pair.compare(key_count) }
+  }
+}
