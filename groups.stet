@@ -17,13 +17,14 @@ GroupId is Equal
 
 pub data Member<K> { key: K, value: Int }
 
-pub type Refusal = unknown_group | duplicate_key
+pub type Refusal = unknown_group | duplicate_key | overflow
 
 Refusal is Shown {
   fn text(self) -> Text {
     match self {
       :unknown_group => "there's no such group"
       :duplicate_key => "a member already has that key"
+      :overflow => "a member's value wouldn't fit in 64 bits"
     }
   }
 }
@@ -58,6 +59,15 @@ pub fn Groups.insert(edit self, group: GroupId, take key: K, value: Int) fails R
   state.total += value
   @slots[key] = slot
   if slot == @keys.size { @keys.push(key) } else { @keys[slot] = key }
+}
+
+// Adds `amount` to every member that's in the group now. It's refused if any of their values would
+// overflow. O(1).
+pub fn Groups.adjust_group(edit self, group: GroupId, amount: Int) fails Refusal {
+  edit state = @groups.get(group.id()) else fail :unknown_group
+  tree = state.tree else return
+  state.tree = tree.shifted(amount) else fail :overflow
+  state.total += i128(amount) * state.size
 }
 
 pub fn Groups.has(self, key: K) -> Bool { @slots.has(key) }

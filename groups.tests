@@ -40,3 +40,36 @@ test "a total is exact beyond the range of an Int" {
   group = group_with(edit groups, [("a", value), ("b", value), ("c", value)])
   expect groups.total(group) == i128(value) * 3
 }
+
+test "a group's adjustment reaches its present members, and nobody else" {
+  var groups = Groups<Text>.new()
+  group = groups.add_group()
+  _ = group_with(edit groups, [("outsider", 1)])
+  groups.adjust_group(group, 1000)
+  groups.insert(group, "early", 1)
+  groups.adjust_group(group, 100)
+  groups.insert(group, "late", 1)
+  groups.adjust_group(group, -10)
+  expect groups.value("early") == 91 and groups.value("late") == -9
+  expect groups.value("outsider") == 1 and groups.total(group) == 82
+}
+
+test "a group's adjustment is refused if even one member would overflow" {
+  var groups = Groups<Text>.new()
+  group = group_with(edit groups, [("a", 0), ("high", top - 1), ("low", bottom + 1)])
+  expect groups.adjust_group(group, each(2, -2, top, bottom)) fails :overflow
+  expect groups.value("a") == 0 and groups.total(group) == -1
+
+  groups.adjust_group(group, 1)
+  expect groups.value("high") == top
+  groups.adjust_group(group, -2)
+  expect groups.value("low") == bottom
+}
+
+test "adjustments may add up to more than an Int, as long as the values fit" {
+  var groups = Groups<Text>.new()
+  group = group_with(edit groups, [("a", bottom)])
+  for amount in [top, top, 1] { groups.adjust_group(group, amount) }
+  groups.insert(group, "b", bottom)
+  expect groups.value("a") == top and groups.value("b") == bottom
+}

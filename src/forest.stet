@@ -74,6 +74,11 @@ pub fn Forest.locate(self, slot: Slot) -> Position {
 
 pub fn Tree.value_at(self, position: Position) -> Int { Int(i128(@extremes.low) + position.rise) }
 
+// Adds `amount` to every member, or returns none if a value would overflow.
+pub fn Tree.shifted(self, amount: Int) -> Tree? {
+  Tree { ..self, extremes: try @extremes.shifted(amount) }
+}
+
 // Joins two trees in as many steps as their heights differ. Leaves have no order, so the shorter
 // tree can always go down the taller one's shorter side, and that keeps the balance by itself. The
 // result is as high as the taller tree, or one higher. The caller has to set its parent.

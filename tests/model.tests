@@ -6,6 +6,10 @@ import random
 
 data Row { key: Int, group: GroupId, value: Int }
 
+fn Row.adjusted(self, amount: Int) -> Row {
+  Row { ..self, value: Int.of(i128(@value) + amount) else fail Refusal.overflow }
+}
+
 // The rows are oldest first.
 type Model { rows: List<Row> = [], groups: List<GroupId> = [] }
 
@@ -17,6 +21,11 @@ fn Model.insert(edit self, group: GroupId, key: Int, value: Int) {
   @check_group(group)
   if @rows.any(row => row.key == key) { fail Refusal.duplicate_key }
   @rows.push(Row { key, group, value })
+}
+
+fn Model.adjust_group(edit self, group: GroupId, amount: Int) {
+  @check_group(group)
+  @rows = @rows.map(row => if row.group == group { row.adjusted(amount) } else { row })
 }
 
 fn Model.members(self, group: GroupId) -> List<Member<Int>> {
@@ -39,7 +48,7 @@ fn Model.max(self, group: GroupId) -> Member<Int>? {
 // A Pick chooses among all the groups that there have been, including those that are gone.
 type Pick = u8
 type SmallKey = Int where 0 <= it < 12
-type Step = add_group | insert(Pick, SmallKey, Int)
+type Step = add_group | insert(Pick, SmallKey, Int) | adjust_group(Pick, Int)
 
 type Pair { real: Groups<Int> = Groups.new(), model: Model = Model {}, ids: List<GroupId> = [] }
 
@@ -59,6 +68,11 @@ fn Pair.add_group(edit self) {
 fn Pair.insert(edit self, group: GroupId, key: Int, value: Int) {
   expect refusal(() => @real.insert(group, key, value))
     == refusal(() => @model.insert(group, key, value))
+}
+
+fn Pair.adjust_group(edit self, group: GroupId, amount: Int) {
+  expect refusal(() => @real.adjust_group(group, amount))
+    == refusal(() => @model.adjust_group(group, amount))
 }
 
 fn Pair.picked(self, pick: Pick) -> GroupId { @ids[Int(pick) % @ids.size] }
@@ -93,6 +107,7 @@ test "any calls on a few keys agree with the model" (steps: List<Step>) {
     match step {
       :add_group => pair.add_group()
       :insert(pick, key, value) => pair.insert(pair.picked(pick), key, value)
+      :adjust_group(pick, amount) => pair.adjust_group(pair.picked(pick), amount)
     }
 
     pair.compare(12)
@@ -120,6 +135,7 @@ test "a long run with large groups agrees with the model" {
     number = draw_number(edit rng, has_extremes)
     match rng.below(100) {
       0..=1 => pair.add_group()
+      2..=16 => pair.adjust_group(group, number)
       else => pair.insert(group, key, number)
     }
 
