@@ -70,6 +70,20 @@ pub fn Groups.adjust_group(edit self, group: GroupId, amount: Int) fails Refusal
   state.total += i128(amount) * state.size
 }
 
+// Moves every member of `source` into `target`, with its value and its age, and removes `source`.
+// Merging a group with itself does nothing. O(log n).
+pub fn Groups.merge(edit self, target: GroupId, source: GroupId) fails Refusal {
+  if not @has_group(target) { fail :unknown_group }
+  if source == target { return }
+
+  absorbed = @groups.remove(source.id()) else fail :unknown_group
+  tree = absorbed.tree else return
+  edit state = @groups.at(target.id())
+  state.tree = @forest.merge(state.tree, tree, target.number)
+  state.size += absorbed.size
+  state.total += absorbed.total
+}
+
 pub fn Groups.has(self, key: K) -> Bool { @slots.has(key) }
 
 pub fn Groups.has_group(self, group: GroupId) -> Bool { @groups.has(group.id()) }

@@ -73,3 +73,56 @@ test "adjustments may add up to more than an Int, as long as the values fit" {
   groups.insert(group, "b", bottom)
   expect groups.value("a") == top and groups.value("b") == bottom
 }
+
+test "a merge keeps every value, and later adjustments reach both sides" {
+  var groups = Groups<Text>.new()
+  left = group_with(edit groups, [("a", 1), ("b", 2)])
+  right = group_with(edit groups, [("c", 3)])
+  groups.adjust_group(left, 10)
+  groups.adjust_group(right, -10)
+  groups.merge(left, right)
+  expect groups.value("a") == 11 and groups.value("b") == 12 and groups.value("c") == -7
+  expect groups.group_of("c") == left and groups.size(left) == 3 and groups.total(left) == 16
+
+  groups.adjust_group(left, 7)
+  expect groups.min(left) == member("c", 0) and groups.max(left) == member("b", 19)
+}
+
+test "groups at opposite ends of the range can be merged" {
+  var groups = Groups<Text>.new()
+  low = group_with(edit groups, [("a", 0)])
+  high = group_with(edit groups, [("b", 0)])
+  groups.adjust_group(low, bottom)
+  groups.adjust_group(high, top)
+  groups.merge(high, low)
+  expect groups.value("a") == bottom and groups.value("b") == top and groups.total(high) == -1
+}
+
+test "a member keeps its age when its group is merged into another" {
+  var groups = Groups<Text>.new()
+  source = group_with(edit groups, [("older", 5)])
+  target = group_with(edit groups, [("younger", 5)])
+  groups.merge(target, source)
+  expect groups.min(target) == member("older", 5) and groups.max(target) == member("older", 5)
+}
+
+test "merging a group with itself does nothing" {
+  var groups = Groups<Text>.new()
+  group = group_with(edit groups, [("a", 1)])
+  groups.merge(group, group)
+  expect groups.size(group) == 1 and groups.total(group) == 1
+}
+
+test "the id of a group that was merged away is refused, even after new groups are added" {
+  var groups = Groups<Text>.new()
+  kept = group_with(edit groups, [("a", 1)])
+  gone = group_with(edit groups, [("b", 2)])
+  groups.merge(kept, gone)
+  expect groups.add_group() != gone and not groups.has_group(gone)
+  expect groups.insert(gone, "c", 3) fails :unknown_group
+  expect groups.adjust_group(gone, 1) fails :unknown_group
+  expect groups.merge(gone, kept) fails :unknown_group
+  expect groups.merge(kept, gone) fails :unknown_group
+  expect groups.merge(gone, gone) fails :unknown_group
+  expect groups.size(kept) == 2 and groups.total(kept) == 3
+}

@@ -28,6 +28,15 @@ fn Model.adjust_group(edit self, group: GroupId, amount: Int) {
   @rows = @rows.map(row => if row.group == group { row.adjusted(amount) } else { row })
 }
 
+fn Model.merge(edit self, target: GroupId, source: GroupId) {
+  @check_group(target)
+  @check_group(source)
+  @groups.retain(group => group == target or group != source)
+  for edit row in @rows {
+    if row.group == source { row.group = target }
+  }
+}
+
 fn Model.members(self, group: GroupId) -> List<Member<Int>> {
   @check_group(group)
   @rows.filter(row => row.group == group).map(row => Member { key: row.key, value: row.value })
@@ -48,7 +57,7 @@ fn Model.max(self, group: GroupId) -> Member<Int>? {
 // A Pick chooses among all the groups that there have been, including those that are gone.
 type Pick = u8
 type SmallKey = Int where 0 <= it < 12
-type Step = add_group | insert(Pick, SmallKey, Int) | adjust_group(Pick, Int)
+type Step = add_group | insert(Pick, SmallKey, Int) | adjust_group(Pick, Int) | merge(Pick, Pick)
 
 type Pair { real: Groups<Int> = Groups.new(), model: Model = Model {}, ids: List<GroupId> = [] }
 
@@ -75,6 +84,10 @@ fn Pair.adjust_group(edit self, group: GroupId, amount: Int) {
     == refusal(() => @model.adjust_group(group, amount))
 }
 
+fn Pair.merge(edit self, target: GroupId, source: GroupId) {
+  expect refusal(() => @real.merge(target, source)) == refusal(() => @model.merge(target, source))
+}
+
 fn Pair.picked(self, pick: Pick) -> GroupId { @ids[Int(pick) % @ids.size] }
 
 fn refusal(call: fn() fails Refusal) -> Refusal? {
@@ -90,7 +103,15 @@ fn Pair.compare(self, key_count: Size) {
     expect @real.value(key) == row?.value and @real.group_of(key) == row?.group
   }
 
-  for group in @ids {
+  for group in @ids.filter(id => not @model.groups.has(id)) {
+    expect not @real.has_group(group)
+    expect @real.min(group) fails :unknown_group
+    expect @real.max(group) fails :unknown_group
+    expect @real.size(group) fails :unknown_group
+    expect @real.total(group) fails :unknown_group
+  }
+
+  for group in @model.groups {
     members = @model.members(group)
     expect @real.has_group(group) and @real.size(group) == members.size
     expect @real.min(group) == @model.min(group) and @real.max(group) == @model.max(group)
@@ -108,6 +129,7 @@ test "any calls on a few keys agree with the model" (steps: List<Step>) {
       :add_group => pair.add_group()
       :insert(pick, key, value) => pair.insert(pair.picked(pick), key, value)
       :adjust_group(pick, amount) => pair.adjust_group(pair.picked(pick), amount)
+      :merge(target, source) => pair.merge(pair.picked(target), pair.picked(source))
     }
 
     pair.compare(12)
@@ -136,6 +158,7 @@ test "a long run with large groups agrees with the model" {
     match rng.below(100) {
       0..=1 => pair.add_group()
       2..=16 => pair.adjust_group(group, number)
+      17..=19 => pair.merge(group, rng.choice(pair.model.groups) else group)
       else => pair.insert(group, key, number)
     }
 
