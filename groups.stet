@@ -17,12 +17,13 @@ GroupId is Equal
 
 pub data Member<K> { key: K, value: Int }
 
-pub type Refusal = unknown_group | duplicate_key | overflow
+pub type Refusal = unknown_group | unknown_key | duplicate_key | overflow
 
 Refusal is Shown {
   fn text(self) -> Text {
     match self {
       :unknown_group => "there's no such group"
+      :unknown_key => "no member has that key"
       :duplicate_key => "a member already has that key"
       :overflow => "a member's value wouldn't fit in 64 bits"
     }
@@ -59,6 +60,16 @@ pub fn Groups.insert(edit self, group: GroupId, take key: K, value: Int) fails R
   state.total += value
   @slots[key] = slot
   if slot == @keys.size { @keys.push(key) } else { @keys[slot] = key }
+}
+
+// Adds `amount` to one member. It's refused if the value would overflow. O(log n).
+pub fn Groups.adjust(edit self, key: K, amount: Int) fails Refusal {
+  position = @forest.locate(@slots.get(key) else fail :unknown_key)
+  edit state = @groups.at(Id.from_number(position.owner))
+  tree = state.occupied_tree()
+  value = tree.value_at(position).checked_add(amount) else fail :overflow
+  state.tree = @forest.set_value(tree, position, value)
+  state.total += amount
 }
 
 // Adds `amount` to every member that's in the group now. It's refused if any of their values would

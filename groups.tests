@@ -126,3 +126,23 @@ test "the id of a group that was merged away is refused, even after new groups a
   expect groups.merge(gone, gone) fails :unknown_group
   expect groups.size(kept) == 2 and groups.total(kept) == 3
 }
+
+test "one member can be adjusted past the others, and keeps its age" {
+  var groups = Groups<Text>.new()
+  group = group_with(edit groups, [("a", 1), ("b", 5), ("c", 9)])
+  groups.adjust_group(group, 100)
+  groups.adjust("a", 8)
+  expect groups.min(group) == member("b", 105) and groups.max(group) == member("a", 109)
+  expect groups.value("c") == 109 and groups.total(group) == 323
+  expect groups.adjust("z", 1) fails :unknown_key
+}
+
+test "a member's adjustment is refused only if its own value would overflow" {
+  var groups = Groups<Text>.new()
+  group = group_with(edit groups, [("low", bottom), ("high", top)])
+  expect groups.adjust("high", 1) fails :overflow
+  expect groups.adjust("low", -1) fails :overflow
+  groups.adjust("low", top)
+  groups.adjust("high", bottom)
+  expect groups.value("low") == -1 and groups.value("high") == -1 and groups.total(group) == -2
+}

@@ -35,8 +35,9 @@ pub type Forest {
   branches: Pool<Branch>,
 }
 
-// Where a member is. `rise` is how far its value is above the smallest in its tree.
-pub type Position { pub readonly owner: Owner, rise: u64 }
+// Where a member is. `rise` is how far its value is above the smallest in its tree. `path` has a
+// bit for each side to take on the way down to it, and the lowest bit comes first.
+pub type Position { pub readonly owner: Owner, rise: u64, path: u64 }
 
 pub fn Forest.new() -> Forest {
   Forest { leaf_parents: Pool.new(), births: [], next_birth: 0, branches: Pool.new() }
@@ -48,7 +49,7 @@ pub fn Forest.plant(edit self, value: Int, owner: Owner) -> (Slot, Tree) {
   @births.grow_to(Int(slot) + 1, 0)
   @births[slot] = @next_birth
   @next_birth += 1
-  (slot, Tree { root: :leaf(slot), height: 0, extremes: Extremes.of_one(slot, value) })
+  (slot, Tree.of_one(slot, value))
 }
 
 // Returns one tree with the members of both, which belongs to `owner`.
@@ -59,13 +60,14 @@ pub fn Forest.merge(edit self, a: Tree?, b: Tree, owner: Owner) -> Tree {
 }
 
 pub fn Forest.locate(self, slot: Slot) -> Position {
-  var parent = @leaf_parents.at(slot), rise: u64 = 0
+  var parent = @leaf_parents.at(slot), rise: u64 = 0, path: u64 = 0
   loop {
     match parent {
-      :owner(owner) => return Position { owner, rise }
+      :owner(owner) => return Position { owner, rise, path }
       :branch(id, side) => {
         branch = @branches.at(id)
         rise += branch.children[side].offsets.low
+        path = path * 2 + side
         parent = branch.parent
       }
     }
@@ -77,6 +79,22 @@ pub fn Tree.value_at(self, position: Position) -> Int { Int(i128(@extremes.low) 
 // Adds `amount` to every member, or returns none if a value would overflow.
 pub fn Tree.shifted(self, amount: Int) -> Tree? {
   Tree { ..self, extremes: try @extremes.shifted(amount) }
+}
+
+// Gives the member at `position` a new value. The tree keeps its shape.
+pub fn Forest.set_value(edit self, tree: Tree, position: Position, value: Int) -> Tree {
+  @set_leaf(tree, position.path, value)
+}
+
+fn Forest.set_leaf(edit self, tree: Tree, path: u64, value: Int) -> Tree {
+  match tree.root {
+    :leaf(slot) => Tree.of_one(slot, value)
+    :branch(id) => {
+      side = Side(path & 1)
+      changed = @set_leaf(@child(tree, id, side), path >> 1, value)
+      @attach(id, side, changed, @child(tree, id, 1 - side))
+    }
+  }
 }
 
 // Joins two trees in as many steps as their heights differ. Leaves have no order, so the shorter
@@ -118,6 +136,10 @@ inline fn Forest.child(self, tree: Tree, id: BranchId, side: Side) -> Tree {
   child = @branches.at(id).children[side]
   extremes = child.offsets.added_to(tree.extremes.low)
   Tree { root: child.root, height: child.height, extremes }
+}
+
+fn Tree.of_one(slot: Slot, value: Int) -> Tree {
+  Tree { root: :leaf(slot), height: 0, extremes: Extremes.of_one(slot, value) }
 }
 
 inline fn Tree.as_child(self, base: Int) -> Child {

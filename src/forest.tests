@@ -61,3 +61,12 @@ test "a tree holds any values, however far apart" (first: Int, rest: List<Int>) 
   tree = forest.grow(values, 1)
   expect forest.audited_values(tree, 1) == values.sorted()
 }
+
+test "any member can be given any value" {
+  var values = scattered(13), forest = Forest.new()
+  tree = forest.grow(values, 1)
+  slot = each(0..13)
+  values[slot] = each(Int.min_value(), -5, 0, 5, Int.max_value())
+  changed = forest.set_value(tree, forest.locate(u32(slot)), values[slot])
+  expect forest.audited_values(changed, 1) == values.sorted()
+}

@@ -23,6 +23,11 @@ fn Model.insert(edit self, group: GroupId, key: Int, value: Int) {
   @rows.push(Row { key, group, value })
 }
 
+fn Model.adjust(edit self, key: Int, amount: Int) {
+  at = @rows.find_where(row => row.key == key) else fail Refusal.unknown_key
+  @rows[at] = @rows[at].adjusted(amount)
+}
+
 fn Model.adjust_group(edit self, group: GroupId, amount: Int) {
   @check_group(group)
   @rows = @rows.map(row => if row.group == group { row.adjusted(amount) } else { row })
@@ -57,7 +62,13 @@ fn Model.max(self, group: GroupId) -> Member<Int>? {
 // A Pick chooses among all the groups that there have been, including those that are gone.
 type Pick = u8
 type SmallKey = Int where 0 <= it < 12
-type Step = add_group | insert(Pick, SmallKey, Int) | adjust_group(Pick, Int) | merge(Pick, Pick)
+
+type Step =
+  | add_group
+  | insert(Pick, SmallKey, Int)
+  | adjust(SmallKey, Int)
+  | adjust_group(Pick, Int)
+  | merge(Pick, Pick)
 
 type Pair { real: Groups<Int> = Groups.new(), model: Model = Model {}, ids: List<GroupId> = [] }
 
@@ -77,6 +88,10 @@ fn Pair.add_group(edit self) {
 fn Pair.insert(edit self, group: GroupId, key: Int, value: Int) {
   expect refusal(() => @real.insert(group, key, value))
     == refusal(() => @model.insert(group, key, value))
+}
+
+fn Pair.adjust(edit self, key: Int, amount: Int) {
+  expect refusal(() => @real.adjust(key, amount)) == refusal(() => @model.adjust(key, amount))
 }
 
 fn Pair.adjust_group(edit self, group: GroupId, amount: Int) {
@@ -128,6 +143,7 @@ test "any calls on a few keys agree with the model" (steps: List<Step>) {
     match step {
       :add_group => pair.add_group()
       :insert(pick, key, value) => pair.insert(pair.picked(pick), key, value)
+      :adjust(key, amount) => pair.adjust(key, amount)
       :adjust_group(pick, amount) => pair.adjust_group(pair.picked(pick), amount)
       :merge(target, source) => pair.merge(pair.picked(target), pair.picked(source))
     }
@@ -159,6 +175,7 @@ test "a long run with large groups agrees with the model" {
       0..=1 => pair.add_group()
       2..=16 => pair.adjust_group(group, number)
       17..=19 => pair.merge(group, rng.choice(pair.model.groups) else group)
+      20..=39 => pair.adjust(key, number)
       else => pair.insert(group, key, number)
     }
 
