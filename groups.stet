@@ -95,6 +95,23 @@ pub fn Groups.merge(edit self, target: GroupId, source: GroupId) fails Refusal {
   state.total += absorbed.total
 }
 
+// Removes the member that `min` would return, and returns it. The group stays, even if it's now
+// empty. O(log n).
+pub fn Groups.pop_min(edit self, group: GroupId) -> Member<K>? fails Refusal {
+  state = @groups.get(group.id()) else fail :unknown_group
+  @remove_slot((try state.tree).extremes.lowest)
+}
+
+// Removes the member that `max` would return, and returns it. The group stays, even if it's now
+// empty. O(log n).
+pub fn Groups.pop_max(edit self, group: GroupId) -> Member<K>? fails Refusal {
+  state = @groups.get(group.id()) else fail :unknown_group
+  @remove_slot((try state.tree).extremes.highest)
+}
+
+// Removes a member and returns its value, or returns none if no member has this key. O(log n).
+pub fn Groups.remove(edit self, key: K) -> Int? { @remove_slot(try @slots.get(key)).value }
+
 pub fn Groups.has(self, key: K) -> Bool { @slots.has(key) }
 
 pub fn Groups.has_group(self, group: GroupId) -> Bool { @groups.has(group.id()) }
@@ -134,6 +151,20 @@ pub fn Groups.size(self, group: GroupId) -> Size fails Refusal {
 // Returns the exact sum of a group's values, which may not fit in an Int. O(1).
 pub fn Groups.total(self, group: GroupId) -> i128 fails Refusal {
   (@groups.get(group.id()) else fail :unknown_group).total
+}
+
+fn Groups.remove_slot(edit self, slot: Slot) -> Member<K> {
+  position = @forest.locate(slot)
+  edit state = @groups.at(Id.from_number(position.owner))
+  tree = state.occupied_tree()
+  value = tree.value_at(position)
+  state.tree = @forest.remove(tree, position)
+  state.size -= 1
+  state.total -= value
+
+  key = @keys[slot].take() else panic("a slot in a tree has a key")
+  @slots.swap_remove(key)
+  Member { key, value }
 }
 
 fn Groups.key_in(self, slot: Slot) -> K { @keys[slot] else panic("a slot in a tree has a key") }

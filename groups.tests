@@ -121,6 +121,8 @@ test "the id of a group that was merged away is refused, even after new groups a
   expect groups.add_group() != gone and not groups.has_group(gone)
   expect groups.insert(gone, "c", 3) fails :unknown_group
   expect groups.adjust_group(gone, 1) fails :unknown_group
+  expect groups.pop_min(gone) fails :unknown_group
+  expect groups.pop_max(gone) fails :unknown_group
   expect groups.merge(gone, kept) fails :unknown_group
   expect groups.merge(kept, gone) fails :unknown_group
   expect groups.merge(gone, gone) fails :unknown_group
@@ -145,4 +147,37 @@ test "a member's adjustment is refused only if its own value would overflow" {
   groups.adjust("low", top)
   groups.adjust("high", bottom)
   expect groups.value("low") == -1 and groups.value("high") == -1 and groups.total(group) == -2
+}
+
+test "both ends are extracted in order, and ties go to the older member" {
+  var groups = Groups<Text>.new()
+  group = group_with(edit groups, [("a", 9), ("b", 1), ("c", 9), ("d", 1), ("e", 5)])
+  expect groups.pop_max(group) == member("a", 9)
+  expect groups.pop_min(group) == member("b", 1)
+  expect groups.total(group) == 15 and not groups.has("a") and not groups.has("b")
+  expect groups.pop_min(group) == member("d", 1)
+  expect groups.pop_min(group) == member("e", 5)
+  expect groups.pop_min(group) == member("c", 9)
+  expect groups.pop_min(group) is none
+  expect groups.pop_max(group) is none
+  expect groups.size(group) == 0 and groups.total(group) == 0
+}
+
+test "a key that's inserted again is a new member, which is the youngest" {
+  var groups = Groups<Text>.new()
+  group = group_with(edit groups, [("a", 0), ("b", 0)])
+  groups.adjust_group(group, 3)
+  expect groups.remove("a") == 3
+  expect groups.remove("a") is none
+  groups.insert(group, "a", 3)
+  expect groups.min(group) == member("b", 3) and groups.max(group) == member("b", 3)
+}
+
+test "a member that has left no longer holds back its group's adjustments" {
+  var groups = Groups<Text>.new()
+  group = group_with(edit groups, [("a", 0), ("high", top)])
+  expect groups.adjust_group(group, top) fails :overflow
+  expect groups.pop_max(group) == member("high", top)
+  groups.adjust_group(group, top)
+  expect groups.value("a") == top
 }

@@ -97,6 +97,35 @@ fn Forest.set_leaf(edit self, tree: Tree, path: u64, value: Int) -> Tree {
   }
 }
 
+// Removes the member at `position` and frees its slot. Returns none if it was the only one.
+pub fn Forest.remove(edit self, tree: Tree, position: Position) -> Tree? {
+  rest = try @without_leaf(tree, position.path, position.owner)
+  @parent_of(rest.root) = :owner(position.owner)
+  rest
+}
+
+// The result is as high as `tree`, or one lower. The caller has to set its parent.
+fn Forest.without_leaf(edit self, tree: Tree, path: u64, owner: Owner) -> Tree? {
+  match tree.root {
+    :leaf(slot) => {
+      @leaf_parents.release(slot)
+      none
+    }
+    :branch(id) => {
+      side = Side(path & 1)
+      rest = @without_leaf(@child(tree, id, side), path >> 1, owner)
+      sibling = @child(tree, id, 1 - side)
+      if rest is some(changed) and sibling.height <= changed.height + 1 {
+        return @attach(id, side, changed, sibling)
+      }
+
+      // The branch has lost a child or its balance, so what's left of it is joined again.
+      @branches.release(id)
+      if rest is some(changed) { @join(sibling, changed, owner) } else { sibling }
+    }
+  }
+}
+
 // Joins two trees in as many steps as their heights differ. Leaves have no order, so the shorter
 // tree can always go down the taller one's shorter side, and that keeps the balance by itself. The
 // result is as high as the taller tree, or one higher. The caller has to set its parent.

@@ -1,3 +1,5 @@
+import random
+
 data Leaf { slot: Slot, value: Int, birth: Int }
 
 // Checks every link, height and extreme in a tree against its leaves, and returns those.
@@ -69,4 +71,39 @@ test "any member can be given any value" {
   values[slot] = each(Int.min_value(), -5, 0, 5, Int.max_value())
   changed = forest.set_value(tree, forest.locate(u32(slot)), values[slot])
   expect forest.audited_values(changed, 1) == values.sorted()
+}
+
+test "a tree stays balanced as it loses its members, in any order" {
+  values = scattered(60)
+  var forest = Forest.new(), slots = List.filled_by(values.size, slot => u32(slot))
+  var tree: Tree? = forest.grow(values, 1)
+  match each(0..6) {
+    0 => {}
+    1 => slots.reverse()
+    // This empties one side of the tree first.
+    2 => slots = forest.audit(tree else panic("just grown"), :owner(1)).map(leaf => leaf.slot)
+    seed => {
+      var rng = random.new(seed)
+      rng.shuffle(edit slots)
+    }
+  }
+
+  for at, slot in slots {
+    before = tree else panic("a member is left")
+    expect forest.audited_values(before, 1) == slots[at..].map(left => values[left]).sorted()
+    tree = forest.remove(before, forest.locate(slot))
+  }
+
+  expect tree is none
+}
+
+test "a steady turnover of members needs no more memory" {
+  var forest = Forest.new()
+  var tree = forest.grow(scattered(20), 1)
+  for value in 0..500 {
+    rest = forest.remove(tree, forest.locate(tree.extremes.lowest))
+    tree = forest.merge(rest, forest.plant(value, 1).1, 1)
+  }
+
+  expect forest.leaf_parents.items.size == 20 and forest.branches.items.size == 19
 }

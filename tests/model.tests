@@ -42,6 +42,10 @@ fn Model.merge(edit self, target: GroupId, source: GroupId) {
   }
 }
 
+fn Model.remove(edit self, key: Int) -> Int? {
+  @rows.remove(try @rows.find_where(row => row.key == key)).value
+}
+
 fn Model.members(self, group: GroupId) -> List<Member<Int>> {
   @check_group(group)
   @rows.filter(row => row.group == group).map(row => Member { key: row.key, value: row.value })
@@ -69,6 +73,9 @@ type Step =
   | adjust(SmallKey, Int)
   | adjust_group(Pick, Int)
   | merge(Pick, Pick)
+  | pop_min(Pick)
+  | pop_max(Pick)
+  | remove(SmallKey)
 
 type Pair { real: Groups<Int> = Groups.new(), model: Model = Model {}, ids: List<GroupId> = [] }
 
@@ -102,6 +109,16 @@ fn Pair.adjust_group(edit self, group: GroupId, amount: Int) {
 fn Pair.merge(edit self, target: GroupId, source: GroupId) {
   expect refusal(() => @real.merge(target, source)) == refusal(() => @model.merge(target, source))
 }
+
+fn Pair.pop(edit self, group: GroupId, is_max: Bool) {
+  var popped: Member<Int>? = none, expected: Member<Int>? = none
+  expect refusal(() => popped = if is_max { @real.pop_max(group) } else { @real.pop_min(group) })
+    == refusal(() => expected = if is_max { @model.max(group) } else { @model.min(group) })
+  expect popped == expected
+  if expected is some(member) { _ = @model.remove(member.key) }
+}
+
+fn Pair.remove(edit self, key: Int) { expect @real.remove(key) == @model.remove(key) }
 
 fn Pair.picked(self, pick: Pick) -> GroupId { @ids[Int(pick) % @ids.size] }
 
@@ -146,6 +163,9 @@ test "any calls on a few keys agree with the model" (steps: List<Step>) {
       :adjust(key, amount) => pair.adjust(key, amount)
       :adjust_group(pick, amount) => pair.adjust_group(pair.picked(pick), amount)
       :merge(target, source) => pair.merge(pair.picked(target), pair.picked(source))
+      :pop_min(pick) => pair.pop(pair.picked(pick), is_max: false)
+      :pop_max(pick) => pair.pop(pair.picked(pick), is_max: true)
+      :remove(key) => pair.remove(key)
     }
 
     pair.compare(12)
@@ -176,9 +196,17 @@ test "a long run with large groups agrees with the model" {
       2..=16 => pair.adjust_group(group, number)
       17..=19 => pair.merge(group, rng.choice(pair.model.groups) else group)
       20..=39 => pair.adjust(key, number)
+      40..=49 => pair.pop(group, is_max: rng.chance(0.5))
+      50..=54 => pair.remove(key)
       else => pair.insert(group, key, number)
     }
 
     if step % 50 == 0 { pair.compare(key_count) }
   }
+
+  for group in copy pair.model.groups {
+    while pair.real.size(group) > 0 { pair.pop(group, is_max: rng.chance(0.5)) }
+  }
+
+  pair.compare(key_count)
 }
