@@ -112,6 +112,14 @@ pub fn Groups.pop_max(edit self, group: GroupId) -> Member<K>? fails Refusal {
 // Removes a member and returns its value, or returns none if no member has this key. O(log n).
 pub fn Groups.remove(edit self, key: K) -> Int? { @remove_slot(try @slots.get(key)).value }
 
+// Removes a group along with its members, and returns them, oldest first. O(n log n).
+pub fn Groups.remove_group(edit self, group: GroupId) -> List<Member<K>> fails Refusal {
+  members = @members(group)
+  for member in members { _ = @remove(member.key) }
+  _ = @groups.remove(group.id())
+  members
+}
+
 pub fn Groups.has(self, key: K) -> Bool { @slots.has(key) }
 
 pub fn Groups.has_group(self, group: GroupId) -> Bool { @groups.has(group.id()) }
@@ -141,6 +149,13 @@ pub fn Groups.max(self, group: GroupId) -> Member<K>? fails Refusal {
   state = @groups.get(group.id()) else fail :unknown_group
   extremes = (try state.tree).extremes
   Member { key: @key_in(extremes.highest), value: extremes.high }
+}
+
+// Returns all of a group's members, oldest first. O(n log n).
+pub fn Groups.members(self, group: GroupId) -> List<Member<K>> fails Refusal {
+  state = @groups.get(group.id()) else fail :unknown_group
+  tree = state.tree else return []
+  @forest.members(tree).map(((slot, value)) => Member { key: @key_in(slot), value })
 }
 
 // Returns how many members a group has. O(1).

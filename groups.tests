@@ -181,3 +181,28 @@ test "a member that has left no longer holds back its group's adjustments" {
   groups.adjust_group(group, top)
   expect groups.value("a") == top
 }
+
+test "a group's members are listed oldest first, and leave when it's removed" {
+  var groups = Groups<Text>.new()
+  other = group_with(edit groups, [("x", 0), ("y", 0)])
+  group = group_with(edit groups, [("a", 7), ("b", 3)])
+  _ = groups.remove("x")
+  groups.insert(group, "c", 5)  // This takes the slot that x had.
+  groups.adjust_group(group, 1)
+
+  expected: List<Member<Text>> = [member("a", 8), member("b", 4), member("c", 6)]
+  expect groups.members(group) == expected
+  expect groups.remove_group(group) == expected
+  expect not groups.has_group(group) and not groups.has("a")
+  expect groups.remove_group(group) fails :unknown_group
+  expect groups.members(other) == [member("y", 0)]
+}
+
+test "a copy of the container is independent, and takes the same ids" {
+  var groups = Groups<Text>.new()
+  group = group_with(edit groups, [("a", 1), ("b", 2)])
+  saved = copy groups
+  groups.adjust_group(group, 10)
+  _ = groups.pop_min(group)
+  expect saved.members(group) == [member("a", 1), member("b", 2)]
+}

@@ -126,6 +126,24 @@ fn Forest.without_leaf(edit self, tree: Tree, path: u64, owner: Owner) -> Tree? 
   }
 }
 
+// Returns the slot and the value of each member of a tree, oldest first.
+pub fn Forest.members(self, tree: Tree) -> List<(Slot, Int)> {
+  var members = List<(Slot, Int)>()
+  @collect(tree, edit members)
+  members.sort_by_int(((slot, _)) => @births[slot])
+  members
+}
+
+fn Forest.collect(self, tree: Tree, edit members: List<(Slot, Int)>) {
+  match tree.root {
+    :leaf(slot) => members.push((slot, tree.extremes.low))
+    :branch(id) => {
+      @collect(@child(tree, id, 0), edit members)
+      @collect(@child(tree, id, 1), edit members)
+    }
+  }
+}
+
 // Joins two trees in as many steps as their heights differ. Leaves have no order, so the shorter
 // tree can always go down the taller one's shorter side, and that keeps the balance by itself. The
 // result is as high as the taller tree, or one higher. The caller has to set its parent.

@@ -46,6 +46,13 @@ fn Model.remove(edit self, key: Int) -> Int? {
   @rows.remove(try @rows.find_where(row => row.key == key)).value
 }
 
+fn Model.remove_group(edit self, group: GroupId) -> List<Member<Int>> {
+  members = @members(group)
+  @rows.retain(row => row.group != group)
+  @groups.retain(other => other != group)
+  members
+}
+
 fn Model.members(self, group: GroupId) -> List<Member<Int>> {
   @check_group(group)
   @rows.filter(row => row.group == group).map(row => Member { key: row.key, value: row.value })
@@ -76,6 +83,7 @@ type Step =
   | pop_min(Pick)
   | pop_max(Pick)
   | remove(SmallKey)
+  | remove_group(Pick)
 
 type Pair { real: Groups<Int> = Groups.new(), model: Model = Model {}, ids: List<GroupId> = [] }
 
@@ -120,6 +128,13 @@ fn Pair.pop(edit self, group: GroupId, is_max: Bool) {
 
 fn Pair.remove(edit self, key: Int) { expect @real.remove(key) == @model.remove(key) }
 
+fn Pair.remove_group(edit self, group: GroupId) {
+  var removed = List<Member<Int>>(), expected = List<Member<Int>>()
+  expect refusal(() => removed = @real.remove_group(group))
+    == refusal(() => expected = @model.remove_group(group))
+  expect removed == expected
+}
+
 fn Pair.picked(self, pick: Pick) -> GroupId { @ids[Int(pick) % @ids.size] }
 
 fn refusal(call: fn() fails Refusal) -> Refusal? {
@@ -139,12 +154,14 @@ fn Pair.compare(self, key_count: Size) {
     expect not @real.has_group(group)
     expect @real.min(group) fails :unknown_group
     expect @real.max(group) fails :unknown_group
+    expect @real.members(group) fails :unknown_group
     expect @real.size(group) fails :unknown_group
     expect @real.total(group) fails :unknown_group
   }
 
   for group in @model.groups {
     members = @model.members(group)
+    expect @real.members(group) == members
     expect @real.has_group(group) and @real.size(group) == members.size
     expect @real.min(group) == @model.min(group) and @real.max(group) == @model.max(group)
 
@@ -166,6 +183,7 @@ test "any calls on a few keys agree with the model" (steps: List<Step>) {
       :pop_min(pick) => pair.pop(pair.picked(pick), is_max: false)
       :pop_max(pick) => pair.pop(pair.picked(pick), is_max: true)
       :remove(key) => pair.remove(key)
+      :remove_group(pick) => pair.remove_group(pair.picked(pick))
     }
 
     pair.compare(12)
@@ -198,6 +216,7 @@ test "a long run with large groups agrees with the model" {
       20..=39 => pair.adjust(key, number)
       40..=49 => pair.pop(group, is_max: rng.chance(0.5))
       50..=54 => pair.remove(key)
+      55 if pair.model.groups.size > 3 => pair.remove_group(group)
       else => pair.insert(group, key, number)
     }
 
