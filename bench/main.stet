@@ -1,0 +1,101 @@
+// Times each kind of call on as many members as its argument says, and checks the answers.
+
+import groups { GroupId, Groups, Member }
+import random
+
+type Failure = usage | wrong_answer(Text)
+
+fn check(is_right: Bool, what: Str) {
+  if not is_right { fail Failure.wrong_answer(what) }
+}
+
+fn timed<E>(name: Str, calls: Int, work: fn() fails E) fails E {
+  start = Clock.monotonic()
+  work()
+  nanoseconds = (Clock.monotonic() - start).micros() * 1000 / calls
+  Console.print("  {name.pad_end(24)}{nanoseconds.with_commas().pad_start(6)} ns")
+}
+
+// Starts each member in a group of its own, and merges random groups until one is left.
+fn cluster(edit groups: Groups<Int>, values: [Int], edit rng: random.Rng) -> GroupId {
+  var ids = List<GroupId>()
+  timed("add_group + insert", values.size, () => {
+    for key, value in values {
+      ids.push(groups.add_group())
+      groups.insert(ids[key], key, value)
+    }
+  })
+
+  timed("merge", values.size, () => {
+    while ids.size > 1 {
+      source = ids.swap_remove(rng.below(ids.size))
+      groups.merge(ids[rng.below(ids.size)], source)
+    }
+  })
+
+  ids[0]
+}
+
+// Takes members from both ends in turn. A key is its member's age, and values[key] is its value.
+fn drain(edit groups: Groups<Int>, group: GroupId, values: [Int]) {
+  var lows = List<Member<Int>>(), highs = List<Member<Int>>()
+  timed("pop_min, pop_max", values.size, () => {
+    while groups.pop_min(group) is some(low) {
+      lows.push(low)
+      if groups.pop_max(group) is some(high) { highs.push(high) }
+    }
+  })
+
+  check(lows.size + highs.size == values.size and groups.total(group) == 0, "nobody is lost")
+  check((lows + highs).all(member => member.value == values[member.key]), "popped values")
+  check(lows.map(member => (member.value, member.key)).is_sorted(), "pop_min's order")
+  check(highs.map(member => (-member.value, member.key)).is_sorted(), "pop_max's order")
+}
+
+// Values are drawn from below `spread`, so a small one makes many ties.
+fn run(count: Size, spread: Int) {
+  Console.print("{count.with_commas()} members, with values below {spread.with_commas()}")
+  var rng = random.new(1), groups = Groups<Int>.new()
+  var values = List.filled_by(count, _ => rng.below(spread))
+  var keys = List.filled_by(count, key => key)
+  rng.shuffle(edit keys)
+  group = cluster(edit groups, values, edit rng)
+
+  timed("adjust_group + min", count, () => {
+    smallest = values.min() else panic("there's a member")
+    for step in 1..=count {
+      groups.adjust_group(group, 1)
+      check(groups.min(group)?.value == smallest + step, "min")
+    }
+  })
+
+  timed("adjust", count, () => {
+    for key in keys { groups.adjust(key, key % 3) }
+  })
+
+  for key in 0..count { values[key] += count + key % 3 }
+  timed("value", count, () => check(keys.all(key => groups.value(key) == values[key]), "value"))
+  check(groups.total(group) == values.sum(), "total")
+  drain(edit groups, group, values)
+
+  timed("insert into one group", count, () => {
+    for key, value in values { groups.insert(group, key, value) }
+  })
+
+  timed("members, per member", count, () => {
+    check(groups.members(group).map(member => member.value) == values, "members")
+  })
+
+  timed("remove_group, per member", count, () => {
+    check(groups.remove_group(group).size == count and not groups.has(0), "remove_group")
+  })
+}
+
+fn main() {
+  [argument] = Env.args() else fail Failure.usage
+  count = argument.to_int() else fail Failure.usage
+  if count < 1 { fail Failure.usage }
+
+  run(count, 1_000_000_000)
+  run(count, 2)
+}
