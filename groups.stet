@@ -64,11 +64,13 @@ pub fn Groups.insert(edit self, group: GroupId, take key: K, value: Int) fails R
 
 // Adds `amount` to one member. It's refused if the value would overflow. O(log n).
 pub fn Groups.adjust(edit self, key: K, amount: Int) fails Refusal {
-  position = @forest.locate(@slots.get(key) else fail :unknown_key)
+  slot = @slots.get(key) else fail :unknown_key
+  position = @forest.locate(slot)
   edit state = @groups.at(Id.from_number(position.owner))
   tree = state.occupied_tree()
-  value = tree.value_at(position).checked_add(amount) else fail :overflow
-  state.tree = @forest.set_value(tree, position, value)
+  before = tree.value_at(position)
+  after = before.checked_add(amount) else fail :overflow
+  state.tree = @forest.set_value(tree, slot, before, after)
   state.total += amount
 }
 
@@ -99,18 +101,25 @@ pub fn Groups.merge(edit self, target: GroupId, source: GroupId) fails Refusal {
 // empty. O(log n).
 pub fn Groups.pop_min(edit self, group: GroupId) -> Member<K>? fails Refusal {
   state = @groups.get(group.id()) else fail :unknown_group
-  @remove_slot((try state.tree).extremes.lowest)
+  extremes = (try state.tree).extremes
+  @remove_member(group.id(), extremes.lowest, extremes.low)
 }
 
 // Removes the member that `max` would return, and returns it. The group stays, even if it's now
 // empty. O(log n).
 pub fn Groups.pop_max(edit self, group: GroupId) -> Member<K>? fails Refusal {
   state = @groups.get(group.id()) else fail :unknown_group
-  @remove_slot((try state.tree).extremes.highest)
+  extremes = (try state.tree).extremes
+  @remove_member(group.id(), extremes.highest, extremes.high)
 }
 
 // Removes a member and returns its value, or returns none if no member has this key. O(log n).
-pub fn Groups.remove(edit self, key: K) -> Int? { @remove_slot(try @slots.get(key)).value }
+pub fn Groups.remove(edit self, key: K) -> Int? {
+  slot = try @slots.get(key)
+  position = @forest.locate(slot)
+  id = Id<Group>.from_number(position.owner)
+  @remove_member(id, slot, @groups.at(id).occupied_tree().value_at(position)).value
+}
 
 // Removes a group along with its members, and returns them, oldest first. O(n log n).
 pub fn Groups.remove_group(edit self, group: GroupId) -> List<Member<K>> fails Refusal {
@@ -168,12 +177,9 @@ pub fn Groups.total(self, group: GroupId) -> i128 fails Refusal {
   (@groups.get(group.id()) else fail :unknown_group).total
 }
 
-fn Groups.remove_slot(edit self, slot: Slot) -> Member<K> {
-  position = @forest.locate(slot)
-  edit state = @groups.at(Id.from_number(position.owner))
-  tree = state.occupied_tree()
-  value = tree.value_at(position)
-  state.tree = @forest.remove(tree, position)
+fn Groups.remove_member(edit self, id: Id<Group>, slot: Slot, value: Int) -> Member<K> {
+  edit state = @groups.at(id)
+  state.tree = @forest.remove(state.occupied_tree(), slot, value)
   state.size -= 1
   state.total -= value
 

@@ -63,3 +63,10 @@ pub inline fn Offsets.added_to(self, base: Int) -> Extremes {
     highest: @highest,
   }
 }
+
+// Returns the base that these offsets are measured from, given the real value of their low end.
+pub inline fn Offsets.base_under(self, low: Int) -> Int {
+  require i128(low) - @low >= Int.min_value()
+
+  Int(i128(low) - @low)
+}

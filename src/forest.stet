@@ -8,7 +8,7 @@
 // between two present values, so it can't build up and overflow, however long the history is.
 //
 // The heights of two siblings differ by at most 1. A tree of 2^32 members is therefore at most 45
-// high, which bounds each walk and recursion here.
+// high, which bounds each walk up or down.
 
 import ./extremes { Extremes, Offsets, Slot }
 import ./pool { Pool }
@@ -26,49 +26,68 @@ pub type Tree { root: Node, height: u8, pub readonly extremes: Extremes }
 
 type Child { root: Node, height: u8, offsets: Offsets }
 type Parent = branch(BranchId, Side) | owner(Owner)
-type Branch { parent: Parent, children: [Child; 2] }
 
+// Parents are stored apart from the rest. A walk up a large tree then follows links in a small
+// list, and doesn't wait for one branch to arrive from memory before it asks for the next.
 pub type Forest {
   leaf_parents: Pool<Parent>,
   births: List<Int>,
   next_birth: Int,
-  branches: Pool<Branch>,
+  branch_parents: Pool<Parent>,
+  children: List<[Child; 2]>,
 }
 
-// Where a member is. `rise` is how far its value is above the smallest in its tree. `path` has a
-// bit for each side to take on the way down to it, and the lowest bit comes first.
-pub type Position { pub readonly owner: Owner, rise: u64, path: u64 }
+// Where a member is. `rise` is how far its value is above the smallest in its tree.
+pub type Position { pub readonly owner: Owner, rise: u64 }
 
 pub fn Forest.new() -> Forest {
-  Forest { leaf_parents: Pool.new(), births: [], next_birth: 0, branches: Pool.new() }
+  Forest {
+    leaf_parents: Pool.new(),
+    births: [],
+    next_birth: 0,
+    branch_parents: Pool.new(),
+    children: [],
+  }
 }
 
 // Makes a member that's younger than all the others, and returns its slot and a tree of just it.
 pub fn Forest.plant(edit self, value: Int, owner: Owner) -> (Slot, Tree) {
   slot = @leaf_parents.add(:owner(owner))
-  @births.grow_to(Int(slot) + 1, 0)
-  @births[slot] = @next_birth
+  if slot == @births.size { @births.push(@next_birth) } else { @births[slot] = @next_birth }
   @next_birth += 1
   (slot, Tree.of_one(slot, value))
 }
 
-// Returns one tree with the members of both, which belongs to `owner`.
+// Returns one tree with the members of both, which belongs to `owner`. Leaves have no order, so the
+// shorter tree can always go down the taller one's shorter side, and that keeps the balance.
 pub fn Forest.merge(edit self, a: Tree?, b: Tree, owner: Owner) -> Tree {
-  merged = if a is some(tree) { @join(tree, b, owner) } else { b }
-  @parent_of(merged.root) = :owner(owner)
-  merged
+  (tall, short) = match a {
+    some(tree) => if tree.height >= b.height { (tree, b) } else { (b, tree) }
+    none => {
+      @parent_of(b.root) = :owner(owner)
+      return b
+    }
+  }
+
+  @parent_of(tall.root) = :owner(owner)
+  var partner = tall
+  while partner.height > short.height + 1 {
+    id = partner.branch_id()
+    partner = @child(id, @shorter_side(id), partner.extremes.low)
+  }
+
+  parent = @parent_of(partner.root)
+  @replace(tall, parent, partner.extremes.low, @link(partner, short, parent))
 }
 
 pub fn Forest.locate(self, slot: Slot) -> Position {
-  var parent = @leaf_parents.at(slot), rise: u64 = 0, path: u64 = 0
+  var parent = @leaf_parents.at(slot), rise: u64 = 0
   loop {
     match parent {
-      :owner(owner) => return Position { owner, rise, path }
+      :owner(owner) => return Position { owner, rise }
       :branch(id, side) => {
-        branch = @branches.at(id)
-        rise += branch.children[side].offsets.low
-        path = path * 2 + side
-        parent = branch.parent
+        rise += @children[id][side].offsets.low
+        parent = @branch_parents.at(id)
       }
     }
   }
@@ -81,108 +100,105 @@ pub fn Tree.shifted(self, amount: Int) -> Tree? {
   Tree { ..self, extremes: try @extremes.shifted(amount) }
 }
 
-// Gives the member at `position` a new value. The tree keeps its shape.
-pub fn Forest.set_value(edit self, tree: Tree, position: Position, value: Int) -> Tree {
-  @set_leaf(tree, position.path, value)
+// Changes the value of a member of `tree`. `before` has to be its present value.
+pub fn Forest.set_value(edit self, tree: Tree, slot: Slot, before: Int, after: Int) -> Tree {
+  @replace(tree, @leaf_parents.at(slot), before, Tree.of_one(slot, after))
 }
 
-fn Forest.set_leaf(edit self, tree: Tree, path: u64, value: Int) -> Tree {
-  match tree.root {
-    :leaf(slot) => Tree.of_one(slot, value)
-    :branch(id) => {
-      side = Side(path & 1)
-      changed = @set_leaf(@child(tree, id, side), path >> 1, value)
-      @attach(id, side, changed, @child(tree, id, 1 - side))
-    }
-  }
-}
+// Removes a member of `tree` and frees its slot. `value` has to be its present value. Returns none
+// if it was the only member.
+pub fn Forest.remove(edit self, tree: Tree, slot: Slot, value: Int) -> Tree? {
+  parent = @leaf_parents.release(slot)
+  :branch(id, side) = parent else return none
 
-// Removes the member at `position` and frees its slot. Returns none if it was the only one.
-pub fn Forest.remove(edit self, tree: Tree, position: Position) -> Tree? {
-  rest = try @without_leaf(tree, position.path, position.owner)
-  @parent_of(rest.root) = :owner(position.owner)
-  rest
-}
-
-// The result is as high as `tree`, or one lower. The caller has to set its parent.
-fn Forest.without_leaf(edit self, tree: Tree, path: u64, owner: Owner) -> Tree? {
-  match tree.root {
-    :leaf(slot) => {
-      @leaf_parents.release(slot)
-      none
-    }
-    :branch(id) => {
-      side = Side(path & 1)
-      rest = @without_leaf(@child(tree, id, side), path >> 1, owner)
-      sibling = @child(tree, id, 1 - side)
-      if rest is some(changed) and sibling.height <= changed.height + 1 {
-        return @attach(id, side, changed, sibling)
-      }
-
-      // The branch has lost a child or its balance, so what's left of it is joined again.
-      @branches.release(id)
-      if rest is some(changed) { @join(sibling, changed, owner) } else { sibling }
-    }
-  }
+  // Its sibling takes the place of their branch.
+  base = @children[id][side].offsets.base_under(value)
+  @replace(tree, @branch_parents.release(id), base, @child(id, 1 - side, base))
 }
 
 // Returns the slot and the value of each member of a tree, oldest first.
 pub fn Forest.members(self, tree: Tree) -> List<(Slot, Int)> {
-  var members = List<(Slot, Int)>()
-  @collect(tree, edit members)
+  var members = List<(Slot, Int)>(), pending: List<Tree> = [tree]
+  while pending.pop() is some(next) {
+    low = next.extremes.low
+    match next.root {
+      :leaf(slot) => members.push((slot, low))
+      :branch(id) => pending.extend([@child(id, 0, low), @child(id, 1, low)])
+    }
+  }
+
   members.sort_by_int(((slot, _)) => @births[slot])
   members
 }
 
-fn Forest.collect(self, tree: Tree, edit members: List<(Slot, Int)>) {
-  match tree.root {
-    :leaf(slot) => members.push((slot, tree.extremes.low))
-    :branch(id) => {
-      @collect(@child(tree, id, 0), edit members)
-      @collect(@child(tree, id, 1), edit members)
+// Puts `subtree` under `parent` in `tree`, in place of one whose smallest value was `low`. Then it
+// mends the branches above, and returns the new top. The subtree may be 1 lower than the old one.
+// It may be 1 higher only if the way down to it never takes a taller side.
+fn Forest.replace(edit self, tree: Tree, parent: Parent, low: Int, subtree: Tree) -> Tree {
+  var above = parent, old_low = low, changed = subtree
+  @parent_of(changed.root) = above
+  while above is :branch(id, side) {
+    base = @children[id][side].offsets.base_under(old_low)
+
+    // Most changes stop mattering after a level or two.
+    if changed == @child(id, side, base) { return tree }
+
+    sibling = @child(id, 1 - side, base)
+    above = @branch_parents.at(id)
+    old_low = base
+    if sibling.height <= changed.height + 1 {
+      changed = @store(id, side, changed, sibling)
+    } else {
+      _ = @branch_parents.release(id)
+      changed = @tuck_under(sibling, changed)
+      @parent_of(changed.root) = above
     }
   }
+
+  changed
 }
 
-// Joins two trees in as many steps as their heights differ. Leaves have no order, so the shorter
-// tree can always go down the taller one's shorter side, and that keeps the balance by itself. The
-// result is as high as the taller tree, or one higher. The caller has to set its parent.
-fn Forest.join(edit self, a: Tree, b: Tree, owner: Owner) -> Tree {
-  (tall, short) = if a.height >= b.height { (a, b) } else { (b, a) }
-  if tall.height - short.height <= 1 { return @link(a, b, owner) }
-
-  :branch(id) = tall.root else panic("only a branch has a height")
-  [left, right] = @branches.at(id).children
-  side: Side = if left.height <= right.height { 0 } else { 1 }
-  joined = @join(@child(tall, id, side), short, owner)
-  @attach(id, side, joined, @child(tall, id, 1 - side))
+// Joins `short` with the shorter side of `tall`, which is 2 higher, and so restores the balance.
+fn Forest.tuck_under(edit self, tall: Tree, short: Tree) -> Tree {
+  id = tall.branch_id()
+  side = @shorter_side(id)
+  joined = @link(@child(id, side, tall.extremes.low), short, :branch(id, side))
+  @store(id, side, joined, @child(id, 1 - side, tall.extremes.low))
 }
 
 // Puts two trees under a new branch.
-fn Forest.link(edit self, left: Tree, right: Tree, owner: Owner) -> Tree {
-  extremes = left.extremes.combined(right.extremes, @births)
-  children = [left.as_child(extremes.low), right.as_child(extremes.low)]
-  id = @branches.add(Branch { parent: :owner(owner), children })
+fn Forest.link(edit self, left: Tree, right: Tree, parent: Parent) -> Tree {
+  id = @branch_parents.add(parent)
+  @children.grow_to(Int(id) + 1, [left.as_child(left.extremes.low); 2])
   @parent_of(left.root) = :branch(id, 0)
   @parent_of(right.root) = :branch(id, 1)
-  Tree { root: :branch(id), height: max(left.height, right.height) + 1, extremes }
+  @store(id, 0, left, right)
 }
 
-// Puts `changed` on one side of a branch that already has `sibling` on the other.
-inline fn Forest.attach(edit self, id: BranchId, side: Side, changed: Tree, sibling: Tree) -> Tree {
-  extremes = changed.extremes.combined(sibling.extremes, @births)
-  edit children = @branches.at(id).children
-  children[side] = changed.as_child(extremes.low)
+// Records a branch's two children, with `child` on the given side, and returns the branch's tree.
+inline fn Forest.store(edit self, id: BranchId, side: Side, child: Tree, sibling: Tree) -> Tree {
+  extremes = child.extremes.combined(sibling.extremes, @births)
+  edit children = @children[id]
+  children[side] = child.as_child(extremes.low)
   children[1 - side] = sibling.as_child(extremes.low)
-  @parent_of(changed.root) = :branch(id, side)
-  Tree { root: :branch(id), height: max(changed.height, sibling.height) + 1, extremes }
+  Tree { root: :branch(id), height: max(child.height, sibling.height) + 1, extremes }
 }
 
-// Returns one side of `tree`, whose root is the branch `id`, with its real values.
-inline fn Forest.child(self, tree: Tree, id: BranchId, side: Side) -> Tree {
-  child = @branches.at(id).children[side]
-  extremes = child.offsets.added_to(tree.extremes.low)
-  Tree { root: child.root, height: child.height, extremes }
+// Returns one side of a branch with its real values, given the branch's smallest value.
+inline fn Forest.child(self, id: BranchId, side: Side, base: Int) -> Tree {
+  child = @children[id][side]
+  Tree { root: child.root, height: child.height, extremes: child.offsets.added_to(base) }
+}
+
+inline fn Forest.shorter_side(self, id: BranchId) -> Side {
+  Side(Int(@children[id][1].height < @children[id][0].height))
+}
+
+inline fn Forest.parent_of(self, node: Node) -> edit Parent {
+  match node {
+    :leaf(slot) => @leaf_parents.at(slot)
+    :branch(id) => @branch_parents.at(id)
+  }
 }
 
 fn Tree.of_one(slot: Slot, value: Int) -> Tree {
@@ -193,9 +209,7 @@ inline fn Tree.as_child(self, base: Int) -> Child {
   Child { root: @root, height: @height, offsets: @extremes.offsets_from(base) }
 }
 
-inline fn Forest.parent_of(self, node: Node) -> edit Parent {
-  match node {
-    :leaf(slot) => @leaf_parents.at(slot)
-    :branch(id) => @branches.at(id).parent
-  }
+inline fn Tree.branch_id(self) -> BranchId {
+  :branch(id) = @root else panic("only a branch has a height")
+  id
 }

@@ -11,7 +11,7 @@ fn Forest.audit(self, tree: Tree, parent: Parent) -> List<Leaf> {
       List.filled(1, Leaf { slot, value: tree.extremes.low, birth: @births[slot] })
     }
     :branch(id) => {
-      (left, right) = (@child(tree, id, 0), @child(tree, id, 1))
+      (left, right) = (@child(id, 0, tree.extremes.low), @child(id, 1, tree.extremes.low))
       expect tree.height == max(left.height, right.height) + 1
       expect (Int(left.height) - right.height).abs() <= 1
       @audit(left, :branch(id, 0)) + @audit(right, :branch(id, 1))
@@ -68,8 +68,9 @@ test "any member can be given any value" {
   var values = scattered(13), forest = Forest.new()
   tree = forest.grow(values, 1)
   slot = each(0..13)
+  before = values[slot]
   values[slot] = each(Int.min_value(), -5, 0, 5, Int.max_value())
-  changed = forest.set_value(tree, forest.locate(u32(slot)), values[slot])
+  changed = forest.set_value(tree, u32(slot), before, values[slot])
   expect forest.audited_values(changed, 1) == values.sorted()
 }
 
@@ -91,7 +92,7 @@ test "a tree stays balanced as it loses its members, in any order" {
   for at, slot in slots {
     before = tree else panic("a member is left")
     expect forest.audited_values(before, 1) == slots[at..].map(left => values[left]).sorted()
-    tree = forest.remove(before, forest.locate(slot))
+    tree = forest.remove(before, slot, values[slot])
   }
 
   expect tree is none
@@ -101,9 +102,9 @@ test "a steady turnover of members needs no more memory" {
   var forest = Forest.new()
   var tree = forest.grow(scattered(20), 1)
   for value in 0..500 {
-    rest = forest.remove(tree, forest.locate(tree.extremes.lowest))
+    rest = forest.remove(tree, tree.extremes.lowest, tree.extremes.low)
     tree = forest.merge(rest, forest.plant(value, 1).1, 1)
   }
 
-  expect forest.leaf_parents.items.size == 20 and forest.branches.items.size == 19
+  expect forest.leaf_parents.items.size == 20 and forest.children.size == 19
 }

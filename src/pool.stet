@@ -18,5 +18,8 @@ pub fn Pool.add(edit self, take item: T) -> u32 {
 
 pub inline fn Pool.at(self, position: u32) -> edit T { @items[position] }
 
-// The caller mustn't use the position again, until `add` returns it.
-pub fn Pool.release(edit self, position: u32) { @vacant.push(position) }
+// Returns the item that was there. The caller mustn't use the position until `add` gives it again.
+pub fn Pool.release(edit self, position: u32) -> T {
+  @vacant.push(position)
+  @items[position]
+}
