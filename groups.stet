@@ -6,7 +6,7 @@
 pub module
 
 import idmap { Id, IdMap }
-import ./src/extremes { Slot }
+import ./src/extremes { Slot, fits }
 import ./src/forest { Forest, Tree }
 
 // Names a group. Once the group is gone, its id is refused, and is never given to another. Nothing
@@ -40,6 +40,10 @@ pub type Groups<K: Key + Copy + Owned> {
   slots: Map<K, Slot>,
   keys: List<K?>,  // The reverse of `slots`, with none for a slot that isn't in use.
 }
+  // A call that's refused changes nothing.
+  claim every pub method {
+    if fails { identical(self, old self) }
+  }
 
 pub fn Groups.new() -> Groups<K> {
   Groups { groups: IdMap.new(), forest: Forest.new(), slots: Map(), keys: [] }
@@ -51,6 +55,11 @@ pub fn Groups.add_group(edit self) -> GroupId { GroupId { number: @groups.add(Gr
 // Adds a member, which is younger than all the others. The group's earlier adjustments don't apply
 // to it. O(log n).
 pub fn Groups.insert(edit self, group: GroupId, take key: K, value: Int) fails Refusal {
+  claim fails == (not (old self).has_group(group) or (old self).has(old key))
+  claim if succeeds {
+    @has(old key) and @total(group) == (old self).total(group) + value
+  }
+
   edit state = @groups.get(group.id()) else fail :unknown_group
   if @slots.has(key) { fail :duplicate_key }
 
@@ -64,6 +73,8 @@ pub fn Groups.insert(edit self, group: GroupId, take key: K, value: Int) fails R
 
 // Adds `amount` to one member. It's refused if the value would overflow. O(log n).
 pub fn Groups.adjust(edit self, key: K, amount: Int) fails Refusal {
+  claim succeeds == ((old self).value(key) is some(before) and fits(before + amount))
+
   slot = @slots.get(key) else fail :unknown_key
   position = @forest.locate(slot)
   edit state = @groups.at(Id.from_number(position.owner))
@@ -77,22 +88,33 @@ pub fn Groups.adjust(edit self, key: K, amount: Int) fails Refusal {
 // Adds `amount` to every member that's in the group now. It's refused if any of their values would
 // overflow. O(1).
 pub fn Groups.adjust_group(edit self, group: GroupId, amount: Int) fails Refusal {
+  claim succeeds == ((old self).has_group(group) and (old self).has_room(group, amount))
+  claim if succeeds {
+    @total(group) == (old self).total(group) + amount * (old self).size(group)
+  }
+
   edit state = @groups.get(group.id()) else fail :unknown_group
-  tree = state.tree else return
-  state.tree = tree.shifted(amount) else fail :overflow
+  if edit state.tree is some(tree) { tree = tree.shifted(amount) else fail :overflow }
   state.total += i128(amount) * state.size
 }
 
 // Moves every member of `source` into `target`, with its value and its age, and removes `source`.
 // Merging a group with itself does nothing. O(log n).
 pub fn Groups.merge(edit self, target: GroupId, source: GroupId) fails Refusal {
+  claim succeeds == ((old self).has_group(target) and (old self).has_group(source))
+  claim every key: K { @has(key) == (old self).has(key) }
+  claim if succeeds and source != target {
+    not @has_group(source)
+      and @size(target) == (old self).size(target) + (old self).size(source)
+      and @total(target) == (old self).total(target) + (old self).total(source)
+  }
+
   if not @has_group(target) { fail :unknown_group }
   if source == target { return }
 
   absorbed = @groups.remove(source.id()) else fail :unknown_group
-  tree = absorbed.tree else return
   edit state = @groups.at(target.id())
-  state.tree = @forest.merge(state.tree, tree, target.number)
+  if absorbed.tree is some(tree) { state.tree = @forest.merge(state.tree, tree, target.number) }
   state.size += absorbed.size
   state.total += absorbed.total
 }
@@ -100,6 +122,10 @@ pub fn Groups.merge(edit self, target: GroupId, source: GroupId) fails Refusal {
 // Removes the member that `min` would return, and returns it. The group stays, even if it's now
 // empty. O(log n).
 pub fn Groups.pop_min(edit self, group: GroupId) -> Member<K>? fails Refusal {
+  claim succeeds == (old self).has_group(group)
+  claim if succeeds { identical(result, (old self).min(group)) }
+  claim if succeeds and result is some(member) { not @has(member.key) }
+
   state = @groups.get(group.id()) else fail :unknown_group
   extremes = (try state.tree).extremes
   @remove_member(group.id(), extremes.lowest, extremes.low)
@@ -108,6 +134,10 @@ pub fn Groups.pop_min(edit self, group: GroupId) -> Member<K>? fails Refusal {
 // Removes the member that `max` would return, and returns it. The group stays, even if it's now
 // empty. O(log n).
 pub fn Groups.pop_max(edit self, group: GroupId) -> Member<K>? fails Refusal {
+  claim succeeds == (old self).has_group(group)
+  claim if succeeds { identical(result, (old self).max(group)) }
+  claim if succeeds and result is some(member) { not @has(member.key) }
+
   state = @groups.get(group.id()) else fail :unknown_group
   extremes = (try state.tree).extremes
   @remove_member(group.id(), extremes.highest, extremes.high)
@@ -175,6 +205,15 @@ pub fn Groups.size(self, group: GroupId) -> Size fails Refusal {
 // Returns the exact sum of a group's values, which may not fit in an Int. O(1).
 pub fn Groups.total(self, group: GroupId) -> i128 fails Refusal {
   (@groups.get(group.id()) else fail :unknown_group).total
+}
+
+// Whether both of a group's extremes would still fit, if they gained `amount`.
+spec fn Groups.has_room(self, group: GroupId, amount: Int) -> Bool {
+  if @groups.get(group.id())?.tree is some(tree) {
+    fits(tree.extremes.low + amount) and fits(tree.extremes.high + amount)
+  } else {
+    true
+  }
 }
 
 fn Groups.remove_member(edit self, id: Id<Group>, slot: Slot, value: Int) -> Member<K> {

@@ -70,3 +70,5 @@ pub inline fn Offsets.base_under(self, low: Int) -> Int {
 
   Int(i128(low) - @low)
 }
+
+pub spec fn fits(value: Int) -> Bool { Int.min_value() <= value <= Int.max_value() }

@@ -1,7 +1,7 @@
 // What Extremes mean, in terms of a plain list of the members that they stand for. Nothing here is
 // compiled. Each law is about one step, and the tests show that the trees take the right steps.
 
-import ./extremes { Extremes, Slot }
+import ./extremes { Extremes, Slot, fits }
 
 pub spec data Entry { slot: Slot, value: Int }
 
@@ -57,5 +57,3 @@ pub proof fn offsets_follow_their_base(extremes: Extremes, base: Int, amount: In
   claim moved.lowest == extremes.lowest and moved.highest == extremes.highest
   claim offsets.base_under(moved.low) == base + amount
 }
-
-pub spec fn fits(value: Int) -> Bool { Int.min_value() <= value <= Int.max_value() }
