@@ -108,3 +108,25 @@ test "a steady turnover of members needs no more memory" {
 
   expect forest.leaf_parents.items.size == 20 and forest.children.size == 19
 }
+
+// Merges make shapes that growing one leaf at a time never does.
+test "trees stay balanced through any mix of merges and removals" {
+  var rng = random.new(each(0..8)), forest = Forest.new()
+  var trees = scattered(150).map(value => forest.plant(value, 1).1)
+  while trees.size > 0 {
+    var tree = trees.swap_remove(rng.below(trees.size))
+    if trees.size > 0 and rng.chance(0.7) {
+      tree = forest.merge(tree, trees.swap_remove(rng.below(trees.size)), 1)
+    }
+
+    leaves = forest.audit(tree, :owner(1))
+    leaf = leaves[rng.below(leaves.size)]
+    if rng.chance(0.7) {
+      trees.push(tree.shifted(rng.below(5) - 2) else panic("the values are small"))
+    } else if forest.remove(tree, leaf.slot, leaf.value) is some(rest) {
+      expect forest.audit(rest, :owner(1)).sorted_by(other => other.slot)
+        == leaves.filter(other => other != leaf).sorted_by(other => other.slot)
+      trees.push(rest)
+    }
+  }
+}
