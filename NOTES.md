@@ -21,3 +21,12 @@
    changes nothing.
 5. A group's total is the exact sum of its members' values.
 6. Adjusting, merging and extracting never visit every member, whatever calls came before.
+
+## Other rules
+- Merging a group with itself succeeds and does nothing, so two results of `group_of` can be merged
+  without comparing them first.
+- A member keeps its age through adjustments and merges. A key that's removed and inserted again is
+  a new member, and the youngest.
+- A group stays when its last member leaves, until it's merged away or removed. Any adjustment of an
+  empty group succeeds, and has no effect on later members.
+- An insertion with both an unknown group and a duplicate key is refused for the group.
