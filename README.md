@@ -26,7 +26,8 @@ fn main() {
 }
 ```
 
-demo/main.stet is a longer example. Build and run it with `stet build demo/main.stet -o tmp/demo && tmp/demo`.
+demo/main.stet is a longer example. Build and run it with
+`stet build demo/main.stet -o tmp/demo && tmp/demo`.
 
 ## Calls
 A key can be of any type that can be copied and used in a Map, and is unique in the whole container.
@@ -63,7 +64,7 @@ growing a list. Memory is used again after a removal, but isn't given back. A co
 These are the nanoseconds per call on one server, with keys in random order. To time your own, run
 `stet build bench/main.stet -o tmp/bench && tmp/bench 1000000`, which peaks at about 290 MB.
 
-| Members | `adjust_group` and `min` | `merge` | `insert` | `value` | `adjust` | `pop_min` |
+| Members | `adjust_group` and `min` | `merge` | `insert` | `value` | `adjust` | A pop |
 |-|-|-|-|-|-|-|
 | 10,000 | 5 | 230 | 360 | 150 | 320 | 630 |
 | 1,000,000 | 7 | 800 | 1,100 | 1,400 | 1,600 | 2,200 |
