@@ -8,6 +8,7 @@ pub module
 import idmap { Id, IdMap }
 import ./src/extremes { Slot, fits }
 import ./src/forest { Forest, Tree }
+import ./src/roster { Roster }
 
 // Names a group. Once the group is gone, its id is refused, and is never given to another. Nothing
 // ties an id to one container, so use it only with the one that it came from, or a later copy.
@@ -37,8 +38,8 @@ type Group { tree: Tree? = none, size: Size = 0, total: i128 = 0 }
 pub type Groups<K: Key + Copy + Owned> {
   groups: IdMap<Group>,
   forest: Forest,
-  slots: Map<K, Slot>,
-  keys: List<K?>,  // The reverse of `slots`, with none for a slot that isn't in use.
+  roster: Roster<K>,
+  roster_slots: List<Slot>,  // For each of the forest's slots.
 }
   // A call that's refused changes nothing.
   claim every pub method {
@@ -46,7 +47,7 @@ pub type Groups<K: Key + Copy + Owned> {
   }
 
 pub fn Groups.new() -> Groups<K> {
-  Groups { groups: IdMap.new(), forest: Forest.new(), slots: Map(), keys: [] }
+  Groups { groups: IdMap.new(), forest: Forest.new(), roster: Roster.new(), roster_slots: [] }
 }
 
 // Adds an empty group. O(1).
@@ -54,28 +55,28 @@ pub fn Groups.add_group(edit self) -> GroupId { GroupId { number: @groups.add(Gr
 
 // Adds a member, which is younger than all the others. The group's earlier adjustments don't apply
 // to it. O(log n).
-pub fn Groups.insert(edit self, group: GroupId, take key: K, value: Int) fails Refusal {
-  claim fails == (not (old self).has_group(group) or (old self).has(old key))
-  claim if succeeds {
-    @has(old key) and @total(group) == (old self).total(group) + value
+pub fn Groups.insert(edit self, group: GroupId, key: K, value: Int) fails Refusal {
+  tested claim fails == (not (old self).has_group(group) or (old self).has(key))
+  tested claim if succeeds {
+    @has(key) and @total(group) == (old self).total(group) + value
   }
 
   edit state = @groups.get(group.id()) else fail :unknown_group
-  if @slots.has(key) { fail :duplicate_key }
+  seat = @roster.admit(key) else fail :duplicate_key
 
   (slot, leaf) = @forest.plant(value, group.number)
   state.tree = @forest.merge(state.tree, leaf, group.number)
   state.size += 1
   state.total += value
-  @slots[key] = slot
-  if slot == @keys.size { @keys.push(key) } else { @keys[slot] = key }
+  @roster.set_place(seat, slot)
+  if slot == @roster_slots.size { @roster_slots.push(seat) } else { @roster_slots[slot] = seat }
 }
 
 // Adds `amount` to one member. It's refused if the value would overflow. O(log n).
 pub fn Groups.adjust(edit self, key: K, amount: Int) fails Refusal {
-  claim succeeds == ((old self).value(key) is some(before) and fits(before + amount))
+  tested claim succeeds == ((old self).value(key) is some(before) and fits(before + amount))
 
-  slot = @slots.get(key) else fail :unknown_key
+  slot = @slot_of(key) else fail :unknown_key
   position = @forest.locate(slot)
   edit state = @groups.at(Id.from_number(position.owner))
   tree = state.occupied_tree()
@@ -88,8 +89,8 @@ pub fn Groups.adjust(edit self, key: K, amount: Int) fails Refusal {
 // Adds `amount` to every member that's in the group now. It's refused if any of their values would
 // overflow. O(1).
 pub fn Groups.adjust_group(edit self, group: GroupId, amount: Int) fails Refusal {
-  claim succeeds == ((old self).has_group(group) and (old self).has_room(group, amount))
-  claim if succeeds {
+  tested claim succeeds == ((old self).has_group(group) and (old self).has_room(group, amount))
+  tested claim if succeeds {
     @total(group) == (old self).total(group) + amount * (old self).size(group)
   }
 
@@ -101,9 +102,9 @@ pub fn Groups.adjust_group(edit self, group: GroupId, amount: Int) fails Refusal
 // Moves every member of `source` into `target`, with its value and its age, and removes `source`.
 // Merging a group with itself does nothing. O(log n).
 pub fn Groups.merge(edit self, target: GroupId, source: GroupId) fails Refusal {
-  claim succeeds == ((old self).has_group(target) and (old self).has_group(source))
-  claim every key: K { @has(key) == (old self).has(key) }
-  claim if succeeds and source != target {
+  tested claim succeeds == ((old self).has_group(target) and (old self).has_group(source))
+  tested claim every key: K { @has(key) == (old self).has(key) }
+  tested claim if succeeds and source != target {
     not @has_group(source)
       and @size(target) == (old self).size(target) + (old self).size(source)
       and @total(target) == (old self).total(target) + (old self).total(source)
@@ -122,9 +123,9 @@ pub fn Groups.merge(edit self, target: GroupId, source: GroupId) fails Refusal {
 // Removes the member that `min` would return, and returns it. The group stays, even if it's now
 // empty. O(log n).
 pub fn Groups.pop_min(edit self, group: GroupId) -> Member<K>? fails Refusal {
-  claim succeeds == (old self).has_group(group)
-  claim if succeeds { identical(result, (old self).min(group)) }
-  claim if succeeds and result is some(member) { not @has(member.key) }
+  tested claim succeeds == (old self).has_group(group)
+  tested claim if succeeds { identical(result, (old self).min(group)) }
+  tested claim if succeeds and result is some(member) { not @has(member.key) }
 
   state = @groups.get(group.id()) else fail :unknown_group
   extremes = (try state.tree).extremes
@@ -134,9 +135,9 @@ pub fn Groups.pop_min(edit self, group: GroupId) -> Member<K>? fails Refusal {
 // Removes the member that `max` would return, and returns it. The group stays, even if it's now
 // empty. O(log n).
 pub fn Groups.pop_max(edit self, group: GroupId) -> Member<K>? fails Refusal {
-  claim succeeds == (old self).has_group(group)
-  claim if succeeds { identical(result, (old self).max(group)) }
-  claim if succeeds and result is some(member) { not @has(member.key) }
+  tested claim succeeds == (old self).has_group(group)
+  tested claim if succeeds { identical(result, (old self).max(group)) }
+  tested claim if succeeds and result is some(member) { not @has(member.key) }
 
   state = @groups.get(group.id()) else fail :unknown_group
   extremes = (try state.tree).extremes
@@ -145,7 +146,7 @@ pub fn Groups.pop_max(edit self, group: GroupId) -> Member<K>? fails Refusal {
 
 // Removes a member and returns its value, or returns none if no member has this key. O(log n).
 pub fn Groups.remove(edit self, key: K) -> Int? {
-  slot = try @slots.get(key)
+  slot = try @slot_of(key)
   position = @forest.locate(slot)
   id = Id<Group>.from_number(position.owner)
   @remove_member(id, slot, @groups.at(id).occupied_tree().value_at(position)).value
@@ -159,19 +160,19 @@ pub fn Groups.remove_group(edit self, group: GroupId) -> List<Member<K>> fails R
   members
 }
 
-pub fn Groups.has(self, key: K) -> Bool { @slots.has(key) }
+pub fn Groups.has(self, key: K) -> Bool { @roster.find(key) is not none }
 
 pub fn Groups.has_group(self, group: GroupId) -> Bool { @groups.has(group.id()) }
 
 // Returns a member's present value, or none if no member has this key. O(log n).
 pub fn Groups.value(self, key: K) -> Int? {
-  position = @forest.locate(try @slots.get(key))
+  position = @forest.locate(try @slot_of(key))
   @groups.at(Id.from_number(position.owner)).occupied_tree().value_at(position)
 }
 
 // Returns the group that a member is in now, or none if no member has this key. O(log n).
 pub fn Groups.group_of(self, key: K) -> GroupId? {
-  GroupId { number: @forest.locate(try @slots.get(key)).owner }
+  GroupId { number: @forest.locate(try @slot_of(key)).owner }
 }
 
 // Returns the member with the smallest value, and the oldest of them if there's a tie. It's none if
@@ -222,12 +223,13 @@ fn Groups.remove_member(edit self, id: Id<Group>, slot: Slot, value: Int) -> Mem
   state.size -= 1
   state.total -= value
 
-  key = @keys[slot].take() else panic("a slot in a tree has a key")
-  @slots.swap_remove(key)
-  Member { key, value }
+  @roster.release(@roster_slots[slot])
+  Member { key: @key_in(slot), value }
 }
 
-fn Groups.key_in(self, slot: Slot) -> K { @keys[slot] else panic("a slot in a tree has a key") }
+fn Groups.key_in(self, slot: Slot) -> K { @roster.key(@roster_slots[slot]) }
+
+fn Groups.slot_of(self, key: K) -> Slot? { @roster.place(try @roster.find(key)) }
 
 fn Group.occupied_tree(self) -> Tree { @tree else panic("a member's group has a tree") }
 

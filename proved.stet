@@ -10,7 +10,7 @@ pub fn adjust_group_reaches_just_its_members(
   amount: Int,
   key: Text,
 ) -> Bool {
-  claim result
+  tested claim result
 
   (before, owner) = (groups.value(key), groups.group_of(key))
   groups.adjust_group(group, amount) catch _ { return groups.value(key) == before }

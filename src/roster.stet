@@ -1,0 +1,77 @@
+// The members' keys. Each has a slot, which stays the same for as long as it's a member.
+//
+// A slot is a position in a Map, so a key is stored once, and can be found from either side. When a
+// member leaves, its key stays in the Map until a new key needs the slot. Removing a member
+// therefore hashes nothing, and inserting the same key again is only a lookup.
+
+import ./extremes { Slot }
+
+// Where the forest keeps a member.
+pub type Place = u32
+
+// The vacant seats make a list, which is linked both ways so that any of them can leave it.
+type Seat = taken(Place) | vacant(Slot?, Slot?)
+
+pub type Roster<K: Key + Copy + Owned> { seats: Map<K, Seat>, first_vacant: Slot? }
+
+pub fn Roster.new() -> Roster<K> { Roster { seats: Map(), first_vacant: none } }
+
+pub inline fn Roster.find(self, key: K) -> Slot? {
+  position = try @seats.position(key)
+  if @seats.value_at(position) is :taken(_) { Slot(position) } else { none }
+}
+
+pub inline fn Roster.key(self, slot: Slot) -> read K { @seats.key_at(slot) }
+
+pub inline fn Roster.place(self, slot: Slot) -> Place {
+  :taken(place) = @seats.value_at(slot) else panic("a member's seat is taken")
+  place
+}
+
+pub inline fn Roster.set_place(edit self, slot: Slot, place: Place) {
+  @seats.value_at(slot) = :taken(place)
+}
+
+// Gives a key a slot, or returns none if it's a member already. The caller has to set its place.
+pub inline fn Roster.admit(edit self, key: K) -> Slot? {
+  size = @seats.size
+  position = @seats.position_or_insert(key, :vacant(none, none))
+  if position < size {
+    if @seats.value_at(position) is :taken(_) { return none }
+    @unlink(Slot(position))
+    return Slot(position)
+  }
+
+  if @first_vacant is some(slot) { @evict(slot) } else { Slot(position) }
+}
+
+pub inline fn Roster.release(edit self, slot: Slot) {
+  @seats.value_at(slot) = :vacant(none, @first_vacant)
+  if @first_vacant is some(next) { @set_previous(next, slot) }
+  @first_vacant = slot
+}
+
+// Forgets the key in a vacant slot. The Map then moves its newest key there.
+fn Roster.evict(edit self, slot: Slot) -> Slot {
+  @unlink(slot)
+  @seats.swap_remove(copy @seats.key_at(slot))
+  slot
+}
+
+inline fn Roster.unlink(edit self, slot: Slot) {
+  (previous, next) = @neighbors(slot)
+  if next is some(after) { @set_previous(after, previous) }
+  match previous {
+    some(before) => @seats.value_at(before) = :vacant(@neighbors(before).0, next)
+    none => @first_vacant = next
+  }
+}
+
+inline fn Roster.set_previous(edit self, slot: Slot, previous: Slot?) {
+  @seats.value_at(slot) = :vacant(previous, @neighbors(slot).1)
+}
+
+inline fn Roster.neighbors(self, slot: Slot) -> (Slot?, Slot?) {
+  :vacant(previous, next) = @seats.value_at(slot) else panic("only vacant seats are linked")
+  (previous, next)
+}

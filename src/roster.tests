@@ -1,0 +1,28 @@
+type SmallKey = Int where 0 <= it < 20
+
+test "each member keeps its slot, and no more are used than there were members at once" (
+  keys: List<SmallKey>,
+) {
+  var roster = Roster<Text>.new(), slots = Map<Text, Slot>(), most = 0
+
+  // A key joins if it's absent, and leaves if it's present.
+  for number in keys + keys.reversed() + keys {
+    key = "key {number}"
+    if slots.swap_remove(key) is some(slot) {
+      expect roster.admit(key) is none
+      roster.release(slot)
+      expect roster.find(key) is none
+    } else {
+      slot = roster.admit(key) else panic("the key is absent")
+      roster.set_place(slot, slot + 100)
+      slots[key] = slot
+    }
+
+    most = max(most, slots.size)
+    expect roster.seats.size == most
+    for member, slot in slots {
+      expect roster.find(member) == slot and roster.key(slot) == member
+      expect roster.place(slot) == slot + 100
+    }
+  }
+}
