@@ -1,0 +1,58 @@
+// Blocks of eight entries, and a search for the best entry in a few of them that has no branches.
+
+import ./order { End, Entry, Offset, Tag, added_to, offset_from, rank }
+
+pub const width = 8
+
+// Each array is one cache line, and one vector with AVX-512. A Block doesn't know its base, or
+// which of its lanes are in use.
+pub type Block { pub offsets: [Offset; width] = [0; width], pub tags: [Tag; width] = [0; width] }
+
+pub inline fn Block.get(self, lane: Int, base: Offset) -> Entry {
+  Entry { value: added_to(base, @offsets[lane]), tag: @tags[lane] }
+}
+
+pub inline fn Block.set(edit self, lane: Int, base: Offset, entry: Entry) {
+  @offsets[lane] = offset_from(base, entry.value)
+  @tags[lane] = entry.tag
+}
+
+// Returns the entry that's nearest to `end` in the chosen blocks, and the oldest if there's a tie.
+// `used` has a bit for each of their lanes, and the others are ignored. If no bit is set, any
+// member is better than the result. Call it from a `simd fn`.
+pub inline fn best_in<n>(
+  blocks: [Block],
+  chosen: [u32; n],
+  used: u32,
+  base: Offset,
+  end: End,
+) -> Entry {
+  require n <= 4
+
+  var ranks = [[0; width]; n], least = [Int.max_value(); width]
+  for row in 0..n {
+    block = blocks[chosen[row]]
+    bits = u64(used >> (width * row))
+    for k in 0..width { ranks[row][k] = rank(added_to(base, block.offsets[k]), end) }
+    for k in 0..width {
+      least[k] = if bits & (u64(1) << k) != 0 { min(least[k], ranks[row][k]) } else { least[k] }
+    }
+  }
+
+  var best = Int.max_value()
+  for k in 0..width { best = min(best, least[k]) }
+
+  var oldest = [Tag.max_value(); width]
+  for row in 0..n {
+    block = blocks[chosen[row]]
+    bits = u64(used >> (width * row))
+    for k in 0..width {
+      is_tied = (bits & (u64(1) << k) != 0) & (ranks[row][k] == best)
+      oldest[k] = if is_tied { min(oldest[k], block.tags[k]) } else { oldest[k] }
+    }
+  }
+
+  var tag = Tag.max_value()
+  for k in 0..width { tag = min(tag, oldest[k]) }
+  Entry { value: rank(best, end), tag }
+}

@@ -1,0 +1,43 @@
+// How members are compared, and how their values are stored. This module knows nothing about trees.
+
+must only panic explicitly
+
+// The number under which a member is stored. A later member may reuse it.
+pub type Slot = u32
+
+// A member's birth and its slot, in one number that's smaller for an older member.
+pub type Tag = u64
+
+pub inline fn tag_of(birth: u32, slot: Slot) -> Tag { (u64(birth) << 32) | slot }
+
+pub inline fn slot_in(tag: Tag) -> Slot { Slot.wrap(tag) }
+
+pub data Entry { value: Int, tag: Tag }
+
+// One of a group's two ends. It's a number so that it can be an index.
+pub type End = Int where 0 <= it <= 1
+
+pub const low: End = 0
+pub const high: End = 1
+
+// Returns a number that's smaller for a value that's nearer to this end. Flipping every bit
+// reverses the order of Ints, and unlike negation it can't overflow. A rank's rank is its value.
+pub inline fn rank(value: Int, end: End) -> Int { value ^ -end }
+
+// Returns whichever is nearer to this end, or the older if they're tied.
+pub inline fn better(a: Entry, b: Entry, end: End) -> Entry {
+  (rank_a, rank_b) = (rank(a.value, end), rank(b.value, end))
+  if (rank_a < rank_b) | ((rank_a == rank_b) & (a.tag < b.tag)) { a } else { b }
+}
+
+// A distance from a base, which follows the base when it moves. Offsets and bases are meant to
+// wrap: a group's adjustments may add up to any amount, and only their sum modulo 2^64 is kept. A
+// value always fits in an Int, so that's enough to give it exactly. Offsets can't be compared.
+pub type Offset = Int
+
+pub inline fn offset_from(base: Offset, value: Int) -> Offset { value -% base }
+
+pub inline fn added_to(base: Offset, offset: Offset) -> Int { base +% offset }
+
+// Returns the base that an offset is measured from, given what it stands for.
+pub inline fn base_under(value: Int, offset: Offset) -> Offset { value -% offset }
