@@ -16,6 +16,15 @@ pub fn Pool.add(edit self, take item: T) -> u32 {
   position
 }
 
+// Returns a released position with the item that was left there, or else a new one with `blank`.
+pub inline fn Pool.reuse_or_add(edit self, blank: T) -> u32 {
+  if @vacant.pop() is some(position) { return position }
+
+  position = u32.of(@items.size) else panic("a pool holds at most 2^32 items")
+  @items.push(blank)
+  position
+}
+
 pub inline fn Pool.at(self, position: u32) -> edit T { @items[position] }
 
 // Returns the item that was there. The caller mustn't use the position until `add` gives it again.
