@@ -17,6 +17,10 @@ const min_children = 4
 
 pub data Tally { size: Size = 0, total: i128 = 0 }
 
+pub inline fn Tally.plus(self, other: Tally) -> Tally {
+  Tally { size: @size + other.size, total: @total + other.total }
+}
+
 type Above = branch(BranchId, Lane) | head(BucketId)
 
 // What a walk up a tree needs. It's stored apart from the rest, so that more of it is in the cache.
@@ -76,6 +80,68 @@ pub simd fn Trees.add_leaf(edit self, edit buckets: Buckets, root: BranchId, lea
   base = buckets.at(leaf).offset
   ends = [buckets.rescan(leaf, base, low), buckets.rescan(leaf, base, high)]
   @attach(edit buckets, root, Child { id: leaf, base, ends }, 0)
+}
+
+// Takes an empty leaf out of its branch. If it was the last, the head is alone again.
+pub fn Trees.remove_leaf(
+  edit self,
+  edit buckets: Buckets,
+  branch: BranchId,
+  branch_base: Offset,
+  leaf: Lane,
+) {
+  var id = branch, base = branch_base, lane = leaf
+  loop {
+    last = @pop(buckets, id, base)
+    if lane < @branches.at(id).count { @put(edit buckets, id, base, lane, last) }
+
+    :branch(parent, its_lane) = @branches.at(id).above else return @shrink(edit buckets, id)
+    if @branches.at(id).count >= min_children { break }
+
+    // It has too few children, so it takes one from a sibling, or gives them all away.
+    parent_base = base_under(base, @branches.at(id).offset)
+    sibling_lane = Lane(if its_lane == 0 { 1 } else { its_lane - 1 })
+    sibling = @lanes[parent].children[sibling_lane]
+    sibling_base = added_to(parent_base, @branches.at(sibling).offset)
+    has_room = @branches.at(sibling).count + @branches.at(id).count <= fanout
+    if has_room {
+      while @branches.at(id).count > 0 {
+        @push(edit buckets, sibling, sibling_base, @pop(buckets, id, base))
+      }
+    } else {
+      @push(edit buckets, id, base, @pop(buckets, sibling, sibling_base))
+    }
+
+    @set_ends(parent, parent_base, sibling_lane, @summary(sibling, sibling_base))
+    if not has_room { break }
+
+    _ = @branches.release(id)
+    (id, base, lane) = (parent, parent_base, its_lane)
+  }
+
+  @settle(edit buckets, id, base, none)
+}
+
+// Makes one tree of two, with this head.
+pub fn Trees.join(edit self, edit buckets: Buckets, head: BucketId, a: BranchId, b: BranchId) {
+  (first, second) = (copy @branches.at(a), copy @branches.at(b))
+  is_a_larger = (first.height, first.count) >= (second.height, second.count)
+  (large, small) = if is_a_larger { (a, b) } else { (b, a) }
+  @crown(edit buckets, head, large)
+  @branches.at(large).tally = first.tally.plus(second.tally)
+
+  Branch { offset, height, count, .. } = if is_a_larger { second } else { first }
+  if count >= fanout / 2 {
+    return @attach(edit buckets, large, @summary(small, offset), height)
+  }
+
+  // A root that's mostly empty isn't worth keeping.
+  for _ in 0..count {
+    :head(root) = buckets.at(head).role else panic("it was crowned")
+    @attach(edit buckets, root, @pop(buckets, small, offset), height - 1)
+  }
+
+  _ = @branches.release(small)
 }
 
 // Returns the leaf that's likeliest to have room, which is usually the newest, and its base.
@@ -196,6 +262,25 @@ fn Trees.grow(edit self, edit buckets: Buckets, root: BranchId) -> BranchId {
   @crown(edit buckets, head, top)
   @push(edit buckets, top, before.offset, @summary(root, before.offset))
   top
+}
+
+// Mends a root that has lost a child, and removes it if it's no longer needed.
+fn Trees.shrink(edit self, edit buckets: Buckets, root: BranchId) {
+  before = copy @branches.at(root)
+  :head(head) = before.above else panic("a root has a head")
+  if before.count == 0 {
+    _ = @branches.release(root)
+    buckets.at(head).role = :alone
+  } else if before.count == 1 and before.height > 1 {
+    child = @pop(buckets, root, before.offset)
+    _ = @branches.release(root)
+    @branches.at(child.id).offset = child.base
+    @branches.at(child.id).tally = before.tally
+    @crown(edit buckets, head, child.id)
+    @settle(edit buckets, child.id, child.base, none)
+  } else {
+    @settle(edit buckets, root, before.offset, none)
+  }
 }
 
 fn Trees.add_branch(edit self, branch: Branch) -> BranchId {

@@ -1,5 +1,6 @@
+import random
 import ./buckets { Place }
-import ./order { rank, slot_in, tag_of }
+import ./order { Slot, rank, slot_in, tag_of }
 
 fn best_of(members: [Entry], end: End) -> Entry {
   members.min_by(member => (rank(member.value, end), member.tag)) else panic("no node is empty")
@@ -126,4 +127,96 @@ test "any leaf's new value reaches the head" {
   }
 
   expect orchard.audited_values(head) == values
+}
+
+fn Orchard.join(edit self, target: BucketId, source: BucketId) {
+  @trees.join(edit @buckets, target, @root(target), @root(source))
+  @buckets.release(source)
+}
+
+// Removes a leaf, and returns its member's slot.
+fn Orchard.remove_leaf(edit self, leaf: BucketId) -> Slot {
+  :leaf(branch, lane) = @buckets.at(leaf).role else panic("it's a leaf")
+  slot = @buckets.at(leaf).slot_at(low)
+  @buckets.remove(Place { offset: 0, bucket: leaf, cell: 0 })
+  @trees.remove_leaf(edit @buckets, branch, @trees.climb(branch).2, lane)
+  @buckets.release(leaf)
+  slot
+}
+
+fn Orchard.leaves(self, head: BucketId) -> List<BucketId> {
+  @trees.leaves(@buckets, @root(head)).map(leaf => leaf.0)
+}
+
+test "trees of any two shapes join into a balanced one with the same values" {
+  sizes = [1, 3, 7, 8, 13, 16, 17, 100, 211, 212]
+  (a, b) = (scattered(each(sizes)), scattered(each(sizes)))
+  var orchard = Orchard {}
+  (target, source) = (orchard.grow(a), orchard.grow(b))
+  orchard.join(target, source)
+  expect orchard.audited_values(target) == a + b
+}
+
+test "a tree stays balanced as it loses its leaves, in any order" {
+  values = scattered(230)
+  var orchard = Orchard {}, slots = List.filled_by(values.size, slot => Slot(slot))
+  head = orchard.grow(values)
+  var leaves = orchard.leaves(head)
+  match each(0..4) {
+    0 => {}
+    1 => leaves.reverse()
+    seed => {
+      var rng = random.new(seed)
+      rng.shuffle(edit leaves)
+    }
+  }
+
+  for leaf in leaves {
+    expect orchard.audited_values(head) == slots.map(slot => values[slot])
+    removed = orchard.remove_leaf(leaf)
+    slots.retain(slot => slot != removed)
+  }
+
+  expect orchard.buckets.at(head).role == :alone
+}
+
+// Joins make shapes that growing one leaf at a time never does.
+test "trees stay balanced through any mix of joins, shifts and removals" {
+  var rng = random.new(each(0..4)), orchard = Orchard {}
+  var heads = scattered(300).map(value => orchard.grow([value]))
+  while heads.size > 0 {
+    head = heads.swap_remove(rng.below(heads.size))
+    var expected = orchard.audited_values(head)
+    if heads.size > 0 and rng.chance(0.9) {
+      other = heads.swap_remove(rng.below(heads.size))
+      expected.append(orchard.audited_values(other))
+      orchard.join(head, other)
+    }
+
+    amount = rng.below(5) - 2
+    orchard.trees.shift(orchard.root(head), amount)
+    orchard.buckets.at(head).offset += amount
+    expect orchard.audited_values(head).sorted() == expected.map(value => value + amount).sorted()
+
+    if heads.is_empty() or rng.chance(0.2) {
+      leaves = orchard.leaves(head)
+      _ = orchard.remove_leaf(leaves[rng.below(leaves.size)])
+      if leaves.size == 1 { continue }
+      expect orchard.audited_values(head).size == expected.size - 1
+    }
+
+    heads.push(head)
+  }
+}
+
+test "a steady turnover of leaves needs no more branches" {
+  var orchard = Orchard {}
+  head = orchard.grow(scattered(100))
+  for value in 0..1000 {
+    _ = orchard.remove_leaf(orchard.leaves(head)[value * 7 % 100])
+    orchard.add_leaf(head, value)
+  }
+
+  // A hundred leaves have at most 25 parents and 6 grandparents, and a root.
+  expect orchard.trees.lanes.size <= 32
 }
