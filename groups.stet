@@ -5,14 +5,14 @@
 
 pub module
 
-import idmap { Id, IdMap }
-import ./src/extremes { Slot, fits }
-import ./src/forest { Forest, Tree }
+import ./src/buckets { BucketId }
+import ./src/forest { Forest }
+import ./src/order { End, Slot, high, low, slot_in }
 import ./src/roster { Roster }
 
 // Names a group. Once the group is gone, its id is refused, and is never given to another. Nothing
 // ties an id to one container, so use it only with the one that it came from, or a later copy.
-pub type GroupId { number: u64 }
+pub type GroupId { head: BucketId, generation: u32 }
 
 GroupId is Equal
 
@@ -31,27 +31,17 @@ Refusal is Shown {
   }
 }
 
-// An empty group has no tree.
-type Group { tree: Tree? = none, size: Size = 0, total: i128 = 0 }
-
 // Any number of groups. Each member is in one of them, and has a key that no other member has.
-pub type Groups<K: Key + Copy + Owned> {
-  groups: IdMap<Group>,
-  forest: Forest,
-  roster: Roster<K>,
-  roster_slots: List<Slot>,  // For each of the forest's slots.
-}
+pub type Groups<K: Key + Copy + Owned> { forest: Forest, roster: Roster<K> }
   // A call that's refused changes nothing.
   claim every pub method {
     if fails { identical(self, old self) }
   }
 
-pub fn Groups.new() -> Groups<K> {
-  Groups { groups: IdMap.new(), forest: Forest.new(), roster: Roster.new(), roster_slots: [] }
-}
+pub fn Groups.new() -> Groups<K> { Groups { forest: Forest.new(), roster: Roster.new() } }
 
 // Adds an empty group. O(1).
-pub fn Groups.add_group(edit self) -> GroupId { GroupId { number: @groups.add(Group {}).number() } }
+pub fn Groups.add_group(edit self) -> GroupId { @id_of(@forest.add_group()) }
 
 // Adds a member, which is younger than all the others. The group's earlier adjustments don't apply
 // to it. O(log n).
@@ -61,29 +51,22 @@ pub fn Groups.insert(edit self, group: GroupId, key: K, value: Int) fails Refusa
     @has(key) and @total(group) == (old self).total(group) + value
   }
 
-  edit state = @groups.get(group.id()) else fail :unknown_group
-  seat = @roster.admit(key) else fail :duplicate_key
-
-  (slot, leaf) = @forest.plant(value, group.number)
-  state.tree = @forest.merge(state.tree, leaf, group.number)
-  state.size += 1
-  state.total += value
-  @roster.set_place(seat, slot)
-  if slot == @roster_slots.size { @roster_slots.push(seat) } else { @roster_slots[slot] = seat }
+  head = @head_of(group)
+  slot = @roster.admit(key) else fail :duplicate_key
+  place =
+    @forest.insert(head, slot, value, (other, its_place) => @roster.set_place(other, its_place))
+  @roster.set_place(slot, place)
 }
 
 // Adds `amount` to one member. It's refused if the value would overflow. O(log n).
 pub fn Groups.adjust(edit self, key: K, amount: Int) fails Refusal {
   tested claim succeeds == ((old self).value(key) is some(before) and fits(before + amount))
 
-  slot = @slot_of(key) else fail :unknown_key
-  position = @forest.locate(slot)
-  edit state = @groups.at(Id.from_number(position.owner))
-  tree = state.occupied_tree()
-  before = tree.value_at(position)
-  after = before.checked_add(amount) else fail :overflow
-  state.tree = @forest.set_value(tree, slot, before, after)
-  state.total += amount
+  slot = @roster.find(key) else fail :unknown_key
+  place = @roster.place(slot)
+  position = @forest.locate(place)
+  value = position.value_at(place).checked_add(amount) else fail :overflow
+  @roster.set_place(slot, @forest.set_value(place, position, value))
 }
 
 // Adds `amount` to every member that's in the group now. It's refused if any of their values would
@@ -94,9 +77,9 @@ pub fn Groups.adjust_group(edit self, group: GroupId, amount: Int) fails Refusal
     @total(group) == (old self).total(group) + amount * (old self).size(group)
   }
 
-  edit state = @groups.get(group.id()) else fail :unknown_group
-  if edit state.tree is some(tree) { tree = tree.shifted(amount) else fail :overflow }
-  state.total += i128(amount) * state.size
+  head = @head_of(group)
+  if not @forest.has_room(head, amount) { fail :overflow }
+  @forest.shift(head, amount)
 }
 
 // Moves every member of `source` into `target`, with its value and its age, and removes `source`.
@@ -110,14 +93,10 @@ pub fn Groups.merge(edit self, target: GroupId, source: GroupId) fails Refusal {
       and @total(target) == (old self).total(target) + (old self).total(source)
   }
 
-  if not @has_group(target) { fail :unknown_group }
-  if source == target { return }
-
-  absorbed = @groups.remove(source.id()) else fail :unknown_group
-  edit state = @groups.at(target.id())
-  if absorbed.tree is some(tree) { state.tree = @forest.merge(state.tree, tree, target.number) }
-  state.size += absorbed.size
-  state.total += absorbed.total
+  (kept, absorbed) = (@head_of(target), @head_of(source))
+  if kept != absorbed {
+    @forest.merge(kept, absorbed, (slot, place) => @roster.set_place(slot, place))
+  }
 }
 
 // Removes the member that `min` would return, and returns it. The group stays, even if it's now
@@ -127,9 +106,7 @@ pub fn Groups.pop_min(edit self, group: GroupId) -> Member<K>? fails Refusal {
   tested claim if succeeds { identical(result, (old self).min(group)) }
   tested claim if succeeds and result is some(member) { not @has(member.key) }
 
-  state = @groups.get(group.id()) else fail :unknown_group
-  extremes = (try state.tree).extremes
-  @remove_member(group.id(), extremes.lowest, extremes.low)
+  @pop(group, low)
 }
 
 // Removes the member that `max` would return, and returns it. The group stays, even if it's now
@@ -139,98 +116,104 @@ pub fn Groups.pop_max(edit self, group: GroupId) -> Member<K>? fails Refusal {
   tested claim if succeeds { identical(result, (old self).max(group)) }
   tested claim if succeeds and result is some(member) { not @has(member.key) }
 
-  state = @groups.get(group.id()) else fail :unknown_group
-  extremes = (try state.tree).extremes
-  @remove_member(group.id(), extremes.highest, extremes.high)
+  @pop(group, high)
 }
 
 // Removes a member and returns its value, or returns none if no member has this key. O(log n).
 pub fn Groups.remove(edit self, key: K) -> Int? {
-  slot = try @slot_of(key)
-  position = @forest.locate(slot)
-  id = Id<Group>.from_number(position.owner)
-  @remove_member(id, slot, @groups.at(id).occupied_tree().value_at(position)).value
+  slot = try @roster.find(key)
+  place = @roster.place(slot)
+  position = @forest.locate(place)
+  value = position.value_at(place)
+  @remove_member(position.head, slot, value)
+  value
 }
 
 // Removes a group along with its members, and returns them, oldest first. O(n log n).
 pub fn Groups.remove_group(edit self, group: GroupId) -> List<Member<K>> fails Refusal {
-  members = @members(group)
-  for member in members { _ = @remove(member.key) }
-  _ = @groups.remove(group.id())
+  head = @head_of(group)
+  members = @forest.members(head).map(entry => {
+    member = @member(slot_in(entry.tag), entry.value)
+    @remove_member(head, slot_in(entry.tag), entry.value)
+    member
+  })
+
+  @forest.remove_group(head)
   members
 }
 
 pub fn Groups.has(self, key: K) -> Bool { @roster.find(key) is not none }
 
-pub fn Groups.has_group(self, group: GroupId) -> Bool { @groups.has(group.id()) }
+pub fn Groups.has_group(self, group: GroupId) -> Bool {
+  @forest.buckets.has(group.head, group.generation)
+}
 
 // Returns a member's present value, or none if no member has this key. O(log n).
 pub fn Groups.value(self, key: K) -> Int? {
-  position = @forest.locate(try @slot_of(key))
-  @groups.at(Id.from_number(position.owner)).occupied_tree().value_at(position)
+  place = @roster.place(try @roster.find(key))
+  @forest.locate(place).value_at(place)
 }
 
 // Returns the group that a member is in now, or none if no member has this key. O(log n).
 pub fn Groups.group_of(self, key: K) -> GroupId? {
-  GroupId { number: @forest.locate(try @slot_of(key)).owner }
+  @id_of(@forest.locate(@roster.place(try @roster.find(key))).head)
 }
 
 // Returns the member with the smallest value, and the oldest of them if there's a tie. It's none if
 // the group is empty. O(1).
-pub fn Groups.min(self, group: GroupId) -> Member<K>? fails Refusal {
-  state = @groups.get(group.id()) else fail :unknown_group
-  extremes = (try state.tree).extremes
-  Member { key: @key_in(extremes.lowest), value: extremes.low }
-}
+pub fn Groups.min(self, group: GroupId) -> Member<K>? fails Refusal { @extreme(group, low) }
 
 // Returns the member with the largest value, and the oldest of them if there's a tie. It's none if
 // the group is empty. O(1).
-pub fn Groups.max(self, group: GroupId) -> Member<K>? fails Refusal {
-  state = @groups.get(group.id()) else fail :unknown_group
-  extremes = (try state.tree).extremes
-  Member { key: @key_in(extremes.highest), value: extremes.high }
-}
+pub fn Groups.max(self, group: GroupId) -> Member<K>? fails Refusal { @extreme(group, high) }
 
 // Returns all of a group's members, oldest first. O(n log n).
 pub fn Groups.members(self, group: GroupId) -> List<Member<K>> fails Refusal {
-  state = @groups.get(group.id()) else fail :unknown_group
-  tree = state.tree else return []
-  @forest.members(tree).map(((slot, value)) => Member { key: @key_in(slot), value })
+  @forest.members(@head_of(group)).map(entry => @member(slot_in(entry.tag), entry.value))
 }
 
 // Returns how many members a group has. O(1).
-pub fn Groups.size(self, group: GroupId) -> Size fails Refusal {
-  (@groups.get(group.id()) else fail :unknown_group).size
-}
+pub fn Groups.size(self, group: GroupId) -> Size fails Refusal { @forest.size(@head_of(group)) }
 
 // Returns the exact sum of a group's values, which may not fit in an Int. O(1).
-pub fn Groups.total(self, group: GroupId) -> i128 fails Refusal {
-  (@groups.get(group.id()) else fail :unknown_group).total
-}
+pub fn Groups.total(self, group: GroupId) -> i128 fails Refusal { @forest.total(@head_of(group)) }
 
 // Whether both of a group's extremes would still fit, if they gained `amount`.
 spec fn Groups.has_room(self, group: GroupId, amount: Int) -> Bool {
-  if @groups.get(group.id())?.tree is some(tree) {
-    fits(tree.extremes.low + amount) and fits(tree.extremes.high + amount)
-  } else {
-    true
+  match (@forest.extreme(group.head, low), @forest.extreme(group.head, high)) {
+    (some((_, lowest)), some((_, highest))) => fits(lowest + amount) and fits(highest + amount)
+    else => true
   }
 }
 
-fn Groups.remove_member(edit self, id: Id<Group>, slot: Slot, value: Int) -> Member<K> {
-  edit state = @groups.at(id)
-  state.tree = @forest.remove(state.occupied_tree(), slot, value)
-  state.size -= 1
-  state.total -= value
+spec fn fits(value: Int) -> Bool { Int.min_value() <= value <= Int.max_value() }
 
-  @roster.release(@roster_slots[slot])
-  Member { key: @key_in(slot), value }
+inline fn Groups.extreme(self, group: GroupId, end: End) -> Member<K>? fails Refusal {
+  (slot, value) = try @forest.extreme(@head_of(group), end)
+  @member(slot, value)
 }
 
-fn Groups.key_in(self, slot: Slot) -> K { @roster.key(@roster_slots[slot]) }
+inline fn Groups.pop(edit self, group: GroupId, end: End) -> Member<K>? fails Refusal {
+  head = @head_of(group)
+  (slot, value) = try @forest.extreme(head, end)
+  member = @member(slot, value)
+  @remove_member(head, slot, value)
+  member
+}
 
-fn Groups.slot_of(self, key: K) -> Slot? { @roster.place(try @roster.find(key)) }
+inline fn Groups.remove_member(edit self, head: BucketId, slot: Slot, value: Int) {
+  @forest.remove(head, slot, @roster.place(slot), value)
+  @roster.release(slot)
+}
 
-fn Group.occupied_tree(self) -> Tree { @tree else panic("a member's group has a tree") }
+inline fn Groups.member(self, slot: Slot, value: Int) -> Member<K> {
+  Member { key: @roster.key(slot), value }
+}
 
-fn GroupId.id(self) -> Id<Group> { Id.from_number(@number) }
+inline fn Groups.head_of(self, group: GroupId) -> BucketId fails Refusal {
+  if @has_group(group) { group.head } else { fail :unknown_group }
+}
+
+inline fn Groups.id_of(self, head: BucketId) -> GroupId {
+  GroupId { head, generation: @forest.buckets.at(head).generation }
+}

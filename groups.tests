@@ -90,12 +90,12 @@ test "a merge keeps every value, and later adjustments reach both sides" {
 
 test "groups at opposite ends of the range can be merged" {
   var groups = Groups<Text>.new()
-  low = group_with(edit groups, [("a", 0)])
-  high = group_with(edit groups, [("b", 0)])
-  groups.adjust_group(low, bottom)
-  groups.adjust_group(high, top)
-  groups.merge(high, low)
-  expect groups.value("a") == bottom and groups.value("b") == top and groups.total(high) == -1
+  lower = group_with(edit groups, [("a", 0)])
+  upper = group_with(edit groups, [("b", 0)])
+  groups.adjust_group(lower, bottom)
+  groups.adjust_group(upper, top)
+  groups.merge(upper, lower)
+  expect groups.value("a") == bottom and groups.value("b") == top and groups.total(upper) == -1
 }
 
 test "a member keeps its age when its group is merged into another" {

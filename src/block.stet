@@ -17,6 +17,10 @@ pub inline fn Block.set(edit self, lane: Int, base: Offset, entry: Entry) {
   @tags[lane] = entry.tag
 }
 
+pub fn Block.retag(edit self, change: fn(Tag) -> Tag) {
+  for edit tag in @tags { tag = change(tag) }
+}
+
 // Returns the entry that's nearest to `end` in the chosen blocks, and the oldest if there's a tie.
 // `used` has a bit for each of their lanes, and the others are ignored. If no bit is set, any
 // member is better than the result. Call it from a `simd fn`.

@@ -5,7 +5,7 @@
 // bucket is poured into another.
 
 import ./block { Block, best_in, width }
-import ./order { End, Entry, Offset, Slot, added_to, high, low, offset_from, rank, slot_in }
+import ./order { End, Entry, Offset, Slot, Tag, added_to, high, low, offset_from, rank, slot_in }
 import ./pool { Pool }
 
 pub const capacity = 32
@@ -43,6 +43,12 @@ pub inline fn Bucket.size(self) -> Size { @used.count_ones() }
 pub inline fn Bucket.has_cells(self) -> Bool { @used != 0 }
 
 pub inline fn Bucket.is_full(self) -> Bool { @used == u32.max_value() }
+
+pub inline fn Bucket.is_empty_group(self) -> Bool { (@used == 0) & (@role is :alone) }
+
+pub inline fn Bucket.has_room_for(self, other: Bucket) -> Bool {
+  @size() + other.size() <= capacity
+}
 
 pub inline fn Bucket.value_at(self, end: End, base: Offset) -> Int { added_to(base, @ends[end]) }
 
@@ -168,6 +174,21 @@ pub inline fn Buckets.each_member(self, id: BucketId, base: Offset, visit: fn(En
     visit(entry, Place { offset: offset_from(base, entry.value), bucket: id, cell })
     left &= left - 1
   }
+}
+
+// Returns the tag of every member of every bucket.
+pub fn Buckets.tags(self) -> List<Tag> {
+  var tags = List<Tag>()
+  for id in 0..@pool.items.size {
+    @each_member(BucketId(id), 0, (entry, _) => tags.push(entry.tag))
+  }
+
+  tags
+}
+
+// Changes every tag, even in cells that aren't in use. The order and the slots have to be kept.
+pub fn Buckets.retag(edit self, change: fn(Tag) -> Tag) {
+  for id in 0..@blocks.items.size { @blocks.at(u32(id)).retag(change) }
 }
 
 inline fn Buckets.entry_in(self, bucket: Bucket, cell: Cell, base: Offset) -> Entry {

@@ -1,215 +1,272 @@
-// Mergeable heaps with pending offsets, which share their storage.
+// All the groups' members, by slot. A group is known by its head, which is a bucket that has its
+// ends. That bucket holds the members too, until there are too many and they move into a tree.
 //
-// Each heap is a tournament tree. Its members are the leaves, in no order, and each node knows the
-// smallest and the largest member below it, so that one tree serves both ends.
-//
-// Only the top of a tree has real values. A branch stores its children's extremes as offsets from
-// its own smallest value, so moving the top moves every member. An offset is always the distance
-// between two present values, so it can't build up and overflow, however long the history is.
-//
-// The heights of two siblings differ by at most 1. A tree of 2^32 members is therefore at most 45
-// high, which bounds each walk up or down.
+// A call that may move members to other cells tells `moved` where each of them is now.
 
-import ./extremes { Extremes, Offsets, Slot }
-import ./pool { Pool }
-
-// The caller's number for a heap, which `locate` gives back.
-pub type Owner = u64
-
-type BranchId = u32
-type Side = u8 where it <= 1
-type Node = leaf(Slot) | branch(BranchId)
-
-// The top of a heap, which its owner keeps. A call that changes the heap returns a new Tree, and
-// those that were passed to it mustn't be used again.
-pub type Tree { root: Node, height: u8, pub readonly extremes: Extremes }
-
-type Child { root: Node, height: u8, offsets: Offsets }
-type Parent = branch(BranchId, Side) | owner(Owner)
-
-// Parents are stored apart from the rest. A walk up a large tree then follows links in a small
-// list, and doesn't wait for one branch to arrive from memory before it asks for the next.
-pub type Forest {
-  leaf_parents: Pool<Parent>,
-  births: List<Int>,
-  next_birth: Int,
-  branch_parents: Pool<Parent>,
-  children: List<[Child; 2]>,
+import ./buckets { BranchId, BucketId, Buckets, Place }
+import ./order {
+  End, Entry, Offset, Slot, Tag, added_to, base_under, birth_in, high, low, offset_from, slot_in,
+  tag_of,
 }
+import ./trees { Tally, Trees }
 
-// Where a member is. `rise` is how far its value is above the smallest in its tree.
-pub type Position { pub readonly owner: Owner, rise: u64 }
+pub type Forest { pub readonly buckets: Buckets, trees: Trees, next_birth: u32 }
+
+// A member's group, the root of its tree if it has one, and the base of the member's bucket.
+pub type Position { pub readonly head: BucketId, root: BranchId?, base: Offset }
+
+pub inline fn Position.value_at(self, place: Place) -> Int { added_to(@base, place.offset) }
 
 pub fn Forest.new() -> Forest {
-  Forest {
-    leaf_parents: Pool.new(),
-    births: [],
-    next_birth: 0,
-    branch_parents: Pool.new(),
-    children: [],
-  }
+  Forest { buckets: Buckets.new(), trees: Trees.new(), next_birth: 0 }
 }
 
-// Makes a member that's younger than all the others, and returns its slot and a tree of just it.
-pub fn Forest.plant(edit self, value: Int, owner: Owner) -> (Slot, Tree) {
-  slot = @leaf_parents.add(:owner(owner))
-  if slot == @births.size { @births.push(@next_birth) } else { @births[slot] = @next_birth }
-  @next_birth += 1
-  (slot, Tree.of_one(slot, value))
+pub inline fn Forest.add_group(edit self) -> BucketId { @buckets.add() }
+
+// The group has to be empty.
+pub fn Forest.remove_group(edit self, head: BucketId) { @buckets.release(head) }
+
+// Returns the slot and the value of the member at one end of a group, or none if it's empty.
+pub inline fn Forest.extreme(self, head: BucketId, end: End) -> (Slot, Int)? {
+  bucket = @buckets.at(head)
+  if bucket.is_empty_group() { return none }
+  (bucket.slot_at(end), bucket.value_at(end, bucket.offset))
 }
 
-// Returns one tree with the members of both, which belongs to `owner`. Leaves have no order, so the
-// shorter tree can always go down the taller one's shorter side, and that keeps the balance.
-pub fn Forest.merge(edit self, a: Tree?, b: Tree, owner: Owner) -> Tree {
-  (tall, short) = match a {
-    some(tree) => if tree.height >= b.height { (tree, b) } else { (b, tree) }
-    none => {
-      @parent_of(b.root) = :owner(owner)
-      return b
-    }
-  }
+pub inline fn Forest.locate(self, place: Place) -> Position {
+  bucket = @buckets.at(place.bucket)
+  :leaf(branch, _) = bucket.role
+    else return Position { head: place.bucket, root: none, base: bucket.offset }
 
-  @parent_of(tall.root) = :owner(owner)
-  var partner = tall
-  while partner.height > short.height + 1 {
-    id = partner.branch_id()
-    partner = @child(id, @shorter_side(id), partner.extremes.low)
-  }
-
-  parent = @parent_of(partner.root)
-  @replace(tall, parent, partner.extremes.low, @link(partner, short, parent))
+  (root, head, base) = @trees.climb(branch)
+  Position { head, root, base: added_to(base, bucket.offset) }
 }
 
-pub fn Forest.locate(self, slot: Slot) -> Position {
-  var parent = @leaf_parents.at(slot), rise: u64 = 0
-  loop {
-    match parent {
-      :owner(owner) => return Position { owner, rise }
-      :branch(id, side) => {
-        rise += @children[id][side].offsets.low
-        parent = @branch_parents.at(id)
-      }
-    }
-  }
+pub fn Forest.size(self, head: BucketId) -> Size {
+  bucket = @buckets.at(head)
+  if bucket.role is :head(root) { @trees.tally(root).size } else { bucket.size() }
 }
 
-pub fn Tree.value_at(self, position: Position) -> Int { Int(i128(@extremes.low) + position.rise) }
+// A bucket's total isn't stored, since few calls need it, and it's quick to add up.
+pub fn Forest.total(self, head: BucketId) -> i128 {
+  bucket = @buckets.at(head)
+  if bucket.role is :head(root) { return @trees.tally(root).total }
 
-// Adds `amount` to every member, or returns none if a value would overflow.
-pub fn Tree.shifted(self, amount: Int) -> Tree? {
-  Tree { ..self, extremes: try @extremes.shifted(amount) }
+  var total: i128 = 0
+  @buckets.each_member(head, bucket.offset, (entry, _) => total += entry.value)
+  total
 }
 
-// Changes the value of a member of `tree`. `before` has to be its present value.
-pub fn Forest.set_value(edit self, tree: Tree, slot: Slot, before: Int, after: Int) -> Tree {
-  @replace(tree, @leaf_parents.at(slot), before, Tree.of_one(slot, after))
-}
-
-// Removes a member of `tree` and frees its slot. `value` has to be its present value. Returns none
-// if it was the only member.
-pub fn Forest.remove(edit self, tree: Tree, slot: Slot, value: Int) -> Tree? {
-  parent = @leaf_parents.release(slot)
-  :branch(id, side) = parent else return none
-
-  // Its sibling takes the place of their branch.
-  base = @children[id][side].offsets.base_under(value)
-  @replace(tree, @branch_parents.release(id), base, @child(id, 1 - side, base))
-}
-
-// Returns the slot and the value of each member of a tree, oldest first.
-pub fn Forest.members(self, tree: Tree) -> List<(Slot, Int)> {
-  var members = List<(Slot, Int)>(), pending: List<Tree> = [tree]
-  while pending.pop() is some(next) {
-    low = next.extremes.low
-    match next.root {
-      :leaf(slot) => members.push((slot, low))
-      :branch(id) => pending.extend([@child(id, 0, low), @child(id, 1, low)])
-    }
+// Returns a group's members, oldest first.
+pub fn Forest.members(self, head: BucketId) -> List<Entry> {
+  var members = List<Entry>()
+  members.reserve(@size(head))
+  bucket = @buckets.at(head)
+  leaves = match bucket.role {
+    :head(root) => @trees.leaves(@buckets, root)
+    else => List.filled(1, (head, bucket.offset))
   }
 
-  members.sort_by_int(((slot, _)) => @births[slot])
+  for (leaf, base) in leaves {
+    @buckets.each_member(leaf, base, (entry, _) => members.push(entry))
+  }
+
+  members.sort_by_int(entry => birth_in(entry.tag))
   members
 }
 
-// Puts `subtree` under `parent` in `tree`, in place of one whose smallest value was `low`. Then it
-// mends the branches above, and returns the new top. The subtree may be 1 lower than the old one.
-// It may be 1 higher only if the way down to it never takes a taller side.
-fn Forest.replace(edit self, tree: Tree, parent: Parent, low: Int, subtree: Tree) -> Tree {
-  var above = parent, old_low = low, changed = subtree
-  @parent_of(changed.root) = above
-  while above is :branch(id, side) {
-    base = @children[id][side].offsets.base_under(old_low)
+// Adds a member that's younger than all the others, and returns its place.
+pub inline fn Forest.insert(
+  edit self,
+  head: BucketId,
+  slot: Slot,
+  value: Int,
+  moved: fn(Slot, Place),
+) -> Place {
+  if @next_birth == u32.max_value() { @renumber_births() }
+  entry = Entry { value, tag: tag_of(@next_birth, slot) }
+  @next_birth += 1
 
-    // Most changes stop mattering after a level or two.
-    if changed == @child(id, side, base) { return tree }
+  bucket = @buckets.at(head)
+  if bucket.role is :alone and not bucket.is_full() {
+    return @buckets.insert(head, bucket.offset, entry)
+  }
 
-    sibling = @child(id, 1 - side, base)
-    above = @branch_parents.at(id)
-    old_low = base
-    if sibling.height <= changed.height + 1 {
-      changed = @store(id, side, changed, sibling)
-    } else {
-      _ = @branch_parents.release(id)
-      changed = @tuck_under(sibling, changed)
-      @parent_of(changed.root) = above
-    }
+  @insert_in_tree(@root_for(head, moved), entry)
+}
+
+// Whether every member of a group would still fit in an Int, if it gained `amount`.
+pub inline fn Forest.has_room(self, head: BucketId, amount: Int) -> Bool {
+  bucket = @buckets.at(head)
+  bucket.is_empty_group()
+    or (bucket.value_at(low, bucket.offset).checked_add(amount) is not none
+      and bucket.value_at(high, bucket.offset).checked_add(amount) is not none)
+}
+
+// Adds `amount` to every member of a group that has room for it.
+pub inline fn Forest.shift(edit self, head: BucketId, amount: Int) {
+  edit bucket = @buckets.at(head)
+  bucket.offset = added_to(bucket.offset, amount)
+  if bucket.role is :head(root) { @trees.shift(root, amount) }
+}
+
+// Changes one member's value, and returns its place.
+pub inline fn Forest.set_value(edit self, place: Place, position: Position, value: Int) -> Place {
+  (base, before) = (position.base, position.value_at(place))
+  changed = Place { ..place, offset: offset_from(base, value) }
+  @buckets.set_offset(changed)
+  if position.root is some(root) { @trees.tally(root).total += i128(value) - before }
+
+  // Most members are between their bucket's ends, and stay there.
+  if @buckets.at(place.bucket).is_reached_by(min(before, value), low, base) {
+    @mend(place.bucket, base, low)
+  }
+
+  if @buckets.at(place.bucket).is_reached_by(max(before, value), high, base) {
+    @mend(place.bucket, base, high)
   }
 
   changed
 }
 
-// Joins `short` with the shorter side of `tall`, which is 2 higher, and so restores the balance.
-fn Forest.tuck_under(edit self, tall: Tree, short: Tree) -> Tree {
-  id = tall.branch_id()
-  side = @shorter_side(id)
-  joined = @link(@child(id, side, tall.extremes.low), short, :branch(id, side))
-  @store(id, side, joined, @child(id, 1 - side, tall.extremes.low))
-}
+// Removes a member of a group. `value` has to be its present value.
+pub inline fn Forest.remove(edit self, head: BucketId, slot: Slot, place: Place, value: Int) {
+  if @buckets.at(head).role is :head(root) {
+    edit tally = @trees.tally(root)
+    tally = Tally { size: tally.size - 1, total: tally.total - value }
+  }
 
-// Puts two trees under a new branch.
-fn Forest.link(edit self, left: Tree, right: Tree, parent: Parent) -> Tree {
-  id = @branch_parents.add(parent)
-  @children.grow_to(Int(id) + 1, [left.as_child(left.extremes.low); 2])
-  @parent_of(left.root) = :branch(id, 0)
-  @parent_of(right.root) = :branch(id, 1)
-  @store(id, 0, left, right)
-}
-
-// Records a branch's two children, with `child` on the given side, and returns the branch's tree.
-inline fn Forest.store(edit self, id: BranchId, side: Side, child: Tree, sibling: Tree) -> Tree {
-  extremes = child.extremes.combined(sibling.extremes, @births)
-  edit children = @children[id]
-  children[side] = child.as_child(extremes.low)
-  children[1 - side] = sibling.as_child(extremes.low)
-  Tree { root: :branch(id), height: max(child.height, sibling.height) + 1, extremes }
-}
-
-// Returns one side of a branch with its real values, given the branch's smallest value.
-inline fn Forest.child(self, id: BranchId, side: Side, base: Int) -> Tree {
-  child = @children[id][side]
-  Tree { root: child.root, height: child.height, extremes: child.offsets.added_to(base) }
-}
-
-inline fn Forest.shorter_side(self, id: BranchId) -> Side {
-  Side(Int(@children[id][1].height < @children[id][0].height))
-}
-
-inline fn Forest.parent_of(self, node: Node) -> edit Parent {
-  match node {
-    :leaf(slot) => @leaf_parents.at(slot)
-    :branch(id) => @branch_parents.at(id)
+  base = base_under(value, place.offset)
+  @buckets.remove(place)
+  bucket = @buckets.at(place.bucket)
+  if bucket.has_cells() {
+    (was_lowest, was_highest) = (bucket.slot_at(low) == slot, bucket.slot_at(high) == slot)
+    if was_lowest { @mend(place.bucket, base, low) }
+    if was_highest { @mend(place.bucket, base, high) }
+  } else if bucket.role is :leaf(branch, lane) {
+    @trees.remove_leaf(edit @buckets, branch, base_under(base, bucket.offset), lane)
+    @buckets.release(place.bucket)
   }
 }
 
-fn Tree.of_one(slot: Slot, value: Int) -> Tree {
-  Tree { root: :leaf(slot), height: 0, extremes: Extremes.of_one(slot, value) }
+// Moves every member of one group into another, and removes the first.
+pub fn Forest.merge(edit self, target: BucketId, source: BucketId, moved: fn(Slot, Place)) {
+  match (@buckets.at(target).role, @buckets.at(source).role) {
+    (:head(a), :head(b)) => {
+      @trees.join(edit @buckets, target, a, b)
+      @buckets.release(source)
+    }
+    (:head(root), _) => _ = @absorb(root, source, moved)
+    (_, :head(root)) => {
+      @buckets.exchange(target, source)
+      @trees.crown(edit @buckets, target, root)
+      if @absorb(root, source, moved) is :kept { @report_places(source, moved) }
+    }
+    else => {
+      if @buckets.at(target).has_room_for(@buckets.at(source)) {
+        @pour(source, target, @buckets.at(target).offset, moved)
+      } else {
+        _ = @absorb(@root_for(target, moved), source, moved)
+      }
+    }
+  }
 }
 
-inline fn Tree.as_child(self, base: Int) -> Child {
-  Child { root: @root, height: @height, offsets: @extremes.offsets_from(base) }
+// Gives a tree the members of a bucket that's alone. The bucket is only kept, as a leaf, if they
+// don't fit in the tree's last one.
+fn Forest.absorb(edit self, root: BranchId, source: BucketId, moved: fn(Slot, Place)) -> Fate {
+  tally = @trees.tally(root).plus(@tally(source))
+  @trees.tally(root) = tally
+  (leaf, base) = @trees.last_leaf(@buckets, root)
+  if @buckets.at(leaf).has_room_for(@buckets.at(source)) {
+    @pour(source, leaf, base, moved)
+    return :released
+  }
+
+  @buckets.retire(source)
+  @trees.add_leaf(edit @buckets, root, source)
+  :kept
 }
 
-inline fn Tree.branch_id(self) -> BranchId {
-  :branch(id) = @root else panic("only a branch has a height")
-  id
+type Fate = kept | released
+
+// Moves the members of a bucket that's alone into one that has room for them, and releases it.
+fn Forest.pour(
+  edit self,
+  source: BucketId,
+  target: BucketId,
+  base: Offset,
+  moved: fn(Slot, Place),
+) {
+  (from, to) = (copy @buckets.at(source), copy @buckets.at(target))
+  @buckets.pour(source, target, base, moved)
+  @buckets.release(source)
+  if not from.has_cells() { return }
+
+  for end in low..=high {
+    if not to.has_cells() or to.is_reached_by(from.value_at(end, from.offset), end, base) {
+      @mend(target, base, end)
+    }
+  }
+}
+
+fn Forest.insert_in_tree(edit self, root: BranchId, entry: Entry) -> Place {
+  tally = @trees.tally(root).plus(Tally { size: 1, total: entry.value })
+  @trees.tally(root) = tally
+  (leaf, base) = @trees.last_leaf(@buckets, root)
+  if @buckets.at(leaf).is_full() {
+    fresh = @buckets.add()
+    @buckets.retire(fresh)
+    place = @buckets.insert(fresh, @buckets.at(fresh).offset, entry)
+    @trees.add_leaf(edit @buckets, root, fresh)
+    return place
+  }
+
+  place = @buckets.insert(leaf, base, entry)
+  for end in low..=high {
+    if @buckets.at(leaf).slot_at(end) == slot_in(entry.tag) { @mend(leaf, base, end) }
+  }
+
+  place
+}
+
+// Returns the root of a group that isn't empty. If it's one bucket, it's first made into a tree.
+inline fn Forest.root_for(edit self, head: BucketId, moved: fn(Slot, Place)) -> BranchId {
+  if @buckets.at(head).role is :head(root) { return root }
+
+  tally = @tally(head)
+  leaf = @buckets.add()
+  @buckets.retire(leaf)
+  @buckets.exchange(head, leaf)
+  @report_places(leaf, moved)
+  @trees.plant(edit @buckets, head, leaf, tally)
+}
+
+fn Forest.report_places(self, id: BucketId, moved: fn(Slot, Place)) {
+  @buckets.each_member(id, 0, (entry, place) => moved(slot_in(entry.tag), place))
+}
+
+fn Forest.tally(self, head: BucketId) -> Tally { Tally { size: @size(head), total: @total(head) } }
+
+// Finds the member at one end of a bucket again, and tells the branches above it.
+simd fn Forest.mend(edit self, id: BucketId, base: Offset, end: End) {
+  best = @buckets.rescan(id, base, end)
+  bucket = @buckets.at(id)
+  if bucket.role is :leaf(branch, lane) {
+    @trees.report(edit @buckets, branch, base_under(base, bucket.offset), lane, end, best)
+  }
+}
+
+// Counts the births from 0 again, in the same order. This is needed once in 2^32 insertions.
+fn Forest.renumber_births(edit self) {
+  var tags = @buckets.tags()
+  tags.sort()
+  @buckets.retag(tag => renumbered(tag, tags))
+  @trees.retag(tag => renumbered(tag, tags))
+  @next_birth = u32(tags.size)
+}
+
+// A member's new birth is the number of members that are older. `tags` has to be sorted.
+fn renumbered(tag: Tag, tags: [Tag]) -> Tag {
+  tag_of(u32(tags.partition_point(other => other < tag)), slot_in(tag))
 }

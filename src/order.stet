@@ -10,6 +10,8 @@ pub type Tag = u64
 
 pub inline fn tag_of(birth: u32, slot: Slot) -> Tag { (u64(birth) << 32) | slot }
 
+pub inline fn birth_in(tag: Tag) -> u32 { u32(tag >> 32) }
+
 pub inline fn slot_in(tag: Tag) -> Slot { Slot.wrap(tag) }
 
 pub data Entry { value: Int, tag: Tag }

@@ -5,14 +5,9 @@ pub type Pool<T: Plain> { pub readonly items: List<T>, vacant: List<u32> }
 pub fn Pool.new() -> Pool<T> { Pool { items: [], vacant: [] } }
 
 // Stores an item, and returns its position.
-pub fn Pool.add(edit self, take item: T) -> u32 {
-  if @vacant.pop() is some(position) {
-    @items[position] = item
-    return position
-  }
-
-  position = u32.of(@items.size) else panic("a pool holds at most 2^32 items")
-  @items.push(item)
+pub fn Pool.add(edit self, item: T) -> u32 {
+  position = @reuse_or_add(item)
+  @items[position] = item
   position
 }
 

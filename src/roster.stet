@@ -4,13 +4,12 @@
 // member leaves, its key stays in the Map until a new key needs the slot. Removing a member
 // therefore hashes nothing, and inserting the same key again is only a lookup.
 
-import ./extremes { Slot }
+import ./buckets { BucketId, Cell, Place }
+import ./order { Offset, Slot }
 
-// Where the forest keeps a member.
-pub type Place = u32
-
-// The vacant seats make a list, which is linked both ways so that any of them can leave it.
-type Seat = taken(Place) | vacant(Slot?, Slot?)
+// The vacant seats make a list, which is linked both ways so that any of them can leave it. A
+// taken one has a Place's fields and not a Place, since that makes it 16 bytes and not 24.
+type Seat = taken(Offset, BucketId, Cell) | vacant(Slot?, Slot?)
 
 pub type Roster<K: Key + Copy + Owned> { seats: Map<K, Seat>, first_vacant: Slot? }
 
@@ -18,18 +17,18 @@ pub fn Roster.new() -> Roster<K> { Roster { seats: Map(), first_vacant: none } }
 
 pub inline fn Roster.find(self, key: K) -> Slot? {
   position = try @seats.position(key)
-  if @seats.value_at(position) is :taken(_) { Slot(position) } else { none }
+  if @seats.value_at(position) is :taken(_, _, _) { Slot(position) } else { none }
 }
 
 pub inline fn Roster.key(self, slot: Slot) -> read K { @seats.key_at(slot) }
 
 pub inline fn Roster.place(self, slot: Slot) -> Place {
-  :taken(place) = @seats.value_at(slot) else panic("a member's seat is taken")
-  place
+  :taken(offset, bucket, cell) = @seats.value_at(slot) else panic("a member's seat is taken")
+  Place { offset, bucket, cell }
 }
 
 pub inline fn Roster.set_place(edit self, slot: Slot, place: Place) {
-  @seats.value_at(slot) = :taken(place)
+  @seats.value_at(slot) = :taken(place.offset, place.bucket, place.cell)
 }
 
 // Gives a key a slot, or returns none if it's a member already. The caller has to set its place.
@@ -37,7 +36,7 @@ pub inline fn Roster.admit(edit self, key: K) -> Slot? {
   size = @seats.size
   position = @seats.position_or_insert(key, :vacant(none, none))
   if position < size {
-    if @seats.value_at(position) is :taken(_) { return none }
+    if @seats.value_at(position) is :taken(_, _, _) { return none }
     @unlink(Slot(position))
     return Slot(position)
   }

@@ -1,5 +1,7 @@
 type SmallKey = Int where 0 <= it < 20
 
+fn place_for(slot: Slot) -> Place { Place { offset: -Int(slot), bucket: slot + 100, cell: 7 } }
+
 test "each member keeps its slot, and no more are used than there were members at once" (
   keys: List<SmallKey>,
 ) {
@@ -14,7 +16,7 @@ test "each member keeps its slot, and no more are used than there were members a
       expect roster.find(key) is none
     } else {
       slot = roster.admit(key) else panic("the key is absent")
-      roster.set_place(slot, slot + 100)
+      roster.set_place(slot, place_for(slot))
       slots[key] = slot
     }
 
@@ -22,7 +24,7 @@ test "each member keeps its slot, and no more are used than there were members a
     expect roster.seats.size == most
     for member, slot in slots {
       expect roster.find(member) == slot and roster.key(slot) == member
-      expect roster.place(slot) == slot + 100
+      expect roster.place(slot) == place_for(slot)
     }
   }
 }

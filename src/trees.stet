@@ -10,7 +10,7 @@
 
 import ./block { Block, best_in, width }
 import ./buckets { BranchId, BucketId, Buckets, Lane, fanout }
-import ./order { End, Entry, Offset, added_to, base_under, better, high, low, offset_from }
+import ./order { End, Entry, Offset, Tag, added_to, base_under, better, high, low, offset_from }
 import ./pool { Pool }
 
 const min_children = 4
@@ -63,10 +63,18 @@ pub inline fn Trees.shift(edit self, root: BranchId, amount: Int) {
 }
 
 // Makes an empty bucket the head of a new tree, whose only leaf is a bucket that was alone.
-pub fn Trees.plant(edit self, edit buckets: Buckets, head: BucketId, leaf: BucketId, tally: Tally) {
+// Returns the root.
+pub fn Trees.plant(
+  edit self,
+  edit buckets: Buckets,
+  head: BucketId,
+  leaf: BucketId,
+  tally: Tally,
+) -> BranchId {
   root = @add_branch(Branch { offset: 0, above: :head(head), height: 1, tally })
   @crown(edit buckets, head, root)
   @add_leaf(edit buckets, root, leaf)
+  root
 }
 
 // Records that a root and a head belong together.
@@ -194,6 +202,15 @@ pub inline fn Trees.report(
       :branch(parent, its_lane) =>
         (id, lane, base) = (parent, its_lane, base_under(base, node.offset))
       :head(head) => return buckets.at(head).set_end(end, buckets.at(head).offset, best)
+    }
+  }
+}
+
+// Changes every tag, even in lanes that aren't in use. The order and the slots have to be kept.
+pub fn Trees.retag(edit self, change: fn(Tag) -> Tag) {
+  for edit lanes in @lanes {
+    for edit blocks in lanes.ends {
+      for edit block in blocks { block.retag(change) }
     }
   }
 }

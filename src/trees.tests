@@ -60,7 +60,7 @@ fn Orchard.add_leaf(edit self, head: BucketId, value: Int) {
   @births += 1
   match @buckets.at(head).role {
     :head(root) => @trees.add_leaf(edit @buckets, root, leaf)
-    else => @trees.plant(edit @buckets, head, leaf, Tally {})
+    else => _ = @trees.plant(edit @buckets, head, leaf, Tally {})
   }
 }
 

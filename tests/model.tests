@@ -206,7 +206,7 @@ test "a long run with large groups agrees with the model" {
   has_extremes = each(false, true)
   var rng = random.new(each(0..4)), pair = Pair.new()
   for step in 1..=2000 {
-    group = rng.choice(pair.model.groups) else panic("a group is always left")
+    group = pair.live_group(edit rng)
     key = rng.below(key_count)
     number = draw_number(edit rng, has_extremes)
     match rng.below(100) {
@@ -227,5 +227,43 @@ test "a long run with large groups agrees with the model" {
     while pair.real.size(group) > 0 { pair.pop(group, is_max: rng.chance(0.5)) }
   }
 
+  pair.compare(key_count)
+}
+
+fn Pair.live_group(self, edit rng: random.Rng) -> GroupId {
+  rng.choice(@model.groups) else panic("a group is always left")
+}
+
+// This goes through every kind of merge, between buckets and trees of one or two levels.
+test "groups of all sizes agree with the model as they merge into one" {
+  set_time_limit(120s)
+  has_extremes = each(false, true)
+  var rng = random.new(each(0..3)), pair = Pair {}, sizes = [0, 1, 2, 9, 16, 31, 32, 33, 70, 560]
+  rng.shuffle(edit sizes)
+  var key_count = 0
+  for size in sizes {
+    pair.add_group()
+    for _ in 0..size {
+      pair.insert(pair.ids[pair.ids.size - 1], key_count, draw_number(edit rng, has_extremes))
+      key_count += 1
+    }
+  }
+
+  while pair.model.groups.size > 1 {
+    for _ in 0..6 {
+      pair.adjust_group(pair.live_group(edit rng), draw_number(edit rng, has_extremes))
+      pair.adjust(rng.below(key_count), draw_number(edit rng, has_extremes))
+      pair.pop(pair.live_group(edit rng), is_max: rng.chance(0.5))
+      key = rng.below(key_count)
+      pair.remove(key)
+      pair.insert(pair.live_group(edit rng), key, draw_number(edit rng, has_extremes))
+    }
+
+    pair.merge(pair.live_group(edit rng), pair.live_group(edit rng))
+    pair.compare(key_count)
+  }
+
+  group = pair.live_group(edit rng)
+  while pair.real.size(group) > 0 { pair.pop(group, is_max: rng.chance(0.5)) }
   pair.compare(key_count)
 }
