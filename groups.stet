@@ -7,6 +7,7 @@ pub module
 
 import ./src/buckets { BucketId }
 import ./src/forest { Forest }
+import ./src/lookahead { Lookahead }
 import ./src/order { End, Slot, high, low, slot_in }
 import ./src/roster { Roster }
 
@@ -32,13 +33,15 @@ Refusal is Shown {
 }
 
 // Any number of groups. Each member is in one of them, and has a key that no other member has.
-pub type Groups<K: Key + Copy + Owned> { forest: Forest, roster: Roster<K> }
+pub type Groups<K: Key + Copy + Owned> { forest: Forest, roster: Roster<K>, lookahead: Lookahead }
   // A call that's refused changes nothing.
   claim every pub method {
     if fails { identical(self, old self) }
   }
 
-pub fn Groups.new() -> Groups<K> { Groups { forest: Forest.new(), roster: Roster.new() } }
+pub fn Groups.new() -> Groups<K> {
+  Groups { forest: Forest.new(), roster: Roster.new(), lookahead: Lookahead.new() }
+}
 
 // Adds an empty group. O(1).
 pub fn Groups.add_group(edit self) -> GroupId { @id_of(@forest.add_group()) }
@@ -196,8 +199,11 @@ inline fn Groups.extreme(self, group: GroupId, end: End) -> Member<K>? fails Ref
 inline fn Groups.pop(edit self, group: GroupId, end: End) -> Member<K>? fails Refusal {
   head = @head_of(group)
   (slot, value) = try @forest.extreme(head, end)
+  @forest.prefetch_for_pop(head, end)
   member = @member(slot, value)
-  @remove_member(head, slot, value)
+  upcoming = @forest.pop(head, end, slot, @roster.place(slot), value)
+  @roster.release(slot)
+  if upcoming is some(next) { @lookahead.foresee(next, end, @roster, @forest) }
   member
 }
 

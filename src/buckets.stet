@@ -76,6 +76,12 @@ pub inline fn Buckets.has(self, id: BucketId, generation: u32) -> Bool {
   @pool.items.get(id) is some(bucket) and bucket.generation == generation
 }
 
+pub inline fn Buckets.prefetch(self, id: BucketId) { @pool.items.prefetch(id) }
+
+pub inline fn Buckets.prefetch_cells(self, id: BucketId) {
+  for block in @pool.at(id).blocks { @blocks.items.prefetch(block) }
+}
+
 // Adds an empty bucket that's alone.
 pub inline fn Buckets.add(edit self) -> BucketId {
   id = @pool.reuse_or_add(Bucket {})

@@ -149,8 +149,42 @@ pub inline fn Forest.remove(edit self, head: BucketId, slot: Slot, place: Place,
   }
 }
 
+// Does the same for the member at one end. In a large tree, it returns another that's likely to
+// reach that end soon.
+pub inline fn Forest.pop(
+  edit self,
+  head: BucketId,
+  end: End,
+  slot: Slot,
+  place: Place,
+  value: Int,
+) -> Slot? {
+  subtree = match (@buckets.at(head).role, @buckets.at(place.bucket).role) {
+    (:head(root), :leaf(branch, _)) => @trees.subtree_around(root, branch)
+    else => none
+  }
+
+  @remove(head, slot, place, value)
+  (branch, lane) = try subtree
+  @trees.best_slot(branch, lane, end)
+}
+
+// Starts to fetch what's needed to remove the member at one end of a bucket.
+pub inline fn Forest.prefetch_for_pop(self, id: BucketId, end: End) {
+  match @buckets.at(id).role {
+    :alone => @buckets.prefetch_cells(id)
+    :head(root) => @trees.prefetch(root, end)
+    :leaf(branch, _) => {
+      @buckets.prefetch_cells(id)
+      @trees.prefetch(branch, end)
+    }
+  }
+}
+
 // Moves every member of one group into another, and removes the first.
 pub fn Forest.merge(edit self, target: BucketId, source: BucketId, moved: fn(Slot, Place)) {
+  @buckets.prefetch_cells(target)
+  @buckets.prefetch_cells(source)
   match (@buckets.at(target).role, @buckets.at(source).role) {
     (:head(a), :head(b)) => {
       @trees.join(edit @buckets, target, a, b)

@@ -11,32 +11,40 @@ import ./order { Offset, Slot }
 // taken one has a Place's fields and not a Place, since that makes it 16 bytes and not 24.
 type Seat = taken(Offset, BucketId, Cell) | vacant(Slot?, Slot?)
 
-pub type Roster<K: Key + Copy + Owned> { seats: Map<K, Seat>, first_vacant: Slot? }
+// Each seat is in an array because only an array's items can be prefetched.
+pub type Roster<K: Key + Copy + Owned> { seats: Map<K, [Seat; 1]>, first_vacant: Slot? }
 
 pub fn Roster.new() -> Roster<K> { Roster { seats: Map(), first_vacant: none } }
 
 pub inline fn Roster.find(self, key: K) -> Slot? {
   position = try @seats.position(key)
-  if @seats.value_at(position) is :taken(_, _, _) { Slot(position) } else { none }
+  if @seat(position) is :taken(_, _, _) { Slot(position) } else { none }
 }
 
 pub inline fn Roster.key(self, slot: Slot) -> read K { @seats.key_at(slot) }
 
 pub inline fn Roster.place(self, slot: Slot) -> Place {
-  :taken(offset, bucket, cell) = @seats.value_at(slot) else panic("a member's seat is taken")
+  :taken(offset, bucket, cell) = @seat(slot) else panic("a member's seat is taken")
   Place { offset, bucket, cell }
 }
 
+// Returns none if the slot is vacant.
+pub inline fn Roster.bucket_of(self, slot: Slot) -> BucketId? {
+  if @seat(slot) is :taken(_, bucket, _) { bucket } else { none }
+}
+
+pub inline fn Roster.prefetch(self, slot: Slot) { @seats.value_at(slot).prefetch(0) }
+
 pub inline fn Roster.set_place(edit self, slot: Slot, place: Place) {
-  @seats.value_at(slot) = :taken(place.offset, place.bucket, place.cell)
+  @seat(slot) = :taken(place.offset, place.bucket, place.cell)
 }
 
 // Gives a key a slot, or returns none if it's a member already. The caller has to set its place.
 pub inline fn Roster.admit(edit self, key: K) -> Slot? {
   size = @seats.size
-  position = @seats.position_or_insert(key, :vacant(none, none))
+  position = @seats.position_or_insert(key, [:vacant(none, none)])
   if position < size {
-    if @seats.value_at(position) is :taken(_, _, _) { return none }
+    if @seat(position) is :taken(_, _, _) { return none }
     @unlink(Slot(position))
     return Slot(position)
   }
@@ -45,7 +53,7 @@ pub inline fn Roster.admit(edit self, key: K) -> Slot? {
 }
 
 pub inline fn Roster.release(edit self, slot: Slot) {
-  @seats.value_at(slot) = :vacant(none, @first_vacant)
+  @seat(slot) = :vacant(none, @first_vacant)
   if @first_vacant is some(next) { @set_previous(next, slot) }
   @first_vacant = slot
 }
@@ -57,20 +65,22 @@ fn Roster.evict(edit self, slot: Slot) -> Slot {
   slot
 }
 
+inline fn Roster.seat(self, position: Int) -> edit Seat { @seats.value_at(position)[0] }
+
 inline fn Roster.unlink(edit self, slot: Slot) {
   (previous, next) = @neighbors(slot)
   if next is some(after) { @set_previous(after, previous) }
   match previous {
-    some(before) => @seats.value_at(before) = :vacant(@neighbors(before).0, next)
+    some(before) => @seat(before) = :vacant(@neighbors(before).0, next)
     none => @first_vacant = next
   }
 }
 
 inline fn Roster.set_previous(edit self, slot: Slot, previous: Slot?) {
-  @seats.value_at(slot) = :vacant(previous, @neighbors(slot).1)
+  @seat(slot) = :vacant(previous, @neighbors(slot).1)
 }
 
 inline fn Roster.neighbors(self, slot: Slot) -> (Slot?, Slot?) {
-  :vacant(previous, next) = @seats.value_at(slot) else panic("only vacant seats are linked")
+  :vacant(previous, next) = @seat(slot) else panic("only vacant seats are linked")
   (previous, next)
 }

@@ -10,7 +10,9 @@
 
 import ./block { Block, best_in, width }
 import ./buckets { BranchId, BucketId, Buckets, Lane, fanout }
-import ./order { End, Entry, Offset, Tag, added_to, base_under, better, high, low, offset_from }
+import ./order {
+  End, Entry, Offset, Slot, Tag, added_to, base_under, better, high, low, offset_from, slot_in,
+}
 import ./pool { Pool }
 
 const min_children = 4
@@ -53,6 +55,32 @@ pub inline fn Trees.climb(self, branch: BranchId) -> (BranchId, BucketId, Offset
       :branch(parent, _) => id = parent
     }
   }
+}
+
+// Returns the lane for one of the hundred or so largest subtrees, which has this branch in it. It's
+// none if the tree is small enough to stay in the cache.
+pub inline fn Trees.subtree_around(self, root: BranchId, branch: BranchId) -> (BranchId, Lane)? {
+  top = @branches.at(root)
+  if top.height < 4 { return none }
+
+  height = top.height - if top.count < 4 { 3 } else { 2 }
+  var id = branch
+  while @branches.at(id).above is :branch(parent, lane) {
+    if @branches.at(id).height == height { return (parent, lane) }
+    id = parent
+  }
+
+  none
+}
+
+// If the lane is no longer in use, this is some slot that has been.
+pub inline fn Trees.best_slot(self, branch: BranchId, lane: Lane, end: End) -> Slot {
+  slot_in(@lanes[branch].ends[end][lane / width].tags[lane % width])
+}
+
+pub inline fn Trees.prefetch(self, branch: BranchId, end: End) {
+  @branches.items.prefetch(branch)
+  for row in 0..fanout / width { @lanes[branch].ends[end].prefetch(row) }
 }
 
 // Adds `amount` to every member under a root. The caller has to move the head too.

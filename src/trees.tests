@@ -220,3 +220,16 @@ test "a steady turnover of leaves needs no more branches" {
   // A hundred leaves have at most 25 parents and 6 grandparents, and a root.
   expect orchard.trees.lanes.size <= 32
 }
+
+test "only a large tree has subtrees to watch, and each has the leaf that it's around" {
+  count = each(1000, 3000)
+  var orchard = Orchard {}
+  head = orchard.grow(List.filled_by(count, i => (i - 700).abs()))
+  leaf = orchard.leaves(head).first_where(id => orchard.buckets.at(id).slot_at(low) == 700)
+  :leaf(branch, _) = orchard.buckets.at(leaf else 0).role else panic("it's a leaf")
+  match orchard.trees.subtree_around(orchard.root(head), branch) {
+    some((parent, lane)) =>
+      expect count == 3000 and orchard.trees.best_slot(parent, lane, low) == 700
+    none => expect count == 1000
+  }
+}
