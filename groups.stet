@@ -13,7 +13,7 @@ import ./src/roster { Roster }
 
 // Names a group. Once the group is gone, its id is refused, and is never given to another. Nothing
 // ties an id to one container, so use it only with the one that it came from, or a later copy.
-pub type GroupId { head: BucketId, generation: u32 }
+pub type GroupId { head: BucketId, generation: u32 } where generation % 2 == 1
 
 GroupId is Equal
 
@@ -56,8 +56,7 @@ pub fn Groups.insert(edit self, group: GroupId, key: K, value: Int) fails Refusa
 
   head = @head_of(group)
   slot = @roster.admit(key) else fail :duplicate_key
-  place =
-    @forest.insert(head, slot, value, (other, its_place) => @roster.set_place(other, its_place))
+  place = @forest.insert(head, slot, value, (other, its_place) => @roster.move(other, its_place))
   @roster.set_place(slot, place)
 }
 
@@ -98,7 +97,7 @@ pub fn Groups.merge(edit self, target: GroupId, source: GroupId) fails Refusal {
 
   (kept, absorbed) = (@head_of(target), @head_of(source))
   if kept != absorbed {
-    @forest.merge(kept, absorbed, (slot, place) => @roster.set_place(slot, place))
+    @forest.merge(kept, absorbed, (slot, place) => @roster.move(slot, place))
   }
 }
 

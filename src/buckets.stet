@@ -30,7 +30,8 @@ pub type Bucket {
   pub offset: Offset = 0,
   pub role: Role = :alone,
   ends: [Offset; 2] = [0; 2],
-  end_slots: [Slot; 2] = [0; 2],
+  lowest: Slot = 0,
+  highest: Slot = 0,
   // A bit for each cell. A block belongs to the bucket only while one of its cells is in use.
   used: u32 = 0,
   blocks: [u32; capacity / width] = [0; capacity / width],
@@ -52,7 +53,9 @@ pub inline fn Bucket.has_room_for(self, other: Bucket) -> Bool {
 
 pub inline fn Bucket.value_at(self, end: End, base: Offset) -> Int { added_to(base, @ends[end]) }
 
-pub inline fn Bucket.slot_at(self, end: End) -> Slot { @end_slots[end] }
+pub inline fn Bucket.slot_at(self, end: End) -> Slot {
+  if end == low { @lowest } else { @highest }
+}
 
 // Whether a member with this value would be at the end, or would tie with the one that is.
 pub inline fn Bucket.is_reached_by(self, value: Int, end: End, base: Offset) -> Bool {
@@ -61,7 +64,7 @@ pub inline fn Bucket.is_reached_by(self, value: Int, end: End, base: Offset) -> 
 
 pub inline fn Bucket.set_end(edit self, end: End, base: Offset, entry: Entry) {
   @ends[end] = offset_from(base, entry.value)
-  @end_slots[end] = slot_in(entry.tag)
+  if end == low { @lowest = slot_in(entry.tag) } else { @highest = slot_in(entry.tag) }
 }
 
 inline fn Bucket.owns_block_of(self, cell: Cell) -> Bool { u8.wrap(@used >> (cell & 24)) != 0 }
@@ -84,7 +87,7 @@ pub inline fn Buckets.prefetch_cells(self, id: BucketId) {
 
 // Adds an empty bucket that's alone.
 pub inline fn Buckets.add(edit self) -> BucketId {
-  id = @pool.reuse_or_add(Bucket {})
+  id = @pool.reuse() else @pool.extend(Bucket {})
   edit bucket = @pool.at(id)
   bucket = Bucket { generation: bucket.generation + 1 }
   id
@@ -111,21 +114,21 @@ pub fn Buckets.exchange(edit self, a: BucketId, b: BucketId) {
 
 // Adds a member that's younger than all the others, to a bucket that isn't full.
 pub inline fn Buckets.insert(edit self, id: BucketId, base: Offset, entry: Entry) -> Place {
+  place = @fill_cell(id, base, entry)
   edit bucket = @pool.at(id)
-  is_first = not bucket.has_cells()
-  (offset, slot) = (offset_from(base, entry.value), slot_in(entry.tag))
-  for end in low..=high {
-    wins = is_first | (rank(entry.value, end) < rank(bucket.value_at(end, base), end))
-    bucket.ends[end] = if wins { offset } else { bucket.ends[end] }
-    bucket.end_slots[end] = if wins { slot } else { bucket.end_slots[end] }
-  }
-
-  @fill_cell(id, base, entry)
+  (lowest, highest) = (bucket.value_at(low, base), bucket.value_at(high, base))
+  slot = slot_in(entry.tag)
+  bucket.ends[low] = offset_from(base, min(lowest, entry.value))
+  bucket.ends[high] = offset_from(base, max(highest, entry.value))
+  bucket.lowest = if entry.value < lowest { slot } else { bucket.lowest }
+  bucket.highest = if entry.value > highest { slot } else { bucket.highest }
+  place
 }
 
 // Changes a member's value. The caller has to rescan any end that this may affect.
 pub inline fn Buckets.set_offset(edit self, place: Place) {
   block = @pool.at(place.bucket).blocks[place.cell / width]
+  @blocks.at(block).offsets.prefetch(place.cell % width)
   @blocks.at(block).offsets[place.cell % width] = place.offset
 }
 
@@ -204,8 +207,17 @@ inline fn Buckets.entry_in(self, bucket: Bucket, cell: Cell, base: Offset) -> En
 inline fn Buckets.fill_cell(edit self, id: BucketId, base: Offset, entry: Entry) -> Place {
   edit bucket = @pool.at(id)
   cell = Cell((~bucket.used).trailing_zeros())
-  if not bucket.owns_block_of(cell) { bucket.blocks[cell / width] = @blocks.reuse_or_add(Block {}) }
+  if not bucket.owns_block_of(cell) {
+    bucket.blocks[cell / width] = take_block(edit @blocks)
+    if not bucket.has_cells() {
+      for end in low..=high { bucket.set_end(end, base, entry) }
+    }
+  }
+
   bucket.used |= u32(1) << cell
+  @blocks.items.prefetch(bucket.blocks[cell / width])
   @blocks.at(bucket.blocks[cell / width]).set(cell % width, base, entry)
   Place { offset: offset_from(base, entry.value), bucket: id, cell }
 }
+
+fn take_block(edit blocks: Pool<Block>) -> u32 { blocks.reuse() else blocks.extend(Block {}) }

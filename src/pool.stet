@@ -6,17 +6,18 @@ pub fn Pool.new() -> Pool<T> { Pool { items: [], vacant: [] } }
 
 // Stores an item, and returns its position.
 pub fn Pool.add(edit self, item: T) -> u32 {
-  position = @reuse_or_add(item)
+  position = @reuse() else return @extend(item)
   @items[position] = item
   position
 }
 
-// Returns a released position with the item that was left there, or else a new one with `blank`.
-pub inline fn Pool.reuse_or_add(edit self, blank: T) -> u32 {
-  if @vacant.pop() is some(position) { return position }
+// Returns a released position, if there is one. It still has the item that was left there.
+pub inline fn Pool.reuse(edit self) -> u32? { @vacant.pop() }
 
+// Stores an item at a position that has never been used.
+pub inline fn Pool.extend(edit self, item: T) -> u32 {
   position = u32.of(@items.size) else panic("a pool holds at most 2^32 items")
-  @items.push(blank)
+  @items.push(item)
   position
 }
 

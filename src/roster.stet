@@ -11,6 +11,8 @@ import ./order { Offset, Slot }
 // taken one has a Place's fields and not a Place, since that makes it 16 bytes and not 24.
 type Seat = taken(Offset, BucketId, Cell) | vacant(Slot?, Slot?)
 
+const unplaced: [Seat; 1] = [:vacant(none, none)]
+
 // Each seat is in an array because only an array's items can be prefetched.
 pub type Roster<K: Key + Copy + Owned> { seats: Map<K, [Seat; 1]>, first_vacant: Slot? }
 
@@ -39,17 +41,24 @@ pub inline fn Roster.set_place(edit self, slot: Slot, place: Place) {
   @seat(slot) = :taken(place.offset, place.bucket, place.cell)
 }
 
+pub inline fn Roster.move(edit self, slot: Slot, place: Place) {
+  @prefetch(slot)
+  @set_place(slot, place)
+}
+
 // Gives a key a slot, or returns none if it's a member already. The caller has to set its place.
 pub inline fn Roster.admit(edit self, key: K) -> Slot? {
+  if @first_vacant is some(slot) { return @admit_to_vacancy(key, slot) }
+
+  // The key is nearly always new, and `put` is the one call that then hashes it only once.
   size = @seats.size
-  position = @seats.position_or_insert(key, [:vacant(none, none)])
-  if position < size {
-    if @seat(position) is :taken(_, _, _) { return none }
-    @unlink(Slot(position))
-    return Slot(position)
+  if @seats.put(key, unplaced) is some(seat) {
+    if seat[0] is :vacant(_, _) { panic("a vacant seat is in the list") }
+    @seats[key] = seat
+    return none
   }
 
-  if @first_vacant is some(slot) { @evict(slot) } else { Slot(position) }
+  Slot(size)
 }
 
 pub inline fn Roster.release(edit self, slot: Slot) {
@@ -58,11 +67,19 @@ pub inline fn Roster.release(edit self, slot: Slot) {
   @first_vacant = slot
 }
 
-// Forgets the key in a vacant slot. The Map then moves its newest key there.
-fn Roster.evict(edit self, slot: Slot) -> Slot {
-  @unlink(slot)
-  @seats.swap_remove(copy @seats.key_at(slot))
-  slot
+fn Roster.admit_to_vacancy(edit self, key: K, vacant: Slot) -> Slot? {
+  size = @seats.size
+  position = @seats.position_or_insert(key, unplaced)
+  if position == size {
+    // The Map moves its newest key into the gap.
+    @unlink(vacant)
+    @seats.swap_remove(copy @seats.key_at(vacant))
+    return vacant
+  }
+
+  if @seat(position) is :taken(_, _, _) { return none }
+  @unlink(Slot(position))
+  Slot(position)
 }
 
 inline fn Roster.seat(self, position: Int) -> edit Seat { @seats.value_at(position)[0] }
