@@ -48,7 +48,7 @@ pub fn Groups.add_group(edit self) -> GroupId { @id_of(@forest.add_group()) }
 
 // Adds a member, which is younger than all the others. The group's earlier adjustments don't apply
 // to it. O(log n).
-pub fn Groups.insert(edit self, group: GroupId, key: K, value: Int) fails Refusal {
+pub inline fn Groups.insert(edit self, group: GroupId, key: K, value: Int) fails Refusal {
   tested claim fails == (not (old self).has_group(group) or (old self).has(key))
   tested claim if succeeds {
     @has(key) and @total(group) == (old self).total(group) + value

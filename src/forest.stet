@@ -265,7 +265,7 @@ fn Forest.insert_in_tree(edit self, root: BranchId, entry: Entry) -> Place {
 }
 
 // Returns the root of a group that isn't empty. If it's one bucket, it's first made into a tree.
-inline fn Forest.root_for(edit self, head: BucketId, moved: fn(Slot, Place)) -> BranchId {
+fn Forest.root_for(edit self, head: BucketId, moved: fn(Slot, Place)) -> BranchId {
   if @buckets.at(head).role is :head(root) { return root }
 
   tally = @tally(head)
