@@ -49,11 +49,10 @@ pub fn Groups.add_group(edit self) -> GroupId { @id_of(@forest.add_group()) }
 // Adds a member, which is younger than all the others. The group's earlier adjustments don't apply
 // to it. O(log n).
 pub inline fn Groups.insert(edit self, group: GroupId, key: K, value: Int) fails Refusal {
-  tested claim fails == (not (old self).has_group(group) or (old self).has(key))
-  tested claim if succeeds {
-    @has(key) and @total(group) == (old self).total(group) + value
-  }
+  claim fails == (not (old self).has_group(group) or (old self).has(key))
+  claim if succeeds { @has(key) }
 
+  proof maps_go_by_entries()
   head = @head_of(group)
   slot = @roster.admit(key) else fail :duplicate_key
   place = @forest.insert(head, slot, value, (other, its_place) => @roster.move(other, its_place))
@@ -62,7 +61,7 @@ pub inline fn Groups.insert(edit self, group: GroupId, key: K, value: Int) fails
 
 // Adds `amount` to one member. It's refused if the value would overflow. O(log n).
 pub fn Groups.adjust(edit self, key: K, amount: Int) fails Refusal {
-  tested claim succeeds == ((old self).value(key) is some(before) and fits(before + amount))
+  claim succeeds == ((old self).value(key) is some(before) and fits(before + amount))
 
   slot = @roster.find(key) else fail :unknown_key
   place = @roster.place(slot)
@@ -74,10 +73,7 @@ pub fn Groups.adjust(edit self, key: K, amount: Int) fails Refusal {
 // Adds `amount` to every member that's in the group now. It's refused if any of their values would
 // overflow. O(1).
 pub fn Groups.adjust_group(edit self, group: GroupId, amount: Int) fails Refusal {
-  tested claim succeeds == ((old self).has_group(group) and (old self).has_room(group, amount))
-  tested claim if succeeds {
-    @total(group) == (old self).total(group) + amount * (old self).size(group)
-  }
+  claim succeeds == ((old self).has_group(group) and (old self).has_room(group, amount))
 
   head = @head_of(group)
   if not @forest.has_room(head, amount) { fail :overflow }
@@ -87,13 +83,8 @@ pub fn Groups.adjust_group(edit self, group: GroupId, amount: Int) fails Refusal
 // Moves every member of `source` into `target`, with its value and its age, and removes `source`.
 // Merging a group with itself does nothing. O(log n).
 pub fn Groups.merge(edit self, target: GroupId, source: GroupId) fails Refusal {
-  tested claim succeeds == ((old self).has_group(target) and (old self).has_group(source))
-  tested claim every key: K { @has(key) == (old self).has(key) }
-  tested claim if succeeds and source != target {
-    not @has_group(source)
-      and @size(target) == (old self).size(target) + (old self).size(source)
-      and @total(target) == (old self).total(target) + (old self).total(source)
-  }
+  claim succeeds == ((old self).has_group(target) and (old self).has_group(source))
+  tested claim if succeeds and source != target { not @has_group(source) }
 
   (kept, absorbed) = (@head_of(target), @head_of(source))
   if kept != absorbed {
@@ -104,9 +95,9 @@ pub fn Groups.merge(edit self, target: GroupId, source: GroupId) fails Refusal {
 // Removes the member that `min` would return, and returns it. The group stays, even if it's now
 // empty. O(log n).
 pub fn Groups.pop_min(edit self, group: GroupId) -> Member<K>? fails Refusal {
-  tested claim succeeds == (old self).has_group(group)
-  tested claim if succeeds { identical(result, (old self).min(group)) }
-  tested claim if succeeds and result is some(member) { not @has(member.key) }
+  claim succeeds == (old self).has_group(group)
+  claim if succeeds { identical(result, (old self).min(group)) }
+  claim if succeeds and result is some(member) { not @has(member.key) }
 
   @pop(group, low)
 }
@@ -114,9 +105,9 @@ pub fn Groups.pop_min(edit self, group: GroupId) -> Member<K>? fails Refusal {
 // Removes the member that `max` would return, and returns it. The group stays, even if it's now
 // empty. O(log n).
 pub fn Groups.pop_max(edit self, group: GroupId) -> Member<K>? fails Refusal {
-  tested claim succeeds == (old self).has_group(group)
-  tested claim if succeeds { identical(result, (old self).max(group)) }
-  tested claim if succeeds and result is some(member) { not @has(member.key) }
+  claim succeeds == (old self).has_group(group)
+  claim if succeeds { identical(result, (old self).max(group)) }
+  claim if succeeds and result is some(member) { not @has(member.key) }
 
   @pop(group, high)
 }

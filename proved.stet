@@ -1,26 +1,25 @@
 // Laws about several calls, which are proved and never run. Users can't import this file.
 
-import ./groups { GroupId, Groups }
+import ./groups { GroupId, Groups, Member }
 
-// A group's adjustment gives each of its members exactly the amount, and leaves everyone else
-// alone. Nobody joins, leaves or changes group.
-pub fn adjust_group_reaches_just_its_members(
+// After a group's adjustment, the same members are at its ends, and each has gained exactly the
+// amount.
+pub fn adjust_group_moves_both_ends(
   edit groups: Groups<Text>,
   group: GroupId,
   amount: Int,
-  key: Text,
 ) -> Bool {
-  tested claim result
+  claim if succeeds { result }
 
-  (before, owner) = (groups.value(key), groups.group_of(key))
-  groups.adjust_group(group, amount) catch _ { return groups.value(key) == before }
+  (smallest, largest) = (groups.min(group), groups.max(group))
+  groups.adjust_group(group, amount)
+  has_gained(smallest, groups.min(group), amount) and has_gained(largest, groups.max(group), amount)
+}
 
-  gain = if owner == group { amount } else { 0 }
-  is_exact = match (before, groups.value(key)) {
-    (some(was), some(now)) => now == i128(was) + gain
+fn has_gained(before: Member<Text>?, after: Member<Text>?, amount: Int) -> Bool {
+  match (before, after) {
+    (some(was), some(now)) => now.key == was.key and now.value == i128(was.value) + amount
     (none, none) => true
     else => false
   }
-
-  is_exact and groups.group_of(key) == owner
 }

@@ -101,8 +101,10 @@ fn Pair.add_group(edit self) {
 }
 
 fn Pair.insert(edit self, group: GroupId, key: Int, value: Int) {
-  expect refusal(() => @real.insert(group, key, value))
-    == refusal(() => @model.insert(group, key, value))
+  before = @tally(group)
+  outcome = refusal(() => @real.insert(group, key, value))
+  expect outcome == refusal(() => @model.insert(group, key, value))
+  if outcome is none { expect @tally(group) == (before.0 + 1, before.1 + value) }
 }
 
 fn Pair.adjust(edit self, key: Int, amount: Int) {
@@ -110,12 +112,22 @@ fn Pair.adjust(edit self, key: Int, amount: Int) {
 }
 
 fn Pair.adjust_group(edit self, group: GroupId, amount: Int) {
-  expect refusal(() => @real.adjust_group(group, amount))
-    == refusal(() => @model.adjust_group(group, amount))
+  (size, total) = @tally(group)
+  outcome = refusal(() => @real.adjust_group(group, amount))
+  expect outcome == refusal(() => @model.adjust_group(group, amount))
+  if outcome is none { expect @tally(group) == (size, total + i128(amount) * size) }
+  @compare_members()
 }
 
 fn Pair.merge(edit self, target: GroupId, source: GroupId) {
-  expect refusal(() => @real.merge(target, source)) == refusal(() => @model.merge(target, source))
+  (kept, absorbed) = (@tally(target), @tally(source))
+  outcome = refusal(() => @real.merge(target, source))
+  expect outcome == refusal(() => @model.merge(target, source))
+  if outcome is none and target != source {
+    expect @tally(target) == (kept.0 + absorbed.0, kept.1 + absorbed.1)
+  }
+
+  @compare_members()
 }
 
 fn Pair.pop(edit self, group: GroupId, is_max: Bool) {
@@ -133,6 +145,17 @@ fn Pair.remove_group(edit self, group: GroupId) {
   expect refusal(() => removed = @real.remove_group(group))
     == refusal(() => expected = @model.remove_group(group))
   expect removed == expected
+}
+
+// Returns a group's size and its total, which are 0 if it's gone.
+fn Pair.tally(self, group: GroupId) -> (Int, i128) {
+  if @real.has_group(group) { (@real.size(group), @real.total(group)) } else { (0, 0) }
+}
+
+fn Pair.compare_members(self) {
+  for row in @model.rows {
+    expect @real.value(row.key) == row.value and @real.group_of(row.key) == row.group
+  }
 }
 
 fn Pair.picked(self, pick: Pick) -> GroupId { @ids[Int(pick) % @ids.size] }
