@@ -1,7 +1,8 @@
 // Mergeable groups of keyed numbers, where a whole group can be raised or lowered at once.
 //
 // A call that fails has changed nothing. Each time that's given is for the worst case, apart from
-// a hash lookup of the key and the amortized growth of lists, and n is the size of the group.
+// a hash lookup of the key, the amortized growth of lists, and a renumbering of all the members
+// once in 2^32 insertions. n is the size of the group.
 
 pub module
 

@@ -11,6 +11,7 @@ import ./order { Offset, Slot }
 // taken one has a Place's fields and not a Place, since that makes it 16 bytes and not 24.
 type Seat = taken(Offset, BucketId, Cell) | vacant(Slot?, Slot?)
 
+// This is a constant because `put` stalls on a seat that has only just been built.
 const unplaced: [Seat; 1] = [:vacant(none, none)]
 
 // Each seat is in an array because only an array's items can be prefetched.
@@ -41,6 +42,8 @@ pub inline fn Roster.set_place(edit self, slot: Slot, place: Place) {
   @seat(slot) = :taken(place.offset, place.bucket, place.cell)
 }
 
+// Sets the place of a member whose seat may not be in the cache. Stores wait for memory one at a
+// time, and prefetches don't.
 pub inline fn Roster.move(edit self, slot: Slot, place: Place) {
   @prefetch(slot)
   @set_place(slot, place)
