@@ -20,7 +20,8 @@
 4. A change that would overflow is refused, one that wouldn't is accepted, and a refused call
    changes nothing.
 5. A group's total is the exact sum of its members' values.
-6. Adjusting, merging and extracting never visit every member, whatever calls came before.
+6. Adjusting, merging and extracting take at most logarithmic time, whatever calls came before. They
+   may visit every member of a bucket, which has at most 32, but never of a large group.
 
 ## Other rules
 - Merging a group with itself succeeds and does nothing, so two results of `group_of` can be merged

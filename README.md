@@ -1,7 +1,7 @@
 # groups
 A Stet package for mergeable groups of keyed numbers. You can raise or lower a whole group at once,
 merge two groups, find any member by its key, and take a group's smallest or largest member. None of
-those visits every member, so it suits simulations and clustering.
+those visits every member of a large group, so it suits simulations and clustering.
 
 Add it to your program with `stet add PATH/TO/THIS/FOLDER local/groups`, and then:
 
@@ -56,40 +56,59 @@ A value is an Int. A `Member` has a `key` and a `value`.
   may name some other group.
 
 ## Speed
-Each group is a balanced tournament tree, whose branches store offsets (src/forest.stet). In the
-table, n is the group's size, and the times are for the worst case, apart from hashing a key and
-growing a list. Memory is used again after a removal, but isn't given back. A container has room for
-2^32 members, and panics beyond that.
+A group of up to 32 members is one bucket, which is searched with vector instructions. A larger one
+is a balanced tournament tree of buckets, 16 wide, whose nodes store offsets (src/trees.stet).
 
-These are the nanoseconds per call on one server, with keys in random order. To time your own, run
-`stet build bench/main.stet -o tmp/bench && tmp/bench 1000000`, which peaks at about 290 MB.
+In the table above, n is the group's size, and the times are for the worst case, apart from hashing
+a key, growing a list, and renumbering the members' ages once in 2^32 insertions. Memory is used
+again after a removal, but isn't given back, and a removed key is kept until a new one takes its
+place. A container has room for about 2^32 members and as many buckets, and panics beyond that.
+
+These are the nanoseconds per call on one server with AVX-512, with keys in random order. To time
+your own, run `stet build bench/main.stet -o tmp/bench && tmp/bench 1000000`. That peaks at about
+310 MB, because it starts with a group for each member, and even a group of one takes 192 bytes.
 
 | Members | `adjust_group` and `min` | `merge` | `insert` | `value` | `adjust` | A pop |
 |-|-|-|-|-|-|-|
-| 10,000 | 5 | 230 | 360 | 150 | 320 | 630 |
-| 1,000,000 | 7 | 800 | 1,100 | 1,400 | 1,600 | 2,200 |
+| 10,000 | 3 | 150 | 45 | 17 | 40 | 80 |
+| 1,000,000 | 3 | 560 | 260 | 170 | 300 | 220 |
+
+bench/jobs.stet has whole jobs. Run one with
+`stet build bench/jobs.stet -o tmp/jobs && tmp/jobs numbers`. With only AVX2, the first two take
+about a fifth and two fifths longer.
+
+| Job | What it does | Time | Memory |
+|-|-|-|-|
+| `numbers` | Simulates 1,000,000 members in 100,000 groups, until they've all merged | 1.5 s | 91 MB |
+| `texts` | The same for 10,000 members with text keys and many ties, 100 times | 0.4 s | 2 MB |
+| `arborescence` | Runs Chu-Liu/Edmonds on 400,000 nodes and 2,000,000 arcs | 0.6 s | 193 MB |
+
+package.counts is a profile of all the jobs, which saves about 4%. After a large change, take it
+again with `stet build --profile --for-package`.
 
 ## What's proved, and what's tested
-**Proved,** for calls that return. The proofs are checked for Int keys, and the second for Text.
+**Proved,** for calls that return. The proofs are checked for Int and Text keys, and the third just
+for Text.
 - A refused change leaves the whole container as it was.
-- `adjust_group` changes the `value` of each member of that group by exactly the amount, and nobody
-  else's (proved.stet).
 - `adjust` is refused just when the key is unknown or its value would overflow. `adjust_group` is
   refused just when the group is unknown or one of its recorded extremes would overflow. `insert`,
   `merge` and the pops are refused only for an unknown group or a duplicate key.
-- `insert` and `adjust_group` change the group's total by exactly the right amount. `merge` adds the
-  two sizes and the two totals, and keeps every key.
-- A pop returns what `min` or `max` would have, and that key is then gone.
-- Combining the true extremes of two sets of members gives the true extremes of both, with ties to
-  the older. If the extremes are true, shifting them is refused just when some member would
-  overflow. Storing them as offsets loses nothing (src/extremes_laws.stet).
+- After `adjust_group`, `min` and `max` return the same keys, and their values have changed by
+  exactly the amount (proved.stet).
+- A key is there after it's inserted. A pop returns what `min` or `max` would have, and that key is
+  then gone.
+- When two members are compared, the value decides, and a tie goes to the older at both ends. An
+  offset gives back its value exactly, and follows its base exactly, as long as the value fits in an
+  Int (src/order_laws.stet).
 
-**Only tested:** that the trees are linked, balanced and updated correctly. So it's tests that show
-that inserting, merging, `adjust` and removing leave the other values alone, that `adjust` gives the
-right value, that the recorded extremes are the true ones, that a total stays the sum of the values,
-and that calls end within the times above. They compare every call with a plain list
-(tests/model.tests), audit each node of the trees, and check the answers for 500,000 members
-(test/large.sh).
+**Only tested:** the vector search for an extreme, and that the buckets and trees are linked,
+balanced and updated correctly. So it's tests that show that `adjust_group` reaches each of the
+group's members and nobody else, that `adjust` gives the right value, that inserting, merging and
+removing leave the other members alone, that a merge retires the source's id, that the recorded
+extremes are the true ones, that sizes and totals are right, and that calls end within the times
+above. They compare every call with a plain list (tests/model.tests), audit each node of the trees,
+check the answers for 500,000 members (test/large.sh), and compare the whole jobs' answers with
+those of an earlier design (test/jobs.sh).
 
-**Checked at run time:** the trees' indexes and arithmetic, so that a bug there would panic and not
-wrap around.
+**Checked at run time:** indexes, sizes and totals, so that a bug there would panic. Offsets are
+stored modulo 2^64 on purpose, so a bug in one would give a wrong value and not a panic.
