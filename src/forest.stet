@@ -85,7 +85,7 @@ pub inline fn Forest.insert(
 ) -> Place {
   if @next_birth == u32.max_value() { @renumber_births() }
   entry = Entry { value, tag: tag_of(@next_birth, slot) }
-  @next_birth += 1
+  @next_birth = @next_birth.checked_add(1) else panic("renumbering frees a birth")
 
   bucket = @buckets.at(head)
   if bucket.role is :alone and not bucket.is_full() {

@@ -21,7 +21,9 @@ pub inline fn Pool.extend(edit self, item: T) -> u32 {
   position
 }
 
-pub inline fn Pool.at(self, position: u32) -> edit T { @items[position] }
+pub inline fn Pool.at(self, position: u32) -> edit T {
+  @items.get(position) else panic("a position comes from this pool")
+}
 
 // Returns the item that was there. The caller mustn't use the position until `add` gives it again.
 pub fn Pool.release(edit self, position: u32) -> T {

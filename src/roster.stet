@@ -21,7 +21,7 @@ pub fn Roster.new() -> Roster<K> { Roster { seats: Map(), first_vacant: none } }
 
 pub inline fn Roster.find(self, key: K) -> Slot? {
   position = try @seats.position(key)
-  if @seat(position) is :taken(_, _, _) { Slot(position) } else { none }
+  if @seat(position) is :taken(_, _, _) { slot_at(position) } else { none }
 }
 
 pub inline fn Roster.key(self, slot: Slot) -> read K { @seats.key_at(slot) }
@@ -61,7 +61,7 @@ pub inline fn Roster.admit(edit self, key: K) -> Slot? {
     return none
   }
 
-  Slot(size)
+  slot_at(size)
 }
 
 pub inline fn Roster.release(edit self, slot: Slot) {
@@ -81,11 +81,18 @@ fn Roster.admit_to_vacancy(edit self, key: K, vacant: Slot) -> Slot? {
   }
 
   if @seat(position) is :taken(_, _, _) { return none }
-  @unlink(Slot(position))
-  Slot(position)
+  @unlink(slot_at(position))
+  slot_at(position)
 }
 
-inline fn Roster.seat(self, position: Int) -> edit Seat { @seats.value_at(position)[0] }
+inline fn slot_at(position: Int) -> Slot {
+  Slot.of(position) else panic("a Map has fewer than 2^32 entries")
+}
+
+inline fn Roster.seat(self, position: Int) -> edit Seat {
+  if not 0 <= position < @seats.size { panic("a slot comes from this roster") }
+  @seats.value_at(position)[0]
+}
 
 inline fn Roster.unlink(edit self, slot: Slot) {
   (previous, next) = @neighbors(slot)
