@@ -1,6 +1,6 @@
 // Blocks of eight entries, and a search for the best entry in a few of them that has no branches.
 
-import ./order { End, Entry, Offset, Tag, added_to, offset_from, rank }
+import ./order { End, Entry, Offset, Tag, added_to, is_as_good, offset_from, rank }
 
 pub const width = 8
 
@@ -32,6 +32,16 @@ pub inline fn best_in<n>(
   end: End,
 ) -> Entry {
   require n <= 4
+  claim every at in 0..n * width {
+    if has_bit32(used, at) {
+      is_as_good(result, entry_among(blocks, chosen, at, base), end)
+    }
+  }
+
+  claim result == Entry { value: rank(Int.max_value(), end), tag: Tag.max_value() }
+    or any at in 0..n * width {
+      has_bit32(used, at) and result == entry_among(blocks, chosen, at, base)
+    }
 
   var ranks = [[0; width]; n], least = [Int.max_value(); width]
   for row in 0..n {
@@ -43,8 +53,22 @@ pub inline fn best_in<n>(
     }
   }
 
+  prove every at in 0..n * width {
+    ranks[at / width][at % width] == rank(entry_among(blocks, chosen, at, base).value, end)
+  }
+
+  prove every k in 0..width {
+    least[k] == Int.max_value() or any row in 0..n {
+      has_bit32(used, row * width + k) and ranks[row][k] == least[k]
+    }
+  }
+
   var best = Int.max_value()
   for k in 0..width { best = min(best, least[k]) }
+
+  prove best == Int.max_value() or any at in 0..n * width {
+    has_bit32(used, at) and ranks[at / width][at % width] == best
+  }
 
   var oldest = [Tag.max_value(); width]
   for row in 0..n {
@@ -56,7 +80,22 @@ pub inline fn best_in<n>(
     }
   }
 
+  prove every k in 0..width {
+    oldest[k] == Tag.max_value() or any row in 0..n {
+      has_bit32(used, row * width + k)
+        and ranks[row][k] == best
+        and oldest[k] == entry_among(blocks, chosen, row * width + k, base).tag
+    }
+  }
+
   var tag = Tag.max_value()
   for k in 0..width { tag = min(tag, oldest[k]) }
   Entry { value: rank(best, end), tag }
+}
+
+// The entry at a position in the chosen blocks, when they're laid end to end.
+pub spec fn entry_among(blocks: [Block], chosen: [u32], at: Int, base: Offset) -> Entry {
+  require 0 <= at < chosen.size * width
+
+  (blocks.get(chosen[at / width]) else Block {}).get(at % width, base)
 }

@@ -24,10 +24,21 @@ pub const high: End = 1
 
 // Returns a number that's smaller for a value that's nearer to this end. Flipping every bit
 // reverses the order of Ints, and unlike negation it can't overflow. A rank's rank is its value.
-pub inline fn rank(value: Int, end: End) -> Int { value ^ -end }
+pub inline fn rank(value: Int, end: End) -> Int {
+  claim result == if end == low { value } else { -1 - value }
+
+  value ^ -end
+}
+
+// Whether `a` is nearer to this end than `b` is, or is tied with it and isn't younger.
+pub spec fn is_as_good(a: Entry, b: Entry, end: End) -> Bool {
+  if a.value == b.value { a.tag <= b.tag } else { (a.value < b.value) == (end == low) }
+}
 
 // Returns whichever is nearer to this end, or the older if they're tied.
 pub inline fn better(a: Entry, b: Entry, end: End) -> Entry {
+  claim result == if is_as_good(a, b, end) { a } else { b }
+
   (rank_a, rank_b) = (rank(a.value, end), rank(b.value, end))
   if (rank_a < rank_b) | ((rank_a == rank_b) & (a.tag < b.tag)) { a } else { b }
 }
