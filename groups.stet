@@ -35,8 +35,9 @@ Refusal is Shown {
 
 // Any number of groups. Each member is in one of them, and has a key that no other member has.
 pub type Groups<K: Key + Copy + Owned> { forest: Forest, roster: Roster<K>, lookahead: Lookahead }
-  // A call that's refused changes nothing.
-  claim every pub method {
+  // A call that's refused changes nothing. proved.stet has this for `insert`, which may grow the
+  // hash table of keys first.
+  claim every pub method except [insert] {
     if fails { identical(self, old self) }
   }
 
@@ -52,8 +53,8 @@ pub fn Groups.add_group(edit self) -> GroupId { @id_of(@forest.add_group()) }
 pub inline fn Groups.insert(edit self, group: GroupId, key: K, value: Int) fails Refusal {
   claim fails == (not (old self).has_group(group) or (old self).has(key))
   claim if succeeds { @has(key) }
+  claim if fails { @is_same_as(old self) }
 
-  proof maps_go_by_entries()
   head = @head_of(group)
   slot = @roster.admit(key) else fail :duplicate_key
   place = @forest.insert(head, slot, value, (other, its_place) => @roster.move(other, its_place))
@@ -171,6 +172,12 @@ pub fn Groups.size(self, group: GroupId) -> Size fails Refusal { @forest.size(@h
 
 // Returns the exact sum of a group's values, which may not fit in an Int. O(1).
 pub fn Groups.total(self, group: GroupId) -> i128 fails Refusal { @forest.total(@head_of(group)) }
+
+spec fn Groups.is_same_as(self, other: Groups<K>) -> Bool {
+  identical(@forest, other.forest)
+    and @roster.is_same_as(other.roster)
+    and @lookahead == other.lookahead
+}
 
 // Whether both of a group's extremes would still fit, if they gained `amount`.
 spec fn Groups.has_room(self, group: GroupId, amount: Int) -> Bool {

@@ -2,6 +2,18 @@
 
 import ./groups { GroupId, Groups, Member }
 
+pub fn a_refused_insertion_changes_nothing(
+  edit groups: Groups<Text>,
+  group: GroupId,
+  key: Text,
+  value: Int,
+) {
+  claim if fails { identical(groups, old groups) }
+
+  proof maps_go_by_entries()
+  groups.insert(group, key, value)
+}
+
 // After a group's adjustment, the same members are at its ends, and each has gained exactly the
 // amount.
 pub fn adjust_group_moves_both_ends(

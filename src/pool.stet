@@ -1,23 +1,73 @@
 // A list whose items keep their positions, and whose released positions are used again.
 
-pub type Pool<T: Plain> { pub readonly items: List<T>, vacant: List<u32> }
+import ./table { Table }
 
-pub fn Pool.new() -> Pool<T> { Pool { items: [], vacant: [] } }
+pub type Pool<T: Plain> {
+  pub readonly items: List<T>,
+  vacant: List<u32>,
+  // Whether each position has been given out, and not released since.
+  pub readonly taken: ProofOnly<Table<Bool>>,
+}
+  claim every position: u32 {
+    if @taken.at(position) { position < @items.size }
+  }
+  claim @items.size <= 1 << 32
+  claim is_vacant_list(@vacant, @taken, @items.size)
+
+spec fn is_vacant_list(vacant: [u32], taken: Table<Bool>, size: Int) -> Bool {
+  opaque
+
+  (every position in vacant { position < size and not taken.at(position) })
+    and every j in 0..vacant.size {
+      every i in 0..j { vacant[i] != vacant[j] }
+    }
+}
+
+pub fn Pool.new() -> Pool<T> {
+  claim result.items.is_empty()
+
+  Pool { items: [], vacant: [], taken: proof_only(Table.filled(false)) }
+}
 
 // Stores an item, and returns its position.
 pub fn Pool.add(edit self, item: T) -> u32 {
+  claim not (old @taken).at(result) and @taken == (old @taken).set(result, true)
+  claim result <= old @items.size
+  claim identical(
+    @items,
+    if result < old @items.size {
+      (old @items).with_item_at(result, item)
+    } else {
+      old @items + [item]
+    },
+  )
+
   position = @reuse() else return @extend(item)
   @items[position] = item
   position
 }
 
 // Returns a released position, if there is one. It still has the item that was left there.
-pub inline fn Pool.reuse(edit self) -> u32? { @vacant.pop() }
+pub inline fn Pool.reuse(edit self) -> u32? {
+  claim identical(@items, old @items)
+  claim match result {
+    some(position) => not (old @taken).at(position) and @taken == (old @taken).set(position, true)
+    none => @taken == old @taken
+  }
+
+  position = try @vacant.pop()
+  @taken = proof_only(@taken.set(position, true))
+  position
+}
 
 // Stores an item at a position that has never been used.
 pub inline fn Pool.extend(edit self, item: T) -> u32 {
+  claim result == old @items.size and identical(@items, old @items + [item])
+  claim @taken == (old @taken).set(result, true)
+
   position = u32.of(@items.size) else panic("a pool holds at most 2^32 items")
   @items.push(item)
+  @taken = proof_only(@taken.set(position, true))
   position
 }
 
@@ -27,6 +77,10 @@ pub inline fn Pool.at(self, position: u32) -> edit T {
 
 // Returns the item that was there. The caller mustn't use the position until `add` gives it again.
 pub fn Pool.release(edit self, position: u32) -> T {
+  proved require @taken.at(position)
+  claim identical(@items, old @items) and @taken == (old @taken).set(position, false)
+
   @vacant.push(position)
+  @taken = proof_only(@taken.set(position, false))
   @items[position]
 }

@@ -6,6 +6,7 @@
 
 import ./buckets { BucketId, Cell, Place }
 import ./order { Offset, Slot }
+import ./table { Table }
 
 // The vacant seats make a list, which is linked both ways so that any of them can leave it. A
 // taken one has a Place's fields and not a Place, since that makes it 16 bytes and not 24.
@@ -15,18 +16,64 @@ type Seat = taken(Offset, BucketId, Cell) | vacant(Slot?, Slot?)
 const unplaced: [Seat; 1] = [:vacant(none, none)]
 
 // Each seat is in an array because only an array's items can be prefetched.
-pub type Roster<K: Key + Copy + Owned> { seats: Map<K, [Seat; 1]>, first_vacant: Slot? }
+pub type Roster<K: Key + Copy + Owned> {
+  seats: Map<K, [Seat; 1]>,
+  first_vacant: Slot?,
+  // Each slot's key, even if it's vacant, and the place of its member, if it has one.
+  pub readonly keys: ProofOnly<List<K>>,
+  pub readonly places: ProofOnly<Table<Place?>>,
+}
+  claim @keys.size == @seats.size and @keys.size <= 1 << 32
+  claim every slot in 0..@keys.size {
+    @seats.entry_list()[slot].key == @keys[slot]
+      and place_in(@seats.entry_list()[slot].value[0]) == @places.at(Slot(slot))
+  }
+  claim every slot: Slot { @places.at(slot) is none or slot < @keys.size }
 
-pub fn Roster.new() -> Roster<K> { Roster { seats: Map(), first_vacant: none } }
+spec fn place_in(seat: Seat) -> Place? {
+  if seat is :taken(offset, bucket, cell) { Place { offset, bucket, cell } } else { none }
+}
+
+// The slot that has this key, even if it's vacant.
+pub spec fn Roster.slot_of(self, key: K) -> Slot? {
+  opaque
+
+  claim if result is some(slot) { slot < @keys.size and @keys[slot] == key }
+  claim every slot in 0..@keys.size {
+    if @keys[slot] == key { result == slot }
+  }
+
+  Slot.of(try @keys.find(key))
+}
+
+pub fn Roster.new() -> Roster<K> {
+  claim result.places == Table<Place?>.filled(none)
+
+  Roster {
+    seats: Map(),
+    first_vacant: none,
+    keys: proof_only([]),
+    places: proof_only(Table.filled(none)),
+  }
+}
 
 pub inline fn Roster.find(self, key: K) -> Slot? {
+  claim result
+    == if @slot_of(key) is some(slot) and @places.at(slot) is not none { slot } else { none }
+
   position = try @seats.position(key)
   if @seat(position) is :taken(_, _, _) { slot_at(position) } else { none }
 }
 
-pub inline fn Roster.key(self, slot: Slot) -> read K { @seats.key_at(slot) }
+pub inline fn Roster.key(self, slot: Slot) -> read K {
+  claim slot < @keys.size and result == @keys[slot]
+
+  @seats.key_at(slot)
+}
 
 pub inline fn Roster.place(self, slot: Slot) -> Place {
+  claim result == @places.at(slot)
+
   :taken(offset, bucket, cell) = @seat(slot) else panic("a member's seat is taken")
   Place { offset, bucket, cell }
 }
@@ -39,18 +86,27 @@ pub inline fn Roster.bucket_of(self, slot: Slot) -> BucketId? {
 pub inline fn Roster.prefetch(self, slot: Slot) { @seats.value_at(slot).prefetch(0) }
 
 pub inline fn Roster.set_place(edit self, slot: Slot, place: Place) {
+  claim @keys == old @keys and @places == (old @places).set(slot, place)
+
   @seat(slot) = :taken(place.offset, place.bucket, place.cell)
+  @places = proof_only(@places.set(slot, place))
 }
 
 // Sets the place of a member whose seat may not be in the cache. Stores wait for memory one at a
 // time, and prefetches don't.
 pub inline fn Roster.move(edit self, slot: Slot, place: Place) {
+  claim @keys == old @keys and @places == (old @places).set(slot, place)
+
   @prefetch(slot)
   @set_place(slot, place)
 }
 
 // Gives a key a slot, or returns none if it's a member already. The caller has to set its place.
 pub inline fn Roster.admit(edit self, key: K) -> Slot? {
+  claim (result is none) == ((old self).find(key) is not none)
+  claim if result is none { @is_same_as(old self) }
+  claim if result is some(slot) { @has_admitted(old self, key, slot) }
+
   if @first_vacant is some(slot) { return @admit_to_vacancy(key, slot) }
 
   // The key is nearly always new, and `put` is the one call that then hashes it only once.
@@ -61,22 +117,51 @@ pub inline fn Roster.admit(edit self, key: K) -> Slot? {
     return none
   }
 
+  @keys = proof_only(@keys + [key])
   slot_at(size)
 }
 
+// The two differ at most in their Maps' hash tables, which no code can see.
+pub spec fn Roster.is_same_as(self, other: Roster<K>) -> Bool {
+  identical(@seats.entry_list(), other.seats.entry_list())
+    and @first_vacant == other.first_vacant
+    and identical(@keys, other.keys)
+    and @places == other.places
+}
+
+// A slot that was vacant or new now has this key, and no member's slot has changed.
+pub spec fn Roster.has_admitted(self, before: Roster<K>, key: K, slot: Slot) -> Bool {
+  @places == before.places
+    and @places.at(slot) is none
+    and @slot_of(key) == slot
+    and @keys.size >= before.keys.size
+    and every other in 0..before.keys.size { other == slot or @keys[other] == before.keys[other] }
+}
+
 pub inline fn Roster.release(edit self, slot: Slot) {
+  claim @keys == old @keys and @places == (old @places).set(slot, none)
+
   @seat(slot) = :vacant(none, @first_vacant)
+  @places = proof_only(@places.set(slot, none))
   if @first_vacant is some(next) { @set_previous(next, slot) }
   @first_vacant = slot
 }
 
 fn Roster.admit_to_vacancy(edit self, key: K, vacant: Slot) -> Slot? {
+  claim (result is none) == ((old self).find(key) is not none)
+  claim if result is none { @is_same_as(old self) }
+  claim if result is some(slot) { @has_admitted(old self, key, slot) }
+
   size = @seats.size
+  if vacant >= size { panic("a slot comes from this roster") }
   position = @seats.position_or_insert(key, unplaced)
   if position == size {
+    @keys = proof_only(@keys + [key])
+
     // The Map moves its newest key into the gap.
     @unlink(vacant)
     @seats.swap_remove(copy @seats.key_at(vacant))
+    @keys = proof_only(@keys[..size].with_item_at(vacant, key))
     return vacant
   }
 
@@ -95,6 +180,8 @@ inline fn Roster.seat(self, position: Int) -> edit Seat {
 }
 
 inline fn Roster.unlink(edit self, slot: Slot) {
+  claim @keys == old @keys and @places == old @places and @places.at(slot) is none
+
   (previous, next) = @neighbors(slot)
   if next is some(after) { @set_previous(after, previous) }
   match previous {
@@ -104,10 +191,14 @@ inline fn Roster.unlink(edit self, slot: Slot) {
 }
 
 inline fn Roster.set_previous(edit self, slot: Slot, previous: Slot?) {
+  claim @keys == old @keys and @places == old @places
+
   @seat(slot) = :vacant(previous, @neighbors(slot).1)
 }
 
 inline fn Roster.neighbors(self, slot: Slot) -> (Slot?, Slot?) {
+  claim slot < @keys.size and @places.at(slot) is none
+
   :vacant(previous, next) = @seat(slot) else panic("only vacant seats are linked")
   (previous, next)
 }
