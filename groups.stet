@@ -57,7 +57,7 @@ pub inline fn Groups.insert(edit self, group: GroupId, key: K, value: Int) fails
 
   head = @head_of(group)
   slot = @roster.admit(key) else fail :duplicate_key
-  place = @forest.insert(head, slot, value, (other, its_place) => @roster.move(other, its_place))
+  place = @forest.insert(head, slot, value, edit @roster)
   @roster.set_place(slot, place)
 }
 
@@ -69,7 +69,7 @@ pub fn Groups.adjust(edit self, key: K, amount: Int) fails Refusal {
   place = @roster.place(slot)
   position = @forest.locate(place)
   value = position.value_at(place).checked_add(amount) else fail :overflow
-  @roster.set_place(slot, @forest.set_value(place, position, value))
+  @roster.set_place(slot, @forest.set_value(slot, place, position, value))
 }
 
 // Adds `amount` to every member that's in the group now. It's refused if any of their values would
@@ -89,9 +89,7 @@ pub fn Groups.merge(edit self, target: GroupId, source: GroupId) fails Refusal {
   tested claim if succeeds and source != target { not @has_group(source) }
 
   (kept, absorbed) = (@head_of(target), @head_of(source))
-  if kept != absorbed {
-    @forest.merge(kept, absorbed, (slot, place) => @roster.move(slot, place))
-  }
+  if kept != absorbed { @forest.merge(kept, absorbed, edit @roster) }
 }
 
 // Removes the member that `min` would return, and returns it. The group stays, even if it's now

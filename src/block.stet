@@ -1,6 +1,8 @@
 // Blocks of eight entries, and a search for the best entry in a few of them that has no branches.
 
-import ./order { End, Entry, Offset, Tag, added_to, is_as_good, offset_from, rank }
+import ./order {
+  End, Entry, Offset, Tag, added_to, is_as_good, new_tag, offset_from, rank, renumbered,
+}
 
 pub const width = 8
 
@@ -17,8 +19,11 @@ pub inline fn Block.set(edit self, lane: Int, base: Offset, entry: Entry) {
   @tags[lane] = entry.tag
 }
 
-pub fn Block.retag(edit self, change: fn(Tag) -> Tag) {
-  for edit tag in @tags { tag = change(tag) }
+pub fn Block.renumber(edit self, tags: [Tag]) {
+  claim @offsets == old @offsets
+  claim every lane in 0..width { @tags[lane] == new_tag((old @tags)[lane], tags) }
+
+  for edit tag in @tags { tag = renumbered(tag, tags) }
 }
 
 // Returns the entry that's nearest to `end` in the chosen blocks, and the oldest if there's a tie.

@@ -1,9 +1,10 @@
+import ./helpers { roster_with_slots }
 import ./order { tag_of }
 
 // Adds a bucket with these values, whose slots and births count up from `first`.
 fn Buckets.with_values(edit self, values: [Int], first: u32, base: Offset) -> BucketId {
   id = @add()
-  @at(id).offset = base
+  @shift(id, base)
   for at, value in values {
     slot = u32(first + at)
     _ = @insert(id, base, Entry { value, tag: tag_of(slot, slot) })
@@ -13,9 +14,10 @@ fn Buckets.with_values(edit self, values: [Int], first: u32, base: Offset) -> Bu
 }
 
 fn Buckets.listed(self, id: BucketId) -> List<(Entry, Place)> {
-  var members = List<(Entry, Place)>()
-  @each_member(id, @at(id).offset, (entry, place) => members.push((entry, place)))
-  members
+  var members = List<Entry>(), roster = roster_with_slots(capacity)
+  @list(id, @at(id).offset, edit members)
+  @report_places(id, edit roster)
+  members.map(entry => (entry, roster.place(slot_in(entry.tag))))
 }
 
 fn scattered(count: Size) -> List<Int> { List.filled_by(count, i => i * 7 % 11 - 5) }
@@ -42,7 +44,8 @@ test "members leave in order from either end, and their blocks are used again" {
   while buckets.at(id).has_cells() {
     best = buckets.rescan(id, 100, end)
     popped.push((rank(best.value, end), slot_in(best.tag)))
-    buckets.remove(places[buckets.at(id).slot_at(end)])
+    slot = buckets.at(id).slot_at(end)
+    buckets.remove(slot, places[slot])
   }
 
   expect popped.size == capacity and popped.is_sorted()
@@ -52,14 +55,20 @@ test "members leave in order from either end, and their blocks are used again" {
 
 test "pouring keeps every value, and says where each member went" {
   (a, b) = (scattered(each(0, 1, 8, 15)), scattered(each(1, 8, 17)))
-  var buckets = Buckets.new(), moves = List<(Slot, Place)>()
+  var buckets = Buckets.new(), roster = roster_with_slots(capacity)
   target = buckets.with_values(a, 0, Int.max_value())
   source = buckets.with_values(b, u32(a.size), Int.min_value() + 3)
-  buckets.pour(source, target, Int.max_value(), (slot, place) => moves.push((slot, place)))
+  buckets.pour(source, target, Int.max_value(), edit roster)
 
   members = buckets.listed(target)
   expect members.map(member => member.0.value) == a + b and not buckets.at(source).has_cells()
-  expect moves == members[a.size..].map(((entry, place)) => (slot_in(entry.tag), place))
+  for slot, (_, place) in members {
+    expect if slot < a.size {
+      roster.bucket_of(Slot(slot)) is none
+    } else {
+      roster.place(Slot(slot)) == place
+    }
+  }
 }
 
 test "a bucket that's used again has a new generation, until there are none left" {
@@ -70,7 +79,7 @@ test "a bucket that's used again has a new generation, until there are none left
   expect not buckets.has(id, 1)
   expect buckets.add() == id and buckets.has(id, 3) and not buckets.has(id, 1)
 
-  buckets.at(id).generation = u32.max_value() - 2
+  buckets.pool.at(id).generation = u32.max_value() - 2
   buckets.release(id)
   expect buckets.add() != id
 }

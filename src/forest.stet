@@ -1,13 +1,14 @@
 // All the groups' members, by slot. A group is known by its head, which is a bucket that has its
 // ends. That bucket holds the members too, until there are too many and they move into a tree.
 //
-// A call that may move members to other cells tells `moved` where each of them is now.
+// A call that may move members to other cells tells the roster where each of them is now.
 
 import ./buckets { BranchId, BucketId, Buckets, Place }
 import ./order {
   End, Entry, Offset, Slot, Tag, added_to, base_under, birth_in, high, low, offset_from, slot_in,
   tag_of,
 }
+import ./roster { Roster }
 import ./trees { Tally, Trees }
 
 pub type Forest { pub readonly buckets: Buckets, trees: Trees, next_birth: u32 }
@@ -43,18 +44,15 @@ pub inline fn Forest.locate(self, place: Place) -> Position {
 }
 
 pub fn Forest.size(self, head: BucketId) -> Size {
-  bucket = @buckets.at(head)
-  if bucket.role is :head(root) { @trees.tally(root).size } else { bucket.size() }
+  if @buckets.at(head).role is :head(root) { @trees.tally(root).size } else { @buckets.size(head) }
 }
 
-// A bucket's total isn't stored, since few calls need it, and it's quick to add up.
 pub fn Forest.total(self, head: BucketId) -> i128 {
-  bucket = @buckets.at(head)
-  if bucket.role is :head(root) { return @trees.tally(root).total }
-
-  var total: i128 = 0
-  @buckets.each_member(head, bucket.offset, (entry, _) => total += entry.value)
-  total
+  if @buckets.at(head).role is :head(root) {
+    @trees.tally(root).total
+  } else {
+    @buckets.total(head)
+  }
 }
 
 // Returns a group's members, oldest first.
@@ -67,21 +65,19 @@ pub fn Forest.members(self, head: BucketId) -> List<Entry> {
     else => List.filled(1, (head, bucket.offset))
   }
 
-  for (leaf, base) in leaves {
-    @buckets.each_member(leaf, base, (entry, _) => members.push(entry))
-  }
+  for (leaf, base) in leaves { @buckets.list(leaf, base, edit members) }
 
   members.sort_by_int(entry => birth_in(entry.tag))
   members
 }
 
 // Adds a member that's younger than all the others, and returns its place.
-pub inline fn Forest.insert(
+pub inline fn Forest.insert<K: Key + Copy + Owned>(
   edit self,
   head: BucketId,
   slot: Slot,
   value: Int,
-  moved: fn(Slot, Place),
+  edit roster: Roster<K>,
 ) -> Place {
   if @next_birth == u32.max_value() { @renumber_births() }
   entry = Entry { value, tag: tag_of(@next_birth, slot) }
@@ -92,7 +88,7 @@ pub inline fn Forest.insert(
     return @buckets.insert(head, bucket.offset, entry)
   }
 
-  @insert_in_tree(@root_for(head, moved), entry)
+  @insert_in_tree(@root_for(head, edit roster), entry)
 }
 
 // Whether every member of a group would still fit in an Int, if it gained `amount`.
@@ -105,16 +101,20 @@ pub inline fn Forest.has_room(self, head: BucketId, amount: Int) -> Bool {
 
 // Adds `amount` to every member of a group that has room for it.
 pub inline fn Forest.shift(edit self, head: BucketId, amount: Int) {
-  edit bucket = @buckets.at(head)
-  bucket.offset = added_to(bucket.offset, amount)
-  if bucket.role is :head(root) { @trees.shift(root, amount) }
+  @buckets.shift(head, amount)
+  if @buckets.at(head).role is :head(root) { @trees.shift(root, amount) }
 }
 
 // Changes one member's value, and returns its place.
-pub inline fn Forest.set_value(edit self, place: Place, position: Position, value: Int) -> Place {
+pub inline fn Forest.set_value(
+  edit self,
+  slot: Slot,
+  place: Place,
+  position: Position,
+  value: Int,
+) -> Place {
   (base, before) = (position.base, position.value_at(place))
-  changed = Place { ..place, offset: offset_from(base, value) }
-  @buckets.set_offset(changed)
+  changed = @buckets.set_value(slot, place, base, value)
   if position.root is some(root) { @trees.tally(root).total += i128(value) - before }
 
   // Most members are between their bucket's ends, and stay there.
@@ -137,7 +137,7 @@ pub inline fn Forest.remove(edit self, head: BucketId, slot: Slot, place: Place,
   }
 
   base = base_under(value, place.offset)
-  @buckets.remove(place)
+  @buckets.remove(slot, place)
   bucket = @buckets.at(place.bucket)
   if bucket.has_cells() {
     (was_lowest, was_highest) = (bucket.slot_at(low) == slot, bucket.slot_at(high) == slot)
@@ -182,7 +182,12 @@ pub inline fn Forest.prefetch_for_pop(self, id: BucketId, end: End) {
 }
 
 // Moves every member of one group into another, and removes the first.
-pub fn Forest.merge(edit self, target: BucketId, source: BucketId, moved: fn(Slot, Place)) {
+pub fn Forest.merge<K: Key + Copy + Owned>(
+  edit self,
+  target: BucketId,
+  source: BucketId,
+  edit roster: Roster<K>,
+) {
   @buckets.prefetch_cells(target)
   @buckets.prefetch_cells(source)
   match (@buckets.at(target).role, @buckets.at(source).role) {
@@ -190,17 +195,17 @@ pub fn Forest.merge(edit self, target: BucketId, source: BucketId, moved: fn(Slo
       @trees.join(edit @buckets, target, a, b)
       @buckets.release(source)
     }
-    (:head(root), _) => _ = @absorb(root, source, moved)
+    (:head(root), _) => _ = @absorb(root, source, edit roster)
     (_, :head(root)) => {
       @buckets.exchange(target, source)
       @trees.crown(edit @buckets, target, root)
-      if @absorb(root, source, moved) is :kept { @report_places(source, moved) }
+      if @absorb(root, source, edit roster) is :kept { @buckets.report_places(source, edit roster) }
     }
     else => {
       if @buckets.at(target).has_room_for(@buckets.at(source)) {
-        @pour(source, target, @buckets.at(target).offset, moved)
+        @pour(source, target, @buckets.at(target).offset, edit roster)
       } else {
-        _ = @absorb(@root_for(target, moved), source, moved)
+        _ = @absorb(@root_for(target, edit roster), source, edit roster)
       }
     }
   }
@@ -208,12 +213,17 @@ pub fn Forest.merge(edit self, target: BucketId, source: BucketId, moved: fn(Slo
 
 // Gives a tree the members of a bucket that's alone. The bucket is only kept, as a leaf, if they
 // don't fit in the tree's last one.
-fn Forest.absorb(edit self, root: BranchId, source: BucketId, moved: fn(Slot, Place)) -> Fate {
+fn Forest.absorb<K: Key + Copy + Owned>(
+  edit self,
+  root: BranchId,
+  source: BucketId,
+  edit roster: Roster<K>,
+) -> Fate {
   tally = @trees.tally(root).plus(@tally(source))
   @trees.tally(root) = tally
   (leaf, base) = @trees.last_leaf(@buckets, root)
   if @buckets.at(leaf).has_room_for(@buckets.at(source)) {
-    @pour(source, leaf, base, moved)
+    @pour(source, leaf, base, edit roster)
     return :released
   }
 
@@ -225,15 +235,15 @@ fn Forest.absorb(edit self, root: BranchId, source: BucketId, moved: fn(Slot, Pl
 type Fate = kept | released
 
 // Moves the members of a bucket that's alone into one that has room for them, and releases it.
-fn Forest.pour(
+fn Forest.pour<K: Key + Copy + Owned>(
   edit self,
   source: BucketId,
   target: BucketId,
   base: Offset,
-  moved: fn(Slot, Place),
+  edit roster: Roster<K>,
 ) {
   (from, to) = (copy @buckets.at(source), copy @buckets.at(target))
-  @buckets.pour(source, target, base, moved)
+  @buckets.pour(source, target, base, edit roster)
   @buckets.release(source)
   if not from.has_cells() { return }
 
@@ -265,19 +275,19 @@ fn Forest.insert_in_tree(edit self, root: BranchId, entry: Entry) -> Place {
 }
 
 // Returns the root of a group that isn't empty. If it's one bucket, it's first made into a tree.
-fn Forest.root_for(edit self, head: BucketId, moved: fn(Slot, Place)) -> BranchId {
+fn Forest.root_for<K: Key + Copy + Owned>(
+  edit self,
+  head: BucketId,
+  edit roster: Roster<K>,
+) -> BranchId {
   if @buckets.at(head).role is :head(root) { return root }
 
   tally = @tally(head)
   leaf = @buckets.add()
   @buckets.retire(leaf)
   @buckets.exchange(head, leaf)
-  @report_places(leaf, moved)
+  @buckets.report_places(leaf, edit roster)
   @trees.plant(edit @buckets, head, leaf, tally)
-}
-
-fn Forest.report_places(self, id: BucketId, moved: fn(Slot, Place)) {
-  @buckets.each_member(id, 0, (entry, place) => moved(slot_in(entry.tag), place))
 }
 
 fn Forest.tally(self, head: BucketId) -> Tally { Tally { size: @size(head), total: @total(head) } }
@@ -295,12 +305,7 @@ simd fn Forest.mend(edit self, id: BucketId, base: Offset, end: End) {
 fn Forest.renumber_births(edit self) {
   var tags = @buckets.tags()
   tags.sort()
-  @buckets.retag(tag => renumbered(tag, tags))
-  @trees.retag(tag => renumbered(tag, tags))
+  @buckets.renumber(tags)
+  @trees.renumber(tags)
   @next_birth = u32(tags.size)
-}
-
-// A member's new birth is the number of members that are older. `tags` has to be sorted.
-fn renumbered(tag: Tag, tags: [Tag]) -> Tag {
-  tag_of(u32(tags.partition_point(other => other < tag)), slot_in(tag))
 }

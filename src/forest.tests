@@ -1,14 +1,16 @@
+import ./helpers { roster_with_slots }
+
 // A forest, with the place of each member by its slot. tests/model.tests covers the rest of it.
-type Tracked { forest: Forest = Forest.new(), places: Map<Slot, Place> = Map() }
+type Tracked { forest: Forest = Forest.new(), roster: Roster<Int> = roster_with_slots(701) }
 
 fn Tracked.insert(edit self, head: BucketId, slot: Slot, value: Int) {
-  place = @forest.insert(head, slot, value, (other, its_place) => @places[other] = its_place)
-  @places[slot] = place
+  place = @forest.insert(head, slot, value, edit @roster)
+  @roster.set_place(slot, place)
 }
 
 fn Tracked.pop(edit self, head: BucketId, end: End) -> Slot? {
   (slot, value) = try @forest.extreme(head, end)
-  @forest.remove(head, slot, @places[slot], value)
+  @forest.remove(head, slot, @roster.place(slot), value)
   slot
 }
 
@@ -27,7 +29,7 @@ test "ties still go to the older member when the births run out" {
   }
 
   expect tracked.forest.next_birth <= 2 * count
-  tracked.forest.merge(heads[0], heads[1], (slot, place) => tracked.places[slot] = place)
+  tracked.forest.merge(heads[0], heads[1], edit tracked.roster)
   expect tracked.forest.members(heads[0]).map(entry => slot_in(entry.tag)) == slots
   for age, slot in slots { expect tracked.pop(heads[0], End(age % 2)) == slot }
 }

@@ -14,7 +14,57 @@ pub inline fn birth_in(tag: Tag) -> u32 { u32(tag >> 32) }
 
 pub inline fn slot_in(tag: Tag) -> Slot { Slot.wrap(tag) }
 
+// A member's new birth is the number of members that are older. `tags` has to be sorted.
+pub fn renumbered(tag: Tag, tags: [Tag]) -> Tag {
+  claim result == new_tag(tag, tags)
+
+  older = tags.partition_point(other => other < tag)
+  tag_of(u32.of(older) else panic("there are fewer than 2^32 members"), slot_in(tag))
+}
+
+pub spec fn new_tag(tag: Tag, tags: [Tag]) -> Tag {
+  opaque
+
+  claim slot_in(result) == slot_in(tag)
+
+  tag_of(u32.of(tags.partition_point(other => other < tag)) else 0, slot_in(tag))
+}
+
+// Renumbering keeps each listed tag older than all those that it was older than.
+pub proof fn renumbering_keeps_all_in_order(tags: [Tag]) {
+  require tags.is_sorted(), tags.size < 1 << 32
+
+  claim every tag: Tag {
+    if tags.has(tag) { birth_in(new_tag(tag, tags)) < tags.size }
+  } by {
+    renumbering_keeps_order(tags, tag, tag)
+  }
+
+  claim every tag: Tag {
+    every other: Tag {
+      if tags.has(tag) and tag < other { new_tag(tag, tags) < new_tag(other, tags) }
+    }
+  } by {
+    renumbering_keeps_order(tags, tag, other)
+  }
+}
+
+proof fn renumbering_keeps_order(tags: [Tag], tag: Tag, other: Tag) {
+  require tags.is_sorted(), tags.size < 1 << 32, tags.has(tag)
+
+  claim birth_in(new_tag(tag, tags)) < tags.size
+  claim if tag < other { new_tag(tag, tags) < new_tag(other, tags) }
+}
+
 pub data Entry { value: Int, tag: Tag }
+
+pub spec fn Entry.renumbered(self, tags: [Tag]) -> Entry {
+  Entry { ..self, tag: new_tag(@tag, tags) }
+}
+
+pub spec fn Entry.shifted(self, amount: Offset) -> Entry {
+  Entry { ..self, value: added_to(@value, amount) }
+}
 
 // One of a group's two ends. It's a number so that it can be an index.
 pub type End = Int where 0 <= it <= 1
@@ -42,6 +92,8 @@ pub inline fn better(a: Entry, b: Entry, end: End) -> Entry {
   (rank_a, rank_b) = (rank(a.value, end), rank(b.value, end))
   if (rank_a < rank_b) | ((rank_a == rank_b) & (a.tag < b.tag)) { a } else { b }
 }
+
+pub spec fn fits(value: Int) -> Bool { Int.min_value() <= value <= Int.max_value() }
 
 // A distance from a base, which follows the base when it moves. Offsets and bases are meant to
 // wrap: a group's adjustments may add up to any amount, and only their sum modulo 2^64 is kept. A

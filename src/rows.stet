@@ -2,7 +2,7 @@
 // and no trees. Nothing here is compiled.
 
 import ./buckets { BucketId }
-import ./order { End, Entry, Slot, is_as_good }
+import ./order { Entry, Offset, Slot, Tag, fits, slot_in }
 import ./table { Table }
 
 // A member's group, which is known by its head, and its real value and its tag.
@@ -11,6 +11,45 @@ pub data Row { head: BucketId, entry: Entry }
 pub type Rows = Table<Row?>
 
 pub spec fn is_in(row: Row?, head: BucketId) -> Bool { row is some(member) and member.head == head }
+
+// It's only meaningful for a slot that has a member.
+pub spec fn entry_at(rows: Rows, slot: Slot) -> Entry {
+  rows.at(slot)?.entry else Entry { value: 0, tag: 0 }
+}
+
+pub spec fn moved(row: Row?, head: BucketId) -> Row? { Row { head, entry: (try row).entry } }
+
+pub spec fn merged(row: Row?, target: BucketId, source: BucketId) -> Row? {
+  if is_in(row, source) { moved(row, target) } else { row }
+}
+
+pub spec fn shifted(row: Row?, head: BucketId, amount: Offset) -> Row? {
+  if is_in(row, head) { Row { head, entry: (try row).entry.shifted(amount) } } else { row }
+}
+
+pub spec fn renumbered_row(row: Row?, tags: [Tag]) -> Row? {
+  member = try row
+  Row { ..member, entry: member.entry.renumbered(tags) }
+}
+
+// Whether every member of a group would still fit in an Int, if it gained `amount`.
+pub spec fn has_room(rows: Rows, head: BucketId, amount: Int) -> Bool {
+  every slot: Slot {
+    if is_in(rows.at(slot), head) { fits(entry_at(rows, slot).value + amount) }
+  }
+}
+
+pub spec fn is_listed(entries: [Entry], rows: Rows, slot: Slot) -> Bool {
+  any entry in entries { entry.tag == entry_at(rows, slot).tag }
+}
+
+pub spec fn are_listed(tags: [Tag], rows: Rows) -> Bool {
+  every slot: Slot { rows.at(slot) is none or tags.has(entry_at(rows, slot).tag) }
+}
+
+pub spec fn are_members(entries: [Entry], rows: Rows, head: BucketId) -> Bool {
+  every entry in entries { rows.at(slot_in(entry.tag)) == Row { head, entry } }
+}
 
 pub spec fn size_share(row: Row?, head: BucketId) -> Int {
   if is_in(row, head) { 1 } else { 0 }
@@ -33,7 +72,8 @@ pub spec fn total_of(rows: Rows, head: BucketId) -> Int {
 }
 
 pub proof fn one_row_changes(rows: Rows, slot: Slot, row: Row?) {
-  spec (before, after) = (rows.at(slot), rows.set(slot, row))
+  spec before = rows.at(slot)
+  spec after = rows.set(slot, row)
   claim every head: BucketId {
     size_of(after, head) == size_of(rows, head) - size_share(before, head) + size_share(row, head)
       and total_of(after, head)

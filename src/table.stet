@@ -22,3 +22,5 @@ pub spec fn Table.at(self, id: u32) -> T { @items[id] }
 pub spec fn Table.set(self, id: u32, item: T) -> Table<T> {
   Table { items: @items.with_item_at(id, item) }
 }
+
+pub spec fn Table.swapped(self, a: u32, b: u32) -> Table<T> { @set(a, @at(b)).set(b, @at(a)) }

@@ -108,7 +108,7 @@ pub fn Trees.plant(
 // Records that a root and a head belong together.
 pub fn Trees.crown(edit self, edit buckets: Buckets, head: BucketId, root: BranchId) {
   @branches.at(root).above = :head(head)
-  buckets.at(head).role = :head(root)
+  buckets.set_root(head, root)
 }
 
 // Makes a leaf of a bucket that was alone. The caller has to update the tally.
@@ -229,16 +229,16 @@ pub inline fn Trees.report(
     match node.above {
       :branch(parent, its_lane) =>
         (id, lane, base) = (parent, its_lane, base_under(base, node.offset))
-      :head(head) => return buckets.at(head).set_end(end, buckets.at(head).offset, best)
+      :head(head) => return buckets.show(head, end, best)
     }
   }
 }
 
-// Changes every tag, even in lanes that aren't in use. The order and the slots have to be kept.
-pub fn Trees.retag(edit self, change: fn(Tag) -> Tag) {
+// Renumbers every tag, even in lanes that aren't in use.
+pub fn Trees.renumber(edit self, tags: [Tag]) {
   for edit lanes in @lanes {
     for edit blocks in lanes.ends {
-      for edit block in blocks { block.retag(change) }
+      for edit block in blocks { block.renumber(tags) }
     }
   }
 }
@@ -276,8 +276,7 @@ fn Trees.settle(
         @set_ends(id, base, lane, summary)
       }
       :head(head) => {
-        edit bucket = buckets.at(head)
-        for end in low..=high { bucket.set_end(end, bucket.offset, summary.ends[end]) }
+        for end in low..=high { buckets.show(head, end, summary.ends[end]) }
         return
       }
     }
@@ -315,7 +314,7 @@ fn Trees.shrink(edit self, edit buckets: Buckets, root: BranchId) {
   :head(head) = before.above else panic("a root has a head")
   if before.count == 0 {
     _ = @branches.release(root)
-    buckets.at(head).role = :alone
+    buckets.set_root(head, none)
   } else if before.count == 1 and before.height > 1 {
     child = @pop(buckets, root, before.offset)
     _ = @branches.release(root)
@@ -391,8 +390,7 @@ fn Trees.put(
   @lanes[id].children[lane] = child.id
   @set_ends(id, base, lane, child)
   if @branches.at(id).height == 1 {
-    edit leaf = buckets.at(child.id)
-    (leaf.offset, leaf.role) = (offset_from(base, child.base), :leaf(id, lane))
+    buckets.hang(child.id, id, lane, offset_from(base, child.base))
   } else {
     edit branch = @branches.at(child.id)
     (branch.offset, branch.above) = (offset_from(base, child.base), :branch(id, lane))

@@ -18,7 +18,7 @@ fn Trees.audit(self, buckets: Buckets, id: BranchId, base: Offset) -> List<Entry
     if branch.height == 1 {
       leaf = buckets.at(child)
       expect leaf.role == :leaf(id, Lane(lane))
-      buckets.each_member(child, added_to(base, leaf.offset), (entry, _) => below.push(entry))
+      buckets.list(child, added_to(base, leaf.offset), edit below)
       audit_ends(buckets, child, added_to(base, leaf.offset), below)
     } else {
       node = @branches.at(child)
@@ -55,7 +55,7 @@ fn Orchard.root(self, head: BucketId) -> BranchId {
 fn Orchard.add_leaf(edit self, head: BucketId, value: Int) {
   leaf = @buckets.add()
   base = Int.max_value() - @births
-  @buckets.at(leaf).offset = base
+  @buckets.shift(leaf, base)
   _ = @buckets.insert(leaf, base, Entry { value, tag: tag_of(@births, @births) })
   @births += 1
   match @buckets.at(head).role {
@@ -81,7 +81,7 @@ fn Orchard.audited_values(self, head: BucketId) -> List<Int> {
   for (leaf, base) in @trees.leaves(@buckets, root) {
     :leaf(branch, _) = @buckets.at(leaf).role else panic("it's a leaf")
     expect @trees.climb(branch) == (root, head, base_under(base, @buckets.at(leaf).offset))
-    @buckets.each_member(leaf, base, (entry, _) => listed.push(entry))
+    @buckets.list(leaf, base, edit listed)
   }
 
   expect listed == members
@@ -110,9 +110,10 @@ test "any leaf's new value reaches the head" {
   head = orchard.grow(values)
   (leaf, base) = orchard.trees.leaves(orchard.buckets, orchard.root(head))[each(0..40)]
   value = each(Int.min_value(), -5, 0, 5, Int.max_value())
-  values[orchard.buckets.at(leaf).slot_at(low)] = value
+  slot = orchard.buckets.at(leaf).slot_at(low)
+  values[slot] = value
 
-  orchard.buckets.set_offset(Place { offset: offset_from(base, value), bucket: leaf, cell: 0 })
+  _ = orchard.buckets.set_value(slot, Place { offset: 0, bucket: leaf, cell: 0 }, base, value)
   :leaf(branch, lane) = orchard.buckets.at(leaf).role else panic("it's a leaf")
   for end in low..=high {
     best = orchard.buckets.rescan(leaf, base, end)
@@ -138,7 +139,7 @@ fn Orchard.join(edit self, target: BucketId, source: BucketId) {
 fn Orchard.remove_leaf(edit self, leaf: BucketId) -> Slot {
   :leaf(branch, lane) = @buckets.at(leaf).role else panic("it's a leaf")
   slot = @buckets.at(leaf).slot_at(low)
-  @buckets.remove(Place { offset: 0, bucket: leaf, cell: 0 })
+  @buckets.remove(slot, Place { offset: 0, bucket: leaf, cell: 0 })
   @trees.remove_leaf(edit @buckets, branch, @trees.climb(branch).2, lane)
   @buckets.release(leaf)
   slot
@@ -195,7 +196,7 @@ test "trees stay balanced through any mix of joins, shifts and removals" {
 
     amount = rng.below(5) - 2
     orchard.trees.shift(orchard.root(head), amount)
-    orchard.buckets.at(head).offset += amount
+    orchard.buckets.shift(head, amount)
     expect orchard.audited_values(head).sorted() == expected.map(value => value + amount).sorted()
 
     if heads.is_empty() or rng.chance(0.2) {
