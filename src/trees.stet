@@ -8,8 +8,8 @@
 // No leaf is empty, and each branch but the root has at least 4 children. A tree of 2^32 members is
 // therefore at most 16 high, which bounds each walk up or down.
 
-import ./block { Block, best_in, width }
 import ./buckets { BranchId, BucketId, Buckets, Lane, fanout }
+import ./lanes { Lanes }
 import ./order {
   End, Entry, Offset, Slot, Tag, added_to, base_under, better, high, low, offset_from, slot_in,
 }
@@ -28,12 +28,6 @@ type Above = branch(BranchId, Lane) | head(BucketId)
 // What a walk up a tree needs. It's stored apart from the rest, so that more of it is in the cache.
 // A leaf's height is 0, and only a root's tally is kept up to date.
 type Branch { offset: Offset, above: Above, height: u8, count: u8 = 0, tally: Tally = Tally {} }
-
-// The first `count` lanes are in use. For each end, they have the best member under each child.
-type Lanes {
-  ends: [[Block; fanout / width]; 2] = [[Block {}; fanout / width]; 2],
-  children: [u32; fanout] = [0; fanout],
-}
 
 // A leaf or a branch, with its real values, so that it can be put under any branch.
 type Child { id: u32, base: Offset, ends: [Entry; 2] }
@@ -75,12 +69,12 @@ pub inline fn Trees.subtree_around(self, root: BranchId, branch: BranchId) -> (B
 
 // If the lane is no longer in use, this is some slot that has been.
 pub inline fn Trees.best_slot(self, branch: BranchId, lane: Lane, end: End) -> Slot {
-  slot_in(@lanes[branch].ends[end][lane / width].tags[lane % width])
+  slot_in(@lanes[branch].get(end, lane, 0).tag)
 }
 
 pub inline fn Trees.prefetch(self, branch: BranchId, end: End) {
   @branches.items.prefetch(branch)
-  for row in 0..fanout / width { @lanes[branch].ends[end].prefetch(row) }
+  @lanes[branch].prefetch(end)
 }
 
 // Adds `amount` to every member under a root. The caller has to move the head too.
@@ -218,14 +212,12 @@ pub inline fn Trees.report(
 ) {
   var id = branch, base = branch_base, lane = child, best = entry
   loop {
-    edit blocks = @lanes[id].ends[end]
-    if blocks[lane / width].get(lane % width, base) == best { return }
+    if @lanes[id].get(end, lane, base) == best { return }
 
-    // This leaves out the lane that's changing, so it doesn't have to wait for the level below.
     node = @branches.at(id)
-    rival = best_in(blocks, [u32(0), 1], node.used_lanes() & ~(u32(1) << lane), base, end)
-    blocks[lane / width].set(lane % width, base, best)
-    best = better(best, rival, end)
+    winner = @lanes[id].best_with(node.count, end, lane, base, best)
+    @lanes[id].set(end, lane, base, best)
+    best = winner
     match node.above {
       :branch(parent, its_lane) =>
         (id, lane, base) = (parent, its_lane, base_under(base, node.offset))
@@ -236,11 +228,7 @@ pub inline fn Trees.report(
 
 // Renumbers every tag, even in lanes that aren't in use.
 pub fn Trees.renumber(edit self, tags: [Tag]) {
-  for edit lanes in @lanes {
-    for edit blocks in lanes.ends {
-      for edit block in blocks { block.renumber(tags) }
-    }
-  }
+  for edit lanes in @lanes { lanes.renumber(tags) }
 }
 
 // Puts a child in a tree that's at least as high as it is.
@@ -349,10 +337,8 @@ inline fn Trees.last_child(self, id: BranchId) -> u32 {
 }
 
 simd fn Trees.summary(self, id: BranchId, base: Offset) -> Child {
-  used = @branches.at(id).used_lanes()
-  lowest = best_in(@lanes[id].ends[low], [u32(0), 1], used, base, low)
-  highest = best_in(@lanes[id].ends[high], [u32(0), 1], used, base, high)
-  Child { id, base, ends: [lowest, highest] }
+  count = @branches.at(id).count
+  Child { id, base, ends: [@lanes[id].best(count, low, base), @lanes[id].best(count, high, base)] }
 }
 
 fn Trees.push(edit self, edit buckets: Buckets, id: BranchId, base: Offset, child: Child) {
@@ -364,19 +350,12 @@ fn Trees.push(edit self, edit buckets: Buckets, id: BranchId, base: Offset, chil
 // Takes away a branch's last child.
 fn Trees.pop(edit self, buckets: Buckets, id: BranchId, base: Offset) -> Child {
   @branches.at(id).count -= 1
-  lane = @branches.at(id).count
+  lane = Lane(@branches.at(id).count)
   child = @lanes[id].children[lane]
   is_leaf = @branches.at(id).height == 1
   offset = if is_leaf { buckets.at(child).offset } else { @branches.at(child).offset }
-  ends = @lanes[id].ends
-  Child {
-    id: child,
-    base: added_to(base, offset),
-    ends: [
-      ends[low][lane / width].get(lane % width, base),
-      ends[high][lane / width].get(lane % width, base),
-    ],
-  }
+  ends = [@lanes[id].get(low, lane, base), @lanes[id].get(high, lane, base)]
+  Child { id: child, base: added_to(base, offset), ends }
 }
 
 fn Trees.put(
@@ -398,9 +377,5 @@ fn Trees.put(
 }
 
 inline fn Trees.set_ends(edit self, id: BranchId, base: Offset, lane: Lane, child: Child) {
-  for end in low..=high {
-    @lanes[id].ends[end][lane / width].set(lane % width, base, child.ends[end])
-  }
+  for end in low..=high { @lanes[id].set(end, lane, base, child.ends[end]) }
 }
-
-inline fn Branch.used_lanes(self) -> u32 { (u32(1) << @count) - 1 }

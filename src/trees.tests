@@ -27,7 +27,7 @@ fn Trees.audit(self, buckets: Buckets, id: BranchId, base: Offset) -> List<Entry
     }
 
     for end in low..=high {
-      expect @lanes[id].ends[end][lane / width].get(lane % width, base) == best_of(below, end)
+      expect @lanes[id].get(end, Lane(lane), base) == best_of(below, end)
     }
 
     members.append(below)
