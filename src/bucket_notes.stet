@@ -42,6 +42,10 @@ pub spec fn Extreme.shifted(self, amount: Offset) -> Extreme {
 // An end is none if the bucket is empty, or has to be rescanned.
 pub data Contents { has_cells: Bool, ends: [Slot?; 2] }
 
+pub spec fn Contents.has_known_ends(self) -> Bool {
+  @has_cells and @ends[low] is not none and @ends[high] is not none
+}
+
 pub spec fn Contents.with_end(self, end: End, slot: Slot) -> Contents {
   Contents { ..self, ends: @ends.with_item_at(end, slot) }
 }

@@ -138,6 +138,12 @@ pub spec fn Buckets.is_whole_group(self, id: BucketId) -> Bool {
   @kind(id) is :alone and every slot: Slot { is_in(@rows.at(slot), id) == @holds(id, slot) }
 }
 
+// It's only meaningful if the bucket's ends are known.
+pub spec fn Buckets.ends_of(self, id: BucketId) -> [Entry; 2] {
+  ends = @contents.at(id).ends
+  [entry_at(@rows, ends[low] else 0), entry_at(@rows, ends[high] else 0)]
+}
+
 // Returns one of a bucket's ends, if it would still be known after the bucket gained `entry`.
 pub spec fn Buckets.end_beside(self, id: BucketId, end: End, entry: Entry) -> Slot? {
   best = try @contents.at(id).ends[end]
@@ -317,13 +323,17 @@ pub inline fn Buckets.note_group(edit self, id: BucketId, head: BucketId) {
 
 // Tells the proofs that all of one group's buckets and members now belong to another.
 pub inline fn Buckets.note_merge(edit self, target: BucketId, source: BucketId) {
-  claim every id: BucketId { @homes.at(id) == (old @homes).at(id).merged(target, source) }
-  claim every slot: Slot {
-    @rows.at(slot) == merged((old @rows).at(slot), target, source)
-  }
+  claim @is_merged(old self, target, source)
 
   @homes = proof_only(Table.of(id => @homes.at(id).merged(target, source)))
   @rows = proof_only(Table.of(slot => merged(@rows.at(slot), target, source)))
+}
+
+pub spec fn Buckets.is_merged(self, before: Buckets, target: BucketId, source: BucketId) -> Bool {
+  (every id: BucketId { @homes.at(id) == before.homes.at(id).merged(target, source) })
+    and every slot: Slot {
+      @rows.at(slot) == merged(before.rows.at(slot), target, source)
+    }
 }
 
 // Adds `amount` to a group's offset. If it has a tree, the caller has to move the root too.

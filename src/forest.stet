@@ -115,7 +115,7 @@ pub inline fn Forest.set_value(
 ) -> Place {
   (base, before) = (position.base, position.value_at(place))
   changed = @buckets.set_value(slot, place, base, value)
-  if position.root is some(root) { @trees.tally(root).total += i128(value) - before }
+  if position.root is some(root) { @trees.add_to_tally(@buckets, root, 0, i128(value) - before) }
 
   // Most members are between their bucket's ends, and stay there.
   if @buckets.at(place.bucket).is_reached_by(min(before, value), low, base) {
@@ -131,10 +131,7 @@ pub inline fn Forest.set_value(
 
 // Removes a member of a group. `value` has to be its present value.
 pub inline fn Forest.remove(edit self, head: BucketId, slot: Slot, place: Place, value: Int) {
-  if @buckets.at(head).role is :head(root) {
-    edit tally = @trees.tally(root)
-    tally = Tally { size: tally.size - 1, total: tally.total - value }
-  }
+  if @buckets.at(head).role is :head(root) { @trees.add_to_tally(@buckets, root, -1, -i128(value)) }
 
   base = base_under(value, place.offset)
   @buckets.remove(slot, place)
@@ -192,13 +189,12 @@ pub fn Forest.merge<K: Key + Copy + Owned>(
   @buckets.prefetch_cells(source)
   match (@buckets.at(target).role, @buckets.at(source).role) {
     (:head(a), :head(b)) => {
-      @trees.join(edit @buckets, target, a, b)
+      @trees.join(edit @buckets, target, source, a, b)
       @buckets.release(source)
     }
     (:head(root), _) => _ = @absorb(root, source, edit roster)
     (_, :head(root)) => {
-      @buckets.exchange(target, source)
-      @trees.crown(edit @buckets, target, root)
+      @trees.move_head(edit @buckets, target, source, root)
       if @absorb(root, source, edit roster) is :kept { @buckets.report_places(source, edit roster) }
     }
     else => {
@@ -219,8 +215,7 @@ fn Forest.absorb<K: Key + Copy + Owned>(
   source: BucketId,
   edit roster: Roster<K>,
 ) -> Fate {
-  tally = @trees.tally(root).plus(@tally(source))
-  @trees.tally(root) = tally
+  @trees.add_to_tally(@buckets, root, @size(source), @total(source))
   (leaf, base) = @trees.last_leaf(@buckets, root)
   if @buckets.at(leaf).has_room_for(@buckets.at(source)) {
     @pour(source, leaf, base, edit roster)
@@ -255,8 +250,7 @@ fn Forest.pour<K: Key + Copy + Owned>(
 }
 
 fn Forest.insert_in_tree(edit self, root: BranchId, entry: Entry) -> Place {
-  tally = @trees.tally(root).plus(Tally { size: 1, total: entry.value })
-  @trees.tally(root) = tally
+  @trees.add_to_tally(@buckets, root, 1, entry.value)
   (leaf, base) = @trees.last_leaf(@buckets, root)
   if @buckets.at(leaf).is_full() {
     fresh = @buckets.add()

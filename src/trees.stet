@@ -8,12 +8,16 @@
 // No leaf is empty, and each branch but the root has at least 4 children. A tree of 2^32 members is
 // therefore at most 16 high, which bounds each walk up or down.
 
-import ./buckets { BranchId, BucketId, Buckets, Lane, fanout }
-import ./lanes { Lanes }
+part tree_edits, proofs/trees
+
+import ./bucket_notes { Home, Link, shown }
+import ./buckets { BranchId, BucketId, Buckets, Lane, Role, fanout }
+import ./lanes { Lanes, entry_in, is_best, is_set }
 import ./order {
-  End, Entry, Offset, Slot, Tag, added_to, base_under, better, high, low, offset_from, slot_in,
+  End, Entry, Offset, Slot, Tag, added_to, base_under, high, low, offset_from, slot_in,
 }
 import ./pool { Pool }
+import ./table { Table }
 
 const min_children = 4
 
@@ -33,11 +37,36 @@ type Branch { offset: Offset, above: Above, height: u8, count: u8 = 0, tally: Ta
 type Child { id: u32, base: Offset, ends: [Entry; 2] }
 
 // The calls that take `buckets` keep each tree's head true. They may give it another root.
-pub type Trees { branches: Pool<Branch>, lanes: List<Lanes> }
+pub type Trees {
+  branches: Pool<Branch>,
+  lanes: List<Lanes>,
+  // This is by branch.
+  pub readonly notes: ProofOnly<Table<Note>>,
+  // These are by bucket: the ends that a leaf's branch has for it, whether it has no branch just
+  // now, and the tally of a head's root.
+  pub readonly leaf_ends: ProofOnly<Table<[Entry; 2]>>,
+  pub readonly loose_leaves: ProofOnly<Table<Bool>>,
+  pub readonly tallies: ProofOnly<Table<Tally>>,
+}
+  claim @lanes.size == @branches.items.size
+  claim every id: BranchId {
+    @branches.taken.at(id) == (@notes.at(id).state is not :unused)
+  }
 
-pub fn Trees.new() -> Trees { Trees { branches: Pool.new(), lanes: [] } }
+pub fn Trees.new() -> Trees {
+  claim every id: BranchId { not result.is_used(id) }
 
-pub inline fn Trees.tally(self, root: BranchId) -> edit Tally { @branches.at(root).tally }
+  Trees {
+    branches: Pool.new(),
+    lanes: [],
+    notes: proof_only(Table.filled(unused_note)),
+    leaf_ends: proof_only(Table.filled(no_ends)),
+    loose_leaves: proof_only(Table.filled(false)),
+    tallies: proof_only(Table.filled(Tally {})),
+  }
+}
+
+pub inline fn Trees.tally(self, root: BranchId) -> Tally { @branches.at(root).tally }
 
 // Returns the root and the head of a branch's tree, and the branch's base.
 pub inline fn Trees.climb(self, branch: BranchId) -> (BranchId, BucketId, Offset) {
@@ -93,23 +122,32 @@ pub fn Trees.plant(
   leaf: BucketId,
   tally: Tally,
 ) -> BranchId {
-  root = @add_branch(Branch { offset: 0, above: :head(head), height: 1, tally })
-  @crown(edit buckets, head, root)
+  root = @add_branch(buckets, 1, proof_only(head), 0)
+  @crown(edit buckets, head, root, 0, tally)
   @add_leaf(edit buckets, root, leaf)
   root
 }
 
-// Records that a root and a head belong together.
-pub fn Trees.crown(edit self, edit buckets: Buckets, head: BucketId, root: BranchId) {
-  @branches.at(root).above = :head(head)
-  buckets.set_root(head, root)
+// Gives a tree another head, which was alone. Its old head is then alone, with that one's members.
+pub fn Trees.move_head(
+  edit self,
+  edit buckets: Buckets,
+  target: BucketId,
+  source: BucketId,
+  root: BranchId,
+) {
+  Branch { offset, tally, .. } = copy @branches.at(root)
+  @depose(edit buckets, source)
+  buckets.exchange(target, source)
+  @note_merge(edit buckets, target, source)
+  @crown(edit buckets, target, root, offset, tally)
+  @settle(edit buckets, root, offset, none)
 }
 
 // Makes a leaf of a bucket that was alone. The caller has to update the tally.
 pub simd fn Trees.add_leaf(edit self, edit buckets: Buckets, root: BranchId, leaf: BucketId) {
-  base = buckets.at(leaf).offset
-  ends = [buckets.rescan(leaf, base, low), buckets.rescan(leaf, base, high)]
-  @attach(edit buckets, root, Child { id: leaf, base, ends }, 0)
+  child = @as_leaf(edit buckets, leaf)
+  @attach(edit buckets, root, child, 0)
 }
 
 // Takes an empty leaf out of its branch. If it was the last, the head is alone again.
@@ -120,58 +158,55 @@ pub fn Trees.remove_leaf(
   branch_base: Offset,
   leaf: Lane,
 ) {
-  var id = branch, base = branch_base, lane = leaf
+  var id = branch, base = branch_base
+  @remove_child(edit buckets, id, base, leaf)
   loop {
-    last = @pop(buckets, id, base)
-    if lane < @branches.at(id).count { @put(edit buckets, id, base, lane, last) }
-
-    :branch(parent, its_lane) = @branches.at(id).above else return @shrink(edit buckets, id)
+    :branch(parent, lane) = @branches.at(id).above else return @shrink(edit buckets, id)
     if @branches.at(id).count >= min_children { break }
 
-    // It has too few children, so it takes one from a sibling, or gives them all away.
     parent_base = base_under(base, @branches.at(id).offset)
-    sibling_lane = Lane(if its_lane == 0 { 1 } else { its_lane - 1 })
-    sibling = @lanes[parent].children[sibling_lane]
-    sibling_base = added_to(parent_base, @branches.at(sibling).offset)
-    has_room = @branches.at(sibling).count + @branches.at(id).count <= fanout
-    if has_room {
-      while @branches.at(id).count > 0 {
-        @push(edit buckets, sibling, sibling_base, @pop(buckets, id, base))
-      }
-    } else {
-      @push(edit buckets, id, base, @pop(buckets, sibling, sibling_base))
-    }
+    @rebalance(edit buckets, parent, parent_base, lane)
+    if @branches.at(id).count > 0 { break }
 
-    @set_ends(parent, parent_base, sibling_lane, @summary(sibling, sibling_base))
-    if not has_room { break }
-
-    _ = @branches.release(id)
-    (id, base, lane) = (parent, parent_base, its_lane)
+    @remove_child(edit buckets, parent, parent_base, lane)
+    @release(buckets, id)
+    (id, base) = (parent, parent_base)
   }
 
   @settle(edit buckets, id, base, none)
 }
 
-// Makes one tree of two, with this head.
-pub fn Trees.join(edit self, edit buckets: Buckets, head: BucketId, a: BranchId, b: BranchId) {
+// Makes one tree of two, whose head is the target's. The source is then alone and empty.
+pub fn Trees.join(
+  edit self,
+  edit buckets: Buckets,
+  target: BucketId,
+  source: BucketId,
+  a: BranchId,
+  b: BranchId,
+) {
   (first, second) = (copy @branches.at(a), copy @branches.at(b))
   is_a_larger = (first.height, first.count) >= (second.height, second.count)
   (large, small) = if is_a_larger { (a, b) } else { (b, a) }
-  @crown(edit buckets, head, large)
-  @branches.at(large).tally = first.tally.plus(second.tally)
+  @depose(edit buckets, target)
+  @depose(edit buckets, source)
+  @note_merge(edit buckets, target, source)
+  @crown(edit buckets, target, large, @branches.at(large).offset, first.tally.plus(second.tally))
 
   Branch { offset, height, count, .. } = if is_a_larger { second } else { first }
   if count >= fanout / 2 {
-    return @attach(edit buckets, large, @summary(small, offset), height)
+    child = @as_child(buckets, small, offset)
+    return @attach(edit buckets, large, child, height)
   }
 
   // A root that's mostly empty isn't worth keeping.
-  for _ in 0..count {
-    :head(root) = buckets.at(head).role else panic("it was crowned")
-    @attach(edit buckets, root, @pop(buckets, small, offset), height - 1)
+  while @branches.at(small).count > 0 {
+    :head(root) = buckets.at(target).role else panic("it was crowned")
+    child = @pop(buckets, small, offset)
+    @attach(edit buckets, root, child, height - 1)
   }
 
-  _ = @branches.release(small)
+  @release(buckets, small)
 }
 
 // Returns the leaf that's likeliest to have room, which is usually the newest, and its base.
@@ -199,29 +234,35 @@ pub fn Trees.leaves(self, buckets: Buckets, root: BranchId) -> List<(BucketId, O
   level
 }
 
-// Records a new best member at one end of a branch's child, and then mends the branches above.
-// Call it from a `simd fn`.
+// Records a new best member at one end of a leaf, and then mends the branches above. Call it from a
+// `simd fn`.
 pub inline fn Trees.report(
   edit self,
   edit buckets: Buckets,
   branch: BranchId,
   branch_base: Offset,
-  child: Lane,
+  leaf: Lane,
   end: End,
   entry: Entry,
 ) {
-  var id = branch, base = branch_base, lane = child, best = entry
-  loop {
-    if @lanes[id].get(end, lane, base) == best { return }
+  if @lanes[branch].get(end, leaf, branch_base) == entry { return }
 
-    node = @branches.at(id)
-    winner = @lanes[id].best_with(node.count, end, lane, base, best)
-    @lanes[id].set(end, lane, base, best)
-    best = winner
-    match node.above {
-      :branch(parent, its_lane) =>
-        (id, lane, base) = (parent, its_lane, base_under(base, node.offset))
-      :head(head) => return buckets.show(head, end, best)
+  var id = branch, base = branch_base
+  var best = @lanes[id].best_with(@branches.at(id).count, end, leaf, base, entry)
+  @record_leaf(buckets, id, base, leaf, end, entry)
+  loop {
+    match @branches.at(id).above {
+      :head(head) => return @record_root(edit buckets, head, id, end, best)
+      :branch(parent, lane) => {
+        base = base_under(base, @branches.at(id).offset)
+        if @lanes[parent].get(end, lane, base) == best {
+          return @note_unchanged(buckets, proof_only(id), end)
+        }
+
+        winner = @lanes[parent].best_with(@branches.at(parent).count, end, lane, base, best)
+        @record(buckets, parent, base, lane, end, best)
+        (id, best) = (parent, winner)
+      }
     }
   }
 }
@@ -233,6 +274,8 @@ pub fn Trees.renumber(edit self, tags: [Tag]) {
 
 // Puts a child in a tree that's at least as high as it is.
 fn Trees.attach(edit self, edit buckets: Buckets, root: BranchId, child: Child, height: u8) {
+  require height <= @branches.at(root).height
+
   top = if @branches.at(root).height == height { @grow(edit buckets, root) } else { root }
   (id, base) = @last_branch(top, height + 1)
   @settle(edit buckets, id, base, child)
@@ -257,16 +300,24 @@ fn Trees.settle(
       }
     }
 
-    summary = @summary(id, base)
-    match @branches.at(id).above {
-      :branch(parent, lane) => {
-        (id, base) = (parent, base_under(base, @branches.at(id).offset))
-        @set_ends(id, base, lane, summary)
-      }
-      :head(head) => {
-        for end in low..=high { buckets.show(head, end, summary.ends[end]) }
-        return
-      }
+    @sum_up(edit buckets, id, base)
+    :branch(parent, _) = @branches.at(id).above else return
+    (id, base) = (parent, base_under(base, @branches.at(id).offset))
+  }
+}
+
+// Finds a branch's ends, and records them in its parent or its head.
+inline fn Trees.sum_up(edit self, edit buckets: Buckets, id: BranchId, base: Offset) {
+  ends = @summary(id, base)
+  match @branches.at(id).above {
+    :branch(parent, lane) => {
+      parent_base = base_under(base, @branches.at(id).offset)
+      @record(buckets, parent, parent_base, lane, low, ends[low])
+      @record(buckets, parent, parent_base, lane, high, ends[high])
+    }
+    :head(head) => {
+      @record_root(edit buckets, head, id, low, ends[low])
+      @record_root(edit buckets, head, id, high, ends[high])
     }
   }
 }
@@ -280,20 +331,67 @@ fn Trees.split(
   base: Offset,
   extra: Child,
 ) -> Child {
-  sibling = @add_branch(Branch { ..@branches.at(id), count: 0 })
-  for _ in 1..min_children { @push(edit buckets, sibling, base, @pop(buckets, id, base)) }
+  sibling = @add_branch(buckets, @branches.at(id).height, proof_only(@notes.at(id).head), base)
+  for _ in 1..min_children { @hand_over(edit buckets, id, base, sibling, base) }
   @push(edit buckets, sibling, base, extra)
-  @summary(sibling, base)
+  @as_child(buckets, sibling, base)
 }
 
 // Puts a new root over this one, and returns it.
 fn Trees.grow(edit self, edit buckets: Buckets, root: BranchId) -> BranchId {
   before = copy @branches.at(root)
   :head(head) = before.above else panic("a root has a head")
-  top = @add_branch(Branch { ..before, height: before.height + 1, count: 0 })
-  @crown(edit buckets, head, top)
-  @push(edit buckets, top, before.offset, @summary(root, before.offset))
+  top = @add_branch(buckets, before.height + 1, proof_only(head), before.offset)
+  @crown(edit buckets, head, top, before.offset, before.tally)
+  child = @as_child(buckets, root, before.offset)
+  @push(edit buckets, top, before.offset, child)
   top
+}
+
+// Moves one branch's last child to another branch.
+inline fn Trees.hand_over(
+  edit self,
+  edit buckets: Buckets,
+  from: BranchId,
+  from_base: Offset,
+  to: BranchId,
+  to_base: Offset,
+) {
+  child = @pop(buckets, from, from_base)
+  @push(edit buckets, to, to_base, child)
+}
+
+// Takes away one of a branch's children. The last one fills the gap.
+inline fn Trees.remove_child(
+  edit self,
+  edit buckets: Buckets,
+  id: BranchId,
+  base: Offset,
+  lane: Lane,
+) {
+  last = @pop(buckets, id, base)
+  if lane < @branches.at(id).count { @put(edit buckets, id, base, lane, last) }
+}
+
+// Has a child with too few children take one from a sibling, or give them all away.
+fn Trees.rebalance(
+  edit self,
+  edit buckets: Buckets,
+  parent: BranchId,
+  parent_base: Offset,
+  lane: Lane,
+) {
+  id = @lanes[parent].children[lane]
+  sibling = @lanes[parent].children[if lane == 0 { 1 } else { lane - 1 }]
+  base = added_to(parent_base, @branches.at(id).offset)
+  sibling_base = added_to(parent_base, @branches.at(sibling).offset)
+  if @branches.at(sibling).count + @branches.at(id).count <= fanout {
+    while @branches.at(id).count > 0 { @hand_over(edit buckets, id, base, sibling, sibling_base) }
+  } else {
+    @hand_over(edit buckets, sibling, sibling_base, id, base)
+  }
+
+  @sum_up(edit buckets, sibling, sibling_base)
 }
 
 // Mends a root that has lost a child, and removes it if it's no longer needed.
@@ -301,24 +399,16 @@ fn Trees.shrink(edit self, edit buckets: Buckets, root: BranchId) {
   before = copy @branches.at(root)
   :head(head) = before.above else panic("a root has a head")
   if before.count == 0 {
-    _ = @branches.release(root)
-    buckets.set_root(head, none)
+    @depose(edit buckets, head)
+    @release(buckets, root)
   } else if before.count == 1 and before.height > 1 {
     child = @pop(buckets, root, before.offset)
-    _ = @branches.release(root)
-    @branches.at(child.id).offset = child.base
-    @branches.at(child.id).tally = before.tally
-    @crown(edit buckets, head, child.id)
+    @crown(edit buckets, head, child.id, child.base, before.tally)
+    @release(buckets, root)
     @settle(edit buckets, child.id, child.base, none)
   } else {
     @settle(edit buckets, root, before.offset, none)
   }
-}
-
-fn Trees.add_branch(edit self, branch: Branch) -> BranchId {
-  id = @branches.add(branch)
-  if id == @lanes.size { @lanes.push(Lanes {}) }
-  id
 }
 
 // Follows last children down to a branch of this height, and returns it and its base.
@@ -334,48 +424,4 @@ inline fn Trees.last_branch(self, root: BranchId, height: u8) -> (BranchId, Offs
 
 inline fn Trees.last_child(self, id: BranchId) -> u32 {
   @lanes[id].children[Int(@branches.at(id).count) - 1]
-}
-
-simd fn Trees.summary(self, id: BranchId, base: Offset) -> Child {
-  count = @branches.at(id).count
-  Child { id, base, ends: [@lanes[id].best(count, low, base), @lanes[id].best(count, high, base)] }
-}
-
-fn Trees.push(edit self, edit buckets: Buckets, id: BranchId, base: Offset, child: Child) {
-  lane = Lane(@branches.at(id).count)
-  @branches.at(id).count += 1
-  @put(edit buckets, id, base, lane, child)
-}
-
-// Takes away a branch's last child.
-fn Trees.pop(edit self, buckets: Buckets, id: BranchId, base: Offset) -> Child {
-  @branches.at(id).count -= 1
-  lane = Lane(@branches.at(id).count)
-  child = @lanes[id].children[lane]
-  is_leaf = @branches.at(id).height == 1
-  offset = if is_leaf { buckets.at(child).offset } else { @branches.at(child).offset }
-  ends = [@lanes[id].get(low, lane, base), @lanes[id].get(high, lane, base)]
-  Child { id: child, base: added_to(base, offset), ends }
-}
-
-fn Trees.put(
-  edit self,
-  edit buckets: Buckets,
-  id: BranchId,
-  base: Offset,
-  lane: Lane,
-  child: Child,
-) {
-  @lanes[id].children[lane] = child.id
-  @set_ends(id, base, lane, child)
-  if @branches.at(id).height == 1 {
-    buckets.hang(child.id, id, lane, offset_from(base, child.base))
-  } else {
-    edit branch = @branches.at(child.id)
-    (branch.offset, branch.above) = (offset_from(base, child.base), :branch(id, lane))
-  }
-}
-
-inline fn Trees.set_ends(edit self, id: BranchId, base: Offset, lane: Lane, child: Child) {
-  for end in low..=high { @lanes[id].set(end, lane, base, child.ends[end]) }
 }

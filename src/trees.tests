@@ -131,7 +131,7 @@ test "any leaf's new value reaches the head" {
 }
 
 fn Orchard.join(edit self, target: BucketId, source: BucketId) {
-  @trees.join(edit @buckets, target, @root(target), @root(source))
+  @trees.join(edit @buckets, target, source, @root(target), @root(source))
   @buckets.release(source)
 }
 

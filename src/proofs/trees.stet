@@ -1,0 +1,274 @@
+// What always holds of the trees, even partway through a change, and what follows from it.
+
+part of trees
+
+// What the proofs remember about a branch. Its ends are those that its parent or its head has for
+// it.
+pub data Note { state: State, head: BucketId, base: Offset, ends: [Entry; 2], is_stale: [Bool; 2] }
+
+// A loose branch is in use, but has no parent or head just now.
+pub type State = unused | loose | held
+
+const no_ends = [Entry { value: 0, tag: 0 }; 2]
+const unused_note = Note { state: :unused, head: 0, base: 0, ends: no_ends, is_stale: [true, true] }
+
+spec fn Note.gone_stale(self) -> Note { Note { ..self, is_stale: [true, true] } }
+
+spec fn Note.stale_at(self, end: End) -> Note {
+  Note { ..self, is_stale: @is_stale.with_item_at(end, true) }
+}
+
+spec fn Note.merged(self, target: BucketId, source: BucketId) -> Note {
+  if @head == source { Note { ..self, head: target } } else { self }
+}
+
+spec fn Note.with_end(self, end: End, entry: Entry) -> Note {
+  Note {
+    ..self,
+    ends: @ends.with_item_at(end, entry),
+    is_stale: @is_stale.with_item_at(end, false),
+  }
+}
+
+spec fn Trees.branch(self, id: BranchId) -> Branch {
+  @branches.items.get(id) else Branch { offset: 0, above: :head(0), height: 0 }
+}
+
+spec fn Trees.lanes_of(self, id: BranchId) -> Lanes { @lanes.get(id) else Lanes {} }
+
+pub spec fn Trees.child(self, id: BranchId, lane: Lane) -> u32 { @lanes_of(id).children[lane] }
+
+pub spec fn Trees.height(self, id: BranchId) -> Int { @branch(id).height }
+
+pub spec fn Trees.count(self, id: BranchId) -> Int { @branch(id).count }
+
+spec fn Trees.is_used(self, id: BranchId) -> Bool { @notes.at(id).state is not :unused }
+
+spec fn Trees.is_loose(self, id: BranchId) -> Bool { @notes.at(id).state is :loose }
+
+pub spec fn Trees.is_held(self, id: BranchId) -> Bool { @notes.at(id).state is :held }
+
+spec fn Trees.is_stale(self, id: BranchId) -> Bool {
+  @notes.at(id).is_stale[low] or @notes.at(id).is_stale[high]
+}
+
+pub spec fn Trees.is_root(self, id: BranchId, head: BucketId) -> Bool {
+  @is_held(id) and @branch(id).above == :head(head) and @notes.at(id).head == head
+}
+
+// The fewest children that a branch may have, once a change is finished.
+spec fn Trees.fewest(self, id: BranchId) -> Int {
+  if @is_held(id) and @branch(id).above is :head(_) { min(@height(id), 2) } else { min_children }
+}
+
+spec fn Trees.is_filled(self, id: BranchId) -> Bool { @count(id) >= @fewest(id) }
+
+spec fn Trees.has_best(self, id: BranchId, end: End, entry: Entry) -> Bool {
+  is_best(entry, @lanes_of(id).ends, @count(id), end, @notes.at(id).base)
+}
+
+pub spec fn Trees.is_sound(self, buckets: Buckets) -> Bool {
+  @are_children_linked(buckets.homes, buckets.links)
+    and @are_branches_held(buckets.homes, buckets.links)
+    and @are_buckets_held(buckets.homes, buckets.links)
+    and @are_ends_recorded()
+    and @are_ends_best()
+}
+
+// Each child names its parent and its lane, is one level lower, is in the same group, and has its
+// parent's base plus its own offset.
+spec fn Trees.are_children_linked(self, homes: Table<Home>, links: Table<Link>) -> Bool {
+  opaque
+
+  every id: BranchId {
+    every lane: Lane {
+      if @is_used(id) and lane < @count(id) { @is_linked(id, lane, homes, links) }
+    }
+  }
+}
+
+spec fn Trees.is_linked(
+  self,
+  id: BranchId,
+  lane: Lane,
+  homes: Table<Home>,
+  links: Table<Link>,
+) -> Bool {
+  (note, child) = (@notes.at(id), @child(id, lane))
+  if @height(id) == 1 {
+    homes.at(child).kind is :leaf
+      and not @loose_leaves.at(child)
+      and links.at(child).role == :leaf(id, lane)
+      and homes.at(child).head == note.head
+      and homes.at(child).base == added_to(note.base, links.at(child).offset)
+  } else {
+    @is_held(child)
+      and @branch(child).above == :branch(id, lane)
+      and @height(child) == @height(id) - 1
+      and @notes.at(child).head == note.head
+      and @notes.at(child).base == added_to(note.base, @branch(child).offset)
+  }
+}
+
+// A branch that's held really is its parent's child, or its head's root.
+spec fn Trees.are_branches_held(self, homes: Table<Home>, links: Table<Link>) -> Bool {
+  opaque
+
+  every id: BranchId {
+    if @is_used(id) { @is_placed(id, homes, links) }
+  }
+}
+
+spec fn Trees.is_placed(self, id: BranchId, homes: Table<Home>, links: Table<Link>) -> Bool {
+  note = @notes.at(id)
+  @height(id) >= 1
+    and @count(id) <= fanout
+    and (@is_loose(id) or match @branch(id).above {
+      :branch(parent, lane) => @has_child(parent, lane, id) and @height(parent) == @height(id) + 1
+      :head(head) => note.head == head
+        and note.base == @branch(id).offset
+        and homes.at(head).kind is :head
+        and links.at(head).role == :head(id)
+        and @branch(id).tally == @tallies.at(head)
+        and (note.is_stale[low] or links.at(head).ends[low] == shown(note.ends[low]))
+        and (note.is_stale[high] or links.at(head).ends[high] == shown(note.ends[high]))
+    })
+}
+
+spec fn Trees.has_child(self, id: BranchId, lane: Lane, child: u32) -> Bool {
+  @is_used(id) and lane < @count(id) and @child(id, lane) == child
+}
+
+// The same for a leaf, and a head really has its root.
+spec fn Trees.are_buckets_held(self, homes: Table<Home>, links: Table<Link>) -> Bool {
+  opaque
+
+  every id: BucketId { @is_bucket_placed(id, homes.at(id), links.at(id)) }
+}
+
+spec fn Trees.is_bucket_placed(self, id: BucketId, home: Home, link: Link) -> Bool {
+  match home.kind {
+    :leaf => @loose_leaves.at(id)
+      or (link.role is :leaf(branch, lane)
+        and @has_child(branch, lane, id)
+        and @height(branch) == 1)
+    :head => link.role is :head(root) and @is_root(root, id)
+    else => true
+  }
+}
+
+// Each lane has its child's ends.
+spec fn Trees.are_ends_recorded(self) -> Bool {
+  opaque
+
+  every id: BranchId {
+    every lane: Lane {
+      if @is_used(id) and lane < @count(id) { @is_recorded(id, lane) }
+    }
+  }
+}
+
+spec fn Trees.is_recorded(self, id: BranchId, lane: Lane) -> Bool {
+  ends = @ends_of(@child(id, lane), @height(id) - 1)
+  entry_in(@lanes_of(id).ends, low, lane, @notes.at(id).base) == ends[low]
+    and entry_in(@lanes_of(id).ends, high, lane, @notes.at(id).base) == ends[high]
+}
+
+spec fn Trees.ends_of(self, node: u32, height: Int) -> [Entry; 2] {
+  if height == 0 { @leaf_ends.at(node) } else { @notes.at(node).ends }
+}
+
+// A branch's ends are the best of its lanes, and it has enough children, unless it's stale.
+spec fn Trees.are_ends_best(self) -> Bool {
+  opaque
+
+  every id: BranchId {
+    if @is_used(id) { @is_summed_up(id) }
+  }
+}
+
+spec fn Trees.is_summed_up(self, id: BranchId) -> Bool {
+  note = @notes.at(id)
+  (note.is_stale[low] or @has_best(id, low, note.ends[low]))
+    and (note.is_stale[high] or @has_best(id, high, note.ends[high]))
+    and (@is_filled(id) or (note.is_stale[low] and note.is_stale[high]))
+}
+
+// Whether a Child stands for a loose leaf or branch of this height in this group.
+spec fn Trees.is_ready(self, buckets: Buckets, child: Child, height: Int, head: BucketId) -> Bool {
+  @ends_of(child.id, height) == child.ends
+    and if height == 0 {
+      @loose_leaves.at(child.id)
+        and buckets.homes.at(child.id) == Home { kind: :leaf, head, base: child.base }
+    } else {
+      @is_loose(child.id)
+        and @height(child.id) == height
+        and @notes.at(child.id).head == head
+        and @notes.at(child.id).base == child.base
+    }
+}
+
+// Every branch is as it was, except for one's count, and where another one hangs.
+spec fn Trees.has_branches_of(
+  self,
+  before: Trees,
+  id: BranchId,
+  gain: Int,
+  hung: BranchId?,
+) -> Bool {
+  every other: BranchId {
+    @height(other) == before.height(other)
+      and @count(other) == before.count(other) + (if other == id { gain } else { 0 })
+      and (other == hung or @branch(other).above == before.branch(other).above)
+  }
+}
+
+// Every other branch is as it was.
+spec fn Trees.only_changes(self, before: Trees, id: BranchId) -> Bool {
+  every other: BranchId { other == id or @branch(other) == before.branch(other) }
+}
+
+// These say what soundness means for one node.
+
+proof fn look_at(trees: Trees, buckets: Buckets, id: BranchId) {
+  require trees.is_sound(buckets), trees.is_used(id)
+
+  claim trees.is_placed(id, buckets.homes, buckets.links) and trees.is_summed_up(id)
+  claim if trees.is_held(id) and trees.branch(id).above is :branch(parent, lane) {
+    trees.is_linked(parent, lane, buckets.homes, buckets.links) and trees.is_recorded(parent, lane)
+  }
+}
+
+proof fn look_at_lane(trees: Trees, buckets: Buckets, id: BranchId, lane: Lane) {
+  require trees.is_sound(buckets), trees.is_used(id), lane < trees.count(id)
+
+  claim trees.is_linked(id, lane, buckets.homes, buckets.links) and trees.is_recorded(id, lane)
+  claim trees.height(id) >= 1
+}
+
+pub proof fn look_at_bucket(trees: Trees, buckets: Buckets, id: BucketId) {
+  require trees.is_sound(buckets)
+
+  claim trees.is_bucket_placed(id, buckets.homes.at(id), buckets.links.at(id))
+  claim if buckets.kind(id) is :leaf
+      and not trees.loose_leaves.at(id)
+      and buckets.links.at(id).role is :leaf(branch, lane) {
+    trees.is_linked(branch, lane, buckets.homes, buckets.links) and trees.is_recorded(branch, lane)
+  }
+}
+
+// Soundness only depends on the buckets that are in a tree.
+pub proof fn stays_sound(trees: Trees, before: Buckets, buckets: Buckets) {
+  require trees.is_sound(before)
+  require every id: BucketId {
+    if trees.includes(before, id) or trees.includes(buckets, id) {
+      buckets.homes.at(id) == before.homes.at(id) and buckets.links.at(id) == before.links.at(id)
+    }
+  }
+
+  claim trees.is_sound(buckets)
+}
+
+pub spec fn Trees.includes(self, buckets: Buckets, id: BucketId) -> Bool {
+  buckets.kind(id) is :head or (buckets.kind(id) is :leaf and not @loose_leaves.at(id))
+}
