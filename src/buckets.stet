@@ -133,6 +133,10 @@ pub spec fn Buckets.has_base(self, id: BucketId, base: Offset) -> Bool {
   (@kind(id) is :alone or @kind(id) is :leaf) and @homes.at(id).base == base
 }
 
+pub spec fn Buckets.can_be_leaf(self, id: BucketId, head: BucketId) -> Bool {
+  @kind(id) is :alone and @homes.at(id).head == head and @contents.at(id).has_known_ends()
+}
+
 // Whether this bucket has all of a group's members, and no others.
 pub spec fn Buckets.is_whole_group(self, id: BucketId) -> Bool {
   @kind(id) is :alone and every slot: Slot { is_in(@rows.at(slot), id) == @holds(id, slot) }

@@ -39,7 +39,7 @@ pub inline fn Forest.locate(self, place: Place) -> Position {
   :leaf(branch, _) = bucket.role
     else return Position { head: place.bucket, root: none, base: bucket.offset }
 
-  (root, head, base) = @trees.climb(branch)
+  (root, head, base) = @trees.climb(@buckets, branch)
   Position { head, root, base: added_to(base, bucket.offset) }
 }
 
@@ -274,17 +274,19 @@ fn Forest.root_for<K: Key + Copy + Owned>(
   head: BucketId,
   edit roster: Roster<K>,
 ) -> BranchId {
-  if @buckets.at(head).role is :head(root) { return root }
+  if @buckets.at(head).role is :alone { @plant(head, edit roster) }
+  :head(root) = @buckets.at(head).role else panic("it has a tree")
+  root
+}
 
-  tally = @tally(head)
+fn Forest.plant<K: Key + Copy + Owned>(edit self, head: BucketId, edit roster: Roster<K>) {
+  tally = Tally { size: @size(head), total: @total(head) }
   leaf = @buckets.add()
   @buckets.retire(leaf)
   @buckets.exchange(head, leaf)
   @buckets.report_places(leaf, edit roster)
   @trees.plant(edit @buckets, head, leaf, tally)
 }
-
-fn Forest.tally(self, head: BucketId) -> Tally { Tally { size: @size(head), total: @total(head) } }
 
 // Finds the member at one end of a bucket again, and tells the branches above it.
 simd fn Forest.mend(edit self, id: BucketId, base: Offset, end: End) {

@@ -69,9 +69,21 @@ pub fn Trees.new() -> Trees {
 pub inline fn Trees.tally(self, root: BranchId) -> Tally { @branches.at(root).tally }
 
 // Returns the root and the head of a branch's tree, and the branch's base.
-pub inline fn Trees.climb(self, branch: BranchId) -> (BranchId, BucketId, Offset) {
+pub inline fn Trees.climb(
+  self,
+  buckets: Buckets,
+  branch: BranchId,
+) -> (BranchId, BucketId, Offset) {
+  proved require @is_at_rest(buckets) and @is_held(branch)
+  claim @is_root(result.0, result.1) and result.1 == @notes.at(branch).head
+  claim result.2 == @notes.at(branch).base
+
   var id = branch, base = 0
   loop {
+    invariant @is_held(id) and @notes.at(id).head == @notes.at(branch).head
+    invariant added_to(base, @notes.at(id).base) == @notes.at(branch).base
+
+    proof look_at(self, buckets, id)
     base = added_to(base, @branches.at(id).offset)
     match @branches.at(id).above {
       :head(head) => return (id, head, base)
@@ -114,18 +126,19 @@ pub inline fn Trees.shift(edit self, root: BranchId, amount: Int) {
 }
 
 // Makes an empty bucket the head of a new tree, whose only leaf is a bucket that was alone.
-// Returns the root.
-pub fn Trees.plant(
-  edit self,
-  edit buckets: Buckets,
-  head: BucketId,
-  leaf: BucketId,
-  tally: Tally,
-) -> BranchId {
+pub fn Trees.plant(edit self, edit buckets: Buckets, head: BucketId, leaf: BucketId, tally: Tally) {
+  proved require @is_at_rest(buckets) and buckets.can_be_leaf(leaf, head)
+  proved require buckets.kind(head) is :alone and not buckets.contents.at(head).has_cells
+  claim @has_new_leaf(buckets, old self, old buckets, leaf)
+    and @tallies == (old @tallies).set(head, tally)
+  claim buckets.homes
+    == (old buckets.homes)
+      .set(head, Home { ..(old buckets.homes).at(head), kind: :head })
+      .set(leaf, Home { ..(old buckets.homes).at(leaf), kind: :leaf })
+
   root = @add_branch(buckets, 1, proof_only(head), 0)
   @crown(edit buckets, head, root, 0, tally)
   @add_leaf(edit buckets, root, leaf)
-  root
 }
 
 // Gives a tree another head, which was alone. Its old head is then alone, with that one's members.
@@ -146,6 +159,19 @@ pub fn Trees.move_head(
 
 // Makes a leaf of a bucket that was alone. The caller has to update the tally.
 pub simd fn Trees.add_leaf(edit self, edit buckets: Buckets, root: BranchId, leaf: BucketId) {
+  spec head = (old @notes).at(root).head
+  proved require @is_sound(buckets)
+    and @is_root(root, head)
+    and @is_open(root, 0)
+    and @are_leaves_held(buckets)
+  proved require @is_filled(root) or @height(root) == 1
+  proved require buckets.can_be_leaf(leaf, head)
+  claim @has_new_leaf(buckets, old self, old buckets, leaf) and @tallies == old @tallies
+  claim buckets.homes
+    == (old buckets.homes).set(leaf, Home { ..(old buckets.homes).at(leaf), kind: :leaf })
+
+  proof nothing_is_lower_than_a_leaf(self, buckets)
+
   child = @as_leaf(edit buckets, leaf)
   @attach(edit buckets, root, child, 0)
 }
@@ -211,8 +237,14 @@ pub fn Trees.join(
 
 // Returns the leaf that's likeliest to have room, which is usually the newest, and its base.
 pub inline fn Trees.last_leaf(self, buckets: Buckets, root: BranchId) -> (BucketId, Offset) {
-  (id, base) = @last_branch(root, 1)
-  leaf = @last_child(id)
+  proved require @is_sound(buckets) and @is_root(root, @notes.at(root).head)
+  claim buckets.homes.at(result.0)
+    == Home { kind: :leaf, head: @notes.at(root).head, base: result.1 }
+
+  proof look_at(self, buckets, root)
+
+  (id, base) = @last_branch(buckets, root, 1)
+  leaf = @last_child(buckets, id)
   (leaf, added_to(base, buckets.at(leaf).offset))
 }
 
@@ -245,15 +277,39 @@ pub inline fn Trees.report(
   end: End,
   entry: Entry,
 ) {
+  spec bucket = (old self).child(branch, leaf)
+  proved require @is_at_rest(buckets) and @has_child(branch, leaf, bucket) and @height(branch) == 1
+  proved require @notes.at(branch).base == branch_base
+  claim @is_at_rest(buckets)
+  claim @leaf_ends
+    == (old @leaf_ends).set(bucket, (old @leaf_ends).at(bucket).with_item_at(end, entry))
+
+  proof {
+    look_at(self, buckets, branch)
+    look_at_lane(self, buckets, branch, leaf)
+  }
+
   if @lanes[branch].get(end, leaf, branch_base) == entry { return }
 
   var id = branch, base = branch_base
   var best = @lanes[id].best_with(@branches.at(id).count, end, leaf, base, entry)
   @record_leaf(buckets, id, base, leaf, end, entry)
   loop {
+    invariant @is_sound(buckets) and @is_held(id) and @notes.at(id).base == base
+    invariant @has_best(id, end, best) and @is_filled(id)
+    invariant every other: BranchId {
+      not @is_loose(other)
+        and if @is_held(other) {
+          not @notes.at(other).is_stale[1 - end]
+            and (other == id or not @notes.at(other).is_stale[end])
+        }
+    }
+
+    proof look_at(self, buckets, id)
     match @branches.at(id).above {
       :head(head) => return @record_root(edit buckets, head, id, end, best)
       :branch(parent, lane) => {
+        proof look_at(self, buckets, parent)
         base = base_under(base, @branches.at(id).offset)
         if @lanes[parent].get(end, lane, base) == best {
           return @note_unchanged(buckets, proof_only(id), end)
@@ -274,10 +330,21 @@ pub fn Trees.renumber(edit self, tags: [Tag]) {
 
 // Puts a child in a tree that's at least as high as it is.
 fn Trees.attach(edit self, edit buckets: Buckets, root: BranchId, child: Child, height: u8) {
+  spec head = (old @notes).at(root).head
   require height <= @branches.at(root).height
+  proved require @is_sound(buckets) and @is_root(root, head) and @is_open(root, height + 1)
+  proved require @is_finished(buckets, child, height, head)
+  proved require if @height(root) == height {
+    @count(root) >= min_children
+  } else {
+    @is_filled(root) or @height(root) == 1
+  }
+
+  claim @is_sound(buckets) and @is_fresh() and @has_spares_of(old self, (child, height), (none, 0))
+  claim buckets.homes == old buckets.homes
 
   top = if @branches.at(root).height == height { @grow(edit buckets, root) } else { root }
-  (id, base) = @last_branch(top, height + 1)
+  (id, base) = @last_branch(buckets, top, height + 1)
   @settle(edit buckets, id, base, child)
 }
 
@@ -289,15 +356,24 @@ fn Trees.settle(
   branch_base: Offset,
   child: Child?,
 ) {
+  spec taken = (child, (old self).height(branch) - 1)
+  proved require @can_settle(buckets, branch, branch_base, child)
+  claim @is_sound(buckets) and @is_fresh() and @has_spares_of(old self, taken, (none, 0))
+  claim buckets.homes == old buckets.homes
+
   var id = branch, base = branch_base, pending = child
   loop {
-    if pending.take() is some(extra) {
-      if @branches.at(id).count < fanout {
-        @push(edit buckets, id, base, extra)
-      } else {
-        pending = @split(edit buckets, id, base, extra)
-        if @branches.at(id).above is :head(_) { _ = @grow(edit buckets, id) }
-      }
+    invariant @can_settle(buckets, id, base, pending) and buckets.homes == old buckets.homes
+    invariant @has_spares_of(old self, taken, (pending, @height(id) - 1))
+
+    proof look_at(self, buckets, id)
+    if pending is some(extra) { pending = @adopt(edit buckets, id, base, extra) }
+    prove @has_spares_of(old self, taken, (pending, @height(id)))
+    proof look_at(self, buckets, id)
+    proof if @parent(id) is some(parent) {
+      look_at(self, buckets, parent)
+    } else {
+      a_head_has_one_root(self, buckets, id, @notes.at(id).head)
     }
 
     @sum_up(edit buckets, id, base)
@@ -306,8 +382,65 @@ fn Trees.settle(
   }
 }
 
+spec fn Trees.can_settle(
+  self,
+  buckets: Buckets,
+  id: BranchId,
+  base: Offset,
+  child: Child?,
+) -> Bool {
+  @is_sound(buckets) and @notes.at(id).base == base and match child {
+    some(extra) =>
+      @is_settling(id, id) and @is_finished(buckets, extra, @height(id) - 1, @notes.at(id).head)
+    none => @is_settling(id, none)
+  }
+}
+
+// Gives a branch one more child. If it was full, this returns a new sibling for its parent to take.
+inline fn Trees.adopt(
+  edit self,
+  edit buckets: Buckets,
+  id: BranchId,
+  base: Offset,
+  extra: Child,
+) -> Child? {
+  spec height = (old self).height(id)
+  proved require @can_settle(buckets, id, base, extra)
+  claim @is_sound(buckets) and buckets.homes == old buckets.homes and @keeps(old self, id)
+  claim @has_spares_of(old self, (extra, height - 1), (result, height))
+  claim @is_settling(id, if result is none { none } else { @parent(id) })
+  claim if result is some(sibling) {
+    @parent(id) is not none and @is_finished(buckets, sibling, height, @notes.at(id).head)
+  }
+
+  proof look_at(self, buckets, id)
+  if @branches.at(id).count < fanout {
+    @push(edit buckets, id, base, extra)
+    return none
+  }
+
+  sibling = @split(edit buckets, id, base, extra)
+  if @branches.at(id).above is :head(head) {
+    proof a_head_has_one_root(self, buckets, id, head)
+    _ = @grow(edit buckets, id)
+  }
+
+  sibling
+}
+
 // Finds a branch's ends, and records them in its parent or its head.
 inline fn Trees.sum_up(edit self, edit buckets: Buckets, id: BranchId, base: Offset) {
+  proved require @is_sound(buckets)
+    and @is_held(id)
+    and @notes.at(id).base == base
+    and @is_filled(id)
+  claim @is_sound(buckets) and not @is_stale(id)
+  claim every other: BranchId {
+    @keeps(old self, other)
+      and (other == id or other == @parent(id) or @notes.at(other) == (old @notes).at(other))
+  }
+
+  proof look_at(self, buckets, id)
   ends = @summary(id, base)
   match @branches.at(id).above {
     :branch(parent, lane) => {
@@ -331,16 +464,56 @@ fn Trees.split(
   base: Offset,
   extra: Child,
 ) -> Child {
-  sibling = @add_branch(buckets, @branches.at(id).height, proof_only(@notes.at(id).head), base)
-  for _ in 1..min_children { @hand_over(edit buckets, id, base, sibling, base) }
+  spec height = (old self).height(id)
+  spec head = (old @notes).at(id).head
+  proved require @is_sound(buckets) and @is_held(id) and @notes.at(id).base == base
+  proved require @count(id) >= fanout and @is_finished(buckets, extra, height - 1, head)
+  claim @is_sound(buckets) and @is_finished(buckets, result, height, head)
+  claim @has_spares_of(old self, (extra, height - 1), (result, height)) and @keeps(old self, id)
+  claim @count(id) >= min_children and @branch(id).above == (old self).branch(id).above
+  claim every other: BranchId {
+    if other != id and @is_held(other) and @is_stale(other) {
+      @notes.at(other) == (old @notes).at(other)
+        and @height(other) == (old self).height(other)
+        and @count(other) == (old self).count(other)
+        and (@branch(other).above == (old self).branch(other).above
+          or (old self).parent(other) == id)
+    }
+  }
+
+  proof look_at(self, buckets, id)
+  sibling = @add_branch(buckets, @branches.at(id).height, proof_only(head), base)
+  spec start = self
+  for done in 0..min_children - 1 {
+    invariant @is_sound(buckets) and @has_traded(start, id, sibling) and @count(sibling) == done
+
+    @hand_over(edit buckets, id, base, sibling, base)
+  }
+
   @push(edit buckets, sibling, base, extra)
   @as_child(buckets, sibling, base)
 }
 
 // Puts a new root over this one, and returns it.
 fn Trees.grow(edit self, edit buckets: Buckets, root: BranchId) -> BranchId {
+  spec note = (old @notes).at(root)
+  proved require @is_sound(buckets) and @is_root(root, note.head) and @count(root) >= min_children
+  claim @is_sound(buckets) and buckets.homes == old buckets.homes and @tallies == old @tallies
+  claim @is_root(result, note.head)
+    and not (old self).is_used(result)
+    and @notes.at(result).base == note.base
+  claim @height(result) == @height(root) + 1 and @count(result) == 1
+  claim @keeps(old self, root) and @parent(root) == result and not @is_stale(root)
+  claim @count(root) == (old self).count(root) and @loose_leaves == old @loose_leaves
+  claim every id: BranchId {
+    id == root
+      or id == result
+      or (@notes.at(id) == (old @notes).at(id) and @height(id) == (old self).height(id))
+  }
+
   before = copy @branches.at(root)
   :head(head) = before.above else panic("a root has a head")
+  proof look_at(self, buckets, root)
   top = @add_branch(buckets, before.height + 1, proof_only(head), before.offset)
   @crown(edit buckets, head, top, before.offset, before.tally)
   child = @as_child(buckets, root, before.offset)
@@ -357,6 +530,12 @@ inline fn Trees.hand_over(
   to: BranchId,
   to_base: Offset,
 ) {
+  proved require @is_sound(buckets) and @is_used(from) and @is_used(to) and from != to
+  proved require @height(from) == @height(to) and @notes.at(from).head == @notes.at(to).head
+  proved require @notes.at(from).base == from_base and @notes.at(to).base == to_base
+  claim @is_sound(buckets) and @has_traded(old self, from, to)
+  claim @count(to) == (old self).count(to) + 1
+
   child = @pop(buckets, from, from_base)
   @push(edit buckets, to, to_base, child)
 }
@@ -412,16 +591,36 @@ fn Trees.shrink(edit self, edit buckets: Buckets, root: BranchId) {
 }
 
 // Follows last children down to a branch of this height, and returns it and its base.
-inline fn Trees.last_branch(self, root: BranchId, height: u8) -> (BranchId, Offset) {
+inline fn Trees.last_branch(
+  self,
+  buckets: Buckets,
+  root: BranchId,
+  height: u8,
+) -> (BranchId, Offset) {
+  proved require @is_sound(buckets)
+    and @is_root(root, @notes.at(root).head)
+    and 1 <= height <= @height(root)
+  claim @is_held(result.0) and @height(result.0) == height and @notes.at(result.0).base == result.1
+  claim @notes.at(result.0).head == @notes.at(root).head
+    and (result.0 == root or height < @height(root))
+
+  proof look_at(self, buckets, root)
   var id = root, base = @branches.at(root).offset
   while @branches.at(id).height > height {
-    id = @last_child(id)
+    invariant @is_held(id) and @height(id) >= height and @notes.at(id).base == base
+    invariant @notes.at(id).head == @notes.at(root).head and (id == root or height < @height(root))
+
+    id = @last_child(buckets, id)
     base = added_to(base, @branches.at(id).offset)
   }
 
   (id, base)
 }
 
-inline fn Trees.last_child(self, id: BranchId) -> u32 {
+inline fn Trees.last_child(self, buckets: Buckets, id: BranchId) -> u32 {
+  proved require @is_sound(buckets) and @is_used(id)
+  claim 1 <= @count(id) <= fanout and result == @child(id, Lane(@count(id) - 1))
+  claim @is_linked(id, Lane(@count(id) - 1), buckets.homes, buckets.links)
+
   @lanes[id].children[Int(@branches.at(id).count) - 1]
 }

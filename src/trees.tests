@@ -60,7 +60,7 @@ fn Orchard.add_leaf(edit self, head: BucketId, value: Int) {
   @births += 1
   match @buckets.at(head).role {
     :head(root) => @trees.add_leaf(edit @buckets, root, leaf)
-    else => _ = @trees.plant(edit @buckets, head, leaf, Tally {})
+    else => @trees.plant(edit @buckets, head, leaf, Tally {})
   }
 }
 
@@ -80,7 +80,8 @@ fn Orchard.audited_values(self, head: BucketId) -> List<Int> {
   var listed = List<Entry>()
   for (leaf, base) in @trees.leaves(@buckets, root) {
     :leaf(branch, _) = @buckets.at(leaf).role else panic("it's a leaf")
-    expect @trees.climb(branch) == (root, head, base_under(base, @buckets.at(leaf).offset))
+    expect @trees.climb(@buckets, branch)
+      == (root, head, base_under(base, @buckets.at(leaf).offset))
     @buckets.list(leaf, base, edit listed)
   }
 
@@ -120,7 +121,7 @@ test "any leaf's new value reaches the head" {
     orchard.trees.report(
       edit orchard.buckets,
       branch,
-      orchard.trees.climb(branch).2,
+      orchard.trees.climb(orchard.buckets, branch).2,
       lane,
       end,
       best,
@@ -140,7 +141,7 @@ fn Orchard.remove_leaf(edit self, leaf: BucketId) -> Slot {
   :leaf(branch, lane) = @buckets.at(leaf).role else panic("it's a leaf")
   slot = @buckets.at(leaf).slot_at(low)
   @buckets.remove(slot, Place { offset: 0, bucket: leaf, cell: 0 })
-  @trees.remove_leaf(edit @buckets, branch, @trees.climb(branch).2, lane)
+  @trees.remove_leaf(edit @buckets, branch, @trees.climb(@buckets, branch).2, lane)
   @buckets.release(leaf)
   slot
 }

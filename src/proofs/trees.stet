@@ -135,7 +135,7 @@ spec fn Trees.is_placed(self, id: BranchId, homes: Table<Home>, links: Table<Lin
     })
 }
 
-spec fn Trees.has_child(self, id: BranchId, lane: Lane, child: u32) -> Bool {
+pub spec fn Trees.has_child(self, id: BranchId, lane: Lane, child: u32) -> Bool {
   @is_used(id) and lane < @count(id) and @child(id, lane) == child
 }
 
@@ -271,4 +271,132 @@ pub proof fn stays_sound(trees: Trees, before: Buckets, buckets: Buckets) {
 
 pub spec fn Trees.includes(self, buckets: Buckets, id: BucketId) -> Bool {
   buckets.kind(id) is :head or (buckets.kind(id) is :leaf and not @loose_leaves.at(id))
+}
+
+// No change is under way: nothing is loose, and nothing is stale.
+pub spec fn Trees.is_at_rest(self, buckets: Buckets) -> Bool {
+  @is_sound(buckets) and @are_branches_at_rest() and @are_leaves_held(buckets)
+}
+
+pub spec fn Trees.are_leaves_held(self, buckets: Buckets) -> Bool {
+  every id: BucketId { buckets.kind(id) is not :leaf or not @loose_leaves.at(id) }
+}
+
+pub spec fn Trees.has_new_leaf(
+  self,
+  buckets: Buckets,
+  before: Trees,
+  buckets_before: Buckets,
+  leaf: BucketId,
+) -> Bool {
+  @is_at_rest(buckets)
+    and buckets.contents == buckets_before.contents
+    and @leaf_ends == before.leaf_ends.set(leaf, buckets.ends_of(leaf))
+}
+
+pub spec fn Trees.are_branches_at_rest(self) -> Bool {
+  every id: BranchId { not @is_loose(id) and not (@is_held(id) and @is_stale(id)) }
+}
+
+spec fn Trees.parent(self, id: BranchId) -> BranchId? {
+  if @branch(id).above is :branch(parent, _) { parent } else { none }
+}
+
+// A walk up from this branch would meet every stale one, and no loose one. Each has enough
+// children, if `gaining` gets one more.
+spec fn Trees.is_settling(self, id: BranchId, gaining: BranchId?) -> Bool {
+  @is_held(id) and every other: BranchId {
+    (not @is_loose(other) or @height(other) <= @height(id))
+      and if @is_held(other) and @is_stale(other) {
+        (other == id or other == @parent(id) or @is_root(other, @notes.at(id).head))
+          and @count(other) + (if other == gaining { 1 } else { 0 }) >= @fewest(other)
+      }
+  }
+}
+
+// Only a root is stale, and nothing that's loose is higher than this.
+spec fn Trees.is_open(self, root: BranchId, height: Int) -> Bool {
+  every id: BranchId {
+    (not @is_loose(id) or @height(id) <= height)
+      and (id == root or not (@is_held(id) and @is_stale(id)))
+  }
+}
+
+spec fn Trees.is_fresh(self) -> Bool {
+  every id: BranchId { not (@is_held(id) and @is_stale(id)) }
+}
+
+// A Child that a branch of this group can take as it is.
+spec fn Trees.is_finished(
+  self,
+  buckets: Buckets,
+  child: Child,
+  height: Int,
+  head: BucketId,
+) -> Bool {
+  @is_ready(buckets, child, height, head) and (height == 0 or not @is_stale(child.id))
+}
+
+// The same nodes are loose as before, and are unchanged, apart from one that has been `taken` and
+// one that has been `made`. Each is given with its height.
+spec fn Trees.has_spares_of(
+  self,
+  before: Trees,
+  taken: (Child?, Int),
+  made: (Child?, Int),
+) -> Bool {
+  @tallies == before.tallies
+    and (every id: BranchId {
+      was_spare = before.is_loose(id) and not (taken.0?.id == id and taken.1 > 0)
+      (@is_loose(id) and not (made.0?.id == id and made.1 > 0)) == was_spare
+        and if was_spare {
+          @height(id) == before.height(id)
+            and @notes.at(id).head == before.notes.at(id).head
+            and @notes.at(id).base == before.notes.at(id).base
+        }
+    })
+    and every id: BucketId {
+      (@loose_leaves.at(id) and not (made.0?.id == id and made.1 == 0))
+        == (before.loose_leaves.at(id) and not (taken.0?.id == id and taken.1 == 0))
+    }
+}
+
+// A branch that was in use still is, with the same height, group and base.
+spec fn Trees.keeps(self, before: Trees, id: BranchId) -> Bool {
+  @notes.at(id).state == before.notes.at(id).state
+    and @height(id) == before.height(id)
+    and @notes.at(id).head == before.notes.at(id).head
+    and @notes.at(id).base == before.notes.at(id).base
+}
+
+// Some children have moved between two branches, which are now stale. Nothing else has changed.
+spec fn Trees.has_traded(self, before: Trees, a: BranchId, b: BranchId) -> Bool {
+  @count(a) + @count(b) == before.count(a) + before.count(b)
+    and (every id: BucketId { @loose_leaves.at(id) == before.loose_leaves.at(id) })
+    and every id: BranchId {
+      @keeps(before, id)
+        and (id == a
+          or id == b
+          or (@notes.at(id) == before.notes.at(id) and @count(id) == before.count(id)))
+        and (@branch(id).above == before.branch(id).above
+          or (@height(id) < @height(a)
+            and @parent(id) is not none
+            and (before.parent(id) == a or before.parent(id) == b)))
+    }
+}
+
+proof fn nothing_is_lower_than_a_leaf(trees: Trees, buckets: Buckets) {
+  require trees.is_sound(buckets)
+
+  claim every id: BranchId {
+    if trees.is_used(id) { trees.height(id) >= 1 }
+  }
+}
+
+proof fn a_head_has_one_root(trees: Trees, buckets: Buckets, root: BranchId, head: BucketId) {
+  require trees.is_sound(buckets), trees.is_root(root, head)
+
+  claim every other: BranchId {
+    if trees.is_root(other, head) { other == root }
+  }
 }
