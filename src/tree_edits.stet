@@ -48,7 +48,7 @@ fn Trees.crown(
   claim @is_sound(buckets) and @is_root(root, head) and @tallies == (old @tallies).set(head, tally)
   claim buckets.homes
     == (old buckets.homes).set(head, Home { ..(old buckets.homes).at(head), kind: :head })
-  claim @has_branches_of(old self, root, 0, root)
+  claim @has_branches_of(old self, root, 0, root) and @only_changes(old self, root)
   claim @notes == with_state(with_state(old @notes, root_in(had), :loose), root, :held)
 
   proof look_at_bucket(self, buckets, head)

@@ -10,13 +10,14 @@
 
 part tree_edits, proofs/trees
 
-import ./bucket_notes { Home, Link, shown }
+import ./bucket_notes { Home, Link, exchanged, other_of, shown }
 import ./buckets { BranchId, BucketId, Buckets, Lane, Role, fanout }
 import ./lanes { Lanes, entry_in, is_best, is_set }
 import ./order {
   End, Entry, Offset, Slot, Tag, added_to, base_under, high, low, offset_from, slot_in,
 }
 import ./pool { Pool }
+import ./rows { Row, are_listed, entry_at, has_room, merged, shifted }
 import ./table { Table }
 
 const min_children = 4
@@ -149,9 +150,27 @@ pub fn Trees.move_head(
   source: BucketId,
   root: BranchId,
 ) {
+  proved require @is_at_rest(buckets) and @is_root(root, source) and buckets.kind(target) is :alone
+  proved require buckets.homes.at(source).head == source and buckets.homes.at(target).head == target
+  claim @is_at_rest(buckets) and @tallies == (old @tallies).set(target, (old @tallies).at(source))
+  claim buckets.contents == (old buckets.contents).swapped(target, source)
+  claim every slot: Slot {
+    buckets.rows.at(slot) == merged((old buckets.rows).at(slot), target, source)
+      and buckets.places.at(slot) == exchanged((old buckets.places).at(slot), target, source)
+  }
+
+  claim every id: BucketId {
+    buckets.homes.at(id)
+      == (old buckets.homes).at(other_of(id, target, source)).merged(target, source)
+  }
+
+  proof look_at(self, buckets, root)
+
   Branch { offset, tally, .. } = copy @branches.at(root)
   @depose(edit buckets, source)
+  spec before = buckets
   buckets.exchange(target, source)
+  proof stays_sound(self, before, buckets)
   @note_merge(edit buckets, target, source)
   @crown(edit buckets, target, root, offset, tally)
   @settle(edit buckets, root, offset, none)
@@ -184,9 +203,35 @@ pub fn Trees.remove_leaf(
   branch_base: Offset,
   leaf: Lane,
 ) {
+  spec bucket = (old self).child(branch, leaf)
+  spec head = (old @notes).at(branch).head
+  proved require @is_at_rest(buckets) and @has_child(branch, leaf, bucket) and @height(branch) == 1
+  proved require @notes.at(branch).base == branch_base
+  claim @is_sound(buckets) and @are_branches_at_rest() and @tallies == old @tallies
+  claim every other: BucketId {
+    @loose_leaves.at(other) == ((old @loose_leaves).at(other) or other == bucket)
+  }
+
+  claim is_same_or_alone(buckets.homes, old buckets.homes, head)
+
+  proof look_at(self, buckets, branch)
+
   var id = branch, base = branch_base
   @remove_child(edit buckets, id, base, leaf)
   loop {
+    invariant @has_lost_a_child(buckets, id)
+      and @notes.at(id).base == base
+      and @notes.at(id).head == head
+    invariant buckets.homes == old buckets.homes and @tallies == old @tallies
+    invariant every other: BucketId {
+      @loose_leaves.at(other) == ((old @loose_leaves).at(other) or other == bucket)
+    }
+
+    proof {
+      look_at(self, buckets, id)
+      nothing_is_lower_than_a_leaf(self, buckets)
+    }
+
     :branch(parent, lane) = @branches.at(id).above else return @shrink(edit buckets, id)
     if @branches.at(id).count >= min_children { break }
 
@@ -194,8 +239,17 @@ pub fn Trees.remove_leaf(
     @rebalance(edit buckets, parent, parent_base, lane)
     if @branches.at(id).count > 0 { break }
 
+    proof look_at(self, buckets, id)
+    prove @is_held(parent) and @child(parent, lane) == id and @height(parent) > 1 and parent != id
+    prove every other: BranchId {
+      not @is_loose(other)
+        and (other == id or other == parent or not (@is_held(other) and @is_stale(other)))
+    }
+
     @remove_child(edit buckets, parent, parent_base, lane)
     @release(buckets, id)
+    prove @is_held(parent) and @count(parent) + 1 >= @fewest(parent)
+    prove @is_open(parent, 0)
     (id, base) = (parent, parent_base)
   }
 
@@ -211,6 +265,28 @@ pub fn Trees.join(
   a: BranchId,
   b: BranchId,
 ) {
+  proved require @is_at_rest(buckets)
+    and @is_root(a, target)
+    and @is_root(b, source)
+    and target != source
+  claim @is_at_rest(buckets) and @tallies == (old @tallies).set(target, @tallies.at(target))
+  claim @tallies.at(target).size == (old @tallies).at(target).size + (old @tallies).at(source).size
+  claim @tallies.at(target).total
+    == (old @tallies).at(target).total + (old @tallies).at(source).total
+  claim every slot: Slot {
+    buckets.rows.at(slot) == merged((old buckets.rows).at(slot), target, source)
+  }
+
+  claim every id: BucketId {
+    home = (old buckets.homes).at(id).merged(target, source)
+    buckets.homes.at(id) == if id == source { Home { ..home, kind: :alone } } else { home }
+  }
+
+  proof {
+    look_at(self, buckets, a)
+    look_at(self, buckets, b)
+  }
+
   (first, second) = (copy @branches.at(a), copy @branches.at(b))
   is_a_larger = (first.height, first.count) >= (second.height, second.count)
   (large, small) = if is_a_larger { (a, b) } else { (b, a) }
@@ -219,20 +295,7 @@ pub fn Trees.join(
   @note_merge(edit buckets, target, source)
   @crown(edit buckets, target, large, @branches.at(large).offset, first.tally.plus(second.tally))
 
-  Branch { offset, height, count, .. } = if is_a_larger { second } else { first }
-  if count >= fanout / 2 {
-    child = @as_child(buckets, small, offset)
-    return @attach(edit buckets, large, child, height)
-  }
-
-  // A root that's mostly empty isn't worth keeping.
-  while @branches.at(small).count > 0 {
-    :head(root) = buckets.at(target).role else panic("it was crowned")
-    child = @pop(buckets, small, offset)
-    @attach(edit buckets, root, child, height - 1)
-  }
-
-  @release(buckets, small)
+  @graft(edit buckets, target, large, small)
 }
 
 // Returns the leaf that's likeliest to have room, which is usually the newest, and its base.
@@ -328,10 +391,62 @@ pub fn Trees.renumber(edit self, tags: [Tag]) {
   for edit lanes in @lanes { lanes.renumber(tags) }
 }
 
+// Puts a branch that was a root, or else its children, in a tree that's at least as large.
+inline fn Trees.graft(
+  edit self,
+  edit buckets: Buckets,
+  head: BucketId,
+  large: BranchId,
+  small: BranchId,
+) {
+  proved require @is_sound(buckets) and @is_root(large, head) and @is_filled(large)
+  proved require @is_only_loose(small, head)
+    and @is_open(large, @height(small))
+    and @count(small) >= 1
+  proved require @height(large) > @height(small) or @count(large) >= @count(small)
+  proved require @notes.at(small).base == @branch(small).offset and @height(large) >= @height(small)
+  claim @is_sound(buckets) and @are_branches_at_rest()
+  claim buckets.homes == old buckets.homes and @tallies == old @tallies
+  claim every leaf: BucketId { @loose_leaves.at(leaf) == (old @loose_leaves).at(leaf) }
+
+  proof look_at(self, buckets, small)
+  Branch { offset, height, count, .. } = copy @branches.at(small)
+  if count >= fanout / 2 {
+    child = @as_child(buckets, small, offset)
+    return @attach(edit buckets, large, child, height)
+  }
+
+  // A root that's mostly empty isn't worth keeping.
+  while @branches.at(small).count > 0 {
+    invariant @is_sound(buckets) and @is_only_loose(small, head)
+    invariant @height(small) == height and @notes.at(small).base == offset
+    invariant buckets.homes == old buckets.homes and @tallies == old @tallies
+    invariant every leaf: BucketId { @loose_leaves.at(leaf) == (old @loose_leaves).at(leaf) }
+    invariant @is_fresh()
+      or (@is_root(large, head)
+        and @is_filled(large)
+        and @is_open(large, height)
+        and @count(small) > 0)
+
+    :head(root) = buckets.at(head).role else panic("it was crowned")
+    proof {
+      look_at_bucket(self, buckets, head)
+      look_at(self, buckets, root)
+      a_head_has_one_root(self, buckets, root, head)
+    }
+
+    child = @pop(buckets, small, offset)
+    if @branches.at(root).height < height { panic("a tree doesn't get lower as it gains children") }
+    @attach(edit buckets, root, child, height - 1)
+  }
+
+  @release(buckets, small)
+}
+
 // Puts a child in a tree that's at least as high as it is.
 fn Trees.attach(edit self, edit buckets: Buckets, root: BranchId, child: Child, height: u8) {
   spec head = (old @notes).at(root).head
-  require height <= @branches.at(root).height
+  proved require height <= @height(root)
   proved require @is_sound(buckets) and @is_root(root, head) and @is_open(root, height + 1)
   proved require @is_finished(buckets, child, height, head)
   proved require if @height(root) == height {
@@ -548,7 +663,37 @@ inline fn Trees.remove_child(
   base: Offset,
   lane: Lane,
 ) {
+  spec height = (old self).height(id) - 1
+  spec gone = (old self).child(id, lane)
+  proved require @is_sound(buckets)
+    and @is_held(id)
+    and @notes.at(id).base == base
+    and lane < @count(id)
+  claim @is_sound(buckets) and @count(id) == (old self).count(id) - 1
+  claim every leaf: BucketId {
+    @loose_leaves.at(leaf) == ((old @loose_leaves).at(leaf) or (height == 0 and leaf == gone))
+  }
+
+  claim every other: BranchId {
+    @notes.at(other)
+      == if other == id {
+        (old @notes).at(id).gone_stale()
+      } else {
+        loosened(old @notes, gone, height).at(other)
+      }
+  }
+
+  claim every other: BranchId {
+    @height(other) == (old self).height(other)
+      and (other == id or @count(other) == (old self).count(other))
+  }
+
+  claim @branch(id).above == (old self).branch(id).above
+
+  proof look_at_lane(self, buckets, id, lane)
+
   last = @pop(buckets, id, base)
+  proof look_at_lane(old self, buckets, id, Lane(@count(id)))
   if lane < @branches.at(id).count { @put(edit buckets, id, base, lane, last) }
 }
 
@@ -560,12 +705,39 @@ fn Trees.rebalance(
   parent_base: Offset,
   lane: Lane,
 ) {
+  spec short = (old self).child(parent, lane)
+  proved require @has_lost_a_child(buckets, short) and @count(short) < min_children
+  proved require @is_held(parent) and @branch(short).above == :branch(parent, lane)
+  proved require @notes.at(parent).base == parent_base
+  claim @is_sound(buckets) and (@count(short) == 0 or @count(short) >= min_children)
+  claim every leaf: BucketId { @loose_leaves.at(leaf) == (old @loose_leaves).at(leaf) }
+  claim every other: BranchId {
+    @keeps(old self, other)
+      and (other == short or other == parent or not (@is_held(other) and @is_stale(other)))
+  }
+
+  claim @is_filled(parent) and @branch(short).above == :branch(parent, lane)
+
+  proof {
+    look_at(self, buckets, short)
+    look_at(self, buckets, parent)
+  }
+
   id = @lanes[parent].children[lane]
   sibling = @lanes[parent].children[if lane == 0 { 1 } else { lane - 1 }]
+  proof {
+    look_at_lane(self, buckets, parent, if lane == 0 { 1 } else { Lane(lane - 1) })
+    look_at(self, buckets, sibling)
+  }
+
   base = added_to(parent_base, @branches.at(id).offset)
   sibling_base = added_to(parent_base, @branches.at(sibling).offset)
   if @branches.at(sibling).count + @branches.at(id).count <= fanout {
-    while @branches.at(id).count > 0 { @hand_over(edit buckets, id, base, sibling, sibling_base) }
+    while @branches.at(id).count > 0 {
+      invariant @is_sound(buckets) and @has_traded(old self, id, sibling)
+
+      @hand_over(edit buckets, id, base, sibling, sibling_base)
+    }
   } else {
     @hand_over(edit buckets, sibling, sibling_base, id, base)
   }
@@ -575,6 +747,16 @@ fn Trees.rebalance(
 
 // Mends a root that has lost a child, and removes it if it's no longer needed.
 fn Trees.shrink(edit self, edit buckets: Buckets, root: BranchId) {
+  proved require @has_lost_a_child(buckets, root) and @parent(root) is none
+  claim @is_sound(buckets) and @are_branches_at_rest() and @tallies == old @tallies
+  claim every leaf: BucketId { @loose_leaves.at(leaf) == (old @loose_leaves).at(leaf) }
+  claim is_same_or_alone(buckets.homes, old buckets.homes, (old @notes).at(root).head)
+
+  proof {
+    look_at(self, buckets, root)
+    nothing_is_lower_than_a_leaf(self, buckets)
+  }
+
   before = copy @branches.at(root)
   :head(head) = before.above else panic("a root has a head")
   if before.count == 0 {
@@ -582,6 +764,7 @@ fn Trees.shrink(edit self, edit buckets: Buckets, root: BranchId) {
     @release(buckets, root)
   } else if before.count == 1 and before.height > 1 {
     child = @pop(buckets, root, before.offset)
+    proof look_at(self, buckets, child.id)
     @crown(edit buckets, head, child.id, child.base, before.tally)
     @release(buckets, root)
     @settle(edit buckets, child.id, child.base, none)

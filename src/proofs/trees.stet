@@ -400,3 +400,19 @@ proof fn a_head_has_one_root(trees: Trees, buckets: Buckets, root: BranchId, hea
     if trees.is_root(other, head) { other == root }
   }
 }
+
+// Only this branch is stale, and it has at most one child too few.
+spec fn Trees.has_lost_a_child(self, buckets: Buckets, id: BranchId) -> Bool {
+  @is_sound(buckets) and @is_held(id) and @is_open(id, 0) and @count(id) + 1 >= @fewest(id)
+}
+
+// Whether a bucket's kind is all that has changed, if anything has.
+pub spec fn is_same_or_alone(homes: Table<Home>, before: Table<Home>, head: BucketId) -> Bool {
+  homes == before
+    or (before.at(head).kind is :head
+      and homes == before.set(head, Home { ..before.at(head), kind: :alone }))
+}
+
+spec fn Trees.is_only_loose(self, id: BranchId, head: BucketId) -> Bool {
+  @notes.at(id).head == head and every other: BranchId { @is_loose(other) == (other == id) }
+}
