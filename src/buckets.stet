@@ -124,6 +124,14 @@ pub spec fn Buckets.bucket(self, id: BucketId) -> Bucket { @pool.items.get(id) e
 
 pub spec fn Buckets.kind(self, id: BucketId) -> Kind { @homes.at(id).kind }
 
+pub spec fn Buckets.is_group(self, id: BucketId) -> Bool {
+  @kind(id) is :alone or @kind(id) is :head
+}
+
+pub spec fn Buckets.are_groups_their_own(self) -> Bool {
+  every id: BucketId { not @is_group(id) or @homes.at(id).head == id }
+}
+
 pub spec fn Buckets.holds(self, id: BucketId, slot: Slot) -> Bool {
   @places.at(slot) is some(place) and place.bucket == id
 }
@@ -342,16 +350,8 @@ pub spec fn Buckets.is_merged(self, before: Buckets, target: BucketId, source: B
 
 // Adds `amount` to a group's offset. If it has a tree, the caller has to move the root too.
 pub inline fn Buckets.shift(edit self, head: BucketId, amount: Int) {
-  proved require (@kind(head) is :alone or @kind(head) is :head) and @homes.at(head).head == head
-  proved require every id: BucketId {
-    if @homes.at(id).head == head and (@kind(id) is :alone or @kind(id) is :head) { id == head }
-  }
-
-  proved require has_room(@rows, head, amount)
-  claim every id: BucketId { @homes.at(id) == (old @homes).at(id).shifted(head, amount) }
-  claim every slot: Slot {
-    @rows.at(slot) == shifted((old @rows).at(slot), head, amount)
-  }
+  proved require @is_group(head) and @are_groups_their_own() and has_room(@rows, head, amount)
+  claim @is_shifted(old self, head, amount)
 
   claim @links == (old @links).set(head, (old @links).at(head).shifted(amount))
 
@@ -360,6 +360,13 @@ pub inline fn Buckets.shift(edit self, head: BucketId, amount: Int) {
   @homes = proof_only(Table.of(id => @homes.at(id).shifted(head, amount)))
   @rows = proof_only(Table.of(slot => shifted(@rows.at(slot), head, amount)))
   @links = proof_only(@links.set(head, @links.at(head).shifted(amount)))
+}
+
+pub spec fn Buckets.is_shifted(self, before: Buckets, head: BucketId, amount: Offset) -> Bool {
+  (every id: BucketId { @homes.at(id) == before.homes.at(id).shifted(head, amount) })
+    and every slot: Slot {
+      @rows.at(slot) == shifted(before.rows.at(slot), head, amount)
+    }
 }
 
 // Adds a member that's younger than all the others, to a bucket that isn't full.

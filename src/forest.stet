@@ -101,8 +101,10 @@ pub inline fn Forest.has_room(self, head: BucketId, amount: Int) -> Bool {
 
 // Adds `amount` to every member of a group that has room for it.
 pub inline fn Forest.shift(edit self, head: BucketId, amount: Int) {
-  @buckets.shift(head, amount)
-  if @buckets.at(head).role is :head(root) { @trees.shift(root, amount) }
+  match @buckets.at(head).role {
+    :head(root) => @trees.shift(edit @buckets, head, root, amount)
+    else => @buckets.shift(head, amount)
+  }
 }
 
 // Changes one member's value, and returns its place.
@@ -301,7 +303,7 @@ simd fn Forest.mend(edit self, id: BucketId, base: Offset, end: End) {
 fn Forest.renumber_births(edit self) {
   var tags = @buckets.tags()
   tags.sort()
+  @trees.renumber(@buckets, tags)
   @buckets.renumber(tags)
-  @trees.renumber(tags)
   @next_birth = u32(tags.size)
 }

@@ -147,3 +147,44 @@ pub proof fn lanes_follow_their_base(
   claim entry_in(ends, end, lane, added_to(base, amount))
     == entry_in(ends, end, lane, base).shifted(amount)
 }
+
+// The best lane stays the best, if every lane in use has room to move.
+pub proof fn the_best_follows_its_base(
+  best: Entry,
+  ends: Ends,
+  count: Int,
+  end: End,
+  base: Offset,
+  amount: Offset,
+) {
+  require fits(base), fits(amount), is_best(best, ends, count, end, base)
+  require every lane: Lane {
+    if lane < count { fits(entry_in(ends, end, lane, base).value + amount) }
+  }
+
+  claim is_best(best.shifted(amount), ends, count, end, added_to(base, amount))
+
+  prove every lane: Lane {
+    entry_in(ends, end, lane, added_to(base, amount))
+      == entry_in(ends, end, lane, base).shifted(amount)
+  } by {
+    lanes_follow_their_base(ends, end, lane, base, amount)
+  }
+}
+
+pub proof fn the_best_survives_renumbering(
+  best: Entry,
+  ends: Ends,
+  before: Ends,
+  count: Int,
+  end: End,
+  base: Offset,
+  tags: [Tag],
+) {
+  require fits(base), is_best(best, before, count, end, base), is_renumbered(ends, before, tags)
+  require tags.is_sorted(), tags.size < 1 << 32, tags.has(best.tag)
+
+  claim is_best(best.renumbered(tags), ends, count, end, base)
+
+  renumbering_keeps_all_in_order(tags)
+}

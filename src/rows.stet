@@ -48,7 +48,7 @@ pub spec fn are_listed(tags: [Tag], rows: Rows) -> Bool {
 }
 
 pub spec fn are_members(entries: [Entry], rows: Rows, head: BucketId) -> Bool {
-  every entry in entries { rows.at(slot_in(entry.tag)) == Row { head, entry } }
+  every entry in entries { is_member(rows, head, entry) }
 }
 
 pub spec fn size_share(row: Row?, head: BucketId) -> Int {
@@ -85,4 +85,8 @@ pub proof fn no_rows_add_up_to_nothing(rows: Rows, head: BucketId) {
   require every slot: Slot { not is_in(rows.at(slot), head) }
 
   claim size_of(rows, head) == 0 and total_of(rows, head) == 0
+}
+
+pub spec fn is_member(rows: Rows, head: BucketId, entry: Entry) -> Bool {
+  rows.at(slot_in(entry.tag)) == Row { head, entry }
 }

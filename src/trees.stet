@@ -12,12 +12,16 @@ part tree_edits, proofs/trees
 
 import ./bucket_notes { Home, Link, exchanged, other_of, shown }
 import ./buckets { BranchId, BucketId, Buckets, Lane, Role, fanout }
-import ./lanes { Lanes, entry_in, is_best, is_set }
+import ./lanes {
+  Lanes, entry_in, is_best, is_renumbered, is_set, lanes_follow_their_base,
+  the_best_follows_its_base, the_best_survives_renumbering,
+}
 import ./order {
-  End, Entry, Offset, Slot, Tag, added_to, base_under, high, low, offset_from, slot_in,
+  End, Entry, Offset, Slot, Tag, added_to, base_under, fits, high, is_as_good, low, offset_from,
+  slot_in,
 }
 import ./pool { Pool }
-import ./rows { Row, are_listed, entry_at, has_room, merged, shifted }
+import ./rows { are_listed, entry_at, has_room, is_in, is_member, merged }
 import ./table { Table }
 
 const min_children = 4
@@ -119,11 +123,35 @@ pub inline fn Trees.prefetch(self, branch: BranchId, end: End) {
   @lanes[branch].prefetch(end)
 }
 
-// Adds `amount` to every member under a root. The caller has to move the head too.
-pub inline fn Trees.shift(edit self, root: BranchId, amount: Int) {
+// Adds `amount` to every member of a tree that has room for it.
+pub inline fn Trees.shift(
+  edit self,
+  edit buckets: Buckets,
+  head: BucketId,
+  root: BranchId,
+  amount: Int,
+) {
+  spec tally = (old @tallies).at(head)
+  proved require @is_at_rest(buckets) and @is_root(root, head) and @are_leaf_ends_members(buckets)
+  proved require buckets.are_groups_their_own() and has_room(buckets.rows, head, amount)
+  claim @is_at_rest(buckets) and buckets.is_shifted(old buckets, head, amount)
+  claim @tallies == (old @tallies).set(head, @tallies.at(head))
+  claim @tallies.at(head).size == tally.size
+    and @tallies.at(head).total == tally.total + amount * tally.size
+  claim every leaf: BucketId {
+    @leaf_ends.at(leaf) == (old self).shifted_leaf(old buckets, leaf, head, amount)
+  }
+
+  proof look_at(self, buckets, root)
+  spec leaf_ends = Table.of(leaf => @shifted_leaf(buckets, leaf, head, amount))
+  buckets.shift(head, amount)
   edit branch = @branches.at(root)
   branch.offset = added_to(branch.offset, amount)
   branch.tally.total += i128(amount) * branch.tally.size
+  @notes = proof_only(Table.of(id => @notes.at(id).shifted(head, amount)))
+  @leaf_ends = proof_only(leaf_ends)
+  @tallies = proof_only(@tallies.set(head, @branches.items[root].tally))
+  proof shifting_keeps_sound(self, buckets, old self, old buckets, head, root, amount)
 }
 
 // Makes an empty bucket the head of a new tree, whose only leaf is a bucket that was alone.
@@ -313,20 +341,65 @@ pub inline fn Trees.last_leaf(self, buckets: Buckets, root: BranchId) -> (Bucket
 
 // Returns each leaf of a tree, with its base.
 pub fn Trees.leaves(self, buckets: Buckets, root: BranchId) -> List<(BucketId, Offset)> {
-  var level = List.filled(1, (root, @branches.at(root).offset))
-  for height in reverse 1..=@branches.at(root).height {
-    var below = List<(u32, Offset)>()
-    for (id, base) in level {
-      for child in @lanes[id].children[..@branches.at(id).count] {
-        offset = if height == 1 { buckets.at(child).offset } else { @branches.at(child).offset }
-        below.push((child, added_to(base, offset)))
-      }
-    }
+  spec head = @notes.at(root).head
+  proved require @is_at_rest(buckets) and @is_root(root, head)
+  claim @is_level(buckets, result, head, 0)
 
-    level = below
+  proof look_at(self, buckets, root)
+  prove every id: BranchId {
+    if @base_at(buckets, id, head, @height(root)) is not none { id == root }
+  } by {
+    reaches_the_root(self, buckets, id)
+  }
+
+  var level = List.filled(1, (root, @branches.at(root).offset))
+  for height in reverse 0..@branches.at(root).height {
+    invariant @is_level(buckets, level, head, height)
+
+    level = @level_below(buckets, level, proof_only(head), height + 1)
   }
 
   level
+}
+
+// Returns the children of a level's branches, with their bases.
+fn Trees.level_below(
+  self,
+  buckets: Buckets,
+  level: [(u32, Offset)],
+  head: ProofOnly<BucketId>,
+  height: u8,
+) -> List<(u32, Offset)> {
+  proved require @is_at_rest(buckets) and height >= 1 and @is_level(buckets, level, head, height)
+  proved require buckets.links.at(head).role is :head(root) and height <= @height(root)
+  claim @is_level(buckets, result, head, height - 1)
+
+  var below = List<(u32, Offset)>()
+  for at, (id, base) in level {
+    invariant @is_in_level(buckets, below, head, height - 1) and @has_children(below, level, at)
+
+    for lane in 0..@branches.at(id).count {
+      invariant @is_in_level(buckets, below, head, height - 1) and @has_children(below, level, at)
+      invariant every done: Lane { done >= lane or has_node(below, @child(id, done)) }
+
+      child = @lanes[id].children[lane]
+      proof look_at_lane(self, buckets, id, Lane(lane))
+      offset = if height == 1 { buckets.at(child).offset } else { @branches.at(child).offset }
+      below.push((child, added_to(base, offset)))
+    }
+  }
+
+  prove every node: u32 {
+    if @base_at(buckets, node, head, height - 1) is not none { has_node(below, node) }
+  } by {
+    if height == 1 {
+      a_leaf_has_its_lane(self, buckets, node)
+    } else {
+      look_at(self, buckets, node)
+    }
+  }
+
+  below
 }
 
 // Records a new best member at one end of a leaf, and then mends the branches above. Call it from a
@@ -387,8 +460,53 @@ pub inline fn Trees.report(
 }
 
 // Renumbers every tag, even in lanes that aren't in use.
-pub fn Trees.renumber(edit self, tags: [Tag]) {
-  for edit lanes in @lanes { lanes.renumber(tags) }
+pub fn Trees.renumber(edit self, buckets: Buckets, tags: [Tag]) {
+  proved require @is_at_rest(buckets) and @are_leaf_ends_members(buckets)
+  proved require tags.is_sorted() and tags.size < 1 << 32 and are_listed(tags, buckets.rows)
+  claim @is_at_rest(buckets)
+  claim every leaf: BucketId {
+    @leaf_ends.at(leaf) == renumbered_ends((old @leaf_ends).at(leaf), tags)
+  }
+
+  for at in 0..@lanes.size {
+    invariant @lanes.size == old @lanes.size
+    invariant every id in 0..@lanes.size {
+      @lanes[id].children == (old @lanes)[id].children
+        and if id < at {
+          is_renumbered(@lanes[id].ends, (old @lanes)[id].ends, tags)
+        } else {
+          @lanes[id] == (old @lanes)[id]
+        }
+    }
+
+    @lanes[at].renumber(tags)
+  }
+
+  @leaf_ends = proof_only(Table.of(leaf => renumbered_ends(@leaf_ends.at(leaf), tags)))
+  @notes = proof_only(
+    Table.of(id => Note { ..@notes.at(id), ends: renumbered_ends(@notes.at(id).ends, tags) })
+  )
+  proof ends_are_members(old self, buckets)
+  prove every id: BranchId {
+    every end: End {
+      if @is_used(id) { @has_best(id, end, @notes.at(id).ends[end]) }
+    }
+  } by {
+    spec note = (old @notes).at(id)
+    look_at(old self, buckets, id)
+    the_best_survives_renumbering(
+      note.ends[end],
+      @lanes_of(id).ends,
+      (old self).lanes_of(id).ends,
+      @count(id),
+      end,
+      note.base,
+      tags,
+    )
+  }
+
+  prove @are_ends_best()
+  prove @are_ends_recorded()
 }
 
 // Puts a branch that was a root, or else its children, in a tree that's at least as large.

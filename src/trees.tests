@@ -196,8 +196,7 @@ test "trees stay balanced through any mix of joins, shifts and removals" {
     }
 
     amount = rng.below(5) - 2
-    orchard.trees.shift(orchard.root(head), amount)
-    orchard.buckets.shift(head, amount)
+    orchard.trees.shift(edit orchard.buckets, head, orchard.root(head), amount)
     expect orchard.audited_values(head).sorted() == expected.map(value => value + amount).sorted()
 
     if heads.is_empty() or rng.chance(0.2) {

@@ -416,3 +416,333 @@ pub spec fn is_same_or_alone(homes: Table<Home>, before: Table<Home>, head: Buck
 spec fn Trees.is_only_loose(self, id: BranchId, head: BucketId) -> Bool {
   @notes.at(id).head == head and every other: BranchId { @is_loose(other) == (other == id) }
 }
+
+// The ends that the trees have for each leaf are members of its group.
+pub spec fn Trees.are_leaf_ends_members(self, buckets: Buckets) -> Bool {
+  every leaf: BucketId {
+    every end: End {
+      if buckets.kind(leaf) is :leaf {
+        is_member(buckets.rows, buckets.homes.at(leaf).head, @leaf_ends.at(leaf)[end])
+      }
+    }
+  }
+}
+
+// Every branch is under its group's root, whose ends are at least as good as its own.
+proof fn reaches_the_root(trees: Trees, buckets: Buckets, id: BranchId) {
+  spec head = trees.notes.at(id).head
+
+  require trees.is_sound(buckets), trees.are_branches_at_rest(), trees.is_held(id)
+  decreases 255 - trees.height(id)
+
+  claim buckets.kind(head) is :head
+    and buckets.links.at(head).role is :head(root)
+    and (id == root or trees.height(id) < trees.height(root))
+    and is_as_good(trees.notes.at(root).ends[low], trees.notes.at(id).ends[low], low)
+    and is_as_good(trees.notes.at(root).ends[high], trees.notes.at(id).ends[high], high)
+
+  look_at(trees, buckets, id)
+  if trees.parent(id) is some(parent) {
+    look_at(trees, buckets, parent)
+    reaches_the_root(trees, buckets, parent)
+  }
+}
+
+// Every branch's end comes from a leaf, and so is a member of its group.
+proof fn an_end_is_a_member(trees: Trees, buckets: Buckets, id: BranchId, end: End) {
+  spec note = trees.notes.at(id)
+
+  require trees.is_sound(buckets), trees.are_branches_at_rest(), trees.is_held(id)
+  require trees.are_leaf_ends_members(buckets)
+  decreases trees.height(id)
+
+  claim is_member(buckets.rows, note.head, note.ends[end])
+
+  look_at(trees, buckets, id)
+  prove every lane: Lane {
+    if lane < trees.count(id) {
+      is_member(buckets.rows, note.head, entry_in(trees.lanes_of(id).ends, end, lane, note.base))
+    }
+  } by {
+    look_at_lane(trees, buckets, id, lane)
+    if trees.height(id) > 1 {
+      an_end_is_a_member(trees, buckets, trees.child(id, lane), end)
+    }
+  }
+}
+
+// So is each of its lanes.
+proof fn ends_are_members(trees: Trees, buckets: Buckets) {
+  require trees.is_at_rest(buckets), trees.are_leaf_ends_members(buckets)
+
+  claim every id: BranchId {
+    every end: End {
+      if trees.is_held(id) {
+        is_member(buckets.rows, trees.notes.at(id).head, trees.notes.at(id).ends[end])
+      }
+    }
+  } by {
+    an_end_is_a_member(trees, buckets, id, end)
+  }
+}
+
+pub proof fn leaves_have_heads(trees: Trees, buckets: Buckets) {
+  require trees.is_at_rest(buckets)
+
+  claim every leaf: BucketId {
+    if buckets.kind(leaf) is :leaf { buckets.kind(buckets.homes.at(leaf).head) is :head }
+  } by {
+    look_at_bucket(trees, buckets, leaf)
+    if buckets.links.at(leaf).role is :leaf(branch, _) { reaches_the_root(trees, buckets, branch) }
+  }
+}
+
+// What a head shows at one end is a member of its group, and no leaf's end is better.
+pub proof fn a_head_shows_the_best(trees: Trees, buckets: Buckets, head: BucketId, end: End) {
+  spec shows = buckets.links.at(head).ends[end]
+  spec best = entry_at(buckets.rows, shows.slot)
+
+  require trees.is_at_rest(buckets),
+    trees.are_leaf_ends_members(buckets),
+    buckets.kind(head) is :head
+
+  claim is_in(buckets.rows.at(shows.slot), head) and best.value == shows.value
+  claim every leaf: BucketId {
+    if buckets.kind(leaf) is :leaf and buckets.homes.at(leaf).head == head {
+      is_as_good(best, trees.leaf_ends.at(leaf)[end], end)
+    }
+  } by {
+    look_at_bucket(trees, buckets, leaf)
+    if buckets.links.at(leaf).role is :leaf(branch, _) {
+      look_at(trees, buckets, branch)
+      reaches_the_root(trees, buckets, branch)
+    }
+  }
+
+  look_at_bucket(trees, buckets, head)
+  if buckets.links.at(head).role is :head(root) {
+    look_at(trees, buckets, root)
+    an_end_is_a_member(trees, buckets, root, end)
+  }
+}
+
+pub proof fn a_root_has_its_tally(trees: Trees, buckets: Buckets, head: BucketId, root: BranchId) {
+  require trees.is_sound(buckets),
+    buckets.kind(head) is :head,
+    buckets.links.at(head).role == :head(root)
+
+  claim trees.is_root(root, head) and trees.tally_of(root) == trees.tallies.at(head)
+
+  look_at_bucket(trees, buckets, head)
+  look_at(trees, buckets, root)
+}
+
+pub spec fn Trees.tally_of(self, root: BranchId) -> Tally { @branch(root).tally }
+
+pub proof fn a_leaf_has_its_lane(trees: Trees, buckets: Buckets, leaf: BucketId) {
+  spec home = buckets.homes.at(leaf)
+
+  require trees.is_at_rest(buckets), home.kind is :leaf
+
+  claim buckets.links.at(leaf).role is :leaf(branch, lane)
+    and trees.has_child(branch, lane, leaf)
+    and trees.is_held(branch)
+    and trees.height(branch) == 1
+    and trees.notes.at(branch).head == home.head
+    and home.base == added_to(trees.notes.at(branch).base, buckets.links.at(leaf).offset)
+
+  look_at_bucket(trees, buckets, leaf)
+}
+
+pub proof fn no_trees_are_at_rest(trees: Trees, buckets: Buckets) {
+  require every id: BranchId { trees.notes.at(id).state is :unused }
+  require every id: BucketId { buckets.kind(id) is :unused }
+
+  claim trees.is_at_rest(buckets)
+}
+
+spec fn Note.shifted(self, head: BucketId, amount: Offset) -> Note {
+  if @head != head { return self }
+  Note { ..self, base: added_to(@base, amount), ends: shifted_ends(@ends, amount) }
+}
+
+pub spec fn shifted_ends(ends: [Entry; 2], amount: Offset) -> [Entry; 2] {
+  [ends[low].shifted(amount), ends[high].shifted(amount)]
+}
+
+pub spec fn renumbered_ends(ends: [Entry; 2], tags: [Tag]) -> [Entry; 2] {
+  [ends[low].renumbered(tags), ends[high].renumbered(tags)]
+}
+
+// A node's base, if it's in this group's tree and has this height.
+spec fn Trees.base_at(self, buckets: Buckets, node: u32, head: BucketId, height: Int) -> Offset? {
+  (home, note) = (buckets.homes.at(node), @notes.at(node))
+  if height == 0 {
+    if home.kind is :leaf and home.head == head { home.base } else { none }
+  } else {
+    if @is_held(node) and @height(node) == height and note.head == head { note.base } else { none }
+  }
+}
+
+// Whether these are just the nodes of one height in a group's tree, with their bases.
+pub spec fn Trees.is_level(
+  self,
+  buckets: Buckets,
+  nodes: [(u32, Offset)],
+  head: BucketId,
+  height: Int,
+) -> Bool {
+  @is_in_level(buckets, nodes, head, height) and every node: u32 {
+    @base_at(buckets, node, head, height) is none or has_node(nodes, node)
+  }
+}
+
+spec fn Trees.is_in_level(
+  self,
+  buckets: Buckets,
+  nodes: [(u32, Offset)],
+  head: BucketId,
+  height: Int,
+) -> Bool {
+  every node in nodes { @base_at(buckets, node.0, head, height) == node.1 }
+}
+
+pub spec fn has_node(nodes: [(u32, Offset)], id: u32) -> Bool {
+  any node in nodes { node.0 == id }
+}
+
+pub spec fn Trees.shifted_leaf(
+  self,
+  buckets: Buckets,
+  leaf: BucketId,
+  head: BucketId,
+  amount: Offset,
+) -> [Entry; 2] {
+  if buckets.homes.at(leaf).head == head {
+    shifted_ends(@leaf_ends.at(leaf), amount)
+  } else {
+    @leaf_ends.at(leaf)
+  }
+}
+
+// Moving a root's offset and its head's moves every base and every end in its tree, and no others.
+proof fn shifting_keeps_sound(
+  trees: Trees,
+  buckets: Buckets,
+  before: Trees,
+  buckets_before: Buckets,
+  head: BucketId,
+  root: BranchId,
+  amount: Offset,
+) {
+  spec was = before.branch(root)
+
+  require fits(amount), before.is_at_rest(buckets_before), before.is_root(root, head)
+  require before.are_leaf_ends_members(buckets_before), has_room(buckets_before.rows, head, amount)
+  require buckets.is_shifted(buckets_before, head, amount)
+  require buckets.links
+    == buckets_before.links.set(head, buckets_before.links.at(head).shifted(amount))
+  require trees.lanes == before.lanes,
+    trees.loose_leaves == before.loose_leaves,
+    trees.only_changes(before, root)
+  require trees.branch(root)
+    == Branch { ..was, offset: added_to(was.offset, amount), tally: trees.tally_of(root) }
+  require trees.tallies == before.tallies.set(head, trees.tally_of(root))
+  require every id: BranchId {
+    trees.notes.at(id) == before.notes.at(id).shifted(head, amount)
+  }
+
+  require every leaf: BucketId {
+    trees.leaf_ends.at(leaf) == before.shifted_leaf(buckets_before, leaf, head, amount)
+  }
+
+  claim trees.is_sound(buckets)
+
+  look_at(before, buckets_before, root)
+  ends_are_members(before, buckets_before)
+  prove every id: BranchId {
+    every lane: Lane {
+      if trees.is_used(id) and lane < trees.count(id) {
+        trees.is_linked(id, lane, buckets.homes, buckets.links)
+      }
+    }
+  } by {
+    look_at_lane(before, buckets_before, id, lane)
+  }
+
+  prove every id: BranchId {
+    every lane: Lane {
+      if trees.is_used(id) and lane < trees.count(id) { trees.is_recorded(id, lane) }
+    }
+  } by {
+    look_at_lane(before, buckets_before, id, lane)
+    lanes_follow_their_base(before.lanes_of(id).ends, low, lane, before.notes.at(id).base, amount)
+    lanes_follow_their_base(before.lanes_of(id).ends, high, lane, before.notes.at(id).base, amount)
+  }
+
+  prove every id: BranchId {
+    if trees.is_used(id) { trees.is_placed(id, buckets.homes, buckets.links) }
+  } by {
+    look_at(before, buckets_before, id)
+  }
+
+  prove every id: BranchId {
+    if trees.is_used(id) { trees.is_summed_up(id) }
+  } by {
+    look_at(before, buckets_before, id)
+    if before.notes.at(id).head == head {
+      an_end_follows_its_base(before, buckets_before, id, low, amount)
+      an_end_follows_its_base(before, buckets_before, id, high, amount)
+    }
+  }
+
+  prove trees.are_buckets_held(buckets.homes, buckets.links)
+}
+
+proof fn an_end_follows_its_base(
+  trees: Trees,
+  buckets: Buckets,
+  id: BranchId,
+  end: End,
+  amount: Offset,
+) {
+  spec note = trees.notes.at(id)
+  spec ends = trees.lanes_of(id).ends
+
+  require fits(amount), trees.is_at_rest(buckets), trees.is_held(id)
+  require trees.are_leaf_ends_members(buckets), has_room(buckets.rows, note.head, amount)
+
+  claim is_best(
+    note.ends[end].shifted(amount),
+    ends,
+    trees.count(id),
+    end,
+    added_to(note.base, amount),
+  )
+
+  look_at(trees, buckets, id)
+  ends_are_members(trees, buckets)
+  prove every lane: Lane {
+    if lane < trees.count(id) {
+      is_member(buckets.rows, note.head, entry_in(ends, end, lane, note.base))
+    }
+  } by {
+    look_at_lane(trees, buckets, id, lane)
+  }
+
+  the_best_follows_its_base(note.ends[end], ends, trees.count(id), end, note.base, amount)
+}
+
+// Whether a list has every child of a level's first few branches.
+spec fn Trees.has_children(
+  self,
+  nodes: [(u32, Offset)],
+  level: [(u32, Offset)],
+  count: Int,
+) -> Bool {
+  every at, node in level {
+    every lane: Lane {
+      if at < count and lane < @count(node.0) { has_node(nodes, @child(node.0, lane)) }
+    }
+  }
+}
