@@ -319,18 +319,12 @@ pub inline fn Buckets.note_leaf(edit self, id: BucketId) {
   @homes = proof_only(@homes.set(id, Home { ..@homes.at(id), kind: :leaf }))
 }
 
-// Tells the proofs that one bucket and its members now belong to this group.
+// Tells the proofs that an empty bucket now belongs to this group.
 pub inline fn Buckets.note_group(edit self, id: BucketId, head: BucketId) {
+  proved require not @contents.at(id).has_cells
   claim @homes == (old @homes).set(id, Home { ..(old @homes).at(id), head })
-  claim every slot: Slot {
-    @rows.at(slot)
-      == if @holds(id, slot) { moved((old @rows).at(slot), head) } else { (old @rows).at(slot) }
-  }
 
-  spec rows =
-    Table.of(slot => if @holds(id, slot) { moved(@rows.at(slot), head) } else { @rows.at(slot) })
   @homes = proof_only(@homes.set(id, Home { ..@homes.at(id), head }))
-  @rows = proof_only(rows)
 }
 
 // Tells the proofs that all of one group's buckets and members now belong to another.

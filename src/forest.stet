@@ -3,13 +3,25 @@
 //
 // A call that may move members to other cells tells the roster where each of them is now.
 
-import ./buckets { BranchId, BucketId, Buckets, Place }
+part proofs/forest
+
+import ./bucket_notes { Home, Places }
+import ./buckets { BranchId, BucketId, Buckets, Place, ends_are_best }
 import ./order {
-  End, Entry, Offset, Slot, Tag, added_to, base_under, birth_in, high, low, offset_from, slot_in,
-  tag_of,
+  End, Entry, Offset, Slot, Tag, added_to, base_under, birth_in, high, is_as_good, low,
+  renumbering_keeps_all_in_order, slot_in, tag_of,
 }
 import ./roster { Roster }
-import ./trees { Tally, Trees }
+import ./rows {
+  Row, are_members, entry_at, has_ages_of, has_room, has_values_of, is_empty, is_extreme, is_in,
+  is_listed, is_member, merged, merging_adds_up, one_row_changes, same_values_add_up_alike, shifted,
+  shifting_adds_up, size_of, total_of,
+}
+import ./table { same_items }
+import ./trees {
+  Tally, Trees, a_head_shows_the_best, a_leaf_has_its_lane, a_root_has_its_tally, has_node,
+  leaves_have_heads, no_trees_are_at_rest, stays_sound,
+}
 
 pub type Forest { pub readonly buckets: Buckets, trees: Trees, next_birth: u32 }
 
@@ -19,22 +31,67 @@ pub type Position { pub readonly head: BucketId, root: BranchId?, base: Offset }
 pub inline fn Position.value_at(self, place: Place) -> Int { added_to(@base, place.offset) }
 
 pub fn Forest.new() -> Forest {
-  Forest { buckets: Buckets.new(), trees: Trees.new(), next_birth: 0 }
+  claim result.is_valid() and every slot: Slot { result.buckets.places.at(slot) is none }
+  claim every id: BucketId { result.buckets.generations.at(id) % 2 == 0 }
+
+  forest = Forest { buckets: Buckets.new(), trees: Trees.new(), next_birth: 0 }
+  proof no_trees_are_at_rest(forest.trees, forest.buckets)
+  forest
 }
 
-pub inline fn Forest.add_group(edit self) -> BucketId { @buckets.add() }
+pub inline fn Forest.add_group(edit self) -> BucketId {
+  spec before = old @buckets.generations
+  proved require @is_valid()
+  claim @is_valid() and is_empty(@buckets.rows, result) and before.at(result) % 2 == 0
+  claim @buckets.generations == before.set(result, @buckets.generations.at(result))
+  claim @buckets.generations.at(result) == before.at(result) + 1
+
+  proof members_are_in_groups(self)
+  head = @buckets.add()
+  proof stays_sound(@trees, old @buckets, @buckets)
+  head
+}
 
 // The group has to be empty.
-pub fn Forest.remove_group(edit self, head: BucketId) { @buckets.release(head) }
+pub fn Forest.remove_group(edit self, head: BucketId) {
+  proved require @is_valid() and @buckets.is_group(head) and is_empty(@buckets.rows, head)
+  claim @is_valid() and @has_groups_of(old self, head)
+
+  proof a_group_shows_its_best(self, head, low)
+  @buckets.release(head)
+  proof stays_sound(@trees, old @buckets, @buckets)
+}
 
 // Returns the slot and the value of the member at one end of a group, or none if it's empty.
 pub inline fn Forest.extreme(self, head: BucketId, end: End) -> (Slot, Int)? {
+  proved require @is_valid() and @buckets.is_group(head)
+  claim match result {
+    some((slot, value)) =>
+      is_extreme(@buckets.rows, head, end, slot) and value == entry_at(@buckets.rows, slot).value
+    none => is_empty(@buckets.rows, head)
+  }
+
+  proof a_group_shows_its_best(self, head, end)
+
   bucket = @buckets.at(head)
   if bucket.is_empty_group() { return none }
   (bucket.slot_at(end), bucket.value_at(end, bucket.offset))
 }
 
 pub inline fn Forest.locate(self, place: Place) -> Position {
+  proved require @is_valid() and @buckets.contents.at(place.bucket).has_cells
+  claim @is_position(result, place)
+  claim every slot: Slot {
+    if @buckets.places.at(slot) == place {
+      is_in(@buckets.rows.at(slot), result.head)
+        and entry_at(@buckets.rows, slot).value == result.value_at(place)
+    }
+  }
+
+  proof if @buckets.kind(place.bucket) is :leaf {
+    a_leaf_has_its_lane(@trees, @buckets, place.bucket)
+  }
+
   bucket = @buckets.at(place.bucket)
   :leaf(branch, _) = bucket.role
     else return Position { head: place.bucket, root: none, base: bucket.offset }
@@ -43,11 +100,29 @@ pub inline fn Forest.locate(self, place: Place) -> Position {
   Position { head, root, base: added_to(base, bucket.offset) }
 }
 
+pub spec fn Forest.is_position(self, position: Position, place: Place) -> Bool {
+  home = @buckets.homes.at(place.bucket)
+  position.head == home.head and position.base == home.base and match position.root {
+    some(root) => @trees.is_root(root, home.head)
+    none => @buckets.kind(home.head) is :alone
+  }
+}
+
 pub fn Forest.size(self, head: BucketId) -> Size {
+  proved require @is_valid() and @buckets.is_group(head)
+  claim result == size_of(@buckets.rows, head)
+
+  proof look_at_group(self, head)
+
   if @buckets.at(head).role is :head(root) { @trees.tally(root).size } else { @buckets.size(head) }
 }
 
 pub fn Forest.total(self, head: BucketId) -> i128 {
+  proved require @is_valid() and @buckets.is_group(head)
+  claim result == total_of(@buckets.rows, head)
+
+  proof look_at_group(self, head)
+
   if @buckets.at(head).role is :head(root) {
     @trees.tally(root).total
   } else {
@@ -57,6 +132,17 @@ pub fn Forest.total(self, head: BucketId) -> i128 {
 
 // Returns a group's members, oldest first.
 pub fn Forest.members(self, head: BucketId) -> List<Entry> {
+  proved require @is_valid() and @buckets.is_group(head)
+  claim are_members(result, @buckets.rows, head)
+  claim every slot: Slot {
+    if is_in(@buckets.rows.at(slot), head) { is_listed(result, @buckets.rows, slot) }
+  }
+
+  proof {
+    look_at_group(self, head)
+    members_are_in_groups(self)
+  }
+
   var members = List<Entry>()
   members.reserve(@size(head))
   bucket = @buckets.at(head)
@@ -65,7 +151,26 @@ pub fn Forest.members(self, head: BucketId) -> List<Entry> {
     else => List.filled(1, (head, bucket.offset))
   }
 
-  for (leaf, base) in leaves { @buckets.list(leaf, base, edit members) }
+  prove every leaf in leaves {
+    @buckets.has_base(leaf.0, leaf.1) and @buckets.homes.at(leaf.0).head == head
+  }
+
+  prove every slot: Slot {
+    if is_in(@buckets.rows.at(slot), head) and @buckets.places.at(slot) is some(place) {
+      has_node(leaves, place.bucket)
+    }
+  }
+
+  for at, (leaf, base) in leaves {
+    invariant are_members(members, @buckets.rows, head)
+    invariant every slot: Slot {
+      every done in 0..at {
+        if @buckets.holds(leaves[done].0, slot) { is_listed(members, @buckets.rows, slot) }
+      }
+    }
+
+    @buckets.list(leaf, base, edit members)
+  }
 
   members.sort_by_int(entry => birth_in(entry.tag))
   members
@@ -93,6 +198,14 @@ pub inline fn Forest.insert<K: Key + Copy + Owned>(
 
 // Whether every member of a group would still fit in an Int, if it gained `amount`.
 pub inline fn Forest.has_room(self, head: BucketId, amount: Int) -> Bool {
+  proved require @is_valid() and @buckets.is_group(head)
+  claim result == has_room(@buckets.rows, head, amount)
+
+  proof {
+    a_group_shows_its_best(self, head, low)
+    a_group_shows_its_best(self, head, high)
+  }
+
   bucket = @buckets.at(head)
   bucket.is_empty_group()
     or (bucket.value_at(low, bucket.offset).checked_add(amount) is not none
@@ -101,9 +214,29 @@ pub inline fn Forest.has_room(self, head: BucketId, amount: Int) -> Bool {
 
 // Adds `amount` to every member of a group that has room for it.
 pub inline fn Forest.shift(edit self, head: BucketId, amount: Int) {
+  proved require @is_valid() and @buckets.is_group(head) and has_room(@buckets.rows, head, amount)
+  claim @is_valid()
+  claim every slot: Slot {
+    @buckets.rows.at(slot) == shifted((old @buckets.rows).at(slot), head, amount)
+  }
+
+  proof {
+    look_at_group(self, head)
+    leaf_ends_are_members(self)
+    leaves_have_heads(@trees, @buckets)
+  }
+
   match @buckets.at(head).role {
     :head(root) => @trees.shift(edit @buckets, head, root, amount)
-    else => @buckets.shift(head, amount)
+    else => {
+      @buckets.shift(head, amount)
+      proof stays_sound(@trees, old @buckets, @buckets)
+    }
+  }
+
+  proof shifting_adds_up(@buckets.rows, old @buckets.rows, head, amount)
+  prove every id: BucketId { @knows_end(id, low) and @knows_end(id, high) } by {
+    ends_are_best(old @buckets, id)
   }
 }
 

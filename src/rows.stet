@@ -2,7 +2,7 @@
 // and no trees. Nothing here is compiled.
 
 import ./buckets { BucketId }
-import ./order { Entry, Offset, Slot, Tag, fits, slot_in }
+import ./order { End, Entry, Offset, Slot, Tag, fits, is_as_good, slot_in }
 import ./table { Table }
 
 // A member's group, which is known by its head, and its real value and its tag.
@@ -51,6 +51,36 @@ pub spec fn are_members(entries: [Entry], rows: Rows, head: BucketId) -> Bool {
   every entry in entries { is_member(rows, head, entry) }
 }
 
+pub spec fn is_empty(rows: Rows, head: BucketId) -> Bool {
+  every slot: Slot { not is_in(rows.at(slot), head) }
+}
+
+// Whether this member is in the group, and none there is nearer to the end, or is tied and older.
+pub spec fn is_extreme(rows: Rows, head: BucketId, end: End, best: Slot) -> Bool {
+  is_in(rows.at(best), head) and every slot: Slot {
+    if is_in(rows.at(slot), head) { is_as_good(entry_at(rows, best), entry_at(rows, slot), end) }
+  }
+}
+
+// The same members are in the same groups with the same values, though their tags may differ.
+pub spec fn has_values_of(rows: Rows, before: Rows) -> Bool {
+  every slot: Slot {
+    rows.at(slot)?.head == before.at(slot)?.head
+      and entry_at(rows, slot).value == entry_at(before, slot).value
+  }
+}
+
+// Each member that was older than another still is.
+pub spec fn has_ages_of(rows: Rows, before: Rows) -> Bool {
+  every slot: Slot {
+    every other: Slot {
+      if before.at(slot) is some(a) and before.at(other) is some(b) and a.entry.tag < b.entry.tag {
+        entry_at(rows, slot).tag < entry_at(rows, other).tag
+      }
+    }
+  }
+}
+
 pub spec fn size_share(row: Row?, head: BucketId) -> Int {
   if is_in(row, head) { 1 } else { 0 }
 }
@@ -82,11 +112,93 @@ pub proof fn one_row_changes(rows: Rows, slot: Slot, row: Row?) {
 }
 
 pub proof fn no_rows_add_up_to_nothing(rows: Rows, head: BucketId) {
-  require every slot: Slot { not is_in(rows.at(slot), head) }
+  require is_empty(rows, head)
 
   claim size_of(rows, head) == 0 and total_of(rows, head) == 0
 }
 
 pub spec fn is_member(rows: Rows, head: BucketId, entry: Entry) -> Bool {
   rows.at(slot_in(entry.tag)) == Row { head, entry }
+}
+
+pub proof fn same_values_add_up_alike(rows: Rows, before: Rows) {
+  require has_values_of(rows, before)
+
+  claim every head: BucketId {
+    size_of(rows, head) == size_of(before, head) and total_of(rows, head) == total_of(before, head)
+  } by {
+    sums_match(rows, before, row => size_share(row, head), row => size_share(row, head))
+    sums_match(rows, before, row => total_share(row, head), row => total_share(row, head))
+  }
+}
+
+pub proof fn merging_adds_up(rows: Rows, before: Rows, target: BucketId, source: BucketId) {
+  require target != source
+  require every slot: Slot { rows.at(slot) == merged(before.at(slot), target, source) }
+
+  claim size_of(rows, target) == size_of(before, target) + size_of(before, source) by {
+    sums_match(
+      rows,
+      before,
+      row => size_share(row, target),
+      row => size_share(row, target) + size_share(row, source),
+    )
+  }
+
+  claim total_of(rows, target) == total_of(before, target) + total_of(before, source) by {
+    sums_match(
+      rows,
+      before,
+      row => total_share(row, target),
+      row => total_share(row, target) + total_share(row, source),
+    )
+  }
+
+  claim every head: BucketId {
+    if head != target and head != source {
+      size_of(rows, head) == size_of(before, head)
+        and total_of(rows, head) == total_of(before, head)
+    }
+  } by {
+    sums_match(rows, before, row => size_share(row, head), row => size_share(row, head))
+    sums_match(rows, before, row => total_share(row, head), row => total_share(row, head))
+  }
+}
+
+pub proof fn shifting_adds_up(rows: Rows, before: Rows, group: BucketId, amount: Offset) {
+  require fits(amount), has_room(before, group, amount)
+  require every slot: Slot { rows.at(slot) == shifted(before.at(slot), group, amount) }
+
+  claim every head: BucketId { size_of(rows, head) == size_of(before, head) } by {
+    sums_match(rows, before, row => size_share(row, head), row => size_share(row, head))
+  }
+
+  claim total_of(rows, group) == total_of(before, group) + amount * size_of(before, group) by {
+    sums_match(
+      rows,
+      before,
+      row => total_share(row, group),
+      row => total_share(row, group) + amount * size_share(row, group),
+    )
+    sum_scaled(
+      before.items,
+      amount,
+      row => size_share(row, group),
+      row => amount * size_share(row, group),
+    )
+  }
+
+  claim every head: BucketId {
+    if head != group { total_of(rows, head) == total_of(before, head) }
+  } by {
+    sums_match(rows, before, row => total_share(row, head), row => total_share(row, head))
+  }
+}
+
+proof fn sums_match(a: Rows, b: Rows, f: fn(Row?) -> Int, g: fn(Row?) -> Int) {
+  require every slot: Slot { f(a.at(slot)) == g(b.at(slot)) }
+
+  claim a.items.sum(f) == b.items.sum(g)
+
+  prove every count in 0..=1 << 32 { a.items[..count].sum(f) == b.items[..count].sum(g) }
 }

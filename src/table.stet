@@ -24,3 +24,13 @@ pub spec fn Table.set(self, id: u32, item: T) -> Table<T> {
 }
 
 pub spec fn Table.swapped(self, a: u32, b: u32) -> Table<T> { @set(a, @at(b)).set(b, @at(a)) }
+
+pub proof fn same_items<T: Exact>(a: Table<T>, b: Table<T>) {
+  require every id: u32 { a.at(id) == b.at(id) }
+
+  claim a == b
+
+  prove every id in 0..1 << 32 { a.items[id] == b.items[id] } by {
+    prove a.at(u32(id)) == b.at(u32(id))
+  }
+}

@@ -1,0 +1,148 @@
+// What holds of the forest between calls, and what follows from it.
+
+part of forest
+
+pub spec fn Forest.is_valid(self) -> Bool { @is_in_order() and @are_named(none) }
+
+spec fn Forest.is_in_order(self) -> Bool {
+  @trees.is_at_rest(@buckets) and @are_ends_known() and @are_tallies_right() and @are_births_past()
+}
+
+spec fn Forest.are_ends_known(self) -> Bool {
+  every id: BucketId { @knows_end(id, low) and @knows_end(id, high) }
+}
+
+// A bucket with members knows this end. A leaf has members, and its branch has the same end for it.
+spec fn Forest.knows_end(self, id: BucketId, end: End) -> Bool {
+  match @buckets.contents.at(id).ends[end] {
+    some(best) => @buckets.kind(id) is not :leaf
+      or @trees.leaf_ends.at(id)[end] == entry_at(@buckets.rows, best)
+    none => @buckets.kind(id) is not :leaf and not @buckets.contents.at(id).has_cells
+  }
+}
+
+spec fn Forest.are_tallies_right(self) -> Bool {
+  every head: BucketId {
+    if @buckets.kind(head) is :head {
+      @trees.tallies.at(head).size == size_of(@buckets.rows, head)
+        and @trees.tallies.at(head).total == total_of(@buckets.rows, head)
+    }
+  }
+}
+
+spec fn Forest.are_births_past(self) -> Bool {
+  every slot: Slot {
+    @buckets.rows.at(slot) is none or birth_in(entry_at(@buckets.rows, slot).tag) < @next_birth
+  }
+}
+
+// The groups are just the buckets with odd generations, and each is its own head. A `stray` is a
+// bucket that's alone, but whose members already count as another group's.
+spec fn Forest.are_named(self, stray: BucketId?) -> Bool {
+  every id: BucketId {
+    id == stray
+      or (@buckets.is_group(id) == (@buckets.generations.at(id) % 2 == 1)
+        and (not @buckets.is_group(id) or @buckets.homes.at(id).head == id))
+  }
+}
+
+// No group has been added, and only `gone` has been removed. No generation has gone back.
+pub spec fn Forest.has_groups_of(self, before: Forest, gone: BucketId?) -> Bool {
+  every id: BucketId {
+    (now, was) = (@buckets.generations.at(id), before.buckets.generations.at(id))
+    if was % 2 == 1 and id != gone { now == was } else { now >= was and now % 2 == 0 }
+  }
+}
+
+// The roster has been told where every member is.
+pub spec fn Forest.is_seated(self, told: Places) -> Bool {
+  every slot: Slot { told.at(slot) == @buckets.places.at(slot) }
+}
+
+proof fn leaf_ends_are_members(forest: Forest) {
+  require forest.are_ends_known()
+
+  claim forest.trees.are_leaf_ends_members(forest.buckets)
+
+  prove every leaf: BucketId {
+    every end: End {
+      if forest.buckets.kind(leaf) is :leaf {
+        is_member(
+          forest.buckets.rows,
+          forest.buckets.homes.at(leaf).head,
+          forest.trees.leaf_ends.at(leaf)[end],
+        )
+      }
+    }
+  } by {
+    ends_are_best(forest.buckets, leaf)
+  }
+}
+
+// Every member is in a group that exists, and a group that's one bucket has all of its members
+// there.
+pub proof fn members_are_in_groups(forest: Forest) {
+  spec buckets = forest.buckets
+
+  require forest.is_valid()
+
+  claim every slot: Slot {
+    if buckets.rows.at(slot) is some(row) and buckets.places.at(slot) is some(place) {
+      buckets.is_group(row.head)
+        and if buckets.kind(row.head) is :alone {
+          place.bucket == row.head
+        } else {
+          buckets.kind(place.bucket) is :leaf
+        }
+    }
+  }
+
+  leaves_have_heads(forest.trees, buckets)
+}
+
+// A group's head is empty just if the group is, and otherwise it shows the group's best member.
+proof fn a_group_shows_its_best(forest: Forest, head: BucketId, end: End) {
+  spec rows = forest.buckets.rows
+  spec bucket = forest.buckets.bucket(head)
+
+  require forest.is_valid(), forest.buckets.is_group(head)
+
+  claim if bucket.is_empty_group() {
+    is_empty(rows, head)
+  } else {
+    is_extreme(rows, head, end, bucket.slot_at(end))
+      and entry_at(rows, bucket.slot_at(end)).value == bucket.value_at(end, bucket.offset)
+  }
+
+  members_are_in_groups(forest)
+  ends_are_best(forest.buckets, head)
+  if forest.buckets.kind(head) is :head {
+    leaf_ends_are_members(forest)
+    a_head_shows_the_best(forest.trees, forest.buckets, head, end)
+    prove every slot: Slot {
+      if is_in(rows.at(slot), head) {
+        is_as_good(entry_at(rows, bucket.slot_at(end)), entry_at(rows, slot), end)
+      }
+    } by {
+      if forest.buckets.places.at(slot) is some(place) {
+        ends_are_best(forest.buckets, place.bucket)
+      }
+    }
+  }
+}
+
+// A group is either all in one bucket, or has a root with its tally.
+proof fn look_at_group(forest: Forest, head: BucketId) {
+  require forest.is_valid(), forest.buckets.is_group(head)
+
+  claim match forest.buckets.links.at(head).role {
+    :head(root) => forest.trees.is_root(root, head)
+      and forest.trees.tally_of(root) == forest.trees.tallies.at(head)
+    else => forest.buckets.is_whole_group(head)
+  }
+
+  members_are_in_groups(forest)
+  if forest.buckets.links.at(head).role is :head(root) {
+    a_root_has_its_tally(forest.trees, forest.buckets, head, root)
+  }
+}
