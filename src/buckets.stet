@@ -433,6 +433,9 @@ pub inline fn Buckets.remove(edit self, slot: Slot, place: Place) {
   proved require @places.at(slot) == place
   claim @rows == (old @rows).set(slot, none) and @places == (old @places).set(slot, none)
   claim @contents == (old @contents).set(id, before.without(slot, @contents.at(id).has_cells))
+  claim every end: End {
+    @bucket(id).slot_at(end) == (old self).bucket(id).slot_at(end)
+  }
 
   edit bucket = @pool.at(place.bucket)
   spec used = bucket.used

@@ -6,7 +6,9 @@
 part proofs/forest
 
 import ./bucket_notes { Home, Places }
-import ./buckets { BranchId, BucketId, Buckets, Place, ends_are_best }
+import ./buckets {
+  BranchId, BucketId, Buckets, Lane, Place, ends_are_best, other_ends_are_elsewhere,
+}
 import ./order {
   End, Entry, Offset, Slot, Tag, added_to, base_under, birth_in, high, is_as_good, low,
   renumbering_keeps_all_in_order, slot_in, tag_of,
@@ -248,37 +250,94 @@ pub inline fn Forest.set_value(
   position: Position,
   value: Int,
 ) -> Place {
+  spec entry = Entry { value, tag: entry_at(old @buckets.rows, slot).tag }
+  proved require @is_valid() and @buckets.places.at(slot) == place and @is_position(position, place)
+  claim @is_valid() and @buckets.places == (old @buckets.places).set(slot, result)
+  claim @buckets.rows == (old @buckets.rows).set(slot, Row { head: position.head, entry })
+
+  proof {
+    one_row_changes(@buckets.rows, slot, Row { head: position.head, entry })
+    other_ends_are_elsewhere(@buckets, slot, place.bucket)
+    ends_are_best(@buckets, place.bucket)
+  }
+
   (base, before) = (position.base, position.value_at(place))
-  changed = @buckets.set_value(slot, place, base, value)
-  if position.root is some(root) { @trees.add_to_tally(@buckets, root, 0, i128(value) - before) }
 
   // Most members are between their bucket's ends, and stay there.
-  if @buckets.at(place.bucket).is_reached_by(min(before, value), low, base) {
-    @mend(place.bucket, base, low)
-  }
-
-  if @buckets.at(place.bucket).is_reached_by(max(before, value), high, base) {
-    @mend(place.bucket, base, high)
-  }
-
+  bucket = @buckets.at(place.bucket)
+  is_at_low = bucket.is_reached_by(min(before, value), low, base)
+  is_at_high = bucket.is_reached_by(max(before, value), high, base)
+  changed = @buckets.set_value(slot, place, base, value)
+  if position.root is some(root) { @trees.add_to_tally(@buckets, root, 0, i128(value) - before) }
+  prove @are_tallies_right() and @are_births_past() and @are_ends_known_outside(place.bucket)
+  prove (is_at_low or @knows_end(place.bucket, low))
+    and (is_at_high or @knows_end(place.bucket, high))
+  if is_at_low { @mend(place.bucket, base, low) }
+  if is_at_high { @mend(place.bucket, base, high) }
   changed
 }
 
 // Removes a member of a group. `value` has to be its present value.
 pub inline fn Forest.remove(edit self, head: BucketId, slot: Slot, place: Place, value: Int) {
+  proved require @is_valid() and @buckets.places.at(slot) == place
+  proved require is_in(@buckets.rows.at(slot), head)
+    and entry_at(@buckets.rows, slot).value == value
+  claim @is_valid() and @buckets.places == (old @buckets.places).set(slot, none)
+  claim @buckets.rows == (old @buckets.rows).set(slot, none) and @has_groups_of(old self, none)
+
+  proof {
+    members_are_in_groups(self)
+    look_at_group(self, head)
+    one_row_changes(@buckets.rows, slot, none)
+    other_ends_are_elsewhere(@buckets, slot, place.bucket)
+    ends_are_best(@buckets, place.bucket)
+  }
+
   if @buckets.at(head).role is :head(root) { @trees.add_to_tally(@buckets, root, -1, -i128(value)) }
 
   base = base_under(value, place.offset)
   @buckets.remove(slot, place)
+  prove @are_tallies_right() and @are_births_past() and @are_ends_known_outside(place.bucket)
+  prove @trees.is_at_rest(@buckets) and @buckets.has_base(place.bucket, base)
+  proof if @buckets.kind(place.bucket) is :leaf {
+    a_leaf_has_its_lane(@trees, @buckets, place.bucket)
+  }
+
   bucket = @buckets.at(place.bucket)
   if bucket.has_cells() {
     (was_lowest, was_highest) = (bucket.slot_at(low) == slot, bucket.slot_at(high) == slot)
+    prove (was_lowest or @knows_end(place.bucket, low))
+      and (was_highest or @knows_end(place.bucket, high))
     if was_lowest { @mend(place.bucket, base, low) }
     if was_highest { @mend(place.bucket, base, high) }
   } else if bucket.role is :leaf(branch, lane) {
-    @trees.remove_leaf(edit @buckets, branch, base_under(base, bucket.offset), lane)
-    @buckets.release(place.bucket)
+    @remove_leaf(place.bucket, branch, base_under(base, bucket.offset), lane)
   }
+}
+
+inline fn Forest.remove_leaf(
+  edit self,
+  leaf: BucketId,
+  branch: BranchId,
+  base: Offset,
+  lane: Lane,
+) {
+  proved require @trees.is_at_rest(@buckets) and @are_ends_known_outside(leaf)
+  proved require @are_tallies_right() and @are_births_past() and @are_named(none)
+  proved require @buckets.kind(leaf) is :leaf and not @buckets.contents.at(leaf).has_cells
+  proved require @buckets.links.at(leaf).role == :leaf(branch, lane)
+    and @trees.notes.at(branch).base == base
+  claim @is_valid() and @has_groups_of(old self, none)
+
+  proof {
+    a_leaf_has_its_lane(@trees, @buckets, leaf)
+    ends_are_best(@buckets, leaf)
+  }
+
+  @trees.remove_leaf(edit @buckets, branch, base, lane)
+  spec before = @buckets
+  @buckets.release(leaf)
+  proof stays_sound(@trees, before, @buckets)
 }
 
 // Does the same for the member at one end. In a large tree, it returns another that's likely to
@@ -291,6 +350,12 @@ pub inline fn Forest.pop(
   place: Place,
   value: Int,
 ) -> Slot? {
+  proved require @is_valid() and @buckets.places.at(slot) == place
+  proved require is_in(@buckets.rows.at(slot), head)
+    and entry_at(@buckets.rows, slot).value == value
+  claim @is_valid() and @buckets.places == (old @buckets.places).set(slot, none)
+  claim @buckets.rows == (old @buckets.rows).set(slot, none) and @has_groups_of(old self, none)
+
   subtree = match (@buckets.at(head).role, @buckets.at(place.bucket).role) {
     (:head(root), :leaf(branch, _)) => @trees.subtree_around(root, branch)
     else => none
@@ -425,7 +490,15 @@ fn Forest.plant<K: Key + Copy + Owned>(edit self, head: BucketId, edit roster: R
 
 // Finds the member at one end of a bucket again, and tells the branches above it.
 simd fn Forest.mend(edit self, id: BucketId, base: Offset, end: End) {
+  spec other_end = End(1 - end)
+  proved require @trees.is_at_rest(@buckets) and @are_ends_known_outside(id)
+  proved require @buckets.has_base(id, base) and @buckets.contents.at(id).has_cells
+  claim @trees.is_at_rest(@buckets) and @are_ends_known_outside(id) and @knows_end(id, end)
+  claim @knows_end(id, other_end) == (old self).knows_end(id, other_end)
+  claim @buckets.contents.at(id).ends[other_end] == (old @buckets.contents).at(id).ends[other_end]
+
   best = @buckets.rescan(id, base, end)
+  proof if @buckets.kind(id) is :leaf { a_leaf_has_its_lane(@trees, @buckets, id) }
   bucket = @buckets.at(id)
   if bucket.role is :leaf(branch, lane) {
     @trees.report(edit @buckets, branch, base_under(base, bucket.offset), lane, end, best)

@@ -296,3 +296,14 @@ pub proof fn ends_are_best(buckets: Buckets, id: BucketId) {
     }
   }
 }
+
+// A member isn't the end of any bucket but its own.
+pub proof fn other_ends_are_elsewhere(buckets: Buckets, slot: Slot, id: BucketId) {
+  require buckets.places.at(slot) is none or buckets.holds(id, slot)
+
+  claim every other: BucketId {
+    other == id
+      or (buckets.contents.at(other).ends[low] != slot
+        and buckets.contents.at(other).ends[high] != slot)
+  }
+}

@@ -59,6 +59,19 @@ pub spec fn Forest.is_seated(self, told: Places) -> Bool {
   every slot: Slot { told.at(slot) == @buckets.places.at(slot) }
 }
 
+spec fn Forest.is_seated_outside(self, told: Places, id: BucketId) -> Bool {
+  every slot: Slot {
+    @buckets.holds(id, slot) or told.at(slot) == @buckets.places.at(slot)
+  }
+}
+
+// Only this bucket may have an end to find again.
+spec fn Forest.are_ends_known_outside(self, id: BucketId) -> Bool {
+  every other: BucketId {
+    other == id or (@knows_end(other, low) and @knows_end(other, high))
+  }
+}
+
 proof fn leaf_ends_are_members(forest: Forest) {
   require forest.are_ends_known()
 
