@@ -17,8 +17,8 @@ import ./order {
 import ./pool { Pool }
 import ./roster { Roster }
 import ./rows {
-  are_listed, are_members, has_room, is_listed, merged, moved, renumbered_row, shifted, Row, Rows,
-  entry_at, is_in, no_rows_add_up_to_nothing, one_row_changes, size_of, total_of,
+  are_listed, are_members, has_room, is_listed, is_youngest, merged, moved, renumbered_row, shifted,
+  Row, Rows, entry_at, is_in, no_rows_add_up_to_nothing, one_row_changes, size_of, total_of,
 }
 import ./table { Table }
 
@@ -368,9 +368,7 @@ pub inline fn Buckets.insert(edit self, id: BucketId, base: Offset, entry: Entry
   spec new = slot_in(entry.tag)
   spec before = (old @contents).at(id)
   proved require @has_base(id, base) and @rows.at(new) is none
-  proved require every slot: Slot {
-    @rows.at(slot) is none or entry_at(@rows, slot).tag < entry.tag
-  }
+  proved require is_youngest(@rows, entry.tag)
 
   proved require every end: End { before.has_cells == (before.ends[end] is not none) }
   claim @rows == (old @rows).set(new, Row { head: @homes.at(id).head, entry })

@@ -15,14 +15,14 @@ import ./order {
 }
 import ./roster { Roster }
 import ./rows {
-  Row, are_members, entry_at, has_ages_of, has_room, has_values_of, is_empty, is_extreme, is_in,
-  is_listed, is_member, merged, merging_adds_up, one_row_changes, same_values_add_up_alike, shifted,
-  shifting_adds_up, size_of, total_of,
+  Row, are_members, entry_at, has_ages_of, has_gained, is_youngest, has_room, has_values_of,
+  is_empty, is_extreme, is_in, is_listed, is_member, merged, merging_adds_up, one_row_changes,
+  same_values_add_up_alike, shifted, shifting_adds_up, size_of, total_of,
 }
 import ./table { same_items }
 import ./trees {
-  Tally, Trees, a_head_shows_the_best, a_leaf_has_its_lane, a_root_has_its_tally, has_node,
-  leaves_have_heads, no_trees_are_at_rest, stays_sound,
+  Tally, Trees, a_head_shows_the_best, a_leaf_has_its_lane, a_root_has_its_tally, a_root_is_filled,
+  has_node, leaves_have_heads, no_trees_are_at_rest, stays_sound,
 }
 
 pub type Forest { pub readonly buckets: Buckets, trees: Trees, next_birth: u32 }
@@ -186,16 +186,21 @@ pub inline fn Forest.insert<K: Key + Copy + Owned>(
   value: Int,
   edit roster: Roster<K>,
 ) -> Place {
+  proved require @is_valid() and @buckets.is_group(head) and @is_seated(roster.places)
+  proved require @buckets.rows.at(slot) is none
+  claim @is_valid() and @has_groups_of(old self, none)
+  claim roster.keys == old roster.keys and @is_seated(roster.places.set(slot, result))
+  claim has_gained(@buckets.rows, old @buckets.rows, slot, head, value)
+
   if @next_birth == u32.max_value() { @renumber_births() }
   entry = Entry { value, tag: tag_of(@next_birth, slot) }
+  prove is_youngest(@buckets.rows, entry.tag)
   @next_birth = @next_birth.checked_add(1) else panic("renumbering frees a birth")
 
   bucket = @buckets.at(head)
-  if bucket.role is :alone and not bucket.is_full() {
-    return @buckets.insert(head, bucket.offset, entry)
-  }
-
-  @insert_in_tree(@root_for(head, edit roster), entry)
+  if bucket.role is :alone and not bucket.is_full() { return @insert_in_bucket(head, entry) }
+  root = @root_for(head, edit roster)
+  @insert_in_tree(head, root, entry)
 }
 
 // Whether every member of a group would still fit in an Int, if it gained `amount`.
@@ -449,23 +454,71 @@ fn Forest.pour<K: Key + Copy + Owned>(
   }
 }
 
-fn Forest.insert_in_tree(edit self, root: BranchId, entry: Entry) -> Place {
+inline fn Forest.insert_in_bucket(edit self, head: BucketId, entry: Entry) -> Place {
+  proved require @buckets.kind(head) is :alone
+  proved require @is_valid() and @is_newcomer(entry)
+  claim @is_valid() and @has_groups_of(old self, none)
+  claim @buckets.rows == (old @buckets.rows).set(slot_in(entry.tag), Row { head, entry })
+  claim @buckets.places == (old @buckets.places).set(slot_in(entry.tag), result)
+
+  proof one_row_changes(@buckets.rows, slot_in(entry.tag), Row { head, entry })
+  proof other_ends_are_elsewhere(@buckets, slot_in(entry.tag), head)
+  @buckets.insert(head, @buckets.at(head).offset, entry)
+}
+
+fn Forest.insert_in_tree(edit self, head: BucketId, root: BranchId, entry: Entry) -> Place {
+  proved require @trees.is_root(root, head) and @buckets.kind(head) is :head
+  proved require @is_valid() and @is_newcomer(entry)
+  claim @is_valid() and @has_groups_of(old self, none)
+  claim @buckets.rows == (old @buckets.rows).set(slot_in(entry.tag), Row { head, entry })
+  claim @buckets.places == (old @buckets.places).set(slot_in(entry.tag), result)
+
+  proof one_row_changes(@buckets.rows, slot_in(entry.tag), Row { head, entry })
   @trees.add_to_tally(@buckets, root, 1, entry.value)
   (leaf, base) = @trees.last_leaf(@buckets, root)
   if @buckets.at(leaf).is_full() {
-    fresh = @buckets.add()
-    @buckets.retire(fresh)
-    place = @buckets.insert(fresh, @buckets.at(fresh).offset, entry)
-    @trees.add_leaf(edit @buckets, root, fresh)
+    fresh = @add_spare(head)
+    proof other_ends_are_elsewhere(@buckets, slot_in(entry.tag), fresh)
+    place = @buckets.insert(fresh, 0, entry)
+    prove @are_tallies_right() and @are_births_past() and @are_ends_known()
+    @add_leaf(head, root, fresh)
     return place
   }
 
+  proof other_ends_are_elsewhere(@buckets, slot_in(entry.tag), leaf)
   place = @buckets.insert(leaf, base, entry)
-  for end in low..=high {
-    if @buckets.at(leaf).slot_at(end) == slot_in(entry.tag) { @mend(leaf, base, end) }
-  }
-
+  proof ends_are_best(@buckets, leaf)
+  prove @are_tallies_right() and @are_births_past() and @are_ends_known_outside(leaf)
+  is_lowest = @buckets.at(leaf).slot_at(low) == slot_in(entry.tag)
+  is_highest = @buckets.at(leaf).slot_at(high) == slot_in(entry.tag)
+  prove (is_lowest or @knows_end(leaf, low)) and (is_highest or @knows_end(leaf, high))
+  if is_lowest { @mend(leaf, base, low) }
+  if is_highest { @mend(leaf, base, high) }
   place
+}
+
+// Adds an empty bucket that's about to be a leaf in this group, and so has no id of its own.
+inline fn Forest.add_spare(edit self, head: BucketId) -> BucketId {
+  proved require @trees.is_at_rest(@buckets) and @are_named(none)
+  claim @trees.is_at_rest(@buckets) and @has_groups_of(old self, none)
+  claim (old @buckets).kind(result) is :unused
+  claim @buckets.homes == (old @buckets.homes).set(result, Home { kind: :alone, head, base: 0 })
+
+  spare = @buckets.add()
+  @buckets.retire(spare)
+  @buckets.note_group(spare, head)
+  proof stays_sound(@trees, old @buckets, @buckets)
+  spare
+}
+
+// Makes a leaf of a bucket whose members are already counted in this group.
+inline fn Forest.add_leaf(edit self, head: BucketId, root: BranchId, leaf: BucketId) {
+  proved require @is_in_order() and @are_named(leaf) and @trees.is_root(root, head)
+  proved require @buckets.can_be_leaf(leaf, head) and @buckets.generations.at(leaf) % 2 == 0
+  claim @is_valid()
+
+  proof a_root_is_filled(@trees, @buckets, root)
+  @trees.add_leaf(edit @buckets, root, leaf)
 }
 
 // Returns the root of a group that isn't empty. If it's one bucket, it's first made into a tree.
@@ -474,16 +527,29 @@ fn Forest.root_for<K: Key + Copy + Owned>(
   head: BucketId,
   edit roster: Roster<K>,
 ) -> BranchId {
+  proved require @is_valid() and @buckets.is_group(head) and @is_seated(roster.places)
+  proved require @buckets.kind(head) is :head or @buckets.contents.at(head).has_cells
+  claim @is_valid() and @has_groups_of(old self, none) and @buckets.kind(head) is :head
+  claim roster.keys == old roster.keys and @is_seated(roster.places)
+  claim @trees.is_root(result, head)
+
   if @buckets.at(head).role is :alone { @plant(head, edit roster) }
   :head(root) = @buckets.at(head).role else panic("it has a tree")
+  proof look_at_group(self, head)
   root
 }
 
 fn Forest.plant<K: Key + Copy + Owned>(edit self, head: BucketId, edit roster: Roster<K>) {
+  proved require @is_valid() and @buckets.kind(head) is :alone and @is_seated(roster.places)
+  proved require @buckets.contents.at(head).has_cells
+  claim @is_valid() and @has_groups_of(old self, none) and @buckets.kind(head) is :head
+  claim roster.keys == old roster.keys and @is_seated(roster.places)
+
   tally = Tally { size: @size(head), total: @total(head) }
-  leaf = @buckets.add()
-  @buckets.retire(leaf)
+  leaf = @add_spare(head)
+  spec before = @buckets
   @buckets.exchange(head, leaf)
+  proof stays_sound(@trees, before, @buckets)
   @buckets.report_places(leaf, edit roster)
   @trees.plant(edit @buckets, head, leaf, tally)
 }
@@ -507,9 +573,22 @@ simd fn Forest.mend(edit self, id: BucketId, base: Offset, end: End) {
 
 // Counts the births from 0 again, in the same order. This is needed once in 2^32 insertions.
 fn Forest.renumber_births(edit self) {
+  proved require @is_valid()
+  claim @is_valid() and has_values_of(@buckets.rows, old @buckets.rows)
+  claim has_ages_of(@buckets.rows, old @buckets.rows)
+
   var tags = @buckets.tags()
   tags.sort()
+  proof leaf_ends_are_members(self)
+  @next_birth = u32(tags.size)
   @trees.renumber(@buckets, tags)
   @buckets.renumber(tags)
-  @next_birth = u32(tags.size)
+  proof {
+    renumbering_keeps_all_in_order(tags)
+    same_values_add_up_alike(@buckets.rows, old @buckets.rows)
+  }
+
+  prove every id: BucketId { @knows_end(id, low) and @knows_end(id, high) } by {
+    ends_are_best(old @buckets, id)
+  }
 }

@@ -81,6 +81,20 @@ pub spec fn has_ages_of(rows: Rows, before: Rows) -> Bool {
   }
 }
 
+pub spec fn is_youngest(rows: Rows, tag: Tag) -> Bool {
+  every slot: Slot { rows.at(slot) is none or entry_at(rows, slot).tag < tag }
+}
+
+// There's one more member, which is the youngest. The others are as they were, but for their tags.
+pub spec fn has_gained(rows: Rows, before: Rows, new: Slot, head: BucketId, value: Int) -> Bool {
+  others = rows.set(new, none)
+  is_in(rows.at(new), head)
+    and entry_at(rows, new).value == value
+    and is_youngest(others, entry_at(rows, new).tag)
+    and has_values_of(others, before)
+    and has_ages_of(others, before)
+}
+
 pub spec fn size_share(row: Row?, head: BucketId) -> Int {
   if is_in(row, head) { 1 } else { 0 }
 }

@@ -159,3 +159,10 @@ proof fn look_at_group(forest: Forest, head: BucketId) {
     a_root_has_its_tally(forest.trees, forest.buckets, head, root)
   }
 }
+
+// This is a member that has just been given its birth, and isn't in a bucket yet.
+spec fn Forest.is_newcomer(self, entry: Entry) -> Bool {
+  @buckets.rows.at(slot_in(entry.tag)) is none
+    and is_youngest(@buckets.rows, entry.tag)
+    and birth_in(entry.tag) < @next_birth
+}

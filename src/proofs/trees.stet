@@ -746,3 +746,11 @@ spec fn Trees.has_children(
     }
   }
 }
+
+pub proof fn a_root_is_filled(trees: Trees, buckets: Buckets, root: BranchId) {
+  require trees.is_at_rest(buckets), trees.is_held(root)
+
+  claim trees.is_filled(root)
+
+  look_at(trees, buckets, root)
+}
