@@ -62,6 +62,9 @@ pub inline fn Bucket.is_full(self) -> Bool { @used == u32.max_value() }
 pub inline fn Bucket.is_empty_group(self) -> Bool { (@used == 0) & (@role is :alone) }
 
 pub inline fn Bucket.has_room_for(self, other: Bucket) -> Bool {
+  claim result == (@used.count_ones() + other.used.count_ones() <= capacity)
+  claim result or (@has_cells() and other.has_cells())
+
   @size() + other.size() <= capacity
 }
 
@@ -74,6 +77,12 @@ pub inline fn Bucket.slot_at(self, end: End) -> Slot {
 // Whether a member with this value would be at the end, or would tie with the one that is.
 pub inline fn Bucket.is_reached_by(self, value: Int, end: End, base: Offset) -> Bool {
   rank(value, end) <= rank(@value_at(end, base), end)
+}
+
+// Whether pouring this bucket, which is alone, into another may change that one's end.
+pub inline fn Bucket.may_pass(self, other: Bucket, end: End, base: Offset) -> Bool {
+  @has_cells()
+    and (not other.has_cells() or other.is_reached_by(@value_at(end, @offset), end, base))
 }
 
 inline fn Bucket.set_end(edit self, end: End, base: Offset, entry: Entry) {

@@ -390,37 +390,115 @@ pub fn Forest.merge<K: Key + Copy + Owned>(
   source: BucketId,
   edit roster: Roster<K>,
 ) {
+  proved require @can_merge(target, source) and @is_seated(roster.places)
+  claim @has_merged(old self, target, source)
+  claim roster.keys == old roster.keys and @is_seated(roster.places)
+
   @buckets.prefetch_cells(target)
   @buckets.prefetch_cells(source)
   match (@buckets.at(target).role, @buckets.at(source).role) {
-    (:head(a), :head(b)) => {
-      @trees.join(edit @buckets, target, source, a, b)
-      @buckets.release(source)
-    }
-    (:head(root), _) => _ = @absorb(root, source, edit roster)
-    (_, :head(root)) => {
-      @trees.move_head(edit @buckets, target, source, root)
-      if @absorb(root, source, edit roster) is :kept { @buckets.report_places(source, edit roster) }
-    }
-    else => {
-      if @buckets.at(target).has_room_for(@buckets.at(source)) {
-        @pour(source, target, @buckets.at(target).offset, edit roster)
-      } else {
-        _ = @absorb(@root_for(target, edit roster), source, edit roster)
-      }
-    }
+    (:head(a), :head(b)) => @join(target, source, a, b)
+    (_, :head(root)) => @merge_tree_into_bucket(target, source, root, edit roster)
+    (:alone, _) if @buckets.at(target).has_room_for(@buckets.at(source)) =>
+      @merge_buckets(target, source, edit roster)
+    else => @merge_bucket_into_tree(target, source, edit roster)
   }
 }
 
-// Gives a tree the members of a bucket that's alone. The bucket is only kept, as a leaf, if they
-// don't fit in the tree's last one.
+inline fn Forest.join(edit self, target: BucketId, source: BucketId, a: BranchId, b: BranchId) {
+  proved require @can_merge(target, source)
+  proved require @buckets.links.at(target).role == :head(a)
+    and @buckets.links.at(source).role == :head(b)
+  claim @has_merged(old self, target, source)
+
+  proof {
+    look_at_group(self, target)
+    look_at_group(self, source)
+  }
+
+  @trees.join(edit @buckets, target, source, a, b)
+  spec before = @buckets
+  @buckets.release(source)
+  proof {
+    stays_sound(@trees, before, @buckets)
+    merging_adds_up(@buckets.rows, old @buckets.rows, target, source)
+  }
+}
+
+inline fn Forest.merge_buckets<K: Key + Copy + Owned>(
+  edit self,
+  target: BucketId,
+  source: BucketId,
+  edit roster: Roster<K>,
+) {
+  proved require @can_merge(target, source) and @is_seated(roster.places)
+  proved require @buckets.kind(target) is :alone and @buckets.kind(source) is :alone
+  claim @has_merged(old self, target, source)
+  claim roster.keys == old roster.keys and @is_seated(roster.places)
+
+  @trees.note_merge(edit @buckets, target, source)
+  proof merging_adds_up(@buckets.rows, old @buckets.rows, target, source)
+  @pour(source, target, @buckets.at(target).offset, edit roster)
+}
+
+inline fn Forest.merge_bucket_into_tree<K: Key + Copy + Owned>(
+  edit self,
+  target: BucketId,
+  source: BucketId,
+  edit roster: Roster<K>,
+) {
+  proved require @can_merge(target, source) and @is_seated(roster.places)
+  proved require @buckets.kind(source) is :alone
+  proved require @buckets.kind(target) is :head or @buckets.contents.at(target).has_cells
+  claim @has_merged(old self, target, source)
+  claim roster.keys == old roster.keys and @is_seated(roster.places)
+
+  root = @root_for(target, edit roster)
+  @trees.add_to_tally(@buckets, root, @size(source), @total(source))
+  @trees.note_merge(edit @buckets, target, source)
+  proof merging_adds_up(@buckets.rows, old @buckets.rows, target, source)
+  _ = @absorb(target, source, edit roster)
+}
+
+// The target becomes the tree's head, so that its id stays the same.
+inline fn Forest.merge_tree_into_bucket<K: Key + Copy + Owned>(
+  edit self,
+  target: BucketId,
+  source: BucketId,
+  root: BranchId,
+  edit roster: Roster<K>,
+) {
+  proved require @can_merge(target, source) and @is_seated(roster.places)
+  proved require @buckets.kind(target) is :alone and @buckets.links.at(source).role == :head(root)
+  claim @has_merged(old self, target, source)
+  claim roster.keys == old roster.keys and @is_seated(roster.places)
+
+  proof look_at_group(self, source)
+  @trees.add_to_tally(@buckets, root, @size(target), @total(target))
+  @trees.move_head(edit @buckets, target, source, root)
+  proof merging_adds_up(@buckets.rows, old @buckets.rows, target, source)
+  if @absorb(target, source, edit roster) is :kept { @buckets.report_places(source, edit roster) }
+}
+
+// Gives a tree the members of a bucket that's alone, which its tally already counts. The bucket is
+// only kept, as a leaf, if they don't fit in the tree's last one.
 fn Forest.absorb<K: Key + Copy + Owned>(
   edit self,
-  root: BranchId,
+  head: BucketId,
   source: BucketId,
   edit roster: Roster<K>,
 ) -> Fate {
-  @trees.add_to_tally(@buckets, root, @size(source), @total(source))
+  proved require @has_stray(source, head) and @buckets.kind(head) is :head
+  proved require @is_seated_outside(roster.places, source)
+  claim @is_valid() and @has_groups_of(old self, source) and @buckets.rows == old @buckets.rows
+  claim roster.keys == old roster.keys
+  claim match result {
+    :released => @is_seated(roster.places)
+    :kept => @buckets.places == old @buckets.places and roster.places == old roster.places
+  }
+
+  :head(root) = @buckets.at(head).role else panic("it has a tree")
+  proof a_root_has_its_tally(@trees, @buckets, head, root)
   (leaf, base) = @trees.last_leaf(@buckets, root)
   if @buckets.at(leaf).has_room_for(@buckets.at(source)) {
     @pour(source, leaf, base, edit roster)
@@ -428,7 +506,7 @@ fn Forest.absorb<K: Key + Copy + Owned>(
   }
 
   @buckets.retire(source)
-  @trees.add_leaf(edit @buckets, root, source)
+  @add_leaf(head, root, source)
   :kept
 }
 
@@ -442,16 +520,32 @@ fn Forest.pour<K: Key + Copy + Owned>(
   base: Offset,
   edit roster: Roster<K>,
 ) {
+  proved require @has_stray(source, @buckets.homes.at(target).head) and source != target
+  proved require @buckets.has_base(target, base) and @is_seated_outside(roster.places, source)
+  claim @is_valid() and @has_groups_of(old self, source) and @buckets.rows == old @buckets.rows
+  claim roster.keys == old roster.keys and @is_seated(roster.places)
+
+  proof {
+    ends_are_best(@buckets, source)
+    ends_are_best(@buckets, target)
+  }
+
   (from, to) = (copy @buckets.at(source), copy @buckets.at(target))
+  is_new_low = from.may_pass(to, low, base)
+  is_new_high = from.may_pass(to, high, base)
   @buckets.pour(source, target, base, edit roster)
   @buckets.release(source)
-  if not from.has_cells() { return }
-
-  for end in low..=high {
-    if not to.has_cells() or to.is_reached_by(from.value_at(end, from.offset), end, base) {
-      @mend(target, base, end)
-    }
+  proof {
+    same_items(@buckets.rows, old @buckets.rows)
+    stays_sound(@trees, old @buckets, @buckets)
+    ends_are_best(@buckets, source)
   }
+
+  prove @are_ends_known_outside(target) and @is_seated(roster.places)
+  prove (is_new_low or @knows_end(target, low)) and (is_new_high or @knows_end(target, high))
+  prove not from.has_cells() or @buckets.contents.at(target).has_cells
+  if is_new_low { @mend(target, base, low) }
+  if is_new_high { @mend(target, base, high) }
 }
 
 inline fn Forest.insert_in_bucket(edit self, head: BucketId, entry: Entry) -> Place {
@@ -529,7 +623,7 @@ fn Forest.root_for<K: Key + Copy + Owned>(
 ) -> BranchId {
   proved require @is_valid() and @buckets.is_group(head) and @is_seated(roster.places)
   proved require @buckets.kind(head) is :head or @buckets.contents.at(head).has_cells
-  claim @is_valid() and @has_groups_of(old self, none) and @buckets.kind(head) is :head
+  claim @has_planted(old self, head)
   claim roster.keys == old roster.keys and @is_seated(roster.places)
   claim @trees.is_root(result, head)
 
@@ -542,7 +636,7 @@ fn Forest.root_for<K: Key + Copy + Owned>(
 fn Forest.plant<K: Key + Copy + Owned>(edit self, head: BucketId, edit roster: Roster<K>) {
   proved require @is_valid() and @buckets.kind(head) is :alone and @is_seated(roster.places)
   proved require @buckets.contents.at(head).has_cells
-  claim @is_valid() and @has_groups_of(old self, none) and @buckets.kind(head) is :head
+  claim @has_planted(old self, head)
   claim roster.keys == old roster.keys and @is_seated(roster.places)
 
   tally = Tally { size: @size(head), total: @total(head) }

@@ -166,3 +166,31 @@ spec fn Forest.is_newcomer(self, entry: Entry) -> Bool {
     and is_youngest(@buckets.rows, entry.tag)
     and birth_in(entry.tag) < @next_birth
 }
+
+pub spec fn Forest.can_merge(self, target: BucketId, source: BucketId) -> Bool {
+  @is_valid() and @buckets.is_group(target) and @buckets.is_group(source) and target != source
+}
+
+pub spec fn Forest.has_merged(self, before: Forest, target: BucketId, source: BucketId) -> Bool {
+  @is_valid() and @has_groups_of(before, source) and every slot: Slot {
+    @buckets.rows.at(slot) == merged(before.buckets.rows.at(slot), target, source)
+  }
+}
+
+// All is well, except that one bucket is still alone though its members have joined this group.
+spec fn Forest.has_stray(self, id: BucketId, head: BucketId) -> Bool {
+  @is_in_order()
+    and @are_named(id)
+    and @buckets.kind(id) is :alone
+    and @buckets.homes.at(id).head == head
+}
+
+// This group has a tree, and every other is as it was.
+spec fn Forest.has_planted(self, before: Forest, head: BucketId) -> Bool {
+  @is_valid()
+    and @has_groups_of(before, none)
+    and @buckets.kind(head) is :head
+    and every id: BucketId {
+      id == head or before.buckets.kind(id) is not :alone or @buckets.kind(id) is :alone
+    }
+}
