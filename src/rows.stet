@@ -216,3 +216,13 @@ proof fn sums_match(a: Rows, b: Rows, f: fn(Row?) -> Int, g: fn(Row?) -> Int) {
 
   prove every count in 0..=1 << 32 { a.items[..count].sum(f) == b.items[..count].sum(g) }
 }
+
+pub proof fn gaining_adds_up(rows: Rows, before: Rows, new: Slot, head: BucketId, value: Int) {
+  require has_gained(rows, before, new, head, value)
+
+  claim size_of(rows, head) == size_of(before, head) + 1
+  claim total_of(rows, head) == total_of(before, head) + value
+
+  one_row_changes(rows, new, none)
+  same_values_add_up_alike(rows.set(new, none), before)
+}

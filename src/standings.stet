@@ -1,0 +1,170 @@
+// The words that the public claims are written in, and how they follow from the plain table of
+// rows. Nothing here is compiled.
+
+part of groups
+
+// All that's true of a member. Its age is only for comparing, and is smaller for an older member.
+spec data Standing { group: GroupId, value: Int, age: Int }
+
+// It's none if no member has this key. `has`, `value` and `group_of` are proved to agree with it.
+spec fn Groups.standing(self, key: K) -> Standing? {
+  row = try @forest.buckets.rows.at(try @roster.slot_of(key))
+  generation = @forest.buckets.generations.at(row.head)
+  if generation % 2 == 0 { return none }
+  Standing {
+    group: GroupId { head: row.head, generation },
+    value: row.entry.value,
+    age: row.entry.tag,
+  }
+}
+
+spec fn Groups.is_in(self, key: K, group: GroupId) -> Bool { @standing(key)?.group == group }
+
+spec fn gained(standing: Standing?, amount: Int) -> Standing? {
+  before = try standing
+  Standing { ..before, value: before.value + amount }
+}
+
+spec fn moved_to(standing: Standing?, group: GroupId) -> Standing? {
+  Standing { ..try standing, group }
+}
+
+spec fn Groups.is_older(self, key: K, other: K) -> Bool {
+  @standing(key) is some(a) and @standing(other) is some(b) and a.age < b.age
+}
+
+// Whether this is a member of the group, with its present value.
+spec fn Groups.is_member(self, member: Member<K>, group: GroupId) -> Bool {
+  @is_in(member.key, group) and @standing(member.key)?.value == member.value
+}
+
+// Whether every other member of the group is further from this end, or is tied and younger. None is
+// right just for an empty group.
+spec fn Groups.is_extreme(self, found: Member<K>?, group: GroupId, end: End) -> Bool {
+  match found {
+    none => every key: K { not @is_in(key, group) }
+    some(member) => @is_member(member, group) and every key: K {
+      if key != member.key and @standing(key) is some(other) and other.group == group {
+        if other.value == member.value {
+          @is_older(member.key, key)
+        } else {
+          (member.value < other.value) == (end == low)
+        }
+      }
+    }
+  }
+}
+
+// Whether a list has each member of the group, and nobody else.
+spec fn Groups.is_listing(self, members: [Member<K>], group: GroupId) -> Bool {
+  (every member in members { @is_member(member, group) }) and every key: K {
+    if @is_in(key, group) {
+      any member in members { member.key == key }
+    }
+  }
+}
+
+// Whether this key, if there is one, has left, and every other member is as it was.
+spec fn Groups.has_lost(self, before: Groups<K>, gone: K?) -> Bool {
+  every key: K {
+    @standing(key) == if key == gone { none } else { before.standing(key) }
+  }
+}
+
+// Whether this group, if there is one, has gone, and every other is still there.
+spec fn Groups.has_groups_of(self, before: Groups<K>, gone: GroupId?) -> Bool {
+  every group: GroupId {
+    @has_group(group) == (before.has_group(group) and group != gone)
+  }
+}
+
+// Whether this id has been used up. It can't be a group's now.
+spec fn Groups.is_retired(self, group: GroupId) -> Bool {
+  claim not result or not @has_group(group)
+
+  group.generation < @forest.buckets.generations.at(group.head)
+}
+
+// Whether a list has the key of each of a group's members once, and no others.
+spec fn Groups.is_roll(self, keys: [K], group: GroupId) -> Bool {
+  (every key: K { keys.has(key) == @is_in(key, group) }) and every j in 0..keys.size {
+    every i in 0..j { keys[i] != keys[j] }
+  }
+}
+
+spec fn Groups.sum_of(self, keys: [K]) -> Int { keys.sum(key => @standing(key)?.value else 0) }
+
+// The two differ at most in the hash table of keys, which no code can see.
+spec fn Groups.is_same_as(self, other: Groups<K>) -> Bool {
+  identical(@forest, other.forest)
+    and @roster.is_same_as(other.roster)
+    and @lookahead == other.lookahead
+}
+
+// A key has a standing just if its slot has a row, and each row has a key.
+proof fn standings_are_rows<K: Key + Copy + Owned>(groups: Groups<K>) {
+  spec buckets = groups.forest.buckets
+  claim every slot: Slot {
+    if buckets.rows.at(slot) is some(row) {
+      buckets.generations.at(row.head) % 2 == 1
+        and groups.roster.slot_of(groups.roster.key(slot)) == slot
+    }
+  }
+
+  members_are_in_groups(groups.forest)
+}
+
+// Adding up a group's rows is the same as adding up its keys' values.
+proof fn keys_add_up<K: Key + Copy + Owned>(groups: Groups<K>, group: GroupId, keys: [K]) {
+  spec rows = groups.forest.buckets.rows
+
+  require groups.has_group(group), groups.is_roll(keys, group)
+
+  claim size_of(rows, group.head) == keys.size and total_of(rows, group.head) == groups.sum_of(keys)
+
+  standings_are_rows(groups)
+  prove every slot: Slot {
+    if is_in(rows.at(slot), group.head) {
+      any i in 0..keys.size { groups.roster.slot_of(keys[i]) == slot }
+    }
+  } by {
+    prove keys.has(groups.roster.key(slot))
+  }
+
+  first_keys_add_up(groups, group, keys, keys.size, rows)
+}
+
+// The same for the first few keys, if the rows of the group's other members have been left out.
+proof fn first_keys_add_up<K: Key + Copy + Owned>(
+  groups: Groups<K>,
+  group: GroupId,
+  keys: [K],
+  count: Int,
+  rows: Rows,
+) {
+  require groups.is_roll(keys, group), 0 <= count <= keys.size
+  require every i in 0..count {
+    groups.roster.slot_of(keys[i]) is some(slot)
+      and rows.at(slot) == groups.forest.buckets.rows.at(slot)
+  }
+
+  require every slot: Slot {
+    if is_in(rows.at(slot), group.head) {
+      any i in 0..count { groups.roster.slot_of(keys[i]) == slot }
+    }
+  }
+
+  decreases count
+
+  claim size_of(rows, group.head) == count
+    and total_of(rows, group.head) == groups.sum_of(keys[..count])
+
+  if count == 0 {
+    no_rows_add_up_to_nothing(rows, group.head)
+  } else {
+    spec slot = groups.roster.slot_of(keys[count - 1]) else 0
+    prove groups.is_in(keys[count - 1], group) by { prove keys.has(keys[count - 1]) }
+    one_row_changes(rows, slot, none)
+    first_keys_add_up(groups, group, keys, count - 1, rows.set(slot, none))
+  }
+}
