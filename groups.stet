@@ -1,415 +1,21 @@
 // Mergeable groups of keyed numbers, where a whole group can be raised or lowered at once.
 //
-// A call that fails has changed nothing. Each time that's given is for the worst case, apart from
-// a hash lookup of the key, the amortized growth of lists, and a renumbering of all the members
-// once in 2^32 insertions. n is the size of the group.
+// The calls and their claims are in src/container.stet. They're there so that the helpers which
+// they use can be `internal`. If a `pub` helper had a `proved require`, every program that imports
+// this package would have to prove all of it again.
 
 pub module
 
-part src/standings
-
-import ./src/buckets { BucketId }
-import ./src/forest { Forest, members_are_in_groups }
-import ./src/lookahead { Lookahead }
-import ./src/order { End, Entry, Slot, fits, high, low, slot_in }
-import ./src/roster { Roster }
-import ./src/rows {
-  Rows, are_members, entry_at, gaining_adds_up, is_in, is_listed, merging_adds_up,
-  no_rows_add_up_to_nothing, one_row_changes, shifting_adds_up, size_of, total_of,
-}
-
-// Names a group. Once the group is gone, its id is refused, and is never given to another. Nothing
-// ties an id to one container, so use it only with the one that it came from, or a later copy.
-pub type GroupId { head: BucketId, generation: u32 } where generation % 2 == 1
-
-GroupId is Equal
-
-pub data Member<K> { key: K, value: Int }
-
-pub type Refusal = unknown_group | unknown_key | duplicate_key | overflow
-
-Refusal is Shown {
-  fn text(self) -> Text {
-    match self {
-      :unknown_group => "there's no such group"
-      :unknown_key => "no member has that key"
-      :duplicate_key => "a member already has that key"
-      :overflow => "a member's value wouldn't fit in 64 bits"
-    }
-  }
-}
+import ./src/container
 
 // Any number of groups. Each member is in one of them, and has a key that no other member has.
-//
-// The claims speak of a member's `standing`, which is its group, its value and its age. That and
-// their other words are in src/standings.stet.
-pub type Groups<K: Key + Copy + Owned> { forest: Forest, roster: Roster<K>, lookahead: Lookahead }
-  claim @forest.is_valid() and @forest.is_seated(@roster.places)
-  // A call that's refused changes nothing. proved.stet has this for `insert`, which may grow the
-  // hash table of keys first.
-  claim every pub method except [insert] {
-    if fails { identical(self, old self) }
-  }
-  // The id of a group that has gone is never accepted again.
-  claim every pub method {
-    every group: GroupId {
-      if (old self).is_retired(group) or ((old self).has_group(group) and not @has_group(group)) {
-        @is_retired(group)
-      }
-    }
-  }
+pub type Groups<K: Key + Copy + Owned> = container.Groups<K>
 
-pub fn Groups.new() -> Groups<K> {
-  claim every key: K { result.standing(key) is none }
-  claim every group: GroupId { not result.has_group(group) }
+// Names a group, in the container that it came from or a later copy.
+pub type GroupId = container.GroupId
 
-  Groups { forest: Forest.new(), roster: Roster.new(), lookahead: Lookahead.new() }
-}
+// A `key` and its `value`.
+pub type Member<K> = container.Member<K>
 
-// Adds an empty group. O(1).
-pub fn Groups.add_group(edit self) -> GroupId {
-  claim (old self).has_groups_of(self, result) and @has_group(result)
-  claim every key: K {
-    @standing(key) == (old self).standing(key) and not @is_in(key, result)
-  }
-
-  proof standings_are_rows(self)
-  @id_of(@forest.add_group())
-}
-
-// Adds a member, which is younger than all the others. The group's earlier adjustments don't apply
-// to it. O(log n).
-pub inline fn Groups.insert(edit self, group: GroupId, key: K, value: Int) fails Refusal {
-  claim fails == (not (old self).has_group(group) or (old self).has(key))
-  claim if fails { @is_same_as(old self) }
-  claim @has_groups_of(old self, none)
-  claim if succeeds {
-    @has(key) and @is_in(key, group) and @standing(key)?.value == value
-  }
-
-  claim if succeeds {
-    @size(group) == (old self).size(group) + 1 and @total(group) == (old self).total(group) + value
-  }
-
-  // The others keep their groups, their values and their order of age, and are all older.
-  claim every other: K {
-    if succeeds and other != key {
-      @standing(other)?.group == (old self).standing(other)?.group
-        and @standing(other)?.value == (old self).standing(other)?.value
-        and @is_older(other, key) == (old self).has(other)
-    }
-  }
-
-  claim every one: K {
-    every other: K {
-      if (old self).is_older(one, other) { @is_older(one, other) }
-    }
-  }
-
-  proof standings_are_rows(self)
-  head = @head_of(group)
-  slot = @roster.admit(key) else fail :duplicate_key
-  place = @forest.insert(head, slot, value, edit @roster)
-  @roster.set_place(slot, place)
-  proof gaining_adds_up(@forest.buckets.rows, old @forest.buckets.rows, slot, head, value)
-  prove every other: K {
-    if (old self).standing(other) is not none {
-      @roster.slot_of(other) == (old @roster).slot_of(other)
-    }
-  }
-}
-
-// Adds `amount` to one member. It's refused if the value would overflow. O(log n).
-pub fn Groups.adjust(edit self, key: K, amount: Int) fails Refusal {
-  claim succeeds == ((old self).value(key) is some(before) and fits(before + amount))
-  claim @has_groups_of(old self, none)
-  claim every other: K {
-    before = (old self).standing(other)
-    @standing(other) == if succeeds and other == key { gained(before, amount) } else { before }
-  }
-
-  slot = @roster.find(key) else fail :unknown_key
-  place = @roster.place(slot)
-  position = @forest.locate(place)
-  value = position.value_at(place).checked_add(amount) else fail :overflow
-  @roster.set_place(slot, @forest.set_value(slot, place, position, value))
-}
-
-// Adds `amount` to every member that's in the group now. It's refused if any of their values would
-// overflow. O(1).
-pub fn Groups.adjust_group(edit self, group: GroupId, amount: Int) fails Refusal {
-  claim succeeds
-    == ((old self).has_group(group) and every key: K {
-      if (old self).standing(key) is some(before) and before.group == group {
-        fits(before.value + amount)
-      }
-    })
-
-  claim @has_groups_of(old self, none)
-  claim every key: K {
-    before = (old self).standing(key)
-    @standing(key)
-      == if succeeds and before?.group == group { gained(before, amount) } else { before }
-  }
-
-  claim if succeeds {
-    @total(group) == (old self).total(group) + amount * (old self).size(group)
-  }
-
-  proof standings_are_rows(self)
-  head = @head_of(group)
-  if not @forest.has_room(head, amount) { fail :overflow }
-  @forest.shift(head, amount)
-  proof shifting_adds_up(@forest.buckets.rows, old @forest.buckets.rows, head, amount)
-}
-
-// Moves every member of `source` into `target`, with its value and its age, and removes `source`.
-// Merging a group with itself does nothing. O(log n).
-pub fn Groups.merge(edit self, target: GroupId, source: GroupId) fails Refusal {
-  claim succeeds == ((old self).has_group(target) and (old self).has_group(source))
-  claim @has_groups_of(old self, if succeeds and source != target { source } else { none })
-  claim every key: K {
-    before = (old self).standing(key)
-    @standing(key)
-      == if succeeds and before?.group == source { moved_to(before, target) } else { before }
-  }
-
-  claim if succeeds and source != target {
-    @size(target) == (old self).size(target) + (old self).size(source)
-      and @total(target) == (old self).total(target) + (old self).total(source)
-  }
-
-  (kept, absorbed) = (@head_of(target), @head_of(source))
-  if kept == absorbed { return }
-
-  proof standings_are_rows(self)
-  @forest.merge(kept, absorbed, edit @roster)
-  proof merging_adds_up(@forest.buckets.rows, old @forest.buckets.rows, kept, absorbed)
-}
-
-// Removes the member that `min` would return, and returns it. The group stays, even if it's now
-// empty. O(log n).
-pub fn Groups.pop_min(edit self, group: GroupId) -> Member<K>? fails Refusal {
-  claim succeeds == (old self).has_group(group)
-  claim if succeeds { identical(result, (old self).min(group)) }
-  claim if succeeds and result is some(member) { not @has(member.key) }
-  claim if succeeds {
-    @has_lost(old self, result?.key) and @has_groups_of(old self, none)
-  }
-
-  @pop(group, low)
-}
-
-// Removes the member that `max` would return, and returns it. The group stays, even if it's now
-// empty. O(log n).
-pub fn Groups.pop_max(edit self, group: GroupId) -> Member<K>? fails Refusal {
-  claim succeeds == (old self).has_group(group)
-  claim if succeeds { identical(result, (old self).max(group)) }
-  claim if succeeds and result is some(member) { not @has(member.key) }
-  claim if succeeds {
-    @has_lost(old self, result?.key) and @has_groups_of(old self, none)
-  }
-
-  @pop(group, high)
-}
-
-// Removes a member and returns its value, or returns none if no member has this key. O(log n).
-pub fn Groups.remove(edit self, key: K) -> Int? {
-  claim result == (old self).standing(key)?.value
-  claim @has_lost(old self, key) and @has_groups_of(old self, none)
-
-  proof standings_are_rows(self)
-
-  slot = try @roster.find(key)
-  place = @roster.place(slot)
-  position = @forest.locate(place)
-  value = position.value_at(place)
-  @remove_member(position.head, slot, value)
-  value
-}
-
-// Removes a group along with its members, and returns them, oldest first. O(n log n).
-pub fn Groups.remove_group(edit self, group: GroupId) -> List<Member<K>> fails Refusal {
-  claim succeeds == (old self).has_group(group)
-  claim if succeeds {
-    (old self).is_listing(result, group) and @has_groups_of(old self, group)
-  }
-
-  claim every key: K {
-    @standing(key) == if (old self).is_in(key, group) { none } else { (old self).standing(key) }
-  }
-
-  proof standings_are_rows(self)
-  head = @head_of(group)
-  entries = @forest.members(head)
-  members = @listed(group, entries)
-  for at, entry in entries {
-    invariant @roster.keys == old @roster.keys and @forest.has_groups_of(old @forest, none)
-    invariant every done in 0..at { @forest.buckets.rows.at(slot_in(entries[done].tag)) is none }
-    invariant every slot: Slot {
-      (row, before) = (@forest.buckets.rows.at(slot), (old @forest.buckets.rows).at(slot))
-      row == before or (row is none and is_in(before, head))
-    }
-
-    @remove_member(head, slot_in(entry.tag), entry.value)
-  }
-
-  @forest.remove_group(head)
-  members
-}
-
-pub fn Groups.has(self, key: K) -> Bool {
-  claim result == (@standing(key) is not none)
-
-  proof standings_are_rows(self)
-
-  @roster.find(key) is not none
-}
-
-pub fn Groups.has_group(self, group: GroupId) -> Bool {
-  claim result == (@forest.buckets.generations.at(group.head) == group.generation)
-
-  @forest.buckets.has(group.head, group.generation)
-}
-
-// Returns a member's present value, or none if no member has this key. O(log n).
-pub fn Groups.value(self, key: K) -> Int? {
-  claim result == @standing(key)?.value
-
-  proof standings_are_rows(self)
-
-  place = @roster.place(try @roster.find(key))
-  @forest.locate(place).value_at(place)
-}
-
-// Returns the group that a member is in now, or none if no member has this key. O(log n).
-pub fn Groups.group_of(self, key: K) -> GroupId? {
-  claim result == @standing(key)?.group
-  claim if result is some(group) { @has_group(group) }
-
-  proof standings_are_rows(self)
-
-  @id_of(@forest.locate(@roster.place(try @roster.find(key))).head)
-}
-
-// Returns the member with the smallest value, and the oldest of them if there's a tie. It's none if
-// the group is empty. O(1).
-pub fn Groups.min(self, group: GroupId) -> Member<K>? fails Refusal {
-  claim succeeds == @has_group(group)
-  claim if succeeds { @is_extreme(result, group, low) }
-
-  @extreme(group, low)
-}
-
-// Returns the member with the largest value, and the oldest of them if there's a tie. It's none if
-// the group is empty. O(1).
-pub fn Groups.max(self, group: GroupId) -> Member<K>? fails Refusal {
-  claim succeeds == @has_group(group)
-  claim if succeeds { @is_extreme(result, group, high) }
-
-  @extreme(group, high)
-}
-
-// Returns all of a group's members, oldest first. O(n log n).
-pub fn Groups.members(self, group: GroupId) -> List<Member<K>> fails Refusal {
-  claim succeeds == @has_group(group)
-  claim if succeeds { @is_listing(result, group) }
-
-  @listed(group, @forest.members(@head_of(group)))
-}
-
-// Returns how many members a group has. O(1).
-pub fn Groups.size(self, group: GroupId) -> Size fails Refusal {
-  claim succeeds == @has_group(group)
-  claim every keys: List<K> {
-    if succeeds and @is_roll(keys, group) { result == keys.size }
-  } by {
-    keys_add_up(self, group, keys)
-  }
-
-  claim if succeeds { result == size_of(@forest.buckets.rows, group.head) }
-
-  @forest.size(@head_of(group))
-}
-
-// Returns the exact sum of a group's values, which may not fit in an Int. O(1).
-pub fn Groups.total(self, group: GroupId) -> i128 fails Refusal {
-  claim succeeds == @has_group(group)
-  claim every keys: List<K> {
-    if succeeds and @is_roll(keys, group) { result == @sum_of(keys) }
-  } by {
-    keys_add_up(self, group, keys)
-  }
-
-  claim if succeeds { result == total_of(@forest.buckets.rows, group.head) }
-
-  @forest.total(@head_of(group))
-}
-
-inline fn Groups.extreme(self, group: GroupId, end: End) -> Member<K>? fails Refusal {
-  claim succeeds == @has_group(group)
-  claim if succeeds { @is_extreme(result, group, end) }
-
-  proof standings_are_rows(self)
-
-  (slot, value) = try @forest.extreme(@head_of(group), end)
-  @member(slot, value)
-}
-
-inline fn Groups.pop(edit self, group: GroupId, end: End) -> Member<K>? fails Refusal {
-  claim succeeds == (old self).has_group(group)
-  claim if fails { identical(self, old self) }
-  claim if succeeds {
-    identical(result, (old self).extreme(group, end)) and @has_lost(old self, result?.key)
-  }
-
-  claim @forest.has_groups_of(old @forest, none)
-
-  proof standings_are_rows(self)
-
-  head = @head_of(group)
-  (slot, value) = try @forest.extreme(head, end)
-  @forest.prefetch_for_pop(head, end)
-  member = @member(slot, value)
-  upcoming = @forest.pop(head, end, slot, @roster.place(slot), value)
-  @roster.release(slot)
-  if upcoming is some(next) { @lookahead.foresee(next, end, @roster, @forest) }
-  member
-}
-
-inline fn Groups.remove_member(edit self, head: BucketId, slot: Slot, value: Int) {
-  proved require @forest.buckets.rows.at(slot) is none
-    or (is_in(@forest.buckets.rows.at(slot), head)
-      and entry_at(@forest.buckets.rows, slot).value == value)
-  claim @forest.buckets.rows == (old @forest.buckets.rows).set(slot, none)
-  claim @roster.keys == old @roster.keys and @forest.has_groups_of(old @forest, none)
-
-  @forest.remove(head, slot, @roster.place(slot), value)
-  @roster.release(slot)
-}
-
-// Gives a group's entries their keys.
-inline fn Groups.listed(self, group: GroupId, entries: [Entry]) -> List<Member<K>> {
-  spec rows = @forest.buckets.rows
-  proved require @has_group(group) and are_members(entries, rows, group.head)
-  proved require every slot: Slot {
-    if is_in(rows.at(slot), group.head) { is_listed(entries, rows, slot) }
-  }
-
-  claim @is_listing(result, group)
-
-  proof standings_are_rows(self)
-  entries.map(entry => @member(slot_in(entry.tag), entry.value))
-}
-
-inline fn Groups.member(self, slot: Slot, value: Int) -> Member<K> {
-  Member { key: @roster.key(slot), value }
-}
-
-inline fn Groups.head_of(self, group: GroupId) -> BucketId fails Refusal {
-  if @has_group(group) { group.head } else { fail :unknown_group }
-}
-
-inline fn Groups.id_of(self, head: BucketId) -> GroupId {
-  GroupId { head, generation: @forest.buckets.at(head).generation }
-}
+// Why a call was refused. It has then changed nothing.
+pub type Refusal = container.Refusal

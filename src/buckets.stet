@@ -239,7 +239,7 @@ pub inline fn Buckets.retire(edit self, id: BucketId) {
 }
 
 // The bucket has to be empty. One that has run out of generations is never used again.
-pub inline fn Buckets.release(edit self, id: BucketId) {
+internal inline fn Buckets.release(edit self, id: BucketId) {
   proved require @kind(id) is not :unused and not @contents.at(id).has_cells
   claim is_retired(@generations, old @generations, id)
   claim @homes == (old @homes).set(id, Home { ..(old @homes).at(id), kind: :unused })
@@ -251,7 +251,7 @@ pub inline fn Buckets.release(edit self, id: BucketId) {
 
 // Exchanges all but the generations, of two buckets that are alone. The caller has to tell the
 // members where they are now.
-pub fn Buckets.exchange(edit self, a: BucketId, b: BucketId) {
+internal fn Buckets.exchange(edit self, a: BucketId, b: BucketId) {
   proved require @kind(a) is :alone and @kind(b) is :alone and a != b
   claim @homes == (old @homes).swapped(a, b) and @links == (old @links).swapped(a, b)
   claim @contents == (old @contents).swapped(a, b)
@@ -272,7 +272,7 @@ pub fn Buckets.exchange(edit self, a: BucketId, b: BucketId) {
 }
 
 // Makes an empty bucket the head of a tree, or leaves it alone if there's no root.
-pub inline fn Buckets.set_root(edit self, id: BucketId, root: BranchId?) {
+internal inline fn Buckets.set_root(edit self, id: BucketId, root: BranchId?) {
   proved require (@kind(id) is :alone or @kind(id) is :head) and not @contents.at(id).has_cells
   claim @homes == (old @homes).set(id, Home {
     ..(old @homes).at(id),
@@ -290,7 +290,7 @@ pub inline fn Buckets.set_root(edit self, id: BucketId, root: BranchId?) {
 }
 
 // Records the member at one end of a head's tree.
-pub inline fn Buckets.show(edit self, head: BucketId, end: End, entry: Entry) {
+internal inline fn Buckets.show(edit self, head: BucketId, end: End, entry: Entry) {
   proved require @kind(head) is :head
   spec link = (old @links).at(head)
   claim @links
@@ -304,7 +304,7 @@ pub inline fn Buckets.show(edit self, head: BucketId, end: End, entry: Entry) {
 
 // Puts a leaf under a branch. Its base stays the same, so the offset has to make up for the
 // branch's.
-pub inline fn Buckets.hang(
+internal inline fn Buckets.hang(
   edit self,
   leaf: BucketId,
   branch: BranchId,
@@ -321,7 +321,7 @@ pub inline fn Buckets.hang(
 }
 
 // Tells the proofs that a bucket is about to be hung in a tree.
-pub inline fn Buckets.note_leaf(edit self, id: BucketId) {
+internal inline fn Buckets.note_leaf(edit self, id: BucketId) {
   proved require @kind(id) is :alone
   claim @homes == (old @homes).set(id, Home { ..(old @homes).at(id), kind: :leaf })
 
@@ -329,7 +329,7 @@ pub inline fn Buckets.note_leaf(edit self, id: BucketId) {
 }
 
 // Tells the proofs that an empty bucket now belongs to this group.
-pub inline fn Buckets.note_group(edit self, id: BucketId, head: BucketId) {
+internal inline fn Buckets.note_group(edit self, id: BucketId, head: BucketId) {
   proved require not @contents.at(id).has_cells
   claim @homes == (old @homes).set(id, Home { ..(old @homes).at(id), head })
 
@@ -352,7 +352,7 @@ pub spec fn Buckets.is_merged(self, before: Buckets, target: BucketId, source: B
 }
 
 // Adds `amount` to a group's offset. If it has a tree, the caller has to move the root too.
-pub inline fn Buckets.shift(edit self, head: BucketId, amount: Int) {
+internal inline fn Buckets.shift(edit self, head: BucketId, amount: Int) {
   proved require @is_group(head) and @are_groups_their_own() and has_room(@rows, head, amount)
   claim @is_shifted(old self, head, amount)
 
@@ -373,7 +373,7 @@ pub spec fn Buckets.is_shifted(self, before: Buckets, head: BucketId, amount: Of
 }
 
 // Adds a member that's younger than all the others, to a bucket that isn't full.
-pub inline fn Buckets.insert(edit self, id: BucketId, base: Offset, entry: Entry) -> Place {
+internal inline fn Buckets.insert(edit self, id: BucketId, base: Offset, entry: Entry) -> Place {
   spec new = slot_in(entry.tag)
   spec before = (old @contents).at(id)
   proved require @has_base(id, base) and @rows.at(new) is none
@@ -408,7 +408,7 @@ pub inline fn Buckets.insert(edit self, id: BucketId, base: Offset, entry: Entry
 
 // Changes a member's value, and returns its place. The caller has to rescan any end that this may
 // affect.
-pub inline fn Buckets.set_value(
+internal inline fn Buckets.set_value(
   edit self,
   slot: Slot,
   place: Place,
@@ -434,7 +434,7 @@ pub inline fn Buckets.set_value(
 }
 
 // Removes a member. If any are left, the caller has to rescan each end that it was at.
-pub inline fn Buckets.remove(edit self, slot: Slot, place: Place) {
+internal inline fn Buckets.remove(edit self, slot: Slot, place: Place) {
   spec id = place.bucket
   spec before = (old @contents).at(id)
   proved require @places.at(slot) == place
@@ -458,7 +458,7 @@ pub inline fn Buckets.remove(edit self, slot: Slot, place: Place) {
 }
 
 // Finds and records the member at one end of a bucket that has cells. Call it from a `simd fn`.
-pub inline fn Buckets.rescan(edit self, id: BucketId, base: Offset, end: End) -> Entry {
+internal inline fn Buckets.rescan(edit self, id: BucketId, base: Offset, end: End) -> Entry {
   spec before = (old @contents).at(id)
   proved require @has_base(id, base) and before.has_cells
   claim @contents == (old @contents).set(id, before.with_end(end, slot_in(result.tag)))
@@ -485,7 +485,7 @@ pub inline fn Buckets.rescan(edit self, id: BucketId, base: Offset, end: End) ->
 
 // Moves all of the members of a bucket that's alone into one that has room for them, and tells the
 // roster where they are now. The caller has to rescan the ends.
-pub inline fn Buckets.pour<K: Key + Copy + Owned>(
+internal inline fn Buckets.pour<K: Key + Copy + Owned>(
   edit self,
   source: BucketId,
   target: BucketId,
@@ -592,7 +592,7 @@ pub fn Buckets.report_places<K: Key + Copy + Owned>(self, id: BucketId, edit ros
 }
 
 // Returns the size of a group that's one bucket.
-pub inline fn Buckets.size(self, id: BucketId) -> Size {
+internal inline fn Buckets.size(self, id: BucketId) -> Size {
   proved require @is_whole_group(id)
   claim result == size_of(@rows, id)
 
@@ -607,7 +607,7 @@ pub inline fn Buckets.size(self, id: BucketId) -> Size {
 
 // Returns the total of a group that's one bucket. It isn't stored, since few calls need it, and
 // it's quick to add up.
-pub inline fn Buckets.total(self, id: BucketId) -> i128 {
+internal inline fn Buckets.total(self, id: BucketId) -> i128 {
   proved require @is_whole_group(id)
   claim result == total_of(@rows, id)
 
@@ -685,7 +685,7 @@ pub fn Buckets.tags(self) -> List<Tag> {
 }
 
 // Renumbers every tag, even in cells that aren't in use.
-pub fn Buckets.renumber(edit self, tags: [Tag]) {
+internal fn Buckets.renumber(edit self, tags: [Tag]) {
   proved require tags.is_sorted() and tags.size < 1 << 32 and are_listed(tags, @rows)
   claim every slot: Slot { @rows.at(slot) == renumbered_row((old @rows).at(slot), tags) }
 

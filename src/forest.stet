@@ -41,7 +41,7 @@ pub fn Forest.new() -> Forest {
   forest
 }
 
-pub inline fn Forest.add_group(edit self) -> BucketId {
+internal inline fn Forest.add_group(edit self) -> BucketId {
   spec before = old @buckets.generations
   proved require @is_valid()
   claim @is_valid() and is_empty(@buckets.rows, result) and before.at(result) % 2 == 0
@@ -55,7 +55,7 @@ pub inline fn Forest.add_group(edit self) -> BucketId {
 }
 
 // The group has to be empty.
-pub fn Forest.remove_group(edit self, head: BucketId) {
+internal fn Forest.remove_group(edit self, head: BucketId) {
   proved require @is_valid() and @buckets.is_group(head) and is_empty(@buckets.rows, head)
   claim @is_valid() and @has_groups_of(old self, head)
 
@@ -65,7 +65,7 @@ pub fn Forest.remove_group(edit self, head: BucketId) {
 }
 
 // Returns the slot and the value of the member at one end of a group, or none if it's empty.
-pub inline fn Forest.extreme(self, head: BucketId, end: End) -> (Slot, Int)? {
+internal inline fn Forest.extreme(self, head: BucketId, end: End) -> (Slot, Int)? {
   proved require @is_valid() and @buckets.is_group(head)
   claim match result {
     some((slot, value)) =>
@@ -80,7 +80,7 @@ pub inline fn Forest.extreme(self, head: BucketId, end: End) -> (Slot, Int)? {
   (bucket.slot_at(end), bucket.value_at(end, bucket.offset))
 }
 
-pub inline fn Forest.locate(self, place: Place) -> Position {
+internal inline fn Forest.locate(self, place: Place) -> Position {
   proved require @is_valid() and @buckets.contents.at(place.bucket).has_cells
   claim @is_position(result, place)
   claim every slot: Slot {
@@ -110,7 +110,7 @@ pub spec fn Forest.is_position(self, position: Position, place: Place) -> Bool {
   }
 }
 
-pub fn Forest.size(self, head: BucketId) -> Size {
+internal fn Forest.size(self, head: BucketId) -> Size {
   proved require @is_valid() and @buckets.is_group(head)
   claim result == size_of(@buckets.rows, head)
 
@@ -119,7 +119,7 @@ pub fn Forest.size(self, head: BucketId) -> Size {
   if @buckets.at(head).role is :head(root) { @trees.tally(root).size } else { @buckets.size(head) }
 }
 
-pub fn Forest.total(self, head: BucketId) -> i128 {
+internal fn Forest.total(self, head: BucketId) -> i128 {
   proved require @is_valid() and @buckets.is_group(head)
   claim result == total_of(@buckets.rows, head)
 
@@ -133,7 +133,7 @@ pub fn Forest.total(self, head: BucketId) -> i128 {
 }
 
 // Returns a group's members, oldest first.
-pub fn Forest.members(self, head: BucketId) -> List<Entry> {
+internal fn Forest.members(self, head: BucketId) -> List<Entry> {
   proved require @is_valid() and @buckets.is_group(head)
   claim are_members(result, @buckets.rows, head)
   claim every slot: Slot {
@@ -179,7 +179,7 @@ pub fn Forest.members(self, head: BucketId) -> List<Entry> {
 }
 
 // Adds a member that's younger than all the others, and returns its place.
-pub inline fn Forest.insert<K: Key + Copy + Owned>(
+internal inline fn Forest.insert<K: Key + Copy + Owned>(
   edit self,
   head: BucketId,
   slot: Slot,
@@ -204,7 +204,7 @@ pub inline fn Forest.insert<K: Key + Copy + Owned>(
 }
 
 // Whether every member of a group would still fit in an Int, if it gained `amount`.
-pub inline fn Forest.has_room(self, head: BucketId, amount: Int) -> Bool {
+internal inline fn Forest.has_room(self, head: BucketId, amount: Int) -> Bool {
   proved require @is_valid() and @buckets.is_group(head)
   claim result == has_room(@buckets.rows, head, amount)
 
@@ -220,7 +220,7 @@ pub inline fn Forest.has_room(self, head: BucketId, amount: Int) -> Bool {
 }
 
 // Adds `amount` to every member of a group that has room for it.
-pub inline fn Forest.shift(edit self, head: BucketId, amount: Int) {
+internal inline fn Forest.shift(edit self, head: BucketId, amount: Int) {
   proved require @is_valid() and @buckets.is_group(head) and has_room(@buckets.rows, head, amount)
   claim @is_valid()
   claim every slot: Slot {
@@ -248,7 +248,7 @@ pub inline fn Forest.shift(edit self, head: BucketId, amount: Int) {
 }
 
 // Changes one member's value, and returns its place.
-pub inline fn Forest.set_value(
+internal inline fn Forest.set_value(
   edit self,
   slot: Slot,
   place: Place,
@@ -283,7 +283,7 @@ pub inline fn Forest.set_value(
 }
 
 // Removes a member of a group. `value` has to be its present value.
-pub inline fn Forest.remove(edit self, head: BucketId, slot: Slot, place: Place, value: Int) {
+internal inline fn Forest.remove(edit self, head: BucketId, slot: Slot, place: Place, value: Int) {
   proved require @is_valid() and @buckets.places.at(slot) == place
   proved require is_in(@buckets.rows.at(slot), head)
     and entry_at(@buckets.rows, slot).value == value
@@ -347,7 +347,7 @@ inline fn Forest.remove_leaf(
 
 // Does the same for the member at one end. In a large tree, it returns another that's likely to
 // reach that end soon.
-pub inline fn Forest.pop(
+internal inline fn Forest.pop(
   edit self,
   head: BucketId,
   end: End,
@@ -384,7 +384,7 @@ pub inline fn Forest.prefetch_for_pop(self, id: BucketId, end: End) {
 }
 
 // Moves every member of one group into another, and removes the first.
-pub fn Forest.merge<K: Key + Copy + Owned>(
+internal fn Forest.merge<K: Key + Copy + Owned>(
   edit self,
   target: BucketId,
   source: BucketId,

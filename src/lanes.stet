@@ -59,7 +59,7 @@ pub spec fn is_set(
 }
 
 // Call it from a `simd fn`.
-pub inline fn Lanes.best(self, count: u8, end: End, base: Offset) -> Entry {
+internal inline fn Lanes.best(self, count: u8, end: End, base: Offset) -> Entry {
   proved require 1 <= count <= fanout
   claim is_best(result, @ends, count, end, base)
 
@@ -69,7 +69,7 @@ pub inline fn Lanes.best(self, count: u8, end: End, base: Offset) -> Entry {
 
 // Returns what would be the best if one lane had `entry`. The search leaves out that lane, so it
 // doesn't have to wait for `entry`. Call it from a `simd fn`.
-pub inline fn Lanes.best_with(
+internal inline fn Lanes.best_with(
   self,
   count: u8,
   end: End,
@@ -125,6 +125,8 @@ inline fn first_lanes(count: u8) -> u32 {
 }
 
 proof fn lanes_are_entries(ends: Ends, end: End, base: Offset) {
+  require fits(base)
+
   claim every at in 0..fanout {
     entry_among(ends[end], [u32(0), 1], at, base) == entry_in(ends, end, Lane(at), base)
   }

@@ -27,6 +27,7 @@ pub spec fn new_tag(tag: Tag, tags: [Tag]) -> Tag {
 
   claim slot_in(result) == slot_in(tag)
 
+  if tags.size > Size.max_items() { return tag }
   tag_of(u32.of(tags.partition_point(other => other < tag)) else 0, slot_in(tag))
 }
 

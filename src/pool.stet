@@ -76,7 +76,7 @@ pub inline fn Pool.at(self, position: u32) -> edit T {
 }
 
 // Returns the item that was there. The caller mustn't use the position until `add` gives it again.
-pub fn Pool.release(edit self, position: u32) -> T {
+internal fn Pool.release(edit self, position: u32) -> T {
   proved require @taken.at(position)
   claim identical(@items, old @items) and @taken == (old @taken).set(position, false)
 

@@ -1,7 +1,7 @@
 // The words that the public claims are written in, and how they follow from the plain table of
 // rows. Nothing here is compiled.
 
-part of groups
+part of container
 
 // All that's true of a member. Its age is only for comparing, and is smaller for an older member.
 spec data Standing { group: GroupId, value: Int, age: Int }

@@ -82,7 +82,7 @@ spec fn with_state(notes: Table<Note>, root: BranchId?, state: State) -> Table<N
   notes.set(id, Note { ..notes.at(id).gone_stale(), state })
 }
 
-pub inline fn Trees.add_to_tally(
+internal inline fn Trees.add_to_tally(
   edit self,
   buckets: Buckets,
   root: BranchId,
@@ -339,7 +339,7 @@ inline fn Trees.as_leaf(edit self, edit buckets: Buckets, leaf: BucketId) -> Chi
 }
 
 // Tells the proofs that everything in a group that has no root now belongs to another.
-pub inline fn Trees.note_merge(
+internal inline fn Trees.note_merge(
   edit self,
   edit buckets: Buckets,
   target: BucketId,

@@ -74,7 +74,7 @@ pub fn Trees.new() -> Trees {
 pub inline fn Trees.tally(self, root: BranchId) -> Tally { @branches.at(root).tally }
 
 // Returns the root and the head of a branch's tree, and the branch's base.
-pub inline fn Trees.climb(
+internal inline fn Trees.climb(
   self,
   buckets: Buckets,
   branch: BranchId,
@@ -124,7 +124,7 @@ pub inline fn Trees.prefetch(self, branch: BranchId, end: End) {
 }
 
 // Adds `amount` to every member of a tree that has room for it.
-pub inline fn Trees.shift(
+internal inline fn Trees.shift(
   edit self,
   edit buckets: Buckets,
   head: BucketId,
@@ -155,7 +155,13 @@ pub inline fn Trees.shift(
 }
 
 // Makes an empty bucket the head of a new tree, whose only leaf is a bucket that was alone.
-pub fn Trees.plant(edit self, edit buckets: Buckets, head: BucketId, leaf: BucketId, tally: Tally) {
+internal fn Trees.plant(
+  edit self,
+  edit buckets: Buckets,
+  head: BucketId,
+  leaf: BucketId,
+  tally: Tally,
+) {
   proved require @is_at_rest(buckets) and buckets.can_be_leaf(leaf, head)
   proved require buckets.kind(head) is :alone and not buckets.contents.at(head).has_cells
   claim @has_new_leaf(buckets, old self, old buckets, leaf)
@@ -171,7 +177,7 @@ pub fn Trees.plant(edit self, edit buckets: Buckets, head: BucketId, leaf: Bucke
 }
 
 // Gives a tree another head, which was alone. Its old head is then alone, with that one's members.
-pub fn Trees.move_head(
+internal fn Trees.move_head(
   edit self,
   edit buckets: Buckets,
   target: BucketId,
@@ -205,7 +211,7 @@ pub fn Trees.move_head(
 }
 
 // Makes a leaf of a bucket that was alone. The caller has to update the tally.
-pub simd fn Trees.add_leaf(edit self, edit buckets: Buckets, root: BranchId, leaf: BucketId) {
+internal simd fn Trees.add_leaf(edit self, edit buckets: Buckets, root: BranchId, leaf: BucketId) {
   spec head = (old @notes).at(root).head
   proved require @is_sound(buckets)
     and @is_root(root, head)
@@ -224,7 +230,7 @@ pub simd fn Trees.add_leaf(edit self, edit buckets: Buckets, root: BranchId, lea
 }
 
 // Takes an empty leaf out of its branch. If it was the last, the head is alone again.
-pub fn Trees.remove_leaf(
+internal fn Trees.remove_leaf(
   edit self,
   edit buckets: Buckets,
   branch: BranchId,
@@ -285,7 +291,7 @@ pub fn Trees.remove_leaf(
 }
 
 // Makes one tree of two, whose head is the target's. The source is then alone and empty.
-pub fn Trees.join(
+internal fn Trees.join(
   edit self,
   edit buckets: Buckets,
   target: BucketId,
@@ -327,7 +333,7 @@ pub fn Trees.join(
 }
 
 // Returns the leaf that's likeliest to have room, which is usually the newest, and its base.
-pub inline fn Trees.last_leaf(self, buckets: Buckets, root: BranchId) -> (BucketId, Offset) {
+internal inline fn Trees.last_leaf(self, buckets: Buckets, root: BranchId) -> (BucketId, Offset) {
   proved require @is_sound(buckets) and @is_root(root, @notes.at(root).head)
   claim buckets.homes.at(result.0)
     == Home { kind: :leaf, head: @notes.at(root).head, base: result.1 }
@@ -340,7 +346,7 @@ pub inline fn Trees.last_leaf(self, buckets: Buckets, root: BranchId) -> (Bucket
 }
 
 // Returns each leaf of a tree, with its base.
-pub fn Trees.leaves(self, buckets: Buckets, root: BranchId) -> List<(BucketId, Offset)> {
+internal fn Trees.leaves(self, buckets: Buckets, root: BranchId) -> List<(BucketId, Offset)> {
   spec head = @notes.at(root).head
   proved require @is_at_rest(buckets) and @is_root(root, head)
   claim @is_level(buckets, result, head, 0)
@@ -404,7 +410,7 @@ fn Trees.level_below(
 
 // Records a new best member at one end of a leaf, and then mends the branches above. Call it from a
 // `simd fn`.
-pub inline fn Trees.report(
+internal inline fn Trees.report(
   edit self,
   edit buckets: Buckets,
   branch: BranchId,
@@ -460,7 +466,7 @@ pub inline fn Trees.report(
 }
 
 // Renumbers every tag, even in lanes that aren't in use.
-pub fn Trees.renumber(edit self, buckets: Buckets, tags: [Tag]) {
+internal fn Trees.renumber(edit self, buckets: Buckets, tags: [Tag]) {
   proved require @is_at_rest(buckets) and @are_leaf_ends_members(buckets)
   proved require tags.is_sorted() and tags.size < 1 << 32 and are_listed(tags, buckets.rows)
   claim @is_at_rest(buckets)

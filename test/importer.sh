@@ -1,6 +1,7 @@
 #!/bin/sh
 # Adds the package to a new program that makes every call. That program's check mustn't report any
-# of the package's guards, as it would for one in code that's inlined into the caller.
+# of the package's guards, as it would for one in code that's inlined into the caller. Nor must it
+# have to prove the package's claims, as it would if a `pub` function had a `proved require`.
 set -e
 package=$PWD
 program=$(mktemp -d)
@@ -36,3 +37,6 @@ END
 
 stet check -v > report 2>&1 || { cat report; exit 1; }
 if grep -E '^deps/.*(unproved|may-not-terminate)' report; then exit 1; fi
+
+stet prove > report 2>&1 || { cat report; exit 1; }
+if grep '^Proved' report; then exit 1; fi
