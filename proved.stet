@@ -1,4 +1,5 @@
-// Laws about several calls, which are proved and never run. Users can't import this file.
+// Laws about several calls, which are proved and never run. They use only what a user can see, so
+// they don't depend on the words in src/standings.stet being right. Users can't import this file.
 
 import ./groups { GroupId, Groups, Member }
 
@@ -12,6 +13,29 @@ pub fn a_refused_insertion_changes_nothing(
 
   proof maps_go_by_entries()
   groups.insert(group, key, value)
+}
+
+// A group's adjustment gives each of its members exactly the amount, and leaves everyone else
+// alone. Nobody joins, leaves or changes group.
+pub fn adjust_group_reaches_just_its_members(
+  edit groups: Groups<Text>,
+  group: GroupId,
+  amount: Int,
+  key: Text,
+) -> Bool {
+  claim result
+
+  (before, owner) = (groups.value(key), groups.group_of(key))
+  groups.adjust_group(group, amount) catch _ { return groups.value(key) == before }
+
+  gain = if owner == group { amount } else { 0 }
+  is_exact = match (before, groups.value(key)) {
+    (some(was), some(now)) => now == i128(was) + gain
+    (none, none) => true
+    else => false
+  }
+
+  is_exact and groups.group_of(key) == owner
 }
 
 // After a group's adjustment, the same members are at its ends, and each has gained exactly the
@@ -34,4 +58,101 @@ fn has_gained(before: Member<Text>?, after: Member<Text>?, amount: Int) -> Bool 
     (none, none) => true
     else => false
   }
+}
+
+// A merge loses nobody and changes no value, and only the source's members change group.
+pub fn merging_changes_no_value(
+  edit groups: Groups<Text>,
+  target: GroupId,
+  source: GroupId,
+  key: Text,
+) -> Bool {
+  claim if succeeds { result }
+
+  (before, owner) = (groups.value(key), groups.group_of(key))
+  groups.merge(target, source)
+  groups.value(key) == before
+    and groups.group_of(key) == if owner == source { target } else { owner }
+}
+
+// A new member gets none of its group's earlier adjustments, and all of its later ones, even after
+// that group has been merged into another.
+pub fn a_value_is_its_start_plus_its_adjustments(
+  edit groups: Groups<Text>,
+  first: GroupId,
+  second: GroupId,
+  key: Text,
+  start: Int,
+  amounts: [Int; 5],
+) -> Bool {
+  claim if succeeds and first != second { result }
+
+  groups.adjust_group(first, amounts[0])
+  groups.insert(first, key, start)
+  groups.adjust_group(first, amounts[1])
+  groups.adjust_group(second, amounts[2])
+  groups.adjust(key, amounts[3])
+  groups.merge(second, first)
+  groups.adjust_group(second, amounts[4])
+  groups.value(key) is some(now) and now == i128(start) + amounts[1] + amounts[3] + amounts[4]
+}
+
+// Nothing that happens to one member, or to another group, changes a bystander.
+pub fn a_bystander_is_left_alone(
+  edit groups: Groups<Text>,
+  group: GroupId,
+  key: Text,
+  number: Int,
+  bystander: Text,
+) -> Bool {
+  claim if succeeds and bystander != key { result }
+
+  (before, owner) = (groups.value(bystander), groups.group_of(bystander))
+  _ = groups.remove(key)
+  groups.insert(group, key, number)
+  groups.adjust(key, number)
+  if groups.pop_min(group)?.key == bystander or groups.pop_max(group)?.key == bystander {
+    return true
+  }
+
+  if owner != group { _ = groups.remove_group(group) }
+  groups.value(bystander) == before and groups.group_of(bystander) == owner
+}
+
+// No member of a group is below its smallest or above its largest, or is left off its list.
+pub fn nobody_is_beyond_the_ends(groups: Groups<Text>, key: Text) -> Bool {
+  claim succeeds and result
+
+  group = groups.group_of(key) else return true
+  value = groups.value(key) else return false
+  groups.min(group) is some(smallest)
+    and groups.max(group) is some(largest)
+    and smallest.value <= value <= largest.value
+    and groups.members(group).has(Member { key, value })
+}
+
+// A newcomer that ties with a group's smallest or largest member doesn't take its place.
+pub fn a_tie_goes_to_the_older(
+  edit groups: Groups<Text>,
+  group: GroupId,
+  key: Text,
+  value: Int,
+) -> Bool {
+  claim if succeeds { result }
+
+  (smallest, largest) = (groups.min(group), groups.max(group))
+  groups.insert(group, key, value)
+  (smallest?.value != value or groups.min(group) == smallest)
+    and (largest?.value != value or groups.max(group) == largest)
+}
+
+// A new container takes any two members, and adds them up exactly.
+pub fn two_members_add_up(a: Int, b: Int) -> Bool {
+  claim succeeds and result
+
+  var groups = Groups<Text>.new()
+  group = groups.add_group()
+  groups.insert(group, "a", a)
+  groups.insert(group, "b", b)
+  groups.size(group) == 2 and groups.total(group) == i128(a) + b
 }

@@ -71,8 +71,12 @@ pub fn Groups.add_group(edit self) -> GroupId {
     @standing(key) == (old self).standing(key) and not @is_in(key, result)
   }
 
+  claim @size_in(result) == 0 and @total_in(result) == 0
+
   proof standings_are_rows(self)
-  @id_of(@forest.add_group())
+  head = @forest.add_group()
+  proof no_rows_add_up_to_nothing(@forest.buckets.rows, head)
+  @id_of(head)
 }
 
 // Adds a member, which is younger than all the others. The group's earlier adjustments don't apply
@@ -86,7 +90,8 @@ pub inline fn Groups.insert(edit self, group: GroupId, key: K, value: Int) fails
   }
 
   claim if succeeds {
-    @size(group) == (old self).size(group) + 1 and @total(group) == (old self).total(group) + value
+    @size_in(group) == (old self).size_in(group) + 1
+      and @total_in(group) == (old self).total_in(group) + value
   }
 
   // The others keep their groups, their values and their order of age, and are all older.
@@ -119,7 +124,7 @@ pub inline fn Groups.insert(edit self, group: GroupId, key: K, value: Int) fails
 
 // Adds `amount` to one member. It's refused if the value would overflow. O(log n).
 pub fn Groups.adjust(edit self, key: K, amount: Int) fails Refusal {
-  claim succeeds == ((old self).value(key) is some(before) and fits(before + amount))
+  claim succeeds == ((old self).standing(key) is some(before) and fits(before.value + amount))
   claim @has_groups_of(old self, none)
   claim every other: K {
     before = (old self).standing(other)
@@ -151,7 +156,7 @@ pub fn Groups.adjust_group(edit self, group: GroupId, amount: Int) fails Refusal
   }
 
   claim if succeeds {
-    @total(group) == (old self).total(group) + amount * (old self).size(group)
+    @total_in(group) == (old self).total_in(group) + amount * (old self).size_in(group)
   }
 
   proof standings_are_rows(self)
@@ -173,8 +178,8 @@ pub fn Groups.merge(edit self, target: GroupId, source: GroupId) fails Refusal {
   }
 
   claim if succeeds and source != target {
-    @size(target) == (old self).size(target) + (old self).size(source)
-      and @total(target) == (old self).total(target) + (old self).total(source)
+    @size_in(target) == (old self).size_in(target) + (old self).size_in(source)
+      and @total_in(target) == (old self).total_in(target) + (old self).total_in(source)
   }
 
   (kept, absorbed) = (@head_of(target), @head_of(source))
@@ -325,7 +330,7 @@ pub fn Groups.size(self, group: GroupId) -> Size fails Refusal {
     keys_add_up(self, group, keys)
   }
 
-  claim if succeeds { result == size_of(@forest.buckets.rows, group.head) }
+  claim if succeeds { result == @size_in(group) }
 
   @forest.size(@head_of(group))
 }
@@ -339,7 +344,7 @@ pub fn Groups.total(self, group: GroupId) -> i128 fails Refusal {
     keys_add_up(self, group, keys)
   }
 
-  claim if succeeds { result == total_of(@forest.buckets.rows, group.head) }
+  claim if succeeds { result == @total_in(group) }
 
   @forest.total(@head_of(group))
 }

@@ -85,6 +85,11 @@ spec fn Groups.is_retired(self, group: GroupId) -> Bool {
   group.generation < @forest.buckets.generations.at(group.head)
 }
 
+// What `size` and `total` are proved to return.
+spec fn Groups.size_in(self, group: GroupId) -> Int { size_of(@forest.buckets.rows, group.head) }
+
+spec fn Groups.total_in(self, group: GroupId) -> Int { total_of(@forest.buckets.rows, group.head) }
+
 // Whether a list has the key of each of a group's members once, and no others.
 spec fn Groups.is_roll(self, keys: [K], group: GroupId) -> Bool {
   (every key: K { keys.has(key) == @is_in(key, group) }) and every j in 0..keys.size {
