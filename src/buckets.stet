@@ -6,19 +6,19 @@
 
 part proofs/buckets
 
-import ./block { Block, best_in, entry_among, width }
+import ./block { Block, best_in, width }
 import ./bucket_notes {
   Contents, Extreme, Home, Kind, Link, Places, exchanged, is_retired, other_of, shown,
 }
 import ./order {
   End, Entry, Offset, Slot, Tag, added_to, high, is_as_good, low, new_tag, offset_from, rank,
-  renumbering_keeps_all_in_order, slot_in,
+  renumbering_keeps_order, slot_in,
 }
 import ./pool { Pool }
 import ./roster { Roster }
 import ./rows {
-  are_listed, are_members, has_room, is_listed, is_youngest, merged, moved, renumbered_row, shifted,
-  Row, Rows, entry_at, is_in, no_rows_add_up_to_nothing, one_row_changes, size_of, total_of,
+  Row, Rows, are_listed, are_members, entry_at, has_room, is_in, is_listed, is_youngest, merged,
+  one_row_changes, renumbered_row, shifted, size_of, total_of,
 }
 import ./table { Table }
 
@@ -597,11 +597,7 @@ internal inline fn Buckets.size(self, id: BucketId) -> Size {
   claim result == size_of(@rows, id)
 
   size = @pool.at(id).size()
-  proof {
-    cells_are_members(self, id)
-    cells_add_up(self, id, @bucket(id).used, @rows)
-  }
-
+  proof cells_add_up(self, id, @bucket(id).used, @rows)
   size
 }
 
@@ -707,7 +703,7 @@ internal fn Buckets.renumber(edit self, tags: [Tag]) {
   }
 
   @rows = proof_only(Table.of(slot => renumbered_row(@rows.at(slot), tags)))
-  proof renumbering_keeps_all_in_order(tags)
+  proof renumbering_keeps_order(tags)
 }
 
 inline fn Buckets.entry_in(self, bucket: Bucket, cell: Cell, base: Offset) -> Entry {

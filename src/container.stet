@@ -73,7 +73,6 @@ pub fn Groups.add_group(edit self) -> GroupId {
 
   claim @size_in(result) == 0 and @total_in(result) == 0
 
-  proof standings_are_rows(self)
   head = @forest.add_group()
   proof no_rows_add_up_to_nothing(@forest.buckets.rows, head)
   @id_of(head)
@@ -185,7 +184,6 @@ pub fn Groups.merge(edit self, target: GroupId, source: GroupId) fails Refusal {
   (kept, absorbed) = (@head_of(target), @head_of(source))
   if kept == absorbed { return }
 
-  proof standings_are_rows(self)
   @forest.merge(kept, absorbed, edit @roster)
   proof merging_adds_up(@forest.buckets.rows, old @forest.buckets.rows, kept, absorbed)
 }
@@ -246,17 +244,7 @@ pub fn Groups.remove_group(edit self, group: GroupId) -> List<Member<K>> fails R
   head = @head_of(group)
   entries = @forest.members(head)
   members = @listed(group, entries)
-  for at, entry in entries {
-    invariant @roster.keys == old @roster.keys and @forest.has_groups_of(old @forest, none)
-    invariant every done in 0..at { @forest.buckets.rows.at(slot_in(entries[done].tag)) is none }
-    invariant every slot: Slot {
-      (row, before) = (@forest.buckets.rows.at(slot), (old @forest.buckets.rows).at(slot))
-      row == before or (row is none and is_in(before, head))
-    }
-
-    @remove_member(head, slot_in(entry.tag), entry.value)
-  }
-
+  @remove_members(head, entries)
   @forest.remove_group(head)
   members
 }
@@ -353,8 +341,6 @@ inline fn Groups.extreme(self, group: GroupId, end: End) -> Member<K>? fails Ref
   claim succeeds == @has_group(group)
   claim if succeeds { @is_extreme(result, group, end) }
 
-  proof standings_are_rows(self)
-
   (slot, value) = try @forest.extreme(@head_of(group), end)
   @member(slot, value)
 }
@@ -378,6 +364,17 @@ inline fn Groups.pop(edit self, group: GroupId, end: End) -> Member<K>? fails Re
   @roster.release(slot)
   if upcoming is some(next) { @lookahead.foresee(next, end, @roster, @forest) }
   member
+}
+
+fn Groups.remove_members(edit self, head: BucketId, entries: [Entry]) {
+  proved require are_members(entries, @forest.buckets.rows, head)
+  claim @has_removed(old self, head, entries)
+
+  for at, entry in entries {
+    invariant @has_removed(old self, head, entries[..at])
+
+    @remove_member(head, slot_in(entry.tag), entry.value)
+  }
 }
 
 inline fn Groups.remove_member(edit self, head: BucketId, slot: Slot, value: Int) {

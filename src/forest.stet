@@ -10,19 +10,19 @@ import ./buckets {
   BranchId, BucketId, Buckets, Lane, Place, ends_are_best, other_ends_are_elsewhere,
 }
 import ./order {
-  End, Entry, Offset, Slot, Tag, added_to, base_under, birth_in, high, is_as_good, low,
-  renumbering_keeps_all_in_order, slot_in, tag_of,
+  End, Entry, Offset, Slot, added_to, base_under, birth_in, high, is_as_good, low,
+  renumbering_keeps_order, slot_in, tag_of,
 }
 import ./roster { Roster }
 import ./rows {
-  Row, are_members, entry_at, has_ages_of, has_gained, is_youngest, has_room, has_values_of,
-  is_empty, is_extreme, is_in, is_listed, is_member, merged, merging_adds_up, one_row_changes,
+  Row, are_members, entry_at, has_ages_of, has_gained, has_room, has_values_of, is_empty,
+  is_extreme, is_in, is_listed, is_youngest, merged, merging_adds_up, one_row_changes,
   same_values_add_up_alike, shifted, shifting_adds_up, size_of, total_of,
 }
 import ./table { same_items }
 import ./trees {
   Tally, Trees, a_head_shows_the_best, a_leaf_has_its_lane, a_root_has_its_tally, a_root_is_filled,
-  has_node, leaves_have_heads, no_trees_are_at_rest, stays_sound,
+  has_node, leaves_have_heads, stays_sound,
 }
 
 pub type Forest { pub readonly buckets: Buckets, trees: Trees, next_birth: u32 }
@@ -36,9 +36,7 @@ pub fn Forest.new() -> Forest {
   claim result.is_valid() and every slot: Slot { result.buckets.places.at(slot) is none }
   claim every id: BucketId { result.buckets.generations.at(id) % 2 == 0 }
 
-  forest = Forest { buckets: Buckets.new(), trees: Trees.new(), next_birth: 0 }
-  proof no_trees_are_at_rest(forest.trees, forest.buckets)
-  forest
+  Forest { buckets: Buckets.new(), trees: Trees.new(), next_birth: 0 }
 }
 
 internal inline fn Forest.add_group(edit self) -> BucketId {
@@ -629,7 +627,6 @@ fn Forest.root_for<K: Key + Copy + Owned>(
 
   if @buckets.at(head).role is :alone { @plant(head, edit roster) }
   :head(root) = @buckets.at(head).role else panic("it has a tree")
-  proof look_at_group(self, head)
   root
 }
 
@@ -678,7 +675,7 @@ fn Forest.renumber_births(edit self) {
   @trees.renumber(@buckets, tags)
   @buckets.renumber(tags)
   proof {
-    renumbering_keeps_all_in_order(tags)
+    renumbering_keeps_order(tags)
     same_values_add_up_alike(@buckets.rows, old @buckets.rows)
   }
 

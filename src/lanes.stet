@@ -2,10 +2,7 @@
 
 import ./block { Block, best_in, entry_among, width }
 import ./buckets { Lane, fanout }
-import ./order {
-  End, Entry, Offset, Tag, added_to, better, fits, is_as_good, low, high,
-  renumbering_keeps_all_in_order,
-}
+import ./order { End, Entry, Offset, Tag, added_to, better, fits, high, is_as_good, low }
 
 pub type Ends = [[Block; fanout / width]; 2]
 
@@ -91,7 +88,6 @@ internal inline fn Lanes.best_with(
 
   proof lanes_are_entries(@ends, end, base)
   others = first_lanes(count) & ~(u32(1) << lane)
-  prove every at in 0..fanout { has_bit32(others, at) == (at < count and at != lane) }
   better(entry, best_in(@ends[end], [u32(0), 1], others, base, end), end)
 }
 
@@ -165,13 +161,6 @@ pub proof fn the_best_follows_its_base(
   }
 
   claim is_best(best.shifted(amount), ends, count, end, added_to(base, amount))
-
-  prove every lane: Lane {
-    entry_in(ends, end, lane, added_to(base, amount))
-      == entry_in(ends, end, lane, base).shifted(amount)
-  } by {
-    lanes_follow_their_base(ends, end, lane, base, amount)
-  }
 }
 
 pub proof fn the_best_survives_renumbering(
@@ -187,6 +176,4 @@ pub proof fn the_best_survives_renumbering(
   require tags.is_sorted(), tags.size < 1 << 32, tags.has(best.tag)
 
   claim is_best(best.renumbered(tags), ends, count, end, base)
-
-  renumbering_keeps_all_in_order(tags)
 }

@@ -14,58 +14,7 @@ pub inline fn birth_in(tag: Tag) -> u32 { u32(tag >> 32) }
 
 pub inline fn slot_in(tag: Tag) -> Slot { Slot.wrap(tag) }
 
-// A member's new birth is the number of members that are older. `tags` has to be sorted.
-pub fn renumbered(tag: Tag, tags: [Tag]) -> Tag {
-  claim result == new_tag(tag, tags)
-
-  older = tags.partition_point(other => other < tag)
-  tag_of(u32.of(older) else panic("there are fewer than 2^32 members"), slot_in(tag))
-}
-
-pub spec fn new_tag(tag: Tag, tags: [Tag]) -> Tag {
-  opaque
-
-  claim slot_in(result) == slot_in(tag)
-
-  if tags.size > Size.max_items() { return tag }
-  tag_of(u32.of(tags.partition_point(other => other < tag)) else 0, slot_in(tag))
-}
-
-// Renumbering keeps each listed tag older than all those that it was older than.
-pub proof fn renumbering_keeps_all_in_order(tags: [Tag]) {
-  require tags.is_sorted(), tags.size < 1 << 32
-
-  claim every tag: Tag {
-    if tags.has(tag) { birth_in(new_tag(tag, tags)) < tags.size }
-  } by {
-    renumbering_keeps_order(tags, tag, tag)
-  }
-
-  claim every tag: Tag {
-    every other: Tag {
-      if tags.has(tag) and tag < other { new_tag(tag, tags) < new_tag(other, tags) }
-    }
-  } by {
-    renumbering_keeps_order(tags, tag, other)
-  }
-}
-
-proof fn renumbering_keeps_order(tags: [Tag], tag: Tag, other: Tag) {
-  require tags.is_sorted(), tags.size < 1 << 32, tags.has(tag)
-
-  claim birth_in(new_tag(tag, tags)) < tags.size
-  claim if tag < other { new_tag(tag, tags) < new_tag(other, tags) }
-}
-
 pub data Entry { value: Int, tag: Tag }
-
-pub spec fn Entry.renumbered(self, tags: [Tag]) -> Entry {
-  Entry { ..self, tag: new_tag(@tag, tags) }
-}
-
-pub spec fn Entry.shifted(self, amount: Offset) -> Entry {
-  Entry { ..self, value: added_to(@value, amount) }
-}
 
 // One of a group's two ends. It's a number so that it can be an index.
 pub type End = Int where 0 <= it <= 1
@@ -107,3 +56,43 @@ pub inline fn added_to(base: Offset, offset: Offset) -> Int { base +% offset }
 
 // Returns the base that an offset is measured from, given what it stands for.
 pub inline fn base_under(value: Int, offset: Offset) -> Offset { value -% offset }
+
+pub spec fn Entry.shifted(self, amount: Offset) -> Entry {
+  Entry { ..self, value: added_to(@value, amount) }
+}
+
+// A member's new birth is the number of members that are older. `tags` has to be sorted.
+pub fn renumbered(tag: Tag, tags: [Tag]) -> Tag {
+  claim result == new_tag(tag, tags)
+
+  older = tags.partition_point(other => other < tag)
+  tag_of(u32.of(older) else panic("there are fewer than 2^32 members"), slot_in(tag))
+}
+
+pub spec fn new_tag(tag: Tag, tags: [Tag]) -> Tag {
+  opaque
+
+  claim slot_in(result) == slot_in(tag)
+
+  if tags.size > Size.max_items() { return tag }
+  tag_of(u32.of(tags.partition_point(other => other < tag)) else 0, slot_in(tag))
+}
+
+pub spec fn Entry.renumbered(self, tags: [Tag]) -> Entry {
+  Entry { ..self, tag: new_tag(@tag, tags) }
+}
+
+// Renumbering keeps each listed tag older than all those that it was older than.
+pub proof fn renumbering_keeps_order(tags: [Tag]) {
+  require tags.is_sorted(), tags.size < 1 << 32
+
+  claim every tag: Tag {
+    if tags.has(tag) { birth_in(new_tag(tag, tags)) < tags.size }
+  }
+
+  claim every tag: Tag {
+    every other: Tag {
+      if tags.has(tag) and tag < other { new_tag(tag, tags) < new_tag(other, tags) }
+    }
+  }
+}

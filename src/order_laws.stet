@@ -1,12 +1,9 @@
-// What the arithmetic in order.stet means. Nothing here is compiled. Each law is about one step,
-// and the tests show that the buckets and the trees take the right steps.
+// What the arithmetic in order.stet means. Nothing here is compiled.
 
 import ./order {
-  Entry, Offset, Slot, added_to, base_under, better, birth_in, high, low, offset_from, slot_in,
-  tag_of,
+  Entry, Offset, Slot, added_to, base_under, better, birth_in, fits, high, low, offset_from,
+  slot_in, tag_of,
 }
-
-spec fn fits(value: Int) -> Bool { Int.min_value() <= value <= Int.max_value() }
 
 pub proof fn tags_go_by_age(birth: u32, slot: Slot, later: u32, other: Slot) {
   require birth < later

@@ -99,6 +99,18 @@ spec fn Groups.is_roll(self, keys: [K], group: GroupId) -> Bool {
 
 spec fn Groups.sum_of(self, keys: [K]) -> Int { keys.sum(key => @standing(key)?.value else 0) }
 
+// These entries' members have left, and no row outside their group has changed.
+spec fn Groups.has_removed(self, before: Groups<K>, head: BucketId, entries: [Entry]) -> Bool {
+  rows = @forest.buckets.rows
+  @roster.keys == before.roster.keys
+    and @forest.has_groups_of(before.forest, none)
+    and (every entry in entries { rows.at(slot_in(entry.tag)) is none })
+    and every slot: Slot {
+      was = before.forest.buckets.rows.at(slot)
+      rows.at(slot) == was or (rows.at(slot) is none and is_in(was, head))
+    }
+}
+
 // The two differ at most in the hash table of keys, which no code can see.
 spec fn Groups.is_same_as(self, other: Groups<K>) -> Bool {
   identical(@forest, other.forest)
@@ -128,13 +140,6 @@ proof fn keys_add_up<K: Key + Copy + Owned>(groups: Groups<K>, group: GroupId, k
   claim size_of(rows, group.head) == keys.size and total_of(rows, group.head) == groups.sum_of(keys)
 
   standings_are_rows(groups)
-  prove every slot: Slot {
-    if is_in(rows.at(slot), group.head) {
-      any i in 0..keys.size { groups.roster.slot_of(keys[i]) == slot }
-    }
-  } by {
-    prove keys.has(groups.roster.key(slot))
-  }
 
   first_keys_add_up(groups, group, keys, keys.size, rows)
 }

@@ -29,8 +29,4 @@ pub proof fn same_items<T: Exact>(a: Table<T>, b: Table<T>) {
   require every id: u32 { a.at(id) == b.at(id) }
 
   claim a == b
-
-  prove every id in 0..1 << 32 { a.items[id] == b.items[id] } by {
-    prove a.at(u32(id)) == b.at(u32(id))
-  }
 }

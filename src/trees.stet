@@ -248,18 +248,12 @@ internal fn Trees.remove_leaf(
 
   claim is_same_or_alone(buckets.homes, old buckets.homes, head)
 
-  proof look_at(self, buckets, branch)
-
   var id = branch, base = branch_base
   @remove_child(edit buckets, id, base, leaf)
   loop {
     invariant @has_lost_a_child(buckets, id)
       and @notes.at(id).base == base
       and @notes.at(id).head == head
-    invariant buckets.homes == old buckets.homes and @tallies == old @tallies
-    invariant every other: BucketId {
-      @loose_leaves.at(other) == ((old @loose_leaves).at(other) or other == bucket)
-    }
 
     proof {
       look_at(self, buckets, id)
@@ -338,8 +332,6 @@ internal inline fn Trees.last_leaf(self, buckets: Buckets, root: BranchId) -> (B
   claim buckets.homes.at(result.0)
     == Home { kind: :leaf, head: @notes.at(root).head, base: result.1 }
 
-  proof look_at(self, buckets, root)
-
   (id, base) = @last_branch(buckets, root, 1)
   leaf = @last_child(buckets, id)
   (leaf, added_to(base, buckets.at(leaf).offset))
@@ -360,8 +352,6 @@ internal fn Trees.leaves(self, buckets: Buckets, root: BranchId) -> List<(Bucket
 
   var level = List.filled(1, (root, @branches.at(root).offset))
   for height in reverse 0..@branches.at(root).height {
-    invariant @is_level(buckets, level, head, height)
-
     level = @level_below(buckets, level, proof_only(head), height + 1)
   }
 
@@ -426,11 +416,6 @@ internal inline fn Trees.report(
   claim @leaf_ends
     == (old @leaf_ends).set(bucket, (old @leaf_ends).at(bucket).with_item_at(end, entry))
 
-  proof {
-    look_at(self, buckets, branch)
-    look_at_lane(self, buckets, branch, leaf)
-  }
-
   if @lanes[branch].get(end, leaf, branch_base) == entry { return }
 
   var id = branch, base = branch_base
@@ -475,7 +460,6 @@ internal fn Trees.renumber(edit self, buckets: Buckets, tags: [Tag]) {
   }
 
   for at in 0..@lanes.size {
-    invariant @lanes.size == old @lanes.size
     invariant every id in 0..@lanes.size {
       @lanes[id].children == (old @lanes)[id].children
         and if id < at {
@@ -911,12 +895,8 @@ inline fn Trees.last_branch(
   claim @notes.at(result.0).head == @notes.at(root).head
     and (result.0 == root or height < @height(root))
 
-  proof look_at(self, buckets, root)
   var id = root, base = @branches.at(root).offset
   while @branches.at(id).height > height {
-    invariant @is_held(id) and @height(id) >= height and @notes.at(id).base == base
-    invariant @notes.at(id).head == @notes.at(root).head and (id == root or height < @height(root))
-
     id = @last_child(buckets, id)
     base = added_to(base, @branches.at(id).offset)
   }

@@ -270,9 +270,7 @@ proof fn cells_add_up(buckets: Buckets, id: BucketId, mask: u32, rows: Rows) {
   decreases mask
   claim size_of(rows, id) == mask.count_ones() and total_of(rows, id) == buckets.total_in(id, mask)
 
-  if mask == 0 {
-    no_rows_add_up_to_nothing(rows, id)
-  } else {
+  if mask != 0 {
     the_first_cell(mask)
     spec slot = buckets.slot_in_cell(id, Cell(mask.trailing_zeros()))
     one_row_changes(rows, slot, none)

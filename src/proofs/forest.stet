@@ -76,20 +76,6 @@ proof fn leaf_ends_are_members(forest: Forest) {
   require forest.are_ends_known()
 
   claim forest.trees.are_leaf_ends_members(forest.buckets)
-
-  prove every leaf: BucketId {
-    every end: End {
-      if forest.buckets.kind(leaf) is :leaf {
-        is_member(
-          forest.buckets.rows,
-          forest.buckets.homes.at(leaf).head,
-          forest.trees.leaf_ends.at(leaf)[end],
-        )
-      }
-    }
-  } by {
-    ends_are_best(forest.buckets, leaf)
-  }
 }
 
 // Every member is in a group that exists, and a group that's one bucket has all of its members
@@ -128,7 +114,6 @@ proof fn a_group_shows_its_best(forest: Forest, head: BucketId, end: End) {
   }
 
   members_are_in_groups(forest)
-  ends_are_best(forest.buckets, head)
   if forest.buckets.kind(head) is :head {
     leaf_ends_are_members(forest)
     a_head_shows_the_best(forest.trees, forest.buckets, head, end)
@@ -155,9 +140,6 @@ proof fn look_at_group(forest: Forest, head: BucketId) {
   }
 
   members_are_in_groups(forest)
-  if forest.buckets.links.at(head).role is :head(root) {
-    a_root_has_its_tally(forest.trees, forest.buckets, head, root)
-  }
 }
 
 // This is a member that has just been given its birth, and isn't in a bucket yet.

@@ -464,7 +464,6 @@ proof fn an_end_is_a_member(trees: Trees, buckets: Buckets, id: BranchId, end: E
       is_member(buckets.rows, note.head, entry_in(trees.lanes_of(id).ends, end, lane, note.base))
     }
   } by {
-    look_at_lane(trees, buckets, id, lane)
     if trees.height(id) > 1 {
       an_end_is_a_member(trees, buckets, trees.child(id, lane), end)
     }
@@ -532,9 +531,6 @@ pub proof fn a_root_has_its_tally(trees: Trees, buckets: Buckets, head: BucketId
     buckets.links.at(head).role == :head(root)
 
   claim trees.is_root(root, head) and trees.tally_of(root) == trees.tallies.at(head)
-
-  look_at_bucket(trees, buckets, head)
-  look_at(trees, buckets, root)
 }
 
 pub spec fn Trees.tally_of(self, root: BranchId) -> Tally { @branch(root).tally }
@@ -550,15 +546,6 @@ pub proof fn a_leaf_has_its_lane(trees: Trees, buckets: Buckets, leaf: BucketId)
     and trees.height(branch) == 1
     and trees.notes.at(branch).head == home.head
     and home.base == added_to(trees.notes.at(branch).base, buckets.links.at(leaf).offset)
-
-  look_at_bucket(trees, buckets, leaf)
-}
-
-pub proof fn no_trees_are_at_rest(trees: Trees, buckets: Buckets) {
-  require every id: BranchId { trees.notes.at(id).state is :unused }
-  require every id: BucketId { buckets.kind(id) is :unused }
-
-  claim trees.is_at_rest(buckets)
 }
 
 spec fn Note.shifted(self, head: BucketId, amount: Offset) -> Note {
@@ -720,7 +707,6 @@ proof fn an_end_follows_its_base(
     added_to(note.base, amount),
   )
 
-  look_at(trees, buckets, id)
   ends_are_members(trees, buckets)
   prove every lane: Lane {
     if lane < trees.count(id) {
@@ -751,6 +737,4 @@ pub proof fn a_root_is_filled(trees: Trees, buckets: Buckets, root: BranchId) {
   require trees.is_at_rest(buckets), trees.is_held(root)
 
   claim trees.is_filled(root)
-
-  look_at(trees, buckets, root)
 }
