@@ -56,9 +56,10 @@ pub spec fn Trees.is_root(self, id: BranchId, head: BucketId) -> Bool {
   @is_held(id) and @branch(id).above == :head(head) and @notes.at(id).head == head
 }
 
-// The fewest children that a branch may have, once a change is finished.
+// The fewest children that a branch may have, once a change is finished. The README promises 4, so
+// this doesn't use the code's constant.
 spec fn Trees.fewest(self, id: BranchId) -> Int {
-  if @is_held(id) and @branch(id).above is :head(_) { min(@height(id), 2) } else { min_children }
+  if @is_held(id) and @branch(id).above is :head(_) { min(@height(id), 2) } else { 4 }
 }
 
 spec fn Trees.is_filled(self, id: BranchId) -> Bool { @count(id) >= @fewest(id) }
