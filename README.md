@@ -87,28 +87,46 @@ package.counts is a profile of all the jobs, which saves about 4%. After a large
 again with `stet build --profile --for-package`.
 
 ## What's proved, and what's tested
-**Proved,** for calls that return. The proofs are checked for Int and Text keys, and the third just
-for Text.
-- A refused change leaves the whole container as it was.
-- `adjust` is refused just when the key is unknown or its value would overflow. `adjust_group` is
-  refused just when the group is unknown or one of its recorded extremes would overflow. `insert`,
-  `merge` and the pops are refused only for an unknown group or a duplicate key.
-- After `adjust_group`, `min` and `max` return the same keys, and their values have changed by
-  exactly the amount (proved.stet).
-- A key is there after it's inserted. A pop returns what `min` or `max` would have, and that key is
-  then gone.
-- When two members are compared, the value decides, and a tie goes to the older at both ends. An
-  offset gives back its value exactly, and follows its base exactly, as long as the value fits in an
-  Int (src/order_laws.stet).
+**Proved,** for any sequence of calls and groups of any size, as long as the calls return:
+- `adjust_group` gives each of the group's members exactly the amount, `adjust` gives it to just
+  one, and `insert` gives a member exactly its starting value. None of them changes anyone else.
+- `merge` keeps every member with its value and its age, and moves just the source's. The source's
+  id is then refused for good, as is that of a removed group. No other group comes or goes.
+- `min` and `max` return the group's true extreme, with a tie going to the older member, and return
+  none just if it's empty. A pop returns the same. A new member is younger than all the others, and
+  no call changes who is older than whom.
+- A pop, `remove` and `remove_group` take out just the members that they should, and change no
+  other.
+- `has`, `value` and `group_of` tell the truth about every key. `members` and `remove_group` list
+  every member of the group with its value, and nobody else.
+- `size` is the number of a group's members, and `total` is the exact sum of their values. An
+  insertion adds its value to the total, `adjust_group` adds the amount times the size, and a merge
+  adds the two sizes and the two totals.
+- A call is refused just when its group or key is unknown, its key is a duplicate, or some member's
+  value would overflow. A refused call changes nothing.
+- The trees stay balanced: all of a tree's leaves are at one depth, none is empty, and each branch
+  but the root has at least 4 children.
 
-**Only tested:** the vector search for an extreme, and that the buckets and trees are linked,
-balanced and updated correctly. So it's tests that show that `adjust_group` reaches each of the
-group's members and nobody else, that `adjust` gives the right value, that inserting, merging and
-removing leave the other members alone, that a merge retires the source's id, that the recorded
-extremes are the true ones, that sizes and totals are right, and that calls end within the times
-above. They compare every call with a plain list (tests/model.tests), audit each node of the trees,
-check the answers for 500,000 members (test/large.sh), and compare the whole jobs' answers with
-those of an earlier design (test/jobs.sh).
+This is about the code that runs, including the vector search, the offsets that wrap modulo 2^64 and
+the renumbering of ages. The proofs are checked with Text keys, and most of them with Int keys too.
+That a refused `insert` changes nothing leaves out the hash table of keys, which may have grown.
 
-**Checked at run time:** indexes, sizes and totals, so that a bug there would panic. Offsets are
-stored modulo 2^64 on purpose, so a bug in one would give a wrong value and not a panic.
+**Only tested:** that calls return without a panic and within the times above, that memory is used
+again, which `Refusal` a call fails with, and that a list of members is oldest first and has nobody
+twice. The tests also cover what's proved. They compare every call with a plain list
+(tests/model.tests), compare a tree of 120,000 members and its pops with a plain table
+(tests/high_trees.tests), audit each node of the trees, check the answers for 500,000 members
+(test/large.sh), and compare the whole jobs' answers with those of an earlier design (test/jobs.sh).
+
+**Checked at run time:** indexes, counts and a few facts about links, such as the list of vacant
+slots. A bug there would panic, and not give a wrong answer.
+
+### Reading the proofs
+The claims are on the calls in src/container.stet, in words that src/standings.stet defines.
+proved.stet has laws about several calls, which use only what a user can see. Under those, each
+module is proved to agree with one plain table of rows (src/rows.stet), and src/proofs/ says what
+always holds of the buckets, the trees and the forest. None of that is compiled. To read a module
+without it, run `stet doc src/trees.stet --code`.
+
+Proving it all from nothing takes about three minutes on four cores. A program that imports the
+package doesn't have to, unless one of its own claims relies on the package's (test/importer.sh).
