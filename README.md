@@ -103,7 +103,7 @@ again with `stet build --profile --for-package`.
   insertion adds its value to the total, `adjust_group` adds the amount times the size, and a merge
   adds the two sizes and the two totals.
 - A call is refused just when its group or key is unknown, its key is a duplicate, or some member's
-  value would overflow. A refused call changes nothing.
+  value would overflow, and its `Refusal` says which. A refused call changes nothing.
 - The trees stay balanced: all of a tree's leaves are at one depth, none is empty, and each branch
   but the root has at least 4 children.
 
@@ -112,7 +112,7 @@ the renumbering of ages. The proofs are checked with Text keys, and most of them
 That a refused `insert` changes nothing leaves out the hash table of keys, which may have grown.
 
 **Only tested:** that calls return without a panic and within the times above, that memory is used
-again, which `Refusal` a call fails with, and that a list of members is oldest first and has nobody
+again, and that a list of members is oldest first and has nobody
 twice. The tests also cover what's proved. They compare every call with a plain list
 (tests/model.tests), compare a tree of 120,000 members and its pops with a plain table
 (tests/high_trees.tests), audit each node of the trees, check the answers for 500,000 members

@@ -82,6 +82,10 @@ pub fn Groups.add_group(edit self) -> GroupId {
 // to it. O(log n).
 pub inline fn Groups.insert(edit self, group: GroupId, key: K, value: Int) fails Refusal {
   claim fails == (not (old self).has_group(group) or (old self).has(key))
+  claim if fails {
+    if (old self).has_group(group) { fails :duplicate_key } else { fails :unknown_group }
+  }
+
   claim if fails { @is_same_as(old self) }
   claim @has_groups_of(old self, none)
   claim if succeeds {
@@ -124,6 +128,10 @@ pub inline fn Groups.insert(edit self, group: GroupId, key: K, value: Int) fails
 // Adds `amount` to one member. It's refused if the value would overflow. O(log n).
 pub fn Groups.adjust(edit self, key: K, amount: Int) fails Refusal {
   claim succeeds == ((old self).standing(key) is some(before) and fits(before.value + amount))
+  claim if fails {
+    if (old self).has(key) { fails :overflow } else { fails :unknown_key }
+  }
+
   claim @has_groups_of(old self, none)
   claim every other: K {
     before = (old self).standing(other)
@@ -147,6 +155,10 @@ pub fn Groups.adjust_group(edit self, group: GroupId, amount: Int) fails Refusal
       }
     })
 
+  claim if fails {
+    if (old self).has_group(group) { fails :overflow } else { fails :unknown_group }
+  }
+
   claim @has_groups_of(old self, none)
   claim every key: K {
     before = (old self).standing(key)
@@ -169,6 +181,7 @@ pub fn Groups.adjust_group(edit self, group: GroupId, amount: Int) fails Refusal
 // Merging a group with itself does nothing. O(log n).
 pub fn Groups.merge(edit self, target: GroupId, source: GroupId) fails Refusal {
   claim succeeds == ((old self).has_group(target) and (old self).has_group(source))
+  claim succeeds or fails :unknown_group
   claim @has_groups_of(old self, if succeeds and source != target { source } else { none })
   claim every key: K {
     before = (old self).standing(key)
@@ -192,6 +205,7 @@ pub fn Groups.merge(edit self, target: GroupId, source: GroupId) fails Refusal {
 // empty. O(log n).
 pub fn Groups.pop_min(edit self, group: GroupId) -> Member<K>? fails Refusal {
   claim succeeds == (old self).has_group(group)
+  claim succeeds or fails :unknown_group
   claim if succeeds { identical(result, (old self).min(group)) }
   claim if succeeds and result is some(member) { not @has(member.key) }
   claim if succeeds {
@@ -205,6 +219,7 @@ pub fn Groups.pop_min(edit self, group: GroupId) -> Member<K>? fails Refusal {
 // empty. O(log n).
 pub fn Groups.pop_max(edit self, group: GroupId) -> Member<K>? fails Refusal {
   claim succeeds == (old self).has_group(group)
+  claim succeeds or fails :unknown_group
   claim if succeeds { identical(result, (old self).max(group)) }
   claim if succeeds and result is some(member) { not @has(member.key) }
   claim if succeeds {
@@ -232,6 +247,7 @@ pub fn Groups.remove(edit self, key: K) -> Int? {
 // Removes a group along with its members, and returns them, oldest first. O(n log n).
 pub fn Groups.remove_group(edit self, group: GroupId) -> List<Member<K>> fails Refusal {
   claim succeeds == (old self).has_group(group)
+  claim succeeds or fails :unknown_group
   claim if succeeds {
     (old self).is_listing(result, group) and @has_groups_of(old self, group)
   }
@@ -287,6 +303,7 @@ pub fn Groups.group_of(self, key: K) -> GroupId? {
 // the group is empty. O(1).
 pub fn Groups.min(self, group: GroupId) -> Member<K>? fails Refusal {
   claim succeeds == @has_group(group)
+  claim succeeds or fails :unknown_group
   claim if succeeds { @is_extreme(result, group, low) }
 
   @extreme(group, low)
@@ -296,6 +313,7 @@ pub fn Groups.min(self, group: GroupId) -> Member<K>? fails Refusal {
 // the group is empty. O(1).
 pub fn Groups.max(self, group: GroupId) -> Member<K>? fails Refusal {
   claim succeeds == @has_group(group)
+  claim succeeds or fails :unknown_group
   claim if succeeds { @is_extreme(result, group, high) }
 
   @extreme(group, high)
@@ -304,6 +322,7 @@ pub fn Groups.max(self, group: GroupId) -> Member<K>? fails Refusal {
 // Returns all of a group's members, oldest first. O(n log n).
 pub fn Groups.members(self, group: GroupId) -> List<Member<K>> fails Refusal {
   claim succeeds == @has_group(group)
+  claim succeeds or fails :unknown_group
   claim if succeeds { @is_listing(result, group) }
 
   @listed(group, @forest.members(@head_of(group)))
@@ -312,6 +331,7 @@ pub fn Groups.members(self, group: GroupId) -> List<Member<K>> fails Refusal {
 // Returns how many members a group has. O(1).
 pub fn Groups.size(self, group: GroupId) -> Size fails Refusal {
   claim succeeds == @has_group(group)
+  claim succeeds or fails :unknown_group
   claim every keys: List<K> {
     if succeeds and @is_roll(keys, group) { result == keys.size }
   } by {
@@ -326,6 +346,7 @@ pub fn Groups.size(self, group: GroupId) -> Size fails Refusal {
 // Returns the exact sum of a group's values, which may not fit in an Int. O(1).
 pub fn Groups.total(self, group: GroupId) -> i128 fails Refusal {
   claim succeeds == @has_group(group)
+  claim succeeds or fails :unknown_group
   claim every keys: List<K> {
     if succeeds and @is_roll(keys, group) { result == @sum_of(keys) }
   } by {
