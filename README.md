@@ -98,7 +98,7 @@ again with `stet build --profile --for-package`.
 - A pop, `remove` and `remove_group` take out just the members that they should, and change no
   other.
 - `has`, `value` and `group_of` tell the truth about every key. `members` and `remove_group` list
-  every member of the group with its value, and nobody else.
+  every member of the group once, with its value, oldest first, and nobody else.
 - `size` is the number of a group's members, and `total` is the exact sum of their values. An
   insertion adds its value to the total, `adjust_group` adds the amount times the size, and a merge
   adds the two sizes and the two totals.
@@ -111,9 +111,8 @@ This is about the code that runs, including the vector search, the offsets that 
 the renumbering of ages. The proofs are checked with Text keys, and most of them with Int keys too.
 That a refused `insert` changes nothing leaves out the hash table of keys, which may have grown.
 
-**Only tested:** that calls return without a panic and within the times above, that memory is used
-again, and that a list of members is oldest first and has nobody
-twice. The tests also cover what's proved. They compare every call with a plain list
+**Only tested:** that calls return without a panic and within the times above, and that memory is
+used again. The tests also cover what's proved. They compare every call with a plain list
 (tests/model.tests), compare a tree of 120,000 members and its pops with a plain table
 (tests/high_trees.tests), audit each node of the trees, check the answers for 500,000 members
 (test/large.sh), and compare the whole jobs' answers with those of an earlier design (test/jobs.sh).

@@ -17,8 +17,8 @@ import ./order {
 import ./pool { Pool }
 import ./roster { Roster }
 import ./rows {
-  Row, Rows, are_listed, are_members, entry_at, has_room, is_in, is_listed, is_youngest, merged,
-  one_row_changes, renumbered_row, shifted, size_of, total_of,
+  Row, Rows, are_listed, are_members, entry_at, has_nobody_twice, has_room, is_in, is_listed,
+  is_youngest, merged, one_row_changes, renumbered_row, shifted, size_of, total_of,
 }
 import ./table { Table }
 
@@ -639,6 +639,11 @@ pub inline fn Buckets.list(self, id: BucketId, base: Offset, edit members: List<
     }
   }
 
+  spec is_new = has_nobody_twice(old members)
+    and every entry in old members { not @holds(id, slot_in(entry.tag)) }
+  claim if is_new { has_nobody_twice(members) }
+  claim every entry in members { (old members).has(entry) or @holds(id, slot_in(entry.tag)) }
+
   bucket = @pool.at(id)
   proof cells_are_members(self, id)
   var left = bucket.used
@@ -652,6 +657,11 @@ pub inline fn Buckets.list(self, id: BucketId, base: Offset, edit members: List<
 
     invariant if @has_base(id, base) and are_members(old members, @rows, @homes.at(id).head) {
       are_members(members, @rows, @homes.at(id).head)
+    }
+
+    invariant if is_new { has_nobody_twice(members) }
+    invariant every entry in members {
+      (old members).has(entry) or @is_done(id, slot_in(entry.tag), left)
     }
 
     proof the_first_cell(left)

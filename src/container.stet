@@ -12,7 +12,7 @@ import ./lookahead { Lookahead }
 import ./order { End, Entry, Slot, fits, high, low, slot_in }
 import ./roster { Roster }
 import ./rows {
-  Rows, are_members, entry_at, gaining_adds_up, is_in, is_listed, merging_adds_up,
+  Rows, are_members, are_oldest_first, entry_at, gaining_adds_up, is_in, is_listed, merging_adds_up,
   no_rows_add_up_to_nothing, one_row_changes, shifting_adds_up, size_of, total_of,
 }
 
@@ -249,7 +249,9 @@ pub fn Groups.remove_group(edit self, group: GroupId) -> List<Member<K>> fails R
   claim succeeds == (old self).has_group(group)
   claim succeeds or fails :unknown_group
   claim if succeeds {
-    (old self).is_listing(result, group) and @has_groups_of(old self, group)
+    (old self).is_listing(result, group)
+      and (old self).is_oldest_first(result)
+      and @has_groups_of(old self, group)
   }
 
   claim every key: K {
@@ -323,7 +325,7 @@ pub fn Groups.max(self, group: GroupId) -> Member<K>? fails Refusal {
 pub fn Groups.members(self, group: GroupId) -> List<Member<K>> fails Refusal {
   claim succeeds == @has_group(group)
   claim succeeds or fails :unknown_group
-  claim if succeeds { @is_listing(result, group) }
+  claim if succeeds { @is_listing(result, group) and @is_oldest_first(result) }
 
   @listed(group, @forest.members(@head_of(group)))
 }
@@ -413,11 +415,12 @@ inline fn Groups.remove_member(edit self, head: BucketId, slot: Slot, value: Int
 inline fn Groups.listed(self, group: GroupId, entries: [Entry]) -> List<Member<K>> {
   spec rows = @forest.buckets.rows
   proved require @has_group(group) and are_members(entries, rows, group.head)
+  proved require are_oldest_first(entries)
   proved require every slot: Slot {
     if is_in(rows.at(slot), group.head) { is_listed(entries, rows, slot) }
   }
 
-  claim @is_listing(result, group)
+  claim @is_listing(result, group) and @is_oldest_first(result)
 
   proof standings_are_rows(self)
   entries.map(entry => @member(slot_in(entry.tag), entry.value))

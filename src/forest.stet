@@ -15,9 +15,10 @@ import ./order {
 }
 import ./roster { Roster }
 import ./rows {
-  Row, are_members, entry_at, has_ages_of, has_gained, has_room, has_values_of, is_empty,
-  is_extreme, is_in, is_listed, is_youngest, merged, merging_adds_up, one_row_changes,
-  same_values_add_up_alike, shifted, shifting_adds_up, size_of, total_of,
+  Row, are_births_distinct, are_members, are_oldest_first, entry_at, has_nobody_twice, has_ages_of,
+  has_gained, has_room, has_values_of, is_empty, is_extreme, is_in, is_listed, is_youngest, merged,
+  merging_adds_up, one_row_changes, same_values_add_up_alike, shifted, shifting_adds_up, size_of,
+  total_of,
 }
 import ./table { same_items }
 import ./trees {
@@ -133,7 +134,7 @@ internal fn Forest.total(self, head: BucketId) -> i128 {
 // Returns a group's members, oldest first.
 internal fn Forest.members(self, head: BucketId) -> List<Entry> {
   proved require @is_valid() and @buckets.is_group(head)
-  claim are_members(result, @buckets.rows, head)
+  claim are_members(result, @buckets.rows, head) and are_oldest_first(result)
   claim every slot: Slot {
     if is_in(@buckets.rows.at(slot), head) { is_listed(result, @buckets.rows, slot) }
   }
@@ -162,7 +163,11 @@ internal fn Forest.members(self, head: BucketId) -> List<Entry> {
   }
 
   for at, (leaf, base) in leaves {
-    invariant are_members(members, @buckets.rows, head)
+    invariant are_members(members, @buckets.rows, head) and has_nobody_twice(members)
+    invariant every entry in members {
+      every later in at..leaves.size { not @buckets.holds(leaves[later].0, slot_in(entry.tag)) }
+    }
+
     invariant every slot: Slot {
       every done in 0..at {
         if @buckets.holds(leaves[done].0, slot) { is_listed(members, @buckets.rows, slot) }
@@ -420,6 +425,14 @@ inline fn Forest.join(edit self, target: BucketId, source: BucketId, a: BranchId
   proof {
     stays_sound(@trees, before, @buckets)
     merging_adds_up(@buckets.rows, old @buckets.rows, target, source)
+  }
+
+  // The proof is steadier when it's taken a part at a time.
+  proof {
+    prove @are_births_past()
+    prove @are_tallies_right()
+    prove @are_ends_known()
+    prove @are_named(none) and @has_groups_of(old self, source)
   }
 }
 

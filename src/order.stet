@@ -92,7 +92,10 @@ pub proof fn renumbering_keeps_order(tags: [Tag]) {
 
   claim every tag: Tag {
     every other: Tag {
-      if tags.has(tag) and tag < other { new_tag(tag, tags) < new_tag(other, tags) }
+      if tags.has(tag) and tag < other {
+        new_tag(tag, tags) < new_tag(other, tags)
+          and birth_in(new_tag(tag, tags)) < birth_in(new_tag(other, tags))
+      }
     }
   }
 }

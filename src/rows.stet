@@ -2,7 +2,7 @@
 // and no trees. Nothing here is compiled.
 
 import ./buckets { BucketId }
-import ./order { End, Entry, Offset, Slot, Tag, fits, is_as_good, slot_in }
+import ./order { End, Entry, Offset, Slot, Tag, birth_in, fits, is_as_good, slot_in }
 import ./table { Table }
 
 // A member's group, which is known by its head, and its real value and its tag.
@@ -49,6 +49,27 @@ pub spec fn are_listed(tags: [Tag], rows: Rows) -> Bool {
 
 pub spec fn are_members(entries: [Entry], rows: Rows, head: BucketId) -> Bool {
   every entry in entries { is_member(rows, head, entry) }
+}
+
+pub spec fn has_nobody_twice(entries: [Entry]) -> Bool {
+  entries.all_distinct(entry => slot_in(entry.tag))
+}
+
+pub spec fn are_oldest_first(entries: [Entry]) -> Bool {
+  every j in 0..entries.size {
+    every i in 0..j { entries[i].tag < entries[j].tag }
+  }
+}
+
+// No two members have the same birth.
+pub spec fn are_births_distinct(rows: Rows) -> Bool {
+  every slot: Slot {
+    every other: Slot {
+      if slot != other and rows.at(slot) is some(a) and rows.at(other) is some(b) {
+        birth_in(a.entry.tag) != birth_in(b.entry.tag)
+      }
+    }
+  }
 }
 
 pub spec fn is_empty(rows: Rows, head: BucketId) -> Bool {

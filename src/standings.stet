@@ -64,6 +64,13 @@ spec fn Groups.is_listing(self, members: [Member<K>], group: GroupId) -> Bool {
   }
 }
 
+// Nobody is older than themselves, so such a list has nobody twice.
+spec fn Groups.is_oldest_first(self, members: [Member<K>]) -> Bool {
+  every j in 0..members.size {
+    every i in 0..j { @is_older(members[i].key, members[j].key) }
+  }
+}
+
 // Whether this key, if there is one, has left, and every other member is as it was.
 spec fn Groups.has_lost(self, before: Groups<K>, gone: K?) -> Bool {
   every key: K {

@@ -341,7 +341,7 @@ internal inline fn Trees.last_leaf(self, buckets: Buckets, root: BranchId) -> (B
 internal fn Trees.leaves(self, buckets: Buckets, root: BranchId) -> List<(BucketId, Offset)> {
   spec head = @notes.at(root).head
   proved require @is_at_rest(buckets) and @is_root(root, head)
-  claim @is_level(buckets, result, head, 0)
+  claim @is_level(buckets, result, head, 0) and are_distinct(result)
 
   proof look_at(self, buckets, root)
   prove every id: BranchId {
@@ -368,15 +368,20 @@ fn Trees.level_below(
 ) -> List<(u32, Offset)> {
   proved require @is_at_rest(buckets) and height >= 1 and @is_level(buckets, level, head, height)
   proved require buckets.links.at(head).role is :head(root) and height <= @height(root)
-  claim @is_level(buckets, result, head, height - 1)
+  proved require are_distinct(level)
+  claim @is_level(buckets, result, head, height - 1) and are_distinct(result)
 
   var below = List<(u32, Offset)>()
   for at, (id, base) in level {
     invariant @is_in_level(buckets, below, head, height - 1) and @has_children(below, level, at)
+    invariant are_distinct(below)
+    invariant every node in below { @hangs_before(buckets, node.0, height - 1, level, at, 0) }
 
     for lane in 0..@branches.at(id).count {
       invariant @is_in_level(buckets, below, head, height - 1) and @has_children(below, level, at)
       invariant every done: Lane { done >= lane or has_node(below, @child(id, done)) }
+      invariant are_distinct(below)
+      invariant every node in below { @hangs_before(buckets, node.0, height - 1, level, at, lane) }
 
       child = @lanes[id].children[lane]
       proof look_at_lane(self, buckets, id, Lane(lane))

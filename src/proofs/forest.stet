@@ -30,9 +30,14 @@ spec fn Forest.are_tallies_right(self) -> Bool {
   }
 }
 
+// Each member has a birth of its own, which won't be given again.
 spec fn Forest.are_births_past(self) -> Bool {
+  are_births_distinct(@buckets.rows) and @are_born_before(@next_birth)
+}
+
+spec fn Forest.are_born_before(self, birth: Int) -> Bool {
   every slot: Slot {
-    @buckets.rows.at(slot) is none or birth_in(entry_at(@buckets.rows, slot).tag) < @next_birth
+    @buckets.rows.at(slot) is none or birth_in(entry_at(@buckets.rows, slot).tag) < birth
   }
 }
 
@@ -147,6 +152,7 @@ spec fn Forest.is_newcomer(self, entry: Entry) -> Bool {
   @buckets.rows.at(slot_in(entry.tag)) is none
     and is_youngest(@buckets.rows, entry.tag)
     and birth_in(entry.tag) < @next_birth
+    and @are_born_before(birth_in(entry.tag))
 }
 
 pub spec fn Forest.can_merge(self, target: BucketId, source: BucketId) -> Bool {

@@ -595,6 +595,34 @@ spec fn Trees.is_in_level(
   every node in nodes { @base_at(buckets, node.0, head, height) == node.1 }
 }
 
+pub spec fn are_distinct(nodes: [(u32, Offset)]) -> Bool { nodes.all_distinct(node => node.0) }
+
+// Whether a node hangs from one of a level's first few branches, or from the next one's first few
+// lanes.
+spec fn Trees.hangs_before(
+  self,
+  buckets: Buckets,
+  node: u32,
+  height: Int,
+  level: [(u32, Offset)],
+  count: Int,
+  lanes: Int,
+) -> Bool {
+  (parent, lane) = @holder_of(buckets, node, height) else return false
+  every at in count..level.size {
+    if level[at].0 == parent { at == count and lane < lanes }
+  }
+}
+
+// The branch and the lane that a node of this height says it's in.
+spec fn Trees.holder_of(self, buckets: Buckets, node: u32, height: Int) -> (BranchId, Lane)? {
+  if height == 0 {
+    if buckets.links.at(node).role is :leaf(parent, lane) { (parent, lane) } else { none }
+  } else {
+    if @branch(node).above is :branch(parent, lane) { (parent, lane) } else { none }
+  }
+}
+
 pub spec fn has_node(nodes: [(u32, Offset)], id: u32) -> Bool {
   any node in nodes { node.0 == id }
 }
