@@ -428,6 +428,8 @@ internal inline fn Trees.report(
   @record_leaf(buckets, id, base, leaf, end, entry)
   loop {
     invariant @is_sound(buckets) and @is_held(id) and @notes.at(id).base == base
+
+    // `best` is this branch's true end, which its parent or its head hasn't been told yet.
     invariant @has_best(id, end, best) and @is_filled(id)
     invariant every other: BranchId {
       not @is_loose(other)
@@ -441,7 +443,6 @@ internal inline fn Trees.report(
     match @branches.at(id).above {
       :head(head) => return @record_root(edit buckets, head, id, end, best)
       :branch(parent, lane) => {
-        proof look_at(self, buckets, parent)
         base = base_under(base, @branches.at(id).offset)
         if @lanes[parent].get(end, lane, base) == best {
           return @note_unchanged(buckets, proof_only(id), end)
