@@ -10,6 +10,13 @@
   one that has been in its present group the longest.
 - **What's left after a merge?** Here one group survives, and the other's id is refused from then
   on, so that an adjustment that's sent to it isn't silently lost.
+- **Should an id from another container be refused?** Here it isn't always. Every new container
+  gives out the same first id, so `b.adjust_group(id_from_a, 5)` can succeed and change a group of
+  `b`. So can an id that's newer than a saved copy, once that copy has added a group of its own.
+  Telling containers apart would need `new` to take a label or use `Random`, and larger ids.
+- **Should a removal free memory?** Here a container never shrinks, and a removed key stays in
+  memory, out of sight, until another takes its place. Dropping it at once would make each pop hash
+  its key. The other choice is a call that compacts the container.
 
 ## Rules that must always hold
 1. A member's value is its starting value, plus its own adjustments, plus exactly those made to a

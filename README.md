@@ -60,9 +60,14 @@ A group of up to 32 members is one bucket, which is searched with vector instruc
 is a balanced tournament tree of buckets, 16 wide, whose nodes store offsets (src/trees.stet).
 
 In the table above, n is the group's size, and the times are for the worst case, apart from hashing
-a key, growing a list, and renumbering the members' ages once in 2^32 insertions. Memory is used
-again after a removal, but isn't given back, and a removed key is kept until a new one takes its
-place. A container has room for about 2^32 members and as many buckets, and panics beyond that.
+a key, growing a list, and renumbering the members' ages once in 2^32 insertions. A container
+has room for about 2^32 members and as many buckets, and panics beyond that.
+
+Memory is used again after a removal, but isn't given back, and a removed key is kept until a new
+one takes its place. A large group only inserts into its last bucket, so the gaps in another stay
+until that bucket is empty. One group of 1,000,000 Int keys peaks at 65 MB as it's filled, at about
+115 MB if members keep leaving and joining at random, and at 290 MB if each is left in its own
+bucket.
 
 These are the nanoseconds per call on one server with AVX-512, with keys in random order. To time
 your own, run `stet build bench/main.stet -o tmp/bench && tmp/bench 1000000`. That peaks at about
@@ -116,6 +121,8 @@ used again. The tests also cover what's proved. They compare every call with a p
 (tests/model.tests), compare a tree of 120,000 members and its pops with a plain table
 (tests/high_trees.tests), audit each node of the trees, check the answers for 500,000 members
 (test/large.sh), and compare the whole jobs' answers with those of an earlier design (test/jobs.sh).
+The test of times, in test/large.sh, catches a call that visits every member of a large group, but
+not one that's just a few times slower.
 
 **Checked at run time:** indexes, counts and a few facts about links, such as the list of vacant
 slots. A bug there would panic, and not give a wrong answer.
