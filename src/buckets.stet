@@ -220,7 +220,7 @@ pub inline fn Buckets.add(edit self) -> BucketId {
   claim @generations == (old @generations).set(result, @generations.at(result))
 
   id = @pool.reuse() else @pool.extend(Bucket {})
-  edit bucket = @pool.at(id)
+  edit bucket = @pool.edit_at(id)
   bucket = Bucket { generation: bucket.generation + 1 }
   @homes = proof_only(@homes.set(id, Home { kind: :alone, head: id, base: 0 }))
   @links = proof_only(@links.set(id, new_link))
@@ -233,7 +233,7 @@ pub inline fn Buckets.add(edit self) -> BucketId {
 pub inline fn Buckets.retire(edit self, id: BucketId) {
   claim is_retired(@generations, old @generations, id)
 
-  edit generation = @pool.at(id).generation
+  edit generation = @pool.edit_at(id).generation
   generation += generation & 1
   @generations = proof_only(@generations.set(id, @pool.items[id].generation))
 }
@@ -257,9 +257,9 @@ internal fn Buckets.exchange(edit self, a: BucketId, b: BucketId) {
   claim @contents == (old @contents).swapped(a, b)
   claim every slot: Slot { @places.at(slot) == exchanged((old @places).at(slot), a, b) }
 
-  (first, second) = (@pool.at(a), @pool.at(b))
-  @pool.at(a) = Bucket { ..second, generation: first.generation }
-  @pool.at(b) = Bucket { ..first, generation: second.generation }
+  (first, second) = (copy @pool.at(a), copy @pool.at(b))
+  @pool.edit_at(a) = Bucket { ..second, generation: first.generation }
+  @pool.edit_at(b) = Bucket { ..first, generation: second.generation }
   (@homes, @links) = (proof_only(@homes.swapped(a, b)), proof_only(@links.swapped(a, b)))
   @contents = proof_only(@contents.swapped(a, b))
   @places = proof_only(Table.of(slot => exchanged(@places.at(slot), a, b)))
@@ -282,7 +282,7 @@ internal inline fn Buckets.set_root(edit self, id: BucketId, root: BranchId?) {
   claim @links == (old @links).set(id, @links.at(id))
   claim if root is some(branch) { @links.at(id).role == :head(branch) }
 
-  @pool.at(id).role = if root is some(branch) { :head(branch) } else { :alone }
+  @pool.edit_at(id).role = if root is some(branch) { :head(branch) } else { :alone }
   @homes = proof_only(
     @homes.set(id, Home { ..@homes.at(id), kind: if root is none { :alone } else { :head } })
   )
@@ -296,7 +296,7 @@ internal inline fn Buckets.show(edit self, head: BucketId, end: End, entry: Entr
   claim @links
     == (old @links).set(head, Link { ..link, ends: link.ends.with_item_at(end, shown(entry)) })
 
-  edit bucket = @pool.at(head)
+  edit bucket = @pool.edit_at(head)
   bucket.set_end(end, bucket.offset, entry)
   @links =
     proof_only(@links.set(head, Link { ..link, ends: link.ends.with_item_at(end, shown(entry)) }))
@@ -315,7 +315,7 @@ internal inline fn Buckets.hang(
   spec link = Link { ..(old @links).at(leaf), role: :leaf(branch, lane), offset }
   claim @links == (old @links).set(leaf, link)
 
-  edit bucket = @pool.at(leaf)
+  edit bucket = @pool.edit_at(leaf)
   (bucket.offset, bucket.role) = (offset, :leaf(branch, lane))
   @links = proof_only(@links.set(leaf, link))
 }
@@ -358,7 +358,7 @@ internal inline fn Buckets.shift(edit self, head: BucketId, amount: Int) {
 
   claim @links == (old @links).set(head, (old @links).at(head).shifted(amount))
 
-  edit bucket = @pool.at(head)
+  edit bucket = @pool.edit_at(head)
   bucket.offset = added_to(bucket.offset, amount)
   @homes = proof_only(Table.of(id => @homes.at(id).shifted(head, amount)))
   @rows = proof_only(Table.of(slot => shifted(@rows.at(slot), head, amount)))
@@ -389,7 +389,7 @@ internal inline fn Buckets.insert(edit self, id: BucketId, base: Offset, entry: 
 
   proof ends_are_best(self, id)
   place = @fill_cell(id, base, entry)
-  edit bucket = @pool.at(id)
+  edit bucket = @pool.edit_at(id)
   (lowest, highest) = (bucket.value_at(low, base), bucket.value_at(high, base))
   slot = slot_in(entry.tag)
   bucket.ends[low] = offset_from(base, min(lowest, entry.value))
@@ -426,7 +426,7 @@ internal inline fn Buckets.set_value(
   changed = Place { ..place, offset: offset_from(base, value) }
   block = @pool.at(place.bucket).blocks[place.cell / width]
   @blocks.at(block).offsets.prefetch(place.cell % width)
-  @blocks.at(block).offsets[place.cell % width] = changed.offset
+  @blocks.edit_at(block).offsets[place.cell % width] = changed.offset
   @rows = proof_only(@rows.set(slot, Row { head: @homes.at(place.bucket).head, entry }))
   @places = proof_only(@places.set(slot, changed))
   @contents = proof_only(@contents.set(place.bucket, contents))
@@ -444,7 +444,7 @@ internal inline fn Buckets.remove(edit self, slot: Slot, place: Place) {
     @bucket(id).slot_at(end) == (old self).bucket(id).slot_at(end)
   }
 
-  edit bucket = @pool.at(place.bucket)
+  edit bucket = @pool.edit_at(place.bucket)
   spec used = bucket.used
   bucket.used &= ~(u32(1) << place.cell)
   proof clearing_a_cell(used, place.cell, bucket.used)
@@ -466,7 +466,7 @@ internal inline fn Buckets.rescan(edit self, id: BucketId, base: Offset, end: En
   claim if before.ends[end] is not none { @contents == old @contents }
 
   proof cells_are_members(self, id)
-  edit bucket = @pool.at(id)
+  edit bucket = @pool.edit_at(id)
   best = best_in(@blocks.items, bucket.blocks, bucket.used, base, end)
   prove (old self).holds(id, slot_in(best.tag)) and best == entry_at(@rows, slot_in(best.tag))
   prove every slot: Slot {
@@ -709,7 +709,7 @@ internal fn Buckets.renumber(edit self, tags: [Tag]) {
         }
     }
 
-    @blocks.at(u32(id)).renumber(tags)
+    @blocks.edit_at(u32(id)).renumber(tags)
   }
 
   @rows = proof_only(Table.of(slot => renumbered_row(@rows.at(slot), tags)))
@@ -739,7 +739,7 @@ inline fn Buckets.fill_cell(edit self, id: BucketId, base: Offset, entry: Entry)
   }
 
   spec contents = @contents_with(id, entry)
-  edit bucket = @pool.at(id)
+  edit bucket = @pool.edit_at(id)
   cell = Cell((~bucket.used).trailing_zeros())
   prove not has_cell(bucket.used, cell)
   proof nothing_has_no_rows()
@@ -756,7 +756,7 @@ inline fn Buckets.fill_cell(edit self, id: BucketId, base: Offset, entry: Entry)
   bucket.used |= u32(1) << cell
   proof setting_a_cell(before.used, cell, bucket.used)
   @blocks.items.prefetch(bucket.blocks[cell / width])
-  @blocks.at(bucket.blocks[cell / width]).set(cell % width, base, entry)
+  @blocks.edit_at(bucket.blocks[cell / width]).set(cell % width, base, entry)
   place = Place { offset: offset_from(base, entry.value), bucket: id, cell }
   @rows = proof_only(@rows.set(slot, Row { head: @homes.at(id).head, entry }))
   (@places, @contents) =

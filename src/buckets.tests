@@ -79,7 +79,7 @@ test "a bucket that's used again has a new generation, until there are none left
   expect not buckets.has(id, 1)
   expect buckets.add() == id and buckets.has(id, 3) and not buckets.has(id, 1)
 
-  buckets.pool.at(id).generation = u32.max_value() - 2
+  buckets.pool.edit_at(id).generation = u32.max_value() - 2
   buckets.release(id)
   expect buckets.add() != id
 }

@@ -1,10 +1,13 @@
 // A list whose items keep their positions, and whose released positions are used again.
 
+import ./journal { Journal }
 import ./table { Table }
 
 pub type Pool<T: Plain> {
   pub readonly items: List<T>,
   vacant: List<u32>,
+  journal: Journal<T>,
+  vacant_journal: Journal<u32>,
   // Whether each position has been given out, and not released since.
   pub readonly taken: ProofOnly<Table<Bool>>,
 }
@@ -26,7 +29,13 @@ spec fn is_vacant_list(vacant: [u32], taken: Table<Bool>, size: Int) -> Bool {
 pub fn Pool.new() -> Pool<T> {
   claim result.items.is_empty()
 
-  Pool { items: [], vacant: [], taken: proof_only(Table.filled(false)) }
+  Pool {
+    items: [],
+    vacant: [],
+    journal: Journal.new(),
+    vacant_journal: Journal.new(),
+    taken: proof_only(Table.filled(false)),
+  }
 }
 
 // Stores an item, and returns its position.
@@ -43,7 +52,7 @@ pub fn Pool.add(edit self, item: T) -> u32 {
   )
 
   position = @reuse() else return @extend(item)
-  @items[position] = item
+  @edit_at(position) = item
   position
 }
 
@@ -56,6 +65,7 @@ pub inline fn Pool.reuse(edit self) -> u32? {
   }
 
   position = try @vacant.pop()
+  @vacant_journal.note(@vacant.size, position)
   @taken = proof_only(@taken.set(position, true))
   position
 }
@@ -71,8 +81,15 @@ pub inline fn Pool.extend(edit self, item: T) -> u32 {
   position
 }
 
-pub inline fn Pool.at(self, position: u32) -> edit T {
+pub inline fn Pool.at(self, position: u32) -> read T {
   @items.get(position) else panic("a position comes from this pool")
+}
+
+// Lends an item to be changed, once any open mark has what it was.
+pub inline fn Pool.edit_at(edit self, position: u32) -> edit T {
+  edit item = @items.get(position) else panic("a position comes from this pool")
+  @journal.note(position, item)
+  item
 }
 
 // Returns the item that was there. The caller mustn't use the position until `add` gives it again.
@@ -83,4 +100,19 @@ internal fn Pool.release(edit self, position: u32) -> T {
   @vacant.push(position)
   @taken = proof_only(@taken.set(position, false))
   @items[position]
+}
+
+pub fn Pool.mark(edit self) {
+  @journal.mark(@items.size)
+  @vacant_journal.mark(@vacant.size)
+}
+
+internal fn Pool.roll_back(edit self, depth: Size) {
+  @journal.roll_back(depth, edit @items)
+  @vacant_journal.roll_back(depth, edit @vacant)
+}
+
+pub fn Pool.keep(edit self, depth: Size) {
+  @journal.keep(depth)
+  @vacant_journal.keep(depth)
 }

@@ -52,7 +52,7 @@ fn Trees.crown(
   claim @notes == with_state(with_state(old @notes, root_in(had), :loose), root, :held)
 
   proof look_at_bucket(self, buckets, head)
-  edit branch = @branches.at(root)
+  edit branch = @branches.edit_at(root)
   (branch.offset, branch.above, branch.tally) = (base, :head(head), tally)
   buckets.set_root(head, root)
   @tallies = proof_only(@tallies.set(head, tally))
@@ -98,7 +98,7 @@ internal inline fn Trees.add_to_tally(
   claim @has_branches_of(old self, root, 0, none)
 
   proof look_at(self, buckets, root)
-  edit tally = @branches.at(root).tally
+  edit tally = @branches.edit_at(root).tally
   tally = Tally { size: tally.size + size, total: tally.total + total }
   @tallies = proof_only(@tallies.set(head, @branches.items[root].tally))
 }
@@ -115,7 +115,7 @@ fn Trees.push(edit self, edit buckets: Buckets, id: BranchId, base: Offset, chil
 
   proof look_at(self, buckets, id)
   lane = Lane(@branches.at(id).count)
-  @branches.at(id).count += 1
+  @branches.edit_at(id).count += 1
   @link(edit buckets, id, base, lane, child)
   @notes = proof_only(held(@notes, child.id, height).set(id, @notes.at(id).gone_stale()))
   @loose_leaves = proof_only(with_leaf(@loose_leaves, child.id, height, false))
@@ -169,7 +169,7 @@ fn Trees.pop(edit self, buckets: Buckets, id: BranchId, base: Offset) -> Child {
     and @count(id) < fanout
     and result.id == @child(id, Lane(@count(id)))
 
-  @branches.at(id).count -= 1
+  @branches.edit_at(id).count -= 1
   lane = Lane(@branches.at(id).count)
   proof look_at_lane(old self, buckets, id, lane)
   child = @lanes[id].children[lane]
@@ -197,7 +197,7 @@ inline fn Trees.link(
   if @branches.at(id).height == 1 {
     buckets.hang(child.id, id, lane, offset_from(base, child.base))
   } else {
-    edit branch = @branches.at(child.id)
+    edit branch = @branches.edit_at(child.id)
     (branch.offset, branch.above) = (offset_from(base, child.base), :branch(id, lane))
   }
 }

@@ -145,7 +145,7 @@ internal inline fn Trees.shift(
   proof look_at(self, buckets, root)
   spec leaf_ends = Table.of(leaf => @shifted_leaf(buckets, leaf, head, amount))
   buckets.shift(head, amount)
-  edit branch = @branches.at(root)
+  edit branch = @branches.edit_at(root)
   branch.offset = added_to(branch.offset, amount)
   branch.tally.total += i128(amount) * branch.tally.size
   @notes = proof_only(Table.of(id => @notes.at(id).shifted(head, amount)))
