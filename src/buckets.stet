@@ -49,7 +49,7 @@ pub type Bucket {
   // A bit for each cell. A block belongs to the bucket only while one of its cells is in use.
   used: u32 = 0,
   blocks: [u32; capacity / width] = [0; capacity / width],
-  // It's odd while the bucket is a group, and never has the same odd value twice.
+  // It's odd while the bucket is a group, and no two of its groups have the same one.
   pub readonly generation: u32 = 0,
 }
 
@@ -99,6 +99,9 @@ inline fn Bucket.owns_block_of(self, cell: Cell) -> Bool {
 pub type Buckets {
   pool: Pool<Bucket>,
   blocks: Pool<Block>,
+  // For each bucket, the even number after the last generation that it was given. A roll back
+  // leaves these alone, so that the ids of the groups that it takes away aren't given again.
+  spent: List<u32>,
   // These two are by slot.
   pub readonly rows: ProofOnly<Rows>,
   pub readonly places: ProofOnly<Places>,
@@ -187,6 +190,7 @@ pub fn Buckets.new() -> Buckets {
   Buckets {
     pool: Pool.new(),
     blocks: Pool.new(),
+    spent: [],
     rows: proof_only(Table.filled(none)),
     places: proof_only(Table.filled(none)),
     homes: proof_only(Table.filled(Home { kind: :unused, head: 0, base: 0 })),
@@ -219,9 +223,9 @@ pub inline fn Buckets.add(edit self) -> BucketId {
   claim @generations.at(result) == (old @generations).at(result) + 1
   claim @generations == (old @generations).set(result, @generations.at(result))
 
-  id = @pool.reuse() else @pool.extend(Bucket {})
-  edit bucket = @pool.edit_at(id)
-  bucket = Bucket { generation: bucket.generation + 1 }
+  id = take_bucket(edit @pool, edit @spent)
+  @pool.edit_at(id) = Bucket { generation: @spent[id] + 1 }
+  @spent[id] += 2
   @homes = proof_only(@homes.set(id, Home { kind: :alone, head: id, base: 0 }))
   @links = proof_only(@links.set(id, new_link))
   @generations = proof_only(@generations.set(id, @pool.items[id].generation))
@@ -238,14 +242,14 @@ pub inline fn Buckets.retire(edit self, id: BucketId) {
   @generations = proof_only(@generations.set(id, @pool.items[id].generation))
 }
 
-// The bucket has to be empty. One that has run out of generations is never used again.
+// The bucket has to be empty.
 internal inline fn Buckets.release(edit self, id: BucketId) {
   proved require @kind(id) is not :unused and not @contents.at(id).has_cells
   claim is_retired(@generations, old @generations, id)
   claim @homes == (old @homes).set(id, Home { ..(old @homes).at(id), kind: :unused })
 
   @retire(id)
-  if @pool.at(id).generation < u32.max_value() - 1 { _ = @pool.release(id) }
+  _ = @pool.release(id)
   @homes = proof_only(@homes.set(id, Home { ..@homes.at(id), kind: :unused }))
 }
 
@@ -778,6 +782,15 @@ inline fn Buckets.fill_cell(edit self, id: BucketId, base: Offset, entry: Entry)
   prove are_ends_shown(@pool.items, @contents, @places)
   prove are_ends_best(@rows, @places, @contents)
   place
+}
+
+// A bucket that has run out of generations is passed over, and stays out of the pool.
+inline fn take_bucket(edit pool: Pool<Bucket>, edit spent: List<u32>) -> BucketId {
+  loop {
+    id = pool.reuse() else pool.extend(Bucket {})
+    if id == spent.size { spent.push(0) }
+    if spent[id] < u32.max_value() - 1 { return id }
+  }
 }
 
 fn take_block(edit blocks: Pool<Block>) -> u32 {

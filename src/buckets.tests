@@ -79,7 +79,9 @@ test "a bucket that's used again has a new generation, until there are none left
   expect not buckets.has(id, 1)
   expect buckets.add() == id and buckets.has(id, 3) and not buckets.has(id, 1)
 
-  buckets.pool.edit_at(id).generation = u32.max_value() - 2
+  buckets.release(id)
+  buckets.spent[id] = u32.max_value() - 3
+  expect buckets.add() == id and buckets.has(id, u32.max_value() - 2)
   buckets.release(id)
   expect buckets.add() != id
 }
