@@ -720,6 +720,21 @@ internal fn Buckets.renumber(edit self, tags: [Tag]) {
   proof renumbering_keeps_order(tags)
 }
 
+pub fn Buckets.mark(edit self) {
+  @pool.mark()
+  @blocks.mark()
+}
+
+internal fn Buckets.roll_back(edit self, depth: Size) {
+  @pool.roll_back(depth)
+  @blocks.roll_back(depth)
+}
+
+pub fn Buckets.keep(edit self, depth: Size) {
+  @pool.keep(depth)
+  @blocks.keep(depth)
+}
+
 inline fn Buckets.entry_in(self, bucket: Bucket, cell: Cell, base: Offset) -> Entry {
   claim result.tag == tag_in(bucket, @blocks.items, cell)
   claim result.value == added_to(base, offset_in(bucket, @blocks.items, cell))

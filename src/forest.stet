@@ -28,6 +28,9 @@ import ./trees {
 
 pub type Forest { pub readonly buckets: Buckets, trees: Trees, next_birth: u32 }
 
+// What a mark needs besides the journals.
+pub type ForestMark { next_birth: u32 }
+
 // A member's group, the root of its tree if it has one, and the base of the member's bucket.
 pub type Position { pub readonly head: BucketId, root: BranchId?, base: Offset }
 
@@ -673,6 +676,24 @@ simd fn Forest.mend(edit self, id: BucketId, base: Offset, end: End) {
   if bucket.role is :leaf(branch, lane) {
     @trees.report(edit @buckets, branch, base_under(base, bucket.offset), lane, end, best)
   }
+}
+
+pub fn Forest.mark(edit self) -> ForestMark {
+  @buckets.mark()
+  @trees.mark()
+  ForestMark { next_birth: @next_birth }
+}
+
+// Puts every bucket and branch back as it was at a mark, and closes the later marks.
+internal fn Forest.roll_back(edit self, depth: Size, mark: ForestMark) {
+  @buckets.roll_back(depth)
+  @trees.roll_back(depth)
+  @next_birth = mark.next_birth
+}
+
+pub fn Forest.keep(edit self, depth: Size) {
+  @buckets.keep(depth)
+  @trees.keep(depth)
 }
 
 // Counts the births from 0 again, in the same order. This is needed once in 2^32 insertions.

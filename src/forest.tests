@@ -44,3 +44,30 @@ test "a steady turnover of members needs no more buckets" {
 
   expect tracked.forest.add_group() <= 6
 }
+
+test "a roll back splits any kind of merge again, and the forest can go on from there" {
+  sizes = [each(0, 20, 600), each(1, 20, 600)]
+  var tracked = Tracked { roster: roster_with_slots(1200) }
+  heads = [tracked.forest.add_group(), tracked.forest.add_group()]
+  for side, size in sizes {
+    for at in 0..size {
+      tracked.insert(heads[side], Slot(2 * at + side), at * 7 % 11)
+    }
+  }
+
+  before = copy tracked
+  mark = tracked.forest.mark()
+  tracked.forest.shift(heads[1], -3)
+  tracked.forest.merge(heads[0], heads[1], edit tracked.roster)
+  while tracked.pop(heads[0], low) is not none {}
+  tracked.forest.roll_back(0, mark)
+  tracked.roster = before.roster
+
+  for head in heads {
+    var expected = before.forest.members(head)
+    expect tracked.forest.members(head) == expected
+    expect tracked.forest.total(head) == before.forest.total(head)
+    expected.sort_by_int(entry => -entry.value)
+    for entry in expected { expect tracked.pop(head, high) == slot_in(entry.tag) }
+  }
+}

@@ -3,6 +3,12 @@
 
 part of trees
 
+// Lends a branch's lanes to be changed, once any open mark has what they were.
+inline fn Trees.edit_lanes(edit self, id: BranchId) -> edit Lanes {
+  @lanes_journal.note(id, @lanes[id])
+  @lanes[id]
+}
+
 // Adds a loose branch with no children.
 fn Trees.add_branch(
   edit self,
@@ -191,9 +197,10 @@ inline fn Trees.link(
 ) {
   proved require @height(id) != 1 or buckets.kind(child.id) is :leaf
 
-  @lanes[id].children[lane] = child.id
-  @lanes[id].set(low, lane, base, child.ends[low])
-  @lanes[id].set(high, lane, base, child.ends[high])
+  edit lanes = @edit_lanes(id)
+  lanes.children[lane] = child.id
+  lanes.set(low, lane, base, child.ends[low])
+  lanes.set(high, lane, base, child.ends[high])
   if @branches.at(id).height == 1 {
     buckets.hang(child.id, id, lane, offset_from(base, child.base))
   } else {
@@ -238,7 +245,7 @@ inline fn Trees.record_leaf(
   claim is_set(@lanes_of(id).ends, (old self).lanes_of(id).ends, end, lane, base, best)
 
   proof look_at_lane(self, buckets, id, lane)
-  @lanes[id].set(end, lane, base, best)
+  @edit_lanes(id).set(end, lane, base, best)
   @leaf_ends = proof_only(@leaf_ends.set(leaf, @leaf_ends.at(leaf).with_item_at(end, best)))
   @notes = proof_only(@notes.set(id, @notes.at(id).stale_at(end)))
 }
@@ -265,7 +272,7 @@ inline fn Trees.record(
     and @lanes_of(id).children == (old self).lanes_of(id).children
 
   proof look_at_lane(self, buckets, id, lane)
-  @lanes[id].set(end, lane, base, best)
+  @edit_lanes(id).set(end, lane, base, best)
   @notes = proof_only(
     @notes.set(child, @notes.at(child).with_end(end, best)).set(id, @notes.at(id).stale_at(end))
   )

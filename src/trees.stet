@@ -12,6 +12,7 @@ part tree_edits, proofs/trees
 
 import ./bucket_notes { Home, Link, exchanged, other_of, shown }
 import ./buckets { BranchId, BucketId, Buckets, Lane, Role, fanout }
+import ./journal { Journal }
 import ./lanes {
   Lanes, entry_in, is_best, is_renumbered, is_set, lanes_follow_their_base,
   the_best_follows_its_base, the_best_survives_renumbering,
@@ -45,6 +46,7 @@ type Child { id: u32, base: Offset, ends: [Entry; 2] }
 pub type Trees {
   branches: Pool<Branch>,
   lanes: List<Lanes>,
+  lanes_journal: Journal<Lanes>,
   // This is by branch.
   pub readonly notes: ProofOnly<Table<Note>>,
   // These are by bucket: the ends that a leaf's branch has for it, whether it has no branch just
@@ -64,6 +66,7 @@ pub fn Trees.new() -> Trees {
   Trees {
     branches: Pool.new(),
     lanes: [],
+    lanes_journal: Journal.new(),
     notes: proof_only(Table.filled(unused_note)),
     leaf_ends: proof_only(Table.filled(no_ends)),
     loose_leaves: proof_only(Table.filled(false)),
@@ -475,7 +478,7 @@ internal fn Trees.renumber(edit self, buckets: Buckets, tags: [Tag]) {
         }
     }
 
-    @lanes[at].renumber(tags)
+    @edit_lanes(BranchId(at)).renumber(tags)
   }
 
   @leaf_ends = proof_only(Table.of(leaf => renumbered_ends(@leaf_ends.at(leaf), tags)))
@@ -503,6 +506,21 @@ internal fn Trees.renumber(edit self, buckets: Buckets, tags: [Tag]) {
 
   prove @are_ends_best()
   prove @are_ends_recorded()
+}
+
+pub fn Trees.mark(edit self) {
+  @branches.mark()
+  @lanes_journal.mark(@lanes.size)
+}
+
+internal fn Trees.roll_back(edit self, depth: Size) {
+  @branches.roll_back(depth)
+  @lanes_journal.roll_back(depth, edit @lanes)
+}
+
+pub fn Trees.keep(edit self, depth: Size) {
+  @branches.keep(depth)
+  @lanes_journal.keep(depth)
 }
 
 // Puts a branch that was a root, or else its children, in a tree that's at least as large.
