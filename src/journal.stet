@@ -33,6 +33,11 @@ pub inline fn Journal.note(edit self, position: Int, before: T) {
   if edit @log is some(log) { log.value.note(position, before) }
 }
 
+// Remembers it even then, for an owner that has to retrace every step.
+pub inline fn Journal.note_again(edit self, position: Int, before: T) {
+  if edit @log is some(log) { log.changes.push(Change { position, before }) }
+}
+
 // Puts a list back as it was at a mark, and closes the later ones.
 pub fn Journal.roll_back(edit self, depth: Size, edit items: List<T>) {
   size = @size_at(depth)
@@ -53,16 +58,16 @@ pub fn Journal.keep(edit self, depth: Size) {
   if depth == 0 { @log = none } else { @open_log().starts.truncate(depth) }
 }
 
-fn Journal.size_at(self, depth: Size) -> Size { @open_log().starts[depth].size }
+pub fn Journal.size_at(self, depth: Size) -> Size { @open_log().starts[depth].size }
 
 // Returns the changes since a mark, earliest first.
-fn Journal.since(self, depth: Size) -> [Change<T>] {
+pub fn Journal.since(self, depth: Size) -> [Change<T>] {
   log = @open_log()
   log.changes[log.starts[depth].changes..]
 }
 
 // Forgets the changes since a mark, which have been undone, and closes the later marks.
-fn Journal.rewind(edit self, depth: Size) {
+pub fn Journal.rewind(edit self, depth: Size) {
   edit log = @open_log()
   log.changes.truncate(log.starts[depth].changes)
   log.starts.truncate(depth + 1)

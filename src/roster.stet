@@ -5,6 +5,7 @@
 // therefore hashes nothing, and inserting the same key again is only a lookup.
 
 import ./buckets { BucketId, Cell, Place }
+import ./journal { Journal }
 import ./order { Offset, Slot }
 import ./table { Table }
 
@@ -19,6 +20,8 @@ const unplaced: [Seat; 1] = [:vacant(none, none)]
 pub type Roster<K: Key + Copy + Owned> {
   seats: Map<K, [Seat; 1]>,
   first_vacant: Slot?,
+  seat_journal: Journal<[Seat; 1]>,
+  key_journal: Journal<K>,
   // Each slot's key, even if it's vacant, and the place of its member, if it has one.
   pub readonly keys: ProofOnly<List<K>>,
   pub readonly places: ProofOnly<Table<Place?>>,
@@ -29,6 +32,9 @@ pub type Roster<K: Key + Copy + Owned> {
       and place_in(@seats.entry_list()[slot].value[0]) == @places.at(Slot(slot))
   }
   claim every slot: Slot { @places.at(slot) is none or slot < @keys.size }
+
+// What a mark needs besides the journals.
+pub type RosterMark { first_vacant: Slot? }
 
 spec fn place_in(seat: Seat) -> Place? {
   if seat is :taken(offset, bucket, cell) { Place { offset, bucket, cell } } else { none }
@@ -52,6 +58,8 @@ pub fn Roster.new() -> Roster<K> {
   Roster {
     seats: Map(),
     first_vacant: none,
+    seat_journal: Journal.new(),
+    key_journal: Journal.new(),
     keys: proof_only([]),
     places: proof_only(Table.filled(none)),
   }
@@ -88,7 +96,7 @@ pub inline fn Roster.prefetch(self, slot: Slot) { @seats.value_at(slot).prefetch
 pub inline fn Roster.set_place(edit self, slot: Slot, place: Place) {
   claim @keys == old @keys and @places == (old @places).set(slot, place)
 
-  @seat(slot) = :taken(place.offset, place.bucket, place.cell)
+  @edit_seat(slot) = :taken(place.offset, place.bucket, place.cell)
   @places = proof_only(@places.set(slot, place))
 }
 
@@ -141,10 +149,46 @@ pub spec fn Roster.has_admitted(self, before: Roster<K>, key: K, slot: Slot) -> 
 pub inline fn Roster.release(edit self, slot: Slot) {
   claim @keys == old @keys and @places == (old @places).set(slot, none)
 
-  @seat(slot) = :vacant(none, @first_vacant)
+  @edit_seat(slot) = :vacant(none, @first_vacant)
   @places = proof_only(@places.set(slot, none))
   if @first_vacant is some(next) { @set_previous(next, slot) }
   @first_vacant = slot
+}
+
+pub fn Roster.mark(edit self) -> RosterMark {
+  @seat_journal.mark(@seats.size)
+  @key_journal.mark(@seats.size)
+  RosterMark { first_vacant: @first_vacant }
+}
+
+// Puts every key and seat back as it was at a mark, and closes the later marks.
+internal fn Roster.roll_back(edit self, depth: Size, mark: RosterMark) {
+  size = @key_journal.size_at(depth)
+  while @seats.size > size { @seats.swap_remove(copy @seats.key_at(@seats.size - 1)) }
+
+  // A key may have gone from slot to slot. Retracing each step means that it's never in two.
+  for change in reverse @key_journal.since(depth) {
+    if change.position < size { replace_key(edit @seats, change.position, change.before) }
+  }
+
+  for change in reverse @seat_journal.since(depth) {
+    if change.position < size { @seats.value_at(change.position) = change.before }
+  }
+
+  @key_journal.rewind(depth)
+  @seat_journal.rewind(depth)
+  @first_vacant = mark.first_vacant
+}
+
+pub fn Roster.keep(edit self, depth: Size) {
+  @seat_journal.keep(depth)
+  @key_journal.keep(depth)
+}
+
+// Gives a slot a key that no slot has, and leaves its seat as it is.
+fn replace_key<K: Key + Copy + Owned>(edit seats: Map<K, [Seat; 1]>, slot: Int, key: K) {
+  if seats.put(key, copy seats.value_at(slot)) is not none { panic("a key has only one slot") }
+  seats.swap_remove(copy seats.key_at(slot))
 }
 
 fn Roster.admit_to_vacancy(edit self, key: K, vacant: Slot) -> Slot? {
@@ -160,6 +204,8 @@ fn Roster.admit_to_vacancy(edit self, key: K, vacant: Slot) -> Slot? {
 
     // The Map moves its newest key into the gap.
     @unlink(vacant)
+    @seat_journal.note(vacant, @seats.value_at(vacant))
+    @key_journal.note_again(vacant, @seats.key_at(vacant))
     @seats.swap_remove(copy @seats.key_at(vacant))
     @keys = proof_only(@keys[..size].with_item_at(vacant, key))
     return vacant
@@ -174,9 +220,17 @@ inline fn slot_at(position: Int) -> Slot {
   Slot.of(position) else panic("a Map has fewer than 2^32 entries")
 }
 
-inline fn Roster.seat(self, position: Int) -> edit Seat {
+inline fn Roster.seat(self, position: Int) -> read Seat {
   if not 0 <= position < @seats.size { panic("a slot comes from this roster") }
   @seats.value_at(position)[0]
+}
+
+// Lends a seat to be changed, once any open mark has what it was.
+inline fn Roster.edit_seat(edit self, slot: Slot) -> edit Seat {
+  if slot >= @seats.size { panic("a slot comes from this roster") }
+  edit seat = @seats.value_at(slot)
+  @seat_journal.note(slot, seat)
+  seat[0]
 }
 
 inline fn Roster.unlink(edit self, slot: Slot) {
@@ -185,7 +239,7 @@ inline fn Roster.unlink(edit self, slot: Slot) {
   (previous, next) = @neighbors(slot)
   if next is some(after) { @set_previous(after, previous) }
   match previous {
-    some(before) => @seat(before) = :vacant(@neighbors(before).0, next)
+    some(before) => @edit_seat(before) = :vacant(@neighbors(before).0, next)
     none => @first_vacant = next
   }
 }
@@ -193,7 +247,7 @@ inline fn Roster.unlink(edit self, slot: Slot) {
 inline fn Roster.set_previous(edit self, slot: Slot, previous: Slot?) {
   claim @keys == old @keys and @places == old @places
 
-  @seat(slot) = :vacant(previous, @neighbors(slot).1)
+  @edit_seat(slot) = :vacant(previous, @neighbors(slot).1)
 }
 
 inline fn Roster.neighbors(self, slot: Slot) -> (Slot?, Slot?) {

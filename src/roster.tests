@@ -28,3 +28,30 @@ test "each member keeps its slot, and no more are used than there were members a
     }
   }
 }
+
+// Adds a key that's absent, or removes one that's present.
+fn Roster.toggle(edit self, key: K) {
+  if @find(key) is some(slot) { return @release(slot) }
+  slot = @admit(key) else panic("the key is absent")
+  @set_place(slot, place_for(slot))
+}
+
+test "a roll back restores every key and seat, even if keys have changed slots" (
+  earlier: List<SmallKey>,
+  outer: List<SmallKey>,
+  inner: List<SmallKey>,
+) {
+  var roster = Roster<Text>.new(), marks = List<(RosterMark, Roster<Text>)>()
+  for numbers in [earlier, outer, inner] {
+    marks.push((roster.mark(), copy roster))
+    for number in numbers + numbers.reversed() + numbers { roster.toggle("key {number}") }
+  }
+
+  for depth in if each(false, true) { [2, 1, 0] } else { [1, 1, 0] } {
+    (mark, before) = marks[depth]
+    roster.roll_back(depth, mark)
+    expect roster.seats.entry_list() == before.seats.entry_list()
+    expect roster.first_vacant == before.first_vacant
+    for number in inner { roster.toggle("key {number}") }
+  }
+}
