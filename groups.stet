@@ -14,6 +14,9 @@ pub type Groups<K: Key + Copy + Owned> = container.Groups<K>
 // Names a group, in the container that it came from or a later copy.
 pub type GroupId = container.GroupId
 
+// Names a point to roll back to, in the container that it came from or a later copy.
+pub type Mark = container.Mark
+
 // A `key` and its `value`.
 pub type Member<K> = container.Member<K>
 

@@ -206,3 +206,127 @@ test "a copy of the container is independent, and takes the same ids" {
   _ = groups.pop_min(group)
   expect saved.members(group) == [member("a", 1), member("b", 2)]
 }
+
+test "a roll back undoes adjustments, a merge, an extraction and an insertion" {
+  var groups = Groups<Text>.new()
+  first = group_with(edit groups, [("a", 12), ("b", 7)])
+  second = group_with(edit groups, [("c", 5)])
+  mark = groups.mark()
+  groups.adjust_group(first, -4)
+  groups.merge(first, second)
+  groups.adjust_group(first, -1)
+  expect groups.pop_min(first) == member("b", 2)
+  groups.insert(first, "d", 9)
+  expect groups.total(first) == 20
+
+  groups.roll_back(mark)
+  expect groups.members(first) == [member("a", 12), member("b", 7)] and groups.total(first) == 19
+  expect groups.members(second) == [member("c", 5)] and groups.group_of("c") == second
+  expect not groups.has("d")
+  groups.adjust_group(second, 10)
+  expect groups.value("c") == 15 and groups.value("a") == 12
+}
+
+test "a roll back gives a member its age again, even if its key was used again" {
+  var groups = Groups<Text>.new()
+  group = group_with(edit groups, [("x", 3), ("y", 3), ("z", 3)])
+  mark = groups.mark()
+  _ = groups.remove("x")
+  groups.insert(group, "x", 3)
+  expect groups.min(group) == member("y", 3)
+
+  groups.roll_back(mark)
+  groups.insert(group, "w", 3)
+  expect groups.members(group).map(found => found.key) == ["x", "y", "z", "w"]
+  expect groups.min(group) == member("x", 3) and groups.max(group) == member("x", 3)
+}
+
+test "a roll back returns a removed group, and an added one's id is refused for good" {
+  var groups = Groups<Text>.new()
+  group = group_with(edit groups, [("a", 1)])
+  mark = groups.mark()
+  abandoned = group_with(edit groups, [("c", 2)])
+  _ = groups.remove_group(group)
+
+  groups.roll_back(mark)
+  later = groups.add_group()
+  expect later != abandoned
+  expect groups.adjust_group(abandoned, 1) fails :unknown_group
+  expect groups.members(group) == [member("a", 1)] and groups.size(later) == 0
+  groups.insert(later, "c", 4)
+  expect groups.members(later) == [member("c", 4)]
+}
+
+test "a group that has returned doesn't pass on the id of one that took its place" {
+  var groups = Groups<Text>.new()
+  group = groups.add_group()
+  mark = groups.mark()
+  _ = groups.remove_group(group)
+  abandoned = groups.add_group()
+
+  groups.roll_back(mark)
+  expect groups.has_group(group) and not groups.has_group(abandoned)
+  _ = groups.remove_group(group)
+  expect groups.add_group() != abandoned
+  expect not groups.has_group(group) and not groups.has_group(abandoned)
+}
+
+test "marks nest, and one that's closed never opens again" {
+  var groups = Groups<Text>.new()
+  group = group_with(edit groups, [("a", 0)])
+  first = groups.mark()
+  groups.adjust_group(group, 1)
+  second = groups.mark()
+  groups.adjust_group(group, 10)
+  third = groups.mark()
+  groups.adjust_group(group, 100)
+
+  groups.roll_back(second)
+  expect groups.value("a") == 1
+  expect groups.roll_back(third) fails :unknown_mark
+  groups.adjust_group(group, 20)
+  groups.roll_back(second)
+  expect groups.value("a") == 1
+
+  groups.adjust_group(group, 5)
+  groups.keep(second)
+  expect groups.value("a") == 6
+  fourth = groups.mark()
+  expect groups.roll_back(second) fails :unknown_mark
+  expect groups.keep(third) fails :unknown_mark
+  expect groups.value("a") == 6
+
+  groups.roll_back(first)
+  expect groups.value("a") == 0
+  expect groups.keep(fourth) fails :unknown_mark
+  groups.keep(first)
+  expect groups.keep(first) fails :unknown_mark
+}
+
+test "values at the limits don't refuse a roll back" {
+  var groups = Groups<Text>.new()
+  group = group_with(edit groups, [("a", top), ("b", 0)])
+  mark = groups.mark()
+  groups.adjust_group(group, bottom)
+  expect groups.members(group) == [member("a", -1), member("b", bottom)]
+  expect groups.adjust_group(group, -1) fails :overflow
+
+  groups.roll_back(mark)
+  expect groups.members(group) == [member("a", top), member("b", 0)] and groups.total(group) == top
+  expect groups.adjust_group(group, 1) fails :overflow
+}
+
+test "a copy has the same open marks, and goes on independently" {
+  var groups = Groups<Text>.new()
+  _ = group_with(edit groups, [("a", 1)])
+  mark = groups.mark()
+  groups.adjust("a", 1)
+  var other = copy groups
+
+  groups.keep(mark)
+  other.roll_back(mark)
+  expect groups.value("a") == 2 and other.value("a") == 1
+  expect groups.roll_back(mark) fails :unknown_mark
+  other.roll_back(mark)
+  expect groups.value("a") == 2 and other.value("a") == 1
+}

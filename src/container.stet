@@ -7,24 +7,33 @@
 part standings
 
 import ./buckets { BucketId }
-import ./forest { Forest, members_are_in_groups }
+import ./forest { Forest, ForestMark, members_are_in_groups }
 import ./lookahead { Lookahead }
 import ./order { End, Entry, Slot, fits, high, low, slot_in }
-import ./roster { Roster }
+import ./roster { Roster, RosterMark }
 import ./rows {
   Rows, are_members, are_oldest_first, entry_at, gaining_adds_up, is_in, is_listed, merging_adds_up,
   no_rows_add_up_to_nothing, one_row_changes, shifting_adds_up, size_of, total_of,
 }
 
-// Names a group. Once the group is gone, its id is refused, and is never given to another. Nothing
-// ties an id to one container, so use it only with the one that it came from, or a later copy.
+// Names a group. While the group is gone, its id is refused, and it's never given to another.
+// Nothing ties an id to one container, so use it only with the one that it came from, or a later
+// copy.
 pub type GroupId { head: BucketId, generation: u32 } where generation % 2 == 1
 
 GroupId is Equal
 
+// Names a point that a container can go back to. Once it's closed it's refused for good. Like a
+// GroupId, it's only for the container that it came from, or a later copy.
+pub type Mark { depth: Size, serial: Int }
+
+Mark is Equal
+
+type OpenMark { serial: Int, forest: ForestMark, roster: RosterMark }
+
 pub data Member<K> { key: K, value: Int }
 
-pub type Refusal = unknown_group | unknown_key | duplicate_key | overflow
+pub type Refusal = unknown_group | unknown_key | duplicate_key | overflow | unknown_mark
 
 Refusal is Shown {
   fn text(self) -> Text {
@@ -33,6 +42,7 @@ Refusal is Shown {
       :unknown_key => "no member has that key"
       :duplicate_key => "a member already has that key"
       :overflow => "a member's value wouldn't fit in 64 bits"
+      :unknown_mark => "there's no such open mark"
     }
   }
 }
@@ -41,7 +51,14 @@ Refusal is Shown {
 //
 // The claims speak of a member's `standing`, which is its group, its value and its age. That and
 // their other words are in standings.stet.
-pub type Groups<K: Key + Copy + Owned> { forest: Forest, roster: Roster<K>, lookahead: Lookahead }
+pub type Groups<K: Key + Copy + Owned> {
+  forest: Forest,
+  roster: Roster<K>,
+  lookahead: Lookahead,
+  // The open marks, earliest first, and how many marks have ever been made.
+  marks: List<OpenMark>,
+  next_serial: Int,
+}
   claim @forest.is_valid() and @forest.is_seated(@roster.places)
   // A call that's refused changes nothing. proved.stet has this for `insert`, which may grow the
   // hash table of keys first.
@@ -61,7 +78,13 @@ pub fn Groups.new() -> Groups<K> {
   claim every key: K { result.standing(key) is none }
   claim every group: GroupId { not result.has_group(group) }
 
-  Groups { forest: Forest.new(), roster: Roster.new(), lookahead: Lookahead.new() }
+  Groups {
+    forest: Forest.new(),
+    roster: Roster.new(),
+    lookahead: Lookahead.new(),
+    marks: [],
+    next_serial: 0,
+  }
 }
 
 // Adds an empty group. O(1).
@@ -267,6 +290,35 @@ pub fn Groups.remove_group(edit self, group: GroupId) -> List<Member<K>> fails R
   members
 }
 
+// Opens a mark, which `roll_back` can return to until it's closed. Marks nest to any depth. O(1).
+pub fn Groups.mark(edit self) -> Mark {
+  mark = Mark { depth: @marks.size, serial: @next_serial }
+  @next_serial = @next_serial.checked_add(1) else panic("2^63 marks would take centuries")
+  @marks.push(OpenMark { serial: mark.serial, forest: @forest.mark(), roster: @roster.mark() })
+  mark
+}
+
+// Undoes every change since an open mark. That mark stays open, and the later ones are closed. It
+// takes time in proportion to the work that it undoes.
+pub fn Groups.roll_back(edit self, mark: Mark) fails Refusal {
+  depth = @depth_of(mark)
+  @forest.roll_back(depth, @marks[depth].forest)
+  @roster.roll_back(depth, @marks[depth].roster)
+  @marks.truncate(depth + 1)
+
+  // It may have foreseen slots that no longer exist.
+  @lookahead = Lookahead.new()
+}
+
+// Closes an open mark and the later ones, and changes no member or group. An earlier mark can still
+// undo the changes since. It takes at most as long as they did.
+pub fn Groups.keep(edit self, mark: Mark) fails Refusal {
+  depth = @depth_of(mark)
+  @forest.keep(depth)
+  @roster.keep(depth)
+  @marks.truncate(depth)
+}
+
 pub fn Groups.has(self, key: K) -> Bool {
   claim result == (@standing(key) is not none)
 
@@ -432,6 +484,10 @@ inline fn Groups.member(self, slot: Slot, value: Int) -> Member<K> {
 
 inline fn Groups.head_of(self, group: GroupId) -> BucketId fails Refusal {
   if @has_group(group) { group.head } else { fail :unknown_group }
+}
+
+inline fn Groups.depth_of(self, mark: Mark) -> Size fails Refusal {
+  if @marks.get(mark.depth)?.serial == mark.serial { mark.depth } else { fail :unknown_mark }
 }
 
 inline fn Groups.id_of(self, head: BucketId) -> GroupId {

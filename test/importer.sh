@@ -31,7 +31,10 @@ fn main() {
   Console.print("{groups.min(north) == groups.pop_min(north)}")
   Console.print("{groups.max(north) == groups.pop_max(north)}")
   Console.print("{groups.value("Dara") == groups.remove("Dara")}")
-  Console.print("{groups.remove_group(north).size}")
+  mark = groups.mark()
+  Console.print("{groups.remove_group(north).size} {groups.mark() == mark}")
+  groups.roll_back(mark)
+  groups.keep(mark)
 }
 END
 
