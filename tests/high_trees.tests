@@ -121,3 +121,28 @@ test "a group with a high tree agrees with the model, until it's empty" {
   expect pair.real.pop_min(pair.large) is none
   pair.compare()
 }
+
+// The pops foresee members that the roll back then takes away, slots and all.
+test "a high tree comes back whole, after a trial that replaced its members" {
+  set_time_limit(120s)
+  spread = each(3, 1 << 61)
+  var rng = random.new(spread), pair = Pair.new()
+  for _ in 0..3000 {
+    pair.real.merge(pair.large, pair.add_part(17, edit rng, spread))
+  }
+
+  (mark, rows) = (pair.real.mark(), copy pair.rows)
+  for _ in 0..3000 {
+    pair.real.merge(pair.large, pair.add_part(17, edit rng, spread))
+  }
+
+  pair.adjust_large(spread / 2)
+  for key in pair.pop(20_000, is_max: false) { pair.disturb(key, edit rng, spread) }
+  if each(false, true) { _ = pair.real.remove_group(pair.large) }
+
+  pair.real.roll_back(mark)
+  for key in rows.size..pair.rows.size { expect not pair.real.has(key) }
+  pair.rows = rows
+  pair.compare()
+  _ = pair.pop(pair.real.size(pair.large), is_max: true)
+}

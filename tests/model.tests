@@ -1,7 +1,7 @@
 // Compares the package with a plain list that's written from SPEC.md, and that touches every member
-// each time. It sees only what a user of the package does.
+// each time. A mark copies all of it. It sees only what a user of the package does.
 
-import groups { GroupId, Groups, Member, Refusal }
+import groups { GroupId, Groups, Mark, Member, Refusal }
 import random
 
 data Row { key: Int, group: GroupId, value: Int }
@@ -10,8 +10,22 @@ fn Row.adjusted(self, amount: Int) -> Row {
   Row { ..self, value: Int.of(i128(@value) + amount) else fail Refusal.overflow }
 }
 
-// The rows are oldest first.
-type Model { rows: List<Row> = [], groups: List<GroupId> = [] }
+data Saved { mark: Mark, rows: List<Row>, groups: List<GroupId> }
+
+// The rows and the open marks are oldest first.
+type Model { rows: List<Row> = [], groups: List<GroupId> = [], open: List<Saved> = [] }
+
+fn Model.find_mark(self, mark: Mark) -> Size {
+  @open.find_where(saved => saved.mark == mark) else fail Refusal.unknown_mark
+}
+
+fn Model.roll_back(edit self, mark: Mark) {
+  at = @find_mark(mark)
+  (@rows, @groups) = (@open[at].rows, @open[at].groups)
+  @open.truncate(at + 1)
+}
+
+fn Model.keep(edit self, mark: Mark) { @open.truncate(@find_mark(mark)) }
 
 fn Model.check_group(self, group: GroupId) {
   if not @groups.has(group) { fail Refusal.unknown_group }
@@ -70,7 +84,7 @@ fn Model.max(self, group: GroupId) -> Member<Int>? {
   members.first_where(member => member.value == largest)
 }
 
-// A Pick chooses among all the groups that there have been, including those that are gone.
+// A Pick chooses among all the groups or marks that there have been, including those that are gone.
 type Pick = u8
 type SmallKey = Int where 0 <= it < 12
 
@@ -84,8 +98,16 @@ type Step =
   | pop_max(Pick)
   | remove(SmallKey)
   | remove_group(Pick)
+  | mark
+  | roll_back(Pick)
+  | keep(Pick)
 
-type Pair { real: Groups<Int> = Groups.new(), model: Model = Model {}, ids: List<GroupId> = [] }
+type Pair {
+  real: Groups<Int> = Groups.new(),
+  model: Model = Model {},
+  ids: List<GroupId> = [],
+  marks: List<Mark> = [],
+}
 
 fn Pair.new() -> Pair {
   var pair = Pair {}
@@ -147,6 +169,22 @@ fn Pair.remove_group(edit self, group: GroupId) {
   expect removed == expected
 }
 
+fn Pair.mark(edit self) -> Mark {
+  mark = @real.mark()
+  expect not @marks.has(mark)
+  @marks.push(mark)
+  @model.open.push(Saved { mark, rows: @model.rows, groups: @model.groups })
+  mark
+}
+
+fn Pair.roll_back(edit self, mark: Mark) {
+  expect refusal(() => @real.roll_back(mark)) == refusal(() => @model.roll_back(mark))
+}
+
+fn Pair.keep(edit self, mark: Mark) {
+  expect refusal(() => @real.keep(mark)) == refusal(() => @model.keep(mark))
+}
+
 // Returns a group's size and its total, which are 0 if it's gone.
 fn Pair.tally(self, group: GroupId) -> (Int, i128) {
   if @real.has_group(group) { (@real.size(group), @real.total(group)) } else { (0, 0) }
@@ -159,6 +197,8 @@ fn Pair.compare_members(self) {
 }
 
 fn Pair.picked(self, pick: Pick) -> GroupId { @ids[Int(pick) % @ids.size] }
+
+fn Pair.picked_mark(self, pick: Pick) -> Mark? { @marks.get(Int(pick) % max(@marks.size, 1)) }
 
 fn refusal(call: fn() fails Refusal) -> Refusal? {
   call() catch reason { return reason }
@@ -196,7 +236,9 @@ fn Pair.compare(self, key_count: Size) {
 
 test "any calls on a few keys agree with the model" (steps: List<Step>) {
   var pair = Pair.new()
-  for step in steps {
+
+  // Few lists get as far as undoing anything by themselves, so the steps are also run as a trial.
+  for step in steps + [Step.mark] + steps.reversed() + [Step.roll_back(0)] + steps {
     match step {
       :add_group => pair.add_group()
       :insert(pick, key, value) => pair.insert(pair.picked(pick), key, value)
@@ -207,6 +249,9 @@ test "any calls on a few keys agree with the model" (steps: List<Step>) {
       :pop_max(pick) => pair.pop(pair.picked(pick), is_max: true)
       :remove(key) => pair.remove(key)
       :remove_group(pick) => pair.remove_group(pair.picked(pick))
+      :mark => _ = pair.mark()
+      :roll_back(pick) => if pair.picked_mark(pick) is some(mark) { pair.roll_back(mark) }
+      :keep(pick) => if pair.picked_mark(pick) is some(mark) { pair.keep(mark) }
     }
 
     pair.compare(12)
@@ -229,20 +274,7 @@ test "a long run with large groups agrees with the model" {
   has_extremes = each(false, true)
   var rng = random.new(each(0..4)), pair = Pair.new()
   for step in 1..=2000 {
-    group = pair.live_group(edit rng)
-    key = rng.below(key_count)
-    number = draw_number(edit rng, has_extremes)
-    match rng.below(100) {
-      0..=1 => pair.add_group()
-      2..=16 => pair.adjust_group(group, number)
-      17..=19 => pair.merge(group, rng.choice(pair.model.groups) else group)
-      20..=39 => pair.adjust(key, number)
-      40..=49 => pair.pop(group, is_max: rng.chance(0.5))
-      50..=54 => pair.remove(key)
-      55 if pair.model.groups.size > 3 => pair.remove_group(group)
-      else => pair.insert(group, key, number)
-    }
-
+    pair.take_step(edit rng, key_count, has_extremes)
     if step % 50 == 0 { pair.compare(key_count) }
   }
 
@@ -251,6 +283,22 @@ test "a long run with large groups agrees with the model" {
   }
 
   pair.compare(key_count)
+}
+
+fn Pair.take_step(edit self, edit rng: random.Rng, key_count: Size, has_extremes: Bool) {
+  group = @live_group(edit rng)
+  key = rng.below(key_count)
+  number = draw_number(edit rng, has_extremes)
+  match rng.below(100) {
+    0..=1 => @add_group()
+    2..=16 => @adjust_group(group, number)
+    17..=19 => @merge(group, rng.choice(@model.groups) else group)
+    20..=39 => @adjust(key, number)
+    40..=49 => @pop(group, is_max: rng.chance(0.5))
+    50..=54 => @remove(key)
+    55 if @model.groups.size > 3 => @remove_group(group)
+    else => @insert(group, key, number)
+  }
 }
 
 fn Pair.live_group(self, edit rng: random.Rng) -> GroupId {
@@ -289,4 +337,34 @@ test "groups of all sizes agree with the model as they merge into one" {
   group = pair.live_group(edit rng)
   while pair.real.size(group) > 0 { pair.pop(group, is_max: rng.chance(0.5)) }
   pair.compare(key_count)
+}
+
+// Half of the keys are absent at first, so that new ones keep taking the slots of those that leave.
+test "nested trials on buckets and trees agree with the model" {
+  set_time_limit(120s)
+  has_extremes = each(false, true)
+  var rng = random.new(each(0..3)), pair = Pair {}
+  for size in [0, 1, 20, 32, 33, 70, 520] {
+    pair.add_group()
+    for _ in 0..size {
+      key = 2 * pair.model.rows.size
+      pair.insert(pair.ids[pair.ids.size - 1], key, draw_number(edit rng, has_extremes))
+    }
+  }
+
+  key_count = 2 * pair.model.rows.size
+  for _ in 0..40 {
+    if pair.model.open.is_empty() or rng.chance(0.6) { _ = pair.mark() }
+    for _ in 0..rng.below(60) { pair.take_step(edit rng, key_count, has_extremes) }
+
+    marks = if rng.chance(0.8) { pair.model.open.map(saved => saved.mark) } else { copy pair.marks }
+    mark = rng.choice(marks) else panic("one was just made")
+    match rng.below(4) {
+      0 => {}
+      1 => pair.keep(mark)
+      else => pair.roll_back(mark)
+    }
+
+    pair.compare(key_count)
+  }
 }
