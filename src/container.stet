@@ -302,7 +302,7 @@ pub fn Groups.mark(edit self) -> Mark {
 // takes time in proportion to the work that it undoes.
 pub fn Groups.roll_back(edit self, mark: Mark) fails Refusal {
   depth = @depth_of(mark)
-  @forest.roll_back(depth, @marks[depth].forest)
+  @forest.roll_back(depth, edit @marks[depth].forest)
   @roster.roll_back(depth, @marks[depth].roster)
   @marks.truncate(depth + 1)
 

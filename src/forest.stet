@@ -685,10 +685,19 @@ pub fn Forest.mark(edit self) -> ForestMark {
 }
 
 // Puts every bucket and branch back as it was at a mark, and closes the later marks.
-internal fn Forest.roll_back(edit self, depth: Size, mark: ForestMark) {
+internal fn Forest.roll_back(edit self, depth: Size, edit mark: ForestMark) {
+  was_renumbered = @next_birth < mark.next_birth
   @buckets.roll_back(depth)
   @trees.roll_back(depth)
   @next_birth = mark.next_birth
+
+  // The births are about to run out again, so every later trial would renumber them. It's done once
+  // more here, and the mark is moved to just after it.
+  if was_renumbered {
+    @keep(depth)
+    @renumber_births()
+    mark = @mark()
+  }
 }
 
 pub fn Forest.keep(edit self, depth: Size) {

@@ -56,11 +56,11 @@ test "a roll back splits any kind of merge again, and the forest can go on from 
   }
 
   before = copy tracked
-  mark = tracked.forest.mark()
+  var mark = tracked.forest.mark()
   tracked.forest.shift(heads[1], -3)
   tracked.forest.merge(heads[0], heads[1], edit tracked.roster)
   while tracked.pop(heads[0], low) is not none {}
-  tracked.forest.roll_back(0, mark)
+  tracked.forest.roll_back(0, edit mark)
   tracked.roster = before.roster
 
   for head in heads {
@@ -70,4 +70,28 @@ test "a roll back splits any kind of merge again, and the forest can go on from 
     expected.sort_by_int(entry => -entry.value)
     for entry in expected { expect tracked.pop(head, high) == slot_in(entry.tag) }
   }
+}
+
+test "trials don't keep renumbering the births, and an earlier mark can still be reached" {
+  count = each(5, 600)
+  var tracked = Tracked {}
+  head = tracked.forest.add_group()
+  tracked.forest.next_birth = u32(u32.max_value() - count - 2)
+  slots = List.filled_by(count, age => Slot(count - age))
+  for slot in slots { tracked.insert(head, slot, 7) }
+
+  var outer = tracked.forest.mark()
+  tracked.insert(head, 0, 7)
+  var inner = tracked.forest.mark()
+  for _ in 0..2 {
+    for slot in 690..700 { tracked.insert(head, Slot(slot), 7) }
+    tracked.forest.roll_back(1, edit inner)
+    expect tracked.forest.next_birth == count + 1
+    expect tracked.forest.members(head).map(entry => slot_in(entry.tag)) == slots + [Slot(0)]
+  }
+
+  tracked.forest.roll_back(0, edit outer)
+  expect tracked.forest.next_birth == count
+  for age, slot in slots { expect tracked.pop(head, End(age % 2)) == slot }
+  expect tracked.pop(head, low) is none
 }
