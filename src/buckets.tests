@@ -85,3 +85,19 @@ test "a bucket that's used again has a new generation, until there are none left
   buckets.release(id)
   expect buckets.add() != id
 }
+
+test "trials use the same bucket again, but never the same generation" {
+  var buckets = Buckets.new()
+  buckets.mark()
+  for round in 0..100 {
+    expect buckets.add() == 0 and buckets.has(0, u32(2 * round + 1))
+    buckets.roll_back(0)
+    expect buckets.pool.items.is_empty() and buckets.spent.size == 1
+  }
+
+  buckets.spent[0] = u32.max_value() - 3
+  for id in [0, 1, 1] {
+    expect buckets.add() == id
+    buckets.roll_back(0)
+  }
+}
