@@ -3,6 +3,8 @@
 // The list's owner calls `note` before it changes or removes an item. Adding one needs no note,
 // since each mark has the list's size. A mark is known by its depth, which is 0 for the earliest.
 
+part proofs/journal
+
 pub data Change<T> { position: Int, before: T }
 
 // How many changes had been noted when a mark was made, and the list's size then.
@@ -17,32 +19,95 @@ type Log<T: Copy + Owned> {
 }
 
 // It has no log while no mark is open, so it then costs one word.
-pub type Journal<T: Copy + Owned> { log: Box<Log<T>>? }
+pub type Journal<T: Copy + Owned> {
+  log: Box<Log<T>>?,
+  // The whole list, as it was at each open mark.
+  pub readonly saved: ProofOnly<List<List<T>>>,
+}
+  claim is_log_of(@log, @saved)
 
-pub fn Journal.new() -> Journal<T> { Journal { log: none } }
+// Whether the list can go back to every open mark, if it now has these items.
+pub spec fn Journal.covers(self, items: [T]) -> Bool {
+  opaque
+
+  every position: Int {
+    if @relies_on(position) is some(item) {
+      0 <= position < items.size and identical(items[position], item)
+    }
+  }
+}
+
+// The item that the list must still have here, because a mark had it and it hasn't been noted.
+pub spec fn Journal.relies_on(self, position: Int) -> T? {
+  opaque
+
+  latest = try @saved.last()
+  if is_noted(@changes_since(@saved.size - 1), position) { none } else { latest.get(position) }
+}
+
+pub spec fn Journal.has_noted(self, before: Journal<T>, position: Int) -> Bool {
+  identical(@saved, before.saved) and @relies_on(position) is none and every other: Int {
+    other == position or identical(@relies_on(other), before.relies_on(other))
+  }
+}
+
+// Whether undoing these changes, from the latest, makes one list of the other. A position's first
+// change is the one that counts.
+pub spec fn leads_back<T: Copy + Owned>(changes: [Change<T>], later: [T], earlier: [T]) -> Bool {
+  opaque
+
+  are_firsts_from(changes, earlier) and every position in 0..earlier.size {
+    is_noted(changes, position)
+      or (position < later.size and identical(later[position], earlier[position]))
+  }
+}
+
+pub fn Journal.new() -> Journal<T> {
+  claim result.saved.is_empty() and every items: List<T> { result.covers(items) }
+
+  Journal { log: none, saved: proof_only([]) }
+}
 
 // Opens a mark on a list of this size.
-pub fn Journal.mark(edit self, size: Size) {
+internal fn Journal.mark(edit self, size: Size, items: ProofOnly<List<T>>) {
+  proved require @covers(items) and items.size == size
+  claim @covers(items) and identical(@saved, old @saved + [items])
+
+  proof every_mark_is_in_reach(self, items)
   if @log is none { @log = Box.of(Log<T> {}) }
   edit log = @open_log()
   log.starts.push(Start { changes: log.changes.size, size })
+  @saved = proof_only(@saved + [items])
 }
 
 // Remembers an item that's about to be changed or removed, unless the latest mark already has it.
-pub inline fn Journal.note(edit self, position: Int, before: T) {
-  if edit @log is some(log) { log.value.note(position, before) }
+internal inline fn Journal.note(edit self, position: Int, before: T) {
+  proved require @relies_on(position) is none or identical(@relies_on(position), before)
+  claim @has_noted(old self, position)
+
+  if @log is not none { @note_once(position, before) }
 }
 
 // Remembers it even then, for an owner that has to retrace every step.
-pub inline fn Journal.note_again(edit self, position: Int, before: T) {
+internal fn Journal.note_again(edit self, position: Int, before: T) {
+  proved require @relies_on(position) is none or identical(@relies_on(position), before)
+  claim @has_noted(old self, position)
+
   if edit @log is some(log) { log.changes.push(Change { position, before }) }
 }
 
 // Puts a list back as it was at a mark, and closes the later ones.
-pub fn Journal.roll_back(edit self, depth: Size, edit items: List<T>) {
-  size = @size_at(depth)
+internal fn Journal.roll_back(edit self, depth: Size, edit items: List<T>) {
+  proved require @covers(items) and depth < @saved.size
+  claim @covers(items) and identical(@saved, (old @saved)[..depth + 1])
+  claim identical(items, @saved[depth])
+
+  proof every_mark_is_in_reach(self, items)
+  (size, changes) = (@size_at(depth), @since(depth))
   items.truncate(size)
-  for change in reverse @since(depth) {
+  for at, change in reverse changes {
+    invariant items.size <= size and leads_back(changes[..at], items, @saved[depth])
+
     if change.position < size {
       // Any gap that this fills had an item too, which an earlier change will put back.
       items.grow_to(change.position + 1, change.before)
@@ -54,35 +119,54 @@ pub fn Journal.roll_back(edit self, depth: Size, edit items: List<T>) {
 }
 
 // Closes a mark and the later ones. Their changes stay for as long as an earlier one is open.
-pub fn Journal.keep(edit self, depth: Size) {
+internal fn Journal.keep(edit self, depth: Size, items: ProofOnly<List<T>>) {
+  proved require @covers(items) and depth < @saved.size
+  claim @covers(items) and identical(@saved, (old @saved)[..depth])
+
+  proof every_mark_is_in_reach(self, items)
   if depth == 0 { @log = none } else { @open_log().starts.truncate(depth) }
+  @saved = proof_only(@saved[..depth])
 }
 
-pub fn Journal.size_at(self, depth: Size) -> Size { @open_log().starts[depth].size }
+pub fn Journal.size_at(self, depth: Size) -> Size {
+  claim depth < @saved.size and result == @saved[depth].size
+
+  @open_log().starts[depth].size
+}
 
 // Returns the changes since a mark, earliest first.
 pub fn Journal.since(self, depth: Size) -> [Change<T>] {
+  claim identical(result, @changes_since(depth))
+
   log = @open_log()
   log.changes[log.starts[depth].changes..]
 }
 
 // Forgets the changes since a mark, which have been undone, and closes the later marks.
 pub fn Journal.rewind(edit self, depth: Size) {
+  claim depth < old @saved.size and identical(@saved, (old @saved)[..depth + 1])
+  claim @covers(@saved[depth])
+
   edit log = @open_log()
   log.changes.truncate(log.starts[depth].changes)
   log.starts.truncate(depth + 1)
+  @saved = proof_only(@saved[..depth + 1])
 }
 
 inline fn Journal.open_log(self) -> edit Log<T> { (@log else panic("a mark is open")).value }
 
-fn Log.note(edit self, position: Int, before: T) {
-  start = @starts.last() else panic("a log has a mark")
+fn Journal.note_once(edit self, position: Int, before: T) {
+  proved require @relies_on(position) is none or identical(@relies_on(position), before)
+  claim @has_noted(old self, position)
+
+  edit log = @open_log()
+  start = log.starts.last() else panic("a log has a mark")
   if position >= start.size { return }
 
-  if @hints.size <= @changes.size { @hints.grow_to(2 * @changes.size + 16, 0) }
-  edit hint = @hints[position % @hints.size]
-  if hint >= start.changes and @changes.get(hint)?.position == position { return }
+  if log.hints.size <= log.changes.size { log.hints.grow_to(2 * log.changes.size + 16, 0) }
+  edit hint = log.hints[position % log.hints.size]
+  if hint >= start.changes and log.changes.get(hint)?.position == position { return }
 
-  hint = @changes.size
-  @changes.push(Change { position, before })
+  hint = log.changes.size
+  @note_again(position, before)
 }

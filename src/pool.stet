@@ -103,8 +103,8 @@ internal fn Pool.release(edit self, position: u32) -> T {
 }
 
 pub fn Pool.mark(edit self) {
-  @journal.mark(@items.size)
-  @vacant_journal.mark(@vacant.size)
+  @journal.mark(@items.size, proof_only(@items))
+  @vacant_journal.mark(@vacant.size, proof_only(@vacant))
 }
 
 internal fn Pool.roll_back(edit self, depth: Size) {
@@ -113,6 +113,6 @@ internal fn Pool.roll_back(edit self, depth: Size) {
 }
 
 pub fn Pool.keep(edit self, depth: Size) {
-  @journal.keep(depth)
-  @vacant_journal.keep(depth)
+  @journal.keep(depth, proof_only(@items))
+  @vacant_journal.keep(depth, proof_only(@vacant))
 }

@@ -156,8 +156,8 @@ pub inline fn Roster.release(edit self, slot: Slot) {
 }
 
 pub fn Roster.mark(edit self) -> RosterMark {
-  @seat_journal.mark(@seats.size)
-  @key_journal.mark(@seats.size)
+  @seat_journal.mark(@seats.size, proof_only(@seats.values()))
+  @key_journal.mark(@seats.size, @keys)
   RosterMark { first_vacant: @first_vacant }
 }
 
@@ -181,8 +181,8 @@ internal fn Roster.roll_back(edit self, depth: Size, mark: RosterMark) {
 }
 
 pub fn Roster.keep(edit self, depth: Size) {
-  @seat_journal.keep(depth)
-  @key_journal.keep(depth)
+  @seat_journal.keep(depth, proof_only(@seats.values()))
+  @key_journal.keep(depth, @keys)
 }
 
 // Gives a slot a key that no slot has, and leaves its seat as it is.

@@ -510,7 +510,7 @@ internal fn Trees.renumber(edit self, buckets: Buckets, tags: [Tag]) {
 
 pub fn Trees.mark(edit self) {
   @branches.mark()
-  @lanes_journal.mark(@lanes.size)
+  @lanes_journal.mark(@lanes.size, proof_only(@lanes))
 }
 
 internal fn Trees.roll_back(edit self, depth: Size) {
@@ -520,7 +520,7 @@ internal fn Trees.roll_back(edit self, depth: Size) {
 
 pub fn Trees.keep(edit self, depth: Size) {
   @branches.keep(depth)
-  @lanes_journal.keep(depth)
+  @lanes_journal.keep(depth, proof_only(@lanes))
 }
 
 // Puts a branch that was a root, or else its children, in a tree that's at least as large.
