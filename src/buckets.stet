@@ -101,7 +101,7 @@ pub type Buckets {
   blocks: Pool<Block>,
   // For each bucket, the even number after the last generation that it was given. A roll back
   // leaves these alone, so that the ids of the groups that it takes away aren't given again.
-  spent: List<u32>,
+  pub readonly spent: List<u32>,
   // These two are by slot.
   pub readonly rows: ProofOnly<Rows>,
   pub readonly places: ProofOnly<Places>,
@@ -131,8 +131,27 @@ pub type Buckets {
   claim are_cells_members(@pool.items, @blocks.items, @places)
   claim are_ends_shown(@pool.items, @contents, @places)
   claim are_ends_best(@rows, @places, @contents)
+  claim every id: BucketId { is_ceiling(@spent.get(id) else 0, @generations.at(id)) }
 
 pub spec fn Buckets.bucket(self, id: BucketId) -> Bucket { @pool.items.get(id) else Bucket {} }
+
+// No generation that the bucket has had is above this, and none that it's given will be below.
+pub spec fn Buckets.ceiling(self, id: BucketId) -> Int { @spent.get(id) else 0 }
+
+pub spec fn Buckets.has_marks(self, count: Int) -> Bool {
+  @pool.has_marks(count) and @blocks.has_marks(count)
+}
+
+pub spec fn Buckets.has_mark(self, depth: Int) -> Bool {
+  @pool.has_mark(depth) and @blocks.has_mark(depth)
+}
+
+// Whether the buckets were like `past` at the mark with this depth.
+pub spec fn Buckets.remembers(self, depth: Int, past: Buckets) -> Bool {
+  @pool.remembers(depth, past.pool)
+    and @blocks.remembers(depth, past.blocks)
+    and every id: BucketId { past.ceiling(id) <= @ceiling(id) }
+}
 
 pub spec fn Buckets.kind(self, id: BucketId) -> Kind { @homes.at(id).kind }
 
@@ -186,6 +205,7 @@ pub fn Buckets.new() -> Buckets {
   claim every slot: Slot { result.rows.at(slot) is none }
   claim result.places == Table<Place?>.filled(none)
   claim every id: BucketId { result.kind(id) is :unused }
+  claim result.has_marks(0)
 
   Buckets {
     pool: Pool.new(),
@@ -220,7 +240,8 @@ pub inline fn Buckets.add(edit self) -> BucketId {
   claim (old self).kind(result) is :unused
   claim @homes == (old @homes).set(result, Home { kind: :alone, head: result, base: 0 })
   claim @links == (old @links).set(result, new_link)
-  claim @generations.at(result) == (old @generations).at(result) + 1
+  claim @generations.at(result) == (old self).ceiling(result) + 1
+  claim every id: BucketId { @ceiling(id) >= (old self).ceiling(id) }
   claim @generations == (old @generations).set(result, @generations.at(result))
 
   id = take_bucket(edit @pool, edit @spent)
@@ -725,12 +746,22 @@ pub fn Buckets.mark(edit self) {
   @blocks.mark()
 }
 
-internal fn Buckets.roll_back(edit self, depth: Size) {
-  @pool.roll_back(depth)
-  @blocks.roll_back(depth)
+internal fn Buckets.roll_back(edit self, depth: Size, past: ProofOnly<Buckets>) {
+  proved require @remembers(depth, past)
+  claim @rows == past.rows and @places == past.places and @homes == past.homes
+  claim @links == past.links and @contents == past.contents and @generations == past.generations
+
+  @pool.roll_back(depth, proof_only(past.pool))
+  @blocks.roll_back(depth, proof_only(past.blocks))
+  (@rows, @places) = (proof_only(past.rows), proof_only(past.places))
+  (@homes, @links) = (proof_only(past.homes), proof_only(past.links))
+  (@contents, @generations) = (proof_only(past.contents), proof_only(past.generations))
+  @owners = proof_only(past.owners)
 }
 
-pub fn Buckets.keep(edit self, depth: Size) {
+internal fn Buckets.keep(edit self, depth: Size) {
+  proved require @has_mark(depth)
+
   @pool.keep(depth)
   @blocks.keep(depth)
 }
@@ -801,7 +832,13 @@ inline fn Buckets.fill_cell(edit self, id: BucketId, base: Offset, entry: Entry)
 
 // A bucket that has run out of generations is passed over, and stays out of the pool.
 inline fn take_bucket(edit pool: Pool<Bucket>, edit spent: List<u32>) -> BucketId {
+  claim has_taken(pool, old pool) and not (old pool.taken).at(result) and pool.taken.at(result)
+  claim every id: BucketId { (spent.get(id) else 0) == ((old spent).get(id) else 0) }
+
   loop {
+    invariant has_taken(pool, old pool)
+    invariant every id: BucketId { (spent.get(id) else 0) == ((old spent).get(id) else 0) }
+
     id = pool.reuse() else pool.extend(Bucket {})
     if id == spent.size { spent.push(0) }
     if spent[id] < u32.max_value() - 1 { return id }

@@ -88,16 +88,17 @@ test "a bucket that's used again has a new generation, until there are none left
 
 test "trials use the same bucket again, but never the same generation" {
   var buckets = Buckets.new()
+  past = copy buckets
   buckets.mark()
   for round in 0..100 {
     expect buckets.add() == 0 and buckets.has(0, u32(2 * round + 1))
-    buckets.roll_back(0)
+    buckets.roll_back(0, proof_only(past))
     expect buckets.pool.items.is_empty() and buckets.spent.size == 1
   }
 
   buckets.spent[0] = u32.max_value() - 3
   for id in [0, 1, 1] {
     expect buckets.add() == id
-    buckets.roll_back(0)
+    buckets.roll_back(0, proof_only(past))
   }
 }

@@ -29,7 +29,7 @@ pub type Mark { depth: Size, serial: Int }
 
 Mark is Equal
 
-type OpenMark { serial: Int, forest: ForestMark, roster: RosterMark }
+type OpenMark<K: Key + Copy + Owned> { serial: Int, forest: ForestMark, roster: RosterMark<K> }
 
 pub data Member<K> { key: K, value: Int }
 
@@ -56,17 +56,23 @@ pub type Groups<K: Key + Copy + Owned> {
   roster: Roster<K>,
   lookahead: Lookahead,
   // The open marks, earliest first, and how many marks have ever been made.
-  marks: List<OpenMark>,
+  marks: List<OpenMark<K>>,
   next_serial: Int,
 }
   claim @forest.is_valid() and @forest.is_seated(@roster.places)
+  claim @forest.has_marks(@marks.size) and @roster.has_marks(@marks.size)
+  claim every depth, mark in @marks {
+    @forest.remembers(depth, mark.forest)
+      and @roster.remembers(depth, mark.roster)
+      and mark.forest.past.is_seated(mark.roster.past.places)
+  }
   // A call that's refused changes nothing. proved.stet has this for `insert`, which may grow the
   // hash table of keys first.
   claim every pub method except [insert] {
     if fails { identical(self, old self) }
   }
   // The id of a group that has gone is never accepted again.
-  claim every pub method {
+  claim every pub method except [roll_back] {
     every group: GroupId {
       if (old self).is_retired(group) or ((old self).has_group(group) and not @has_group(group)) {
         @is_retired(group)

@@ -29,7 +29,8 @@ import ./trees {
 pub type Forest { pub readonly buckets: Buckets, trees: Trees, next_birth: u32 }
 
 // What a mark needs besides the journals.
-pub type ForestMark { next_birth: u32 }
+pub type ForestMark { next_birth: u32, pub readonly past: ProofOnly<Forest> }
+  claim @past.is_valid() and @past.next_birth == @next_birth
 
 // A member's group, the root of its tree if it has one, and the base of the member's bucket.
 pub type Position { pub readonly head: BucketId, root: BranchId?, base: Offset }
@@ -39,6 +40,7 @@ pub inline fn Position.value_at(self, place: Place) -> Int { added_to(@base, pla
 pub fn Forest.new() -> Forest {
   claim result.is_valid() and every slot: Slot { result.buckets.places.at(slot) is none }
   claim every id: BucketId { result.buckets.generations.at(id) % 2 == 0 }
+  claim result.has_marks(0)
 
   Forest { buckets: Buckets.new(), trees: Trees.new(), next_birth: 0 }
 }
@@ -48,7 +50,8 @@ internal inline fn Forest.add_group(edit self) -> BucketId {
   proved require @is_valid()
   claim @is_valid() and is_empty(@buckets.rows, result) and before.at(result) % 2 == 0
   claim @buckets.generations == before.set(result, @buckets.generations.at(result))
-  claim @buckets.generations.at(result) == before.at(result) + 1
+  claim @buckets.generations.at(result) == (old @buckets).ceiling(result) + 1
+  claim every id: BucketId { @buckets.ceiling(id) >= (old @buckets).ceiling(id) }
 
   proof members_are_in_groups(self)
   head = @buckets.add()
@@ -678,17 +681,31 @@ simd fn Forest.mend(edit self, id: BucketId, base: Offset, end: End) {
   }
 }
 
-pub fn Forest.mark(edit self) -> ForestMark {
+internal fn Forest.mark(edit self) -> ForestMark {
+  proved require @is_valid()
+  claim @is_valid() and identical(result.past, old self)
+
   @buckets.mark()
   @trees.mark()
-  ForestMark { next_birth: @next_birth }
+  ForestMark { next_birth: @next_birth, past: proof_only(old self) }
 }
 
 // Puts every bucket and branch back as it was at a mark, and closes the later marks.
 internal fn Forest.roll_back(edit self, depth: Size, edit mark: ForestMark) {
+  spec past = old mark.past
+  proved require @remembers(depth, mark)
+  claim @is_valid() and @has_marks(depth + 1) and @remembers(depth, mark)
+  claim @buckets.places == past.buckets.places and @buckets.generations == past.buckets.generations
+  claim has_values_of(@buckets.rows, past.buckets.rows)
+    and has_ages_of(@buckets.rows, past.buckets.rows)
+  claim mark.past.buckets.rows == @buckets.rows
+    and mark.past.buckets.places == @buckets.places
+    and mark.past.buckets.generations == @buckets.generations
+  claim @has_marks_of(old self, depth)
+
   was_renumbered = @next_birth < mark.next_birth
-  @buckets.roll_back(depth)
-  @trees.roll_back(depth)
+  @buckets.roll_back(depth, proof_only(past.buckets))
+  @trees.roll_back(depth, proof_only(past.trees))
   @next_birth = mark.next_birth
 
   // The births are about to run out again, so every later trial would renumber them. It's done once
@@ -700,7 +717,10 @@ internal fn Forest.roll_back(edit self, depth: Size, edit mark: ForestMark) {
   }
 }
 
-pub fn Forest.keep(edit self, depth: Size) {
+internal fn Forest.keep(edit self, depth: Size) {
+  proved require @is_valid() and @buckets.has_mark(depth) and @trees.has_mark(depth)
+  claim @is_valid() and @has_marks(depth) and @has_marks_of(old self, depth)
+
   @buckets.keep(depth)
   @trees.keep(depth)
 }

@@ -7,6 +7,9 @@ part proofs/journal
 
 pub data Change<T> { position: Int, before: T }
 
+// A whole list, which only proofs keep.
+pub data Snapshot<T> { items: List<T> }
+
 // How many changes had been noted when a mark was made, and the list's size then.
 type Start { changes: Size, size: Size }
 
@@ -22,7 +25,7 @@ type Log<T: Copy + Owned> {
 pub type Journal<T: Copy + Owned> {
   log: Box<Log<T>>?,
   // The whole list, as it was at each open mark.
-  pub readonly saved: ProofOnly<List<List<T>>>,
+  pub readonly saved: ProofOnly<List<Snapshot<T>>>,
 }
   claim is_log_of(@log, @saved)
 
@@ -42,7 +45,11 @@ pub spec fn Journal.relies_on(self, position: Int) -> T? {
   opaque
 
   latest = try @saved.last()
-  if is_noted(@changes_since(@saved.size - 1), position) { none } else { latest.get(position) }
+  if is_noted(@changes_since(@saved.size - 1), position) {
+    none
+  } else {
+    latest.items.get(position)
+  }
 }
 
 pub spec fn Journal.has_noted(self, before: Journal<T>, position: Int) -> Bool {
@@ -69,15 +76,15 @@ pub fn Journal.new() -> Journal<T> {
 }
 
 // Opens a mark on a list of this size.
-internal fn Journal.mark(edit self, size: Size, items: ProofOnly<List<T>>) {
-  proved require @covers(items) and items.size == size
-  claim @covers(items) and identical(@saved, old @saved + [items])
+internal fn Journal.mark(edit self, size: Size, now: ProofOnly<Snapshot<T>>) {
+  proved require @covers(now.items) and now.items.size == size
+  claim @covers(now.items) and identical(@saved, old @saved + [now])
 
-  proof every_mark_is_in_reach(self, items)
+  proof every_mark_is_in_reach(self, now.items)
   if @log is none { @log = Box.of(Log<T> {}) }
   edit log = @open_log()
   log.starts.push(Start { changes: log.changes.size, size })
-  @saved = proof_only(@saved + [items])
+  @saved = proof_only(@saved + [now])
 }
 
 // Remembers an item that's about to be changed or removed, unless the latest mark already has it.
@@ -100,13 +107,13 @@ internal fn Journal.note_again(edit self, position: Int, before: T) {
 internal fn Journal.roll_back(edit self, depth: Size, edit items: List<T>) {
   proved require @covers(items) and depth < @saved.size
   claim @covers(items) and identical(@saved, (old @saved)[..depth + 1])
-  claim identical(items, @saved[depth])
+  claim identical(items, @saved[depth].items)
 
   proof every_mark_is_in_reach(self, items)
   (size, changes) = (@size_at(depth), @since(depth))
   items.truncate(size)
   for at, change in reverse changes {
-    invariant items.size <= size and leads_back(changes[..at], items, @saved[depth])
+    invariant items.size <= size and leads_back(changes[..at], items, @saved[depth].items)
 
     if change.position < size {
       // Any gap that this fills had an item too, which an earlier change will put back.
@@ -119,17 +126,17 @@ internal fn Journal.roll_back(edit self, depth: Size, edit items: List<T>) {
 }
 
 // Closes a mark and the later ones. Their changes stay for as long as an earlier one is open.
-internal fn Journal.keep(edit self, depth: Size, items: ProofOnly<List<T>>) {
-  proved require @covers(items) and depth < @saved.size
-  claim @covers(items) and identical(@saved, (old @saved)[..depth])
+internal fn Journal.keep(edit self, depth: Size, now: ProofOnly<Snapshot<T>>) {
+  proved require @covers(now.items) and depth < @saved.size
+  claim @covers(now.items) and identical(@saved, (old @saved)[..depth])
 
-  proof every_mark_is_in_reach(self, items)
+  proof every_mark_is_in_reach(self, now.items)
   if depth == 0 { @log = none } else { @open_log().starts.truncate(depth) }
   @saved = proof_only(@saved[..depth])
 }
 
 pub fn Journal.size_at(self, depth: Size) -> Size {
-  claim depth < @saved.size and result == @saved[depth].size
+  claim depth < @saved.size and result == @saved[depth].items.size
 
   @open_log().starts[depth].size
 }
@@ -145,7 +152,7 @@ pub fn Journal.since(self, depth: Size) -> [Change<T>] {
 // Forgets the changes since a mark, which have been undone, and closes the later marks.
 pub fn Journal.rewind(edit self, depth: Size) {
   claim depth < old @saved.size and identical(@saved, (old @saved)[..depth + 1])
-  claim @covers(@saved[depth])
+  claim @covers(@saved[depth].items)
 
   edit log = @open_log()
   log.changes.truncate(log.starts[depth].changes)

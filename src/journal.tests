@@ -16,7 +16,7 @@ test "a roll back gives the list that was copied at the mark" (
         journal.note(position, replace(edit items[position], item))
       }
       :mark => {
-        journal.mark(items.size, proof_only(items))
+        journal.mark(items.size, proof_only(Snapshot { items }))
         copies.push(items)
       }
       :roll_back(pick) if not copies.is_empty() => {
@@ -26,7 +26,7 @@ test "a roll back gives the list that was copied at the mark" (
         expect items == copies[depth]
       }
       :keep(pick) if not copies.is_empty() => {
-        journal.keep(Int(pick) % copies.size, proof_only(items))
+        journal.keep(Int(pick) % copies.size, proof_only(Snapshot { items }))
         copies.truncate(Int(pick) % copies.size)
       }
       else => {}
@@ -39,7 +39,7 @@ test "a roll back gives the list that was copied at the mark" (
 test "the log stops growing when the same items keep changing" {
   size = each(1, 16, 1000)
   var items = List.filled(size, 0), journal = Journal<Int>.new()
-  journal.mark(size, proof_only(items))
+  journal.mark(size, proof_only(Snapshot { items }))
   for round in 1..=100 {
     for position in 0..size { journal.note(position, replace(edit items[position], round)) }
   }

@@ -1,6 +1,6 @@
 // A list whose items keep their positions, and whose released positions are used again.
 
-import ./journal { Journal }
+import ./journal { Journal, Snapshot }
 import ./table { Table }
 
 pub type Pool<T: Plain> {
@@ -16,6 +16,22 @@ pub type Pool<T: Plain> {
   }
   claim @items.size <= 1 << 32
   claim is_vacant_list(@vacant, @taken, @items.size)
+  claim @journal.covers(@items) and @vacant_journal.covers(@vacant)
+
+// Whether this many marks are open.
+pub spec fn Pool.has_marks(self, count: Int) -> Bool {
+  @journal.saved.size == count and @vacant_journal.saved.size == count
+}
+
+pub spec fn Pool.has_mark(self, depth: Int) -> Bool {
+  depth < @journal.saved.size and depth < @vacant_journal.saved.size
+}
+
+// Whether the pool was like `past` at the mark with this depth.
+pub spec fn Pool.remembers(self, depth: Int, past: Pool<T>) -> Bool {
+  identical(@journal.saved.get(depth)?.items, past.items)
+    and @vacant_journal.saved.get(depth)?.items == past.vacant
+}
 
 spec fn is_vacant_list(vacant: [u32], taken: Table<Bool>, size: Int) -> Bool {
   opaque
@@ -27,7 +43,7 @@ spec fn is_vacant_list(vacant: [u32], taken: Table<Bool>, size: Int) -> Bool {
 }
 
 pub fn Pool.new() -> Pool<T> {
-  claim result.items.is_empty()
+  claim result.items.is_empty() and result.has_marks(0)
 
   Pool {
     items: [],
@@ -103,16 +119,22 @@ internal fn Pool.release(edit self, position: u32) -> T {
 }
 
 pub fn Pool.mark(edit self) {
-  @journal.mark(@items.size, proof_only(@items))
-  @vacant_journal.mark(@vacant.size, proof_only(@vacant))
+  @journal.mark(@items.size, proof_only(Snapshot { items: @items }))
+  @vacant_journal.mark(@vacant.size, proof_only(Snapshot { items: @vacant }))
 }
 
-internal fn Pool.roll_back(edit self, depth: Size) {
+internal fn Pool.roll_back(edit self, depth: Size, past: ProofOnly<Pool<T>>) {
+  proved require @remembers(depth, past)
+  claim identical(@items, past.items) and @taken == past.taken
+
   @journal.roll_back(depth, edit @items)
   @vacant_journal.roll_back(depth, edit @vacant)
+  @taken = proof_only(past.taken)
 }
 
-pub fn Pool.keep(edit self, depth: Size) {
-  @journal.keep(depth, proof_only(@items))
-  @vacant_journal.keep(depth, proof_only(@vacant))
+internal fn Pool.keep(edit self, depth: Size) {
+  proved require @has_mark(depth)
+
+  @journal.keep(depth, proof_only(Snapshot { items: @items }))
+  @vacant_journal.keep(depth, proof_only(Snapshot { items: @vacant }))
 }

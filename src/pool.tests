@@ -12,11 +12,12 @@ test "a roll back restores the items, and which positions are vacant" {
   var pool = Pool<Int>.new()
   for item in [10, 20, 30] { _ = pool.add(item) }
   _ = pool.release(1)
+  past = copy pool
   pool.mark()
   expect pool.add(40) == 1 and pool.add(50) == 3
   pool.edit_at(2) += 1
   _ = pool.release(0)
-  pool.roll_back(0)
+  pool.roll_back(0, proof_only(past))
   expect pool.items == [10, 20, 30]
   expect pool.add(60) == 1 and pool.add(70) == 3
 }

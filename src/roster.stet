@@ -5,7 +5,7 @@
 // therefore hashes nothing, and inserting the same key again is only a lookup.
 
 import ./buckets { BucketId, Cell, Place }
-import ./journal { Journal }
+import ./journal { Journal, Snapshot, every_mark_is_in_reach, leads_back }
 import ./order { Offset, Slot }
 import ./table { Table }
 
@@ -32,9 +32,23 @@ pub type Roster<K: Key + Copy + Owned> {
       and place_in(@seats.entry_list()[slot].value[0]) == @places.at(Slot(slot))
   }
   claim every slot: Slot { @places.at(slot) is none or slot < @keys.size }
+  claim @seat_journal.covers(@seats.values()) and @key_journal.covers(@seats.keys())
 
 // What a mark needs besides the journals.
-pub type RosterMark { first_vacant: Slot? }
+pub type RosterMark<K: Key + Copy + Owned> {
+  first_vacant: Slot?,
+  pub readonly past: ProofOnly<Roster<K>>,
+}
+
+pub spec fn Roster.has_marks(self, count: Int) -> Bool {
+  @seat_journal.saved.size == count and @key_journal.saved.size == count
+}
+
+// Whether this is the open mark with this depth.
+pub spec fn Roster.remembers(self, depth: Int, mark: RosterMark<K>) -> Bool {
+  @seat_journal.saved.get(depth)?.items == mark.past.seats.values()
+    and identical(@key_journal.saved.get(depth)?.items, mark.past.seats.keys())
+}
 
 spec fn place_in(seat: Seat) -> Place? {
   if seat is :taken(offset, bucket, cell) { Place { offset, bucket, cell } } else { none }
@@ -53,7 +67,7 @@ pub spec fn Roster.slot_of(self, key: K) -> Slot? {
 }
 
 pub fn Roster.new() -> Roster<K> {
-  claim result.places == Table<Place?>.filled(none)
+  claim result.places == Table<Place?>.filled(none) and result.has_marks(0)
 
   Roster {
     seats: Map(),
@@ -96,7 +110,8 @@ pub inline fn Roster.prefetch(self, slot: Slot) { @seats.value_at(slot).prefetch
 pub inline fn Roster.set_place(edit self, slot: Slot, place: Place) {
   claim @keys == old @keys and @places == (old @places).set(slot, place)
 
-  @edit_seat(slot) = :taken(place.offset, place.bucket, place.cell)
+  @note_seat(slot)
+  @seat(slot) = :taken(place.offset, place.bucket, place.cell)
   @places = proof_only(@places.set(slot, place))
 }
 
@@ -135,6 +150,8 @@ pub spec fn Roster.is_same_as(self, other: Roster<K>) -> Bool {
     and @first_vacant == other.first_vacant
     and identical(@keys, other.keys)
     and @places == other.places
+    and identical(@seat_journal, other.seat_journal)
+    and identical(@key_journal, other.key_journal)
 }
 
 // A slot that was vacant or new now has this key, and no member's slot has changed.
@@ -149,44 +166,80 @@ pub spec fn Roster.has_admitted(self, before: Roster<K>, key: K, slot: Slot) -> 
 pub inline fn Roster.release(edit self, slot: Slot) {
   claim @keys == old @keys and @places == (old @places).set(slot, none)
 
-  @edit_seat(slot) = :vacant(none, @first_vacant)
+  @note_seat(slot)
+  @seat(slot) = :vacant(none, @first_vacant)
   @places = proof_only(@places.set(slot, none))
   if @first_vacant is some(next) { @set_previous(next, slot) }
   @first_vacant = slot
 }
 
-pub fn Roster.mark(edit self) -> RosterMark {
-  @seat_journal.mark(@seats.size, proof_only(@seats.values()))
-  @key_journal.mark(@seats.size, @keys)
-  RosterMark { first_vacant: @first_vacant }
+pub fn Roster.mark(edit self) -> RosterMark<K> {
+  @seat_journal.mark(@seats.size, proof_only(Snapshot { items: @seats.values() }))
+  @key_journal.mark(@seats.size, proof_only(Snapshot { items: @seats.keys() }))
+  RosterMark { first_vacant: @first_vacant, past: proof_only(old self) }
 }
 
 // Puts every key and seat back as it was at a mark, and closes the later marks.
-internal fn Roster.roll_back(edit self, depth: Size, mark: RosterMark) {
+internal fn Roster.roll_back(edit self, depth: Size, mark: RosterMark<K>) {
+  proved require @remembers(depth, mark)
+  claim identical(@keys, mark.past.keys) and @places == mark.past.places
+  claim identical(@seat_journal.saved, (old @seat_journal.saved)[..depth + 1])
+  claim identical(@key_journal.saved, (old @key_journal.saved)[..depth + 1])
+
+  proof {
+    every_mark_is_in_reach(@key_journal, @seats.keys())
+    every_mark_is_in_reach(@seat_journal, @seats.values())
+  }
+
   size = @key_journal.size_at(depth)
-  while @seats.size > size { @seats.swap_remove(copy @seats.key_at(@seats.size - 1)) }
+  while @seats.size > size {
+    invariant min(size, old @seats.size) <= @seats.size <= old @seats.size
+    invariant identical(@seats.entry_list(), (old @seats).entry_list()[..@seats.size])
+
+    @seats.swap_remove(copy @seats.key_at(@seats.size - 1))
+  }
 
   // A key may have gone from slot to slot. Retracing each step means that it's never in two.
-  for change in reverse @key_journal.since(depth) {
+  for at, change in reverse @key_journal.since(depth) {
+    invariant @seats.values() == (old @seats).values()[..min(size, old @seats.size)]
+    invariant leads_back(
+      @key_journal.changes_since(depth)[..at],
+      @seats.keys(),
+      mark.past.seats.keys(),
+    )
+
     if change.position < size { replace_key(edit @seats, change.position, change.before) }
   }
 
-  for change in reverse @seat_journal.since(depth) {
+  for at, change in reverse @seat_journal.since(depth) {
+    invariant identical(@seats.keys(), mark.past.seats.keys())
+    invariant leads_back(
+      @seat_journal.changes_since(depth)[..at],
+      @seats.values(),
+      mark.past.seats.values(),
+    )
+
     if change.position < size { @seats.value_at(change.position) = change.before }
   }
 
   @key_journal.rewind(depth)
   @seat_journal.rewind(depth)
   @first_vacant = mark.first_vacant
+  (@keys, @places) = (proof_only(mark.past.keys), proof_only(mark.past.places))
 }
 
-pub fn Roster.keep(edit self, depth: Size) {
-  @seat_journal.keep(depth, proof_only(@seats.values()))
-  @key_journal.keep(depth, @keys)
+internal fn Roster.keep(edit self, depth: Size) {
+  proved require depth < @seat_journal.saved.size and depth < @key_journal.saved.size
+
+  @seat_journal.keep(depth, proof_only(Snapshot { items: @seats.values() }))
+  @key_journal.keep(depth, proof_only(Snapshot { items: @seats.keys() }))
 }
 
 // Gives a slot a key that no slot has, and leaves its seat as it is.
 fn replace_key<K: Key + Copy + Owned>(edit seats: Map<K, [Seat; 1]>, slot: Int, key: K) {
+  claim identical(seats.keys(), (old seats).keys().with_item_at(slot, key))
+  claim seats.values() == (old seats).values()
+
   if seats.put(key, copy seats.value_at(slot)) is not none { panic("a key has only one slot") }
   seats.swap_remove(copy seats.key_at(slot))
 }
@@ -204,7 +257,7 @@ fn Roster.admit_to_vacancy(edit self, key: K, vacant: Slot) -> Slot? {
 
     // The Map moves its newest key into the gap.
     @unlink(vacant)
-    @seat_journal.note(vacant, @seats.value_at(vacant))
+    @note_seat(vacant)
     @key_journal.note_again(vacant, @seats.key_at(vacant))
     @seats.swap_remove(copy @seats.key_at(vacant))
     @keys = proof_only(@keys[..size].with_item_at(vacant, key))
@@ -220,17 +273,17 @@ inline fn slot_at(position: Int) -> Slot {
   Slot.of(position) else panic("a Map has fewer than 2^32 entries")
 }
 
-inline fn Roster.seat(self, position: Int) -> read Seat {
+inline fn Roster.seat(self, position: Int) -> edit Seat {
   if not 0 <= position < @seats.size { panic("a slot comes from this roster") }
   @seats.value_at(position)[0]
 }
 
-// Lends a seat to be changed, once any open mark has what it was.
-inline fn Roster.edit_seat(edit self, slot: Slot) -> edit Seat {
+// This has to come before each change to a seat.
+inline fn Roster.note_seat(edit self, slot: Slot) {
+  claim @seat_journal.has_noted(old @seat_journal, slot)
+
   if slot >= @seats.size { panic("a slot comes from this roster") }
-  edit seat = @seats.value_at(slot)
-  @seat_journal.note(slot, seat)
-  seat[0]
+  @seat_journal.note(slot, @seats.value_at(slot))
 }
 
 inline fn Roster.unlink(edit self, slot: Slot) {
@@ -239,7 +292,10 @@ inline fn Roster.unlink(edit self, slot: Slot) {
   (previous, next) = @neighbors(slot)
   if next is some(after) { @set_previous(after, previous) }
   match previous {
-    some(before) => @edit_seat(before) = :vacant(@neighbors(before).0, next)
+    some(before) => {
+      @note_seat(before)
+      @seat(before) = :vacant(@neighbors(before).0, next)
+    }
     none => @first_vacant = next
   }
 }
@@ -247,7 +303,8 @@ inline fn Roster.unlink(edit self, slot: Slot) {
 inline fn Roster.set_previous(edit self, slot: Slot, previous: Slot?) {
   claim @keys == old @keys and @places == old @places
 
-  @edit_seat(slot) = :vacant(previous, @neighbors(slot).1)
+  @note_seat(slot)
+  @seat(slot) = :vacant(previous, @neighbors(slot).1)
 }
 
 inline fn Roster.neighbors(self, slot: Slot) -> (Slot?, Slot?) {

@@ -41,7 +41,7 @@ test "a roll back restores every key and seat, even if keys have changed slots" 
   outer: List<SmallKey>,
   inner: List<SmallKey>,
 ) {
-  var roster = Roster<Text>.new(), marks = List<(RosterMark, Roster<Text>)>()
+  var roster = Roster<Text>.new(), marks = List<(RosterMark<Text>, Roster<Text>)>()
   for numbers in [earlier, outer, inner] {
     marks.push((roster.mark(), copy roster))
     for number in numbers + numbers.reversed() + numbers { roster.toggle("key {number}") }

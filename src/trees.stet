@@ -12,7 +12,7 @@ part tree_edits, proofs/trees
 
 import ./bucket_notes { Home, Link, exchanged, other_of, shown }
 import ./buckets { BranchId, BucketId, Buckets, Lane, Role, fanout }
-import ./journal { Journal }
+import ./journal { Journal, Snapshot }
 import ./lanes {
   Lanes, entry_in, is_best, is_renumbered, is_set, lanes_follow_their_base,
   the_best_follows_its_base, the_best_survives_renumbering,
@@ -55,12 +55,26 @@ pub type Trees {
   pub readonly loose_leaves: ProofOnly<Table<Bool>>,
   pub readonly tallies: ProofOnly<Table<Tally>>,
 }
-  claim @lanes.size == @branches.items.size
+  claim @lanes.size == @branches.items.size and @lanes_journal.covers(@lanes)
   claim every id: BranchId {
     @branches.taken.at(id) == (@notes.at(id).state is not :unused)
   }
 
+pub spec fn Trees.has_marks(self, count: Int) -> Bool {
+  @branches.has_marks(count) and @lanes_journal.saved.size == count
+}
+
+pub spec fn Trees.has_mark(self, depth: Int) -> Bool {
+  @branches.has_mark(depth) and depth < @lanes_journal.saved.size
+}
+
+// Whether the trees were like `past` at the mark with this depth.
+pub spec fn Trees.remembers(self, depth: Int, past: Trees) -> Bool {
+  @branches.remembers(depth, past.branches) and @lanes_journal.saved.get(depth)?.items == past.lanes
+}
+
 pub fn Trees.new() -> Trees {
+  claim result.has_marks(0)
   claim every id: BranchId { not result.is_used(id) }
 
   Trees {
@@ -509,18 +523,35 @@ internal fn Trees.renumber(edit self, buckets: Buckets, tags: [Tag]) {
 }
 
 pub fn Trees.mark(edit self) {
+  claim every buckets: Buckets {
+    if (old self).is_at_rest(buckets) { @is_at_rest(buckets) }
+  }
+
   @branches.mark()
-  @lanes_journal.mark(@lanes.size, proof_only(@lanes))
+  @lanes_journal.mark(@lanes.size, proof_only(Snapshot { items: @lanes }))
 }
 
-internal fn Trees.roll_back(edit self, depth: Size) {
-  @branches.roll_back(depth)
+internal fn Trees.roll_back(edit self, depth: Size, past: ProofOnly<Trees>) {
+  proved require @remembers(depth, past)
+  claim @leaf_ends == past.leaf_ends and @tallies == past.tallies
+  claim every buckets: Buckets {
+    if past.is_at_rest(buckets) { @is_at_rest(buckets) }
+  }
+
+  @branches.roll_back(depth, proof_only(past.branches))
   @lanes_journal.roll_back(depth, edit @lanes)
+  (@notes, @tallies) = (proof_only(past.notes), proof_only(past.tallies))
+  (@leaf_ends, @loose_leaves) = (proof_only(past.leaf_ends), proof_only(past.loose_leaves))
 }
 
-pub fn Trees.keep(edit self, depth: Size) {
+internal fn Trees.keep(edit self, depth: Size) {
+  proved require @has_mark(depth)
+  claim every buckets: Buckets {
+    if (old self).is_at_rest(buckets) { @is_at_rest(buckets) }
+  }
+
   @branches.keep(depth)
-  @lanes_journal.keep(depth, proof_only(@lanes))
+  @lanes_journal.keep(depth, proof_only(Snapshot { items: @lanes }))
 }
 
 // Puts a branch that was a root, or else its children, in a tree that's at least as large.

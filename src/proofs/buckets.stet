@@ -305,3 +305,12 @@ pub proof fn other_ends_are_elsewhere(buckets: Buckets, slot: Slot, id: BucketId
         and buckets.contents.at(other).ends[high] != slot)
   }
 }
+
+spec fn is_ceiling(spent: Int, generation: Int) -> Bool { spent % 2 == 0 and generation <= spent }
+
+// The pool has at most given out more positions, and any new ones have empty buckets.
+spec fn has_taken(pool: Pool<Bucket>, before: Pool<Bucket>) -> Bool {
+  pool.items.size >= before.items.size
+    and (every id in 0..pool.items.size { pool.items[id] == (before.items.get(id) else Bucket {}) })
+    and every id: BucketId { pool.taken.at(id) or not before.taken.at(id) }
+}

@@ -55,7 +55,26 @@ spec fn Forest.are_named(self, stray: BucketId?) -> Bool {
 pub spec fn Forest.has_groups_of(self, before: Forest, gone: BucketId?) -> Bool {
   every id: BucketId {
     (now, was) = (@buckets.generations.at(id), before.buckets.generations.at(id))
-    if was % 2 == 1 and id != gone { now == was } else { now >= was and now % 2 == 0 }
+    @buckets.ceiling(id) >= before.buckets.ceiling(id)
+      and if was % 2 == 1 and id != gone { now == was } else { now >= was and now % 2 == 0 }
+  }
+}
+
+pub spec fn Forest.has_marks(self, count: Int) -> Bool {
+  @buckets.has_marks(count) and @trees.has_marks(count)
+}
+
+// Whether this is the open mark with this depth.
+pub spec fn Forest.remembers(self, depth: Int, mark: ForestMark) -> Bool {
+  @buckets.remembers(depth, mark.past.buckets) and @trees.remembers(depth, mark.past.trees)
+}
+
+// Whether the first few marks are still open.
+pub spec fn Forest.has_marks_of(self, before: Forest, count: Int) -> Bool {
+  every depth in 0..count {
+    every mark: ForestMark {
+      if before.remembers(depth, mark) { @remembers(depth, mark) }
+    }
   }
 }
 

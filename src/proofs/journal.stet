@@ -17,23 +17,23 @@ spec fn are_firsts_from<T: Copy + Owned>(changes: [Change<T>], items: [T]) -> Bo
 }
 
 // The changes between any two marks lead back to the earlier one.
-spec fn is_log_of<T: Copy + Owned>(boxed: Box<Log<T>>?, saved: [List<T>]) -> Bool {
+spec fn is_log_of<T: Copy + Owned>(boxed: Box<Log<T>>?, saved: [Snapshot<T>]) -> Bool {
   opaque
 
   log = boxed else return saved.is_empty()
   (starts, changes) = (log.starts, log.changes)
   starts.size == saved.size
     and (every depth in 0..saved.size {
-      starts[depth].size == saved[depth].size and starts[depth].changes <= changes.size
+      starts[depth].size == saved[depth].items.size and starts[depth].changes <= changes.size
     })
     and (every depth in 0..saved.size {
       every earlier in 0..depth {
         (from, to) = (starts[earlier].changes, starts[depth].changes)
-        from <= to and leads_back(changes[from..to], saved[depth], saved[earlier])
+        from <= to and leads_back(changes[from..to], saved[depth].items, saved[earlier].items)
       }
     })
     and (saved.is_empty()
-      or are_firsts_from(changes[starts[saved.size - 1].changes..], saved[saved.size - 1]))
+      or are_firsts_from(changes[starts[saved.size - 1].changes..], saved[saved.size - 1].items))
 }
 
 pub spec fn Journal.changes_since(self, depth: Int) -> [Change<T>] {
@@ -46,6 +46,6 @@ pub proof fn every_mark_is_in_reach<T: Copy + Owned>(journal: Journal<T>, items:
   require journal.covers(items)
 
   claim every depth in 0..journal.saved.size {
-    leads_back(journal.changes_since(depth), items, journal.saved[depth])
+    leads_back(journal.changes_since(depth), items, journal.saved[depth].items)
   }
 }
