@@ -13,7 +13,8 @@ import ./order { End, Entry, Slot, fits, high, low, slot_in }
 import ./roster { Roster, RosterMark }
 import ./rows {
   Rows, are_members, are_oldest_first, entry_at, gaining_adds_up, is_in, is_listed, merging_adds_up,
-  no_rows_add_up_to_nothing, one_row_changes, shifting_adds_up, size_of, total_of,
+  no_rows_add_up_to_nothing, one_row_changes, same_values_add_up_alike, shifting_adds_up, size_of,
+  total_of,
 }
 
 // Names a group. While the group is gone, its id is refused, and it's never given to another.
@@ -66,12 +67,16 @@ pub type Groups<K: Key + Copy + Owned> {
       and @roster.remembers(depth, mark.roster)
       and mark.forest.past.is_seated(mark.roster.past.places)
   }
+  claim every depth, mark in @marks {
+    mark.serial < @next_serial
+      and every earlier in 0..depth { @marks[earlier].serial < mark.serial }
+  }
   // A call that's refused changes nothing. proved.stet has this for `insert`, which may grow the
   // hash table of keys first.
   claim every pub method except [insert] {
     if fails { identical(self, old self) }
   }
-  // The id of a group that has gone is never accepted again.
+  // Only a roll back brings back the id of a group that has gone.
   claim every pub method except [roll_back] {
     every group: GroupId {
       if (old self).is_retired(group) or ((old self).has_group(group) and not @has_group(group)) {
@@ -79,10 +84,24 @@ pub type Groups<K: Key + Copy + Owned> {
       }
     }
   }
+  // No id or mark is given twice, and one that's gone for good or closed is never accepted again.
+  claim every pub method {
+    (every group: GroupId {
+      (@is_spent(group) or not (old self).is_spent(group))
+        and (@is_gone_for_good(group) or not (old self).is_gone_for_good(group))
+    })
+      and every mark: Mark {
+        (@has_made(mark) or not (old self).has_made(mark))
+          and (@is_closed(mark) or not (old self).is_closed(mark))
+      }
+  }
+  // No other call opens or closes a mark, or changes what a roll back would return to.
+  claim every pub method except [mark, roll_back, keep] { identical(@marks, old @marks) }
 
 pub fn Groups.new() -> Groups<K> {
   claim every key: K { result.standing(key) is none }
   claim every group: GroupId { not result.has_group(group) }
+  claim every mark: Mark { not result.is_open(mark) }
 
   Groups {
     forest: Forest.new(),
@@ -96,6 +115,7 @@ pub fn Groups.new() -> Groups<K> {
 // Adds an empty group. O(1).
 pub fn Groups.add_group(edit self) -> GroupId {
   claim (old self).has_groups_of(self, result) and @has_group(result)
+  claim not (old self).is_spent(result) and every open in @marks { not open.has_group(result) }
   claim every key: K {
     @standing(key) == (old self).standing(key) and not @is_in(key, result)
   }
@@ -298,6 +318,16 @@ pub fn Groups.remove_group(edit self, group: GroupId) -> List<Member<K>> fails R
 
 // Opens a mark, which `roll_back` can return to until it's closed. Marks nest to any depth. O(1).
 pub fn Groups.mark(edit self) -> Mark {
+  claim @has_all_of(old self) and not (old self).has_made(result) and @has_made(result)
+  claim @opened(result) is some(open) and @is_as_at(open)
+  claim every other: Mark {
+    if (old self).has_made(other) { other.is_before(result) }
+  }
+
+  claim every other: Mark {
+    other == result or identical(@opened(other), (old self).opened(other))
+  }
+
   mark = Mark { depth: @marks.size, serial: @next_serial }
   @next_serial = @next_serial.checked_add(1) else panic("2^63 marks would take centuries")
   @marks.push(OpenMark { serial: mark.serial, forest: @forest.mark(), roster: @roster.mark() })
@@ -307,10 +337,21 @@ pub fn Groups.mark(edit self) -> Mark {
 // Undoes every change since an open mark. That mark stays open, and the later ones are closed. It
 // takes time in proportion to the work that it undoes.
 pub fn Groups.roll_back(edit self, mark: Mark) fails Refusal {
+  claim succeeds == (old self).is_open(mark)
+  claim succeeds or fails :unknown_mark
+  claim if (old self).opened(mark) is some(open) { @is_as_at(open) }
+  claim if succeeds { @opened(mark) is some(open) and @is_as_at(open) }
+  claim every other: Mark {
+    if succeeds and other != mark {
+      identical(@opened(other), if other.is_before(mark) { (old self).opened(other) } else { none })
+    }
+  }
+
   depth = @depth_of(mark)
   @forest.roll_back(depth, edit @marks[depth].forest)
   @roster.roll_back(depth, @marks[depth].roster)
   @marks.truncate(depth + 1)
+  proof same_values_add_up_alike(@forest.buckets.rows, (old @marks)[depth].forest.past.buckets.rows)
 
   // It may have foreseen slots that no longer exist.
   @lookahead = Lookahead.new()
@@ -319,6 +360,15 @@ pub fn Groups.roll_back(edit self, mark: Mark) fails Refusal {
 // Closes an open mark and the later ones, and changes no member or group. An earlier mark can still
 // undo the changes since. It takes at most as long as they did.
 pub fn Groups.keep(edit self, mark: Mark) fails Refusal {
+  claim succeeds == (old self).is_open(mark)
+  claim succeeds or fails :unknown_mark
+  claim @has_all_of(old self)
+  claim every other: Mark {
+    if succeeds {
+      identical(@opened(other), if other.is_before(mark) { (old self).opened(other) } else { none })
+    }
+  }
+
   depth = @depth_of(mark)
   @forest.keep(depth)
   @roster.keep(depth)

@@ -7,9 +7,11 @@ part of container
 spec data Standing { group: GroupId, value: Int, age: Int }
 
 // It's none if no member has this key. `has`, `value` and `group_of` are proved to agree with it.
-spec fn Groups.standing(self, key: K) -> Standing? {
-  row = try @forest.buckets.rows.at(try @roster.slot_of(key))
-  generation = @forest.buckets.generations.at(row.head)
+spec fn Groups.standing(self, key: K) -> Standing? { standing_in(@forest, @roster, key) }
+
+spec fn standing_in<K: Key + Copy + Owned>(forest: Forest, roster: Roster<K>, key: K) -> Standing? {
+  row = try forest.buckets.rows.at(try roster.slot_of(key))
+  generation = forest.buckets.generations.at(row.head)
   if generation % 2 == 0 { return none }
   Standing {
     group: GroupId { head: row.head, generation },
@@ -85,11 +87,80 @@ spec fn Groups.has_groups_of(self, before: Groups<K>, gone: GroupId?) -> Bool {
   }
 }
 
-// Whether this id has been used up. It can't be a group's now.
-spec fn Groups.is_retired(self, group: GroupId) -> Bool {
-  claim not result or not @has_group(group)
+// Whether this id has been used up, so that `add_group` can't return it.
+spec fn Groups.is_spent(self, group: GroupId) -> Bool {
+  claim result or not @has_group(group)
 
-  group.generation < @forest.buckets.generations.at(group.head)
+  group.generation < @forest.buckets.ceiling(group.head)
+}
+
+spec fn Groups.is_retired(self, group: GroupId) -> Bool {
+  @is_spent(group) and not @has_group(group)
+}
+
+// Whether it's retired, and no open mark could bring it back.
+spec fn Groups.is_gone_for_good(self, group: GroupId) -> Bool {
+  @is_retired(group) and every open in @marks { not open.has_group(group) }
+}
+
+// What the container has for a mark, or none if it isn't open.
+spec fn Groups.opened(self, mark: Mark) -> OpenMark<K>? {
+  open = try @marks.get(mark.depth)
+  if open.serial == mark.serial { open } else { none }
+}
+
+spec fn Groups.is_open(self, mark: Mark) -> Bool { @opened(mark) is not none }
+
+// Whether this mark has been made, and `mark` can't return it again.
+spec fn Groups.has_made(self, mark: Mark) -> Bool { mark.serial < @next_serial }
+
+spec fn Groups.is_closed(self, mark: Mark) -> Bool { @has_made(mark) and not @is_open(mark) }
+
+spec fn Mark.is_before(self, other: Mark) -> Bool { @serial < other.serial }
+
+// These four say how things were at a mark.
+spec fn OpenMark.standing(self, key: K) -> Standing? {
+  standing_in(@forest.past, @roster.past, key)
+}
+
+spec fn OpenMark.has_group(self, group: GroupId) -> Bool {
+  @forest.past.buckets.generations.at(group.head) == group.generation
+}
+
+spec fn OpenMark.size_in(self, group: GroupId) -> Int {
+  size_of(@forest.past.buckets.rows, group.head)
+}
+
+spec fn OpenMark.total_in(self, group: GroupId) -> Int {
+  total_of(@forest.past.buckets.rows, group.head)
+}
+
+// Whether there are just the groups and the members that there were at a mark, with the same values
+// and in the same order of age.
+spec fn Groups.is_as_at(self, open: OpenMark<K>) -> Bool {
+  (every group: GroupId {
+    @has_group(group) == open.has_group(group)
+      and @size_in(group) == open.size_in(group)
+      and @total_in(group) == open.total_in(group)
+  })
+    and (every key: K {
+      @standing(key)?.group == open.standing(key)?.group
+        and @standing(key)?.value == open.standing(key)?.value
+    })
+    and every one: K {
+      every other: K {
+        if open.standing(one) is some(a) and open.standing(other) is some(b) and a.age < b.age {
+          @is_older(one, other)
+        }
+      }
+    }
+}
+
+// Whether every member and every group is as it was.
+spec fn Groups.has_all_of(self, before: Groups<K>) -> Bool {
+  @has_lost(before, none) and @has_groups_of(before, none) and every group: GroupId {
+    @size_in(group) == before.size_in(group) and @total_in(group) == before.total_in(group)
+  }
 }
 
 // What `size` and `total` are proved to return.
@@ -123,6 +194,8 @@ spec fn Groups.is_same_as(self, other: Groups<K>) -> Bool {
   identical(@forest, other.forest)
     and @roster.is_same_as(other.roster)
     and @lookahead == other.lookahead
+    and identical(@marks, other.marks)
+    and @next_serial == other.next_serial
 }
 
 // A key has a standing just if its slot has a row, and each row has a key.
