@@ -118,9 +118,13 @@ spec fn Groups.is_closed(self, mark: Mark) -> Bool { @has_made(mark) and not @is
 
 spec fn Mark.is_before(self, other: Mark) -> Bool { @serial < other.serial }
 
-// These four say how things were at a mark.
+// These say how things were at a mark.
 spec fn OpenMark.standing(self, key: K) -> Standing? {
   standing_in(@forest.past, @roster.past, key)
+}
+
+spec fn OpenMark.is_older(self, key: K, other: K) -> Bool {
+  @standing(key) is some(a) and @standing(other) is some(b) and a.age < b.age
 }
 
 spec fn OpenMark.has_group(self, group: GroupId) -> Bool {
@@ -148,12 +152,18 @@ spec fn Groups.is_as_at(self, open: OpenMark<K>) -> Bool {
         and @standing(key)?.value == open.standing(key)?.value
     })
     and every one: K {
-      every other: K {
-        if open.standing(one) is some(a) and open.standing(other) is some(b) and a.age < b.age {
-          @is_older(one, other)
-        }
-      }
+      every other: K { @is_older(one, other) == open.is_older(one, other) }
     }
+}
+
+// Whether two containers have the same members in the same groups, with the same values and in the
+// same order of age. It's only a step in the proofs of proved.stet.
+pub spec fn are_alike<K: Key + Copy + Owned>(a: Groups<K>, b: Groups<K>) -> Bool {
+  every key: K {
+    a.standing(key)?.group == b.standing(key)?.group
+      and a.standing(key)?.value == b.standing(key)?.value
+      and every other: K { a.is_older(key, other) == b.is_older(key, other) }
+  }
 }
 
 // Whether every member and every group is as it was.
