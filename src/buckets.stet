@@ -836,9 +836,6 @@ inline fn take_bucket(edit pool: Pool<Bucket>, edit spent: List<u32>) -> BucketI
   claim every id: BucketId { (spent.get(id) else 0) == ((old spent).get(id) else 0) }
 
   loop {
-    invariant has_taken(pool, old pool)
-    invariant every id: BucketId { (spent.get(id) else 0) == ((old spent).get(id) else 0) }
-
     id = pool.reuse() else pool.extend(Bucket {})
     if id == spent.size { spent.push(0) }
     if spent[id] < u32.max_value() - 1 { return id }

@@ -109,6 +109,7 @@ internal fn Journal.roll_back(edit self, depth: Size, edit items: List<T>) {
   claim @covers(items) and identical(@saved, (old @saved)[..depth + 1])
   claim identical(items, @saved[depth].items)
 
+  // The changes since this mark lead back to it, across any later marks.
   proof every_mark_is_in_reach(self, items)
   (size, changes) = (@size_at(depth), @since(depth))
   items.truncate(size)
@@ -130,7 +131,6 @@ internal fn Journal.keep(edit self, depth: Size, now: ProofOnly<Snapshot<T>>) {
   proved require @covers(now.items) and depth < @saved.size
   claim @covers(now.items) and identical(@saved, (old @saved)[..depth])
 
-  proof every_mark_is_in_reach(self, now.items)
   if depth == 0 { @log = none } else { @open_log().starts.truncate(depth) }
   @saved = proof_only(@saved[..depth])
 }

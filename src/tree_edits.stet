@@ -153,6 +153,14 @@ fn Trees.put(
   )
   @loose_leaves =
     proof_only(with_leaf(with_leaf(@loose_leaves, other, height, true), child.id, height, false))
+
+  // The proof is steadier when it's taken a part at a time.
+  proof {
+    prove @are_children_linked(buckets.homes, buckets.links)
+    prove @are_branches_held(buckets.homes, buckets.links)
+    prove @are_buckets_held(buckets.homes, buckets.links)
+    prove @are_ends_recorded()
+  }
 }
 
 // Takes away a branch's last child, which is then loose.
