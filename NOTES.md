@@ -5,6 +5,13 @@
   the calls made since that mark, whatever the container's size". Here that's read as the work that
   those calls did. So undoing a pop can take O(log n) in its group's size, and undoing
   `remove_group` visits each member that it removed. Nothing that the trial left alone is visited.
+- **Does an earlier mark "need" all that later ones kept?** Here it does. Trials that are rolled
+  back don't grow in memory, and nor do those that are kept with no mark around them. But those that
+  are kept inside an open mark do, until it's rolled back or kept, even if they keep changing the
+  same members. Weeding those out would slow every such `keep`.
+- **Does "within about a tenth" cover a great many tiny containers?** Here each container is about
+  130 bytes larger than before there were marks. That's 6% for one with 20 members, but 19% for one
+  with 5, and 44% for an empty one.
 
 ## Rules that must always hold
 1. A member's value is its starting value, plus its own adjustments, plus exactly those made to a

@@ -1,7 +1,8 @@
 # groups
 A Stet package for mergeable groups of keyed numbers. You can raise or lower a whole group at once,
 merge two groups, find any member by its key, and take a group's smallest or largest member. None of
-those visits every member of a large group, so it suits simulations and clustering.
+those visits every member of a large group, so it suits simulations and clustering. You can also try
+any changes, and take them back.
 
 Add it to your program with `stet add PATH/TO/THIS/FOLDER local/groups`, and then:
 
@@ -29,6 +30,29 @@ fn main() {
 demo/main.stet is a longer example. Build and run it with
 `stet build demo/main.stet -o tmp/demo && tmp/demo`.
 
+## Trials
+Open a mark, make some changes and look at the result. Then roll back to the mark, or keep it.
+
+```stet
+// Merges two groups, unless that would put their values more than 10 apart.
+fn merge_if_close(edit water: Groups<Text>, target: GroupId, source: GroupId) {
+  mark = water.mark()
+  water.merge(target, source)
+  if water.min(target) is some(low) and water.max(target) is some(high) {
+    if i128(high.value) - low.value > 10 { water.roll_back(mark) }  // source is back.
+  }
+
+  water.keep(mark)  // A roll back leaves its mark open, so close it either way.
+}
+```
+
+- After a roll back, every member has the value, the group and the age that it had at the mark, and
+  every group is back under its old id. The ids of groups that were added since are refused for
+  good.
+- Marks nest to any depth. `roll_back` and `keep` both close all later marks, and a closed mark
+  never opens again. An earlier mark can still undo what a later one kept.
+- A copy of a container has the same open marks, and the two then go on independently.
+
 ## Calls
 A key can be of any type that can be copied and used in a Map, and is unique in the whole container.
 A value is an Int. A `Member` has a `key` and a `value`.
@@ -48,12 +72,16 @@ A value is an Int. A `Member` has a `key` and a `value`.
 | `has(key)`, `has_group(group)` | Says whether it exists | O(1) |
 | `members(group)` | Lists the members, oldest first | O(n log n) |
 | `remove_group(group)` | The same, and removes them and the group | O(n log n) |
+| `mark()` | Opens a `Mark`, and returns it | O(1) |
+| `roll_back(mark)` | Undoes every change since the mark, which stays open | That of the calls since, at most |
+| `keep(mark)` | Closes the mark, and changes no member or group | The same |
 
 - A tie goes to the member that was inserted first, at both ends.
 - A call that can't be done fails with a `Refusal`, and changes nothing. That's `:unknown_group`,
-  `:unknown_key`, `:duplicate_key`, or `:overflow` if a member's value wouldn't fit in an Int.
-- Use a `GroupId` only with the container that gave it, or a later copy. In another container it
-  may name some other group.
+  `:unknown_key`, `:duplicate_key`, `:unknown_mark` if a mark is closed, or `:overflow` if a
+  member's value wouldn't fit in an Int.
+- Use a `GroupId` or a `Mark` only with the container that gave it, or a later copy. In another
+  container it may name some other group or mark.
 
 ## Speed
 A group of up to 32 members is one bucket, which is searched with vector instructions. A larger one
@@ -91,12 +119,37 @@ about a fifth and two fifths longer.
 package.counts is a profile of all the jobs, which saves about 4%. After a large change, take it
 again with `stet build --profile --for-package`.
 
+### What a trial costs
+While a mark is open, each bucket, branch and member that's about to change is first copied to a
+journal (src/journal.stet). A roll back copies those back, and visits nothing else. The other calls
+keep their bounds. If a trial renumbered the ages, a roll back past that point renumbers them once
+more, so that later trials don't have to.
+
+These are for two groups of 500,000 members. To time your own, run
+`stet build bench/trials.stet -o tmp/trials && tmp/trials 200000`.
+
+| Trial | Time |
+|-|-|
+| `adjust_group`, `merge`, `pop_min` and `roll_back`, to a mark that stays open | 0.6 µs |
+| `mark`, five calls on random members, `roll_back` and `keep` | 1.5 µs |
+
+- A roll back leaves its part of the journals to be used again, and keeping the earliest mark frees
+  them. So the first trial above stays at 65 MB, however often it's made.
+- An open mark takes about 190 bytes, and its journals grow with what has changed. Popping all
+  1,000,000 members in one trial takes about 45 MB more, and 10 ms to roll back.
+- Changes that are kept inside an earlier mark stay in the journals until that one is rolled back or
+  kept. That's about 150 bytes for each kept `adjust_group`, so close a mark that you no longer
+  need.
+- A program that makes no mark pays for them too, with up to 8% of the jobs' times above, 4 bytes
+  for each bucket, and about 130 bytes for each container.
+
 ## What's proved, and what's tested
 **Proved,** for any sequence of calls and groups of any size, as long as the calls return:
 - `adjust_group` gives each of the group's members exactly the amount, `adjust` gives it to just
   one, and `insert` gives a member exactly its starting value. None of them changes anyone else.
 - `merge` keeps every member with its value and its age, and moves just the source's. The source's
-  id is then refused for good, as is that of a removed group. No other group comes or goes.
+  id is then refused, as is that of a removed group, and only a roll back can bring either back. No
+  other group comes or goes.
 - `min` and `max` return the group's true extreme, with a tie going to the older member, and return
   none just if it's empty. A pop returns the same. A new member is younger than all the others, and
   no call changes who is older than whom.
@@ -107,8 +160,16 @@ again with `stet build --profile --for-package`.
 - `size` is the number of a group's members, and `total` is the exact sum of their values. An
   insertion adds its value to the total, `adjust_group` adds the amount times the size, and a merge
   adds the two sizes and the two totals.
-- A call is refused just when its group or key is unknown, its key is a duplicate, or some member's
-  value would overflow, and its `Refusal` says which. A refused call changes nothing.
+- After `roll_back` there are just the groups and the members that there were at the mark, with the
+  same values, groups, order of age, sizes and totals. `mark` and `keep` change none of those, and
+  all the other rules here hold whatever marks are open.
+- `roll_back` closes just the later marks, and `keep` closes those and its own. No other call closes
+  a mark, and none changes what an open one would go back to.
+- No id or mark is given twice. A closed mark stays closed, and the id of a group that has gone is
+  refused for good, once no open mark has that group.
+- A call is refused just when its group or key is unknown, its key is a duplicate, its mark isn't
+  open, or some member's value would overflow, and its `Refusal` says which. A refused call changes
+  nothing.
 - The trees stay balanced: all of a tree's leaves are at one depth, none is empty, and each branch
   but the root has at least 4 children.
 
@@ -120,9 +181,10 @@ That a refused `insert` changes nothing leaves out the hash table of keys, which
 used again. The tests also cover what's proved. They compare every call with a plain list
 (tests/model.tests), compare a tree of 120,000 members and its pops with a plain table
 (tests/high_trees.tests), audit each node of the trees, check the answers for 500,000 members
-(test/large.sh), and compare the whole jobs' answers with those of an earlier design (test/jobs.sh).
-The test of times, in test/large.sh, catches a call that visits every member of a large group, but
-not one that's just a few times slower.
+(test/large.sh) and for trials on 1,000,000 (test/trials.sh), and compare the whole jobs' answers
+with those of an earlier design (test/jobs.sh). The tests of times, in test/large.sh and
+test/trials.sh, catch a call that visits every member of a large group, but not one that's just a
+few times slower. The figures for memory were measured by hand.
 
 **Checked at run time:** indexes, counts and a few facts about links, such as the list of vacant
 slots. A bug there would panic, and not give a wrong answer.
@@ -131,8 +193,8 @@ slots. A bug there would panic, and not give a wrong answer.
 The claims are on the calls in src/container.stet, in words that src/standings.stet defines.
 proved.stet has laws about several calls, which use only what a user can see. Under those, each
 module is proved to agree with one plain table of rows (src/rows.stet), and src/proofs/ says what
-always holds of the buckets, the trees and the forest. None of that is compiled. To read a module
-without it, run `stet doc src/trees.stet --code`.
+always holds of the buckets, the trees, the forest and the journals. None of that is compiled. To
+read a module without it, run `stet doc src/trees.stet --code`.
 
 Proving it all from nothing takes about three minutes on four cores. A program that imports the
 package doesn't have to, unless one of its own claims relies on the package's (test/importer.sh).
