@@ -330,3 +330,98 @@ test "a copy has the same open marks, and goes on independently" {
   other.roll_back(mark)
   expect groups.value("a") == 2 and other.value("a") == 1
 }
+
+test "a move takes one member to another group, with its value" {
+  var groups = Groups<Text>.new()
+  source = group_with(edit groups, [("a", 12), ("b", 7)])
+  target = group_with(edit groups, [("c", 4)])
+  groups.move("b", target)
+  expect groups.value("b") == 7 and groups.group_of("b") == target
+  expect groups.size(source) == 1 and groups.total(source) == 12
+  expect groups.size(target) == 2 and groups.total(target) == 11
+  expect groups.min(source) == member("a", 12) and groups.max(target) == member("b", 7)
+}
+
+test "after a move, a member gets only its new group's later adjustments" {
+  var groups = Groups<Text>.new()
+  source = group_with(edit groups, [("a", 10), ("b", 20)])
+  target = group_with(edit groups, [("c", 1)])
+  groups.adjust_group(source, 5)
+  groups.adjust_group(target, -100)
+  groups.move("a", target)
+  expect groups.value("a") == 15
+
+  groups.adjust_group(source, 1000)
+  groups.adjust_group(target, 2)
+  expect groups.value("b") == 1025 and groups.value("c") == -97
+  expect groups.pop_max(target) == member("a", 17)
+}
+
+test "a move may empty a group, and a move to the member's own group does nothing" {
+  var groups = Groups<Text>.new()
+  source = group_with(edit groups, [("a", 3)])
+  target = groups.add_group()
+  groups.adjust_group(target, 50)
+  groups.move("a", target)
+  expect groups.value("a") == 3 and groups.has_group(source)
+  expect groups.size(source) == 0 and groups.total(source) == 0 and groups.min(source) is none
+
+  groups.move("a", target)
+  expect groups.size(target) == 1 and groups.total(target) == 3
+}
+
+test "a move is refused for an unknown group first, and then for an unknown key" {
+  var groups = Groups<Text>.new()
+  source = group_with(edit groups, [("a", 1)])
+  target = group_with(edit groups, [("b", 2)])
+  gone = groups.add_group()
+  groups.merge(target, gone)
+  expect groups.move("a", gone) fails :unknown_group
+  expect groups.move("z", target) fails :unknown_key
+  expect groups.move("z", gone) fails :unknown_group
+  expect groups.value("a") == 1 and groups.group_of("a") == source
+}
+
+test "a member at the limit holds back its new group's adjustments, and not its old one's" {
+  var groups = Groups<Text>.new()
+  source = group_with(edit groups, [("a", top), ("b", 0)])
+  target = group_with(edit groups, [("c", bottom)])
+  groups.move("a", target)
+  expect groups.total(target) == -1
+  expect groups.adjust_group(target, 1) fails :overflow
+  groups.adjust_group(source, 1)
+  expect groups.value("b") == 1
+}
+
+test "a roll back undoes a move" {
+  var groups = Groups<Text>.new()
+  source = group_with(edit groups, [("a", 1)])
+  target = group_with(edit groups, [("b", 5)])
+  mark = groups.mark()
+  groups.move("a", target)
+  groups.adjust_group(target, 10)
+  expect groups.value("a") == 11
+
+  groups.roll_back(mark)
+  expect groups.value("a") == 1 and groups.group_of("a") == source
+  expect groups.members(target) == [member("b", 5)]
+}
+
+// The sizes fill a bucket, a tree's last leaf and a whole branch, or leave room there.
+test "a member keeps its age when it moves, and so wins just the ties with younger ones" {
+  var groups = Groups<Text>.new()
+  source = group_with(edit groups, [("older", 5)])
+  target = groups.add_group()
+  keys: List<Text> = List.filled_by(each(1, 31, 32, 33, 64, 512), at => "m{at}")
+  for key in keys { groups.insert(target, key, 5) }
+  groups.insert(source, "younger", 5)
+
+  groups.move("older", target)
+  groups.move("younger", target)
+  expect groups.min(target) == member("older", 5) and groups.max(target) == member("older", 5)
+
+  is_max = each(false, true)
+  for key in [Text("older")] + keys + [Text("younger")] {
+    expect member(key, 5) == if is_max { groups.pop_max(target) } else { groups.pop_min(target) }
+  }
+}

@@ -229,6 +229,10 @@ pub inline fn Buckets.has(self, id: BucketId, generation: u32) -> Bool {
   @pool.items.get(id) is some(bucket) and bucket.generation == generation
 }
 
+pub inline fn Buckets.tag_at(self, place: Place) -> Tag {
+  @entry_in(@pool.at(place.bucket), place.cell, 0).tag
+}
+
 pub inline fn Buckets.prefetch(self, id: BucketId) { @pool.items.prefetch(id) }
 
 pub inline fn Buckets.prefetch_cells(self, id: BucketId) {
@@ -397,7 +401,7 @@ pub spec fn Buckets.is_shifted(self, before: Buckets, head: BucketId, amount: Of
     }
 }
 
-// Adds a member that's younger than all the others, to a bucket that isn't full.
+// Adds a member to a bucket that isn't full. It has to be younger than all the others there.
 internal inline fn Buckets.insert(edit self, id: BucketId, base: Offset, entry: Entry) -> Place {
   spec new = slot_in(entry.tag)
   spec before = (old @contents).at(id)

@@ -250,6 +250,14 @@ pub fn Groups.merge(edit self, target: GroupId, source: GroupId) fails Refusal {
   proof merging_adds_up(@forest.buckets.rows, old @forest.buckets.rows, kept, absorbed)
 }
 
+// Puts a member in a group, with its value and its age. The group that it leaves stays, even if
+// it's now empty. Moving it to its own group does nothing. O(log n) in the sizes of the two.
+pub fn Groups.move(edit self, key: K, group: GroupId) fails Refusal {
+  target = @head_of(group)
+  slot = @roster.find(key) else fail :unknown_key
+  @forest.move(slot, target, edit @roster)
+}
+
 // Removes the member that `min` would return, and returns it. The group stays, even if it's now
 // empty. O(log n).
 pub fn Groups.pop_min(edit self, group: GroupId) -> Member<K>? fails Refusal {

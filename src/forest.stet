@@ -392,6 +392,27 @@ pub inline fn Forest.prefetch_for_pop(self, id: BucketId, end: End) {
   }
 }
 
+// Puts a member in a group, with its value and its age, unless it's there already.
+//
+// An insertion takes its member to be the youngest, which loses every tie. So this one goes by way
+// of a group of its own, since a merge compares ages.
+internal fn Forest.move<K: Key + Copy + Owned>(
+  edit self,
+  slot: Slot,
+  target: BucketId,
+  edit roster: Roster<K>,
+) {
+  place = roster.place(slot)
+  position = @locate(place)
+  if position.head == target { return }
+
+  entry = Entry { value: position.value_at(place), tag: @buckets.tag_at(place) }
+  @remove(position.head, slot, place, entry.value)
+  carrier = @add_group()
+  roster.set_place(slot, @insert_in_bucket(carrier, entry))
+  @merge(target, carrier, edit roster)
+}
+
 // Moves every member of one group into another, and removes the first.
 internal fn Forest.merge<K: Key + Copy + Owned>(
   edit self,

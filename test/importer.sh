@@ -25,6 +25,7 @@ fn main() {
   add(edit groups, south, ["Chen", "Dara"])
   groups.adjust("Ada", 1)
   groups.adjust_group(north, -4)
+  groups.move("Chen", north)
   groups.merge(north, south)
   Console.print("{groups.size(north)} {groups.total(north)} {groups.members(north).size}")
   Console.print("{groups.has("Ada")} {groups.has_group(south)} {groups.group_of("Ada") == north}")
