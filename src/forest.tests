@@ -45,6 +45,20 @@ test "a steady turnover of members needs no more buckets" {
   expect tracked.forest.add_group() <= 6
 }
 
+test "members that keep moving need no more buckets, and no births" {
+  var tracked = Tracked {}
+  heads = [tracked.forest.add_group(), tracked.forest.add_group()]
+  for slot in 0..100 { tracked.insert(heads[0], Slot(slot), 0) }
+  for round in 1..30 {
+    for slot in 0..100 {
+      tracked.forest.move(Slot(slot), heads[round % 2], edit tracked.roster)
+    }
+  }
+
+  expect tracked.forest.size(heads[1]) == 100 and tracked.forest.next_birth == 100
+  expect tracked.forest.buckets.spent.size <= 8
+}
+
 test "a roll back splits any kind of merge again, and the forest can go on from there" {
   sizes = [each(0, 20, 600), each(1, 20, 600)]
   var tracked = Tracked { roster: roster_with_slots(1200) }

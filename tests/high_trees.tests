@@ -61,6 +61,14 @@ fn Pair.disturb(edit self, key: Int, edit rng: random.Rng, spread: Int) {
   }
 }
 
+// Moves a key that's present to whichever of the two groups it isn't in.
+fn Pair.move_across(edit self, key: Int) {
+  if edit @rows[key] is some(row) {
+    row.is_in_large = not row.is_in_large
+    @real.move(key, if row.is_in_large { @large } else { @bystander })
+  }
+}
+
 // Returns the large group's members, oldest first.
 fn Pair.members(self) -> List<Member<Int>> {
   var by_age: List<Member<Int>?> = List.filled(@births, none)
@@ -113,6 +121,7 @@ test "a group with a high tree agrees with the model, until it's empty" {
     // This also removes members that the pops have foreseen, and gives their slots to other keys.
     for key in popped { pair.disturb(key, edit rng, spread) }
     for _ in 0..10_000 { pair.disturb(rng.below(pair.rows.size), edit rng, spread) }
+    for _ in 0..10_000 { pair.move_across(rng.below(pair.rows.size)) }
   }
 
   pair.compare()
@@ -138,6 +147,7 @@ test "a high tree comes back whole, after a trial that replaced its members" {
 
   pair.adjust_large(spread / 2)
   for key in pair.pop(20_000, is_max: false) { pair.disturb(key, edit rng, spread) }
+  for _ in 0..10_000 { pair.move_across(rng.below(pair.rows.size)) }
   if each(false, true) { _ = pair.real.remove_group(pair.large) }
 
   pair.real.roll_back(mark)

@@ -56,6 +56,12 @@ fn Model.merge(edit self, target: GroupId, source: GroupId) {
   }
 }
 
+fn Model.move(edit self, key: Int, group: GroupId) {
+  @check_group(group)
+  at = @rows.find_where(row => row.key == key) else fail Refusal.unknown_key
+  @rows[at].group = group
+}
+
 fn Model.remove(edit self, key: Int) -> Int? {
   @rows.remove(try @rows.find_where(row => row.key == key)).value
 }
@@ -94,6 +100,7 @@ type Step =
   | adjust(SmallKey, Int)
   | adjust_group(Pick, Int)
   | merge(Pick, Pick)
+  | move(SmallKey, Pick)
   | pop_min(Pick)
   | pop_max(Pick)
   | remove(SmallKey)
@@ -150,6 +157,13 @@ fn Pair.merge(edit self, target: GroupId, source: GroupId) {
   }
 
   @compare_members()
+}
+
+fn Pair.move(edit self, key: Int, group: GroupId) {
+  expect refusal(() => @real.move(key, group)) == refusal(() => @model.move(key, group))
+  if @model.groups.has(group) {
+    expect @real.min(group) == @model.min(group) and @real.max(group) == @model.max(group)
+  }
 }
 
 fn Pair.pop(edit self, group: GroupId, is_max: Bool) {
@@ -245,6 +259,7 @@ test "any calls on a few keys agree with the model" (steps: List<Step>) {
       :adjust(key, amount) => pair.adjust(key, amount)
       :adjust_group(pick, amount) => pair.adjust_group(pair.picked(pick), amount)
       :merge(target, source) => pair.merge(pair.picked(target), pair.picked(source))
+      :move(key, pick) => pair.move(key, pair.picked(pick))
       :pop_min(pick) => pair.pop(pair.picked(pick), is_max: false)
       :pop_max(pick) => pair.pop(pair.picked(pick), is_max: true)
       :remove(key) => pair.remove(key)
@@ -273,7 +288,7 @@ test "a long run with large groups agrees with the model" {
   key_count = 200
   has_extremes = each(false, true)
   var rng = random.new(each(0..4)), pair = Pair.new()
-  for step in 1..=2000 {
+  for step in 1..=2300 {
     pair.take_step(edit rng, key_count, has_extremes)
     if step % 50 == 0 { pair.compare(key_count) }
   }
@@ -289,7 +304,7 @@ fn Pair.take_step(edit self, edit rng: random.Rng, key_count: Size, has_extremes
   group = @live_group(edit rng)
   key = rng.below(key_count)
   number = draw_number(edit rng, has_extremes)
-  match rng.below(100) {
+  match rng.below(115) {
     0..=1 => @add_group()
     2..=16 => @adjust_group(group, number)
     17..=19 => @merge(group, rng.choice(@model.groups) else group)
@@ -297,6 +312,7 @@ fn Pair.take_step(edit self, edit rng: random.Rng, key_count: Size, has_extremes
     40..=49 => @pop(group, is_max: rng.chance(0.5))
     50..=54 => @remove(key)
     55 if @model.groups.size > 3 => @remove_group(group)
+    100..=114 => @move(key, group)
     else => @insert(group, key, number)
   }
 }
@@ -355,7 +371,7 @@ test "nested trials on buckets and trees agree with the model" {
   key_count = 2 * pair.model.rows.size
   for _ in 0..40 {
     if pair.model.open.is_empty() or rng.chance(0.6) { _ = pair.mark() }
-    for _ in 0..rng.below(60) { pair.take_step(edit rng, key_count, has_extremes) }
+    for _ in 0..rng.below(70) { pair.take_step(edit rng, key_count, has_extremes) }
 
     marks = if rng.chance(0.8) { pair.model.open.map(saved => saved.mark) } else { copy pair.marks }
     mark = rng.choice(marks) else panic("one was just made")
@@ -367,4 +383,31 @@ test "nested trials on buckets and trees agree with the model" {
 
     pair.compare(key_count)
   }
+}
+
+// Each group in turn takes every member, so that trees shrink to nothing and grow again.
+test "moves that empty and fill large groups agree with the model, and can be rolled back" {
+  set_time_limit(120s)
+  (key_count, has_extremes) = (600, each(false, true))
+  var rng = random.new(1), pair = Pair.new(), keys = List.filled_by(key_count, key => key)
+  for key in keys {
+    pair.insert(pair.live_group(edit rng), key, draw_number(edit rng, has_extremes))
+  }
+
+  mark = pair.mark()
+  for target in copy pair.ids {
+    rng.shuffle(edit keys)
+    for at, key in keys {
+      pair.move(key, target)
+      if at % 50 == 0 {
+        pair.adjust_group(pair.live_group(edit rng), draw_number(edit rng, has_extremes))
+        pair.compare(key_count)
+      }
+    }
+
+    pair.compare(key_count)
+  }
+
+  pair.roll_back(mark)
+  pair.compare(key_count)
 }
