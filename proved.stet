@@ -165,6 +165,7 @@ pub type Call =
   | adjust(Text, Int)
   | adjust_group(GroupId, Int)
   | merge(GroupId, GroupId)
+  | move(Text, GroupId)
   | pop_min(GroupId)
   | pop_max(GroupId)
   | remove(Text)
@@ -180,6 +181,7 @@ fn make(edit groups: Groups<Text>, call: Call) {
     :adjust(key, amount) => groups.adjust(key, amount)
     :adjust_group(group, amount) => groups.adjust_group(group, amount)
     :merge(target, source) => groups.merge(target, source)
+    :move(key, group) => groups.move(key, group)
     :pop_min(group) => _ = groups.pop_min(group)
     :pop_max(group) => _ = groups.pop_max(group)
     :remove(key) => _ = groups.remove(key)

@@ -18,7 +18,7 @@ import ./pool { Pool }
 import ./roster { Roster }
 import ./rows {
   Row, Rows, are_listed, are_members, entry_at, has_nobody_twice, has_room, is_in, is_listed,
-  is_youngest, merged, one_row_changes, renumbered_row, shifted, size_of, total_of,
+  merged, one_row_changes, renumbered_row, shifted, size_of, total_of,
 }
 import ./table { Table }
 
@@ -167,6 +167,12 @@ pub spec fn Buckets.holds(self, id: BucketId, slot: Slot) -> Bool {
   @places.at(slot) is some(place) and place.bucket == id
 }
 
+pub spec fn Buckets.is_youngest_in(self, id: BucketId, tag: Tag) -> Bool {
+  every slot: Slot {
+    if @holds(id, slot) { entry_at(@rows, slot).tag < tag }
+  }
+}
+
 // Whether this is a bucket that can have members, and this is its base.
 pub spec fn Buckets.has_base(self, id: BucketId, base: Offset) -> Bool {
   (@kind(id) is :alone or @kind(id) is :leaf) and @homes.at(id).base == base
@@ -230,6 +236,10 @@ pub inline fn Buckets.has(self, id: BucketId, generation: u32) -> Bool {
 }
 
 pub inline fn Buckets.tag_at(self, place: Place) -> Tag {
+  claim every slot: Slot {
+    if @places.at(slot) == place { result == entry_at(@rows, slot).tag }
+  }
+
   @entry_in(@pool.at(place.bucket), place.cell, 0).tag
 }
 
@@ -406,7 +416,7 @@ internal inline fn Buckets.insert(edit self, id: BucketId, base: Offset, entry: 
   spec new = slot_in(entry.tag)
   spec before = (old @contents).at(id)
   proved require @has_base(id, base) and @rows.at(new) is none
-  proved require is_youngest(@rows, entry.tag)
+  proved require @is_youngest_in(id, entry.tag)
 
   proved require every end: End { before.has_cells == (before.ends[end] is not none) }
   claim @rows == (old @rows).set(new, Row { head: @homes.at(id).head, entry })

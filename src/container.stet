@@ -13,8 +13,8 @@ import ./order { End, Entry, Slot, fits, high, low, slot_in }
 import ./roster { Roster, RosterMark }
 import ./rows {
   Rows, are_members, are_oldest_first, entry_at, gaining_adds_up, is_in, is_listed, merging_adds_up,
-  no_rows_add_up_to_nothing, one_row_changes, same_values_add_up_alike, shifting_adds_up, size_of,
-  total_of,
+  moved, no_rows_add_up_to_nothing, one_row_changes, same_values_add_up_alike, shifting_adds_up,
+  size_of, total_of,
 }
 
 // Names a group. While the group is gone, its id is refused, and it's never given to another.
@@ -253,8 +253,31 @@ pub fn Groups.merge(edit self, target: GroupId, source: GroupId) fails Refusal {
 // Puts a member in a group, with its value and its age. The group that it leaves stays, even if
 // it's now empty. Moving it to its own group does nothing. O(log n) in the sizes of the two.
 pub fn Groups.move(edit self, key: K, group: GroupId) fails Refusal {
+  claim succeeds == ((old self).has_group(group) and (old self).has(key))
+  claim if fails {
+    if (old self).has_group(group) { fails :unknown_key } else { fails :unknown_group }
+  }
+
+  claim if (old self).is_in(key, group) { identical(self, old self) }
+  claim @has_groups_of(old self, none)
+  claim every other: K {
+    before = (old self).standing(other)
+    @standing(other) == if succeeds and other == key { moved_to(before, group) } else { before }
+  }
+
+  // One group loses the member and its value, the other gains them, and the rest are as they were.
+  claim every other: GroupId {
+    if succeeds and @has_group(other) and (old self).standing(key) is some(before) {
+      gain = (if other == group { 1 } else { 0 }) - (if other == before.group { 1 } else { 0 })
+      @size_in(other) == (old self).size_in(other) + gain
+        and @total_in(other) == (old self).total_in(other) + gain * before.value
+    }
+  }
+
+  proof standings_are_rows(self)
   target = @head_of(group)
   slot = @roster.find(key) else fail :unknown_key
+  proof one_row_changes(@forest.buckets.rows, slot, moved(@forest.buckets.rows.at(slot), target))
   @forest.move(slot, target, edit @roster)
 }
 

@@ -17,8 +17,8 @@ import ./roster { Roster }
 import ./rows {
   Row, are_births_distinct, are_members, are_oldest_first, entry_at, has_nobody_twice, has_ages_of,
   has_gained, has_room, has_values_of, is_empty, is_extreme, is_in, is_listed, is_youngest, merged,
-  merging_adds_up, one_row_changes, same_values_add_up_alike, shifted, shifting_adds_up, size_of,
-  total_of,
+  merging_adds_up, moved, one_row_changes, same_values_add_up_alike, shifted, shifting_adds_up,
+  size_of, total_of,
 }
 import ./table { same_items }
 import ./trees {
@@ -402,6 +402,13 @@ internal fn Forest.move<K: Key + Copy + Owned>(
   target: BucketId,
   edit roster: Roster<K>,
 ) {
+  spec row = (old @buckets.rows).at(slot)
+  proved require @is_valid() and @buckets.is_group(target) and @is_seated(roster.places)
+  claim @is_valid() and @has_groups_of(old self, none)
+  claim roster.keys == old roster.keys and @is_seated(roster.places)
+  claim @buckets.rows == (old @buckets.rows).set(slot, moved(row, target))
+  claim if is_in(row, target) { identical(self, old self) and identical(roster, old roster) }
+
   place = roster.place(slot)
   position = @locate(place)
   if position.head == target { return }
@@ -411,6 +418,7 @@ internal fn Forest.move<K: Key + Copy + Owned>(
   carrier = @add_group()
   roster.set_place(slot, @insert_in_bucket(carrier, entry))
   @merge(target, carrier, edit roster)
+  proof same_items(@buckets.rows, (old @buckets.rows).set(slot, moved(row, target)))
 }
 
 // Moves every member of one group into another, and removes the first.
@@ -587,8 +595,8 @@ fn Forest.pour<K: Key + Copy + Owned>(
 }
 
 inline fn Forest.insert_in_bucket(edit self, head: BucketId, entry: Entry) -> Place {
-  proved require @buckets.kind(head) is :alone
-  proved require @is_valid() and @is_newcomer(entry)
+  proved require @buckets.kind(head) is :alone and @buckets.is_youngest_in(head, entry.tag)
+  proved require @is_valid() and @is_absent(entry)
   claim @is_valid() and @has_groups_of(old self, none)
   claim @buckets.rows == (old @buckets.rows).set(slot_in(entry.tag), Row { head, entry })
   claim @buckets.places == (old @buckets.places).set(slot_in(entry.tag), result)

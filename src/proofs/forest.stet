@@ -174,6 +174,16 @@ spec fn Forest.is_newcomer(self, entry: Entry) -> Bool {
     and @are_born_before(birth_in(entry.tag))
 }
 
+// This is a member that has a birth of its own, of any age, and isn't in a bucket just now.
+spec fn Forest.is_absent(self, entry: Entry) -> Bool {
+  @buckets.rows.at(slot_in(entry.tag)) is none
+    and birth_in(entry.tag) < @next_birth
+    and every slot: Slot {
+      @buckets.rows.at(slot) is none
+        or birth_in(entry_at(@buckets.rows, slot).tag) != birth_in(entry.tag)
+    }
+}
+
 pub spec fn Forest.can_merge(self, target: BucketId, source: BucketId) -> Bool {
   @is_valid() and @buckets.is_group(target) and @buckets.is_group(source) and target != source
 }
