@@ -76,6 +76,74 @@ pub fn merging_changes_no_value(
     and groups.group_of(key) == if owner == source { target } else { owner }
 }
 
+// A move loses nobody and changes no value, even if it's refused. Only its member changes group.
+pub fn moving_changes_no_value(
+  edit groups: Groups<Text>,
+  mover: Text,
+  group: GroupId,
+  key: Text,
+) -> Bool {
+  claim result
+
+  (before, owner) = (groups.value(key), groups.group_of(key))
+  is_allowed = groups.has(mover) and groups.has_group(group)
+  groups.move(mover, group) catch _ {
+    return not is_allowed and groups.value(key) == before and groups.group_of(key) == owner
+  }
+
+  groups.value(key) == before and groups.group_of(key) == if key == mover { group } else { owner }
+}
+
+// What one group loses by a move, the other gains, and both are still there.
+pub fn a_move_keeps_sizes_and_totals_exact(
+  edit groups: Groups<Text>,
+  key: Text,
+  to: GroupId,
+) -> Bool {
+  claim succeeds and result
+
+  from = groups.group_of(key) else return true
+  value = groups.value(key) else return false
+  if from == to or not groups.has_group(to) { return true }
+
+  sizes = (groups.size(from), groups.size(to))
+  totals = (groups.total(from), groups.total(to))
+  groups.move(key, to)
+  (groups.size(from) + 1, groups.size(to) - 1) == sizes
+    and (groups.total(from) + value, groups.total(to) - value) == totals
+}
+
+// A member gets its old group's adjustments until it moves, and its new group's from then on.
+pub fn adjustments_follow_a_move(
+  edit groups: Groups<Text>,
+  from: GroupId,
+  to: GroupId,
+  key: Text,
+  start: Int,
+  amounts: [Int; 4],
+) -> Bool {
+  claim if succeeds and from != to { result }
+
+  groups.insert(from, key, start)
+  groups.adjust_group(from, amounts[0])
+  groups.adjust_group(to, amounts[1])
+  groups.move(key, to)
+  groups.adjust_group(from, amounts[2])
+  groups.adjust_group(to, amounts[3])
+  groups.value(key) is some(now) and now == i128(start) + amounts[0] + amounts[3]
+}
+
+// A member that goes away and comes back has lost no tie, and won none.
+pub fn a_round_trip_keeps_both_ends(edit groups: Groups<Text>, key: Text, away: GroupId) -> Bool {
+  claim if succeeds { result }
+
+  home = groups.group_of(key) else return true
+  (smallest, largest) = (groups.min(home), groups.max(home))
+  groups.move(key, away)
+  groups.move(key, home)
+  groups.min(home) == smallest and groups.max(home) == largest
+}
+
 // A new member gets none of its group's earlier adjustments, and all of its later ones, even after
 // that group has been merged into another.
 pub fn a_value_is_its_start_plus_its_adjustments(
