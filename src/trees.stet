@@ -360,7 +360,6 @@ internal fn Trees.leaves(self, buckets: Buckets, root: BranchId) -> List<(Bucket
   proved require @is_at_rest(buckets) and @is_root(root, head)
   claim @is_level(buckets, result, head, 0) and are_distinct(result)
 
-  proof look_at(self, buckets, root)
   prove every id: BranchId {
     if @base_at(buckets, id, head, @height(root)) is not none { id == root }
   } by {
