@@ -1,8 +1,8 @@
 # groups
 A Stet package for mergeable groups of keyed numbers. You can raise or lower a whole group at once,
-merge two groups, find any member by its key, and take a group's smallest or largest member. None of
-those visits every member of a large group, so it suits simulations and clustering. You can also try
-any changes, and take them back.
+merge two groups, find or move any member by its key, and take a group's smallest or largest member.
+None of those visits every member of a large group, so it suits simulations and clustering. You can
+also try any changes, and take them back.
 
 Add it to your program with `stet add PATH/TO/THIS/FOLDER local/groups`, and then:
 
@@ -64,6 +64,7 @@ A value is an Int. A `Member` has a `key` and a `value`.
 | `adjust_group(group, amount)` | Adds to every member that's in the group now | O(1) |
 | `adjust(key, amount)` | Adds to one member | O(log n) |
 | `merge(target, source)` | Moves the members of `source` into `target`, and removes `source` | O(log n) |
+| `move(key, group)` | Puts one member in `group`, with the value and the age that it has now | O(log n) |
 | `min(group)`, `max(group)` | Returns that `Member`, or none if the group is empty | O(1) |
 | `pop_min(group)`, `pop_max(group)` | The same, and removes it | O(log n) |
 | `value(key)`, `group_of(key)` | Returns a member's value or group, or none | O(log n) |
@@ -76,7 +77,9 @@ A value is an Int. A `Member` has a `key` and a `value`.
 | `roll_back(mark)` | Undoes every change since the mark, which stays open | That of the calls since, at most |
 | `keep(mark)` | Closes the mark, and changes no member or group | The same |
 
-- A tie goes to the member that was inserted first, at both ends.
+- A tie goes to the member that was inserted first, at both ends, wherever it has been since.
+- After a move, a member gets its new group's later adjustments, and no more of its old group's. The
+  old group stays, even if it's empty. Moving a member to its own group does nothing.
 - A call that can't be done fails with a `Refusal`, and changes nothing. That's `:unknown_group`,
   `:unknown_key`, `:duplicate_key`, `:unknown_mark` if a mark is closed, or `:overflow` if a
   member's value wouldn't fit in an Int.
@@ -87,9 +90,10 @@ A value is an Int. A `Member` has a `key` and a `value`.
 A group of up to 32 members is one bucket, which is searched with vector instructions. A larger one
 is a balanced tournament tree of buckets, 16 wide, whose nodes store offsets (src/trees.stet).
 
-In the table above, n is the group's size, and the times are for the worst case, apart from hashing
-a key, growing a list, and renumbering the members' ages once in 2^32 insertions. A container
-has room for about 2^32 members and as many buckets, and panics beyond that.
+In the table above, n is the group's size, or the larger one's if there are two. The times are for
+the worst case, apart from hashing a key, growing a list, and renumbering the members' ages once in
+2^32 insertions. A container has room for about 2^32 members and as many buckets, and panics beyond
+that.
 
 Memory is used again after a removal, but isn't given back, and a removed key is kept until a new
 one takes its place. A large group only inserts into its last bucket, so the gaps in another stay
@@ -106,6 +110,10 @@ your own, run `stet build bench/main.stet -o tmp/bench && tmp/bench 1000000`. Th
 | 10,000 | 3 | 150 | 45 | 17 | 40 | 80 |
 | 1,000,000 | 3 | 560 | 260 | 170 | 300 | 220 |
 
+A `move` between two groups of 500,000 takes about 750 ns with keys in random order, and 220 ns with
+keys in rising order. It leaves a gap as a removal does, so endless random moves there settle at
+about 110 MB. To time your own, run `stet build bench/moves.stet -o tmp/moves && tmp/moves 200000`.
+
 bench/jobs.stet has whole jobs. Run one with
 `stet build bench/jobs.stet -o tmp/jobs && tmp/jobs numbers`. With only AVX2, the first two take
 about a fifth and two fifths longer.
@@ -121,9 +129,9 @@ again with `stet build --profile --for-package`.
 
 ### What a trial costs
 While a mark is open, each bucket, branch and member that's about to change is first copied to a
-journal (src/journal.stet). A roll back copies those back, and visits nothing else. The other calls
-keep their bounds. If a trial renumbered the ages, a roll back past that point renumbers them once
-more, so that later trials don't have to.
+journal (src/journal.stet). A roll back copies those back, and visits nothing else. So undoing a
+call may cost as much as making it did. The other calls keep their bounds. If a trial renumbered the
+ages, a roll back past that point renumbers them once more, so that later trials don't have to.
 
 These are for two groups of 500,000 members. To time your own, run
 `stet build bench/trials.stet -o tmp/trials && tmp/trials 200000`.
@@ -138,7 +146,7 @@ These are for two groups of 500,000 members. To time your own, run
 - An open mark takes about 190 bytes, and its journals grow with what has changed. Popping all
   1,000,000 members in one trial takes about 45 MB more, and 10 ms to roll back.
 - Changes that are kept inside an earlier mark stay in the journals until that one is rolled back or
-  kept. That's about 150 bytes for each kept `adjust_group`, so close a mark that you no longer
+  closed. That's about 150 bytes for each kept `adjust_group`, so close a mark that you no longer
   need.
 - A program that makes no mark pays for them too, with up to 8% of the jobs' times above, 4 bytes
   for each bucket, and about 130 bytes for each container.
@@ -150,6 +158,9 @@ These are for two groups of 500,000 members. To time your own, run
 - `merge` keeps every member with its value and its age, and moves just the source's. The source's
   id is then refused, as is that of a removed group, and only a roll back can bring either back. No
   other group comes or goes.
+- `move` puts just its member in the group, and keeps every member with its value and its age. The
+  old group's size and total lose exactly that member, the new one's gain it, and no group comes or
+  goes. A move to the member's own group changes nothing.
 - `min` and `max` return the group's true extreme, with a tie going to the older member, and return
   none just if it's empty. A pop returns the same. A new member is younger than all the others, and
   no call changes who is older than whom.
@@ -181,10 +192,10 @@ That a refused `insert` changes nothing leaves out the hash table of keys, which
 used again. The tests also cover what's proved. They compare every call with a plain list
 (tests/model.tests), compare a tree of 120,000 members and its pops with a plain table
 (tests/high_trees.tests), audit each node of the trees, check the answers for 500,000 members
-(test/large.sh) and for trials on 1,000,000 (test/trials.sh), and compare the whole jobs' answers
-with those of an earlier design (test/jobs.sh). The tests of times, in test/large.sh and
-test/trials.sh, catch a call that visits every member of a large group, but not one that's just a
-few times slower. The figures for memory were measured by hand.
+(test/large.sh) and for trials and moves on 1,000,000 (test/trials.sh, test/moves.sh), and compare
+the whole jobs' answers with those of an earlier design (test/jobs.sh). The tests of times, in the
+first three of those scripts, catch a call that visits every member of a large group, but not one
+that's just a few times slower. The figures for memory were measured by hand.
 
 **Checked at run time:** indexes, counts and a few facts about links, such as the list of vacant
 slots. A bug there would panic, and not give a wrong answer.
