@@ -176,17 +176,20 @@ These are for two groups of 500,000 members. To time your own, run
   all the other rules here hold whatever marks are open.
 - `roll_back` closes just the later marks, and `keep` closes those and its own. No other call closes
   a mark, and none changes what an open one would go back to.
-- No id or mark is given twice. A closed mark stays closed, and the id of a group that has gone is
-  refused for good, once no open mark has that group.
+- A container never gives the same id or mark twice, though two copies may each give the same one.
+  A closed mark stays closed. The id of a group that has gone is refused for good, once no roll back
+  could bring that group back.
 - A call is refused just when its group or key is unknown, its key is a duplicate, its mark isn't
   open, or some member's value would overflow, and its `Refusal` says which. A refused call changes
-  nothing.
+  nothing. `has`, `has_group`, `value`, `group_of` and `remove` are never refused, and return false
+  or none instead.
 - The trees stay balanced: all of a tree's leaves are at one depth, none is empty, and each branch
   but the root has at least 4 children.
 
 This is about the code that runs, including the vector search, the offsets that wrap modulo 2^64 and
 the renumbering of ages. The proofs are checked with Text keys, and most of them with Int keys too.
-That a refused `insert` changes nothing leaves out the hash table of keys, which may have grown.
+Other types of key run the same code, but aren't proved here. A refused `insert` changes no answer,
+but may leave the container using more memory.
 
 **Only tested:** that calls return without a panic and within the times above, and that memory is
 used again. The tests also cover what's proved. They compare every call with a plain list
@@ -195,7 +198,8 @@ used again. The tests also cover what's proved. They compare every call with a p
 (test/large.sh) and for trials and moves on 1,000,000 (test/trials.sh, test/moves.sh), and compare
 the whole jobs' answers with those of an earlier design (test/jobs.sh). The tests of times, in the
 first three of those scripts, catch a call that visits every member of a large group, but not one
-that's just a few times slower. The figures for memory were measured by hand.
+that's just a few times slower. They never reach a renumbering of the ages, so the time of a roll
+back past one isn't tested. The figures for memory were measured by hand.
 
 **Checked at run time:** indexes, counts and a few facts about links, such as the list of vacant
 slots. A bug there would panic, and not give a wrong answer.
