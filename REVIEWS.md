@@ -68,3 +68,60 @@ README.md names both of these gaps.
 - `stet prove` says that the loops of `Roster.roll_back` are "not proved, since this program doesn't
   build their code". They are proved, for the programs that do build them: a slip that was put into
   one of them, in a scratch copy, was refused.
+
+## 2027-01-09, a second review, at 20611f4
+This one looked where the first didn't: at programs that import the package, and at other builds and
+sizes. No call gave a wrong answer or panicked. There's one new bug. The code hasn't changed since
+the first review, so its two are still open.
+
+### Bug 3: a program that uses the package can't be released if it has a claim of its own
+Make a program by `stet new . tool empty`, and add the package as README.md says. Put README.md's
+first example in src/main.stet, add this function, and run `stet release`.
+
+```stet
+fn double(x: u8) -> Int {
+  claim result >= 0
+
+  2 * Int(x)
+}
+```
+
+- **Right:** it's released. SPEC.md asks for a package that other programs import, and README.md
+  says that they don't have to prove it, unless one of their own claims relies on the package's.
+  This one doesn't. The example without the function is released in under a second, and so is the
+  function without the package.
+- **Seen:** it sets about proving the package, and ends with `release: FAILED: the claim at
+  deps/local.groups/src/buckets.stet:502 isn't proved`, because the search reaches its limit at
+  line 510. `stet prove --thorough --fresh` fails there too, after about a minute.
+- **A claim that does rely on the package fails at the same line,** so a user can't build on what
+  README.md calls proved. Try `claim if succeeds { groups.has(key) }` on a function that inserts
+  the key, or `two_members_add_up` from proved.stet. A claim about `merge` fails with both Text and
+  Int keys. All eight programs that had a claim and used the package failed.
+- **Nothing here shows it.** `stet prove` passes in the package, and so does test/importer.sh, whose
+  program has no claim. In the importer, `stet build`, `stet test` and `stet prove deps` all pass.
+  Neither running that last one first nor copying proofs/found/ across helps.
+- It's older than `move`, since the package at 6abe2d4 fails too.
+
+### For the owner to decide
+README.md names both of the gaps that meet here: a removed key is kept, and the times leave out
+hashing a key.
+- **One long key can slow other keys' trials after it has gone.** Pop a member whose key is 1 MB of
+  text. Then repeat `mark`, an `insert` of the key "new", `roll_back` and `keep`. Every round takes
+  300 µs, against 3 µs if the key had 10 KB and 0.5 µs if it had 10 bytes. Is that acceptable? It
+  only matters if keys can be as long as documents.
+
+### What else was tried
+- Random runs of 20,000 steps against a plain model, with nested marks, ties, and values near 2^53
+  and at both ends of Int. There were 300 each for a plain build, `--no-avx512`, `--min` and Wasm,
+  100 for a release, and 15 for JavaScript. An ARM build compiled, but wasn't run.
+- 140,000,000 members near the top of Int, in two groups, through a trial, a merge and popping them
+  all. Every pop and total was right. It took 35 s, and 66 bytes for each member.
+- Trials and new keys at 21 sizes where a hash table might grow, rolling back a copy that was made
+  in a large trial, and calls whose arguments come from the same container. None was slow.
+- Using up twelve buckets' ids, with 2^31 groups each, in trials that were rolled back. Later trials
+  weren't clearly slower.
+- Keys that are records, pairs, i128s, Frozen texts, `()` and `GroupId`s, a container that's a
+  constant, and four tasks with a copy each. The compiler refuses a key that has its own `equals`,
+  so a member can't come back under an earlier spelling of its key.
+- README.md's first example, the demo and the four benchmarks. The times and memory that they show
+  are close to README.md's, or better.
