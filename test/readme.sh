@@ -34,6 +34,42 @@ test "a merge of a stale pair leaves no mark open for the trials after it" {
   expect water.group_of("c") == c and water.value("c") == 1000
   expect water.keep(refused) fails :unknown_mark
 }
+
+type Fate = kept | merged_away | removed
+
+fn group_with(edit water: Groups<Text>, name: Str, values: [Int], fate: Fate) -> GroupId {
+  group = water.add_group()
+  for at, value in values { water.insert(group, "{name} {at}", value) }
+  match fate {
+    :kept => {}
+    :merged_away => water.merge(water.add_group(), group)
+    :removed => _ = water.remove_group(group)
+  }
+
+  group
+}
+
+test "however it ends, it closes just its own mark, and passes on any refusal" (
+  targets: List<Int>,
+  sources: List<Int>,
+  fates: [Fate; 2],
+  is_one_group: Bool,
+  is_nested: Bool,
+) {
+  var water = Groups<Text>.new()
+  target = group_with(edit water, "target", targets, fates[0])
+  source = if is_one_group { target } else { group_with(edit water, "source", sources, fates[1]) }
+  outer: Mark? = if is_nested { water.mark() } else { none }
+  own = next_mark(water)
+  if water.has_group(target) and water.has_group(source) {
+    expect merge_if_close(edit water, target, source) succeeds
+  } else {
+    expect merge_if_close(edit water, target, source) fails :unknown_group
+  }
+
+  expect water.keep(own) fails :unknown_mark
+  if outer is some(mark) { expect water.keep(mark) succeeds }
+}
 END
 
 stet test --optimized tmp/readme/trial.tests
