@@ -37,15 +37,24 @@ Open a mark, make some changes and look at the result. Then roll back to the mar
 // Merges two groups, unless that would put their values more than 10 apart.
 fn merge_if_close(edit water: Groups<Text>, target: GroupId, source: GroupId) {
   mark = water.mark()
-  water.merge(target, source)
-  if water.min(target) is some(low) and water.max(target) is some(high) {
-    if i128(high.value) - low.value > 10 { water.roll_back(mark) }  // source is back.
+  {
+    water.merge(target, source)
+    if water.min(target) is some(low) and water.max(target) is some(high) {
+      if i128(high.value) - low.value > 10 { water.roll_back(mark) }  // source is back.
+    }
+  } catch refusal {
+    // A refusal leaves the mark open. Take the trial back and close it, and then tell the caller.
+    water.roll_back(mark)
+    water.keep(mark)
+    fail refusal
   }
 
-  water.keep(mark)  // A roll back leaves its mark open, so close it either way.
+  water.keep(mark)  // A roll back leaves its mark open too, so close it either way.
 }
 ```
 
+- A refusal doesn't close a mark, or undo the calls before it. So catch it before it leaves the
+  function that has the mark, as above, or every later change is remembered for that mark.
 - After a roll back, every member has the value, the group and the age that it had at the mark, and
   every group is back under its old id. The ids of groups that were added since are refused for
   good.
