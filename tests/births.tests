@@ -1,7 +1,7 @@
 // Trials around a container's 2^32nd insertion, which renumbers the births. If that came again for
-// each mark, these tests would need minutes, and meet their time limit.
+// each mark, these tests would need minutes, and meet their limit of steps.
 
-import groups { GroupId, Groups, Mark }
+import groups { GroupId, Groups, Mark, Member }
 import /src/container { renumber_after }
 
 // A member's value is its key modulo 1,000, so there are ties at both ends.
@@ -45,4 +45,46 @@ test "backing out of nested insertions is quick, when the 2^32nd is among them" 
   groups.insert(a, -2, 0)
   groups.insert(a, -3, 999)
   expect groups.min(a)?.key == 0 and groups.max(a)?.key == 999
+}
+
+type Step = adjust_group | insert | pop_min | kept_insertion | abandoned_insertion
+
+type Crowd { groups: Groups<Int>, group: GroupId, next_key: Int = -1 }
+
+fn Crowd.take_step(edit self, step: Step) {
+  @next_key -= 1
+  match step {
+    :adjust_group => @groups.adjust_group(@group, 1)
+    :insert => @groups.insert(@group, @next_key, 0)
+    :pop_min => _ = @groups.pop_min(@group)
+    :kept_insertion | :abandoned_insertion => {
+      mark = @groups.mark()
+      @groups.insert(@group, @next_key, 0)
+      if step is :abandoned_insertion { @groups.roll_back(mark) }
+      @groups.keep(mark)
+    }
+  }
+}
+
+fn Crowd.answers(self) -> (Member<Int>?, Member<Int>?, i128) {
+  (@groups.min(@group), @groups.max(@group), @groups.total(@group))
+}
+
+test "nested marks are quick, whatever is done on the way in and on the way out" {
+  (going_in, coming_out) = (each(Step.all), each(Step.all))
+  var groups = Groups<Int>.new()
+  group = large_group(edit groups, 100_000)
+  renumber_after(edit groups, each(0, 5000))
+  var crowd = Crowd { groups, group }
+  levels = List.filled_by(10_000, _ => {
+    level = (crowd.groups.mark(), crowd.answers())
+    crowd.take_step(going_in)
+    level
+  })
+
+  for (mark, answers) in reverse levels {
+    back_out(edit crowd.groups, mark)
+    expect crowd.answers() == answers
+    crowd.take_step(coming_out)
+  }
 }

@@ -3,6 +3,7 @@
 
 import groups { GroupId, Groups, Mark, Member, Refusal }
 import random
+import /src/container { renumber_after }
 
 data Row { key: Int, group: GroupId, value: Int }
 
@@ -108,6 +109,7 @@ type Step =
   | mark
   | roll_back(Pick)
   | keep(Pick)
+  | use_up_births
 
 type Pair {
   real: Groups<Int> = Groups.new(),
@@ -267,6 +269,7 @@ test "any calls on a few keys agree with the model" (steps: List<Step>) {
       :mark => _ = pair.mark()
       :roll_back(pick) => if pair.picked_mark(pick) is some(mark) { pair.roll_back(mark) }
       :keep(pick) => if pair.picked_mark(pick) is some(mark) { pair.keep(mark) }
+      :use_up_births => renumber_after(edit pair.real, 0)
     }
 
     pair.compare(12)
@@ -358,7 +361,7 @@ test "groups of all sizes agree with the model as they merge into one" {
 // Half of the keys are absent at first, so that new ones keep taking the slots of those that leave.
 test "nested trials on buckets and trees agree with the model" {
   set_time_limit(120s)
-  has_extremes = each(false, true)
+  (has_extremes, has_renumberings) = (each(false, true), each(false, true))
   var rng = random.new(each(0..3)), pair = Pair {}
   for size in [0, 1, 20, 32, 33, 70, 520] {
     pair.add_group()
@@ -371,6 +374,7 @@ test "nested trials on buckets and trees agree with the model" {
   key_count = 2 * pair.model.rows.size
   for _ in 0..40 {
     if pair.model.open.is_empty() or rng.chance(0.6) { _ = pair.mark() }
+    if has_renumberings { renumber_after(edit pair.real, rng.below(20)) }
     for _ in 0..rng.below(70) { pair.take_step(edit rng, key_count, has_extremes) }
 
     marks = if rng.chance(0.8) { pair.model.open.map(saved => saved.mark) } else { copy pair.marks }
