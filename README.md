@@ -139,8 +139,8 @@ again with `stet build --profile --for-package`.
 ### What a trial costs
 While a mark is open, each bucket, branch and member that's about to change is first copied to a
 journal (src/journal.stet). A roll back copies those back, and visits nothing else. So undoing a
-call may cost as much as making it did. The other calls keep their bounds. If a trial renumbered the
-ages, a roll back past that point renumbers them once more, so that later trials don't have to.
+call may cost as much as making it did. The other calls keep their bounds. A renumbering of the ages
+covers the journals too, so no roll back undoes it, and it doesn't come again for another mark.
 
 These are for two groups of 500,000 members. To time your own, run
 `stet build bench/trials.stet -o tmp/trials && tmp/trials 200000`.

@@ -1,7 +1,7 @@
 // Blocks of eight entries, and a search for the best entry in a few of them that has no branches.
 
 import ./order {
-  End, Entry, Offset, Tag, added_to, is_as_good, new_tag, offset_from, rank, renumbered,
+  End, Entry, Offset, Tag, Tagged, added_to, is_as_good, new_tag, offset_from, rank, renumbered,
 }
 
 pub const width = 8
@@ -19,11 +19,20 @@ pub inline fn Block.set(edit self, lane: Int, base: Offset, entry: Entry) {
   @tags[lane] = entry.tag
 }
 
-pub fn Block.renumber(edit self, tags: [Tag]) {
-  claim @offsets == old @offsets
-  claim every lane in 0..width { @tags[lane] == new_tag((old @tags)[lane], tags) }
+pub Block is Tagged {
+  fn renumbered(self, tags: [Tag]) -> Block {
+    claim result.offsets == @offsets
+    claim every lane in 0..width { result.tags[lane] == new_tag(@tags[lane], tags) }
+    claim never panics
 
-  for edit tag in @tags { tag = renumbered(tag, tags) }
+    var block = self
+    for edit tag in block.tags { tag = renumbered(tag, tags) }
+    block
+  }
+}
+
+pub spec fn Block.is_listed(self, tags: [Tag]) -> Bool {
+  every lane in 0..width { tags.has(@tags[lane]) }
 }
 
 // Returns the entry that's nearest to `end` in the chosen blocks, and the oldest if there's a tie.

@@ -10,6 +10,7 @@ import ./block { Block, best_in, width }
 import ./bucket_notes {
   Contents, Extreme, Home, Kind, Link, Places, exchanged, is_retired, other_of, shown,
 }
+import ./journal { saved_items_are_stored }
 import ./order {
   End, Entry, Offset, Slot, Tag, added_to, high, is_as_good, low, new_tag, offset_from, rank,
   renumbering_keeps_order, slot_in,
@@ -709,8 +710,47 @@ pub inline fn Buckets.list(self, id: BucketId, base: Offset, edit members: List<
   }
 }
 
-// Returns the tag of every member of every bucket.
+// Returns the tag of every member, and of each that a roll back could bring back. Those are in
+// cells that aren't in use, or in the journal, so under a mark it lists them all.
 pub fn Buckets.tags(self) -> List<Tag> {
+  claim are_listed(result, @rows)
+  claim every depth: Size {
+    every past: Buckets {
+      if @remembers(depth, past) { are_listed(result, past.rows) }
+    }
+  }
+
+  if not @blocks.journal.is_marked() { return @tags_of_members() }
+
+  var tags = List<Tag>()
+  for at, block in @blocks.items {
+    invariant every done in 0..at { @blocks.items[done].is_listed(tags) }
+
+    tags.extend(block.tags)
+  }
+
+  changes = @blocks.journal.since(0)
+  for at, change in changes {
+    invariant every block in @blocks.items { block.is_listed(tags) }
+    invariant every done in 0..at { changes[done].before.is_listed(tags) }
+
+    tags.extend(change.before.tags)
+  }
+
+  proof blocks_have_every_member(self, tags)
+  prove every depth: Size {
+    every past: Buckets {
+      if @remembers(depth, past) { are_listed(tags, past.rows) }
+    }
+  } by {
+    saved_items_are_stored(@blocks.journal, @blocks.items, depth)
+    blocks_have_every_member(past, tags)
+  }
+
+  tags
+}
+
+fn Buckets.tags_of_members(self) -> List<Tag> {
   claim are_listed(result, @rows)
 
   var tags = List<Tag>(), members = List<Entry>()
@@ -729,30 +769,42 @@ pub fn Buckets.tags(self) -> List<Tag> {
   tags
 }
 
-// Renumbers every tag, even in cells that aren't in use.
+// Renumbers every tag, even in cells that aren't in use, and in the journal.
 internal fn Buckets.renumber(edit self, tags: [Tag]) {
   proved require tags.is_sorted() and tags.size < 1 << 32 and are_listed(tags, @rows)
-  claim every slot: Slot { @rows.at(slot) == renumbered_row((old @rows).at(slot), tags) }
+  claim @is_renumbering_of(old self, tags) and @has_renumbered_marks_of(old self, tags)
 
-  for id in 0..@blocks.items.size {
-    invariant @blocks.items.size == old @blocks.items.size
-    invariant every block in 0..@blocks.items.size {
-      @blocks.items[block].offsets == (old @blocks.items)[block].offsets
-        and every lane in 0..width {
-          @blocks.items[block].tags[lane]
-            == if block < id {
-              new_tag((old @blocks.items)[block].tags[lane], tags)
-            } else {
-              (old @blocks.items)[block].tags[lane]
-            }
-        }
-    }
-
-    @blocks.edit_at(u32(id)).renumber(tags)
-  }
-
+  @blocks.renumber(tags)
   @rows = proof_only(Table.of(slot => renumbered_row(@rows.at(slot), tags)))
   proof renumbering_keeps_order(tags)
+}
+
+// The same, for the buckets that a mark has.
+pub spec fn Buckets.renumbered(self, tags: [Tag]) -> Buckets {
+  require tags.size < 1 << 32, tags.is_sorted(), are_listed(tags, @rows)
+  claim result.is_renumbering_of(self, tags)
+
+  proof renumbering_keeps_order(tags)
+
+  rows = Table.of(slot => renumbered_row(@rows.at(slot), tags))
+  Buckets { ..self, blocks: @blocks.renumbered(tags), rows }
+}
+
+pub spec fn Buckets.is_renumbering_of(self, before: Buckets, tags: [Tag]) -> Bool {
+  identical(@pool, before.pool)
+    and @spent == before.spent
+    and @places == before.places
+    and @homes == before.homes
+    and @links == before.links
+    and @contents == before.contents
+    and @generations == before.generations
+    and every slot: Slot { @rows.at(slot) == renumbered_row(before.rows.at(slot), tags) }
+}
+
+pub spec fn Buckets.has_renumbered_marks_of(self, before: Buckets, tags: [Tag]) -> Bool {
+  @blocks.has_renumbered_marks_of(before.blocks, tags)
+    and identical(@pool, before.pool)
+    and @spent == before.spent
 }
 
 pub fn Buckets.mark(edit self) {

@@ -96,7 +96,8 @@ pub type Groups<K: Key + Copy + Owned> {
       }
   }
   // No other call opens or closes a mark, or changes what a roll back would return to.
-  claim every pub method except [mark, roll_back, keep] { identical(@marks, old @marks) }
+  claim every pub method except [mark, roll_back, keep] { are_same_marks(@marks, old @marks) }
+  claim every pub method except [mark, roll_back, keep, insert] { identical(@marks, old @marks) }
 
 pub fn Groups.new() -> Groups<K> {
   claim every key: K { result.standing(key) is none }
@@ -164,6 +165,7 @@ pub inline fn Groups.insert(edit self, group: GroupId, key: K, value: Int) fails
   proof standings_are_rows(self)
   head = @head_of(group)
   slot = @roster.admit(key) else fail :duplicate_key
+  if @forest.is_out_of_births() { renumber_births(edit @forest, edit @marks) }
   place = @forest.insert(head, slot, value, edit @roster)
   @roster.set_place(slot, place)
   proof gaining_adds_up(@forest.buckets.rows, old @forest.buckets.rows, slot, head, value)
@@ -379,7 +381,7 @@ pub fn Groups.roll_back(edit self, mark: Mark) fails Refusal {
   }
 
   depth = @depth_of(mark)
-  @forest.roll_back(depth, edit @marks[depth].forest)
+  @forest.roll_back(depth, @marks[depth].forest)
   @roster.roll_back(depth, @marks[depth].roster)
   @marks.truncate(depth + 1)
   proof same_values_add_up_alike(@forest.buckets.rows, (old @marks)[depth].forest.past.buckets.rows)
@@ -526,6 +528,26 @@ inline fn Groups.pop(edit self, group: GroupId, end: End) -> Member<K>? fails Re
   @roster.release(slot)
   if upcoming is some(next) { @lookahead.foresee(next, end, @roster, @forest) }
   member
+}
+
+// Makes room for more births, once in 2^32 insertions. The open marks are renumbered too. Otherwise
+// a roll back to any of them would leave the births about to run out again.
+fn renumber_births<K: Key + Copy + Owned>(edit forest: Forest, edit marks: List<OpenMark<K>>) {
+  proved require forest.is_valid() and forest.has_marks(marks.size)
+  proved require every depth, mark in marks { forest.remembers(depth, mark.forest) }
+  claim forest.is_valid() and forest.is_like(old forest) and forest.has_marks(marks.size)
+  claim every depth, mark in marks { forest.remembers(depth, mark.forest) }
+  claim are_same_marks(marks, old marks)
+
+  tags = forest.sorted_tags()
+  forest.renumber(tags)
+  for at in 0..marks.size {
+    invariant are_same_marks(marks, old marks)
+    invariant every depth in 0..at { forest.remembers(depth, marks[depth].forest) }
+    invariant every depth in at..marks.size { identical(marks[depth], (old marks)[depth]) }
+
+    marks[at].forest.renumber(tags)
+  }
 }
 
 fn Groups.remove_members(edit self, head: BucketId, entries: [Entry]) {

@@ -10,27 +10,33 @@ import ./buckets {
   BranchId, BucketId, Buckets, Lane, Place, ends_are_best, other_ends_are_elsewhere,
 }
 import ./order {
-  End, Entry, Offset, Slot, added_to, base_under, birth_in, high, is_as_good, low,
+  End, Entry, Offset, Slot, Tag, added_to, base_under, birth_in, high, is_as_good, low,
   renumbering_keeps_order, slot_in, tag_of,
 }
 import ./roster { Roster }
 import ./rows {
-  Row, are_births_distinct, are_members, are_oldest_first, entry_at, has_nobody_twice, has_ages_of,
-  has_gained, has_room, has_values_of, is_empty, is_extreme, is_in, is_listed, is_youngest, merged,
-  merging_adds_up, moved, one_row_changes, same_values_add_up_alike, shifted, shifting_adds_up,
-  size_of, total_of,
+  Row, are_births_distinct, are_listed, are_members, are_oldest_first, entry_at, has_nobody_twice,
+  has_ages_of, has_gained, has_room, has_values_of, is_empty, is_extreme, is_in, is_listed,
+  is_youngest, merged, merging_adds_up, moved, one_row_changes, same_values_add_up_alike, shifted,
+  shifting_adds_up, size_of, total_of,
 }
 import ./table { same_items }
 import ./trees {
   Tally, Trees, a_head_shows_the_best, a_leaf_has_its_lane, a_root_has_its_tally, a_root_is_filled,
-  has_node, leaves_have_heads, stays_sound,
+  has_node, leaves_have_heads, renumbering_keeps_sound, stays_sound,
 }
 
 pub type Forest { pub readonly buckets: Buckets, trees: Trees, next_birth: u32 }
 
 // What a mark needs besides the journals.
-pub type ForestMark { next_birth: u32, pub readonly past: ProofOnly<Forest> }
-  claim @past.is_valid() and @past.next_birth == @next_birth
+pub type ForestMark {
+  next_birth: u32,
+  // The forest as it was, and as a roll back would leave it. A renumbering changes only the second.
+  pub readonly past: ProofOnly<Forest>,
+  pub readonly restored: ProofOnly<Forest>,
+}
+  claim @past.is_valid() and @restored.is_valid() and @restored.next_birth == @next_birth
+  claim @restored.is_like(@past)
 
 // A member's group, the root of its tree if it has one, and the base of the member's bucket.
 pub type Position { pub readonly head: BucketId, root: BranchId?, base: Offset }
@@ -187,7 +193,10 @@ internal fn Forest.members(self, head: BucketId) -> List<Entry> {
   members
 }
 
-// Adds a member that's younger than all the others, and returns its place.
+pub inline fn Forest.is_out_of_births(self) -> Bool { @next_birth == u32.max_value() }
+
+// Adds a member that's younger than all the others, and returns its place. There has to be a birth
+// left for it.
 internal inline fn Forest.insert<K: Key + Copy + Owned>(
   edit self,
   head: BucketId,
@@ -201,7 +210,6 @@ internal inline fn Forest.insert<K: Key + Copy + Owned>(
   claim roster.keys == old roster.keys and @is_seated(roster.places.set(slot, result))
   claim has_gained(@buckets.rows, old @buckets.rows, slot, head, value)
 
-  if @next_birth == u32.max_value() { @renumber_births() }
   entry = Entry { value, tag: tag_of(@next_birth, slot) }
   prove is_youngest(@buckets.rows, entry.tag)
   @next_birth = @next_birth.checked_add(1) else panic("renumbering frees a birth")
@@ -716,34 +724,21 @@ internal fn Forest.mark(edit self) -> ForestMark {
 
   @buckets.mark()
   @trees.mark()
-  ForestMark { next_birth: @next_birth, past: proof_only(old self) }
+  ForestMark { next_birth: @next_birth, past: proof_only(old self), restored: proof_only(old self) }
 }
 
 // Puts every bucket and branch back as it was at a mark, and closes the later marks.
-internal fn Forest.roll_back(edit self, depth: Size, edit mark: ForestMark) {
-  spec past = old mark.past
+internal fn Forest.roll_back(edit self, depth: Size, mark: ForestMark) {
+  spec past = mark.past
   proved require @remembers(depth, mark)
-  claim @is_valid() and @has_marks(depth + 1) and @remembers(depth, mark)
+  claim @is_valid() and @has_marks(depth + 1) and @has_marks_of(old self, depth + 1)
   claim @buckets.places == past.buckets.places and @buckets.generations == past.buckets.generations
   claim has_values_of(@buckets.rows, past.buckets.rows)
     and has_ages_of(@buckets.rows, past.buckets.rows)
-  claim mark.past.buckets.rows == @buckets.rows
-    and mark.past.buckets.places == @buckets.places
-    and mark.past.buckets.generations == @buckets.generations
-  claim @has_marks_of(old self, depth)
 
-  was_renumbered = @next_birth < mark.next_birth
-  @buckets.roll_back(depth, proof_only(past.buckets))
-  @trees.roll_back(depth, proof_only(past.trees))
+  @buckets.roll_back(depth, proof_only(mark.restored.buckets))
+  @trees.roll_back(depth, proof_only(mark.restored.trees))
   @next_birth = mark.next_birth
-
-  // The births are about to run out again, so every later trial would renumber them. It's done once
-  // more here, and the mark is moved to just after it.
-  if was_renumbered {
-    @keep(depth)
-    @renumber_births()
-    mark = @mark()
-  }
 }
 
 internal fn Forest.keep(edit self, depth: Size) {
@@ -754,24 +749,39 @@ internal fn Forest.keep(edit self, depth: Size) {
   @trees.keep(depth)
 }
 
-// Counts the births from 0 again, in the same order. This is needed once in 2^32 insertions.
-fn Forest.renumber_births(edit self) {
-  proved require @is_valid()
-  claim @is_valid() and has_values_of(@buckets.rows, old @buckets.rows)
-  claim has_ages_of(@buckets.rows, old @buckets.rows)
+// Returns the tags that a renumbering has to keep in order.
+pub fn Forest.sorted_tags(self) -> List<Tag> {
+  claim result.is_sorted() and result.size < 1 << 32 and are_listed(result, @buckets.rows)
+  claim every depth: Size {
+    every past: Buckets {
+      if @buckets.remembers(depth, past) { are_listed(result, past.rows) }
+    }
+  }
 
   var tags = @buckets.tags()
   tags.sort()
-  proof leaf_ends_are_members(self)
-  @next_birth = u32(tags.size)
-  @trees.renumber(@buckets, tags)
-  @buckets.renumber(tags)
-  proof {
-    renumbering_keeps_order(tags)
-    same_values_add_up_alike(@buckets.rows, old @buckets.rows)
-  }
+  tags.dedup()
+  if tags.size >= u32.max_value() { panic("a container has room for about 2^32 members") }
+  tags
+}
 
-  prove every id: BucketId { @knows_end(id, low) and @knows_end(id, high) } by {
-    ends_are_best(old @buckets, id)
-  }
+// Counts the births from 0 again, in the same order. No roll back undoes this, so each open mark
+// has to be renumbered with the same tags.
+internal fn Forest.renumber(edit self, tags: [Tag]) {
+  proved require @can_renumber(tags)
+  claim @is_valid() and @is_like(old self) and @has_renumbered_marks_of(old self, tags)
+
+  @next_birth = u32(tags.size)
+  @trees.renumber(tags)
+  @buckets.renumber(tags)
+  proof renumbering_keeps_valid(self, old self, tags)
+}
+
+internal fn ForestMark.renumber(edit self, tags: [Tag]) {
+  proved require @restored.can_renumber(tags)
+  claim identical(@past, old @past) and identical(@restored, (old @restored).renumbered(tags))
+
+  spec restored = @restored.renumbered(tags)
+  proof renumbering_keeps_valid(restored, @restored, tags)
+  self = ForestMark { ..self, next_birth: u32(tags.size), restored: proof_only(restored) }
 }

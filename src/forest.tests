@@ -1,9 +1,19 @@
 import ./helpers { roster_with_slots }
 
 // A forest, with the place of each member by its slot. tests/model.tests covers the rest of it.
-type Tracked { forest: Forest = Forest.new(), roster: Roster<Int> = roster_with_slots(701) }
+type Tracked {
+  forest: Forest = Forest.new(),
+  roster: Roster<Int> = roster_with_slots(701),
+  marks: List<ForestMark> = [],
+}
 
 fn Tracked.insert(edit self, head: BucketId, slot: Slot, value: Int) {
+  if @forest.is_out_of_births() {
+    tags = @forest.sorted_tags()
+    @forest.renumber(tags)
+    for edit mark in @marks { mark.renumber(tags) }
+  }
+
   place = @forest.insert(head, slot, value, edit @roster)
   @roster.set_place(slot, place)
 }
@@ -70,11 +80,11 @@ test "a roll back splits any kind of merge again, and the forest can go on from 
   }
 
   before = copy tracked
-  var mark = tracked.forest.mark()
+  mark = tracked.forest.mark()
   tracked.forest.shift(heads[1], -3)
   tracked.forest.merge(heads[0], heads[1], edit tracked.roster)
   while tracked.pop(heads[0], low) is not none {}
-  tracked.forest.roll_back(0, edit mark)
+  tracked.forest.roll_back(0, mark)
   tracked.roster = before.roster
 
   for head in heads {
@@ -94,18 +104,22 @@ test "trials don't keep renumbering the births, and an earlier mark can still be
   slots = List.filled_by(count, age => Slot(count - age))
   for slot in slots { tracked.insert(head, slot, 7) }
 
-  var outer = tracked.forest.mark()
+  tracked.marks.push(tracked.forest.mark())
   tracked.insert(head, 0, 7)
-  var inner = tracked.forest.mark()
+  tracked.marks.push(tracked.forest.mark())
+
+  // The renumbering counts the two members that came after the first mark, and the empty cells'
+  // tag.
+  next_birth = count + 3
   for _ in 0..2 {
     for slot in 690..700 { tracked.insert(head, Slot(slot), 7) }
-    tracked.forest.roll_back(1, edit inner)
-    expect tracked.forest.next_birth == count + 1
+    tracked.forest.roll_back(1, tracked.marks[1])
+    expect tracked.forest.next_birth == next_birth
     expect tracked.forest.members(head).map(entry => slot_in(entry.tag)) == slots + [Slot(0)]
   }
 
-  tracked.forest.roll_back(0, edit outer)
-  expect tracked.forest.next_birth == count
+  tracked.forest.roll_back(0, tracked.marks[0])
+  expect tracked.forest.next_birth == next_birth
   for age, slot in slots { expect tracked.pop(head, End(age % 2)) == slot }
   expect tracked.pop(head, low) is none
 }

@@ -5,6 +5,8 @@
 
 part proofs/journal
 
+import ./order { Tag, Tagged }
+
 pub data Change<T> { position: Int, before: T }
 
 // A whole list, which only proofs keep.
@@ -133,6 +135,85 @@ internal fn Journal.keep(edit self, depth: Size, now: ProofOnly<Snapshot<T>>) {
 
   if depth == 0 { @log = none } else { @open_log().starts.truncate(depth) }
   @saved = proof_only(@saved[..depth])
+}
+
+// Renumbers every item, both in the list and as each mark has it, so that no roll back undoes this.
+internal fn Journal.renumber<T: Copy + Owned + Tagged>(
+  edit self,
+  edit items: List<T>,
+  tags: [Tag],
+) {
+  proved require @covers(items) and tags.size < 1 << 32
+  claim @covers(items) and identical(items, all_renumbered(old items, tags))
+  claim @has_renumbered_marks_of(old self, tags)
+
+  for at in 0..items.size {
+    invariant items.size == old items.size and every other, item in old items {
+      identical(items[other], if other < at { item.renumbered(tags) } else { item })
+    }
+
+    items[at] = items[at].renumbered(tags)
+  }
+
+  if edit @log is some(log) { renumber_changes(edit log.changes, tags) }
+  @saved = proof_only(@saved.map(past => Snapshot { items: all_renumbered(past.items, tags) }))
+  proof renumbering_keeps_the_log(@log, @saved, old @log, old @saved, tags)
+  proof if not @saved.is_empty() {
+    spec latest = @saved.size - 1
+    prove old @log is not none and @log is not none
+    if @log is some(log) and old @log is some(before) {
+      spec from = log.starts[latest].changes
+      renumbering_keeps_notes(
+        log.changes[from..],
+        before.changes[from..],
+        @saved[latest].items,
+        tags,
+      )
+    }
+  }
+}
+
+fn renumber_changes<T: Copy + Owned + Tagged>(edit changes: List<Change<T>>, tags: [Tag]) {
+  proved require tags.size < 1 << 32
+  claim are_renumbered(changes, old changes, tags)
+
+  for at in 0..changes.size {
+    invariant changes.size == old changes.size and every other, change in old changes {
+      changes[other].position == change.position
+        and identical(
+          changes[other].before,
+          if other < at { change.before.renumbered(tags) } else { change.before },
+        )
+    }
+
+    changes[at].before = changes[at].before.renumbered(tags)
+  }
+}
+
+pub spec fn Journal.has_renumbered_marks_of<T: Copy + Owned + Tagged>(
+  self,
+  before: Journal<T>,
+  tags: [Tag],
+) -> Bool {
+  tags.size < 1 << 32 and @saved.size == before.saved.size and every depth, past in @saved {
+    identical(past.items, all_renumbered(before.saved[depth].items, tags))
+  }
+}
+
+pub spec fn all_renumbered<T: Copy + Owned + Tagged>(items: [T], tags: [Tag]) -> [T] {
+  opaque
+
+  require tags.size < 1 << 32
+  claim result.size == items.size
+  claim every at in 0..items.size { identical(result[at], items[at].renumbered(tags)) }
+
+  items.map(item => item.renumbered(tags))
+}
+
+pub inline fn Journal.is_marked(self) -> Bool {
+  claim result or @saved.is_empty()
+
+  @log is not none
 }
 
 pub fn Journal.size_at(self, depth: Size) -> Size {

@@ -2,7 +2,7 @@
 
 import ./block { Block, best_in, entry_among, width }
 import ./buckets { Lane, fanout }
-import ./order { End, Entry, Offset, Tag, added_to, better, fits, high, is_as_good, low }
+import ./order { End, Entry, Offset, Tag, Tagged, added_to, better, fits, high, is_as_good, low }
 
 pub type Ends = [[Block; fanout / width]; 2]
 
@@ -96,11 +96,17 @@ pub inline fn Lanes.prefetch(self, end: End) {
 }
 
 // Renumbers every tag, even in lanes that aren't in use.
-pub fn Lanes.renumber(edit self, tags: [Tag]) {
-  claim is_renumbered(@ends, old @ends, tags)
+pub Lanes is Tagged {
+  fn renumbered(self, tags: [Tag]) -> Lanes {
+    claim is_renumbered(result.ends, @ends, tags) and result.children == @children
+    claim never panics
 
-  for end in low..=high {
-    for row in 0..fanout / width { @ends[end][row].renumber(tags) }
+    var lanes = self
+    for end in low..=high {
+      for row in 0..fanout / width { lanes.ends[end][row] = @ends[end][row].renumbered(tags) }
+    }
+
+    lanes
   }
 }
 

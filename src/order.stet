@@ -61,12 +61,19 @@ pub spec fn Entry.shifted(self, amount: Offset) -> Entry {
   Entry { ..self, value: added_to(@value, amount) }
 }
 
+// Something that holds tags.
+pub trait Tagged {
+  renumbered(self, tags: [Tag]) -> Self
+    require tags.size < 1 << 32
+}
+
 // A member's new birth is the number of members that are older. `tags` has to be sorted.
 pub fn renumbered(tag: Tag, tags: [Tag]) -> Tag {
+  require tags.size < 1 << 32
   claim result == new_tag(tag, tags)
 
   older = tags.partition_point(other => other < tag)
-  tag_of(u32.of(older) else panic("there are fewer than 2^32 members"), slot_in(tag))
+  tag_of(u32(older), slot_in(tag))
 }
 
 pub spec fn new_tag(tag: Tag, tags: [Tag]) -> Tag {

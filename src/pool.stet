@@ -1,12 +1,13 @@
 // A list whose items keep their positions, and whose released positions are used again.
 
-import ./journal { Journal, Snapshot }
+import ./journal { Journal, Snapshot, all_renumbered }
+import ./order { Tag, Tagged }
 import ./table { Table }
 
 pub type Pool<T: Plain> {
   pub readonly items: List<T>,
   vacant: List<u32>,
-  journal: Journal<T>,
+  pub readonly journal: Journal<T>,
   vacant_journal: Journal<u32>,
   // Whether each position has been given out, and not released since.
   pub readonly taken: ProofOnly<Table<Bool>>,
@@ -31,6 +32,22 @@ pub spec fn Pool.has_mark(self, depth: Int) -> Bool {
 pub spec fn Pool.remembers(self, depth: Int, past: Pool<T>) -> Bool {
   identical(@journal.saved.get(depth)?.items, past.items)
     and @vacant_journal.saved.get(depth)?.items == past.vacant
+}
+
+pub spec fn Pool.has_renumbered_marks_of<T: Plain + Tagged>(
+  self,
+  before: Pool<T>,
+  tags: [Tag],
+) -> Bool {
+  @journal.has_renumbered_marks_of(before.journal, tags)
+    and identical(@vacant_journal.saved, before.vacant_journal.saved)
+}
+
+// What a renumbering makes of the pool that a mark has, whose own journal is never read.
+pub spec fn Pool.renumbered<T: Plain + Tagged>(self, tags: [Tag]) -> Pool<T> {
+  require tags.size < 1 << 32
+
+  Pool { ..self, items: all_renumbered(@items, tags), journal: Journal.new() }
 }
 
 spec fn is_vacant_list(vacant: [u32], taken: Table<Bool>, size: Int) -> Bool {
@@ -116,6 +133,14 @@ internal fn Pool.release(edit self, position: u32) -> T {
   @vacant.push(position)
   @taken = proof_only(@taken.set(position, false))
   @items[position]
+}
+
+internal fn Pool.renumber<T: Plain + Tagged>(edit self, tags: [Tag]) {
+  proved require tags.size < 1 << 32
+  claim identical(@items, all_renumbered(old @items, tags))
+  claim @has_renumbered_marks_of(old self, tags)
+
+  @journal.renumber(edit @items, tags)
 }
 
 pub fn Pool.mark(edit self) {

@@ -118,6 +118,15 @@ spec fn Groups.is_closed(self, mark: Mark) -> Bool { @has_made(mark) and not @is
 
 spec fn Mark.is_before(self, other: Mark) -> Bool { @serial < other.serial }
 
+// The same marks are open, and each stands for the same past. They may have been renumbered.
+spec fn are_same_marks<K: Key + Copy + Owned>(marks: [OpenMark<K>], before: [OpenMark<K>]) -> Bool {
+  marks.size == before.size and every depth, mark in marks {
+    mark.serial == before[depth].serial
+      and identical(mark.forest.past, before[depth].forest.past)
+      and identical(mark.roster, before[depth].roster)
+  }
+}
+
 // These say how things were at a mark.
 spec fn OpenMark.standing(self, key: K) -> Standing? {
   standing_in(@forest.past, @roster.past, key)

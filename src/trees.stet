@@ -12,7 +12,7 @@ part tree_edits, proofs/trees
 
 import ./bucket_notes { Home, Link, exchanged, other_of, shown }
 import ./buckets { BranchId, BucketId, Buckets, Lane, Role, fanout }
-import ./journal { Journal, Snapshot }
+import ./journal { Journal, Snapshot, all_renumbered }
 import ./lanes {
   Lanes, entry_in, is_best, is_renumbered, is_set, lanes_follow_their_base,
   the_best_follows_its_base, the_best_survives_renumbering,
@@ -473,52 +473,46 @@ internal inline fn Trees.report(
 }
 
 // Renumbers every tag, even in lanes that aren't in use.
-internal fn Trees.renumber(edit self, buckets: Buckets, tags: [Tag]) {
-  proved require @is_at_rest(buckets) and @are_leaf_ends_members(buckets)
-  proved require tags.is_sorted() and tags.size < 1 << 32 and are_listed(tags, buckets.rows)
-  claim @is_at_rest(buckets)
-  claim every leaf: BucketId {
-    @leaf_ends.at(leaf) == renumbered_ends((old @leaf_ends).at(leaf), tags)
+internal fn Trees.renumber(edit self, tags: [Tag]) {
+  proved require tags.size < 1 << 32
+  claim @is_renumbering_of(old self, tags) and @has_renumbered_marks_of(old self, tags)
+
+  spec after = @renumbered(tags)
+  @lanes_journal.renumber(edit @lanes, tags)
+  (@leaf_ends, @notes) = (proof_only(after.leaf_ends), proof_only(after.notes))
+}
+
+// The same, for the trees that a mark has, whose own journal is never read.
+pub spec fn Trees.renumbered(self, tags: [Tag]) -> Trees {
+  require tags.size < 1 << 32
+  claim result.is_renumbering_of(self, tags)
+
+  Trees {
+    ..self,
+    lanes: all_renumbered(@lanes, tags),
+    lanes_journal: Journal.new(),
+    leaf_ends: Table.of(leaf => renumbered_ends(@leaf_ends.at(leaf), tags)),
+    notes: Table.of(id => @notes.at(id).renumbered(tags)),
   }
+}
 
-  for at in 0..@lanes.size {
-    invariant every id in 0..@lanes.size {
-      @lanes[id].children == (old @lanes)[id].children
-        and if id < at {
-          is_renumbered(@lanes[id].ends, (old @lanes)[id].ends, tags)
-        } else {
-          @lanes[id] == (old @lanes)[id]
-        }
-    }
+pub spec fn Trees.is_renumbering_of(self, before: Trees, tags: [Tag]) -> Bool {
+  identical(@branches, before.branches)
+    and @loose_leaves == before.loose_leaves
+    and @tallies == before.tallies
+    and (every id in 0..@lanes.size {
+      @lanes[id].children == before.lanes[id].children
+        and is_renumbered(@lanes[id].ends, before.lanes[id].ends, tags)
+    })
+    and (every leaf: BucketId {
+      @leaf_ends.at(leaf) == renumbered_ends(before.leaf_ends.at(leaf), tags)
+    })
+    and every id: BranchId { @notes.at(id) == before.notes.at(id).renumbered(tags) }
+}
 
-    @edit_lanes(BranchId(at)).renumber(tags)
-  }
-
-  @leaf_ends = proof_only(Table.of(leaf => renumbered_ends(@leaf_ends.at(leaf), tags)))
-  @notes = proof_only(
-    Table.of(id => Note { ..@notes.at(id), ends: renumbered_ends(@notes.at(id).ends, tags) })
-  )
-  proof ends_are_members(old self, buckets)
-  prove every id: BranchId {
-    every end: End {
-      if @is_used(id) { @has_best(id, end, @notes.at(id).ends[end]) }
-    }
-  } by {
-    spec note = (old @notes).at(id)
-    look_at(old self, buckets, id)
-    the_best_survives_renumbering(
-      note.ends[end],
-      @lanes_of(id).ends,
-      (old self).lanes_of(id).ends,
-      @count(id),
-      end,
-      note.base,
-      tags,
-    )
-  }
-
-  prove @are_ends_best()
-  prove @are_ends_recorded()
+pub spec fn Trees.has_renumbered_marks_of(self, before: Trees, tags: [Tag]) -> Bool {
+  @lanes_journal.has_renumbered_marks_of(before.lanes_journal, tags)
+    and identical(@branches, before.branches)
 }
 
 pub fn Trees.mark(edit self) {

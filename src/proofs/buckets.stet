@@ -314,3 +314,9 @@ spec fn has_taken(pool: Pool<Bucket>, before: Pool<Bucket>) -> Bool {
     and (every id in 0..pool.items.size { pool.items[id] == (before.items.get(id) else Bucket {}) })
     and every id: BucketId { pool.taken.at(id) or not before.taken.at(id) }
 }
+
+proof fn blocks_have_every_member(buckets: Buckets, tags: [Tag]) {
+  require every block in buckets.blocks.items { block.is_listed(tags) }
+
+  claim are_listed(tags, buckets.rows)
+}

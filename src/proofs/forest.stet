@@ -66,7 +66,7 @@ pub spec fn Forest.has_marks(self, count: Int) -> Bool {
 
 // Whether this is the open mark with this depth.
 pub spec fn Forest.remembers(self, depth: Int, mark: ForestMark) -> Bool {
-  @buckets.remembers(depth, mark.past.buckets) and @trees.remembers(depth, mark.past.trees)
+  @buckets.remembers(depth, mark.restored.buckets) and @trees.remembers(depth, mark.restored.trees)
 }
 
 // Whether the first few marks are still open.
@@ -75,6 +75,50 @@ pub spec fn Forest.has_marks_of(self, before: Forest, count: Int) -> Bool {
     every mark: ForestMark {
       if before.remembers(depth, mark) { @remembers(depth, mark) }
     }
+  }
+}
+
+// The two differ at most in their members' births, which are in the same order.
+pub spec fn Forest.is_like(self, before: Forest) -> Bool {
+  @buckets.places == before.buckets.places
+    and @buckets.generations == before.buckets.generations
+    and has_values_of(@buckets.rows, before.buckets.rows)
+    and has_ages_of(@buckets.rows, before.buckets.rows)
+}
+
+pub spec fn Forest.can_renumber(self, tags: [Tag]) -> Bool {
+  @is_valid() and tags.size < 1 << 32 and tags.is_sorted() and are_listed(tags, @buckets.rows)
+}
+
+pub spec fn Forest.has_renumbered_marks_of(self, before: Forest, tags: [Tag]) -> Bool {
+  @buckets.has_renumbered_marks_of(before.buckets, tags)
+    and @trees.has_renumbered_marks_of(before.trees, tags)
+}
+
+// What a renumbering makes of the forest that a mark has.
+pub spec fn Forest.renumbered(self, tags: [Tag]) -> Forest {
+  require tags.size < 1 << 32, tags.is_sorted(), are_listed(tags, @buckets.rows)
+
+  Forest {
+    buckets: @buckets.renumbered(tags),
+    trees: @trees.renumbered(tags),
+    next_birth: u32(tags.size),
+  }
+}
+
+proof fn renumbering_keeps_valid(forest: Forest, before: Forest, tags: [Tag]) {
+  require before.can_renumber(tags), forest.next_birth == tags.size
+  require forest.buckets.is_renumbering_of(before.buckets, tags)
+  require forest.trees.is_renumbering_of(before.trees, tags)
+
+  claim forest.is_valid() and forest.is_like(before)
+
+  leaf_ends_are_members(before)
+  renumbering_keeps_sound(forest.trees, before.trees, before.buckets, tags)
+  renumbering_keeps_order(tags)
+  same_values_add_up_alike(forest.buckets.rows, before.buckets.rows)
+  prove every id: BucketId { forest.knows_end(id, low) and forest.knows_end(id, high) } by {
+    ends_are_best(before.buckets, id)
   }
 }
 

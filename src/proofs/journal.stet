@@ -49,3 +49,104 @@ pub proof fn every_mark_is_in_reach<T: Copy + Owned>(journal: Journal<T>, items:
     leads_back(journal.changes_since(depth), items, journal.saved[depth].items)
   }
 }
+
+// Each item that a mark had is still in the list, or else is in the log.
+pub proof fn saved_items_are_stored<T: Copy + Owned>(journal: Journal<T>, items: [T], depth: Size) {
+  require journal.covers(items), depth < journal.saved.size
+
+  claim every position, item in journal.saved[depth].items {
+    identical(items.get(position), item)
+      or any change in journal.changes_since(0) { identical(change.before, item) }
+  }
+
+  every_mark_is_in_reach(journal, items)
+}
+
+spec fn are_renumbered<T: Copy + Owned + Tagged>(
+  changes: [Change<T>],
+  before: [Change<T>],
+  tags: [Tag],
+) -> Bool {
+  tags.size < 1 << 32 and changes.size == before.size and every at in 0..changes.size {
+    changes[at].position == before[at].position
+      and identical(changes[at].before, before[at].before.renumbered(tags))
+  }
+}
+
+proof fn renumbering_keeps_notes<T: Copy + Owned + Tagged>(
+  changes: [Change<T>],
+  before: [Change<T>],
+  items: [T],
+  tags: [Tag],
+) {
+  require are_renumbered(changes, before, tags)
+
+  claim every position: Int { is_noted(changes, position) == is_noted(before, position) }
+  claim if are_firsts_from(before, items) { are_firsts_from(changes, all_renumbered(items, tags)) }
+}
+
+proof fn renumbering_leads_back<T: Copy + Owned + Tagged>(
+  changes: [Change<T>],
+  before: [Change<T>],
+  later: [T],
+  earlier: [T],
+  tags: [Tag],
+) {
+  require are_renumbered(changes, before, tags), leads_back(before, later, earlier)
+
+  claim leads_back(changes, all_renumbered(later, tags), all_renumbered(earlier, tags))
+
+  renumbering_keeps_notes(changes, before, earlier, tags)
+}
+
+proof fn renumbering_keeps_the_log<T: Copy + Owned + Tagged>(
+  boxed: Box<Log<T>>?,
+  saved: [Snapshot<T>],
+  boxed_before: Box<Log<T>>?,
+  saved_before: [Snapshot<T>],
+  tags: [Tag],
+) {
+  require tags.size < 1 << 32,
+    is_log_of(boxed_before, saved_before),
+    saved.size == saved_before.size
+  require every depth, past in saved {
+    identical(past.items, all_renumbered(saved_before[depth].items, tags))
+  }
+
+  require (boxed is none) == (boxed_before is none)
+  require if boxed is some(log) and boxed_before is some(before) {
+    log.starts == before.starts and are_renumbered(log.changes, before.changes, tags)
+  }
+
+  claim is_log_of(boxed, saved)
+
+  if boxed is some(log) and boxed_before is some(before) and not saved.is_empty() {
+    prove log.starts.size == saved.size
+      and every start in log.starts { start.changes <= log.changes.size }
+    prove every depth in 0..saved.size {
+      every earlier in 0..depth {
+        (from, to) = (log.starts[earlier].changes, log.starts[depth].changes)
+        from <= to and leads_back(log.changes[from..to], saved[depth].items, saved[earlier].items)
+      }
+    } by {
+      spec from = log.starts[earlier].changes
+      spec to = log.starts[depth].changes
+      prove from <= to
+      renumbering_leads_back(
+        log.changes[from..to],
+        before.changes[from..to],
+        saved_before[depth].items,
+        saved_before[earlier].items,
+        tags,
+      )
+    }
+
+    spec last = log.starts[saved.size - 1].changes
+    renumbering_keeps_notes(
+      log.changes[last..],
+      before.changes[last..],
+      saved_before[saved.size - 1].items,
+      tags,
+    )
+  }
+}

@@ -562,6 +562,40 @@ pub spec fn renumbered_ends(ends: [Entry; 2], tags: [Tag]) -> [Entry; 2] {
   [ends[low].renumbered(tags), ends[high].renumbered(tags)]
 }
 
+spec fn Note.renumbered(self, tags: [Tag]) -> Note {
+  Note { ..self, ends: renumbered_ends(@ends, tags) }
+}
+
+pub proof fn renumbering_keeps_sound(trees: Trees, before: Trees, buckets: Buckets, tags: [Tag]) {
+  require before.is_at_rest(buckets), before.are_leaf_ends_members(buckets)
+  require tags.size < 1 << 32, tags.is_sorted(), are_listed(tags, buckets.rows)
+  require trees.is_renumbering_of(before, tags)
+
+  claim trees.is_at_rest(buckets)
+
+  ends_are_members(before, buckets)
+  prove every id: BranchId {
+    every end: End {
+      if trees.is_used(id) { trees.has_best(id, end, trees.notes.at(id).ends[end]) }
+    }
+  } by {
+    spec note = before.notes.at(id)
+    look_at(before, buckets, id)
+    the_best_survives_renumbering(
+      note.ends[end],
+      trees.lanes_of(id).ends,
+      before.lanes_of(id).ends,
+      trees.count(id),
+      end,
+      note.base,
+      tags,
+    )
+  }
+
+  prove trees.are_ends_best()
+  prove trees.are_ends_recorded()
+}
+
 // A node's base, if it's in this group's tree and has this height.
 spec fn Trees.base_at(self, buckets: Buckets, node: u32, head: BucketId, height: Int) -> Offset? {
   (home, note) = (buckets.homes.at(node), @notes.at(node))
