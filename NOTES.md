@@ -27,7 +27,8 @@ None.
     groups' sizes and totals are exact.
 12. A move is refused only if its group or its key is unknown.
 13. Apart from a rare pause, a trial's time depends on the calls in it, and not on how many
-    insertions came before. Such a pause never comes again for each mark, or for each trial.
+    insertions came before, or on keys that have gone. Such a pause never comes again for each mark,
+    or for each trial.
 
 ## Other rules
 - Age runs from a member's insertion into the container, and it keeps its age through adjustments,

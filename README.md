@@ -157,6 +157,9 @@ These are for two groups of 500,000 members. To time your own, run
 - Changes that are kept inside an earlier mark stay in the journals until that one is rolled back or
   closed. That's about 150 bytes for each kept `adjust_group`, so close a mark that you no longer
   need.
+- A member that leaves under a mark may keep its key's place until no mark is open, so that a roll
+  back never has to put a key back. A key that has gone is copied and hashed once more, when a new
+  one takes its place, and costs later trials nothing.
 - A program that makes no mark pays for them too, with up to 8% of the jobs' times above, 4 bytes
   for each bucket, and about 130 bytes for each container.
 

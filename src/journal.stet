@@ -97,14 +97,6 @@ internal inline fn Journal.note(edit self, position: Int, before: T) {
   if @log is not none { @note_once(position, before) }
 }
 
-// Remembers it even then, for an owner that has to retrace every step.
-internal fn Journal.note_again(edit self, position: Int, before: T) {
-  proved require @relies_on(position) is none or identical(@relies_on(position), before)
-  claim @has_noted(old self, position)
-
-  if edit @log is some(log) { log.changes.push(Change { position, before }) }
-}
-
 // Puts a list back as it was at a mark, and closes the later ones.
 internal fn Journal.roll_back(edit self, depth: Size, edit items: List<T>) {
   proved require @covers(items) and depth < @saved.size
@@ -216,6 +208,14 @@ pub inline fn Journal.is_marked(self) -> Bool {
   @log is not none
 }
 
+// Whether a mark is open, and the list had this position at the latest one.
+pub inline fn Journal.has_at_latest_mark(self, position: Size) -> Bool {
+  claim result == (@saved.last() is some(latest) and position < latest.items.size)
+  claim result or @relies_on(position) is none
+
+  @log is some(log) and log.starts.last() is some(start) and position < start.size
+}
+
 pub fn Journal.size_at(self, depth: Size) -> Size {
   claim depth < @saved.size and result == @saved[depth].items.size
 
@@ -256,5 +256,5 @@ fn Journal.note_once(edit self, position: Int, before: T) {
   if hint >= start.changes and log.changes.get(hint)?.position == position { return }
 
   hint = log.changes.size
-  @note_again(position, before)
+  log.changes.push(Change { position, before })
 }

@@ -3,6 +3,9 @@
 // A slot is a position in a Map, so a key is stored once, and can be found from either side. When a
 // member leaves, its key stays in the Map until a new key needs the slot. Removing a member
 // therefore hashes nothing, and inserting the same key again is only a lookup.
+//
+// A slot whose member a roll back could bring back is reserved for that key. So a roll back never
+// has to put a key back, and a key that has lost its slot is never copied or hashed again.
 
 import ./buckets { BucketId, Cell, Place }
 import ./journal { Journal, Snapshot, every_mark_is_in_reach, leads_back }
@@ -11,7 +14,7 @@ import ./table { Table }
 
 // The vacant seats make a list, which is linked both ways so that any of them can leave it. A
 // taken one has a Place's fields and not a Place, since that makes it 16 bytes and not 24.
-type Seat = taken(Offset, BucketId, Cell) | vacant(Slot?, Slot?)
+type Seat = taken(Offset, BucketId, Cell) | vacant(Slot?, Slot?) | reserved
 
 // This is a constant because `put` stalls on a seat that has only just been built.
 const unplaced: [Seat; 1] = [:vacant(none, none)]
@@ -20,11 +23,12 @@ const unplaced: [Seat; 1] = [:vacant(none, none)]
 pub type Roster<K: Key + Copy + Owned> {
   seats: Map<K, [Seat; 1]>,
   first_vacant: Slot?,
-  seat_journal: Journal<[Seat; 1]>,
-  key_journal: Journal<K>,
+  journal: Journal<[Seat; 1]>,
   // Each slot's key, even if it's vacant, and the place of its member, if it has one.
   pub readonly keys: ProofOnly<List<K>>,
   pub readonly places: ProofOnly<Table<Place?>>,
+  // The keys at each open mark.
+  saved_keys: ProofOnly<List<Snapshot<K>>>,
 }
   claim @keys.size == @seats.size and @keys.size <= 1 << 32
   claim every slot in 0..@keys.size {
@@ -32,7 +36,53 @@ pub type Roster<K: Key + Copy + Owned> {
       and place_in(@seats.entry_list()[slot].value[0]) == @places.at(Slot(slot))
   }
   claim every slot: Slot { @places.at(slot) is none or slot < @keys.size }
-  claim @seat_journal.covers(@seats.values()) and @key_journal.covers(@seats.keys())
+  claim @journal.covers(@seats.values()) and @saved_keys.size == @journal.saved.size
+  claim are_keys_held(@seats.values(), @seats.keys(), @journal.saved, @saved_keys)
+  claim are_marks_nested(@journal.saved, @saved_keys)
+
+// Each slot that wasn't vacant before still isn't, and has the same key.
+spec fn holds_keys<K: Key + Copy + Owned>(
+  seats: [[Seat; 1]],
+  keys: [K],
+  seats_before: [[Seat; 1]],
+  keys_before: [K],
+) -> Bool {
+  seats_before.size == keys_before.size
+    and keys_before.size <= keys.size
+    and keys.size == seats.size
+    and every slot in 0..keys_before.size {
+      seats_before[slot][0] is :vacant(_, _)
+        or (seats[slot][0] is not :vacant(_, _) and identical(keys[slot], keys_before[slot]))
+    }
+}
+
+// That's so since every open mark.
+spec fn are_keys_held<K: Key + Copy + Owned>(
+  seats: [[Seat; 1]],
+  keys: [K],
+  saved_seats: [Snapshot<[Seat; 1]>],
+  saved_keys: [Snapshot<K>],
+) -> Bool {
+  opaque
+
+  saved_seats.size == saved_keys.size and every depth in 0..saved_keys.size {
+    holds_keys(seats, keys, saved_seats[depth].items, saved_keys[depth].items)
+  }
+}
+
+// And between any two of them.
+spec fn are_marks_nested<K: Key + Copy + Owned>(
+  seats: [Snapshot<[Seat; 1]>],
+  keys: [Snapshot<K>],
+) -> Bool {
+  opaque
+
+  seats.size == keys.size and every depth in 0..keys.size {
+    every earlier in 0..depth {
+      holds_keys(seats[depth].items, keys[depth].items, seats[earlier].items, keys[earlier].items)
+    }
+  }
+}
 
 // What a mark needs besides the journals.
 pub type RosterMark<K: Key + Copy + Owned> {
@@ -40,14 +90,12 @@ pub type RosterMark<K: Key + Copy + Owned> {
   pub readonly past: ProofOnly<Roster<K>>,
 }
 
-pub spec fn Roster.has_marks(self, count: Int) -> Bool {
-  @seat_journal.saved.size == count and @key_journal.saved.size == count
-}
+pub spec fn Roster.has_marks(self, count: Int) -> Bool { @journal.saved.size == count }
 
 // Whether this is the open mark with this depth.
 pub spec fn Roster.remembers(self, depth: Int, mark: RosterMark<K>) -> Bool {
-  @seat_journal.saved.get(depth)?.items == mark.past.seats.values()
-    and identical(@key_journal.saved.get(depth)?.items, mark.past.seats.keys())
+  @journal.saved.get(depth)?.items == mark.past.seats.values()
+    and identical(@saved_keys.get(depth)?.items, mark.past.seats.keys())
 }
 
 spec fn place_in(seat: Seat) -> Place? {
@@ -72,10 +120,10 @@ pub fn Roster.new() -> Roster<K> {
   Roster {
     seats: Map(),
     first_vacant: none,
-    seat_journal: Journal.new(),
-    key_journal: Journal.new(),
+    journal: Journal.new(),
     keys: proof_only([]),
     places: proof_only(Table.filled(none)),
+    saved_keys: proof_only([]),
   }
 }
 
@@ -136,8 +184,9 @@ pub inline fn Roster.admit(edit self, key: K) -> Slot? {
   size = @seats.size
   if @seats.put(key, unplaced) is some(seat) {
     if seat[0] is :vacant(_, _) { panic("a vacant seat is in the list") }
-    @seats[key] = seat
-    return none
+    position = @seats.position(key) else panic("the key was just put")
+    @seats.value_at(position) = seat
+    return if seat[0] is :reserved { slot_at(position) } else { none }
   }
 
   @keys = proof_only(@keys + [key])
@@ -150,8 +199,8 @@ pub spec fn Roster.is_same_as(self, other: Roster<K>) -> Bool {
     and @first_vacant == other.first_vacant
     and identical(@keys, other.keys)
     and @places == other.places
-    and identical(@seat_journal, other.seat_journal)
-    and identical(@key_journal, other.key_journal)
+    and identical(@journal, other.journal)
+    and identical(@saved_keys, other.saved_keys)
 }
 
 // A slot that was vacant or new now has this key, and no member's slot has changed.
@@ -166,32 +215,32 @@ pub spec fn Roster.has_admitted(self, before: Roster<K>, key: K, slot: Slot) -> 
 pub inline fn Roster.release(edit self, slot: Slot) {
   claim @keys == old @keys and @places == (old @places).set(slot, none)
 
-  @note_seat(slot)
-  @seat(slot) = :vacant(none, @first_vacant)
-  @places = proof_only(@places.set(slot, none))
-  if @first_vacant is some(next) { @set_previous(next, slot) }
-  @first_vacant = slot
+  if @journal.has_at_latest_mark(slot) { @reserve(slot) } else { @vacate(slot) }
 }
 
 pub fn Roster.mark(edit self) -> RosterMark<K> {
-  @seat_journal.mark(@seats.size, proof_only(Snapshot { items: @seats.values() }))
-  @key_journal.mark(@seats.size, proof_only(Snapshot { items: @seats.keys() }))
+  spec saved_keys = @saved_keys + [Snapshot { items: @seats.keys() }]
+  @journal.mark(@seats.size, proof_only(Snapshot { items: @seats.values() }))
+  @saved_keys = proof_only(saved_keys)
   RosterMark { first_vacant: @first_vacant, past: proof_only(old self) }
 }
 
-// Puts every key and seat back as it was at a mark, and closes the later marks.
+// Puts every seat back as it was at a mark, and closes the later marks. A vacant slot keeps the key
+// that it has now.
 internal fn Roster.roll_back(edit self, depth: Size, mark: RosterMark<K>) {
   proved require @remembers(depth, mark)
-  claim identical(@keys, mark.past.keys) and @places == mark.past.places
-  claim identical(@seat_journal.saved, (old @seat_journal.saved)[..depth + 1])
-  claim identical(@key_journal.saved, (old @key_journal.saved)[..depth + 1])
-
-  proof {
-    every_mark_is_in_reach(@key_journal, @seats.keys())
-    every_mark_is_in_reach(@seat_journal, @seats.values())
+  claim @places == mark.past.places and @keys.size == mark.past.keys.size
+  claim every slot: Slot {
+    @places.at(slot) is none or identical(@keys[slot], mark.past.keys[slot])
   }
 
-  size = @key_journal.size_at(depth)
+  claim identical(@journal.saved, (old @journal.saved)[..depth + 1])
+  claim identical(@saved_keys, (old @saved_keys)[..depth + 1])
+
+  proof every_mark_is_in_reach(@journal, @seats.values())
+  size = @journal.size_at(depth)
+  spec keys = @keys[..size]
+  spec saved_keys = @saved_keys[..depth + 1]
   while @seats.size > size {
     invariant min(size, old @seats.size) <= @seats.size <= old @seats.size
     invariant identical(@seats.entry_list(), (old @seats).entry_list()[..@seats.size])
@@ -199,22 +248,10 @@ internal fn Roster.roll_back(edit self, depth: Size, mark: RosterMark<K>) {
     @seats.swap_remove(copy @seats.key_at(@seats.size - 1))
   }
 
-  // A key may have gone from slot to slot. Retracing each step means that it's never in two.
-  for at, change in reverse @key_journal.since(depth) {
-    invariant @seats.values() == (old @seats).values()[..min(size, old @seats.size)]
+  for at, change in reverse @journal.since(depth) {
+    invariant identical(@seats.keys(), (old @keys)[..size])
     invariant leads_back(
-      @key_journal.changes_since(depth)[..at],
-      @seats.keys(),
-      mark.past.seats.keys(),
-    )
-
-    if change.position < size { replace_key(edit @seats, change.position, change.before) }
-  }
-
-  for at, change in reverse @seat_journal.since(depth) {
-    invariant identical(@seats.keys(), mark.past.seats.keys())
-    invariant leads_back(
-      @seat_journal.changes_since(depth)[..at],
+      @journal.changes_since(depth)[..at],
       @seats.values(),
       mark.past.seats.values(),
     )
@@ -222,26 +259,51 @@ internal fn Roster.roll_back(edit self, depth: Size, mark: RosterMark<K>) {
     if change.position < size { @seats.value_at(change.position) = change.before }
   }
 
-  @key_journal.rewind(depth)
-  @seat_journal.rewind(depth)
+  @journal.rewind(depth)
   @first_vacant = mark.first_vacant
-  (@keys, @places) = (proof_only(mark.past.keys), proof_only(mark.past.places))
+  (@keys, @places) = (proof_only(keys), proof_only(mark.past.places))
+  @saved_keys = proof_only(saved_keys)
 }
 
+// Closes a mark and the later ones. Once none is open, the reserved slots become vacant.
 internal fn Roster.keep(edit self, depth: Size) {
-  proved require depth < @seat_journal.saved.size and depth < @key_journal.saved.size
+  proved require depth < @journal.saved.size
+  claim identical(@keys, old @keys)
+    and every slot: Slot { @places.at(slot) == (old @places).at(slot) }
+  claim identical(@journal.saved, (old @journal.saved)[..depth])
+  claim identical(@saved_keys, (old @saved_keys)[..depth])
 
-  @seat_journal.keep(depth, proof_only(Snapshot { items: @seats.values() }))
-  @key_journal.keep(depth, proof_only(Snapshot { items: @seats.keys() }))
+  @saved_keys = proof_only(@saved_keys[..depth])
+  if depth > 0 {
+    return @journal.keep(depth, proof_only(Snapshot { items: @seats.values() }))
+  }
+
+  closed = replace(edit @journal, Journal.new())
+  for change in closed.since(0) {
+    invariant @has_marks(0) and identical(@keys, old @keys)
+    invariant every slot: Slot { @places.at(slot) == (old @places).at(slot) }
+
+    if @seat(change.position) is :reserved { @vacate(slot_at(change.position)) }
+  }
 }
 
-// Gives a slot a key that no slot has, and leaves its seat as it is.
-fn replace_key<K: Key + Copy + Owned>(edit seats: Map<K, [Seat; 1]>, slot: Int, key: K) {
-  claim identical(seats.keys(), (old seats).keys().with_item_at(slot, key))
-  claim seats.values() == (old seats).values()
+inline fn Roster.reserve(edit self, slot: Slot) {
+  claim @keys == old @keys and @places == (old @places).set(slot, none)
 
-  if seats.put(key, copy seats.value_at(slot)) is not none { panic("a key has only one slot") }
-  seats.swap_remove(copy seats.key_at(slot))
+  @note_seat(slot)
+  @seat(slot) = :reserved
+  @places = proof_only(@places.set(slot, none))
+}
+
+// No open mark has this slot, so its own seat needn't be noted.
+inline fn Roster.vacate(edit self, slot: Slot) {
+  proved require not @journal.has_at_latest_mark(slot)
+  claim @keys == old @keys and @places == (old @places).set(slot, none)
+
+  @seat(slot) = :vacant(none, @first_vacant)
+  @places = proof_only(@places.set(slot, none))
+  if @first_vacant is some(next) { @set_previous(next, slot) }
+  @first_vacant = slot
 }
 
 fn Roster.admit_to_vacancy(edit self, key: K, vacant: Slot) -> Slot? {
@@ -258,14 +320,13 @@ fn Roster.admit_to_vacancy(edit self, key: K, vacant: Slot) -> Slot? {
     // The Map moves its newest key into the gap.
     @unlink(vacant)
     @note_seat(vacant)
-    @key_journal.note_again(vacant, @seats.key_at(vacant))
     @seats.swap_remove(copy @seats.key_at(vacant))
     @keys = proof_only(@keys[..size].with_item_at(vacant, key))
     return vacant
   }
 
   if @seat(position) is :taken(_, _, _) { return none }
-  @unlink(slot_at(position))
+  if @seat(position) is :vacant(_, _) { @unlink(slot_at(position)) }
   slot_at(position)
 }
 
@@ -280,10 +341,10 @@ inline fn Roster.seat(self, position: Int) -> edit Seat {
 
 // This has to come before each change to a seat.
 inline fn Roster.note_seat(edit self, slot: Slot) {
-  claim @seat_journal.has_noted(old @seat_journal, slot)
+  claim @journal.has_noted(old @journal, slot)
 
   if slot >= @seats.size { panic("a slot comes from this roster") }
-  @seat_journal.note(slot, @seats.value_at(slot))
+  @journal.note(slot, @seats.value_at(slot))
 }
 
 inline fn Roster.unlink(edit self, slot: Slot) {

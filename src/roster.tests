@@ -36,7 +36,7 @@ fn Roster.toggle(edit self, key: K) {
   @set_place(slot, place_for(slot))
 }
 
-test "a roll back restores every key and seat, even if keys have changed slots" (
+test "a roll back restores every seat, and every key but a vacant slot's" (
   earlier: List<SmallKey>,
   outer: List<SmallKey>,
   inner: List<SmallKey>,
@@ -50,8 +50,46 @@ test "a roll back restores every key and seat, even if keys have changed slots" 
   for depth in if each(false, true) { [2, 1, 0] } else { [1, 1, 0] } {
     (mark, before) = marks[depth]
     roster.roll_back(depth, mark)
-    expect roster.seats.entry_list() == before.seats.entry_list()
+    expect roster.seats.values() == before.seats.values()
+    for slot, seat in before.seats.values() {
+      expect seat[0] is :vacant(_, _) or roster.key(Slot(slot)) == before.key(Slot(slot))
+    }
+
     expect roster.first_vacant == before.first_vacant
     for number in inner { roster.toggle("key {number}") }
   }
+}
+
+test "once no mark is open, new keys fill every slot that has no member" (
+  rounds: List<(List<SmallKey>, Bool)>,
+) {
+  var roster = Roster<Text>.new()
+  for number in 0..10 { roster.toggle("key {number}") }
+  _ = roster.mark()
+  for (numbers, is_kept) in rounds {
+    mark = roster.mark()
+    for number in numbers { roster.toggle("key {number}") }
+    if not is_kept { roster.roll_back(1, mark) }
+    roster.keep(1)
+  }
+
+  roster.keep(0)
+  size = roster.seats.size
+  for at in 0..roster.seats.keys().count(key => roster.find(key) is none) {
+    roster.toggle("new {at}")
+  }
+
+  expect roster.seats.size == size
+}
+
+test "keys that come and go under one mark need only one more slot" {
+  var roster = Roster<Int>.new()
+  roster.toggle(0)
+  _ = roster.mark()
+  for key in 0..100 {
+    roster.toggle(key)
+    roster.toggle(key + 1)
+  }
+
+  expect roster.seats.size == 2
 }
