@@ -65,3 +65,79 @@ write_sum Int 1 2 'a + b + 1'
 if stet release > "$programs/report" 2>&1; then echo "a false claim was released"; exit 1; fi
 grep -q '^release: FAILED: the claim at src/main.stet:4 ' "$programs/report" \
   || { cat "$programs/report"; exit 1; }
+
+# The arguments are the type of key and one key. There's a claim about each of the package's calls.
+write_every_call() {
+  cat > src/main.stet <<END
+import local/groups { GroupId, Groups }
+
+pub data Seat { row: u8, name: Text }
+
+type Name = $1
+
+fn joins(edit groups: Groups<Name>, group: GroupId, key: Name) {
+  claim if succeeds { groups.has(key) and groups.value(key) == 12 }
+
+  groups.insert(group, key, 3)
+  groups.adjust(key, 4)
+  groups.adjust_group(group, 5)
+}
+
+fn travels(edit groups: Groups<Name>, home: GroupId, key: Name) -> Bool {
+  claim if succeeds { result }
+
+  (before, away) = (groups.value(key), groups.add_group())
+  groups.move(key, away)
+  groups.merge(home, away)
+  groups.group_of(key) == home and groups.value(key) == before
+}
+
+fn is_between_the_ends(groups: Groups<Name>, key: Name) -> Bool {
+  claim succeeds and result
+
+  group = groups.group_of(key) else return true
+  value = groups.value(key) else return false
+  groups.has_group(group)
+    and groups.min(group) is some(smallest)
+    and groups.max(group) is some(largest)
+    and smallest.value <= value <= largest.value
+    and not groups.members(group).is_empty()
+}
+
+fn survives_a_trial(edit groups: Groups<Name>, group: GroupId, key: Name) -> Bool {
+  claim if succeeds { result }
+
+  before = (groups.value(key), groups.size(group), groups.total(group))
+  mark = groups.mark()
+  _ = groups.remove(key)
+  groups.insert(group, key, 0)
+  _ = groups.pop_min(group)
+  _ = groups.pop_max(group)
+  _ = groups.remove_group(group)
+  groups.roll_back(mark)
+  groups.keep(mark)
+  before == (groups.value(key), groups.size(group), groups.total(group))
+}
+
+fn main() {
+  var groups = Groups<Name>.new()
+  group = groups.add_group()
+  key: Name = $2
+  joins(edit groups, group, key)
+  _ = travels(edit groups, group, key)
+  Console.print("{survives_a_trial(edit groups, group, key) and is_between_the_ends(groups, key)}")
+}
+END
+}
+
+start_program every_call_with_texts
+write_every_call Text '"Ada"'
+release true
+
+start_program every_call_with_numbers
+write_every_call Int 1
+release true
+
+start_program every_call_with_records
+write_every_call Seat 'Seat { row: 1, name: "Ada" }'
+release true
