@@ -223,5 +223,17 @@ module is proved to agree with one plain table of rows (src/rows.stet), and src/
 always holds of the buckets, the trees, the forest and the journals. None of that is compiled. To
 read a module without it, run `stet doc src/trees.stet --code`.
 
-Proving it all from nothing takes about three minutes on four cores. A program that imports the
-package doesn't have to, unless one of its own claims relies on the package's (test/importer.sh).
+Proving it all from nothing takes about three minutes on four cores.
+
+### Claims in your own program
+A program with no claims is released in about a second (test/importer.sh). **If it has any claim,
+even one that has nothing to do with this package, its first `stet release` or `stet prove` takes
+one to two minutes on four cores.** Stet then proves the parts of the package that the program
+reaches, for its types of key. It does that for any package that has a claim on a type or a
+`proved require`, and the package can't turn it off. Later releases take seconds, from Stet's cache.
+The wait comes again on a machine without that cache, or with a new version of the package. Commit
+the proofs/found/ that Stet writes in your program, which shortens it.
+
+Your claims can rely on the package's, as those in proved.stet do. slow/release.sh releases such
+programs, with Text, Int and record keys. It takes minutes, so `stet test` doesn't run it. Run it
+after changing any proof, since one that passes here may fail in a program.

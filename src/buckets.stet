@@ -6,7 +6,7 @@
 
 part proofs/buckets
 
-import ./block { Block, best_in, width }
+import ./block { Block, best_in, entry_among, width }
 import ./bucket_notes {
   Contents, Extreme, Home, Kind, Link, Places, exchanged, is_retired, other_of, shown,
 }
@@ -505,14 +505,9 @@ internal inline fn Buckets.rescan(edit self, id: BucketId, base: Offset, end: En
   claim result == entry_at(@rows, slot_in(result.tag))
   claim if before.ends[end] is not none { @contents == old @contents }
 
-  proof cells_are_members(self, id)
   edit bucket = @pool.edit_at(id)
   best = best_in(@blocks.items, bucket.blocks, bucket.used, base, end)
-  prove (old self).holds(id, slot_in(best.tag)) and best == entry_at(@rows, slot_in(best.tag))
-  prove every slot: Slot {
-    if (old self).holds(id, slot) { is_as_good(best, entry_at(@rows, slot), end) }
-  }
-
+  proof the_best_cell_is_the_best_member(old self, id, base, end, best)
   prove if before.ends[end] is some(known) { known == slot_in(best.tag) } by {
     ends_are_best(old self, id)
   }

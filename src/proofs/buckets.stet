@@ -239,6 +239,66 @@ proof fn cells_are_members(buckets: Buckets, id: BucketId) {
   }
 }
 
+// What `best_in` finds in a bucket's cells is the best of its members.
+proof fn the_best_cell_is_the_best_member(
+  buckets: Buckets,
+  id: BucketId,
+  base: Offset,
+  end: End,
+  best: Entry,
+) {
+  spec bucket = buckets.bucket(id)
+  spec blocks = buckets.blocks.items
+
+  require buckets.has_base(id, base), bucket.used != 0
+  require every at in 0..capacity {
+    if has_bit32(bucket.used, at) {
+      is_as_good(best, entry_among(blocks, bucket.blocks, at, base), end)
+    }
+  }
+
+  require best == Entry { value: rank(Int.max_value(), end), tag: Tag.max_value() }
+    or any at in 0..capacity {
+      has_bit32(bucket.used, at) and best == entry_among(blocks, bucket.blocks, at, base)
+    }
+
+  claim buckets.holds(id, slot_in(best.tag)) and best == entry_at(buckets.rows, slot_in(best.tag))
+  claim every slot: Slot {
+    if buckets.holds(id, slot) { is_as_good(best, entry_at(buckets.rows, slot), end) }
+  } by {
+    if buckets.places.at(slot) is some(place) {
+      a_cell_has_its_member(buckets, id, base, place.cell)
+    }
+  }
+
+  cells_are_members(buckets, id)
+
+  // Some cell is in use. If the best is the worst entry that there could be, that cell has it too.
+  the_first_cell(bucket.used)
+  a_cell_has_its_member(buckets, id, base, Cell(bucket.used.trailing_zeros()))
+  prove every at in 0..capacity {
+    if has_bit32(bucket.used, at) and best == entry_among(blocks, bucket.blocks, at, base) {
+      buckets.holds(id, slot_in(best.tag)) and best == entry_at(buckets.rows, slot_in(best.tag))
+    }
+  } by {
+    a_cell_has_its_member(buckets, id, base, Cell(at))
+  }
+}
+
+proof fn a_cell_has_its_member(buckets: Buckets, id: BucketId, base: Offset, cell: Cell) {
+  require buckets.has_base(id, base)
+
+  spec bucket = buckets.bucket(id)
+  spec entry = entry_among(buckets.blocks.items, bucket.blocks, cell, base)
+  spec slot = buckets.slot_in_cell(id, cell)
+  claim has_cell(bucket.used, cell) == has_bit32(bucket.used, cell)
+  claim if has_cell(bucket.used, cell) {
+    slot_in(entry.tag) == slot and buckets.holds(id, slot) and entry == entry_at(buckets.rows, slot)
+  }
+
+  cells_are_members(buckets, id)
+}
+
 // The sum of the values in some cells.
 spec fn Buckets.total_in(self, id: BucketId, mask: u32) -> Int {
   decreases mask
