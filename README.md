@@ -195,6 +195,7 @@ These are for two groups of 500,000 members. To time your own, run
   open, or some member's value would overflow, and its `Refusal` says which. A refused call changes
   nothing. `has`, `has_group`, `value`, `group_of` and `remove` are never refused, and return false
   or none instead.
+- `has`, `value`, `group_of`, `min`, `max`, `size` and `total` always finish, and never panic.
 - The trees stay balanced: all of a tree's leaves are at one depth, none is empty, and each branch
   but the root has at least 4 children.
 
@@ -203,8 +204,10 @@ the renumbering of ages. The proofs are checked with Text keys, and most of them
 Other types of key run the same code, but aren't proved here. A refused `insert` changes no answer,
 but may leave the container using more memory.
 
-**Only tested:** that calls return without a panic and within the times above, and that memory is
-used again. The tests also cover what's proved. They compare every call with a plain list
+**Only tested:** that the other calls return without a panic, that all are within the times above,
+and that memory is used again.
+
+The tests also cover what's proved. They compare every call with a plain list
 (tests/model.tests), compare a tree of 120,000 members and its pops with a plain table
 (tests/high_trees.tests), audit each node of the trees, check the answers for 500,000 members
 (test/large.sh) and for trials and moves on 1,000,000 (test/trials.sh, test/moves.sh), and compare
@@ -234,6 +237,7 @@ reaches, for its types of key. It does that for any package that has a claim on 
 The wait comes again on a machine without that cache, or with a new version of the package. Commit
 the proofs/found/ that Stet writes in your program, which shortens it.
 
-Your claims can rely on the package's, as those in proved.stet do. slow/release.sh releases such
+Your claims can rely on the package's, as those in proved.stet do, and can themselves call `value`
+and the other questions that are proved to finish. slow/release.sh releases such
 programs, with Text, Int and record keys. It takes minutes, so `stet test` doesn't run it. Run it
 after changing any proof, since one that passes here may fail in a program.

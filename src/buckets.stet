@@ -651,6 +651,9 @@ internal inline fn Buckets.total(self, id: BucketId) -> i128 {
   var left = bucket.used, total: i128 = 0
   while left != 0 {
     invariant total + @total_in(id, left) == total_of(@rows, id) and is_within(left, bucket.used)
+    invariant (left.count_ones() - capacity) * (1 << 63)
+      <= total
+      <= (capacity - left.count_ones()) * (1 << 63)
 
     proof the_first_cell(left)
     total += @entry_in(bucket, Cell(left.trailing_zeros()), bucket.offset).value

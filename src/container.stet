@@ -408,7 +408,11 @@ pub fn Groups.keep(edit self, mark: Mark) fails Refusal {
   @marks.truncate(depth)
 }
 
+// A user's claim can only call a question that's proved to return, so the next few claim that.
+
 pub fn Groups.has(self, key: K) -> Bool {
+  claim never panics
+  claim terminates
   claim result == (@standing(key) is not none)
 
   proof standings_are_rows(self)
@@ -424,6 +428,8 @@ pub fn Groups.has_group(self, group: GroupId) -> Bool {
 
 // Returns a member's present value, or none if no member has this key. O(log n).
 pub fn Groups.value(self, key: K) -> Int? {
+  claim never panics
+  claim terminates
   claim result == @standing(key)?.value
 
   proof standings_are_rows(self)
@@ -434,6 +440,8 @@ pub fn Groups.value(self, key: K) -> Int? {
 
 // Returns the group that a member is in now, or none if no member has this key. O(log n).
 pub fn Groups.group_of(self, key: K) -> GroupId? {
+  claim never panics
+  claim terminates
   claim result == @standing(key)?.group
   claim if result is some(group) { @has_group(group) }
 
@@ -445,6 +453,8 @@ pub fn Groups.group_of(self, key: K) -> GroupId? {
 // Returns the member with the smallest value, and the oldest of them if there's a tie. It's none if
 // the group is empty. O(1).
 pub fn Groups.min(self, group: GroupId) -> Member<K>? fails Refusal {
+  claim never panics
+  claim terminates
   claim succeeds == @has_group(group)
   claim succeeds or fails :unknown_group
   claim if succeeds { @is_extreme(result, group, low) }
@@ -455,6 +465,8 @@ pub fn Groups.min(self, group: GroupId) -> Member<K>? fails Refusal {
 // Returns the member with the largest value, and the oldest of them if there's a tie. It's none if
 // the group is empty. O(1).
 pub fn Groups.max(self, group: GroupId) -> Member<K>? fails Refusal {
+  claim never panics
+  claim terminates
   claim succeeds == @has_group(group)
   claim succeeds or fails :unknown_group
   claim if succeeds { @is_extreme(result, group, high) }
@@ -473,6 +485,8 @@ pub fn Groups.members(self, group: GroupId) -> List<Member<K>> fails Refusal {
 
 // Returns how many members a group has. O(1).
 pub fn Groups.size(self, group: GroupId) -> Size fails Refusal {
+  claim never panics
+  claim terminates
   claim succeeds == @has_group(group)
   claim succeeds or fails :unknown_group
   claim every keys: List<K> {
@@ -488,6 +502,8 @@ pub fn Groups.size(self, group: GroupId) -> Size fails Refusal {
 
 // Returns the exact sum of a group's values, which may not fit in an Int. O(1).
 pub fn Groups.total(self, group: GroupId) -> i128 fails Refusal {
+  claim never panics
+  claim terminates
   claim succeeds == @has_group(group)
   claim succeeds or fails :unknown_group
   claim every keys: List<K> {

@@ -104,6 +104,7 @@ internal inline fn Trees.climb(
   loop {
     invariant @is_held(id) and @notes.at(id).head == @notes.at(branch).head
     invariant added_to(base, @notes.at(id).base) == @notes.at(branch).base
+    decreases 255 - @height(id)
 
     proof look_at(self, buckets, id)
     base = added_to(base, @branches.at(id).offset)
