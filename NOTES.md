@@ -29,6 +29,8 @@ None.
 13. Apart from a rare pause, a trial's time depends on the calls in it, and not on how many
     insertions came before, or on keys that have gone. Such a pause never comes again for each mark,
     or for each trial.
+14. Adding the package never stops a program from being released, and a program's own claims can
+    rely on the package's.
 
 ## Other rules
 - Age runs from a member's insertion into the container, and it keeps its age through adjustments,

@@ -102,13 +102,13 @@ is a balanced tournament tree of buckets, 16 wide, whose nodes store offsets (sr
 In the table above, n is the group's size, or the larger one's if there are two. The times are for
 the worst case, apart from hashing a key, growing a list, and renumbering the members' ages once in
 2^32 insertions. A container has room for about 2^32 members and as many buckets, and panics beyond
-that.
+that. While a mark is open, members that have left may count too.
 
 Memory is used again after a removal, but isn't given back, and a removed key is kept until a new
 one takes its place. A large group only inserts into its last bucket, so the gaps in another stay
 until that bucket is empty. One group of 1,000,000 Int keys peaks at 65 MB as it's filled, at about
 115 MB if members keep leaving and joining at random, and at 290 MB if each is left in its own
-bucket.
+bucket. Moves alone can reach that worst case.
 
 These are the nanoseconds per call on one server with AVX-512, with keys in random order. To time
 your own, run `stet build bench/main.stet -o tmp/bench && tmp/bench 1000000`. That peaks at about
@@ -152,7 +152,7 @@ These are for two groups of 500,000 members. To time your own, run
 
 - A roll back leaves its part of the journals to be used again, and keeping the earliest mark frees
   them. So the first trial above stays at 65 MB, however often it's made.
-- An open mark takes about 190 bytes, and its journals grow with what has changed. Popping all
+- An open mark takes about 150 bytes, and its journals grow with what has changed. Popping all
   1,000,000 members in one trial takes about 45 MB more, and 10 ms to roll back.
 - Changes that are kept inside an earlier mark stay in the journals until that one is rolled back or
   closed. That's about 150 bytes for each kept `adjust_group`, so close a mark that you no longer
@@ -207,14 +207,15 @@ but may leave the container using more memory.
 **Only tested:** that the other calls return without a panic, that all are within the times above,
 and that memory is used again.
 
-The tests also cover what's proved. They compare every call with a plain list
-(tests/model.tests), compare a tree of 120,000 members and its pops with a plain table
-(tests/high_trees.tests), audit each node of the trees, check the answers for 500,000 members
-(test/large.sh) and for trials and moves on 1,000,000 (test/trials.sh, test/moves.sh), and compare
-the whole jobs' answers with those of an earlier design (test/jobs.sh). The tests of times, in the
-first three of those scripts, catch a call that visits every member of a large group, but not one
-that's just a few times slower. They never reach a renumbering of the ages, so the time of a roll
-back past one isn't tested. The figures for memory were measured by hand.
+The tests also cover what's proved. They compare every call with a plain list (tests/model.tests),
+compare a tree of 120,000 members and its pops with a plain table (tests/high_trees.tests), audit
+each node of the trees, check the answers for 500,000 members (test/large.sh) and for trials and
+moves on 1,000,000 (test/trials.sh, test/moves.sh), and compare the whole jobs' answers with those
+of an earlier design (test/jobs.sh). The tests of times, in the first three of those scripts, catch
+a call that visits every member of a large group, but not one that's just a few times slower. Others
+catch a renumbering of the ages that comes again for each mark (tests/births.tests), and trials that
+each pay for a key that has gone (tests/gone_keys.tests). test/readme.sh runs the example of a trial
+above. The figures for memory were measured by hand.
 
 **Checked at run time:** indexes, counts and a few facts about links, such as the list of vacant
 slots. A bug there would panic, and not give a wrong answer.
@@ -238,6 +239,6 @@ The wait comes again on a machine without that cache, or with a new version of t
 the proofs/found/ that Stet writes in your program, which shortens it.
 
 Your claims can rely on the package's, as those in proved.stet do, and can themselves call `value`
-and the other questions that are proved to finish. slow/release.sh releases such
-programs, with Text, Int and record keys. It takes minutes, so `stet test` doesn't run it. Run it
-after changing any proof, since one that passes here may fail in a program.
+and the other questions that are proved to finish. slow/release.sh releases such programs, with
+Text, Int and record keys. It takes minutes, so `stet test` doesn't run it. Run it after changing
+any proof, since one that passes here may fail in a program.
