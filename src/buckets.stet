@@ -721,15 +721,10 @@ pub fn Buckets.tags(self) -> List<Tag> {
   if not @blocks.journal.is_marked() { return @tags_of_members() }
 
   var tags = List<Tag>()
-  for at, block in @blocks.items {
-    invariant every done in 0..at { @blocks.items[done].is_listed(tags) }
-
-    tags.extend(block.tags)
-  }
+  for block in @blocks.items { tags.extend(block.tags) }
 
   changes = @blocks.journal.since(0)
   for at, change in changes {
-    invariant every block in @blocks.items { block.is_listed(tags) }
     invariant every done in 0..at { changes[done].before.is_listed(tags) }
 
     tags.extend(change.before.tags)
@@ -742,7 +737,6 @@ pub fn Buckets.tags(self) -> List<Tag> {
     }
   } by {
     saved_items_are_stored(@blocks.journal, @blocks.items, depth)
-    blocks_have_every_member(past, tags)
   }
 
   tags

@@ -558,7 +558,6 @@ fn renumber_births<K: Key + Copy + Owned>(edit forest: Forest, edit marks: List<
   tags = forest.sorted_tags()
   forest.renumber(tags)
   for at in 0..marks.size {
-    invariant are_same_marks(marks, old marks)
     invariant every depth in 0..at { forest.remembers(depth, marks[depth].forest) }
     invariant every depth in at..marks.size { identical(marks[depth], (old marks)[depth]) }
 

@@ -169,17 +169,7 @@ fn renumber_changes<T: Copy + Owned + Tagged>(edit changes: List<Change<T>>, tag
   proved require tags.size < 1 << 32
   claim are_renumbered(changes, old changes, tags)
 
-  for at in 0..changes.size {
-    invariant changes.size == old changes.size and every other, change in old changes {
-      changes[other].position == change.position
-        and identical(
-          changes[other].before,
-          if other < at { change.before.renumbered(tags) } else { change.before },
-        )
-    }
-
-    changes[at].before = changes[at].before.renumbered(tags)
-  }
+  for at in 0..changes.size { changes[at].before = changes[at].before.renumbered(tags) }
 }
 
 pub spec fn Journal.has_renumbered_marks_of<T: Copy + Owned + Tagged>(

@@ -271,6 +271,7 @@ proof fn the_best_cell_is_the_best_member(
     }
   }
 
+  // Every member is in a cell that was searched.
   cells_are_members(buckets, id)
 
   // Some cell is in use. If the best is the worst entry that there could be, that cell has it too.
@@ -296,6 +297,7 @@ proof fn a_cell_has_its_member(buckets: Buckets, id: BucketId, base: Offset, cel
     slot_in(entry.tag) == slot and buckets.holds(id, slot) and entry == entry_at(buckets.rows, slot)
   }
 
+  // The cell is the place of the member whose tag it has.
   cells_are_members(buckets, id)
 }
 

@@ -117,9 +117,7 @@ proof fn renumbering_keeps_valid(forest: Forest, before: Forest, tags: [Tag]) {
   renumbering_keeps_sound(forest.trees, before.trees, before.buckets, tags)
   renumbering_keeps_order(tags)
   same_values_add_up_alike(forest.buckets.rows, before.buckets.rows)
-  prove every id: BucketId { forest.knows_end(id, low) and forest.knows_end(id, high) } by {
-    ends_are_best(before.buckets, id)
-  }
+  prove every id: BucketId { forest.knows_end(id, low) and forest.knows_end(id, high) }
 }
 
 // The roster has been told where every member is.

@@ -95,8 +95,6 @@ proof fn renumbering_leads_back<T: Copy + Owned + Tagged>(
   require are_renumbered(changes, before, tags), leads_back(before, later, earlier)
 
   claim leads_back(changes, all_renumbered(later, tags), all_renumbered(earlier, tags))
-
-  renumbering_keeps_notes(changes, before, earlier, tags)
 }
 
 proof fn renumbering_keeps_the_log<T: Copy + Owned + Tagged>(
@@ -121,8 +119,6 @@ proof fn renumbering_keeps_the_log<T: Copy + Owned + Tagged>(
   claim is_log_of(boxed, saved)
 
   if boxed is some(log) and boxed_before is some(before) and not saved.is_empty() {
-    prove log.starts.size == saved.size
-      and every start in log.starts { start.changes <= log.changes.size }
     prove every depth in 0..saved.size {
       every earlier in 0..depth {
         (from, to) = (log.starts[earlier].changes, log.starts[depth].changes)
@@ -131,7 +127,6 @@ proof fn renumbering_keeps_the_log<T: Copy + Owned + Tagged>(
     } by {
       spec from = log.starts[earlier].changes
       spec to = log.starts[depth].changes
-      prove from <= to
       renumbering_leads_back(
         log.changes[from..to],
         before.changes[from..to],
@@ -140,13 +135,5 @@ proof fn renumbering_keeps_the_log<T: Copy + Owned + Tagged>(
         tags,
       )
     }
-
-    spec last = log.starts[saved.size - 1].changes
-    renumbering_keeps_notes(
-      log.changes[last..],
-      before.changes[last..],
-      saved_before[saved.size - 1].items,
-      tags,
-    )
   }
 }
