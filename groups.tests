@@ -1,3 +1,5 @@
+// The package's rules, as a user sees them. Each heading below is followed by one rule's tests.
+
 const bottom = Int.min_value()
 const top = Int.max_value()
 
@@ -9,6 +11,8 @@ fn group_with(edit groups: Groups<Text>, members: [(Str, Int)]) -> GroupId {
   for (key, value) in members { groups.insert(group, key, value) }
   group
 }
+
+// Members, sizes and totals.
 
 test "a member is found by its key, and a group knows its extremes and its total" {
   var groups = Groups<Text>.new()
@@ -41,6 +45,24 @@ test "a total is exact beyond the range of an Int" {
   expect groups.total(group) == i128(value) * 3
 }
 
+test "a group's members are listed oldest first, and leave when it's removed" {
+  var groups = Groups<Text>.new()
+  other = group_with(edit groups, [("x", 0), ("y", 0)])
+  group = group_with(edit groups, [("a", 7), ("b", 3)])
+  _ = groups.remove("x")
+  groups.insert(group, "c", 5)  // This takes the slot that x had.
+  groups.adjust_group(group, 1)
+
+  expected: List<Member<Text>> = [member("a", 8), member("b", 4), member("c", 6)]
+  expect groups.members(group) == expected
+  expect groups.remove_group(group) == expected
+  expect not groups.has_group(group) and not groups.has("a")
+  expect groups.remove_group(group) fails :unknown_group
+  expect groups.members(other) == [member("y", 0)]
+}
+
+// Adjustments reach just the members that they should.
+
 test "a group's adjustment reaches its present members, and nobody else" {
   var groups = Groups<Text>.new()
   group = groups.add_group()
@@ -54,25 +76,32 @@ test "a group's adjustment reaches its present members, and nobody else" {
   expect groups.value("outsider") == 1 and groups.total(group) == 82
 }
 
-test "a group's adjustment is refused if even one member would overflow" {
+test "after a move, a member gets only its new group's later adjustments" {
   var groups = Groups<Text>.new()
-  group = group_with(edit groups, [("a", 0), ("high", top - 1), ("low", bottom + 1)])
-  expect groups.adjust_group(group, each(2, -2, top, bottom)) fails :overflow
-  expect groups.value("a") == 0 and groups.total(group) == -1
+  source = group_with(edit groups, [("a", 10), ("b", 20)])
+  target = group_with(edit groups, [("c", 1)])
+  groups.adjust_group(source, 5)
+  groups.adjust_group(target, -100)
+  groups.move("a", target)
+  expect groups.value("a") == 15
 
-  groups.adjust_group(group, 1)
-  expect groups.value("high") == top
-  groups.adjust_group(group, -2)
-  expect groups.value("low") == bottom
+  groups.adjust_group(source, 1000)
+  groups.adjust_group(target, 2)
+  expect groups.value("b") == 1025 and groups.value("c") == -97
+  expect groups.pop_max(target) == member("a", 17)
 }
 
-test "adjustments may add up to more than an Int, as long as the values fit" {
+test "one member can be adjusted past the others, and keeps its age" {
   var groups = Groups<Text>.new()
-  group = group_with(edit groups, [("a", bottom)])
-  for amount in [top, top, 1] { groups.adjust_group(group, amount) }
-  groups.insert(group, "b", bottom)
-  expect groups.value("a") == top and groups.value("b") == bottom
+  group = group_with(edit groups, [("a", 1), ("b", 5), ("c", 9)])
+  groups.adjust_group(group, 100)
+  groups.adjust("a", 8)
+  expect groups.min(group) == member("b", 105) and groups.max(group) == member("a", 109)
+  expect groups.value("c") == 109 and groups.total(group) == 323
+  expect groups.adjust("z", 1) fails :unknown_key
 }
+
+// Merges and moves change no value.
 
 test "a merge keeps every value, and later adjustments reach both sides" {
   var groups = Groups<Text>.new()
@@ -88,24 +117,6 @@ test "a merge keeps every value, and later adjustments reach both sides" {
   expect groups.min(left) == member("c", 0) and groups.max(left) == member("b", 19)
 }
 
-test "groups at opposite ends of the range can be merged" {
-  var groups = Groups<Text>.new()
-  lower = group_with(edit groups, [("a", 0)])
-  upper = group_with(edit groups, [("b", 0)])
-  groups.adjust_group(lower, bottom)
-  groups.adjust_group(upper, top)
-  groups.merge(upper, lower)
-  expect groups.value("a") == bottom and groups.value("b") == top and groups.total(upper) == -1
-}
-
-test "a member keeps its age when its group is merged into another" {
-  var groups = Groups<Text>.new()
-  source = group_with(edit groups, [("older", 5)])
-  target = group_with(edit groups, [("younger", 5)])
-  groups.merge(target, source)
-  expect groups.min(target) == member("older", 5) and groups.max(target) == member("older", 5)
-}
-
 test "merging a group with itself does nothing" {
   var groups = Groups<Text>.new()
   group = group_with(edit groups, [("a", 1)])
@@ -113,41 +124,43 @@ test "merging a group with itself does nothing" {
   expect groups.size(group) == 1 and groups.total(group) == 1
 }
 
-test "the id of a group that was merged away is refused, even after new groups are added" {
+test "a move takes one member to another group, with its value" {
   var groups = Groups<Text>.new()
-  kept = group_with(edit groups, [("a", 1)])
-  gone = group_with(edit groups, [("b", 2)])
-  groups.merge(kept, gone)
-  expect groups.add_group() != gone and not groups.has_group(gone)
-  expect groups.insert(gone, "c", 3) fails :unknown_group
-  expect groups.adjust_group(gone, 1) fails :unknown_group
-  expect groups.pop_min(gone) fails :unknown_group
-  expect groups.pop_max(gone) fails :unknown_group
-  expect groups.merge(gone, kept) fails :unknown_group
-  expect groups.merge(kept, gone) fails :unknown_group
-  expect groups.merge(gone, gone) fails :unknown_group
-  expect groups.size(kept) == 2 and groups.total(kept) == 3
+  source = group_with(edit groups, [("a", 12), ("b", 7)])
+  target = group_with(edit groups, [("c", 4)])
+  groups.move("b", target)
+  expect groups.value("b") == 7 and groups.group_of("b") == target
+  expect groups.size(source) == 1 and groups.total(source) == 12
+  expect groups.size(target) == 2 and groups.total(target) == 11
+  expect groups.min(source) == member("a", 12) and groups.max(target) == member("b", 7)
 }
 
-test "one member can be adjusted past the others, and keeps its age" {
+test "a move may empty a group, and a move to the member's own group does nothing" {
   var groups = Groups<Text>.new()
-  group = group_with(edit groups, [("a", 1), ("b", 5), ("c", 9)])
-  groups.adjust_group(group, 100)
-  groups.adjust("a", 8)
-  expect groups.min(group) == member("b", 105) and groups.max(group) == member("a", 109)
-  expect groups.value("c") == 109 and groups.total(group) == 323
-  expect groups.adjust("z", 1) fails :unknown_key
+  source = group_with(edit groups, [("a", 3)])
+  target = groups.add_group()
+  groups.adjust_group(target, 50)
+  groups.move("a", target)
+  expect groups.value("a") == 3 and groups.has_group(source)
+  expect groups.size(source) == 0 and groups.total(source) == 0 and groups.min(source) is none
+
+  groups.move("a", target)
+  expect groups.size(target) == 1 and groups.total(target) == 3
 }
 
-test "a member's adjustment is refused only if its own value would overflow" {
+test "a move is refused for an unknown group first, and then for an unknown key" {
   var groups = Groups<Text>.new()
-  group = group_with(edit groups, [("low", bottom), ("high", top)])
-  expect groups.adjust("high", 1) fails :overflow
-  expect groups.adjust("low", -1) fails :overflow
-  groups.adjust("low", top)
-  groups.adjust("high", bottom)
-  expect groups.value("low") == -1 and groups.value("high") == -1 and groups.total(group) == -2
+  source = group_with(edit groups, [("a", 1)])
+  target = group_with(edit groups, [("b", 2)])
+  gone = groups.add_group()
+  groups.merge(target, gone)
+  expect groups.move("a", gone) fails :unknown_group
+  expect groups.move("z", target) fails :unknown_key
+  expect groups.move("z", gone) fails :unknown_group
+  expect groups.value("a") == 1 and groups.group_of("a") == source
 }
+
+// Extraction takes the true extreme, and a tie goes to the older member.
 
 test "both ends are extracted in order, and ties go to the older member" {
   var groups = Groups<Text>.new()
@@ -173,6 +186,89 @@ test "a key that's inserted again is a new member, which is the youngest" {
   expect groups.min(group) == member("b", 3) and groups.max(group) == member("b", 3)
 }
 
+test "a member keeps its age when its group is merged into another" {
+  var groups = Groups<Text>.new()
+  source = group_with(edit groups, [("older", 5)])
+  target = group_with(edit groups, [("younger", 5)])
+  groups.merge(target, source)
+  expect groups.min(target) == member("older", 5) and groups.max(target) == member("older", 5)
+}
+
+// The sizes fill a bucket, a tree's last leaf and a whole branch, or leave room there.
+test "a member keeps its age when it moves, and so wins just the ties with younger ones" {
+  var groups = Groups<Text>.new()
+  source = group_with(edit groups, [("older", 5)])
+  target = groups.add_group()
+  keys: List<Text> = List.filled_by(each(1, 31, 32, 33, 64, 512), at => "m{at}")
+  for key in keys { groups.insert(target, key, 5) }
+  groups.insert(source, "younger", 5)
+
+  groups.move("older", target)
+  groups.move("younger", target)
+  expect groups.min(target) == member("older", 5) and groups.max(target) == member("older", 5)
+
+  is_max = each(false, true)
+  for key in [Text("older")] + keys + [Text("younger")] {
+    expect member(key, 5) == if is_max { groups.pop_max(target) } else { groups.pop_min(target) }
+  }
+}
+
+test "a roll back gives a member its age again, even if its key was used again" {
+  var groups = Groups<Text>.new()
+  group = group_with(edit groups, [("x", 3), ("y", 3), ("z", 3)])
+  mark = groups.mark()
+  _ = groups.remove("x")
+  groups.insert(group, "x", 3)
+  expect groups.min(group) == member("y", 3)
+
+  groups.roll_back(mark)
+  groups.insert(group, "w", 3)
+  expect groups.members(group).map(found => found.key) == ["x", "y", "z", "w"]
+  expect groups.min(group) == member("x", 3) and groups.max(group) == member("x", 3)
+}
+
+// A change is refused just if a value would overflow.
+
+test "a group's adjustment is refused if even one member would overflow" {
+  var groups = Groups<Text>.new()
+  group = group_with(edit groups, [("a", 0), ("high", top - 1), ("low", bottom + 1)])
+  expect groups.adjust_group(group, each(2, -2, top, bottom)) fails :overflow
+  expect groups.value("a") == 0 and groups.total(group) == -1
+
+  groups.adjust_group(group, 1)
+  expect groups.value("high") == top
+  groups.adjust_group(group, -2)
+  expect groups.value("low") == bottom
+}
+
+test "a member's adjustment is refused only if its own value would overflow" {
+  var groups = Groups<Text>.new()
+  group = group_with(edit groups, [("low", bottom), ("high", top)])
+  expect groups.adjust("high", 1) fails :overflow
+  expect groups.adjust("low", -1) fails :overflow
+  groups.adjust("low", top)
+  groups.adjust("high", bottom)
+  expect groups.value("low") == -1 and groups.value("high") == -1 and groups.total(group) == -2
+}
+
+test "adjustments may add up to more than an Int, as long as the values fit" {
+  var groups = Groups<Text>.new()
+  group = group_with(edit groups, [("a", bottom)])
+  for amount in [top, top, 1] { groups.adjust_group(group, amount) }
+  groups.insert(group, "b", bottom)
+  expect groups.value("a") == top and groups.value("b") == bottom
+}
+
+test "groups at opposite ends of the range can be merged" {
+  var groups = Groups<Text>.new()
+  lower = group_with(edit groups, [("a", 0)])
+  upper = group_with(edit groups, [("b", 0)])
+  groups.adjust_group(lower, bottom)
+  groups.adjust_group(upper, top)
+  groups.merge(upper, lower)
+  expect groups.value("a") == bottom and groups.value("b") == top and groups.total(upper) == -1
+}
+
 test "a member that has left no longer holds back its group's adjustments" {
   var groups = Groups<Text>.new()
   group = group_with(edit groups, [("a", 0), ("high", top)])
@@ -182,30 +278,31 @@ test "a member that has left no longer holds back its group's adjustments" {
   expect groups.value("a") == top
 }
 
-test "a group's members are listed oldest first, and leave when it's removed" {
+test "a member at the limit holds back its new group's adjustments, and not its old one's" {
   var groups = Groups<Text>.new()
-  other = group_with(edit groups, [("x", 0), ("y", 0)])
-  group = group_with(edit groups, [("a", 7), ("b", 3)])
-  _ = groups.remove("x")
-  groups.insert(group, "c", 5)  // This takes the slot that x had.
-  groups.adjust_group(group, 1)
-
-  expected: List<Member<Text>> = [member("a", 8), member("b", 4), member("c", 6)]
-  expect groups.members(group) == expected
-  expect groups.remove_group(group) == expected
-  expect not groups.has_group(group) and not groups.has("a")
-  expect groups.remove_group(group) fails :unknown_group
-  expect groups.members(other) == [member("y", 0)]
+  source = group_with(edit groups, [("a", top), ("b", 0)])
+  target = group_with(edit groups, [("c", bottom)])
+  groups.move("a", target)
+  expect groups.total(target) == -1
+  expect groups.adjust_group(target, 1) fails :overflow
+  groups.adjust_group(source, 1)
+  expect groups.value("b") == 1
 }
 
-test "a copy of the container is independent, and takes the same ids" {
+test "values at the limits don't refuse a roll back" {
   var groups = Groups<Text>.new()
-  group = group_with(edit groups, [("a", 1), ("b", 2)])
-  saved = copy groups
-  groups.adjust_group(group, 10)
-  _ = groups.pop_min(group)
-  expect saved.members(group) == [member("a", 1), member("b", 2)]
+  group = group_with(edit groups, [("a", top), ("b", 0)])
+  mark = groups.mark()
+  groups.adjust_group(group, bottom)
+  expect groups.members(group) == [member("a", -1), member("b", bottom)]
+  expect groups.adjust_group(group, -1) fails :overflow
+
+  groups.roll_back(mark)
+  expect groups.members(group) == [member("a", top), member("b", 0)] and groups.total(group) == top
+  expect groups.adjust_group(group, 1) fails :overflow
 }
+
+// A roll back undoes every change since its mark.
 
 test "a roll back undoes adjustments, a merge, an extraction and an insertion" {
   var groups = Groups<Text>.new()
@@ -227,18 +324,36 @@ test "a roll back undoes adjustments, a merge, an extraction and an insertion" {
   expect groups.value("c") == 15 and groups.value("a") == 12
 }
 
-test "a roll back gives a member its age again, even if its key was used again" {
+test "a roll back undoes a move" {
   var groups = Groups<Text>.new()
-  group = group_with(edit groups, [("x", 3), ("y", 3), ("z", 3)])
+  source = group_with(edit groups, [("a", 1)])
+  target = group_with(edit groups, [("b", 5)])
   mark = groups.mark()
-  _ = groups.remove("x")
-  groups.insert(group, "x", 3)
-  expect groups.min(group) == member("y", 3)
+  groups.move("a", target)
+  groups.adjust_group(target, 10)
+  expect groups.value("a") == 11
 
   groups.roll_back(mark)
-  groups.insert(group, "w", 3)
-  expect groups.members(group).map(found => found.key) == ["x", "y", "z", "w"]
-  expect groups.min(group) == member("x", 3) and groups.max(group) == member("x", 3)
+  expect groups.value("a") == 1 and groups.group_of("a") == source
+  expect groups.members(target) == [member("b", 5)]
+}
+
+// An id or a mark never comes to name a different one.
+
+test "the id of a group that was merged away is refused, even after new groups are added" {
+  var groups = Groups<Text>.new()
+  kept = group_with(edit groups, [("a", 1)])
+  gone = group_with(edit groups, [("b", 2)])
+  groups.merge(kept, gone)
+  expect groups.add_group() != gone and not groups.has_group(gone)
+  expect groups.insert(gone, "c", 3) fails :unknown_group
+  expect groups.adjust_group(gone, 1) fails :unknown_group
+  expect groups.pop_min(gone) fails :unknown_group
+  expect groups.pop_max(gone) fails :unknown_group
+  expect groups.merge(gone, kept) fails :unknown_group
+  expect groups.merge(kept, gone) fails :unknown_group
+  expect groups.merge(gone, gone) fails :unknown_group
+  expect groups.size(kept) == 2 and groups.total(kept) == 3
 }
 
 test "a roll back returns a removed group, and an added one's id is refused for good" {
@@ -303,17 +418,15 @@ test "marks nest, and one that's closed never opens again" {
   expect groups.keep(first) fails :unknown_mark
 }
 
-test "values at the limits don't refuse a roll back" {
-  var groups = Groups<Text>.new()
-  group = group_with(edit groups, [("a", top), ("b", 0)])
-  mark = groups.mark()
-  groups.adjust_group(group, bottom)
-  expect groups.members(group) == [member("a", -1), member("b", bottom)]
-  expect groups.adjust_group(group, -1) fails :overflow
+// A copy is independent.
 
-  groups.roll_back(mark)
-  expect groups.members(group) == [member("a", top), member("b", 0)] and groups.total(group) == top
-  expect groups.adjust_group(group, 1) fails :overflow
+test "a copy of the container is independent, and takes the same ids" {
+  var groups = Groups<Text>.new()
+  group = group_with(edit groups, [("a", 1), ("b", 2)])
+  saved = copy groups
+  groups.adjust_group(group, 10)
+  _ = groups.pop_min(group)
+  expect saved.members(group) == [member("a", 1), member("b", 2)]
 }
 
 test "a copy has the same open marks, and goes on independently" {
@@ -329,99 +442,4 @@ test "a copy has the same open marks, and goes on independently" {
   expect groups.roll_back(mark) fails :unknown_mark
   other.roll_back(mark)
   expect groups.value("a") == 2 and other.value("a") == 1
-}
-
-test "a move takes one member to another group, with its value" {
-  var groups = Groups<Text>.new()
-  source = group_with(edit groups, [("a", 12), ("b", 7)])
-  target = group_with(edit groups, [("c", 4)])
-  groups.move("b", target)
-  expect groups.value("b") == 7 and groups.group_of("b") == target
-  expect groups.size(source) == 1 and groups.total(source) == 12
-  expect groups.size(target) == 2 and groups.total(target) == 11
-  expect groups.min(source) == member("a", 12) and groups.max(target) == member("b", 7)
-}
-
-test "after a move, a member gets only its new group's later adjustments" {
-  var groups = Groups<Text>.new()
-  source = group_with(edit groups, [("a", 10), ("b", 20)])
-  target = group_with(edit groups, [("c", 1)])
-  groups.adjust_group(source, 5)
-  groups.adjust_group(target, -100)
-  groups.move("a", target)
-  expect groups.value("a") == 15
-
-  groups.adjust_group(source, 1000)
-  groups.adjust_group(target, 2)
-  expect groups.value("b") == 1025 and groups.value("c") == -97
-  expect groups.pop_max(target) == member("a", 17)
-}
-
-test "a move may empty a group, and a move to the member's own group does nothing" {
-  var groups = Groups<Text>.new()
-  source = group_with(edit groups, [("a", 3)])
-  target = groups.add_group()
-  groups.adjust_group(target, 50)
-  groups.move("a", target)
-  expect groups.value("a") == 3 and groups.has_group(source)
-  expect groups.size(source) == 0 and groups.total(source) == 0 and groups.min(source) is none
-
-  groups.move("a", target)
-  expect groups.size(target) == 1 and groups.total(target) == 3
-}
-
-test "a move is refused for an unknown group first, and then for an unknown key" {
-  var groups = Groups<Text>.new()
-  source = group_with(edit groups, [("a", 1)])
-  target = group_with(edit groups, [("b", 2)])
-  gone = groups.add_group()
-  groups.merge(target, gone)
-  expect groups.move("a", gone) fails :unknown_group
-  expect groups.move("z", target) fails :unknown_key
-  expect groups.move("z", gone) fails :unknown_group
-  expect groups.value("a") == 1 and groups.group_of("a") == source
-}
-
-test "a member at the limit holds back its new group's adjustments, and not its old one's" {
-  var groups = Groups<Text>.new()
-  source = group_with(edit groups, [("a", top), ("b", 0)])
-  target = group_with(edit groups, [("c", bottom)])
-  groups.move("a", target)
-  expect groups.total(target) == -1
-  expect groups.adjust_group(target, 1) fails :overflow
-  groups.adjust_group(source, 1)
-  expect groups.value("b") == 1
-}
-
-test "a roll back undoes a move" {
-  var groups = Groups<Text>.new()
-  source = group_with(edit groups, [("a", 1)])
-  target = group_with(edit groups, [("b", 5)])
-  mark = groups.mark()
-  groups.move("a", target)
-  groups.adjust_group(target, 10)
-  expect groups.value("a") == 11
-
-  groups.roll_back(mark)
-  expect groups.value("a") == 1 and groups.group_of("a") == source
-  expect groups.members(target) == [member("b", 5)]
-}
-
-// The sizes fill a bucket, a tree's last leaf and a whole branch, or leave room there.
-test "a member keeps its age when it moves, and so wins just the ties with younger ones" {
-  var groups = Groups<Text>.new()
-  source = group_with(edit groups, [("older", 5)])
-  target = groups.add_group()
-  keys: List<Text> = List.filled_by(each(1, 31, 32, 33, 64, 512), at => "m{at}")
-  for key in keys { groups.insert(target, key, 5) }
-  groups.insert(source, "younger", 5)
-
-  groups.move("older", target)
-  groups.move("younger", target)
-  expect groups.min(target) == member("older", 5) and groups.max(target) == member("older", 5)
-
-  is_max = each(false, true)
-  for key in [Text("older")] + keys + [Text("younger")] {
-    expect member(key, 5) == if is_max { groups.pop_max(target) } else { groups.pop_min(target) }
-  }
 }
