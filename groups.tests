@@ -227,6 +227,36 @@ test "a roll back gives a member its age again, even if its key was used again" 
   expect groups.min(group) == member("x", 3) and groups.max(group) == member("x", 3)
 }
 
+test "a key that leaves and returns in a kept trial is still a new member" {
+  var groups = Groups<Text>.new()
+  group = group_with(edit groups, [("x", 3), ("y", 3), ("z", 3)])
+  mark = groups.mark()
+  expect groups.remove("x") == 3 and groups.remove("y") == 3
+  groups.insert(group, "y", 3)
+  expect groups.insert(group, "y", 9) fails :duplicate_key
+
+  groups.keep(mark)
+  groups.insert(group, "w", 3)
+  groups.insert(group, "x", 3)
+  expect groups.members(group).map(found => found.key) == ["z", "y", "w", "x"]
+  expect groups.total(group) == 12
+  expect groups.min(group) == member("z", 3) and groups.max(group) == member("z", 3)
+}
+
+test "keys can be pairs, and a tie between them goes by age" {
+  var groups = Groups<(Int, Int)>.new()
+  (source, target) = (groups.add_group(), groups.add_group())
+  groups.insert(source, (1, 2), 7)
+  groups.insert(target, (2, 1), 4)
+  expect groups.insert(target, (1, 2), 0) fails :duplicate_key
+
+  groups.adjust_group(target, 3)
+  groups.merge(target, source)
+  expect groups.pop_max(target) == Member { key: (1, 2), value: 7 }
+  expect groups.pop_max(target) == Member { key: (2, 1), value: 7 }
+  expect groups.pop_max(target) is none
+}
+
 // A change is refused just if a value would overflow.
 
 test "a group's adjustment is refused if even one member would overflow" {
@@ -302,6 +332,43 @@ test "values at the limits don't refuse a roll back" {
   expect groups.adjust_group(group, 1) fails :overflow
 }
 
+test "an emptied group takes any adjustments, and then members at both limits" {
+  var groups = Groups<Text>.new()
+  group = group_with(edit groups, [("a", 1)])
+  expect groups.pop_min(group) == member("a", 1)
+  for _ in 0..3 { groups.adjust_group(group, top) }
+
+  groups.insert(group, "b", top)
+  groups.insert(group, "c", bottom)
+  expect groups.members(group) == [member("b", top), member("c", bottom)]
+  expect groups.total(group) == -1
+  expect groups.adjust_group(group, each(1, -1)) fails :overflow
+  expect groups.adjust_group(group, 0) succeeds
+}
+
+// A refusal says why, and changes nothing.
+
+fn refusal_text(call: fn() fails Refusal) -> Text? {
+  call() catch refusal { return "{refusal}" }
+  none
+}
+
+test "each refusal is shown as a sentence" {
+  var groups = Groups<Text>.new()
+  kept = group_with(edit groups, [("a", 1)])
+  gone = groups.add_group()
+  groups.merge(kept, gone)
+  closed = groups.mark()
+  groups.keep(closed)
+
+  expect refusal_text(() => groups.insert(gone, "a", 2)) == "there's no such group"
+  expect refusal_text(() => groups.insert(kept, "a", 2)) == "a member already has that key"
+  expect refusal_text(() => groups.adjust("z", 1)) == "no member has that key"
+  expect refusal_text(() => groups.adjust("a", top)) == "a member's value wouldn't fit in 64 bits"
+  expect refusal_text(() => groups.roll_back(closed)) == "there's no such open mark"
+  expect groups.members(kept) == [member("a", 1)]
+}
+
 // A roll back undoes every change since its mark.
 
 test "a roll back undoes adjustments, a merge, an extraction and an insertion" {
@@ -336,6 +403,25 @@ test "a roll back undoes a move" {
   groups.roll_back(mark)
   expect groups.value("a") == 1 and groups.group_of("a") == source
   expect groups.members(target) == [member("b", 5)]
+}
+
+test "a roll back returns a removed group's members, even if a key was used again" {
+  var groups = Groups<Text>.new()
+  source = group_with(edit groups, [("a", 1)])
+  target = group_with(edit groups, [("b", 2)])
+  groups.insert(source, "c", 3)
+  groups.move("c", target)
+  groups.move("a", target)
+  groups.adjust_group(target, 10)
+
+  expected: List<Member<Text>> = [member("a", 11), member("b", 12), member("c", 13)]
+  mark = groups.mark()
+  expect groups.remove_group(target) == expected
+  groups.insert(source, "b", 0)
+
+  groups.roll_back(mark)
+  expect groups.members(target) == expected and groups.total(target) == 36
+  expect groups.size(source) == 0
 }
 
 // An id or a mark never comes to name a different one.
@@ -416,6 +502,20 @@ test "marks nest, and one that's closed never opens again" {
   expect groups.keep(fourth) fails :unknown_mark
   groups.keep(first)
   expect groups.keep(first) fails :unknown_mark
+}
+
+test "two marks with no change between them are still two marks" {
+  var groups = Groups<Text>.new()
+  group = group_with(edit groups, [("a", 5)])
+  (first, second) = (groups.mark(), groups.mark())
+  expect first != second
+
+  groups.keep(second)
+  groups.adjust_group(group, 3)
+  expect groups.roll_back(second) fails :unknown_mark
+  expect groups.value("a") == 8
+  groups.roll_back(first)
+  expect groups.value("a") == 5
 }
 
 // A copy is independent.
