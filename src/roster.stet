@@ -7,6 +7,8 @@
 // A slot whose member a roll back could bring back is reserved for that key. So a roll back never
 // has to put a key back, and a key that has lost its slot is never copied or hashed again.
 
+part proofs/roster
+
 import ./buckets { BucketId, Cell, Place }
 import ./journal { Journal, Snapshot, every_mark_is_in_reach, leads_back }
 import ./order { Offset, Slot }
@@ -40,78 +42,10 @@ pub type Roster<K: Key + Copy + Owned> {
   claim are_keys_held(@seats.values(), @seats.keys(), @journal.saved, @saved_keys)
   claim are_marks_nested(@journal.saved, @saved_keys)
 
-// Each slot that wasn't vacant before still isn't, and has the same key.
-spec fn holds_keys<K: Key + Copy + Owned>(
-  seats: [[Seat; 1]],
-  keys: [K],
-  seats_before: [[Seat; 1]],
-  keys_before: [K],
-) -> Bool {
-  seats_before.size == keys_before.size
-    and keys_before.size <= keys.size
-    and keys.size == seats.size
-    and every slot in 0..keys_before.size {
-      seats_before[slot][0] is :vacant(_, _)
-        or (seats[slot][0] is not :vacant(_, _) and identical(keys[slot], keys_before[slot]))
-    }
-}
-
-// That's so since every open mark.
-spec fn are_keys_held<K: Key + Copy + Owned>(
-  seats: [[Seat; 1]],
-  keys: [K],
-  saved_seats: [Snapshot<[Seat; 1]>],
-  saved_keys: [Snapshot<K>],
-) -> Bool {
-  opaque
-
-  saved_seats.size == saved_keys.size and every depth in 0..saved_keys.size {
-    holds_keys(seats, keys, saved_seats[depth].items, saved_keys[depth].items)
-  }
-}
-
-// And between any two of them.
-spec fn are_marks_nested<K: Key + Copy + Owned>(
-  seats: [Snapshot<[Seat; 1]>],
-  keys: [Snapshot<K>],
-) -> Bool {
-  opaque
-
-  seats.size == keys.size and every depth in 0..keys.size {
-    every earlier in 0..depth {
-      holds_keys(seats[depth].items, keys[depth].items, seats[earlier].items, keys[earlier].items)
-    }
-  }
-}
-
 // What a mark needs besides the journals.
 pub type RosterMark<K: Key + Copy + Owned> {
   first_vacant: Slot?,
   pub readonly past: ProofOnly<Roster<K>>,
-}
-
-pub spec fn Roster.has_marks(self, count: Int) -> Bool { @journal.saved.size == count }
-
-// Whether this is the open mark with this depth.
-pub spec fn Roster.remembers(self, depth: Int, mark: RosterMark<K>) -> Bool {
-  @journal.saved.get(depth)?.items == mark.past.seats.values()
-    and identical(@saved_keys.get(depth)?.items, mark.past.seats.keys())
-}
-
-spec fn place_in(seat: Seat) -> Place? {
-  if seat is :taken(offset, bucket, cell) { Place { offset, bucket, cell } } else { none }
-}
-
-// The slot that has this key, even if it's vacant.
-pub spec fn Roster.slot_of(self, key: K) -> Slot? {
-  opaque
-
-  claim if result is some(slot) { slot < @keys.size and @keys[slot] == key }
-  claim every slot in 0..@keys.size {
-    if @keys[slot] == key { result == slot }
-  }
-
-  Slot.of(try @keys.find(key))
 }
 
 pub fn Roster.new() -> Roster<K> {
@@ -191,25 +125,6 @@ pub inline fn Roster.admit(edit self, key: K) -> Slot? {
 
   @keys = proof_only(@keys + [key])
   slot_at(size)
-}
-
-// The two differ at most in their Maps' hash tables, which no code can see.
-pub spec fn Roster.is_same_as(self, other: Roster<K>) -> Bool {
-  identical(@seats.entry_list(), other.seats.entry_list())
-    and @first_vacant == other.first_vacant
-    and identical(@keys, other.keys)
-    and @places == other.places
-    and identical(@journal, other.journal)
-    and identical(@saved_keys, other.saved_keys)
-}
-
-// A slot that was vacant or new now has this key, and no member's slot has changed.
-pub spec fn Roster.has_admitted(self, before: Roster<K>, key: K, slot: Slot) -> Bool {
-  @places == before.places
-    and @places.at(slot) is none
-    and @slot_of(key) == slot
-    and @keys.size >= before.keys.size
-    and every other in 0..before.keys.size { other == slot or @keys[other] == before.keys[other] }
 }
 
 pub inline fn Roster.release(edit self, slot: Slot) {
