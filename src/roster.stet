@@ -3,9 +3,6 @@
 // A slot is a position in a Map, so a key is stored once, and can be found from either side. When a
 // member leaves, its key stays in the Map until a new key needs the slot. Removing a member
 // therefore hashes nothing, and inserting the same key again is only a lookup.
-//
-// A slot whose member a roll back could bring back is reserved for that key. So a roll back never
-// has to put a key back, and a key that has lost its slot is never copied or hashed again.
 
 part proofs/roster
 
@@ -14,11 +11,28 @@ import ./journal { Journal, Snapshot, every_mark_is_in_reach, leads_back }
 import ./order { Offset, Slot }
 import ./table { Table }
 
-// The vacant seats make a list, which is linked both ways so that any of them can leave it. A
-// taken one has a Place's fields and not a Place, since that makes it 16 bytes and not 24.
+// What a slot holds. A seat is in one of three states:
+// - It's taken while its key is a member, and then says where that member is.
+// - It's reserved if the member has left, but a roll back might return it. No other key can have
+//   the slot. So a roll back never has to put a key back, and a key that has lost its slot is never
+//   copied or hashed again.
+// - It's vacant if any key can have it. The vacant seats make a list, which is linked both ways so
+//   that any of them can leave it.
+//
+// `roll_back` puts each seat back as it was. Otherwise these are the only changes of state:
+//
+//   From      To        By                         When
+//   vacant    taken     `admit`, then `set_place`  its own key returns, or a new key needs a slot
+//   reserved  taken     the same                   its own key returns
+//   taken     reserved  `release`                  the slot existed at the latest open mark
+//   taken     vacant    `release`                  it didn't, or no mark is open
+//   reserved  vacant    `keep`                     the last open mark is closed
+//
+// A taken seat has a Place's fields and not a Place, since that makes it 16 bytes and not 24.
 type Seat = taken(Offset, BucketId, Cell) | vacant(Slot?, Slot?) | reserved
 
-// This is a constant because `put` stalls on a seat that has only just been built.
+// A new key's seat until `set_place`, which isn't in the list of vacant ones. This is a constant
+// because `put` stalls on a seat that has only just been built.
 const unplaced: [Seat; 1] = [:vacant(none, none)]
 
 // Each seat is in an array because only an array's items can be prefetched.
@@ -26,7 +40,7 @@ pub type Roster<K: Key + Copy + Owned> {
   seats: Map<K, [Seat; 1]>,
   first_vacant: Slot?,
   journal: Journal<[Seat; 1]>,
-  // Each slot's key, even if it's vacant, and the place of its member, if it has one.
+  // Each slot's key, whatever its state, and the place of its member, if it has one.
   pub readonly keys: ProofOnly<List<K>>,
   pub readonly places: ProofOnly<Table<Place?>>,
   // The keys at each open mark.
@@ -82,7 +96,7 @@ pub inline fn Roster.place(self, slot: Slot) -> Place {
   Place { offset, bucket, cell }
 }
 
-// Returns none if the slot is vacant.
+// Returns none if the slot has no member, because it's vacant or reserved.
 pub inline fn Roster.bucket_of(self, slot: Slot) -> BucketId? {
   if @seat(slot) is :taken(_, bucket, _) { bucket } else { none }
 }
@@ -120,17 +134,71 @@ pub inline fn Roster.admit(edit self, key: K) -> Slot? {
     if seat[0] is :vacant(_, _) { panic("a vacant seat is in the list") }
     position = @seats.position(key) else panic("the key was just put")
     @seats.value_at(position) = seat
-    return if seat[0] is :reserved { slot_at(position) } else { none }
+    return @readmit(slot_at(position))
   }
 
   @keys = proof_only(@keys + [key])
   slot_at(size)
 }
 
+// Admits a key while a slot is vacant. A new key takes that slot, and the key that had it is gone.
+fn Roster.admit_to_vacancy(edit self, key: K, vacant: Slot) -> Slot? {
+  claim (result is none) == ((old self).find(key) is not none)
+  claim if result is none { @is_same_as(old self) }
+  claim if result is some(slot) { @has_admitted(old self, key, slot) }
+
+  size = @seats.size
+  if vacant >= size { panic("a slot comes from this roster") }
+  position = @seats.position_or_insert(key, unplaced)
+  if position == size {
+    @keys = proof_only(@keys + [key])
+
+    // The Map moves its newest key into the gap.
+    @unlink(vacant)
+    @note_seat(vacant)
+    @seats.swap_remove(copy @seats.key_at(vacant))
+    @keys = proof_only(@keys[..size].with_item_at(vacant, key))
+    return vacant
+  }
+
+  @readmit(slot_at(position))
+}
+
+// Admits a key that still has its slot, or returns none if it's a member already.
+inline fn Roster.readmit(edit self, slot: Slot) -> Slot? {
+  match @seat(slot) {
+    :taken(_, _, _) => return none
+    :vacant(_, _) => @unlink(slot)
+    :reserved => {}
+  }
+
+  slot
+}
+
+// Takes a member out of its slot, where its key stays.
 pub inline fn Roster.release(edit self, slot: Slot) {
   claim @keys == old @keys and @places == (old @places).set(slot, none)
 
   if @journal.has_at_latest_mark(slot) { @reserve(slot) } else { @vacate(slot) }
+}
+
+inline fn Roster.reserve(edit self, slot: Slot) {
+  claim @keys == old @keys and @places == (old @places).set(slot, none)
+
+  @note_seat(slot)
+  @seat(slot) = :reserved
+  @places = proof_only(@places.set(slot, none))
+}
+
+// No open mark has this slot, so its own seat needn't be noted.
+inline fn Roster.vacate(edit self, slot: Slot) {
+  proved require not @journal.has_at_latest_mark(slot)
+  claim @keys == old @keys and @places == (old @places).set(slot, none)
+
+  @seat(slot) = :vacant(none, @first_vacant)
+  @places = proof_only(@places.set(slot, none))
+  if @first_vacant is some(next) { @set_previous(next, slot) }
+  @first_vacant = slot
 }
 
 pub fn Roster.mark(edit self) -> RosterMark<K> {
@@ -142,6 +210,10 @@ pub fn Roster.mark(edit self) -> RosterMark<K> {
 
 // Puts every seat back as it was at a mark, and closes the later marks. A vacant slot keeps the key
 // that it has now.
+//
+// This can't call `Journal.roll_back`, which edits a List. The seats are a Map's values, so each is
+// written through the Map, and a newer slot goes by removing its key. No slot that a mark had is
+// ever removed, so there are no gaps to fill either.
 internal fn Roster.roll_back(edit self, depth: Size, mark: RosterMark<K>) {
   proved require @remembers(depth, mark)
   claim @places == mark.past.places and @keys.size == mark.past.keys.size
@@ -200,49 +272,6 @@ internal fn Roster.keep(edit self, depth: Size) {
 
     if @seat(change.position) is :reserved { @vacate(slot_at(change.position)) }
   }
-}
-
-inline fn Roster.reserve(edit self, slot: Slot) {
-  claim @keys == old @keys and @places == (old @places).set(slot, none)
-
-  @note_seat(slot)
-  @seat(slot) = :reserved
-  @places = proof_only(@places.set(slot, none))
-}
-
-// No open mark has this slot, so its own seat needn't be noted.
-inline fn Roster.vacate(edit self, slot: Slot) {
-  proved require not @journal.has_at_latest_mark(slot)
-  claim @keys == old @keys and @places == (old @places).set(slot, none)
-
-  @seat(slot) = :vacant(none, @first_vacant)
-  @places = proof_only(@places.set(slot, none))
-  if @first_vacant is some(next) { @set_previous(next, slot) }
-  @first_vacant = slot
-}
-
-fn Roster.admit_to_vacancy(edit self, key: K, vacant: Slot) -> Slot? {
-  claim (result is none) == ((old self).find(key) is not none)
-  claim if result is none { @is_same_as(old self) }
-  claim if result is some(slot) { @has_admitted(old self, key, slot) }
-
-  size = @seats.size
-  if vacant >= size { panic("a slot comes from this roster") }
-  position = @seats.position_or_insert(key, unplaced)
-  if position == size {
-    @keys = proof_only(@keys + [key])
-
-    // The Map moves its newest key into the gap.
-    @unlink(vacant)
-    @note_seat(vacant)
-    @seats.swap_remove(copy @seats.key_at(vacant))
-    @keys = proof_only(@keys[..size].with_item_at(vacant, key))
-    return vacant
-  }
-
-  if @seat(position) is :taken(_, _, _) { return none }
-  if @seat(position) is :vacant(_, _) { @unlink(slot_at(position)) }
-  slot_at(position)
 }
 
 inline fn slot_at(position: Int) -> Slot {

@@ -6,7 +6,7 @@ spec fn place_in(seat: Seat) -> Place? {
   if seat is :taken(offset, bucket, cell) { Place { offset, bucket, cell } } else { none }
 }
 
-// The slot that has this key, even if it's vacant.
+// The slot that has this key, even if it has no member.
 pub spec fn Roster.slot_of(self, key: K) -> Slot? {
   opaque
 
