@@ -7,7 +7,7 @@
 part proofs/buckets
 
 import ./block { Block, best_in, entry_among, width }
-import ./bucket_notes {
+import ./bucket_facts {
   Contents, Extreme, Home, Kind, Link, Places, exchanged, is_retired, other_of, shown,
 }
 import ./journal { saved_items_are_stored }
@@ -360,8 +360,9 @@ internal inline fn Buckets.hang(
   @links = proof_only(@links.set(leaf, link))
 }
 
-// Tells the proofs that a bucket is about to be hung in a tree.
-internal inline fn Buckets.note_leaf(edit self, id: BucketId) {
+// A call whose name begins with `proof_only` changes only ProofOnly fields, and does nothing at run
+// time. This one tells the proofs that a bucket is about to be hung in a tree.
+internal inline fn Buckets.proof_only_set_leaf(edit self, id: BucketId) {
   proved require @kind(id) is :alone
   claim @homes == (old @homes).set(id, Home { ..(old @homes).at(id), kind: :leaf })
 
@@ -369,7 +370,7 @@ internal inline fn Buckets.note_leaf(edit self, id: BucketId) {
 }
 
 // Tells the proofs that an empty bucket now belongs to this group.
-internal inline fn Buckets.note_group(edit self, id: BucketId, head: BucketId) {
+internal inline fn Buckets.proof_only_set_group(edit self, id: BucketId, head: BucketId) {
   proved require not @contents.at(id).has_cells
   claim @homes == (old @homes).set(id, Home { ..(old @homes).at(id), head })
 
@@ -377,7 +378,7 @@ internal inline fn Buckets.note_group(edit self, id: BucketId, head: BucketId) {
 }
 
 // Tells the proofs that all of one group's buckets and members now belong to another.
-pub inline fn Buckets.note_merge(edit self, target: BucketId, source: BucketId) {
+pub inline fn Buckets.proof_only_merge(edit self, target: BucketId, source: BucketId) {
   claim @is_merged(old self, target, source)
 
   @homes = proof_only(Table.of(id => @homes.at(id).merged(target, source)))

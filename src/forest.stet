@@ -5,7 +5,7 @@
 
 part proofs/forest
 
-import ./bucket_notes { Home, Places }
+import ./bucket_facts { Home, Places }
 import ./buckets {
   BranchId, BucketId, Buckets, Lane, Place, ends_are_best, other_ends_are_elsewhere,
 }
@@ -348,7 +348,7 @@ inline fn Forest.remove_leaf(
   proved require @are_tallies_right() and @are_births_past() and @are_named(none)
   proved require @buckets.kind(leaf) is :leaf and not @buckets.contents.at(leaf).has_cells
   proved require @buckets.links.at(leaf).role == :leaf(branch, lane)
-    and @trees.notes.at(branch).base == base
+    and @trees.facts.at(branch).base == base
   claim @is_valid() and @has_groups_of(old self, none)
 
   proof {
@@ -490,7 +490,7 @@ inline fn Forest.merge_buckets<K: Key + Copy + Owned>(
   claim @has_merged(old self, target, source)
   claim roster.keys == old roster.keys and @is_seated(roster.places)
 
-  @trees.note_merge(edit @buckets, target, source)
+  @trees.proof_only_merge(edit @buckets, target, source)
   proof merging_adds_up(@buckets.rows, old @buckets.rows, target, source)
   @pour(source, target, @buckets.at(target).offset, edit roster)
 }
@@ -509,7 +509,7 @@ inline fn Forest.merge_bucket_into_tree<K: Key + Copy + Owned>(
 
   root = @root_for(target, edit roster)
   @trees.add_to_tally(@buckets, root, @size(source), @total(source))
-  @trees.note_merge(edit @buckets, target, source)
+  @trees.proof_only_merge(edit @buckets, target, source)
   proof merging_adds_up(@buckets.rows, old @buckets.rows, target, source)
   _ = @absorb(target, source, edit roster)
 }
@@ -654,7 +654,7 @@ inline fn Forest.add_spare(edit self, head: BucketId) -> BucketId {
 
   spare = @buckets.add()
   @buckets.retire(spare)
-  @buckets.note_group(spare, head)
+  @buckets.proof_only_set_group(spare, head)
   proof stays_sound(@trees, old @buckets, @buckets)
   spare
 }

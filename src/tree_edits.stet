@@ -19,22 +19,23 @@ fn Trees.add_branch(
 ) -> BranchId {
   proved require @is_sound(buckets) and height >= 1
   claim @is_sound(buckets) and not (old self).is_used(result)
-  claim @notes == (old @notes).set(result, Note { ..unused_note, state: :loose, head, base })
+  claim @facts
+    == (old @facts).set(result, BranchFacts { ..unused_facts, state: :loose, head, base })
   claim @only_changes(old self, result) and @height(result) == height and @count(result) == 0
 
   id = @branches.add(Branch { offset: base, above: :head(0), height })
   if id == @lanes.size { @lanes.push(Lanes {}) }
-  @notes = proof_only(@notes.set(id, Note { ..unused_note, state: :loose, head, base }))
+  @facts = proof_only(@facts.set(id, BranchFacts { ..unused_facts, state: :loose, head, base }))
   id
 }
 
 inline fn Trees.release(edit self, buckets: Buckets, id: BranchId) {
   proved require @is_sound(buckets) and @is_loose(id) and @count(id) == 0
-  claim @is_sound(buckets) and @notes == (old @notes).set(id, unused_note)
+  claim @is_sound(buckets) and @facts == (old @facts).set(id, unused_facts)
   claim every other: BranchId { @branch(other) == (old self).branch(other) }
 
   _ = @branches.release(id)
-  @notes = proof_only(@notes.set(id, unused_note))
+  @facts = proof_only(@facts.set(id, unused_facts))
 }
 
 // Makes a loose branch the root of a head. Any root that the head had is then loose.
@@ -48,34 +49,34 @@ fn Trees.crown(
 ) {
   spec had = old buckets.links.at(head).role
   proved require @is_sound(buckets) and @is_loose(root)
-  proved require @notes.at(root).head == head and @notes.at(root).base == base
+  proved require @facts.at(root).head == head and @facts.at(root).base == base
   proved require buckets.kind(head) is :head
     or (buckets.kind(head) is :alone and not buckets.contents.at(head).has_cells)
   claim @is_sound(buckets) and @is_root(root, head) and @tallies == (old @tallies).set(head, tally)
   claim buckets.homes
     == (old buckets.homes).set(head, Home { ..(old buckets.homes).at(head), kind: :head })
   claim @has_branches_of(old self, root, 0, root) and @only_changes(old self, root)
-  claim @notes == with_state(with_state(old @notes, root_in(had), :loose), root, :held)
+  claim @facts == with_state(with_state(old @facts, root_in(had), :loose), root, :held)
 
   proof look_at_bucket(self, buckets, head)
   edit branch = @branches.edit_at(root)
   (branch.offset, branch.above, branch.tally) = (base, :head(head), tally)
   buckets.set_root(head, root)
   @tallies = proof_only(@tallies.set(head, tally))
-  @notes = proof_only(with_state(with_state(@notes, root_in(had), :loose), root, :held))
+  @facts = proof_only(with_state(with_state(@facts, root_in(had), :loose), root, :held))
 }
 
 // Takes a head's root away, so that the head is alone and the root is loose.
 inline fn Trees.depose(edit self, edit buckets: Buckets, head: BucketId) {
   spec root = root_in(old buckets.links.at(head).role)
   proved require @is_sound(buckets) and buckets.kind(head) is :head
-  claim @is_sound(buckets) and @notes == with_state(old @notes, root, :loose)
+  claim @is_sound(buckets) and @facts == with_state(old @facts, root, :loose)
   claim buckets.homes
     == (old buckets.homes).set(head, Home { ..(old buckets.homes).at(head), kind: :alone })
 
   proof look_at_bucket(self, buckets, head)
   buckets.set_root(head, none)
-  @notes = proof_only(with_state(@notes, root, :loose))
+  @facts = proof_only(with_state(@facts, root, :loose))
 }
 
 spec fn root_in(role: Role) -> BranchId? {
@@ -83,9 +84,9 @@ spec fn root_in(role: Role) -> BranchId? {
 }
 
 // A branch that gains or loses a head is stale.
-spec fn with_state(notes: Table<Note>, root: BranchId?, state: State) -> Table<Note> {
-  id = root else return notes
-  notes.set(id, Note { ..notes.at(id).gone_stale(), state })
+spec fn with_state(facts: Table<BranchFacts>, root: BranchId?, state: State) -> Table<BranchFacts> {
+  id = root else return facts
+  facts.set(id, BranchFacts { ..facts.at(id).gone_stale(), state })
 }
 
 internal inline fn Trees.add_to_tally(
@@ -95,7 +96,7 @@ internal inline fn Trees.add_to_tally(
   size: Int,
   total: i128,
 ) {
-  spec head = (old @notes).at(root).head
+  spec head = (old @facts).at(root).head
   spec before = (old @tallies).at(head)
   proved require @is_sound(buckets) and @is_root(root, head)
   claim @is_sound(buckets) and @tallies == (old @tallies).set(head, @tallies.at(head))
@@ -112,10 +113,10 @@ internal inline fn Trees.add_to_tally(
 // Gives a branch a loose child, as its last.
 fn Trees.push(edit self, edit buckets: Buckets, id: BranchId, base: Offset, child: Child) {
   spec height = (old self).height(id) - 1
-  proved require @is_sound(buckets) and @is_used(id) and @notes.at(id).base == base
-  proved require @is_ready(buckets, child, height, @notes.at(id).head)
+  proved require @is_sound(buckets) and @is_used(id) and @facts.at(id).base == base
+  proved require @is_ready(buckets, child, height, @facts.at(id).head)
   claim @is_sound(buckets) and @has_branches_of(old self, id, 1, branch_at(child.id, height))
-  claim @notes == held(old @notes, child.id, height).set(id, (old @notes).at(id).gone_stale())
+  claim @facts == held(old @facts, child.id, height).set(id, (old @facts).at(id).gone_stale())
   claim @loose_leaves == with_leaf(old @loose_leaves, child.id, height, false)
   claim height == 0 or @branch(child.id).above is :branch(parent, _) and parent == id
 
@@ -123,7 +124,7 @@ fn Trees.push(edit self, edit buckets: Buckets, id: BranchId, base: Offset, chil
   lane = Lane(@branches.at(id).count)
   @branches.edit_at(id).count += 1
   @link(edit buckets, id, base, lane, child)
-  @notes = proof_only(held(@notes, child.id, height).set(id, @notes.at(id).gone_stale()))
+  @facts = proof_only(held(@facts, child.id, height).set(id, @facts.at(id).gone_stale()))
   @loose_leaves = proof_only(with_leaf(@loose_leaves, child.id, height, false))
 }
 
@@ -138,18 +139,18 @@ fn Trees.put(
 ) {
   spec height = (old self).height(id) - 1
   spec other = (old self).child(id, lane)
-  proved require @is_sound(buckets) and @is_used(id) and @notes.at(id).base == base
-  proved require @is_ready(buckets, child, height, @notes.at(id).head) and lane < @count(id)
+  proved require @is_sound(buckets) and @is_used(id) and @facts.at(id).base == base
+  proved require @is_ready(buckets, child, height, @facts.at(id).head) and lane < @count(id)
   claim @is_sound(buckets) and @has_branches_of(old self, id, 0, branch_at(child.id, height))
-  claim @notes == held(loosened(old @notes, other, height), child.id, height)
-    .set(id, (old @notes).at(id).gone_stale())
+  claim @facts == held(loosened(old @facts, other, height), child.id, height)
+    .set(id, (old @facts).at(id).gone_stale())
   claim @loose_leaves
     == with_leaf(with_leaf(old @loose_leaves, other, height, true), child.id, height, false)
 
   proof look_at_lane(self, buckets, id, lane)
   @link(edit buckets, id, base, lane, child)
-  @notes = proof_only(
-    held(loosened(@notes, other, height), child.id, height).set(id, @notes.at(id).gone_stale())
+  @facts = proof_only(
+    held(loosened(@facts, other, height), child.id, height).set(id, @facts.at(id).gone_stale())
   )
   @loose_leaves =
     proof_only(with_leaf(with_leaf(@loose_leaves, other, height, true), child.id, height, false))
@@ -166,9 +167,9 @@ fn Trees.put(
 // Takes away a branch's last child, which is then loose.
 fn Trees.pop(edit self, buckets: Buckets, id: BranchId, base: Offset) -> Child {
   spec height = (old self).height(id) - 1
-  proved require @is_sound(buckets) and @is_used(id) and @notes.at(id).base == base
+  proved require @is_sound(buckets) and @is_used(id) and @facts.at(id).base == base
   claim @is_sound(buckets) and @has_branches_of(old self, id, -1, none)
-  claim @is_ready(buckets, result, height, @notes.at(id).head)
+  claim @is_ready(buckets, result, height, @facts.at(id).head)
   claim if height == 0 {
     not (old @loose_leaves).at(result.id)
   } else {
@@ -177,7 +178,7 @@ fn Trees.pop(edit self, buckets: Buckets, id: BranchId, base: Offset) -> Child {
       and parent == id
   }
 
-  claim @notes == loosened(old @notes, result.id, height).set(id, (old @notes).at(id).gone_stale())
+  claim @facts == loosened(old @facts, result.id, height).set(id, (old @facts).at(id).gone_stale())
   claim @loose_leaves == with_leaf(old @loose_leaves, result.id, height, true)
   claim @lanes_of(id) == (old self).lanes_of(id)
     and @count(id) < fanout
@@ -190,7 +191,7 @@ fn Trees.pop(edit self, buckets: Buckets, id: BranchId, base: Offset) -> Child {
   is_leaf = @branches.at(id).height == 1
   offset = if is_leaf { buckets.at(child).offset } else { @branches.at(child).offset }
   ends = [@lanes[id].get(low, lane, base), @lanes[id].get(high, lane, base)]
-  @notes = proof_only(loosened(@notes, child, height).set(id, @notes.at(id).gone_stale()))
+  @facts = proof_only(loosened(@facts, child, height).set(id, @facts.at(id).gone_stale()))
   @loose_leaves = proof_only(with_leaf(@loose_leaves, child, height, true))
   Child { id: child, base: added_to(base, offset), ends }
 }
@@ -222,12 +223,20 @@ spec fn branch_at(node: u32, height: Int) -> BranchId? {
   if height == 0 { none } else { node }
 }
 
-spec fn held(notes: Table<Note>, node: u32, height: Int) -> Table<Note> {
-  if height == 0 { notes } else { notes.set(node, Note { ..notes.at(node), state: :held }) }
+spec fn held(facts: Table<BranchFacts>, node: u32, height: Int) -> Table<BranchFacts> {
+  if height == 0 {
+    facts
+  } else {
+    facts.set(node, BranchFacts { ..facts.at(node), state: :held })
+  }
 }
 
-spec fn loosened(notes: Table<Note>, node: u32, height: Int) -> Table<Note> {
-  if height == 0 { notes } else { notes.set(node, Note { ..notes.at(node), state: :loose }) }
+spec fn loosened(facts: Table<BranchFacts>, node: u32, height: Int) -> Table<BranchFacts> {
+  if height == 0 {
+    facts
+  } else {
+    facts.set(node, BranchFacts { ..facts.at(node), state: :loose })
+  }
 }
 
 spec fn with_leaf(loose: Table<Bool>, node: u32, height: Int, is_loose: Bool) -> Table<Bool> {
@@ -246,16 +255,16 @@ inline fn Trees.record_leaf(
 ) {
   spec leaf = (old self).child(id, lane)
   proved require @is_sound(buckets) and @has_child(id, lane, leaf) and @height(id) == 1
-  proved require @notes.at(id).base == base
+  proved require @facts.at(id).base == base
   claim @is_sound(buckets)
   claim @leaf_ends == (old @leaf_ends).set(leaf, (old @leaf_ends).at(leaf).with_item_at(end, best))
-  claim @notes == (old @notes).set(id, (old @notes).at(id).stale_at(end))
+  claim @facts == (old @facts).set(id, (old @facts).at(id).stale_at(end))
   claim is_set(@lanes_of(id).ends, (old self).lanes_of(id).ends, end, lane, base, best)
 
   proof look_at_lane(self, buckets, id, lane)
   @edit_lanes(id).set(end, lane, base, best)
   @leaf_ends = proof_only(@leaf_ends.set(leaf, @leaf_ends.at(leaf).with_item_at(end, best)))
-  @notes = proof_only(@notes.set(id, @notes.at(id).stale_at(end)))
+  @facts = proof_only(@facts.set(id, @facts.at(id).stale_at(end)))
 }
 
 // The same for a child that's a branch, which is then no longer stale at that end.
@@ -270,19 +279,19 @@ inline fn Trees.record(
 ) {
   spec child = (old self).child(id, lane)
   proved require @is_sound(buckets) and @has_child(id, lane, child) and @height(id) > 1
-  proved require @notes.at(id).base == base and @has_best(child, end, best) and @is_filled(child)
+  proved require @facts.at(id).base == base and @has_best(child, end, best) and @is_filled(child)
   claim @is_sound(buckets)
-  claim @notes == (old @notes)
-    .set(child, (old @notes).at(child).with_end(end, best))
-    .set(id, (old @notes).at(id).stale_at(end))
+  claim @facts == (old @facts)
+    .set(child, (old @facts).at(child).with_end(end, best))
+    .set(id, (old @facts).at(id).stale_at(end))
   claim is_set(@lanes_of(id).ends, (old self).lanes_of(id).ends, end, lane, base, best)
   claim @lanes_of(child) == (old self).lanes_of(child)
     and @lanes_of(id).children == (old self).lanes_of(id).children
 
   proof look_at_lane(self, buckets, id, lane)
   @edit_lanes(id).set(end, lane, base, best)
-  @notes = proof_only(
-    @notes.set(child, @notes.at(child).with_end(end, best)).set(id, @notes.at(id).stale_at(end))
+  @facts = proof_only(
+    @facts.set(child, @facts.at(child).with_end(end, best)).set(id, @facts.at(id).stale_at(end))
   )
 }
 
@@ -298,39 +307,45 @@ inline fn Trees.record_root(
   proved require @is_sound(buckets) and @is_root(root, head)
   proved require @has_best(root, end, best) and @is_filled(root)
   claim @is_sound(buckets)
-    and @notes == (old @notes).set(root, (old @notes).at(root).with_end(end, best))
+    and @facts == (old @facts).set(root, (old @facts).at(root).with_end(end, best))
 
   proof look_at(self, buckets, root)
   buckets.show(head, end, best)
-  @notes = proof_only(@notes.set(root, @notes.at(root).with_end(end, best)))
+  @facts = proof_only(@facts.set(root, @facts.at(root).with_end(end, best)))
 }
 
 // Tells the proofs that the end which a branch's parent has for it is still the best.
-inline fn Trees.note_unchanged(edit self, buckets: Buckets, id: ProofOnly<BranchId>, end: End) {
-  spec note = (old @notes).at(id)
+inline fn Trees.proof_only_keep_end(
+  edit self,
+  buckets: Buckets,
+  id: ProofOnly<BranchId>,
+  end: End,
+) {
+  spec facts = (old @facts).at(id)
   proved require @is_sound(buckets) and @is_held(id) and @branch(id).above is :branch(_, _)
-  proved require @has_best(id, end, note.ends[end]) and @is_filled(id)
-  claim @is_sound(buckets) and @notes == (old @notes).set(id, note.with_end(end, note.ends[end]))
+  proved require @has_best(id, end, facts.ends[end]) and @is_filled(id)
+  claim @is_sound(buckets) and @facts == (old @facts).set(id, facts.with_end(end, facts.ends[end]))
 
-  @notes = proof_only(@notes.set(id, note.with_end(end, note.ends[end])))
+  @facts = proof_only(@facts.set(id, facts.with_end(end, facts.ends[end])))
 }
 
 // Returns a loose branch as a Child.
 inline fn Trees.as_child(edit self, buckets: Buckets, id: BranchId, base: Offset) -> Child {
   proved require @is_sound(buckets)
     and @is_loose(id)
-    and @notes.at(id).base == base
+    and @facts.at(id).base == base
     and @is_filled(id)
   claim @is_sound(buckets) and result.id == id and result.base == base
-  claim @notes == (old @notes).set(id, Note {
-    ..(old @notes).at(id),
+  claim @facts == (old @facts).set(id, BranchFacts {
+    ..(old @facts).at(id),
     ends: result.ends,
     is_stale: [false, false],
   })
 
   proof look_at(self, buckets, id)
   ends = @summary(id, base)
-  @notes = proof_only(@notes.set(id, Note { ..@notes.at(id), ends, is_stale: [false, false] }))
+  @facts =
+    proof_only(@facts.set(id, BranchFacts { ..@facts.at(id), ends, is_stale: [false, false] }))
   Child { id, base, ends }
 }
 
@@ -347,14 +362,14 @@ inline fn Trees.as_leaf(edit self, edit buckets: Buckets, leaf: BucketId) -> Chi
 
   base = buckets.at(leaf).offset
   ends = [buckets.rescan(leaf, base, low), buckets.rescan(leaf, base, high)]
-  buckets.note_leaf(leaf)
+  buckets.proof_only_set_leaf(leaf)
   @loose_leaves = proof_only(@loose_leaves.set(leaf, true))
   @leaf_ends = proof_only(@leaf_ends.set(leaf, ends))
   Child { id: leaf, base, ends }
 }
 
 // Tells the proofs that everything in a group that has no root now belongs to another.
-internal inline fn Trees.note_merge(
+internal inline fn Trees.proof_only_merge(
   edit self,
   edit buckets: Buckets,
   target: BucketId,
@@ -362,14 +377,14 @@ internal inline fn Trees.note_merge(
 ) {
   proved require @is_sound(buckets) and buckets.kind(source) is not :head
   claim @is_sound(buckets) and buckets.is_merged(old buckets, target, source)
-  claim every id: BranchId { @notes.at(id) == (old @notes).at(id).merged(target, source) }
+  claim every id: BranchId { @facts.at(id) == (old @facts).at(id).merged(target, source) }
 
-  buckets.note_merge(target, source)
-  @notes = proof_only(Table.of(id => @notes.at(id).merged(target, source)))
+  buckets.proof_only_merge(target, source)
+  @facts = proof_only(Table.of(id => @facts.at(id).merged(target, source)))
 }
 
 simd fn Trees.summary(self, id: BranchId, base: Offset) -> [Entry; 2] {
-  proved require 1 <= @count(id) <= fanout and @notes.at(id).base == base
+  proved require 1 <= @count(id) <= fanout and @facts.at(id).base == base
   claim @has_best(id, low, result[low]) and @has_best(id, high, result[high])
 
   count = @branches.at(id).count

@@ -10,7 +10,7 @@
 
 part tree_edits, proofs/trees
 
-import ./bucket_notes { Home, Link, exchanged, other_of, shown }
+import ./bucket_facts { Home, Link, exchanged, other_of, shown }
 import ./buckets { BranchId, BucketId, Buckets, Lane, Role, fanout }
 import ./journal { Journal, Snapshot, all_renumbered }
 import ./lanes {
@@ -48,7 +48,7 @@ pub type Trees {
   lanes: List<Lanes>,
   lanes_journal: Journal<Lanes>,
   // This is by branch.
-  pub readonly notes: ProofOnly<Table<Note>>,
+  pub readonly facts: ProofOnly<Table<BranchFacts>>,
   // These are by bucket: the ends that a leaf's branch has for it, whether it has no branch just
   // now, and the tally of a head's root.
   pub readonly leaf_ends: ProofOnly<Table<[Entry; 2]>>,
@@ -57,7 +57,7 @@ pub type Trees {
 }
   claim @lanes.size == @branches.items.size and @lanes_journal.covers(@lanes)
   claim every id: BranchId {
-    @branches.taken.at(id) == (@notes.at(id).state is not :unused)
+    @branches.taken.at(id) == (@facts.at(id).state is not :unused)
   }
 
 pub spec fn Trees.has_marks(self, count: Int) -> Bool {
@@ -81,7 +81,7 @@ pub fn Trees.new() -> Trees {
     branches: Pool.new(),
     lanes: [],
     lanes_journal: Journal.new(),
-    notes: proof_only(Table.filled(unused_note)),
+    facts: proof_only(Table.filled(unused_facts)),
     leaf_ends: proof_only(Table.filled(no_ends)),
     loose_leaves: proof_only(Table.filled(false)),
     tallies: proof_only(Table.filled(Tally {})),
@@ -97,13 +97,13 @@ internal inline fn Trees.climb(
   branch: BranchId,
 ) -> (BranchId, BucketId, Offset) {
   proved require @is_at_rest(buckets) and @is_held(branch)
-  claim @is_root(result.0, result.1) and result.1 == @notes.at(branch).head
-  claim result.2 == @notes.at(branch).base
+  claim @is_root(result.0, result.1) and result.1 == @facts.at(branch).head
+  claim result.2 == @facts.at(branch).base
 
   var id = branch, base = 0
   loop {
-    invariant @is_held(id) and @notes.at(id).head == @notes.at(branch).head
-    invariant added_to(base, @notes.at(id).base) == @notes.at(branch).base
+    invariant @is_held(id) and @facts.at(id).head == @facts.at(branch).head
+    invariant added_to(base, @facts.at(id).base) == @facts.at(branch).base
     decreases 255 - @height(id)
 
     proof look_at(self, buckets, id)
@@ -166,7 +166,7 @@ internal inline fn Trees.shift(
   edit branch = @branches.edit_at(root)
   branch.offset = added_to(branch.offset, amount)
   branch.tally.total += i128(amount) * branch.tally.size
-  @notes = proof_only(Table.of(id => @notes.at(id).shifted(head, amount)))
+  @facts = proof_only(Table.of(id => @facts.at(id).shifted(head, amount)))
   @leaf_ends = proof_only(leaf_ends)
   @tallies = proof_only(@tallies.set(head, @branches.items[root].tally))
   proof shifting_keeps_sound(self, buckets, old self, old buckets, head, root, amount)
@@ -223,14 +223,14 @@ internal fn Trees.move_head(
   spec before = buckets
   buckets.exchange(target, source)
   proof stays_sound(self, before, buckets)
-  @note_merge(edit buckets, target, source)
+  @proof_only_merge(edit buckets, target, source)
   @crown(edit buckets, target, root, offset, tally)
   @settle(edit buckets, root, offset, none)
 }
 
 // Makes a leaf of a bucket that was alone. The caller has to update the tally.
 internal simd fn Trees.add_leaf(edit self, edit buckets: Buckets, root: BranchId, leaf: BucketId) {
-  spec head = (old @notes).at(root).head
+  spec head = (old @facts).at(root).head
   proved require @is_sound(buckets)
     and @is_root(root, head)
     and @is_open(root, 0)
@@ -256,9 +256,9 @@ internal fn Trees.remove_leaf(
   leaf: Lane,
 ) {
   spec bucket = (old self).child(branch, leaf)
-  spec head = (old @notes).at(branch).head
+  spec head = (old @facts).at(branch).head
   proved require @is_at_rest(buckets) and @has_child(branch, leaf, bucket) and @height(branch) == 1
-  proved require @notes.at(branch).base == branch_base
+  proved require @facts.at(branch).base == branch_base
   claim @is_sound(buckets) and @are_branches_at_rest() and @tallies == old @tallies
   claim every other: BucketId {
     @loose_leaves.at(other) == ((old @loose_leaves).at(other) or other == bucket)
@@ -270,8 +270,8 @@ internal fn Trees.remove_leaf(
   @remove_child(edit buckets, id, base, leaf)
   loop {
     invariant @has_lost_a_child(buckets, id)
-      and @notes.at(id).base == base
-      and @notes.at(id).head == head
+      and @facts.at(id).base == base
+      and @facts.at(id).head == head
 
     proof {
       look_at(self, buckets, id)
@@ -338,7 +338,7 @@ internal fn Trees.join(
   (large, small) = if is_a_larger { (a, b) } else { (b, a) }
   @depose(edit buckets, target)
   @depose(edit buckets, source)
-  @note_merge(edit buckets, target, source)
+  @proof_only_merge(edit buckets, target, source)
   @crown(edit buckets, target, large, @branches.at(large).offset, first.tally.plus(second.tally))
 
   @graft(edit buckets, target, large, small)
@@ -346,9 +346,9 @@ internal fn Trees.join(
 
 // Returns the leaf that's likeliest to have room, which is usually the newest, and its base.
 internal inline fn Trees.last_leaf(self, buckets: Buckets, root: BranchId) -> (BucketId, Offset) {
-  proved require @is_sound(buckets) and @is_root(root, @notes.at(root).head)
+  proved require @is_sound(buckets) and @is_root(root, @facts.at(root).head)
   claim buckets.homes.at(result.0)
-    == Home { kind: :leaf, head: @notes.at(root).head, base: result.1 }
+    == Home { kind: :leaf, head: @facts.at(root).head, base: result.1 }
 
   (id, base) = @last_branch(buckets, root, 1)
   leaf = @last_child(buckets, id)
@@ -357,7 +357,7 @@ internal inline fn Trees.last_leaf(self, buckets: Buckets, root: BranchId) -> (B
 
 // Returns each leaf of a tree, with its base.
 internal fn Trees.leaves(self, buckets: Buckets, root: BranchId) -> List<(BucketId, Offset)> {
-  spec head = @notes.at(root).head
+  spec head = @facts.at(root).head
   proved require @is_at_rest(buckets) and @is_root(root, head)
   claim @is_level(buckets, result, head, 0) and are_distinct(result)
 
@@ -433,7 +433,7 @@ internal inline fn Trees.report(
 ) {
   spec bucket = (old self).child(branch, leaf)
   proved require @is_at_rest(buckets) and @has_child(branch, leaf, bucket) and @height(branch) == 1
-  proved require @notes.at(branch).base == branch_base
+  proved require @facts.at(branch).base == branch_base
   claim @is_at_rest(buckets)
   claim @leaf_ends
     == (old @leaf_ends).set(bucket, (old @leaf_ends).at(bucket).with_item_at(end, entry))
@@ -444,15 +444,15 @@ internal inline fn Trees.report(
   var best = @lanes[id].best_with(@branches.at(id).count, end, leaf, base, entry)
   @record_leaf(buckets, id, base, leaf, end, entry)
   loop {
-    invariant @is_sound(buckets) and @is_held(id) and @notes.at(id).base == base
+    invariant @is_sound(buckets) and @is_held(id) and @facts.at(id).base == base
 
     // `best` is this branch's true end, which its parent or its head hasn't been told yet.
     invariant @has_best(id, end, best) and @is_filled(id)
     invariant every other: BranchId {
       not @is_loose(other)
         and if @is_held(other) {
-          not @notes.at(other).is_stale[1 - end]
-            and (other == id or not @notes.at(other).is_stale[end])
+          not @facts.at(other).is_stale[1 - end]
+            and (other == id or not @facts.at(other).is_stale[end])
         }
     }
 
@@ -462,7 +462,7 @@ internal inline fn Trees.report(
       :branch(parent, lane) => {
         base = base_under(base, @branches.at(id).offset)
         if @lanes[parent].get(end, lane, base) == best {
-          return @note_unchanged(buckets, proof_only(id), end)
+          return @proof_only_keep_end(buckets, proof_only(id), end)
         }
 
         winner = @lanes[parent].best_with(@branches.at(parent).count, end, lane, base, best)
@@ -480,7 +480,7 @@ internal fn Trees.renumber(edit self, tags: [Tag]) {
 
   spec after = @renumbered(tags)
   @lanes_journal.renumber(edit @lanes, tags)
-  (@leaf_ends, @notes) = (proof_only(after.leaf_ends), proof_only(after.notes))
+  (@leaf_ends, @facts) = (proof_only(after.leaf_ends), proof_only(after.facts))
 }
 
 // The same, for the trees that a mark has, whose own journal is never read.
@@ -493,7 +493,7 @@ pub spec fn Trees.renumbered(self, tags: [Tag]) -> Trees {
     lanes: all_renumbered(@lanes, tags),
     lanes_journal: Journal.new(),
     leaf_ends: Table.of(leaf => renumbered_ends(@leaf_ends.at(leaf), tags)),
-    notes: Table.of(id => @notes.at(id).renumbered(tags)),
+    facts: Table.of(id => @facts.at(id).renumbered(tags)),
   }
 }
 
@@ -508,7 +508,7 @@ pub spec fn Trees.is_renumbering_of(self, before: Trees, tags: [Tag]) -> Bool {
     and (every leaf: BucketId {
       @leaf_ends.at(leaf) == renumbered_ends(before.leaf_ends.at(leaf), tags)
     })
-    and every id: BranchId { @notes.at(id) == before.notes.at(id).renumbered(tags) }
+    and every id: BranchId { @facts.at(id) == before.facts.at(id).renumbered(tags) }
 }
 
 pub spec fn Trees.has_renumbered_marks_of(self, before: Trees, tags: [Tag]) -> Bool {
@@ -534,7 +534,7 @@ internal fn Trees.roll_back(edit self, depth: Size, past: ProofOnly<Trees>) {
 
   @branches.roll_back(depth, proof_only(past.branches))
   @lanes_journal.roll_back(depth, edit @lanes)
-  (@notes, @tallies) = (proof_only(past.notes), proof_only(past.tallies))
+  (@facts, @tallies) = (proof_only(past.facts), proof_only(past.tallies))
   (@leaf_ends, @loose_leaves) = (proof_only(past.leaf_ends), proof_only(past.loose_leaves))
 }
 
@@ -561,7 +561,7 @@ inline fn Trees.graft(
     and @is_open(large, @height(small))
     and @count(small) >= 1
   proved require @height(large) > @height(small) or @count(large) >= @count(small)
-  proved require @notes.at(small).base == @branch(small).offset and @height(large) >= @height(small)
+  proved require @facts.at(small).base == @branch(small).offset and @height(large) >= @height(small)
   claim @is_sound(buckets) and @are_branches_at_rest()
   claim buckets.homes == old buckets.homes and @tallies == old @tallies
   claim every leaf: BucketId { @loose_leaves.at(leaf) == (old @loose_leaves).at(leaf) }
@@ -576,7 +576,7 @@ inline fn Trees.graft(
   // A root that's mostly empty isn't worth keeping.
   while @branches.at(small).count > 0 {
     invariant @is_sound(buckets) and @is_only_loose(small, head)
-    invariant @height(small) == height and @notes.at(small).base == offset
+    invariant @height(small) == height and @facts.at(small).base == offset
     invariant buckets.homes == old buckets.homes and @tallies == old @tallies
     invariant every leaf: BucketId { @loose_leaves.at(leaf) == (old @loose_leaves).at(leaf) }
     invariant @is_fresh()
@@ -602,7 +602,7 @@ inline fn Trees.graft(
 
 // Puts a child in a tree that's at least as high as it is.
 fn Trees.attach(edit self, edit buckets: Buckets, root: BranchId, child: Child, height: u8) {
-  spec head = (old @notes).at(root).head
+  spec head = (old @facts).at(root).head
   proved require height <= @height(root)
   proved require @is_sound(buckets) and @is_root(root, head) and @is_open(root, height + 1)
   proved require @is_finished(buckets, child, height, head)
@@ -645,7 +645,7 @@ fn Trees.settle(
     proof if @parent(id) is some(parent) {
       look_at(self, buckets, parent)
     } else {
-      a_head_has_one_root(self, buckets, id, @notes.at(id).head)
+      a_head_has_one_root(self, buckets, id, @facts.at(id).head)
     }
 
     @sum_up(edit buckets, id, base)
@@ -661,9 +661,9 @@ spec fn Trees.can_settle(
   base: Offset,
   child: Child?,
 ) -> Bool {
-  @is_sound(buckets) and @notes.at(id).base == base and match child {
+  @is_sound(buckets) and @facts.at(id).base == base and match child {
     some(extra) =>
-      @is_settling(id, id) and @is_finished(buckets, extra, @height(id) - 1, @notes.at(id).head)
+      @is_settling(id, id) and @is_finished(buckets, extra, @height(id) - 1, @facts.at(id).head)
     none => @is_settling(id, none)
   }
 }
@@ -682,7 +682,7 @@ inline fn Trees.adopt(
   claim @has_spares_of(old self, (extra, height - 1), (result, height))
   claim @is_settling(id, if result is none { none } else { @parent(id) })
   claim if result is some(sibling) {
-    @parent(id) is not none and @is_finished(buckets, sibling, height, @notes.at(id).head)
+    @parent(id) is not none and @is_finished(buckets, sibling, height, @facts.at(id).head)
   }
 
   proof look_at(self, buckets, id)
@@ -704,12 +704,12 @@ inline fn Trees.adopt(
 inline fn Trees.sum_up(edit self, edit buckets: Buckets, id: BranchId, base: Offset) {
   proved require @is_sound(buckets)
     and @is_held(id)
-    and @notes.at(id).base == base
+    and @facts.at(id).base == base
     and @is_filled(id)
   claim @is_sound(buckets) and not @is_stale(id)
   claim every other: BranchId {
     @keeps(old self, other)
-      and (other == id or other == @parent(id) or @notes.at(other) == (old @notes).at(other))
+      and (other == id or other == @parent(id) or @facts.at(other) == (old @facts).at(other))
   }
 
   proof look_at(self, buckets, id)
@@ -737,15 +737,15 @@ fn Trees.split(
   extra: Child,
 ) -> Child {
   spec height = (old self).height(id)
-  spec head = (old @notes).at(id).head
-  proved require @is_sound(buckets) and @is_held(id) and @notes.at(id).base == base
+  spec head = (old @facts).at(id).head
+  proved require @is_sound(buckets) and @is_held(id) and @facts.at(id).base == base
   proved require @count(id) >= fanout and @is_finished(buckets, extra, height - 1, head)
   claim @is_sound(buckets) and @is_finished(buckets, result, height, head)
   claim @has_spares_of(old self, (extra, height - 1), (result, height)) and @keeps(old self, id)
   claim @count(id) >= min_children and @branch(id).above == (old self).branch(id).above
   claim every other: BranchId {
     if other != id and @is_held(other) and @is_stale(other) {
-      @notes.at(other) == (old @notes).at(other)
+      @facts.at(other) == (old @facts).at(other)
         and @height(other) == (old self).height(other)
         and @count(other) == (old self).count(other)
         and (@branch(other).above == (old self).branch(other).above
@@ -768,19 +768,19 @@ fn Trees.split(
 
 // Puts a new root over this one, and returns it.
 fn Trees.grow(edit self, edit buckets: Buckets, root: BranchId) -> BranchId {
-  spec note = (old @notes).at(root)
-  proved require @is_sound(buckets) and @is_root(root, note.head) and @count(root) >= min_children
+  spec facts = (old @facts).at(root)
+  proved require @is_sound(buckets) and @is_root(root, facts.head) and @count(root) >= min_children
   claim @is_sound(buckets) and buckets.homes == old buckets.homes and @tallies == old @tallies
-  claim @is_root(result, note.head)
+  claim @is_root(result, facts.head)
     and not (old self).is_used(result)
-    and @notes.at(result).base == note.base
+    and @facts.at(result).base == facts.base
   claim @height(result) == @height(root) + 1 and @count(result) == 1
   claim @keeps(old self, root) and @parent(root) == result and not @is_stale(root)
   claim @count(root) == (old self).count(root) and @loose_leaves == old @loose_leaves
   claim every id: BranchId {
     id == root
       or id == result
-      or (@notes.at(id) == (old @notes).at(id) and @height(id) == (old self).height(id))
+      or (@facts.at(id) == (old @facts).at(id) and @height(id) == (old self).height(id))
   }
 
   before = copy @branches.at(root)
@@ -803,8 +803,8 @@ inline fn Trees.hand_over(
   to_base: Offset,
 ) {
   proved require @is_sound(buckets) and @is_used(from) and @is_used(to) and from != to
-  proved require @height(from) == @height(to) and @notes.at(from).head == @notes.at(to).head
-  proved require @notes.at(from).base == from_base and @notes.at(to).base == to_base
+  proved require @height(from) == @height(to) and @facts.at(from).head == @facts.at(to).head
+  proved require @facts.at(from).base == from_base and @facts.at(to).base == to_base
   claim @is_sound(buckets) and @has_traded(old self, from, to)
   claim @count(to) == (old self).count(to) + 1
 
@@ -824,7 +824,7 @@ inline fn Trees.remove_child(
   spec gone = (old self).child(id, lane)
   proved require @is_sound(buckets)
     and @is_held(id)
-    and @notes.at(id).base == base
+    and @facts.at(id).base == base
     and lane < @count(id)
   claim @is_sound(buckets) and @count(id) == (old self).count(id) - 1
   claim every leaf: BucketId {
@@ -832,11 +832,11 @@ inline fn Trees.remove_child(
   }
 
   claim every other: BranchId {
-    @notes.at(other)
+    @facts.at(other)
       == if other == id {
-        (old @notes).at(id).gone_stale()
+        (old @facts).at(id).gone_stale()
       } else {
-        loosened(old @notes, gone, height).at(other)
+        loosened(old @facts, gone, height).at(other)
       }
   }
 
@@ -865,7 +865,7 @@ fn Trees.rebalance(
   spec short = (old self).child(parent, lane)
   proved require @has_lost_a_child(buckets, short) and @count(short) < min_children
   proved require @is_held(parent) and @branch(short).above == :branch(parent, lane)
-  proved require @notes.at(parent).base == parent_base
+  proved require @facts.at(parent).base == parent_base
   claim @is_sound(buckets) and (@count(short) == 0 or @count(short) >= min_children)
   claim every leaf: BucketId { @loose_leaves.at(leaf) == (old @loose_leaves).at(leaf) }
   claim every other: BranchId {
@@ -907,7 +907,7 @@ fn Trees.shrink(edit self, edit buckets: Buckets, root: BranchId) {
   proved require @has_lost_a_child(buckets, root) and @parent(root) is none
   claim @is_sound(buckets) and @are_branches_at_rest() and @tallies == old @tallies
   claim every leaf: BucketId { @loose_leaves.at(leaf) == (old @loose_leaves).at(leaf) }
-  claim is_same_or_alone(buckets.homes, old buckets.homes, (old @notes).at(root).head)
+  claim is_same_or_alone(buckets.homes, old buckets.homes, (old @facts).at(root).head)
 
   proof {
     look_at(self, buckets, root)
@@ -938,10 +938,10 @@ inline fn Trees.last_branch(
   height: u8,
 ) -> (BranchId, Offset) {
   proved require @is_sound(buckets)
-    and @is_root(root, @notes.at(root).head)
+    and @is_root(root, @facts.at(root).head)
     and 1 <= height <= @height(root)
-  claim @is_held(result.0) and @height(result.0) == height and @notes.at(result.0).base == result.1
-  claim @notes.at(result.0).head == @notes.at(root).head
+  claim @is_held(result.0) and @height(result.0) == height and @facts.at(result.0).base == result.1
+  claim @facts.at(result.0).head == @facts.at(root).head
     and (result.0 == root or height < @height(root))
 
   var id = root, base = @branches.at(root).offset

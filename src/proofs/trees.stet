@@ -4,26 +4,41 @@ part of trees
 
 // What the proofs remember about a branch. Its ends are those that its parent or its head has for
 // it.
-pub data Note { state: State, head: BucketId, base: Offset, ends: [Entry; 2], is_stale: [Bool; 2] }
+pub data BranchFacts {
+  state: State,
+  head: BucketId,
+  base: Offset,
+  ends: [Entry; 2],
+  is_stale: [Bool; 2],
+}
 
 // A loose branch is in use, but has no parent or head just now.
 pub type State = unused | loose | held
 
 const no_ends = [Entry { value: 0, tag: 0 }; 2]
-const unused_note = Note { state: :unused, head: 0, base: 0, ends: no_ends, is_stale: [true, true] }
 
-spec fn Note.gone_stale(self) -> Note { Note { ..self, is_stale: [true, true] } }
-
-spec fn Note.stale_at(self, end: End) -> Note {
-  Note { ..self, is_stale: @is_stale.with_item_at(end, true) }
+const unused_facts = BranchFacts {
+  state: :unused,
+  head: 0,
+  base: 0,
+  ends: no_ends,
+  is_stale: [true, true],
 }
 
-spec fn Note.merged(self, target: BucketId, source: BucketId) -> Note {
-  if @head == source { Note { ..self, head: target } } else { self }
+spec fn BranchFacts.gone_stale(self) -> BranchFacts {
+  BranchFacts { ..self, is_stale: [true, true] }
 }
 
-spec fn Note.with_end(self, end: End, entry: Entry) -> Note {
-  Note {
+spec fn BranchFacts.stale_at(self, end: End) -> BranchFacts {
+  BranchFacts { ..self, is_stale: @is_stale.with_item_at(end, true) }
+}
+
+spec fn BranchFacts.merged(self, target: BucketId, source: BucketId) -> BranchFacts {
+  if @head == source { BranchFacts { ..self, head: target } } else { self }
+}
+
+spec fn BranchFacts.with_end(self, end: End, entry: Entry) -> BranchFacts {
+  BranchFacts {
     ..self,
     ends: @ends.with_item_at(end, entry),
     is_stale: @is_stale.with_item_at(end, false),
@@ -42,18 +57,18 @@ pub spec fn Trees.height(self, id: BranchId) -> Int { @branch(id).height }
 
 pub spec fn Trees.count(self, id: BranchId) -> Int { @branch(id).count }
 
-spec fn Trees.is_used(self, id: BranchId) -> Bool { @notes.at(id).state is not :unused }
+spec fn Trees.is_used(self, id: BranchId) -> Bool { @facts.at(id).state is not :unused }
 
-spec fn Trees.is_loose(self, id: BranchId) -> Bool { @notes.at(id).state is :loose }
+spec fn Trees.is_loose(self, id: BranchId) -> Bool { @facts.at(id).state is :loose }
 
-pub spec fn Trees.is_held(self, id: BranchId) -> Bool { @notes.at(id).state is :held }
+pub spec fn Trees.is_held(self, id: BranchId) -> Bool { @facts.at(id).state is :held }
 
 spec fn Trees.is_stale(self, id: BranchId) -> Bool {
-  @notes.at(id).is_stale[low] or @notes.at(id).is_stale[high]
+  @facts.at(id).is_stale[low] or @facts.at(id).is_stale[high]
 }
 
 pub spec fn Trees.is_root(self, id: BranchId, head: BucketId) -> Bool {
-  @is_held(id) and @branch(id).above == :head(head) and @notes.at(id).head == head
+  @is_held(id) and @branch(id).above == :head(head) and @facts.at(id).head == head
 }
 
 // The fewest children that a branch may have, once a change is finished. The README promises 4, so
@@ -65,7 +80,7 @@ spec fn Trees.fewest(self, id: BranchId) -> Int {
 spec fn Trees.is_filled(self, id: BranchId) -> Bool { @count(id) >= @fewest(id) }
 
 spec fn Trees.has_best(self, id: BranchId, end: End, entry: Entry) -> Bool {
-  is_best(entry, @lanes_of(id).ends, @count(id), end, @notes.at(id).base)
+  is_best(entry, @lanes_of(id).ends, @count(id), end, @facts.at(id).base)
 }
 
 pub spec fn Trees.is_sound(self, buckets: Buckets) -> Bool {
@@ -95,19 +110,19 @@ spec fn Trees.is_linked(
   homes: Table<Home>,
   links: Table<Link>,
 ) -> Bool {
-  (note, child) = (@notes.at(id), @child(id, lane))
+  (facts, child) = (@facts.at(id), @child(id, lane))
   if @height(id) == 1 {
     homes.at(child).kind is :leaf
       and not @loose_leaves.at(child)
       and links.at(child).role == :leaf(id, lane)
-      and homes.at(child).head == note.head
-      and homes.at(child).base == added_to(note.base, links.at(child).offset)
+      and homes.at(child).head == facts.head
+      and homes.at(child).base == added_to(facts.base, links.at(child).offset)
   } else {
     @is_held(child)
       and @branch(child).above == :branch(id, lane)
       and @height(child) == @height(id) - 1
-      and @notes.at(child).head == note.head
-      and @notes.at(child).base == added_to(note.base, @branch(child).offset)
+      and @facts.at(child).head == facts.head
+      and @facts.at(child).base == added_to(facts.base, @branch(child).offset)
   }
 }
 
@@ -121,18 +136,18 @@ spec fn Trees.are_branches_held(self, homes: Table<Home>, links: Table<Link>) ->
 }
 
 spec fn Trees.is_placed(self, id: BranchId, homes: Table<Home>, links: Table<Link>) -> Bool {
-  note = @notes.at(id)
+  facts = @facts.at(id)
   @height(id) >= 1
     and @count(id) <= fanout
     and (@is_loose(id) or match @branch(id).above {
       :branch(parent, lane) => @has_child(parent, lane, id) and @height(parent) == @height(id) + 1
-      :head(head) => note.head == head
-        and note.base == @branch(id).offset
+      :head(head) => facts.head == head
+        and facts.base == @branch(id).offset
         and homes.at(head).kind is :head
         and links.at(head).role == :head(id)
         and @branch(id).tally == @tallies.at(head)
-        and (note.is_stale[low] or links.at(head).ends[low] == shown(note.ends[low]))
-        and (note.is_stale[high] or links.at(head).ends[high] == shown(note.ends[high]))
+        and (facts.is_stale[low] or links.at(head).ends[low] == shown(facts.ends[low]))
+        and (facts.is_stale[high] or links.at(head).ends[high] == shown(facts.ends[high]))
     })
 }
 
@@ -171,12 +186,12 @@ spec fn Trees.are_ends_recorded(self) -> Bool {
 
 spec fn Trees.is_recorded(self, id: BranchId, lane: Lane) -> Bool {
   ends = @ends_of(@child(id, lane), @height(id) - 1)
-  entry_in(@lanes_of(id).ends, low, lane, @notes.at(id).base) == ends[low]
-    and entry_in(@lanes_of(id).ends, high, lane, @notes.at(id).base) == ends[high]
+  entry_in(@lanes_of(id).ends, low, lane, @facts.at(id).base) == ends[low]
+    and entry_in(@lanes_of(id).ends, high, lane, @facts.at(id).base) == ends[high]
 }
 
 spec fn Trees.ends_of(self, node: u32, height: Int) -> [Entry; 2] {
-  if height == 0 { @leaf_ends.at(node) } else { @notes.at(node).ends }
+  if height == 0 { @leaf_ends.at(node) } else { @facts.at(node).ends }
 }
 
 // A branch's ends are the best of its lanes, and it has enough children, unless it's stale.
@@ -189,10 +204,10 @@ spec fn Trees.are_ends_best(self) -> Bool {
 }
 
 spec fn Trees.is_summed_up(self, id: BranchId) -> Bool {
-  note = @notes.at(id)
-  (note.is_stale[low] or @has_best(id, low, note.ends[low]))
-    and (note.is_stale[high] or @has_best(id, high, note.ends[high]))
-    and (@is_filled(id) or (note.is_stale[low] and note.is_stale[high]))
+  facts = @facts.at(id)
+  (facts.is_stale[low] or @has_best(id, low, facts.ends[low]))
+    and (facts.is_stale[high] or @has_best(id, high, facts.ends[high]))
+    and (@is_filled(id) or (facts.is_stale[low] and facts.is_stale[high]))
 }
 
 // Whether a Child stands for a loose leaf or branch of this height in this group.
@@ -204,8 +219,8 @@ spec fn Trees.is_ready(self, buckets: Buckets, child: Child, height: Int, head: 
     } else {
       @is_loose(child.id)
         and @height(child.id) == height
-        and @notes.at(child.id).head == head
-        and @notes.at(child.id).base == child.base
+        and @facts.at(child.id).head == head
+        and @facts.at(child.id).base == child.base
     }
 }
 
@@ -309,7 +324,7 @@ spec fn Trees.is_settling(self, id: BranchId, gaining: BranchId?) -> Bool {
   @is_held(id) and every other: BranchId {
     (not @is_loose(other) or @height(other) <= @height(id))
       and if @is_held(other) and @is_stale(other) {
-        (other == id or other == @parent(id) or @is_root(other, @notes.at(id).head))
+        (other == id or other == @parent(id) or @is_root(other, @facts.at(id).head))
           and @count(other) + (if other == gaining { 1 } else { 0 }) >= @fewest(other)
       }
   }
@@ -352,8 +367,8 @@ spec fn Trees.has_spares_of(
       (@is_loose(id) and not (made.0?.id == id and made.1 > 0)) == was_spare
         and if was_spare {
           @height(id) == before.height(id)
-            and @notes.at(id).head == before.notes.at(id).head
-            and @notes.at(id).base == before.notes.at(id).base
+            and @facts.at(id).head == before.facts.at(id).head
+            and @facts.at(id).base == before.facts.at(id).base
         }
     })
     and every id: BucketId {
@@ -364,10 +379,10 @@ spec fn Trees.has_spares_of(
 
 // A branch that was in use still is, with the same height, group and base.
 spec fn Trees.keeps(self, before: Trees, id: BranchId) -> Bool {
-  @notes.at(id).state == before.notes.at(id).state
+  @facts.at(id).state == before.facts.at(id).state
     and @height(id) == before.height(id)
-    and @notes.at(id).head == before.notes.at(id).head
-    and @notes.at(id).base == before.notes.at(id).base
+    and @facts.at(id).head == before.facts.at(id).head
+    and @facts.at(id).base == before.facts.at(id).base
 }
 
 // Some children have moved between two branches, which are now stale. Nothing else has changed.
@@ -378,7 +393,7 @@ spec fn Trees.has_traded(self, before: Trees, a: BranchId, b: BranchId) -> Bool 
       @keeps(before, id)
         and (id == a
           or id == b
-          or (@notes.at(id) == before.notes.at(id) and @count(id) == before.count(id)))
+          or (@facts.at(id) == before.facts.at(id) and @count(id) == before.count(id)))
         and (@branch(id).above == before.branch(id).above
           or (@height(id) < @height(a)
             and @parent(id) is not none
@@ -415,7 +430,7 @@ pub spec fn is_same_or_alone(homes: Table<Home>, before: Table<Home>, head: Buck
 }
 
 spec fn Trees.is_only_loose(self, id: BranchId, head: BucketId) -> Bool {
-  @notes.at(id).head == head and every other: BranchId { @is_loose(other) == (other == id) }
+  @facts.at(id).head == head and every other: BranchId { @is_loose(other) == (other == id) }
 }
 
 // The ends that the trees have for each leaf are members of its group.
@@ -431,7 +446,7 @@ pub spec fn Trees.are_leaf_ends_members(self, buckets: Buckets) -> Bool {
 
 // Every branch is under its group's root, whose ends are at least as good as its own.
 proof fn reaches_the_root(trees: Trees, buckets: Buckets, id: BranchId) {
-  spec head = trees.notes.at(id).head
+  spec head = trees.facts.at(id).head
 
   require trees.is_sound(buckets), trees.are_branches_at_rest(), trees.is_held(id)
   decreases 255 - trees.height(id)
@@ -439,8 +454,8 @@ proof fn reaches_the_root(trees: Trees, buckets: Buckets, id: BranchId) {
   claim buckets.kind(head) is :head
     and buckets.links.at(head).role is :head(root)
     and (id == root or trees.height(id) < trees.height(root))
-    and is_as_good(trees.notes.at(root).ends[low], trees.notes.at(id).ends[low], low)
-    and is_as_good(trees.notes.at(root).ends[high], trees.notes.at(id).ends[high], high)
+    and is_as_good(trees.facts.at(root).ends[low], trees.facts.at(id).ends[low], low)
+    and is_as_good(trees.facts.at(root).ends[high], trees.facts.at(id).ends[high], high)
 
   look_at(trees, buckets, id)
   if trees.parent(id) is some(parent) {
@@ -451,18 +466,18 @@ proof fn reaches_the_root(trees: Trees, buckets: Buckets, id: BranchId) {
 
 // Every branch's end comes from a leaf, and so is a member of its group.
 proof fn an_end_is_a_member(trees: Trees, buckets: Buckets, id: BranchId, end: End) {
-  spec note = trees.notes.at(id)
+  spec facts = trees.facts.at(id)
 
   require trees.is_sound(buckets), trees.are_branches_at_rest(), trees.is_held(id)
   require trees.are_leaf_ends_members(buckets)
   decreases trees.height(id)
 
-  claim is_member(buckets.rows, note.head, note.ends[end])
+  claim is_member(buckets.rows, facts.head, facts.ends[end])
 
   look_at(trees, buckets, id)
   prove every lane: Lane {
     if lane < trees.count(id) {
-      is_member(buckets.rows, note.head, entry_in(trees.lanes_of(id).ends, end, lane, note.base))
+      is_member(buckets.rows, facts.head, entry_in(trees.lanes_of(id).ends, end, lane, facts.base))
     }
   } by {
     if trees.height(id) > 1 {
@@ -478,7 +493,7 @@ proof fn ends_are_members(trees: Trees, buckets: Buckets) {
   claim every id: BranchId {
     every end: End {
       if trees.is_held(id) {
-        is_member(buckets.rows, trees.notes.at(id).head, trees.notes.at(id).ends[end])
+        is_member(buckets.rows, trees.facts.at(id).head, trees.facts.at(id).ends[end])
       }
     }
   } by {
@@ -545,13 +560,13 @@ pub proof fn a_leaf_has_its_lane(trees: Trees, buckets: Buckets, leaf: BucketId)
     and trees.has_child(branch, lane, leaf)
     and trees.is_held(branch)
     and trees.height(branch) == 1
-    and trees.notes.at(branch).head == home.head
-    and home.base == added_to(trees.notes.at(branch).base, buckets.links.at(leaf).offset)
+    and trees.facts.at(branch).head == home.head
+    and home.base == added_to(trees.facts.at(branch).base, buckets.links.at(leaf).offset)
 }
 
-spec fn Note.shifted(self, head: BucketId, amount: Offset) -> Note {
+spec fn BranchFacts.shifted(self, head: BucketId, amount: Offset) -> BranchFacts {
   if @head != head { return self }
-  Note { ..self, base: added_to(@base, amount), ends: shifted_ends(@ends, amount) }
+  BranchFacts { ..self, base: added_to(@base, amount), ends: shifted_ends(@ends, amount) }
 }
 
 pub spec fn shifted_ends(ends: [Entry; 2], amount: Offset) -> [Entry; 2] {
@@ -562,8 +577,8 @@ pub spec fn renumbered_ends(ends: [Entry; 2], tags: [Tag]) -> [Entry; 2] {
   [ends[low].renumbered(tags), ends[high].renumbered(tags)]
 }
 
-spec fn Note.renumbered(self, tags: [Tag]) -> Note {
-  Note { ..self, ends: renumbered_ends(@ends, tags) }
+spec fn BranchFacts.renumbered(self, tags: [Tag]) -> BranchFacts {
+  BranchFacts { ..self, ends: renumbered_ends(@ends, tags) }
 }
 
 pub proof fn renumbering_keeps_sound(trees: Trees, before: Trees, buckets: Buckets, tags: [Tag]) {
@@ -576,18 +591,18 @@ pub proof fn renumbering_keeps_sound(trees: Trees, before: Trees, buckets: Bucke
   ends_are_members(before, buckets)
   prove every id: BranchId {
     every end: End {
-      if trees.is_used(id) { trees.has_best(id, end, trees.notes.at(id).ends[end]) }
+      if trees.is_used(id) { trees.has_best(id, end, trees.facts.at(id).ends[end]) }
     }
   } by {
-    spec note = before.notes.at(id)
+    spec facts = before.facts.at(id)
     look_at(before, buckets, id)
     the_best_survives_renumbering(
-      note.ends[end],
+      facts.ends[end],
       trees.lanes_of(id).ends,
       before.lanes_of(id).ends,
       trees.count(id),
       end,
-      note.base,
+      facts.base,
       tags,
     )
   }
@@ -598,11 +613,15 @@ pub proof fn renumbering_keeps_sound(trees: Trees, before: Trees, buckets: Bucke
 
 // A node's base, if it's in this group's tree and has this height.
 spec fn Trees.base_at(self, buckets: Buckets, node: u32, head: BucketId, height: Int) -> Offset? {
-  (home, note) = (buckets.homes.at(node), @notes.at(node))
+  (home, facts) = (buckets.homes.at(node), @facts.at(node))
   if height == 0 {
     if home.kind is :leaf and home.head == head { home.base } else { none }
   } else {
-    if @is_held(node) and @height(node) == height and note.head == head { note.base } else { none }
+    if @is_held(node) and @height(node) == height and facts.head == head {
+      facts.base
+    } else {
+      none
+    }
   }
 }
 
@@ -699,7 +718,7 @@ proof fn shifting_keeps_sound(
     == Branch { ..was, offset: added_to(was.offset, amount), tally: trees.tally_of(root) }
   require trees.tallies == before.tallies.set(head, trees.tally_of(root))
   require every id: BranchId {
-    trees.notes.at(id) == before.notes.at(id).shifted(head, amount)
+    trees.facts.at(id) == before.facts.at(id).shifted(head, amount)
   }
 
   require every leaf: BucketId {
@@ -726,8 +745,8 @@ proof fn shifting_keeps_sound(
     }
   } by {
     look_at_lane(before, buckets_before, id, lane)
-    lanes_follow_their_base(before.lanes_of(id).ends, low, lane, before.notes.at(id).base, amount)
-    lanes_follow_their_base(before.lanes_of(id).ends, high, lane, before.notes.at(id).base, amount)
+    lanes_follow_their_base(before.lanes_of(id).ends, low, lane, before.facts.at(id).base, amount)
+    lanes_follow_their_base(before.lanes_of(id).ends, high, lane, before.facts.at(id).base, amount)
   }
 
   prove every id: BranchId {
@@ -740,7 +759,7 @@ proof fn shifting_keeps_sound(
     if trees.is_used(id) { trees.is_summed_up(id) }
   } by {
     look_at(before, buckets_before, id)
-    if before.notes.at(id).head == head {
+    if before.facts.at(id).head == head {
       an_end_follows_its_base(before, buckets_before, id, low, amount)
       an_end_follows_its_base(before, buckets_before, id, high, amount)
     }
@@ -756,30 +775,30 @@ proof fn an_end_follows_its_base(
   end: End,
   amount: Offset,
 ) {
-  spec note = trees.notes.at(id)
+  spec facts = trees.facts.at(id)
   spec ends = trees.lanes_of(id).ends
 
   require fits(amount), trees.is_at_rest(buckets), trees.is_held(id)
-  require trees.are_leaf_ends_members(buckets), has_room(buckets.rows, note.head, amount)
+  require trees.are_leaf_ends_members(buckets), has_room(buckets.rows, facts.head, amount)
 
   claim is_best(
-    note.ends[end].shifted(amount),
+    facts.ends[end].shifted(amount),
     ends,
     trees.count(id),
     end,
-    added_to(note.base, amount),
+    added_to(facts.base, amount),
   )
 
   ends_are_members(trees, buckets)
   prove every lane: Lane {
     if lane < trees.count(id) {
-      is_member(buckets.rows, note.head, entry_in(ends, end, lane, note.base))
+      is_member(buckets.rows, facts.head, entry_in(ends, end, lane, facts.base))
     }
   } by {
     look_at_lane(trees, buckets, id, lane)
   }
 
-  the_best_follows_its_base(note.ends[end], ends, trees.count(id), end, note.base, amount)
+  the_best_follows_its_base(facts.ends[end], ends, trees.count(id), end, facts.base, amount)
 }
 
 // Whether a list has every child of a level's first few branches.
