@@ -18,7 +18,7 @@ import ./order {
 import ./pool { Pool }
 import ./roster { Roster }
 import ./rows {
-  Row, Rows, are_listed, are_members, entry_at, has_nobody_twice, has_room, is_in, is_listed,
+  Row, Rows, are_listed, are_members, can_shift, entry_at, has_nobody_twice, is_in, is_listed,
   merged, one_row_changes, renumbered_row, shifted, size_of, total_of,
 }
 import ./table { Table }
@@ -394,7 +394,7 @@ pub spec fn Buckets.is_merged(self, before: Buckets, target: BucketId, source: B
 
 // Adds `amount` to a group's offset. If it has a tree, the caller has to move the root too.
 internal inline fn Buckets.shift(edit self, head: BucketId, amount: Int) {
-  proved require @is_group(head) and @are_groups_their_own() and has_room(@rows, head, amount)
+  proved require @is_group(head) and @are_groups_their_own() and can_shift(@rows, head, amount)
   claim @is_shifted(old self, head, amount)
 
   claim @links == (old @links).set(head, (old @links).at(head).shifted(amount))
@@ -561,7 +561,7 @@ internal inline fn Buckets.pour<K: Key + Copy + Owned>(
       }
     }
 
-    roster.move(slot, @fill_cell(target, base, entry))
+    roster.prefetch_and_set_place(slot, @fill_cell(target, base, entry))
   }
 }
 
@@ -622,7 +622,8 @@ pub fn Buckets.report_places<K: Key + Copy + Owned>(self, id: BucketId, edit ros
     proof the_first_cell(left)
     cell = Cell(left.trailing_zeros())
     entry = @entry_in(bucket, cell, 0)
-    roster.move(slot_in(entry.tag), Place { offset: entry.value, bucket: id, cell })
+    place = Place { offset: entry.value, bucket: id, cell }
+    roster.prefetch_and_set_place(slot_in(entry.tag), place)
     left &= left - 1
   }
 }

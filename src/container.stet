@@ -223,7 +223,7 @@ pub fn Groups.adjust_group(edit self, group: GroupId, amount: Int) fails Refusal
 
   proof standings_are_rows(self)
   head = @head_of(group)
-  if not @forest.has_room(head, amount) { fail :overflow }
+  if not @forest.can_shift(head, amount) { fail :overflow }
   @forest.shift(head, amount)
   proof shifting_adds_up(@forest.buckets.rows, old @forest.buckets.rows, head, amount)
 }

@@ -15,8 +15,8 @@ import ./order {
 }
 import ./roster { Roster }
 import ./rows {
-  Row, are_births_distinct, are_listed, are_members, are_oldest_first, entry_at, has_nobody_twice,
-  has_ages_of, has_gained, has_room, has_values_of, is_empty, is_extreme, is_in, is_listed,
+  Row, are_births_distinct, are_listed, are_members, are_oldest_first, can_shift, entry_at,
+  has_ages_of, has_gained, has_nobody_twice, has_values_of, is_empty, is_extreme, is_in, is_listed,
   is_youngest, merged, merging_adds_up, moved, one_row_changes, same_values_add_up_alike, shifted,
   shifting_adds_up, size_of, total_of,
 }
@@ -221,9 +221,9 @@ internal inline fn Forest.insert<K: Key + Copy + Owned>(
 }
 
 // Whether every member of a group would still fit in an Int, if it gained `amount`.
-internal inline fn Forest.has_room(self, head: BucketId, amount: Int) -> Bool {
+internal inline fn Forest.can_shift(self, head: BucketId, amount: Int) -> Bool {
   proved require @is_valid() and @buckets.is_group(head)
-  claim result == has_room(@buckets.rows, head, amount)
+  claim result == can_shift(@buckets.rows, head, amount)
 
   proof {
     a_group_shows_its_best(self, head, low)
@@ -236,9 +236,9 @@ internal inline fn Forest.has_room(self, head: BucketId, amount: Int) -> Bool {
       and bucket.value_at(high, bucket.offset).checked_add(amount) is not none)
 }
 
-// Adds `amount` to every member of a group that has room for it.
+// Adds `amount` to every member of a group. None of them may overflow.
 internal inline fn Forest.shift(edit self, head: BucketId, amount: Int) {
-  proved require @is_valid() and @buckets.is_group(head) and has_room(@buckets.rows, head, amount)
+  proved require @is_valid() and @buckets.is_group(head) and can_shift(@buckets.rows, head, amount)
   claim @is_valid()
   claim every slot: Slot {
     @buckets.rows.at(slot) == shifted((old @buckets.rows).at(slot), head, amount)

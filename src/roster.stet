@@ -113,7 +113,7 @@ pub inline fn Roster.set_place(edit self, slot: Slot, place: Place) {
 
 // Sets the place of a member whose seat may not be in the cache. Stores wait for memory one at a
 // time, and prefetches don't.
-pub inline fn Roster.move(edit self, slot: Slot, place: Place) {
+pub inline fn Roster.prefetch_and_set_place(edit self, slot: Slot, place: Place) {
   claim @keys == old @keys and @places == (old @places).set(slot, place)
 
   @prefetch(slot)

@@ -33,7 +33,7 @@ pub spec fn renumbered_row(row: Row?, tags: [Tag]) -> Row? {
 }
 
 // Whether every member of a group would still fit in an Int, if it gained `amount`.
-pub spec fn has_room(rows: Rows, head: BucketId, amount: Int) -> Bool {
+pub spec fn can_shift(rows: Rows, head: BucketId, amount: Int) -> Bool {
   every slot: Slot {
     if is_in(rows.at(slot), head) { fits(entry_at(rows, slot).value + amount) }
   }
@@ -197,7 +197,7 @@ pub proof fn merging_adds_up(rows: Rows, before: Rows, target: BucketId, source:
 }
 
 pub proof fn shifting_adds_up(rows: Rows, before: Rows, group: BucketId, amount: Offset) {
-  require fits(amount), has_room(before, group, amount)
+  require fits(amount), can_shift(before, group, amount)
   require every slot: Slot { rows.at(slot) == shifted(before.at(slot), group, amount) }
 
   claim every head: BucketId { size_of(rows, head) == size_of(before, head) }

@@ -22,7 +22,7 @@ import ./order {
   slot_in,
 }
 import ./pool { Pool }
-import ./rows { are_listed, entry_at, has_room, is_in, is_member, merged }
+import ./rows { are_listed, can_shift, entry_at, is_in, is_member, merged }
 import ./table { Table }
 
 const min_children = 4
@@ -141,7 +141,7 @@ pub inline fn Trees.prefetch(self, branch: BranchId, end: End) {
   @lanes[branch].prefetch(end)
 }
 
-// Adds `amount` to every member of a tree that has room for it.
+// Adds `amount` to every member of a tree. None of them may overflow.
 internal inline fn Trees.shift(
   edit self,
   edit buckets: Buckets,
@@ -151,7 +151,7 @@ internal inline fn Trees.shift(
 ) {
   spec tally = (old @tallies).at(head)
   proved require @is_at_rest(buckets) and @is_root(root, head) and @are_leaf_ends_members(buckets)
-  proved require buckets.are_groups_their_own() and has_room(buckets.rows, head, amount)
+  proved require buckets.are_groups_their_own() and can_shift(buckets.rows, head, amount)
   claim @is_at_rest(buckets) and buckets.is_shifted(old buckets, head, amount)
   claim @tallies == (old @tallies).set(head, @tallies.at(head))
   claim @tallies.at(head).size == tally.size
@@ -253,21 +253,23 @@ internal fn Trees.remove_leaf(
   edit buckets: Buckets,
   branch: BranchId,
   branch_base: Offset,
-  leaf: Lane,
+  leaf_lane: Lane,
 ) {
-  spec bucket = (old self).child(branch, leaf)
+  spec leaf = (old self).child(branch, leaf_lane)
   spec head = (old @facts).at(branch).head
-  proved require @is_at_rest(buckets) and @has_child(branch, leaf, bucket) and @height(branch) == 1
+  proved require @is_at_rest(buckets)
+    and @has_child(branch, leaf_lane, leaf)
+    and @height(branch) == 1
   proved require @facts.at(branch).base == branch_base
   claim @is_sound(buckets) and @are_branches_at_rest() and @tallies == old @tallies
   claim every other: BucketId {
-    @loose_leaves.at(other) == ((old @loose_leaves).at(other) or other == bucket)
+    @loose_leaves.at(other) == ((old @loose_leaves).at(other) or other == leaf)
   }
 
   claim is_same_or_alone(buckets.homes, old buckets.homes, head)
 
   var id = branch, base = branch_base
-  @remove_child(edit buckets, id, base, leaf)
+  @remove_child(edit buckets, id, base, leaf_lane)
   loop {
     invariant @has_lost_a_child(buckets, id)
       and @facts.at(id).base == base
@@ -427,22 +429,23 @@ internal inline fn Trees.report(
   edit buckets: Buckets,
   branch: BranchId,
   branch_base: Offset,
-  leaf: Lane,
+  leaf_lane: Lane,
   end: End,
   entry: Entry,
 ) {
-  spec bucket = (old self).child(branch, leaf)
-  proved require @is_at_rest(buckets) and @has_child(branch, leaf, bucket) and @height(branch) == 1
+  spec leaf = (old self).child(branch, leaf_lane)
+  proved require @is_at_rest(buckets)
+    and @has_child(branch, leaf_lane, leaf)
+    and @height(branch) == 1
   proved require @facts.at(branch).base == branch_base
   claim @is_at_rest(buckets)
-  claim @leaf_ends
-    == (old @leaf_ends).set(bucket, (old @leaf_ends).at(bucket).with_item_at(end, entry))
+  claim @leaf_ends == (old @leaf_ends).set(leaf, (old @leaf_ends).at(leaf).with_item_at(end, entry))
 
-  if @lanes[branch].get(end, leaf, branch_base) == entry { return }
+  if @lanes[branch].get(end, leaf_lane, branch_base) == entry { return }
 
   var id = branch, base = branch_base
-  var best = @lanes[id].best_with(@branches.at(id).count, end, leaf, base, entry)
-  @record_leaf(buckets, id, base, leaf, end, entry)
+  var best = @lanes[id].best_with(@branches.at(id).count, end, leaf_lane, base, entry)
+  @record_leaf(buckets, id, base, leaf_lane, end, entry)
   loop {
     invariant @is_sound(buckets) and @is_held(id) and @facts.at(id).base == base
 

@@ -707,7 +707,7 @@ proof fn shifting_keeps_sound(
   spec was = before.branch(root)
 
   require fits(amount), before.is_at_rest(buckets_before), before.is_root(root, head)
-  require before.are_leaf_ends_members(buckets_before), has_room(buckets_before.rows, head, amount)
+  require before.are_leaf_ends_members(buckets_before), can_shift(buckets_before.rows, head, amount)
   require buckets.is_shifted(buckets_before, head, amount)
   require buckets.links
     == buckets_before.links.set(head, buckets_before.links.at(head).shifted(amount))
@@ -779,7 +779,7 @@ proof fn an_end_follows_its_base(
   spec ends = trees.lanes_of(id).ends
 
   require fits(amount), trees.is_at_rest(buckets), trees.is_held(id)
-  require trees.are_leaf_ends_members(buckets), has_room(buckets.rows, facts.head, amount)
+  require trees.are_leaf_ends_members(buckets), can_shift(buckets.rows, facts.head, amount)
 
   claim is_best(
     facts.ends[end].shifted(amount),
