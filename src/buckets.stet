@@ -285,7 +285,7 @@ internal inline fn Buckets.release(edit self, id: BucketId) {
   claim @homes == (old @homes).set(id, Home { ..(old @homes).at(id), kind: :unused })
 
   @retire(id)
-  _ = @pool.release(id)
+  @pool.release(id)
   @homes = proof_only(@homes.set(id, Home { ..@homes.at(id), kind: :unused }))
 }
 
@@ -491,7 +491,7 @@ internal inline fn Buckets.remove(edit self, slot: Slot, place: Place) {
   proof clearing_a_cell(used, place.cell, bucket.used)
   if not bucket.owns_block_of(place.cell) {
     // A search still reads a block that isn't owned, so it's given one that's usually in the cache.
-    _ = @blocks.release(replace(edit bucket.blocks[place.cell / width], 0))
+    @blocks.release(replace(edit bucket.blocks[place.cell / width], 0))
   }
 
   (@rows, @places) = (proof_only(@rows.set(slot, none)), proof_only(@places.set(slot, none)))

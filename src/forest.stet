@@ -337,6 +337,7 @@ internal inline fn Forest.remove(edit self, head: BucketId, slot: Slot, place: P
   }
 }
 
+// Takes an empty leaf out of its tree, and releases it.
 inline fn Forest.remove_leaf(
   edit self,
   leaf: BucketId,
@@ -362,8 +363,8 @@ inline fn Forest.remove_leaf(
   proof stays_sound(@trees, before, @buckets)
 }
 
-// Does the same for the member at one end. In a large tree, it returns another that's likely to
-// reach that end soon.
+// Removes the member at one end of a group, as `remove` does. In a large tree, it returns another
+// that's likely to reach that end soon.
 internal inline fn Forest.pop(
   edit self,
   head: BucketId,

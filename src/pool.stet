@@ -125,14 +125,13 @@ pub inline fn Pool.edit_at(edit self, position: u32) -> edit T {
   item
 }
 
-// Returns the item that was there. The caller mustn't use the position until `add` gives it again.
-internal fn Pool.release(edit self, position: u32) -> T {
+// Frees a position, and leaves its item there. The caller mustn't use it until it's given again.
+internal fn Pool.release(edit self, position: u32) {
   proved require @taken.at(position)
   claim identical(@items, old @items) and @taken == (old @taken).set(position, false)
 
   @vacant.push(position)
   @taken = proof_only(@taken.set(position, false))
-  @items[position]
 }
 
 internal fn Pool.renumber<T: Plain + Tagged>(edit self, tags: [Tag]) {

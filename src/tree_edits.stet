@@ -34,7 +34,7 @@ inline fn Trees.release(edit self, buckets: Buckets, id: BranchId) {
   claim @is_sound(buckets) and @facts == (old @facts).set(id, unused_facts)
   claim every other: BranchId { @branch(other) == (old self).branch(other) }
 
-  _ = @branches.release(id)
+  @branches.release(id)
   @facts = proof_only(@facts.set(id, unused_facts))
 }
 
