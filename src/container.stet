@@ -4,17 +4,17 @@
 // a hash lookup of the key, the amortized growth of lists, and a renumbering of all the members
 // once in 2^32 insertions. n is the size of the group.
 
-part standings
+part renumbering, standings
 
-import ./buckets { BucketId }
+import ./buckets { BucketId, Buckets }
 import ./forest { Forest, ForestMark, members_are_in_groups }
 import ./lookahead { Lookahead }
-import ./order { End, Entry, Slot, fits, high, low, slot_in }
+import ./order { End, Entry, Slot, Tag, fits, high, low, slot_in }
 import ./roster { Roster, RosterMark }
 import ./rows {
-  Rows, are_members, are_oldest_first, entry_at, gaining_adds_up, is_in, is_listed, merging_adds_up,
-  moved, no_rows_add_up_to_nothing, one_row_changes, same_values_add_up_alike, shifting_adds_up,
-  size_of, total_of,
+  Rows, are_listed, are_members, are_oldest_first, entry_at, gaining_adds_up, is_in, is_listed,
+  merging_adds_up, moved, no_rows_add_up_to_nothing, one_row_changes, same_values_add_up_alike,
+  shifting_adds_up, size_of, total_of,
 }
 
 // Names a group. While the group is gone, its id is refused, and it's never given to another.
@@ -30,7 +30,11 @@ pub type Mark { depth: Size, serial: Int }
 
 Mark is Equal
 
-type OpenMark<K: Key + Copy + Owned> { serial: Int, forest: ForestMark, roster: RosterMark<K> }
+internal data OpenMark<K: Key + Copy + Owned> {
+  serial: Int,
+  forest: ForestMark,
+  roster: RosterMark<K>,
+}
 
 pub data Member<K> { key: K, value: Int }
 
@@ -544,25 +548,6 @@ inline fn Groups.pop(edit self, group: GroupId, end: End) -> Member<K>? fails Re
   @roster.release(slot)
   if upcoming is some(next) { @lookahead.foresee(next, end, @roster, @forest) }
   member
-}
-
-// Makes room for more births, once in 2^32 insertions. The open marks are renumbered too. Otherwise
-// a roll back to any of them would leave the births about to run out again.
-fn renumber_births<K: Key + Copy + Owned>(edit forest: Forest, edit marks: List<OpenMark<K>>) {
-  proved require forest.is_valid() and forest.has_marks(marks.size)
-  proved require every depth, mark in marks { forest.remembers(depth, mark.forest) }
-  claim forest.is_valid() and forest.is_like(old forest) and forest.has_marks(marks.size)
-  claim every depth, mark in marks { forest.remembers(depth, mark.forest) }
-  claim are_same_marks(marks, old marks)
-
-  tags = forest.sorted_tags()
-  forest.renumber(tags)
-  for at in 0..marks.size {
-    invariant every depth in 0..at { forest.remembers(depth, marks[depth].forest) }
-    invariant every depth in at..marks.size { identical(marks[depth], (old marks)[depth]) }
-
-    marks[at].forest.renumber(tags)
-  }
 }
 
 fn Groups.remove_members(edit self, head: BucketId, entries: [Entry]) {

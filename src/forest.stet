@@ -31,7 +31,7 @@ pub type Forest { pub readonly buckets: Buckets, trees: Trees, next_birth: u32 }
 // What a mark needs besides the journals.
 pub type ForestMark {
   next_birth: u32,
-  // The forest as it was, and as a roll back would leave it. A renumbering changes only the second.
+  // The forest as it was, and as a roll back would leave it. renumbering.stet says why they differ.
   pub readonly past: ProofOnly<Forest>,
   pub readonly restored: ProofOnly<Forest>,
 }
@@ -750,24 +750,8 @@ internal fn Forest.keep(edit self, depth: Size) {
   @trees.keep(depth)
 }
 
-// Returns the tags that a renumbering has to keep in order.
-pub fn Forest.sorted_tags(self) -> List<Tag> {
-  claim result.is_sorted() and result.size < 1 << 32 and are_listed(result, @buckets.rows)
-  claim every depth: Size {
-    every past: Buckets {
-      if @buckets.remembers(depth, past) { are_listed(result, past.rows) }
-    }
-  }
-
-  var tags = @buckets.tags()
-  tags.sort()
-  tags.dedup()
-  if tags.size >= u32.max_value() { panic("a container has room for about 2^32 members") }
-  tags
-}
-
 // Counts the births from 0 again, in the same order. No roll back undoes this, so each open mark
-// has to be renumbered with the same tags.
+// has to be renumbered with the same tags, as renumbering.stet does.
 internal fn Forest.renumber(edit self, tags: [Tag]) {
   proved require @can_renumber(tags)
   claim @is_valid() and @is_like(old self) and @has_renumbered_marks_of(old self, tags)
@@ -778,6 +762,7 @@ internal fn Forest.renumber(edit self, tags: [Tag]) {
   proof renumbering_keeps_valid(self, old self, tags)
 }
 
+// Has a roll back to this mark go on from the new births.
 internal fn ForestMark.renumber(edit self, tags: [Tag]) {
   proved require @restored.can_renumber(tags)
   claim identical(@past, old @past) and identical(@restored, (old @restored).renumbered(tags))

@@ -1,21 +1,21 @@
+import ./container { OpenMark, renumber_births }
 import ./helpers { roster_with_slots }
 
 // A forest, with the place of each member by its slot. tests/model.tests covers the rest of it.
 type Tracked {
   forest: Forest = Forest.new(),
   roster: Roster<Int> = roster_with_slots(701),
-  marks: List<ForestMark> = [],
+  marks: List<OpenMark<Int>> = [],
 }
 
 fn Tracked.insert(edit self, head: BucketId, slot: Slot, value: Int) {
-  if @forest.is_out_of_births() {
-    tags = @forest.sorted_tags()
-    @forest.renumber(tags)
-    for edit mark in @marks { mark.renumber(tags) }
-  }
-
+  if @forest.is_out_of_births() { renumber_births(edit @forest, edit @marks) }
   place = @forest.insert(head, slot, value, edit @roster)
   @roster.set_place(slot, place)
+}
+
+fn Tracked.mark(edit self) {
+  @marks.push(OpenMark { serial: @marks.size, forest: @forest.mark(), roster: @roster.mark() })
 }
 
 fn Tracked.pop(edit self, head: BucketId, end: End) -> Slot? {
@@ -28,7 +28,7 @@ test "ties still go to the older member when the births run out" {
   count = each(5, 700)
   var tracked = Tracked {}
   heads = [tracked.forest.add_group(), tracked.forest.add_group()]
-  tracked.forest.next_birth = u32(u32.max_value() - each(0, 3, count - 1))
+  leave_births(edit tracked.forest, each(0, 3, count - 1))
 
   // Older members have larger slots, and some have left.
   slots = List.filled_by(count, age => Slot(count - age))
@@ -100,25 +100,25 @@ test "trials don't keep renumbering the births, and an earlier mark can still be
   count = each(5, 600)
   var tracked = Tracked {}
   head = tracked.forest.add_group()
-  tracked.forest.next_birth = u32(u32.max_value() - count - 2)
+  leave_births(edit tracked.forest, count + 2)
   slots = List.filled_by(count, age => Slot(count - age))
   for slot in slots { tracked.insert(head, slot, 7) }
 
-  tracked.marks.push(tracked.forest.mark())
+  tracked.mark()
   tracked.insert(head, 0, 7)
-  tracked.marks.push(tracked.forest.mark())
+  tracked.mark()
 
   // The renumbering counts the two members that came after the first mark, and the empty cells'
   // tag.
   next_birth = count + 3
   for _ in 0..2 {
     for slot in 690..700 { tracked.insert(head, Slot(slot), 7) }
-    tracked.forest.roll_back(1, tracked.marks[1])
+    tracked.forest.roll_back(1, tracked.marks[1].forest)
     expect tracked.forest.next_birth == next_birth
     expect tracked.forest.members(head).map(entry => slot_in(entry.tag)) == slots + [Slot(0)]
   }
 
-  tracked.forest.roll_back(0, tracked.marks[0])
+  tracked.forest.roll_back(0, tracked.marks[0].forest)
   expect tracked.forest.next_birth == next_birth
   for age, slot in slots { expect tracked.pop(head, End(age % 2)) == slot }
   expect tracked.pop(head, low) is none

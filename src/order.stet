@@ -5,7 +5,8 @@ must only panic explicitly
 // The number under which a member is stored. A later member may reuse it.
 pub type Slot = u32
 
-// A member's birth and its slot, in one number that's smaller for an older member.
+// A member's birth and its slot, in one number that's smaller for an older member. renumbering.stet
+// says what a birth is, and what happens when they run out.
 pub type Tag = u64
 
 pub inline fn tag_of(birth: u32, slot: Slot) -> Tag { (u64(birth) << 32) | slot }
@@ -67,7 +68,8 @@ pub trait Tagged {
     require tags.size < 1 << 32
 }
 
-// A member's new birth is the number of members that are older. `tags` has to be sorted.
+// The new birth is the number of listed tags that are smaller. Under a mark, those include tags of
+// members that have left. `tags` has to be sorted.
 pub fn renumbered(tag: Tag, tags: [Tag]) -> Tag {
   require tags.size < 1 << 32
   claim result == new_tag(tag, tags)
