@@ -2,7 +2,6 @@
 // they don't depend on the words in src/standings.stet being right. Users can't import this file.
 
 import ./groups { GroupId, Groups, Mark, Member }
-import ./src/container { are_alike }
 
 pub fn a_refused_insertion_changes_nothing(
   edit groups: Groups<Text>,
@@ -200,6 +199,15 @@ pub fn nobody_is_beyond_the_ends(groups: Groups<Text>, key: Text) -> Bool {
     and groups.members(group).has(Member { key, value })
 }
 
+// The member that a pop returns has gone.
+pub fn a_popped_member_has_gone(edit groups: Groups<Text>, group: GroupId, is_max: Bool) -> Bool {
+  claim if succeeds { result }
+
+  popped = if is_max { groups.pop_max(group) } else { groups.pop_min(group) }
+  member = popped else return true
+  not groups.has(member.key)
+}
+
 // A newcomer that ties with a group's smallest or largest member doesn't take its place.
 pub fn a_tie_goes_to_the_older(
   edit groups: Groups<Text>,
@@ -288,7 +296,13 @@ pub fn a_roll_back_restores_the_min(edit groups: Groups<Text>, call: Call, group
 
   smallest = groups.min(group)
   try_and_take_back(edit groups, call)
-  groups.min(group) == smallest
+  now = groups.min(group)
+
+  // The key depends on the members' ages too, which is easier to prove for one kind of call at a
+  // time.
+  prove now?.value == smallest?.value
+  prove now?.key == smallest?.key by { cases call }
+  now == smallest
 }
 
 pub fn a_roll_back_restores_the_max(edit groups: Groups<Text>, call: Call, group: GroupId) -> Bool {
@@ -296,11 +310,19 @@ pub fn a_roll_back_restores_the_max(edit groups: Groups<Text>, call: Call, group
 
   largest = groups.max(group)
   try_and_take_back(edit groups, call)
-  groups.max(group) == largest
+  now = groups.max(group)
+  prove now?.value == largest?.value
+  prove now?.key == largest?.key by { cases call }
+  now == largest
 }
 
 fn try_and_take_back(edit groups: Groups<Text>, call: Call) {
-  claim if succeeds { are_alike(groups, old groups) }
+  claim every key: Text {
+    if succeeds {
+      groups.value(key) == (old groups).value(key)
+        and groups.group_of(key) == (old groups).group_of(key)
+    }
+  }
 
   mark = groups.mark()
   make(edit groups, call)

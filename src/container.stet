@@ -99,8 +99,8 @@ pub type Groups<K: Key + Copy + Owned> {
           and (@is_closed(mark) or not (old self).is_closed(mark))
       }
   }
-  // No other call opens or closes a mark, or changes what a roll back would return to.
-  claim every pub method except [mark, roll_back, keep] { are_same_marks(@marks, old @marks) }
+  // No other call opens or closes a mark, or changes what a roll back would return to. `insert`
+  // has its own claim for that, since it may renumber the marks.
   claim every pub method except [mark, roll_back, keep, insert] { identical(@marks, old @marks) }
 
 pub fn Groups.new() -> Groups<K> {
@@ -142,6 +142,7 @@ pub inline fn Groups.insert(edit self, group: GroupId, key: K, value: Int) fails
 
   claim if fails { @is_same_as(old self) }
   claim @has_groups_of(old self, none)
+  claim are_same_marks(@marks, old @marks)
   claim if succeeds {
     @has(key) and @is_in(key, group) and @standing(key)?.value == value
   }
@@ -293,7 +294,6 @@ pub fn Groups.pop_min(edit self, group: GroupId) -> Member<K>? fails Refusal {
   claim succeeds == (old self).has_group(group)
   claim succeeds or fails :unknown_group
   claim if succeeds { identical(result, (old self).min(group)) }
-  claim if succeeds and result is some(member) { not @has(member.key) }
   claim if succeeds {
     @has_lost(old self, result?.key) and @has_groups_of(old self, none)
   }
@@ -307,7 +307,6 @@ pub fn Groups.pop_max(edit self, group: GroupId) -> Member<K>? fails Refusal {
   claim succeeds == (old self).has_group(group)
   claim succeeds or fails :unknown_group
   claim if succeeds { identical(result, (old self).max(group)) }
-  claim if succeeds and result is some(member) { not @has(member.key) }
   claim if succeeds {
     @has_lost(old self, result?.key) and @has_groups_of(old self, none)
   }
@@ -376,8 +375,14 @@ pub fn Groups.mark(edit self) -> Mark {
 pub fn Groups.roll_back(edit self, mark: Mark) fails Refusal {
   claim succeeds == (old self).is_open(mark)
   claim succeeds or fails :unknown_mark
+
+  // Everything is as it was when the mark was made.
   claim if (old self).opened(mark) is some(open) { @is_as_at(open) }
+
+  // This adds that the mark is still open, and that another roll back would return here too.
   claim if succeeds { @opened(mark) is some(open) and @is_as_at(open) }
+
+  // The earlier marks are as they were, and the later ones are closed.
   claim every other: Mark {
     if succeeds and other != mark {
       identical(@opened(other), if other.is_before(mark) { (old self).opened(other) } else { none })
@@ -412,7 +417,23 @@ pub fn Groups.keep(edit self, mark: Mark) fails Refusal {
   @marks.truncate(depth)
 }
 
-// A user's claim can only call a question that's proved to return, so the next few claim that.
+pub fn Groups.has_group(self, group: GroupId) -> Bool {
+  claim result == (@forest.buckets.generations.at(group.head) == group.generation)
+
+  @forest.buckets.has(group.head, group.generation)
+}
+
+// Returns all of a group's members, oldest first. O(n log n). It isn't proved to return.
+pub fn Groups.members(self, group: GroupId) -> List<Member<K>> fails Refusal {
+  claim succeeds == @has_group(group)
+  claim succeeds or fails :unknown_group
+  claim if succeeds { @is_listing(result, group) and @is_oldest_first(result) }
+
+  @listed(group, @forest.members(@head_of(group)))
+}
+
+// The questions from here to `total` claim that they always return, so that a user's own claims can
+// call them.
 
 pub fn Groups.has(self, key: K) -> Bool {
   claim never panics
@@ -422,12 +443,6 @@ pub fn Groups.has(self, key: K) -> Bool {
   proof standings_are_rows(self)
 
   @roster.find(key) is not none
-}
-
-pub fn Groups.has_group(self, group: GroupId) -> Bool {
-  claim result == (@forest.buckets.generations.at(group.head) == group.generation)
-
-  @forest.buckets.has(group.head, group.generation)
 }
 
 // Returns a member's present value, or none if no member has this key. O(log n).
@@ -476,15 +491,6 @@ pub fn Groups.max(self, group: GroupId) -> Member<K>? fails Refusal {
   claim if succeeds { @is_extreme(result, group, high) }
 
   @extreme(group, high)
-}
-
-// Returns all of a group's members, oldest first. O(n log n).
-pub fn Groups.members(self, group: GroupId) -> List<Member<K>> fails Refusal {
-  claim succeeds == @has_group(group)
-  claim succeeds or fails :unknown_group
-  claim if succeeds { @is_listing(result, group) and @is_oldest_first(result) }
-
-  @listed(group, @forest.members(@head_of(group)))
 }
 
 // Returns how many members a group has. O(1).

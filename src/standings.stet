@@ -165,16 +165,6 @@ spec fn Groups.is_as_at(self, open: OpenMark<K>) -> Bool {
     }
 }
 
-// Whether two containers have the same members in the same groups, with the same values and in the
-// same order of age. It's only a step in the proofs of proved.stet.
-pub spec fn are_alike<K: Key + Copy + Owned>(a: Groups<K>, b: Groups<K>) -> Bool {
-  every key: K {
-    a.standing(key)?.group == b.standing(key)?.group
-      and a.standing(key)?.value == b.standing(key)?.value
-      and every other: K { a.is_older(key, other) == b.is_older(key, other) }
-  }
-}
-
 // Whether every member and every group is as it was.
 spec fn Groups.has_all_of(self, before: Groups<K>) -> Bool {
   @has_lost(before, none) and @has_groups_of(before, none) and every group: GroupId {
