@@ -3,8 +3,7 @@
 
 import groups { GroupId, Groups }
 import random
-
-type Failure = usage
+import ./harness { Failure }
 
 // Depends on every number that it's given, and on their order.
 type Checksum { sum: u64 = 0 }

@@ -2,23 +2,7 @@
 
 import groups { GroupId, Groups, Member }
 import random
-
-type Failure = usage | wrong_answer(Text)
-
-fn check(is_right: Bool, what: Str) {
-  if not is_right { fail Failure.wrong_answer(what) }
-}
-
-fn time_of<E>(work: fn() fails E) -> Duration fails E {
-  start = Clock.monotonic()
-  work()
-  Clock.monotonic() - start
-}
-
-fn timed<E>(name: Str, calls: Int, work: fn() fails E) fails E {
-  nanoseconds = time_of(work).micros() * 1000 / calls
-  Console.print("  {name.pad_end(32)}{nanoseconds.with_commas().pad_start(6)} ns")
-}
+import ./harness { Failure, check, count_argument, time_of, timed }
 
 // Starts each member in a group of its own, and merges random groups until one is left.
 fn cluster(edit groups: Groups<Int>, values: [Int], edit rng: random.Rng) -> GroupId {
@@ -149,10 +133,7 @@ fn run(count: Size, spread: Int) {
 }
 
 fn main() {
-  [argument] = Env.args() else fail Failure.usage
-  count = argument.to_int() else fail Failure.usage
-  if count < 1 { fail Failure.usage }
-
+  count = count_argument()
   run(count, 1_000_000_000)
   run(count, 2)
   merge_large_pairs()

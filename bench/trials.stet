@@ -1,107 +1,78 @@
 // Times trials on 1,000,000 members, and checks their answers. The argument is how many of each
 // kind to make. The peak memory shouldn't depend on it.
 
-import groups { GroupId, Groups, Member }
+import groups { Member }
 import random
+import ./halves { Halves, half }
+import ./harness { check, count_argument, timed }
 
-type Failure = usage | wrong_answer(Text)
-
-const half = 500_000
-
-fn check(is_right: Bool, what: Str) {
-  if not is_right { fail Failure.wrong_answer(what) }
-}
-
-// The first group has the keys below `half`, and the second has the rest. A key is its own value.
-type Halves { groups: Groups<Int>, first: GroupId, second: GroupId }
-
-fn Halves.new() -> Halves {
-  var groups = Groups<Int>.new()
-  (first, second) = (groups.add_group(), groups.add_group())
-  for key in 0..2 * half {
-    groups.insert(if key < half { first } else { second }, key, key)
-  }
-
-  Halves { groups, first, second }
-}
-
-fn Halves.check_unchanged(self) {
-  check(@groups.size(@first) == half and @groups.size(@second) == half, "sizes")
-  check(@groups.total(@first) == 124_999_750_000, "the first total")
-  check(@groups.total(@second) == 374_999_750_000, "the second total")
-  for key in 0..2 * half { check(@groups.value(key) == key, "value") }
+fn check_unchanged(halves: Halves) {
+  for group in [halves.first, halves.second] { check(halves.groups.size(group) == half, "sizes") }
+  check(halves.groups.total(halves.first) == 124_999_750_000, "the first total")
+  check(halves.groups.total(halves.second) == 374_999_750_000, "the second total")
+  for key in 0..2 * half { check(halves.groups.value(key) == key, "value") }
 }
 
 // Goes back to one mark again and again.
-fn Halves.try_merges(edit self, rounds: Int) {
-  mark = @groups.mark()
+fn try_merges(edit halves: Halves, rounds: Int) {
+  mark = halves.groups.mark()
   for _ in 0..rounds {
-    @groups.adjust_group(@second, -2 * half)
-    @groups.merge(@first, @second)
-    check(@groups.pop_min(@first) == Member { key: half, value: -half }, "pop_min")
-    @groups.roll_back(mark)
+    halves.groups.adjust_group(halves.second, -2 * half)
+    halves.groups.merge(halves.first, halves.second)
+    check(halves.groups.pop_min(halves.first) == Member { key: half, value: -half }, "pop_min")
+    halves.groups.roll_back(mark)
   }
 
-  @groups.keep(mark)
+  halves.groups.keep(mark)
 }
 
 // Each trial has a mark of its own, a new group, and a new key that takes another's slot.
-fn Halves.try_newcomers(edit self, rounds: Int) {
+fn try_newcomers(edit halves: Halves, rounds: Int) {
   var rng = random.new(1)
   for round in 0..rounds {
-    (mark, key, group) = (@groups.mark(), rng.below(2 * half), @groups.add_group())
-    check(@groups.remove(key) == key, "remove")
-    @groups.insert(group, -1 - round, -1)
-    @groups.merge(group, @first)
-    check(@groups.min(group)?.key == -1 - round, "min")
-    @groups.roll_back(mark)
-    @groups.keep(mark)
+    (mark, key, group) = (halves.groups.mark(), rng.below(2 * half), halves.groups.add_group())
+    check(halves.groups.remove(key) == key, "remove")
+    halves.groups.insert(group, -1 - round, -1)
+    halves.groups.merge(group, halves.first)
+    check(halves.groups.min(group)?.key == -1 - round, "min")
+    halves.groups.roll_back(mark)
+    halves.groups.keep(mark)
   }
 }
 
 // The same inside a mark that stays open.
-fn Halves.try_inside_a_mark(edit self, rounds: Int) {
-  outer = @groups.mark()
-  @try_newcomers(rounds)
-  @groups.keep(outer)
+fn try_inside_a_mark(edit halves: Halves, rounds: Int) {
+  outer = halves.groups.mark()
+  try_newcomers(edit halves, rounds)
+  halves.groups.keep(outer)
 }
 
 // Opens marks inside each other, and then takes them back or keeps them, from the latest.
-fn Halves.nest(edit self, depth: Size) {
+fn nest(edit halves: Halves, depth: Size) {
   var marks = List.filled_by(depth, _ => {
-    mark = @groups.mark()
-    @groups.adjust_group(@first, 1)
+    mark = halves.groups.mark()
+    halves.groups.adjust_group(halves.first, 1)
     mark
   })
 
   while marks.pop() is some(mark) {
     if marks.size % 2 == 0 {
-      @groups.roll_back(mark)
-      check(@groups.value(0) == marks.size, "a nested roll back")
+      halves.groups.roll_back(mark)
+      check(halves.groups.value(0) == marks.size, "a nested roll back")
     }
 
-    @groups.keep(mark)
+    halves.groups.keep(mark)
   }
 }
 
-fn timed<E>(name: Str, rounds: Int, work: fn() fails E) fails E {
-  start = Clock.monotonic()
-  work()
-  nanoseconds = (Clock.monotonic() - start).micros() * 1000 / rounds
-  Console.print("{name.pad_end(40)}{nanoseconds.with_commas().pad_start(6)} ns")
-}
-
 fn main() {
-  [argument] = Env.args() else fail Failure.usage
-  rounds = argument.to_int() else fail Failure.usage
-  if rounds < 1 { fail Failure.usage }
-
+  rounds = count_argument()
   var halves = Halves.new()
-  timed("adjust_group, merge, pop_min, roll_back", rounds, () => halves.try_merges(rounds))
-  halves.check_unchanged()
-  timed("mark, five calls, roll_back, keep", rounds, () => halves.try_newcomers(rounds))
-  timed("the same inside another mark", rounds, () => halves.try_inside_a_mark(rounds))
-  halves.check_unchanged()
-  timed("each of 100,000 nested marks", 100_000, () => halves.nest(100_000))
-  halves.check_unchanged()
+  timed("adjust_group, merge, pop_min, roll_back", rounds, () => try_merges(edit halves, rounds))
+  check_unchanged(halves)
+  timed("mark, five calls, roll_back, keep", rounds, () => try_newcomers(edit halves, rounds))
+  timed("the same inside another mark", rounds, () => try_inside_a_mark(edit halves, rounds))
+  check_unchanged(halves)
+  timed("each of 100,000 nested marks", 100_000, () => nest(edit halves, 100_000))
+  check_unchanged(halves)
 }

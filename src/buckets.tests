@@ -1,4 +1,4 @@
-import ./helpers { roster_with_slots }
+import ./helpers { roster_with_slots, scattered }
 import ./order { tag_of }
 
 // Adds a bucket with these values, whose slots and births count up from `first`.
@@ -19,8 +19,6 @@ fn Buckets.listed(self, id: BucketId) -> List<(Entry, Place)> {
   @report_places(id, edit roster)
   members.map(entry => (entry, roster.place(slot_in(entry.tag))))
 }
-
-fn scattered(count: Size) -> List<Int> { List.filled_by(count, i => i * 7 % 11 - 5) }
 
 test "inserting keeps the ends, with ties to the older" (first: Int, rest: List<Int>, base: Int) {
   values = (rest + [first] + rest).first_items(capacity).list()

@@ -6,3 +6,6 @@ pub fn roster_with_slots(count: Size) -> Roster<Int> {
   for key in 0..count { _ = roster.admit(key) }
   roster
 }
+
+// Values in no order, with many ties.
+pub fn scattered(count: Size) -> List<Int> { List.filled_by(count, i => i * 7 % 11 - 5) }

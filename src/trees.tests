@@ -1,5 +1,6 @@
 import random
 import ./buckets { Place }
+import ./helpers { scattered }
 import ./order { Slot, rank, slot_in, tag_of }
 
 fn best_of(members: [Entry], end: End) -> Entry {
@@ -88,9 +89,6 @@ fn Orchard.audited_values(self, head: BucketId) -> List<Int> {
   expect listed == members
   members.sorted_by(member => member.tag).map(member => member.value)
 }
-
-// Values in no order, with many ties.
-fn scattered(count: Size) -> List<Int> { List.filled_by(count, i => i * 7 % 11 - 5) }
 
 test "a tree stays balanced as it grows" {
   values = scattered(each(1, 2, 16, 17, 30, 211, 212, 3000))
