@@ -4,6 +4,7 @@ merge two groups, find or move any member by its key, and take a group's smalles
 None of those visits every member of a large group, so it suits simulations and clustering. You can
 also try any changes, and take them back.
 
+## Getting started
 Add it to your program with `stet add PATH/TO/THIS/FOLDER local/groups`, and then:
 
 ```stet
@@ -25,6 +26,14 @@ fn main() {
     Console.print("{member.key} has {member.value}")  // Chen has 4, and then Ada has 7
   }
 }
+```
+
+It prints:
+
+```text
+11 in all
+Chen has 4
+Ada has 7
 ```
 
 demo/main.stet is a longer example. Build and run it with

@@ -2,25 +2,20 @@
 # Releases programs that have claims of their own, each just after the package was added. Such a
 # release proves the package again, without its saved proofs. Run this from the package's folder.
 set -e
-package=$PWD
-programs=$(mktemp -d)
-trap 'rm -rf "$programs"' EXIT
+. test/support/helpers.sh
 
 start_program() {
   echo "$1"
-  mkdir "$programs/$1"
-  cd "$programs/$1"
-  stet new . tool empty > /dev/null
-  stet add "$package" local/groups > /dev/null
+  start_importer "$1"
 }
 
 release() {
-  stet release > "$programs/report" 2>&1 || { cat "$programs/report"; exit 1; }
-  [ "$(out/main)" = "$1" ] || { echo "it printed $(out/main), and not $1"; exit 1; }
+  quietly stet release
+  expect_output out/main "$1"
 }
 
 start_program unrelated_claim
-awk '/^```/ { fences++; next } fences == 1' "$package/README.md" > src/main.stet
+readme_block 'Getting started' stet > src/main.stet
 cat >> src/main.stet <<'END'
 
 fn double(x: u8) -> Int {
@@ -29,9 +24,7 @@ fn double(x: u8) -> Int {
   2 * Int(x)
 }
 END
-release "11 in all
-Chen has 4
-Ada has 7"
+release "$(readme_block 'Getting started' text)"
 
 # The arguments are the type of key, two keys, and the total that's claimed.
 write_sum() {
@@ -62,9 +55,8 @@ release 7
 
 start_program false_claim
 write_sum Int 1 2 'a + b + 1'
-if stet release > "$programs/report" 2>&1; then echo "a false claim was released"; exit 1; fi
-grep -q '^release: FAILED: the claim at src/main.stet:4 ' "$programs/report" \
-  || { cat "$programs/report"; exit 1; }
+if stet release > "$report" 2>&1; then echo "a false claim was released"; exit 1; fi
+grep -q '^release: FAILED: the claim at src/main.stet:4 ' "$report" || { cat "$report"; exit 1; }
 
 # The arguments are the type of key and one key. There's a claim about each of the package's calls.
 write_every_call() {

@@ -3,12 +3,8 @@
 # of the package's guards, as it would for one in code that's inlined into the caller. Nor must it
 # have to prove the package's claims, as it would if a `pub` function had a `proved require`.
 set -e
-package=$PWD
-program=$(mktemp -d)
-trap 'rm -rf "$program"' EXIT
-cd "$program"
-stet new . tool empty > /dev/null
-stet add "$package" local/groups > /dev/null
+. test/support/helpers.sh
+start_importer every_call
 
 cat > src/main.stet <<'END'
 import local/groups { GroupId, Groups }
@@ -39,8 +35,8 @@ fn main() {
 }
 END
 
-stet check -v > report 2>&1 || { cat report; exit 1; }
-if grep -E '^deps/.*(unproved|may-not-terminate)' report; then exit 1; fi
+quietly stet check -v
+if grep -E '^deps/.*(unproved|may-not-terminate)' "$report"; then exit 1; fi
 
-stet prove > report 2>&1 || { cat report; exit 1; }
-if grep '^Proved' report; then exit 1; fi
+quietly stet prove
+if grep '^Proved' "$report"; then exit 1; fi

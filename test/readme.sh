@@ -1,11 +1,21 @@
 #!/bin/sh
-# Tests README.md's example of a trial, just as it's printed there.
+# Tests README.md's examples, just as they're printed there.
 set -e
+. test/support/helpers.sh
+
+# The first is a whole program, and README.md shows what it prints.
+start_importer first_example
+readme_block 'Getting started' stet > src/main.stet
+quietly stet build
+expect_output tmp/main "$(readme_block 'Getting started' text)"
+
+# The example of a trial is a function, which gets tests of its own.
+cd "$package"
 mkdir -p tmp/readme
 {
   echo 'import groups { GroupId, Groups }'
   echo
-  sed -n '/^## Trials/,/^## Calls/p' README.md | sed -n '/^```stet/,/^```$/p' | grep -v '^```'
+  readme_block Trials stet
 } > tmp/readme/trial.stet
 
 cat > tmp/readme/trial.tests <<'END'
