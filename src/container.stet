@@ -417,6 +417,7 @@ pub fn Groups.keep(edit self, mark: Mark) fails Refusal {
   @marks.truncate(depth)
 }
 
+// This is simple enough for a user's claim to call, though it doesn't claim to return.
 pub fn Groups.has_group(self, group: GroupId) -> Bool {
   claim result == (@forest.buckets.generations.at(group.head) == group.generation)
 
