@@ -164,8 +164,9 @@ fn Roster.admit_to_vacancy(edit self, key: K, vacant: Slot) -> Slot? {
   @readmit(slot_at(position))
 }
 
-// Admits a key that still has its slot, or returns none if it's a member already.
-inline fn Roster.readmit(edit self, slot: Slot) -> Slot? {
+// Admits a key that still has its slot, or returns none if it's a member already. It isn't inline,
+// since `admit` is, and that made the insertion of new keys slower.
+fn Roster.readmit(edit self, slot: Slot) -> Slot? {
   match @seat(slot) {
     :taken(_, _, _) => return none
     :vacant(_, _) => @unlink(slot)
