@@ -2,12 +2,12 @@
 
 import groups { GroupId, Groups }
 
-pub const half = 500_000
+internal const half = 500_000
 
-pub data Halves { groups: Groups<Int>, first: GroupId, second: GroupId }
+internal data Halves { groups: Groups<Int>, first: GroupId, second: GroupId }
 
 // The first group has the keys below `half`, and the second has the rest. A key is its own value.
-pub fn Halves.new() -> Halves {
+internal fn Halves.new() -> Halves {
   var groups = Groups<Int>.new()
   (first, second) = (groups.add_group(), groups.add_group())
   for key in 0..2 * half {
