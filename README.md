@@ -163,7 +163,7 @@ Some indexes, counts and links are checked as the code runs, so a bug there woul
 give a wrong answer. The tests also cover what's proved, by comparing every call with a plain list.
 
 To read the claims themselves, see the calls in src/container.stet. Their words are defined in
-src/standings.stet.
+src/standings.stet. proved.stet and src/trial_laws.stet have laws about several calls.
 
 ## For maintainers
 NOTES.md has the rules that must always hold, and bench/README.md has measurements and how to take

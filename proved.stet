@@ -1,7 +1,8 @@
 // Laws about several calls, which are proved and never run. They use only what a user can see, so
 // they don't depend on the words in src/standings.stet being right. Users can't import this file.
+// The laws about a trial of any one call are in src/trial_laws.stet.
 
-import ./groups { GroupId, Groups, Mark, Member }
+import ./groups { GroupId, Groups, Member }
 
 pub fn a_refused_insertion_changes_nothing(
   edit groups: Groups<Text>,
@@ -234,101 +235,6 @@ pub fn two_members_add_up(a: Int, b: Int) -> Bool {
   groups.size(group) == 2 and groups.total(group) == i128(a) + b
 }
 
-// Any call that can change a container.
-pub type Call =
-  | add_group
-  | insert(GroupId, Text, Int)
-  | adjust(Text, Int)
-  | adjust_group(GroupId, Int)
-  | merge(GroupId, GroupId)
-  | move(Text, GroupId)
-  | pop_min(GroupId)
-  | pop_max(GroupId)
-  | remove(Text)
-  | remove_group(GroupId)
-  | mark
-  | roll_back(Mark)
-  | keep(Mark)
-
-fn make(edit groups: Groups<Text>, call: Call) {
-  match call {
-    :add_group => _ = groups.add_group()
-    :insert(group, key, value) => groups.insert(group, key, value)
-    :adjust(key, amount) => groups.adjust(key, amount)
-    :adjust_group(group, amount) => groups.adjust_group(group, amount)
-    :merge(target, source) => groups.merge(target, source)
-    :move(key, group) => groups.move(key, group)
-    :pop_min(group) => _ = groups.pop_min(group)
-    :pop_max(group) => _ = groups.pop_max(group)
-    :remove(key) => _ = groups.remove(key)
-    :remove_group(group) => _ = groups.remove_group(group)
-    :mark => _ = groups.mark()
-    :roll_back(mark) => groups.roll_back(mark)
-    :keep(mark) => groups.keep(mark)
-  }
-}
-
-// Whatever call was tried, a roll back gives every key the value and the group that it had.
-pub fn a_roll_back_restores_each_member(edit groups: Groups<Text>, call: Call, key: Text) -> Bool {
-  claim if succeeds { result }
-
-  (before, owner) = (groups.value(key), groups.group_of(key))
-  try_and_take_back(edit groups, call)
-  groups.value(key) == before and groups.group_of(key) == owner
-}
-
-// Each group is back too, with its size and its total.
-pub fn a_roll_back_restores_each_group(
-  edit groups: Groups<Text>,
-  call: Call,
-  group: GroupId,
-) -> Bool {
-  claim if succeeds { result }
-
-  (size, total) = (groups.size(group), groups.total(group))
-  try_and_take_back(edit groups, call)
-  groups.has_group(group) and groups.size(group) == size and groups.total(group) == total
-}
-
-// The same member is its smallest, even if it's tied with others.
-pub fn a_roll_back_restores_the_min(edit groups: Groups<Text>, call: Call, group: GroupId) -> Bool {
-  claim if succeeds { result }
-
-  smallest = groups.min(group)
-  try_and_take_back(edit groups, call)
-  now = groups.min(group)
-
-  // The key depends on the members' ages too, which is easier to prove for one kind of call at a
-  // time.
-  prove now?.value == smallest?.value
-  prove now?.key == smallest?.key by { cases call }
-  now == smallest
-}
-
-pub fn a_roll_back_restores_the_max(edit groups: Groups<Text>, call: Call, group: GroupId) -> Bool {
-  claim if succeeds { result }
-
-  largest = groups.max(group)
-  try_and_take_back(edit groups, call)
-  now = groups.max(group)
-  prove now?.value == largest?.value
-  prove now?.key == largest?.key by { cases call }
-  now == largest
-}
-
-fn try_and_take_back(edit groups: Groups<Text>, call: Call) {
-  claim every key: Text {
-    if succeeds {
-      groups.value(key) == (old groups).value(key)
-        and groups.group_of(key) == (old groups).group_of(key)
-    }
-  }
-
-  mark = groups.mark()
-  make(edit groups, call)
-  groups.roll_back(mark)
-}
-
 // A mark can undo what a later one kept, and can be used again. Nothing refuses those calls.
 pub fn an_earlier_mark_undoes_what_was_kept(edit groups: Groups<Text>, key: Text) -> Bool {
   claim succeeds and result
@@ -344,27 +250,4 @@ pub fn an_earlier_mark_undoes_what_was_kept(edit groups: Groups<Text>, key: Text
   groups.roll_back(outer)
   groups.keep(outer)
   groups.value(key) == before
-}
-
-// The id of a group from an abandoned trial stays refused, and isn't given to another.
-pub fn an_abandoned_id_names_nothing(edit groups: Groups<Text>, call: Call) -> Bool {
-  claim if succeeds { result }
-
-  mark = groups.mark()
-  abandoned = groups.add_group()
-  groups.roll_back(mark)
-  make(edit groups, call)
-  groups.add_group() != abandoned and not groups.has_group(abandoned)
-}
-
-// A mark that a roll back closed stays refused, even when another has taken its place.
-pub fn a_closed_mark_stays_closed(edit groups: Groups<Text>, call: Call) -> Bool {
-  claim if succeeds { result }
-
-  (outer, inner) = (groups.mark(), groups.mark())
-  groups.roll_back(outer)
-  make(edit groups, call)
-  if groups.mark() == inner { return false }
-  groups.roll_back(inner) catch refusal { return refusal is :unknown_mark }
-  false
 }

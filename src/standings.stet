@@ -31,7 +31,8 @@ spec fn moved_to(standing: Standing?, group: GroupId) -> Standing? {
   Standing { ..try standing, group }
 }
 
-spec fn Groups.is_older(self, key: K, other: K) -> Bool {
+// trial_laws.stet uses this too.
+internal spec fn Groups.is_older(self, key: K, other: K) -> Bool {
   @standing(key) is some(a) and @standing(other) is some(b) and a.age < b.age
 }
 
